@@ -1,0 +1,101 @@
+// The digital phase-locked loop. It predicts when the reference's next pulse is due, and corrects
+// both that time and its idea of the period by each pulse that it hears.
+//
+// Its times are by the camera's untrimmed clock, so steering the camera doesn't disturb it. They
+// count from the start of the camera's current frame, so they never grow.
+
+import ./format as formats { Format, Period, ticks_per_ns, ticks_per_second }
+
+// Ticks from the start of the camera's current frame.
+pub type Time = Int where -ticks_per_second <= it <= ticks_per_second
+
+// How far a pulse may be from where it's expected, in ticks, and still be on the beat.
+pub type Tolerance = Int where 0 < it <= 100_000 * ticks_per_ns
+
+// A pulse that's further off than the tolerance and this margin is ignored as a stray.
+pub const stray_margin_ns = 2000
+
+// The loop starts with high gains, and lowers them until it's averaging over this many pulses. More
+// would filter jitter better, but lag further behind a clock that's warming up.
+const max_memory = 32
+
+// After this many beats in a row with no pulse where it was expected, the prediction is in doubt.
+const misses_to_doubt = 3
+
+pub type Tracker {
+  pub readonly format: Format,
+  pub readonly period: Period,
+
+  // When the next pulse is due.
+  pub readonly due: Int where -2 * ticks_per_second <= it <= 2 * ticks_per_second,
+
+  tolerance: Tolerance,
+
+  // How late the pulse that's nearest to `due` was, of those heard so far.
+  nearest: Offset? = none,
+  memory: Int where 4 <= it <= max_memory = 4,
+  misses: Int where 0 <= it <= misses_to_doubt = 0,
+}
+
+const max_offset = (100_000 + stray_margin_ns) * ticks_per_ns
+
+type Offset = Int where -max_offset <= it <= max_offset
+
+// Starts from four pulses that were `period` apart, of which the last was at `pulse`.
+pub fn Tracker.new(format: Format, period: Period, pulse: Time, tolerance: Tolerance) -> Tracker {
+  Tracker { format, period, due: pulse + period, tolerance }
+}
+
+// Whether the last few pulses were lost, or came somewhere else.
+pub fn Tracker.is_in_doubt(self) -> Bool { @misses == misses_to_doubt }
+
+pub fn Tracker.hear(edit self, pulse: Time) {
+  @pass_beats_before(pulse)
+  offset = pulse - @due
+  if not (-@window() <= offset <= @window()) { return }
+
+  // A stray may come just before the real pulse, so nothing is learned until the window has closed.
+  if @nearest is some(other) and other.abs() <= offset.abs() { return }
+  @nearest = offset
+}
+
+// Moves the origin of time to the start of the camera's next frame.
+pub fn Tracker.advance(edit self, elapsed: Time) {
+  require elapsed >= 0
+
+  @pass_beats_before(elapsed)
+  @due -= elapsed
+}
+
+fn Tracker.window(self) -> Offset { @tolerance + stray_margin_ns * ticks_per_ns }
+
+fn Tracker.pass_beats_before(edit self, now: Time) {
+  claim @due >= now - max_offset
+
+  while @due + @window() < now {
+    decreases now - @due
+
+    // With no pulse to correct it, the loop coasts at the period that it has learned.
+    offset = @nearest.take()
+    correction = if offset is some(late) { @learn(late) } else { 0 }
+    @due += correction + @period
+
+    is_hit = offset is some(late) and late.abs() <= @tolerance
+    @misses = if is_hit { 0 } else { min(@misses + 1, misses_to_doubt) }
+  }
+}
+
+// Corrects the period, and returns the correction to the phase. These gains fit a straight line to
+// the pulses by least squares, which settles as fast as the jitter allows.
+fn Tracker.learn(edit self, late: Offset) -> Offset {
+  claim @due == old @due
+
+  @memory = min(@memory + 1, max_memory)
+  scale = @memory * (@memory + 1)
+
+  // A reference that drifts out of its format isn't followed there.
+  period = @period + late * 6 / scale
+  if formats.fits(@format, period) { @period = period }
+
+  late * (4 * @memory - 2) / scale
+}

@@ -1,0 +1,64 @@
+import random
+
+const ns = ticks_per_ns
+const exact = formats.period(:fps_59_94)
+
+// A tracker that has just heard a pulse at the start of a frame.
+fn started() -> Tracker { Tracker.new(:fps_59_94, exact, 0, 500 * ns) }
+
+// Runs a frame of this length, with pulses at these offsets from its end.
+fn run_frame(edit tracker: Tracker, length: Int, offsets: [Int]) {
+  for offset in offsets { tracker.hear(length + offset) }
+  tracker.advance(length)
+}
+
+// How late the prediction is, for a pulse that's at the start of the frame.
+fn error_ns(tracker: Tracker) -> Int {
+  ((tracker.due + tracker.period / 2).floor_mod(tracker.period) - tracker.period / 2) / ns
+}
+
+test "coasting for an hour at a fractional rate drifts by nothing" {
+  var tracker = started()
+  for _ in 0..216_000 { run_frame(edit tracker, exact, []) }
+  expect tracker.due == 0 and tracker.period == exact
+}
+
+test "it learns a period that its first guess missed" {
+  real = exact + each(-200, 30, 200) * ns
+  var tracker = started()
+  for _ in 0..200 { run_frame(edit tracker, real, [0]) }
+  expect (tracker.period - real).abs() < ns / 100 and error_ns(tracker) == 0
+}
+
+test "it filters out most of the jitter" (seed: u16) {
+  var tracker = started(), rng = random.new(seed)
+  for frame in 0..300 {
+    run_frame(edit tracker, exact, [rng.between(-100, 100) * ns])
+    if frame > 40 { expect error_ns(tracker).abs() < 85 }
+  }
+}
+
+test "a stray beside the real pulse has no effect" {
+  offsets = each([-900 * ns, 0], [0, 900 * ns], [-exact / 2, 0])
+  var tracker = started()
+  run_frame(edit tracker, exact, offsets)
+  run_frame(edit tracker, exact, [])
+  expect tracker.due == 0 and tracker.period == exact
+}
+
+test "a stray in place of the real pulse is ignored if it's outside the window" {
+  var tracker = started()
+  run_frame(edit tracker, exact, [each(-2501, 2501) * ns])
+  run_frame(edit tracker, exact, [])
+  expect tracker.due == 0 and tracker.period == exact
+}
+
+test "three misses put it in doubt, and a pulse on the beat ends that" {
+  var tracker = started()
+  for _ in 0..3 { run_frame(edit tracker, exact, []) }
+  expect not tracker.is_in_doubt()  // The third pulse could still come.
+  run_frame(edit tracker, exact, [0])
+  expect tracker.is_in_doubt()
+  run_frame(edit tracker, exact, [0])
+  expect not tracker.is_in_doubt()
+}
