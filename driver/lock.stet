@@ -1,0 +1,27 @@
+// Decides, frame by frame, whether a camera counts as locked.
+
+// `unmeasured` is a frame that seems to be in step, but had no pulse to show it.
+pub type Verdict = within | outside | unmeasured
+
+pub type LockFrames = Int where it >= 1
+pub type CoastFrames = Int where it >= 0
+
+// Each count is of frames in a row: those within tolerance while seeking, and unmeasured ones while
+// holding.
+pub type Lock = seeking(Count) | holding(Count)
+
+type Count = Int where it >= 0
+
+pub fn next(lock: Lock, verdict: Verdict, needed: LockFrames, max_coast: CoastFrames) -> Lock {
+  match (lock, verdict) {
+    (_, :outside) => :seeking(0)
+
+    // A frame that wasn't measured isn't known to be within tolerance, so it breaks the run.
+    (:seeking(_), :unmeasured) => :seeking(0)
+    (:seeking(run), :within) => if run >= needed - 1 { :holding(0) } else { :seeking(run + 1) }
+    (:holding(_), :within) => :holding(0)
+    (:holding(coasted), :unmeasured) => {
+      if coasted < max_coast { :holding(coasted + 1) } else { :seeking(0) }
+    }
+  }
+}
