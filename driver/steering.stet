@@ -1,0 +1,97 @@
+// Chooses the lines and the trim that bring a camera into step.
+
+import ./format as formats { Format, Period, ticks_per_second }
+import ./settings { Limits, Settings, Trim }
+
+const billion = 1_000_000_000
+
+// A fine correction takes out this fraction of the error in each frame, so it doesn't chase jitter.
+const fine_divisor = 8
+
+// How late a camera's frame began, in ticks. It's negative if the frame was early.
+pub type Lateness = Int where -ticks_per_second / 20 <= it <= ticks_per_second / 20
+
+// A rate in parts per billion, which may be more than a camera's trim can reach.
+pub type Rate = Int where -4 * billion <= it <= 4 * billion
+
+// Where a camera stands against the reference.
+pub data Position {
+  lateness: Lateness,
+
+  // The reference's period, by the camera's untrimmed clock.
+  period: Period,
+
+  // The trim at which the camera's frames are just as long as the reference's.
+  matching_trim: Rate,
+}
+
+// What to do in one frame. Negative lines are dropped.
+pub data Correction { extra_lines: Int, trim: Trim }
+
+pub fn matching_trim(format: Format, period: Period) -> Rate {
+  rate_to_gain(formats.period(format) - period, period)
+}
+
+// For a camera that's off air and out of step. Whole lines take out most of the error at once, and
+// the clock takes out the rest as fast as it can.
+pub fn coarse(position: Position, limits: Limits) -> Correction {
+  late_lines = lines_to_gain(position, limits)
+  extra_lines = quickest_step(late_lines, limits)
+
+  rest = position.lateness - late_lines * position.period / limits.lines
+  pull = rate_to_gain(rest, position.period) * limits.lines / (limits.lines + extra_lines)
+  Correction { extra_lines, trim: reachable(position.matching_trim + pull, limits) }
+}
+
+// For a camera that's off air and within tolerance.
+pub fn fine(position: Position, limits: Limits) -> Trim {
+  pull = rate_to_gain(position.lateness, position.period) / fine_divisor
+  reachable(position.matching_trim + pull, limits)
+}
+
+// For a camera that's on air, and whose trim is now `trim`.
+pub fn gentle(position: Position, trim: Trim, settings: Settings) -> Trim {
+  step = settings.on_air_step_ppb
+  error = rate_to_gain(position.lateness, position.period)
+
+  // The trim can only come back a step at a time, so a faster approach would overshoot.
+  braking_limit = (error.abs() * step).isqrt()
+  limit = min(settings.on_air_pull_ppb, braking_limit)
+  pull = (error / fine_divisor).clamp(-limit, limit)
+  reachable(position.matching_trim + pull, settings.limits).clamp(trim - step, trim + step)
+}
+
+// Rounds the lateness to whole lines. A crystal that's off leaves the trim more room on one side,
+// so this rounds to whichever side the clock can make up sooner, and not to the nearer one.
+fn lines_to_gain(position: Position, limits: Limits) -> Int {
+  scaled = position.lateness * limits.lines
+  still_late = scaled.floor_mod(position.period)
+  then_early = position.period - still_late
+
+  center = reachable(position.matching_trim, limits)
+  room_to_speed_up = limits.max_trim_ppb - center
+  room_to_slow_down = limits.max_trim_ppb + center
+  is_early_sooner = then_early * room_to_speed_up < still_late * room_to_slow_down
+  scaled.floor_div(position.period) + Int(is_early_sooner)
+}
+
+// A late camera can catch up by dropping lines, or wait for the next pulse by adding them. Returns
+// this frame's share of the way that takes fewer frames, or else fewer lines.
+fn quickest_step(late_lines: Int, limits: Limits) -> Int {
+  to_drop = late_lines.floor_mod(limits.lines)
+  to_add = limits.lines - to_drop
+  dropping = (to_drop.ceil_div(limits.max_lines_dropped), to_drop)
+  adding = (to_add.ceil_div(limits.max_lines_added), to_add)
+  if dropping <= adding {
+    -min(to_drop, limits.max_lines_dropped)
+  } else {
+    min(to_add, limits.max_lines_added)
+  }
+}
+
+// How much faster a clock has to run to gain these ticks in one frame.
+fn rate_to_gain(ticks: Lateness, period: Period) -> Rate { ticks * 1_000_000 / (period / 1000) }
+
+fn reachable(trim: Int, limits: Limits) -> Trim {
+  trim.clamp(-limits.max_trim_ppb, limits.max_trim_ppb)
+}
