@@ -1,0 +1,104 @@
+// A simulated camera. It shares no arithmetic with the driver, so that it can judge it, and it
+// panics if the driver asks for something that would damage the picture.
+
+import ../genlock { Camera, Format, Frame, Limits, Trim }
+
+// The simulation counts in femtoseconds.
+pub const ns: i128 = 1_000_000
+pub const second: i128 = 1_000_000_000 * ns
+
+const billion: i128 = 1_000_000_000
+
+// Pulses that arrive while the queue is this full are lost.
+const queue_size = 32
+
+// How fast a crystal runs, in parts per billion. A real one is within about 50,000.
+pub type CrystalError = Int where -1_000_000 <= it <= 1_000_000
+
+pub type SimulatedCamera {
+  pub crystal_ppb: CrystalError,
+  pub readonly is_on_air: Bool = false,
+  pub readonly format: Format,
+  pub readonly trim: Trim = 0,
+  pub readonly extra_lines: Int = 0,
+
+  // These two are by the true time, which the driver never sees.
+  pub readonly now: i128,
+  pub readonly frame_began: i128,
+  limits: Limits,
+
+  // These two are by the camera's own clock.
+  count: i128,
+  frame_start: i128,
+  pulses: Deque<u64> = Deque(),
+}
+
+// The camera is switched on at `now`, and begins a frame, with its timestamps at `counter`.
+pub fn SimulatedCamera.new(
+  format: Format,
+  limits: Limits,
+  crystal_ppb: CrystalError,
+  now: i128,
+  counter: u64,
+) -> SimulatedCamera {
+  count = i128(counter) * ns
+  SimulatedCamera { crystal_ppb, format, now, frame_began: now, limits, count, frame_start: count }
+}
+
+// Runs until that time, or until a new frame begins. Returns whether one did.
+pub fn SimulatedCamera.run_until(edit self, time: i128) -> Bool {
+  require time >= @now
+
+  lines = @limits.lines
+  length = second * @format.seconds * (lines + @extra_lines) / (@format.frames * lines)
+  frame_end = max(@frame_start + length, @count)
+  rate = (billion + @crystal_ppb) * (billion + @trim)
+  ends_at = @now + (frame_end - @count) * billion * billion / rate
+  if time < ends_at {
+    @count += (time - @now) * rate / (billion * billion)
+    @now = time
+    return false
+  }
+
+  (@now, @frame_began) = (ends_at, ends_at)
+  (@count, @frame_start) = (frame_end, frame_end)
+  @extra_lines = 0
+  true
+}
+
+// A pulse arrives now, and noise on its edge moves its timestamp by `jitter_ns`.
+pub fn SimulatedCamera.receive_pulse(edit self, jitter_ns: Int) {
+  if @pulses.size < queue_size { @pulses.push_back(u64.wrap(@count / ns + jitter_ns)) }
+}
+
+pub fn SimulatedCamera.set_on_air(edit self, is_on_air: Bool) {
+  if is_on_air and @extra_lines != 0 { panic("a camera went on air with lines to add or drop") }
+  @is_on_air = is_on_air
+}
+
+pub SimulatedCamera is Camera {
+  fn frame(self) -> Frame {
+    Frame { start: u64.wrap(@frame_start / ns), format: @format, trim: @trim }
+  }
+
+  fn next_pulse(edit self) -> u64? { @pulses.pop_front() }
+
+  fn set_trim(edit self, trim: Trim) {
+    if trim.abs() > @limits.max_trim_ppb { panic("the trim is beyond the clock's range") }
+    @trim = trim
+  }
+
+  fn set_format(edit self, format: Format) {
+    if @is_on_air { panic("the format was set on air") }
+    @format = format
+  }
+
+  fn set_extra_lines(edit self, lines: Int) {
+    if @is_on_air and lines != 0 { panic("lines were added or dropped on air") }
+    if not (-@limits.max_lines_dropped <= lines <= @limits.max_lines_added) {
+      panic("a frame can't gain or lose that many lines")
+    }
+
+    @extra_lines = lines
+  }
+}
