@@ -22,6 +22,9 @@ const max_memory = 32
 // After this many beats in a row with no pulse where it was expected, the prediction is in doubt.
 const misses_to_doubt = 3
 
+// A tracker starts from this many pulses.
+const pulses_to_start = 4
+
 pub type Tracker {
   pub readonly format: Format,
   pub readonly period: Period,
@@ -33,8 +36,11 @@ pub type Tracker {
 
   // How late the pulse that's nearest to `due` was, of those heard so far.
   nearest: Offset? = none,
-  memory: Int where 4 <= it <= max_memory = 4,
+  memory: Int where pulses_to_start <= it <= max_memory = pulses_to_start,
+
+  // Beats in a row that had no pulse within tolerance, and pulses in a row that were on no beat.
   misses: Int where 0 <= it <= misses_to_doubt = 0,
+  strays: Int where 0 <= it <= pulses_to_start = 0,
 }
 
 const max_offset = (100_000 + stray_margin_ns) * ticks_per_ns
@@ -49,9 +55,14 @@ pub fn Tracker.new(format: Format, period: Period, pulse: Time, tolerance: Toler
 // Whether the last few pulses were lost, or came somewhere else.
 pub fn Tracker.is_in_doubt(self) -> Bool { @misses == misses_to_doubt }
 
+// Whether enough pulses in a row have been off the beat to start another tracker. With any fewer,
+// its first period would be measured across the reference's jump.
+pub fn Tracker.has_lost_the_beat(self) -> Bool { @strays == pulses_to_start }
+
 pub fn Tracker.hear(edit self, pulse: Time) {
   @pass_beats_before(pulse)
   offset = pulse - @due
+  @strays = if offset.abs() <= @tolerance { 0 } else { min(@strays + 1, pulses_to_start) }
   if not (-@window() <= offset <= @window()) { return }
 
   // A stray may come just before the real pulse, so nothing is learned until the window has closed.
