@@ -5,9 +5,12 @@ pub module
 // This runs in a camera's frame interrupt, so nothing that the hardware reports may crash it.
 must not panic
 
-import ./driver/format as formats
-import ./driver/lock
+import ./driver/format as formats { ticks_per_ns }
+import ./driver/lock { Lock, Verdict }
+import ./driver/reference { Reference }
 import ./driver/settings as options
+import ./driver/steering { Position }
+import ./driver/timestamps { FrameCheck }
 
 pub type Format = formats.Format
 pub type Settings = options.Settings
@@ -15,6 +18,7 @@ pub type Limits = options.Limits
 pub type Trim = options.Trim
 pub type Pull = options.Pull
 pub type Lines = options.Lines
+pub type CableDelay = options.CableDelay
 pub type LockFrames = lock.LockFrames
 pub type CoastFrames = lock.CoastFrames
 
@@ -38,3 +42,128 @@ pub port Camera {
 
 // When the frame in progress began, and how the camera is set now.
 pub data Frame { start: u64, format: Format, trim: Trim }
+
+pub table Status | is_safe: Bool {
+  // No steady pulses are arriving.
+  no_reference   | false
+
+  // The camera is on air in another format than the reference's, so it can't be corrected yet.
+  wrong_format   | false
+
+  // The trim can't make the camera's clock match the reference.
+  out_of_range   | false
+  locking        | false
+  locked         | true
+
+  // The camera was locked, and is running at the rate that it learned while pulses are lost.
+  coasting       | true
+}
+
+// Noise on the cable mustn't keep the driver reading forever. Any more wait for the next frame.
+const max_pulses_per_frame = 64
+
+// Drives one camera.
+pub type Driver {
+  pub readonly settings: Settings,
+  pub readonly is_on_air: Bool,
+  pub readonly status: Status = :no_reference,
+  reference: Reference,
+  lock: Lock = :seeking(0),
+
+  // The frame that was in progress at the last call. Its pulse mostly arrives after that call.
+  latest: FrameCheck? = none,
+}
+
+// `is_on_air` has no default, since a driver may be restarted while its camera is live.
+pub fn Driver.new(settings: Settings, is_on_air: Bool) -> Driver {
+  Driver { settings, is_on_air, reference: Reference.new(settings.tolerance_ns * ticks_per_ns) }
+}
+
+// The reference's format, once it's been recognized.
+pub fn Driver.format(self) -> Format? { @reference.format() }
+
+// Call this before the switcher cuts to the camera. It cancels any step that's under way.
+pub fn Driver.go_on_air(edit self) uses Camera {
+  @is_on_air = true
+  Camera.set_extra_lines(0)
+}
+
+// Call this after the switcher has cut away.
+pub fn Driver.go_off_air(edit self) { @is_on_air = false }
+
+// Call this as each frame begins. It reads the camera's pulses, corrects it, and returns its
+// status.
+pub fn Driver.on_frame(edit self) -> Status uses Camera {
+  frame = Camera.frame()
+
+  // A second call in one frame mustn't count toward the lock, or take a second step.
+  if @latest?.start == frame.start { return @status }
+
+  last_frame = @read_pulses(frame)
+  tracker = @reference.tracker else {
+    @lock = :seeking(0)
+    @status = :no_reference
+    return @status
+  }
+
+  position = steering.position(tracker, @settings.cable_delay_ns)
+  is_right_format = frame.format == tracker.format
+  is_in_range = position.matching_trim.abs() <= @settings.limits.max_trim_ppb
+  is_close = position.lateness.abs() <= @settings.tolerance_ns * ticks_per_ns
+
+  // The last frame has to be measured as within tolerance, and this one predicted to be.
+  verdict = if is_right_format and is_in_range and is_close { last_frame } else { :outside }
+  @lock = lock.next(@lock, verdict, @settings.lock_frames, @settings.coast_frames)
+
+  if @is_on_air {
+    // In another format there's no phase to aim at, so only the clock's rate is matched.
+    aim = if is_right_format { position } else { Position { ..position, lateness: 0 } }
+    Camera.set_trim(steering.gentle(aim, frame.trim, @settings))
+  } else if is_right_format and is_close {
+    Camera.set_trim(steering.fine(position, @lock is :holding(_), @settings.limits))
+  } else {
+    if not is_right_format { Camera.set_format(tracker.format) }
+    correction = steering.coarse(position, @settings.limits)
+    Camera.set_extra_lines(correction.extra_lines)
+    Camera.set_trim(correction.trim)
+  }
+
+  @status = match @lock {
+    :holding(0) => :locked
+    :holding(_) => :coasting
+    :seeking(_) if not @reference.is_present() => :no_reference
+    :seeking(_) if @is_on_air and not is_right_format => :wrong_format
+    :seeking(_) if not is_in_range => :out_of_range
+    :seeking(_) => :locking
+  }
+
+  @status
+}
+
+// Passes the new pulses to the reference, and returns what they show of the frame that just ended.
+fn Driver.read_pulses(edit self, frame: Frame) -> Verdict {
+  var current = FrameCheck.new(frame.start, @settings.cable_delay_ns)
+  var previous = copy (@latest else current)
+  var elapsed = timestamps.untrimmed_ticks(previous.start, frame.start, frame.trim) else -1
+
+  // The counter was reset, or the driver wasn't called for a long time.
+  if elapsed < 0 {
+    @reference.forget_timing()
+    (previous, elapsed) = (copy current, 0)
+  }
+
+  for _ in 0..max_pulses_per_frame {
+    pulse = Camera.next_pulse() else break
+    previous.hear(pulse)
+    current.hear(pulse)
+    time = timestamps.untrimmed_ticks(previous.start, pulse, frame.trim) else continue
+    @reference.hear(time)
+  }
+
+  @reference.advance(elapsed)
+  @latest = current
+
+  // If a call was missed, then a frame went by unseen, and it can't be part of a run.
+  verdict = previous.verdict(@settings.tolerance_ns)
+  if verdict is :within and not formats.fits(frame.format, elapsed) { :unmeasured } else { verdict }
+}

@@ -13,10 +13,12 @@ pub type Pull = Int where 1 <= it <= max_trim
 // Cameras count their lines in 16 bits.
 pub type Lines = Int where 1 <= it <= 65_535
 
+// In nanoseconds. The limit is 200 km of fiber, and keeps the delay well under a frame.
+pub type CableDelay = Int where 0 <= it <= 1_000_000
+
 pub data Settings {
-  // How long a pulse takes to reach the camera, which is about 5 ns for a meter of cable. The limit
-  // is 200 km of fiber, and keeps the delay well under a frame.
-  cable_delay_ns: Int where 0 <= it <= 1_000_000 = 0,
+  // How long a pulse takes to reach the camera, which is about 5 ns for a meter of cable.
+  cable_delay_ns: CableDelay = 0,
 
   // A frame is within tolerance if it begins this close to the reference.
   tolerance_ns: Int where 1 <= it <= 100_000 = 500,

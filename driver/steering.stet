@@ -1,7 +1,8 @@
 // Chooses the lines and the trim that bring a camera into step.
 
-import ./format as formats { Format, Period, ticks_per_second }
-import ./settings { Limits, Settings, Trim }
+import ./format as formats { Format, Period, ticks_per_ns, ticks_per_second }
+import ./settings { CableDelay, Limits, Settings, Trim }
+import ./tracker { Tracker }
 
 const billion = 1_000_000_000
 
@@ -28,7 +29,19 @@ pub data Position {
 // What to do in one frame. Negative lines are dropped.
 pub data Correction { extra_lines: Int, trim: Trim }
 
-pub fn matching_trim(format: Format, period: Period) -> Rate {
+// The reference's frame began one cable delay before its pulse is due.
+pub fn position(tracker: Tracker, cable_delay_ns: CableDelay) -> Position {
+  period = tracker.period
+  rate = matching_trim(tracker.format, period)
+
+  // The delay is in true time, and the untrimmed clock counts a little more or less in that long.
+  true_delay = cable_delay_ns * ticks_per_ns
+  delay = true_delay - true_delay / 1000 * rate / 1_000_000
+  lateness = (delay - tracker.due + period / 2).floor_mod(period) - period / 2
+  Position { lateness, period, matching_trim: rate }
+}
+
+fn matching_trim(format: Format, period: Period) -> Rate {
   rate_to_gain(formats.period(format) - period, period)
 }
 
@@ -43,9 +56,11 @@ pub fn coarse(position: Position, limits: Limits) -> Correction {
   Correction { extra_lines, trim: reachable(position.matching_trim + pull, limits) }
 }
 
-// For a camera that's off air and within tolerance.
-pub fn fine(position: Position, limits: Limits) -> Trim {
-  pull = rate_to_gain(position.lateness, position.period) / fine_divisor
+// For a camera that's off air and within tolerance. Until it's locked, all of the error is taken
+// out at once, so that jitter can't push it back out of tolerance.
+pub fn fine(position: Position, is_locked: Bool, limits: Limits) -> Trim {
+  error = rate_to_gain(position.lateness, position.period)
+  pull = if is_locked { error / fine_divisor } else { error }
   reachable(position.matching_trim + pull, limits)
 }
 

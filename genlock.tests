@@ -1,0 +1,135 @@
+// These tests give the driver exact timestamps, and look at what it asks for. Those in tests/ close
+// the loop with simulated cameras.
+
+const frame_ns: u64 = 40_000_000
+
+// A camera that ignores what it's told, apart from keeping it.
+type ScriptedCamera {
+  start: u64 = 1 << 40,
+  format: Format = :fps_25,
+  trim: Trim = 0,
+  extra_lines: Int = 0,
+  pulses: Deque<u64> = Deque(),
+}
+
+ScriptedCamera is Camera {
+  fn frame(self) -> Frame { Frame { start: @start, format: @format, trim: @trim } }
+  fn next_pulse(edit self) -> u64? { @pulses.pop_front() }
+  fn set_trim(edit self, trim: Trim) { @trim = trim }
+  fn set_format(edit self, format: Format) { @format = format }
+  fn set_extra_lines(edit self, lines: Int) { @extra_lines = lines }
+}
+
+type Bench { driver: Driver, camera: ScriptedCamera = ScriptedCamera {} }
+
+fn Bench.new(settings: Settings = Settings {}, is_on_air: Bool = false) -> Bench {
+  Bench { driver: Driver.new(settings, is_on_air) }
+}
+
+fn Bench.call(edit self) -> Status {
+  with Camera = edit @camera { @driver.on_frame() }
+}
+
+// Runs frames that each have pulses this long after their start, and returns the last status. The
+// trim is put back first, since it has no effect on these timestamps.
+fn Bench.run(edit self, frames: Int, pulses: [u64]) -> Status {
+  for _ in 0..frames {
+    for pulse in pulses { @camera.pulses.push_back(@camera.start +% pulse) }
+    @camera.start = @camera.start +% frame_ns
+    (@camera.trim, @camera.extra_lines) = (0, 0)
+    _ = @call()
+  }
+
+  @driver.status
+}
+
+fn locked_bench() -> Bench {
+  var bench = Bench.new()
+  expect bench.run(20, [0]) == :locked
+  bench
+}
+
+test "lock is reported at the last frame of the run, and no sooner" {
+  lock_frames = each(1, 5, 12)
+  var bench = Bench.new(Settings { lock_frames, cable_delay_ns: 900 })
+  expect bench.run(3, [900]) == :no_reference and bench.driver.format() is none
+  for _ in 1..lock_frames { expect bench.run(1, [900]) == :locking }
+  expect bench.run(1, [900]) == :locked and bench.driver.format() == :fps_25
+}
+
+test "the tolerance is measured from the end of the cable delay" {
+  (pulse, status) = each((1500, Status.locked), (2500, :locked), (1499, :locking), (2501, :locking))
+  var bench = Bench.new(Settings { cable_delay_ns: 2000 })
+  expect bench.run(20, [u64(pulse)]) == status
+}
+
+test "one frame that's measured out of tolerance ends the lock" {
+  var bench = locked_bench()
+  expect bench.run(1, [501]) == :locking
+  expect bench.run(4, [0]) == :locking
+  expect bench.run(1, [0]) == :locked
+}
+
+test "it coasts for the set number of frames, and no more" {
+  var bench = locked_bench()
+  expect bench.run(25, []) == :coasting
+  expect bench.run(1, [0]) == :locked
+  expect bench.run(25, []) == :coasting
+  expect bench.run(1, []) == :no_reference
+  expect bench.run(4, [0]) == :locking
+  expect bench.run(1, [0]) == :locked
+}
+
+test "an early camera gets lines off air, and only a step of trim on air" {
+  var off_air = Bench.new(), on_air = Bench.new(is_on_air: true)
+  _ = off_air.run(4, [8_000_000])
+  _ = on_air.run(4, [8_000_000])
+  expect off_air.camera.extra_lines == 225
+  expect on_air.camera.extra_lines == 0 and on_air.camera.trim == -1000
+}
+
+test "going on air cancels the step that's under way" {
+  var bench = Bench.new()
+  _ = bench.run(4, [8_000_000])
+  with Camera = edit bench.camera { bench.driver.go_on_air() }
+  expect bench.camera.extra_lines == 0
+}
+
+test "a wrong format is reported on air, and mended off air" {
+  var bench = Bench.new(is_on_air: true)
+  bench.camera.format = :fps_50
+  expect bench.run(20, [0]) == :wrong_format and bench.camera.format == :fps_50
+  bench.driver.go_off_air()
+  expect bench.run(1, [0]) == :locking and bench.camera.format == :fps_25
+}
+
+test "calling again in the same frame does nothing" {
+  var bench = Bench.new(is_on_air: true)
+  _ = bench.run(4, [400])
+  trim = bench.camera.trim
+  for _ in 0..10 {
+    expect bench.call() == :locking and bench.camera.trim == trim
+  }
+}
+
+test "a frame that the driver wasn't called for breaks a run, but not a lock" {
+  (frames, after) = each((7, Status.locking), (20, :coasting))
+  var bench = Bench.new()
+  _ = bench.run(frames, [0])
+  bench.camera.pulses.push_back(bench.camera.start)
+  bench.camera.start += frame_ns
+  expect bench.run(1, [0]) == after
+}
+
+test "a counter that jumps ends the lock, until the reference is found again" {
+  var bench = locked_bench()
+  bench.camera.start = each(0, 1 << 41, u64.max_value() - 3 * frame_ns)
+  expect bench.run(1, [0]) == :no_reference and bench.driver.format() == :fps_25
+  expect bench.run(7, [0]) == :locked
+}
+
+test "a flood of pulses doesn't hold the driver up" {
+  var bench = Bench.new()
+  expect bench.run(1, List.filled(1000, u64(5))) == :no_reference
+  expect bench.camera.pulses.size == 1000 - max_pulses_per_frame
+}
