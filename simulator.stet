@@ -1,0 +1,198 @@
+// A simulated studio: a reference, and cameras that each have a cable and a driver. It knows the
+// true time, so it can say how far out each camera really is. A run is repeated exactly by its
+// seed.
+
+pub module
+
+import random
+import ./genlock { CableDelay, Camera, Driver, Format, Settings, Status, Trim }
+import ./sim/camera as hardware { SimulatedCamera, ns, second }
+import ./sim/generator { Generator }
+
+pub type CrystalError = hardware.CrystalError
+pub type Percent = Int where 0 <= it <= 100
+
+// Cameras are numbered from 0, in the order that they were added.
+pub type CameraId = Size
+
+pub data CameraSetup {
+  settings: Settings = Settings {},
+  crystal_ppb: CrystalError = 0,
+
+  // The cable's real delay, if it isn't what the settings say.
+  real_delay_ns: CableDelay? = none,
+
+  // How the camera starts: its format, and the value of its timestamp counter.
+  format: Format = :fps_25,
+  counter: u64 = 0,
+
+  // How long after each frame begins the driver is called.
+  latency: Duration where 0s <= it <= 10ms = 20us,
+}
+
+// What goes wrong on the cables. Each camera's cable has its own luck.
+pub data Noise {
+  // Each timestamp is off by up to this much, either way.
+  jitter_ns: Int where 0 <= it <= 1_000_000 = 0,
+
+  // The chances that a frame's pulse is lost, and that the frame has a stray one.
+  lost_percent: Percent = 0,
+  stray_percent: Percent = 0,
+}
+
+// One camera, just after its driver was called for a frame.
+pub data Reading {
+  camera: CameraId,
+  is_on_air: Bool,
+  status: Status,
+  detected_format: Format?,
+  trim: Trim,
+  extra_lines: Int,
+
+  // How late the frame really began, against the reference.
+  error_ns: Int,
+}
+
+pub type Studio {
+  pub noise: Noise = Noise {},
+  now: i128 = 0,
+  generator: Generator,
+  rigs: List<Rig> = [],
+  rng: random.Rng,
+}
+
+pub fn Studio.new(format: Format, seed: Int = 0) -> Studio {
+  Studio { generator: Generator.new(format, 0), rng: random.new(seed) }
+}
+
+// Switches a camera on, off air. Its first frame begins now.
+pub fn Studio.add_camera(edit self, setup: CameraSetup = CameraSetup {}) -> CameraId {
+  limits = setup.settings.limits
+  @rigs.push(Rig {
+    camera: SimulatedCamera.new(setup.format, limits, setup.crystal_ppb, @now, setup.counter),
+    driver: Driver.new(setup.settings, is_on_air: false),
+    cable_delay: ns * (setup.real_delay_ns else setup.settings.cable_delay_ns),
+    latency: span(setup.latency),
+  })
+
+  @rigs.size - 1
+}
+
+pub fn Studio.status(self, camera: CameraId) -> Status { @rigs[camera].driver.status }
+
+// Puts one camera on air, whether or not it's safe, and takes the others off.
+pub fn Studio.cut_to(edit self, camera: CameraId) {
+  require camera < @rigs.size
+
+  for id in 0..@rigs.size { @rigs[id].set_on_air(id == camera) }
+}
+
+// Replaces the reference with one whose first pulse comes after this long.
+pub fn Studio.switch_reference(edit self, format: Format, after: Duration) {
+  require after >= 0s
+
+  @generator = Generator.new(format, @now + span(after))
+}
+
+// Sends a stray pulse down every cable.
+pub fn Studio.send_stray(edit self) {
+  for edit rig in @rigs { rig.send(@now, 0) }
+}
+
+// Changes a camera's crystal, as warming up does.
+pub fn Studio.set_crystal(edit self, camera: CameraId, crystal_ppb: CrystalError) {
+  @rigs[camera].camera.crystal_ppb = crystal_ppb
+}
+
+pub fn Studio.run(edit self, duration: Duration) {
+  @watch(duration, _ => {})
+}
+
+// Runs the studio, and passes on a reading for each frame of each camera.
+pub fn Studio.watch(edit self, duration: Duration, see: fn(Reading)) {
+  end = @now + span(duration)
+  while @now < end {
+    @now = min(end, @generator.next_pulse())
+    for id in 0..@rigs.size {
+      while @rigs[id].run_until(@now) { see(@reading(id)) }
+    }
+
+    if @now == @generator.next_pulse() { @send_pulse() }
+  }
+}
+
+fn Studio.send_pulse(edit self) {
+  @generator.send()
+  frame_ns = Int((@generator.next_pulse() - @now) / ns)
+  for edit rig in @rigs {
+    if @rng.below(100) >= @noise.lost_percent {
+      rig.send(@now, @rng.between(-@noise.jitter_ns, @noise.jitter_ns))
+    }
+
+    if @rng.below(100) < @noise.stray_percent { rig.send(@now + ns * @rng.below(frame_ns), 0) }
+  }
+}
+
+fn Studio.reading(self, id: CameraId) -> Reading {
+  rig = @rigs[id]
+  Reading {
+    camera: id,
+    is_on_air: rig.camera.is_on_air,
+    status: rig.driver.status,
+    detected_format: rig.driver.format(),
+    trim: rig.camera.trim,
+    extra_lines: rig.camera.extra_lines,
+    error_ns: Int(@generator.lateness(rig.camera.frame_began) / ns),
+  }
+}
+
+fn span(duration: Duration) -> i128 { second / 1_000_000 * duration.micros() }
+
+// A camera with its cable and its driver.
+type Rig {
+  camera: SimulatedCamera,
+  driver: Driver,
+  cable_delay: i128,
+  latency: i128,
+
+  // The pulses on their way, soonest first.
+  cable: List<Pulse> = [],
+  call_at: i128? = none,
+}
+
+type Pulse { arrives: i128, jitter_ns: Int }
+
+fn Rig.send(edit self, sent: i128, jitter_ns: Int) {
+  arrives = sent + @cable_delay
+  @cable.insert(@cable.partition_point(pulse => pulse.arrives <= arrives), Pulse {
+    arrives,
+    jitter_ns,
+  })
+}
+
+fn Rig.set_on_air(edit self, is_on_air: Bool) {
+  if is_on_air {
+    with Camera = edit @camera { @driver.go_on_air() }
+  }
+
+  @camera.set_on_air(is_on_air)
+  if not is_on_air { @driver.go_off_air() }
+}
+
+// Runs until that time, or until the driver has been called. Returns whether it was.
+fn Rig.run_until(edit self, time: i128) -> Bool {
+  loop {
+    next = min(time, min(@call_at else time, @cable.first()?.arrives else time))
+    if @camera.run_until(next) {
+      @call_at = @camera.now + @latency
+    } else if @cable.first()?.arrives == next {
+      @camera.receive_pulse(@cable.remove(0).jitter_ns)
+    } else if @call_at == next {
+      @call_at = none
+      _ = with Camera = edit @camera { @driver.on_frame() }
+      return true
+    } else {
+      return false
+    }
+  }
+}

@@ -1,0 +1,40 @@
+fn readings(edit studio: Studio, duration: Duration) -> List<Reading> {
+  var all = List<Reading>()
+  studio.watch(duration, reading => all.push(reading))
+  all
+}
+
+test "with no pulses, a camera drifts by its crystal's error" {
+  var studio = Studio.new(:fps_25)
+  studio.noise.lost_percent = 100
+  studio.run(3ms)
+  _ = studio.add_camera(CameraSetup { crystal_ppb: -25_000 })
+  seen = readings(edit studio, 130ms)
+  expect seen.map(reading => reading.error_ns) == [3_001_000, 3_002_000, 3_003_000]
+  expect seen.all(reading => reading.status == :no_reference)
+}
+
+test "a cable that's longer than the driver was told makes its camera that much late" {
+  var studio = Studio.new(:fps_25)
+  _ = studio.add_camera(CameraSetup { real_delay_ns: 1500 })
+  studio.run(2s)
+  expect readings(edit studio, 1s).all(reading => (reading.error_ns - 1500).abs() <= 2)
+}
+
+test "a cut takes the other cameras off air" {
+  var studio = Studio.new(:fps_25)
+  for _ in 0..3 { studio.cut_to(studio.add_camera()) }
+  studio.cut_to(1)
+  expect readings(edit studio, 41ms).map(reading => reading.is_on_air) == [false, true, false]
+}
+
+fn noisy_run(seed: Int) -> List<Reading> {
+  var studio = Studio.new(:fps_50, seed)
+  studio.noise = Noise { jitter_ns: 100, lost_percent: 10, stray_percent: 10 }
+  _ = studio.add_camera()
+  readings(edit studio, 1s)
+}
+
+test "a seed repeats its run" {
+  expect noisy_run(1) == noisy_run(1) and noisy_run(1) != noisy_run(2)
+}
