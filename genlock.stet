@@ -113,7 +113,8 @@ pub fn Driver.on_frame(edit self) -> Status uses Camera {
 
   // The last frame has to be measured as within tolerance, and this one predicted to be.
   verdict = if is_right_format and is_in_range and is_close { last_frame } else { :outside }
-  @lock = lock.next(@lock, verdict, @settings.lock_frames, @settings.coast_frames)
+  max_coast = tracker.coast_limit(@settings.coast_frames)
+  @lock = lock.next(@lock, verdict, @settings.lock_frames, max_coast)
 
   if @is_on_air {
     // In another format there's no phase to aim at, so only the clock's rate is matched.

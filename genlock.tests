@@ -45,7 +45,7 @@ fn Bench.run(edit self, frames: Int, pulses: [u64]) -> Status {
 
 fn locked_bench() -> Bench {
   var bench = Bench.new()
-  expect bench.run(20, [0]) == :locked
+  expect bench.run(40, [0]) == :locked
   bench
 }
 
@@ -78,6 +78,13 @@ test "it coasts for the set number of frames, and no more" {
   expect bench.run(1, []) == :no_reference
   expect bench.run(4, [0]) == :locking
   expect bench.run(1, [0]) == :locked
+}
+
+test "just after it has locked, it coasts only as long as it has been listening" {
+  var bench = Bench.new()
+  expect bench.run(8, [0]) == :locked
+  expect bench.run(8, []) == :coasting
+  expect bench.run(1, []) == :no_reference
 }
 
 test "an early camera gets lines off air, and only a step of trim on air" {

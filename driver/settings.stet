@@ -26,7 +26,7 @@ pub data Settings {
   // Lock is reported after this many frames in a row were within tolerance.
   lock_frames: LockFrames = 5,
 
-  // A locked camera stays safe through this many lost pulses in a row.
+  // A locked camera stays safe through up to this many lost pulses in a row.
   coast_frames: CoastFrames = 25,
 
   // On air, the trim changes by at most this much in a frame.

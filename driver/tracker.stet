@@ -5,6 +5,7 @@
 // count from the start of the camera's current frame, so they never grow.
 
 import ./format as formats { Format, Period, ticks_per_ns, ticks_per_second }
+import ./lock { CoastFrames }
 
 // Ticks from the start of the camera's current frame.
 pub type Time = Int where -ticks_per_second <= it <= ticks_per_second
@@ -58,6 +59,12 @@ pub fn Tracker.is_in_doubt(self) -> Bool { @misses == misses_to_doubt }
 // Whether enough pulses in a row have been off the beat to start another tracker. With any fewer,
 // its first period would be measured across the reference's jump.
 pub fn Tracker.has_lost_the_beat(self) -> Bool { @strays == pulses_to_start }
+
+// A period that was learned from few pulses still has much of their jitter in it, so at first it's
+// only trusted for as many frames as it took to learn.
+pub fn Tracker.coast_limit(self, wanted: CoastFrames) -> CoastFrames {
+  if @memory < max_memory { min(wanted, @memory) } else { wanted }
+}
 
 pub fn Tracker.hear(edit self, pulse: Time) {
   @pass_beats_before(pulse)
