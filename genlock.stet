@@ -99,7 +99,7 @@ pub fn Driver.on_frame(edit self) -> Status uses Camera {
   // A second call in one frame mustn't count toward the lock, or take a second step.
   if @latest?.start == frame.start { return @status }
 
-  last_frame = @read_pulses(frame)
+  ended = @read_pulses(frame)
   tracker = @reference.tracker else {
     @lock = :seeking(0)
     @status = :no_reference
@@ -112,7 +112,12 @@ pub fn Driver.on_frame(edit self) -> Status uses Camera {
   is_close = position.lateness.abs() <= @settings.tolerance_ns * ticks_per_ns
 
   // The last frame has to be measured as within tolerance, and this one predicted to be.
-  verdict = if is_right_format and is_in_range and is_close { last_frame } else { :outside }
+  verdict = if is_right_format and is_in_range and is_close {
+    measure(ended, frame, position, @settings)
+  } else {
+    :outside
+  }
+
   max_coast = tracker.coast_limit(@settings.coast_frames)
   @lock = lock.next(@lock, verdict, @settings.lock_frames, max_coast)
 
@@ -141,9 +146,9 @@ pub fn Driver.on_frame(edit self) -> Status uses Camera {
   @status
 }
 
-// Passes the new pulses to the reference, and returns what they show of the frame that just ended.
-fn Driver.read_pulses(edit self, frame: Frame) -> Verdict {
-  var current = FrameCheck.new(frame.start, @settings.cable_delay_ns)
+// Passes the new pulses to the reference, and returns the check of the frame that just ended.
+fn Driver.read_pulses(edit self, frame: Frame) -> FrameCheck {
+  var current = FrameCheck.new(frame.start, @settings.cable_delay_ns, frame.trim)
   var previous = copy (@latest else current)
   var elapsed = timestamps.untrimmed_ticks(previous.start, frame.start, frame.trim) else -1
 
@@ -163,8 +168,16 @@ fn Driver.read_pulses(edit self, frame: Frame) -> Verdict {
 
   @reference.advance(elapsed)
   @latest = current
+  previous
+}
+
+// What the pulses show of the frame that ended as `next` began.
+fn measure(ended: FrameCheck, next: Frame, position: Position, settings: Settings) -> Verdict {
+  verdict = ended.verdict(settings.tolerance_ns, next.trim, position.matching_trim)
 
   // If a call was missed, then a frame went by unseen, and it can't be part of a run.
-  verdict = previous.verdict(@settings.tolerance_ns)
-  if verdict is :within and not formats.fits(frame.format, elapsed) { :unmeasured } else { verdict }
+  is_one_frame = timestamps.ns_between(ended.start, next.start) is some(length)
+    and formats.fits(next.format, length * ticks_per_ns)
+
+  if verdict is :within and not is_one_frame { :unmeasured } else { verdict }
 }

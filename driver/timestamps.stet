@@ -2,7 +2,8 @@
 
 import ./format { ticks_per_ns }
 import ./lock { Verdict }
-import ./settings { Trim }
+import ./settings { CableDelay, Trim }
+import ./steering { Rate }
 import ./tracker { Time, stray_margin_ns }
 
 // Timestamps that are further apart than this, which is many frames, can't be related.
@@ -21,28 +22,40 @@ pub fn untrimmed_ticks(from: u64, to: u64, trim: Trim) -> Time? {
 }
 
 // Checks one frame against the pulses themselves, so that lock never rests on a prediction alone.
+// The frame is in step if a pulse arrives one cable delay after its start.
 pub type FrameCheck {
   pub readonly start: u64,
+  pub readonly cable_delay_ns: CableDelay,
 
-  // The frame is in step if a pulse arrives one cable delay after its start.
-  pub readonly pulse_due: u64,
-  pub readonly nearest_ns: Int? = none,
+  // How far from that time the nearest pulse was.
+  pub readonly nearest_ns: Size? = none,
+  first_trim: Trim,
 }
 
-pub fn FrameCheck.new(start: u64, cable_delay_ns: Size) -> FrameCheck {
-  FrameCheck { start, pulse_due: start +% u64(cable_delay_ns) }
+pub fn FrameCheck.new(start: u64, cable_delay_ns: CableDelay, trim: Trim) -> FrameCheck {
+  FrameCheck { start, cable_delay_ns, first_trim: trim }
 }
 
 pub fn FrameCheck.hear(edit self, pulse: u64) {
-  offset = ns_between(@pulse_due, pulse) else return
-  if @nearest_ns is some(nearest) and nearest <= offset.abs() { return }
-  @nearest_ns = offset.abs()
+  distance = ((ns_between(@start, pulse) else return) - @cable_delay_ns).abs()
+  if @nearest_ns is some(nearest) and nearest <= distance { return }
+  @nearest_ns = distance
 }
 
-pub fn FrameCheck.verdict(self, tolerance_ns: Size) -> Verdict {
+// `last_trim` is the one that the frame ended with.
+pub fn FrameCheck.verdict(
+  self,
+  tolerance_ns: Size,
+  last_trim: Trim,
+  matching_trim: Rate,
+) -> Verdict {
   nearest = @nearest_ns else return :unmeasured
-  if nearest <= tolerance_ns { return :within }
 
-  // One that's further off is a stray, and this frame's own pulse was lost.
-  if nearest <= tolerance_ns + stray_margin_ns { :outside } else { :unmeasured }
+  // One that's this far off is a stray, and the frame's own pulse was lost.
+  if nearest > tolerance_ns + stray_margin_ns { return :unmeasured }
+
+  // A clock that's being pulled miscounts the cable delay, which matters on a very long cable.
+  pull = max((@first_trim - matching_trim).abs(), (last_trim - matching_trim).abs())
+  doubt_ns = @cable_delay_ns * pull / 1_000_000_000
+  if nearest + doubt_ns <= tolerance_ns { :within } else { :outside }
 }
