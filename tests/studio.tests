@@ -1,0 +1,254 @@
+// These tests close the loop, and judge the driver by the simulator's true time. A simulated camera
+// panics if its lines or its format change on air, so every test here checks that too.
+
+import genlock { Format, Limits, Settings }
+import ../simulator { CameraSetup, Noise, Reading, Studio }
+
+fn readings(edit studio: Studio, duration: Duration) -> List<Reading> {
+  var all = List<Reading>()
+  studio.watch(duration, reading => all.push(reading))
+  all
+}
+
+fn frames(format: Format, count: Int) -> Duration { 1s * count * format.seconds / format.frames }
+
+// One camera that has been locked for a while.
+fn settled(format: Format, setup: CameraSetup = CameraSetup { crystal_ppb: 37_000 }) -> Studio {
+  var studio = Studio.new(format)
+  studio.noise.jitter_ns = 50
+  _ = studio.add_camera(setup)
+  studio.run(3s)
+  expect studio.status(0) == :locked
+  studio
+}
+
+fn is_in_step(reading: Reading) -> Bool { reading.status.is_safe and reading.error_ns.abs() <= 500 }
+
+// Checks that the first safe reading ends a run of frames that truly were within tolerance, and
+// that the camera stays locked. Returns how many frames came before it.
+fn frames_to_lock(seen: [Reading]) -> Int {
+  first = seen.find_where(reading => reading.status.is_safe) else panic("it never locked")
+
+  // The driver can only measure a frame to within the 50 ns of jitter.
+  expect seen[first - 5..first].all(reading => reading.error_ns.abs() <= 550)
+  expect seen[first..].all(is_in_step)
+  first
+}
+
+data Start {
+  reference: Format,
+  format: Format,
+  phase_us: u16,
+  crystal_ppb: Int where -80_000 <= it <= 80_000,
+  cable_delay_ns: genlock.CableDelay,
+  counter: u64,
+  latency_us: Int where 0 <= it <= 1000,
+}
+
+fn Start.setup(self) -> CameraSetup {
+  CameraSetup {
+    settings: Settings { cable_delay_ns: @cable_delay_ns },
+    crystal_ppb: @crystal_ppb,
+    format: @format,
+    counter: @counter,
+    latency: 1us * @latency_us,
+  }
+}
+
+test "from any start, a camera locks within 12 frames of the fourth pulse" (
+  start: Start,
+  seed: u16,
+) {
+  var studio = Studio.new(start.reference, seed)
+  studio.noise.jitter_ns = 50
+  studio.run(1us * Int(start.phase_us))
+  _ = studio.add_camera(start.setup())
+  studio.run(frames(start.reference, 4) + 1us * (start.cable_delay_ns / 1000 + 1))
+  expect not studio.status(0).is_safe
+  seen = readings(edit studio, 2s)
+  expect seen.find_where(reading => reading.status.is_safe) is some(first) and first <= 12
+  expect seen.all(reading => is_in_step(reading) or not reading.status.is_safe)
+  expect seen[12..].all(
+    reading => is_in_step(reading) and reading.detected_format == start.reference
+  )
+}
+
+test "lock follows a run of frames that truly were within tolerance" (start: Start) {
+  var studio = Studio.new(start.reference)
+  studio.noise.jitter_ns = 50
+  studio.run(1us * Int(start.phase_us))
+  _ = studio.add_camera(start.setup())
+  _ = frames_to_lock(readings(edit studio, 2s))
+}
+
+test "cameras on cables from nothing to 200 km begin their frames within 10 ns of each other" {
+  var studio = Studio.new(each(Format.all))
+  for (cable_delay_ns, crystal_ppb) in [(0, 0), (1500, -60_000), (1_000_000, 60_000)] {
+    studio.run(7ms)
+    _ = studio.add_camera(CameraSetup { settings: Settings { cable_delay_ns }, crystal_ppb })
+  }
+
+  studio.run(3s)
+  expect readings(edit studio, 1s).all(seen => seen.status == :locked and seen.error_ns.abs() <= 5)
+}
+
+test "a perfect crystal at a fractional rate needs no trim, and doesn't drift in ten minutes" {
+  var studio = Studio.new(each(Format.fps_23_98, :fps_29_97, :fps_59_94))
+  studio.run(11ms)
+  _ = studio.add_camera()
+  studio.run(5s)
+  studio.watch(10m, seen => {
+    expect seen.status == :locked and seen.extra_lines == 0
+    expect seen.error_ns.abs() <= 2 and seen.trim.abs() <= 20
+  })
+}
+
+test "a camera that can only add a few lines still gets there" {
+  limits = Limits { lines: 525, max_lines_added: 8, max_lines_dropped: 4 }
+  var studio = Studio.new(:fps_29_97)
+  studio.run(1ms * each(1, 11, 12, 17, 32))
+  _ = studio.add_camera(CameraSetup { settings: Settings { limits }, format: :fps_29_97 })
+
+  // The furthest that it has to go is 525 / (8 + 4) frames of steps.
+  expect frames_to_lock(readings(edit studio, 4s)) <= 44 + 15
+}
+
+test "a crystal that the trim can't make up for is reported, and never called safe" {
+  var studio = Studio.new(:fps_50)
+  _ = studio.add_camera(CameraSetup { crystal_ppb: each(-300_000, 101_000) })
+  studio.run(200ms)
+  expect readings(edit studio, 30s).all(reading => reading.status == :out_of_range)
+}
+
+test "it coasts through 25 lost pulses, and stays in step" {
+  format = each(Format.all)
+  var studio = settled(format)
+  studio.noise.lost_percent = 100
+  seen = readings(edit studio, frames(format, 25))
+  expect seen.all(is_in_step) and studio.status(0) == :coasting
+  studio.noise.lost_percent = 0
+  expect readings(edit studio, 1s).all(is_in_step) and studio.status(0) == :locked
+}
+
+test "after a long outage it isn't safe, but has held its rate, and locks again" {
+  var studio = settled(:fps_50)
+  studio.noise.lost_percent = 100
+  studio.run(1s)
+  expect readings(edit studio, 60s).all(reading => {
+    reading.status == :no_reference and reading.error_ns.abs() < 5000 and reading.extra_lines == 0
+  })
+
+  studio.noise.lost_percent = 0
+  expect frames_to_lock(readings(edit studio, 1s)) <= 16
+}
+
+type OutageStart = Int where 100 <= it <= 1500
+
+test "an outage at any moment never leaves a camera safe and out of step" (
+  start: Start,
+  outage_ms: OutageStart,
+  seed: u16,
+) {
+  var studio = Studio.new(start.reference, seed)
+  studio.noise.jitter_ns = 100
+  _ = studio.add_camera(start.setup())
+  studio.run(1ms * outage_ms)
+  studio.noise.lost_percent = 100
+  expect readings(edit studio, 2s).all(reading => is_in_step(reading) or not reading.status.is_safe)
+}
+
+test "a stray pulse anywhere in a frame changes neither the format nor the lock" {
+  format = each(Format.all)
+  var studio = settled(format)
+
+  // The strays step through the frame, and land halfway through it, among other places.
+  studio.run(frames(format, 200) - 3s)
+  for _ in 0..20 {
+    studio.send_stray()
+    seen = readings(edit studio, frames(format, 101) / 20)
+    expect seen.all(reading => reading.status == :locked and reading.detected_format == format)
+  }
+}
+
+test "a bad cable costs neither the format nor the lock" {
+  format = each(Format.all)
+  var studio = settled(format)
+  studio.noise = Noise { jitter_ns: 100, lost_percent: 30, stray_percent: 10 }
+  studio.watch(20s, reading => {
+    expect is_in_step(reading) and reading.detected_format == format
+  })
+}
+
+test "on air, it follows a crystal that warms up by 0.5 ppm a second" {
+  var studio = settled(each(Format.fps_23_98, :fps_60))
+  studio.cut_to(0)
+  for tenth in 0..300 {
+    studio.set_crystal(0, 37_000 - 50 * tenth)
+    expect readings(edit studio, 100ms).all(is_in_step)
+  }
+}
+
+test "when the reference jumps, the live camera glides after it, and the others step" {
+  var studio = settled(:fps_50)
+  spare = studio.add_camera()
+  studio.run(1s)
+  studio.cut_to(0)
+  studio.switch_reference(:fps_50, after: 20ms + 300us)
+  studio.run(400ms)
+  expect studio.status(0) == :locking and studio.status(spare) == :locked
+
+  // At 10 ppm, 300 us takes 30 s.
+  live = readings(edit studio, 32s).filter(reading => reading.is_on_air)
+  expect live.all(reading => (reading.trim + 37_000).abs() <= 11_000 and reading.error_ns < 100)
+  expect frames_to_lock(live) > 1400
+}
+
+test "a new format is followed off air, and on air it waits for the cut" {
+  (from, to) = each((Format.fps_30, Format.fps_29_97), (:fps_50, :fps_25), (:fps_24, :fps_60))
+  var studio = settled(from)
+  spare = studio.add_camera()
+  studio.cut_to(0)
+  studio.switch_reference(to, after: each(0ms, 5ms))
+  studio.run(2s)
+  expect studio.status(0) == :wrong_format and studio.status(spare) == :locked
+  studio.cut_to(spare)
+  studio.run(frames(to, 13))
+  expect studio.status(0) == :locked
+}
+
+type Event = wait(u8) | cut(Bool) | stray | switch(Format, u16) | noise(Noise)
+
+test "whatever happens, a live camera's trim moves gently, and all lock once it's calm" (
+  starts: (Start, Start),
+  events: List<Event>,
+) {
+  var studio = Studio.new(starts.0.reference), trims = [0, 0]
+  _ = studio.add_camera(starts.0.setup())
+  _ = studio.add_camera(starts.1.setup())
+  for event in events {
+    match event {
+      :wait(ms) => studio.watch(1ms * Int(ms), reading => {
+        if reading.is_on_air { expect (reading.trim - trims[reading.camera]).abs() <= 1000 }
+        if reading.status.is_safe { expect reading.extra_lines == 0 }
+        trims[reading.camera] = reading.trim
+      })
+      :cut(is_second) => studio.cut_to(Int(is_second))
+      :stray => studio.send_stray()
+      :switch(format, us) => studio.switch_reference(format, 1us * Int(us))
+      :noise(noise) => studio.noise = noise
+    }
+  }
+
+  studio.noise = Noise {}
+  studio.cut_to(studio.add_camera())
+  studio.run(2s)
+  expect readings(edit studio, 1s).all(reading => reading.is_on_air or is_in_step(reading))
+}
+
+test "a very long cable doesn't let a frame count toward the lock while the clock is being pulled" {
+  var studio = Studio.new(:fps_24)
+  studio.noise.jitter_ns = 50
+  settings = Settings { cable_delay_ns: 990_352 }
+  _ = studio.add_camera(CameraSetup { settings, crystal_ppb: -79_845, latency: 790us })
+  _ = frames_to_lock(readings(edit studio, 2s))
+}
