@@ -177,6 +177,11 @@ fn Rig.set_on_air(edit self, is_on_air: Bool) {
 
   @camera.set_on_air(is_on_air)
   if not is_on_air { @driver.go_off_air() }
+  @check_for_misuse()
+}
+
+fn Rig.check_for_misuse(self) {
+  if @camera.misuse is some(misuse) { panic("the driver misused its camera: {misuse}") }
 }
 
 // Runs until that time, or until the driver has been called. Returns whether it was.
@@ -190,6 +195,7 @@ fn Rig.run_until(edit self, time: i128) -> Bool {
     } else if @call_at == next {
       @call_at = none
       _ = with Camera = edit @camera { @driver.on_frame() }
+      @check_for_misuse()
       return true
     } else {
       return false

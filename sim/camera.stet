@@ -1,5 +1,5 @@
 // A simulated camera. It shares no arithmetic with the driver, so that it can judge it, and it
-// panics if the driver asks for something that would damage the picture.
+// notes if the driver asks for something that would damage the picture.
 
 import ../genlock { Camera, Format, Frame, Limits, Trim }
 
@@ -15,12 +15,16 @@ const queue_size = 32
 // How fast a crystal runs, in parts per billion. A real one is within about 50,000.
 pub type CrystalError = Int where -1_000_000 <= it <= 1_000_000
 
+// The camera notes these and doesn't panic, since it's called by a driver that mustn't.
+pub type Misuse = lines_on_air | format_on_air | too_many_lines | trim_out_of_range
+
 pub type SimulatedCamera {
   pub crystal_ppb: CrystalError,
   pub readonly is_on_air: Bool = false,
   pub readonly format: Format,
   pub readonly trim: Trim = 0,
   pub readonly extra_lines: Int = 0,
+  pub readonly misuse: Misuse? = none,
 
   // These two are by the true time, which the driver never sees.
   pub readonly now: i128,
@@ -72,7 +76,7 @@ pub fn SimulatedCamera.receive_pulse(edit self, jitter_ns: Int) {
 }
 
 pub fn SimulatedCamera.set_on_air(edit self, is_on_air: Bool) {
-  if is_on_air and @extra_lines != 0 { panic("a camera went on air with lines to add or drop") }
+  if is_on_air and @extra_lines != 0 { @misuse = :lines_on_air }
   @is_on_air = is_on_air
 }
 
@@ -84,19 +88,19 @@ pub SimulatedCamera is Camera {
   fn next_pulse(edit self) -> u64? { @pulses.pop_front() }
 
   fn set_trim(edit self, trim: Trim) {
-    if trim.abs() > @limits.max_trim_ppb { panic("the trim is beyond the clock's range") }
+    if trim.abs() > @limits.max_trim_ppb { @misuse = :trim_out_of_range }
     @trim = trim
   }
 
   fn set_format(edit self, format: Format) {
-    if @is_on_air { panic("the format was set on air") }
+    if @is_on_air { @misuse = :format_on_air }
     @format = format
   }
 
   fn set_extra_lines(edit self, lines: Int) {
-    if @is_on_air and lines != 0 { panic("lines were added or dropped on air") }
+    if @is_on_air and lines != 0 { @misuse = :lines_on_air }
     if not (-@limits.max_lines_dropped <= lines <= @limits.max_lines_added) {
-      panic("a frame can't gain or lose that many lines")
+      @misuse = :too_many_lines
     }
 
     @extra_lines = lines

@@ -51,3 +51,26 @@ test "pulses are stamped by the camera's own clock, which wraps around" {
     expect Camera.next_pulse() is none
   }
 }
+
+test "each misuse is noted" {
+  misuse = each(Misuse.all)
+  var camera = switched_on()
+  camera.set_on_air(misuse is :lines_on_air | :format_on_air)
+  with Camera = edit camera {
+    match misuse {
+      :lines_on_air => Camera.set_extra_lines(1)
+      :format_on_air => Camera.set_format(:fps_50)
+      :too_many_lines => Camera.set_extra_lines(-41)
+      :trim_out_of_range => Camera.set_trim(100_001)
+    }
+  }
+
+  expect camera.misuse == misuse
+}
+
+test "going on air with a step under way is a misuse" {
+  var camera = switched_on()
+  with Camera = edit camera { Camera.set_extra_lines(1) }
+  camera.set_on_air(true)
+  expect camera.misuse == :lines_on_air
+}

@@ -1,5 +1,5 @@
-// These tests close the loop, and judge the driver by the simulator's true time. A simulated camera
-// panics if its lines or its format change on air, so every test here checks that too.
+// These tests close the loop, and judge the driver by the simulator's true time. The simulator
+// panics if a camera's lines or format change on air, so every test here checks that too.
 
 import genlock { Format, Limits, Settings }
 import ../simulator { CameraSetup, Noise, Reading, Studio }
