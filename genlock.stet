@@ -109,41 +109,40 @@ pub fn Driver.on_frame(edit self) -> Status uses Camera {
   position = steering.position(tracker, @settings.cable_delay_ns)
   is_right_format = frame.format == tracker.format
   is_in_range = position.matching_trim.abs() <= @settings.limits.max_trim_ppb
-  is_close = position.lateness.abs() <= @settings.tolerance_ns * ticks_per_ns
 
   // The last frame has to be measured as within tolerance, and this one predicted to be.
-  verdict = if is_right_format and is_in_range and is_close {
-    measure(ended, frame, position, @settings)
-  } else {
-    :outside
-  }
-
+  seems_in_step = is_right_format and is_in_range and is_close(position, @settings)
+  verdict = if seems_in_step { measure(ended, frame, position, @settings) } else { :outside }
   max_coast = tracker.coast_limit(@settings.coast_frames)
   @lock = lock.next(@lock, verdict, @settings.lock_frames, max_coast)
-
-  if @is_on_air {
-    // In another format there's no phase to aim at, so only the clock's rate is matched.
-    aim = if is_right_format { position } else { Position { ..position, lateness: 0 } }
-    Camera.set_trim(steering.gentle(aim, frame.trim, @settings))
-  } else if is_right_format and is_close {
-    Camera.set_trim(steering.fine(position, @lock is :holding(_), @settings.limits))
-  } else {
-    if not is_right_format { Camera.set_format(tracker.format) }
-    correction = steering.coarse(position, @settings.limits)
-    Camera.set_extra_lines(correction.extra_lines)
-    Camera.set_trim(correction.trim)
-  }
 
   @status = match @lock {
     :holding(0) => :locked
     :holding(_) => :coasting
-    :seeking(_) if not @reference.is_present() => :no_reference
+    :seeking(_) if tracker.is_in_doubt() => :no_reference
     :seeking(_) if @is_on_air and not is_right_format => :wrong_format
     :seeking(_) if not is_in_range => :out_of_range
     :seeking(_) => :locking
   }
 
+  @correct(frame, tracker.format, position)
   @status
+}
+
+fn Driver.correct(self, frame: Frame, format: Format, position: Position) {
+  is_right_format = frame.format == format
+  if @is_on_air {
+    // In another format there's no phase to aim at, so only the clock's rate is matched.
+    aim = if is_right_format { position } else { Position { ..position, lateness: 0 } }
+    Camera.set_trim(steering.gentle(aim, frame.trim, @settings))
+  } else if is_right_format and is_close(position, @settings) {
+    Camera.set_trim(steering.fine(position, @status.is_safe, @settings.limits))
+  } else {
+    if not is_right_format { Camera.set_format(format) }
+    correction = steering.coarse(position, @settings.limits)
+    Camera.set_extra_lines(correction.extra_lines)
+    Camera.set_trim(correction.trim)
+  }
 }
 
 // Passes the new pulses to the reference, and returns the check of the frame that just ended.
@@ -180,4 +179,8 @@ fn measure(ended: FrameCheck, next: Frame, position: Position, settings: Setting
     and formats.fits(next.format, length * ticks_per_ns)
 
   if verdict is :within and not is_one_frame { :unmeasured } else { verdict }
+}
+
+fn is_close(position: Position, settings: Settings) -> Bool {
+  position.lateness.abs() <= settings.tolerance_ns * ticks_per_ns
 }

@@ -16,9 +16,6 @@ pub fn Reference.new(tolerance: Tolerance) -> Reference { Reference { tolerance 
 
 pub fn Reference.format(self) -> Format? { @detector.format }
 
-// Whether pulses have lately been coming when they're expected.
-pub fn Reference.is_present(self) -> Bool { @tracker is some(found) and not found.is_in_doubt() }
-
 pub fn Reference.hear(edit self, pulse: Time) {
   // A pulse with none before it counts as a gap that fits no format.
   @detector.hear_gap(if @last_pulse is some(last) { pulse - last } else { Int.max_value() })

@@ -11,6 +11,8 @@ fn run_frames(edit reference: Reference, count: Int, pulses: [Int]) {
   }
 }
 
+fn Reference.is_present(self) -> Bool { @tracker is some(found) and not found.is_in_doubt() }
+
 fn following(pulse: Int) -> Reference {
   var reference = Reference.new(us / 2)
   run_frames(edit reference, 4, [pulse])
