@@ -84,6 +84,10 @@ pub fn Driver.format(self) -> Format? { @reference.format() }
 
 // Call this before the switcher cuts to the camera. It cancels any step that's under way.
 pub fn Driver.go_on_air(edit self) uses Camera {
+  claim @is_on_air and Camera.set_extra_lines(0) called
+  claim before Camera.set_extra_lines(lines) { lines == 0 }
+  claim never uses Camera except [Camera.set_extra_lines]
+
   @is_on_air = true
   Camera.set_extra_lines(0)
 }
@@ -94,6 +98,34 @@ pub fn Driver.go_off_air(edit self) { @is_on_air = false }
 // Call this as each frame begins. It reads the camera's pulses, corrects it, and returns its
 // status.
 pub fn Driver.on_frame(edit self) -> Status uses Camera {
+  claim @is_on_air == old @is_on_air and @settings == old @settings and result == @status
+  claim terminates
+
+  // The picture is only disturbed while it's off air, and isn't called safe.
+  claim before Camera.set_extra_lines(_) { not old @is_on_air }
+  claim before Camera.set_format(_) { not old @is_on_air }
+  claim if result.is_safe {
+    Camera.set_extra_lines never called and Camera.set_format never called
+  }
+
+  // On air, the trim takes at most one small step.
+  claim Camera.set_trim.calls.size <= 1
+  claim before Camera.set_trim(trim) {
+    not old @is_on_air
+      or (last Camera.frame returned now
+        and (trim - now.trim).abs() <= old @settings.on_air_step_ppb)
+  }
+
+  // The hardware's limits are kept, unless the trim was already beyond them.
+  claim before Camera.set_extra_lines(lines) {
+    -(old @settings.limits.max_lines_dropped) <= lines <= old @settings.limits.max_lines_added
+  }
+
+  claim before Camera.set_trim(trim) {
+    trim.abs() <= old @settings.limits.max_trim_ppb
+      or (last Camera.frame returned now and trim.abs() < now.trim.abs())
+  }
+
   frame = Camera.frame()
 
   // A second call in one frame mustn't count toward the lock, or take a second step.
