@@ -72,7 +72,14 @@ pub type Driver {
 
   // The frame that was in progress at the last call. Its pulse mostly arrives after that call.
   latest: FrameCheck? = none,
+
+  // The verdict on every frame so far. It's only for the proofs, and takes no memory.
+  verdicts: ProofOnly<List<Verdict>> = proof_only([]),
 }
+  // A camera is only safe after the required run, with no frame out of tolerance since.
+  claim @status.is_safe == (@lock is :holding(_))
+  claim lock.is_earned(@lock, @verdicts, @settings.lock_frames, @settings.coast_frames)
+  claim if @latest is some(check) { check.cable_delay_ns == @settings.cable_delay_ns }
 
 // `is_on_air` has no default, since a driver may be restarted while its camera is live.
 pub fn Driver.new(settings: Settings, is_on_air: Bool) -> Driver {
@@ -100,6 +107,19 @@ pub fn Driver.go_off_air(edit self) { @is_on_air = false }
 pub fn Driver.on_frame(edit self) -> Status uses Camera {
   claim @is_on_air == old @is_on_air and @settings == old @settings and result == @status
   claim terminates
+
+  // Each new frame adds one verdict, and it's only `within` if a pulse really came on time.
+  claim @verdicts == old @verdicts or Verdict.all.any(added => @verdicts == old @verdicts + [added])
+  claim (@verdicts == old @verdicts)
+    == (last Camera.frame returned now and (old @latest)?.start == now.start)
+  claim if @verdicts == old @verdicts + [:within] {
+    old @latest is some(check) and had_pulse_within(check, @settings)
+  }
+
+  claim @verdicts == old @verdicts
+    or (last Camera.frame returned now
+      and @latest is some(check)
+      and is_true_check(check, now.start, @settings.cable_delay_ns, none))
 
   // The picture is only disturbed while it's off air, and isn't called safe.
   claim before Camera.set_extra_lines(_) { not old @is_on_air }
@@ -135,6 +155,7 @@ pub fn Driver.on_frame(edit self) -> Status uses Camera {
   tracker = @reference.tracker else {
     @lock = :seeking(0)
     @status = :no_reference
+    @verdicts = proof_only(@verdicts + [:outside])
     return @status
   }
 
@@ -146,7 +167,11 @@ pub fn Driver.on_frame(edit self) -> Status uses Camera {
   seems_in_step = is_right_format and is_in_range and is_close(position, @settings)
   verdict = if seems_in_step { measure(ended, frame, position, @settings) } else { :outside }
   max_coast = tracker.coast_limit(@settings.coast_frames)
+  proof lock.next_is_earned(
+    @lock, @verdicts, verdict, @settings.lock_frames, @settings.coast_frames, max_coast,
+  )
   @lock = lock.next(@lock, verdict, @settings.lock_frames, max_coast)
+  @verdicts = proof_only(@verdicts + [verdict])
 
   @status = match @lock {
     :holding(0) => :locked
@@ -179,6 +204,12 @@ fn Driver.correct(self, frame: Frame, format: Format, position: Position) {
 
 // Passes the new pulses to the reference, and returns the check of the frame that just ended.
 fn Driver.read_pulses(edit self, frame: Frame) -> FrameCheck {
+  spec delay = (old @settings).cable_delay_ns
+
+  claim @latest is some(check) and is_true_check(check, frame.start, delay, none)
+  claim result.start == frame.start
+    or (old @latest is some(check) and is_true_check(result, check.start, delay, check.nearest_ns))
+
   var current = FrameCheck.new(frame.start, @settings.cable_delay_ns, frame.trim)
   var previous = copy (@latest else current)
   var elapsed = timestamps.untrimmed_ticks(previous.start, frame.start, frame.trim) else -1
@@ -189,7 +220,11 @@ fn Driver.read_pulses(edit self, frame: Frame) -> FrameCheck {
     (previous, elapsed) = (copy current, 0)
   }
 
+  spec first = previous
   for _ in 0..max_pulses_per_frame {
+    invariant is_true_check(current, frame.start, delay, none)
+    invariant is_true_check(previous, first.start, delay, first.nearest_ns)
+
     pulse = Camera.next_pulse() else break
     previous.hear(pulse)
     current.hear(pulse)
@@ -215,4 +250,30 @@ fn measure(ended: FrameCheck, next: Frame, position: Position, settings: Setting
 
 fn is_close(position: Position, settings: Settings) -> Bool {
   position.lateness.abs() <= settings.tolerance_ns * ticks_per_ns
+}
+
+// Whether a frame's pulse came within tolerance. It was read either by the call at the start of
+// that frame, or by this one.
+spec fn had_pulse_within(check: FrameCheck, settings: Settings) -> Bool {
+  (check.nearest_ns is some(nearest) and nearest <= settings.tolerance_ns)
+    or any Camera.next_pulse returned some(pulse) {
+      (Int.wrap(pulse -% check.start) - settings.cable_delay_ns).abs() <= settings.tolerance_ns
+    }
+}
+
+// Whether this call read a pulse that was this far from one cable delay after the frame's start.
+spec fn was_heard(start: u64, cable_delay_ns: Int, distance_ns: Int) -> Bool {
+  any Camera.next_pulse returned some(pulse) {
+    (Int.wrap(pulse -% start) - cable_delay_ns).abs() == distance_ns
+  }
+}
+
+// Whether `check` is for the frame at `start`, and knows of no pulse but those that this call read,
+// and one that was `known_ns` away.
+spec fn is_true_check(check: FrameCheck, start: u64, delay_ns: Int, known_ns: Size?) -> Bool {
+  check.start == start
+    and check.cable_delay_ns == delay_ns
+    and if check.nearest_ns is some(nearest) {
+      known_ns == check.nearest_ns or was_heard(start, delay_ns, nearest)
+    }
 }

@@ -25,3 +25,33 @@ pub fn next(lock: Lock, verdict: Verdict, needed: LockFrames, max_coast: CoastFr
     }
   }
 }
+
+// Whether a lock is borne out by the verdicts on all the frames so far.
+pub spec fn is_earned(lock: Lock, verdicts: [Verdict], needed: Int, max_coast: Int) -> Bool {
+  match lock {
+    :seeking(run) => has_run(verdicts, verdicts.size, run)
+    :holding(coasted) => coasted <= max_coast
+      and has_run(verdicts, verdicts.size - coasted, 1)
+      and any end in 0..=verdicts.size {
+        has_run(verdicts, end, needed) and every i in end..verdicts.size { verdicts[i] != :outside }
+      }
+  }
+}
+
+// Whether the `length` frames before `end` were all within tolerance.
+spec fn has_run(verdicts: [Verdict], end: Int, length: Int) -> Bool {
+  0 <= length <= end <= verdicts.size and every i in end - length..end { verdicts[i] == :within }
+}
+
+pub proof fn next_is_earned(
+  lock: Lock,
+  verdicts: [Verdict],
+  verdict: Verdict,
+  needed: LockFrames,
+  max_coast: CoastFrames,
+  limit: CoastFrames,
+) {
+  require is_earned(lock, verdicts, needed, max_coast), limit <= max_coast
+
+  claim is_earned(next(lock, verdict, needed, limit), verdicts + [verdict], needed, max_coast)
+}
