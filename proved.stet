@@ -1,0 +1,44 @@
+// Laws about several calls. This file is only here for its proofs, and users can't import it.
+
+import ./driver/detector { Detector }
+import ./driver/format as formats { Format, ticks_per_second }
+
+// A reference in one format has a lone stray pulse, which makes the two gaps at `stray` anything at
+// all. Whatever the detector said before, it never changes to any format but the real one. That's
+// so for a list of any length, and so after every pulse.
+pub fn hear_with_one_stray(edit detector: Detector, real: Format, gaps: [Int], stray: Int) {
+  require detector.candidate is none or detector.candidate == real
+  require every i, gap in gaps { i == stray or i == stray + 1 or could_be_real(gap, real) }
+
+  claim detector.format == old detector.format or detector.format == real
+
+  for i, gap in gaps {
+    invariant detector.format == old detector.format or detector.format == real
+    invariant detector.candidate is none
+      or detector.candidate == real
+      or (stray < i <= stray + 2 and detector.run <= i - stray)
+
+    detector.hear_gap(gap)
+  }
+}
+
+// One frame, or else a gap that's no format's frame, such as a long dropout.
+fn could_be_real(gap: Int, real: Format) -> Bool {
+  formats.fits(real, gap) or formats.with_period(gap) is none
+}
+
+// Four clean pulses are enough to recognize any format, by a clock that's up to 400 ppm off.
+pub fn hear_four_pulses(real: Format, gaps: [Int; 3]) -> Format? {
+  claim if gaps.all(gap => is_within_400_ppm(gap, real)) { result == real }
+
+  var detector = Detector.new()
+  detector.hear_gap(gaps[0])
+  detector.hear_gap(gaps[1])
+  detector.hear_gap(gaps[2])
+  detector.format
+}
+
+spec fn is_within_400_ppm(gap: Int, format: Format) -> Bool {
+  exact = format.seconds * ticks_per_second
+  (gap * format.frames - exact).abs() * 1_000_000 <= exact * 400
+}
