@@ -252,3 +252,22 @@ test "a very long cable doesn't let a frame count toward the lock while the cloc
   _ = studio.add_camera(CameraSetup { settings, crystal_ppb: -79_845, latency: 790us })
   _ = frames_to_lock(readings(edit studio, 2s))
 }
+
+test "it locks at the ends of the settings' ranges" {
+  widest = Limits { lines: 65_535, max_lines_added: 65_535, max_trim_ppb: 500_000 }
+  settings = Settings {
+    cable_delay_ns: each(0, 1_000_000),
+    tolerance_ns: each(5, 100_000),
+    lock_frames: each(1, 50),
+    coast_frames: each(0, Int.max_value()),
+    limits: widest,
+  }
+
+  var studio = Studio.new(each(Format.fps_23_98, :fps_60))
+  studio.run(9ms)
+  _ = studio.add_camera(CameraSetup { settings, crystal_ppb: each(-390_000, 390_000) })
+  studio.run(5s)
+  studio.cut_to(0)
+  expect readings(edit studio, 1s)
+    .all(reading => { reading.status == :locked and reading.error_ns.abs() <= 5 })
+}
