@@ -113,7 +113,10 @@ pub fn Driver.on_frame(edit self) -> Status uses Camera {
   claim (@verdicts == old @verdicts)
     == (last Camera.frame returned now and (old @latest)?.start == now.start)
   claim if @verdicts == old @verdicts + [:within] {
-    old @latest is some(check) and had_pulse_within(check, @settings)
+    old @latest is some(check)
+      and had_pulse_within(check, @settings)
+      and last Camera.frame returned now
+      and is_next_frame(check.start, now)
   }
 
   claim @verdicts == old @verdicts
@@ -128,8 +131,9 @@ pub fn Driver.on_frame(edit self) -> Status uses Camera {
     Camera.set_extra_lines never called and Camera.set_format never called
   }
 
-  // On air, the trim takes at most one small step.
+  // On air, the trim takes at most one small step in a frame.
   claim Camera.set_trim.calls.size <= 1
+  claim if @verdicts == old @verdicts { Camera.set_trim never called }
   claim before Camera.set_trim(trim) {
     not old @is_on_air
       or (last Camera.frame returned now
@@ -250,6 +254,12 @@ fn measure(ended: FrameCheck, next: Frame, position: Position, settings: Setting
 
 fn is_close(position: Position, settings: Settings) -> Bool {
   position.lateness.abs() <= settings.tolerance_ns * ticks_per_ns
+}
+
+// Whether `frame` began one frame after `start`, to within a thousandth, so that none went unseen.
+spec fn is_next_frame(start: u64, frame: Frame) -> Bool {
+  exact_ns = frame.format.seconds * 1_000_000_000
+  (Int.wrap(frame.start -% start) * frame.format.frames - exact_ns).abs() * 1000 <= exact_ns
 }
 
 // Whether a frame's pulse came within tolerance. It was read either by the call at the start of
