@@ -4,6 +4,7 @@
 - **Where must frames begin together?** At the cameras, if `cable_delay_ns` is the reference cable's delay. To have them arrive together at the switcher, add the video cable's delay to it.
 - **How long is "the required run", and how tight is the tolerance?** The spec gives no numbers, so they're settings: 5 frames and 500 ns by default.
 - **Is a coasting camera safe to use?** Yes, for a set number of frames in a row (25 by default), and only if it was locked first. Until the driver has learned the rate from 32 pulses, it coasts no more frames than it has heard pulses.
+- **Is a camera safe just after the reference jumps or changes format?** The first new pulses look like strays, so it coasts on the old beat, in step with the other cameras, until four of them agree.
 - **May an unlocked camera be put on air?** Yes. That's the director's decision, so the driver doesn't refuse. It corrects gently, and goes on reporting that the camera isn't safe.
 
 ## Rules that must always hold
@@ -14,3 +15,15 @@
 5. Fractional frame rates are exact: 29.97 is 30000/1001, is never taken for 30, and never drifts.
 6. An off-air camera locks within few frames, and a few lost pulses don't cost it its lock.
 7. Nothing that arrives on the reference cable crashes the driver.
+
+## Other rules
+- A format is detected from four pulses in a row, so a cable with a stray in every frame never gives one. It's remembered through an outage.
+- A change to exactly half the rate takes 16 gaps in a row, since lost pulses look the same.
+- A reference that's more than 400 ppm from its format, by the camera's untrimmed clock, isn't recognized.
+- A lost pulse restarts the run toward lock. One frame that's measured out of tolerance ends a lock.
+- A frame's nearest pulse is taken for its own if it's within the tolerance plus 2 us. So a stray that lands there, when the real pulse was lost, ends the lock.
+- A camera that isn't locked reports `no_reference` after three beats in a row with no pulse within tolerance. It goes on following the last known beat.
+- A camera that's on air in the wrong format keeps that format until it's off air.
+- A camera that's cut to while it's being pulled hard overshoots, since its trim can then only change gently.
+- A missed call of `on_frame` counts as a lost pulse, and a second call in one frame does nothing. If the counter goes backward or skips more than half a second, the lock ends and the reference is found afresh.
+- At most 64 pulses are read in a frame. The rest wait for the next.
