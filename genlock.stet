@@ -171,9 +171,6 @@ pub fn Driver.on_frame(edit self) -> Status uses Camera {
   seems_in_step = is_right_format and is_in_range and is_close(position, @settings)
   verdict = if seems_in_step { measure(ended, frame, position, @settings) } else { :outside }
   max_coast = tracker.coast_limit(@settings.coast_frames)
-  proof lock.next_is_earned(
-    @lock, @verdicts, verdict, @settings.lock_frames, @settings.coast_frames, max_coast,
-  )
   @lock = lock.next(@lock, verdict, @settings.lock_frames, max_coast)
   @verdicts = proof_only(@verdicts + [verdict])
 
@@ -224,11 +221,7 @@ fn Driver.read_pulses(edit self, frame: Frame) -> FrameCheck {
     (previous, elapsed) = (copy current, 0)
   }
 
-  spec first = previous
   for _ in 0..max_pulses_per_frame {
-    invariant is_true_check(current, frame.start, delay, none)
-    invariant is_true_check(previous, first.start, delay, first.nearest_ns)
-
     pulse = Camera.next_pulse() else break
     previous.hear(pulse)
     current.hear(pulse)

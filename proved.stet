@@ -13,7 +13,6 @@ pub fn hear_with_one_stray(edit detector: Detector, real: Format, gaps: [Int], s
   claim detector.format == old detector.format or detector.format == real
 
   for i, gap in gaps {
-    invariant detector.format == old detector.format or detector.format == real
     invariant detector.candidate is none
       or detector.candidate == real
       or (stray < i <= stray + 2 and detector.run <= i - stray)

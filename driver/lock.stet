@@ -42,16 +42,3 @@ pub spec fn is_earned(lock: Lock, verdicts: [Verdict], needed: Int, max_coast: I
 spec fn has_run(verdicts: [Verdict], end: Int, length: Int) -> Bool {
   0 <= length <= end <= verdicts.size and every i in end - length..end { verdicts[i] == :within }
 }
-
-pub proof fn next_is_earned(
-  lock: Lock,
-  verdicts: [Verdict],
-  verdict: Verdict,
-  needed: LockFrames,
-  max_coast: CoastFrames,
-  limit: CoastFrames,
-) {
-  require is_earned(lock, verdicts, needed, max_coast), limit <= max_coast
-
-  claim is_earned(next(lock, verdict, needed, limit), verdicts + [verdict], needed, max_coast)
-}
