@@ -3,7 +3,7 @@
 ## Open questions about the spec
 - **Where must frames begin together?** At the cameras, if `cable_delay_ns` is the reference cable's delay. To have them arrive together at the switcher, add the video cable's delay to it.
 - **How long is "the required run", and how tight is the tolerance?** The spec gives no numbers, so they're settings: 5 frames and 500 ns by default.
-- **Is a coasting camera safe to use?** Yes, for a set number of frames in a row (25 by default), and only if it was locked first. Until the driver has learned the rate from 32 pulses, it coasts no more frames than it has heard pulses.
+- **Is a coasting camera safe to use?** Yes, for a set number of frames in a row (25 by default), and only if it was locked first. Until the driver has learned the rate from 32 pulses, it coasts no more frames than it has heard pulses. That count starts again after an outage that's longer than it.
 - **Is a camera safe just after the reference jumps or changes format?** The first new pulses look like strays, so it coasts on the old beat, in step with the other cameras, until four of them agree.
 - **May an unlocked camera be put on air?** Yes. That's the director's decision, so the driver doesn't refuse. It corrects gently, and goes on reporting that the camera isn't safe.
 

@@ -39,6 +39,9 @@ pub type Tracker {
   nearest: Offset? = none,
   memory: Int where pulses_to_start <= it <= max_memory = pulses_to_start,
 
+  // Beats in a row that had no pulse to learn from.
+  silence: Int where 0 <= it <= max_memory + 1 = 0,
+
   // Beats in a row that had no pulse within tolerance, and pulses in a row that were on no beat.
   misses: Int where 0 <= it <= misses_to_doubt = 0,
   strays: Int where 0 <= it <= pulses_to_start = 0,
@@ -97,6 +100,7 @@ fn Tracker.pass_beats_before(edit self, now: Time) {
     offset = @nearest.take()
     correction = if offset is some(late) { @learn(late) } else { 0 }
     @due += correction + @period
+    @silence = if offset is none { min(@silence + 1, max_memory + 1) } else { 0 }
 
     is_hit = offset is some(late) and late.abs() <= @tolerance
     @misses = if is_hit { 0 } else { min(@misses + 1, misses_to_doubt) }
@@ -107,6 +111,14 @@ fn Tracker.pass_beats_before(edit self, now: Time) {
 // the pulses by least squares, which settles as fast as the jitter allows.
 fn Tracker.learn(edit self, late: Offset) -> Offset {
   claim @due == old @due
+
+  // The gains expect a pulse on most beats. They'd take the drift of a long outage for one frame's,
+  // and spoil the period. So the first pulse after it only sets the phase, and learning starts
+  // over.
+  if @silence > @memory {
+    @memory = pulses_to_start
+    return late
+  }
 
   @memory = min(@memory + 1, max_memory)
   scale = @memory * (@memory + 1)

@@ -62,3 +62,23 @@ test "three misses put it in doubt, and a pulse on the beat ends that" {
   run_frame(edit tracker, exact, [0])
   expect not tracker.is_in_doubt()
 }
+
+test "the drift of a long outage isn't taken for a change of rate" {
+  late = each(-2000, 450) * ns
+  var tracker = started()
+  for _ in 0..50 { run_frame(edit tracker, exact, [0]) }
+  for _ in 0..33 { run_frame(edit tracker, exact, []) }
+  for _ in 0..3 { run_frame(edit tracker, exact, [late]) }
+  expect tracker.period == exact and tracker.due == late
+
+  // It has learned from two of them, and the first counts as a fresh start's four.
+  expect tracker.coast_limit(25) == 5
+}
+
+test "an outage that's no longer than its memory costs it nothing" {
+  var tracker = started()
+  for _ in 0..50 { run_frame(edit tracker, exact, [0]) }
+  for _ in 0..32 { run_frame(edit tracker, exact, []) }
+  for _ in 0..2 { run_frame(edit tracker, exact, [0]) }
+  expect tracker.coast_limit(100) == 100
+}

@@ -157,6 +157,25 @@ test "an outage at any moment never leaves a camera safe and out of step" (
   expect readings(edit studio, 2s).all(reading => is_in_step(reading) or not reading.status.is_safe)
 }
 
+test "a second outage soon after a long one doesn't leave a camera safe and out of step" {
+  (jitter_ns, outage, seed) = each((50, 30s, 1), (100, 60s, 0))
+  var studio = Studio.new(:fps_25, seed)
+  studio.noise.jitter_ns = jitter_ns
+  _ = studio.add_camera(CameraSetup {
+    settings: Settings { cable_delay_ns: 450 },
+    crystal_ppb: 40_000,
+  })
+
+  studio.run(10s)
+  studio.noise.lost_percent = 100
+  studio.run(outage)
+  studio.noise.lost_percent = 0
+  studio.run(600ms)
+  expect studio.status(0) == :locked
+  studio.noise.lost_percent = 100
+  expect readings(edit studio, 2s).all(reading => is_in_step(reading) or not reading.status.is_safe)
+}
+
 test "a stray pulse anywhere in a frame changes neither the format nor the lock" {
   format = each(Format.all)
   var studio = settled(format)
