@@ -25,5 +25,5 @@
 - A camera that isn't locked reports `no_reference` after three beats in a row with no pulse within tolerance. It goes on following the last known beat.
 - A camera that's on air in the wrong format keeps that format until it's off air.
 - A camera that's cut to while it's being pulled hard overshoots, since its trim can then only change gently.
-- A missed call of `on_frame` counts as a lost pulse, and a second call in one frame does nothing. If the counter goes backward or skips more than half a second, the lock ends and the reference is found afresh.
+- If calls of `on_frame` are missed, each frame from the last call to the next counts as a lost pulse, and a second call in one frame does nothing. If the counter goes backward or skips more than half a second, the lock ends and the reference is found afresh.
 - At most 64 pulses are read in a frame. The rest wait for the next.

@@ -79,6 +79,7 @@ pub type Driver {
   // A camera is only safe after the required run, with no frame out of tolerance since.
   claim @status.is_safe == (@lock is :holding(_))
   claim lock.is_earned(@lock, @verdicts, @settings.lock_frames, @settings.coast_frames)
+  claim if @status.is_safe { @latest is not none }
   claim if @latest is some(check) { check.cable_delay_ns == @settings.cable_delay_ns }
 
 // `is_on_air` has no default, since a driver may be restarted while its camera is live.
@@ -108,12 +109,21 @@ pub fn Driver.on_frame(edit self) -> Status uses Camera {
   claim @is_on_air == old @is_on_air and @settings == old @settings and result == @status
   claim terminates
 
-  // Each new frame adds one verdict, and it's only `within` if a pulse really came on time.
-  claim @verdicts == old @verdicts or Verdict.all.any(added => @verdicts == old @verdicts + [added])
+  // Each frame that goes by adds a verdict, whether or not the driver was called for it.
+  spec judged = (old @verdicts).size
+  claim @verdicts.size >= judged and @verdicts[..judged] == old @verdicts
   claim (@verdicts == old @verdicts)
     == (last Camera.frame returned now and (old @latest)?.start == now.start)
-  claim if @verdicts == old @verdicts + [:within] {
+  claim if result.is_safe {
     old @latest is some(check)
+      and last Camera.frame returned now
+      and is_covered(check.start, now, @verdicts.size - judged)
+  }
+
+  // It's only `within` if a pulse really came on time.
+  claim if @verdicts[judged..].has(:within) {
+    @verdicts.size == judged + 1
+      and old @latest is some(check)
       and had_pulse_within(check, @settings)
       and last Camera.frame returned now
       and is_next_frame(check.start, now)
@@ -169,10 +179,20 @@ pub fn Driver.on_frame(edit self) -> Status uses Camera {
 
   // The last frame has to be measured as within tolerance, and this one predicted to be.
   seems_in_step = is_right_format and is_in_range and is_close(position, @settings)
-  verdict = if seems_in_step { measure(ended, frame, position, @settings) } else { :outside }
+  (verdict, frames) = if seems_in_step {
+    measure(ended, frame, position, @settings)
+  } else {
+    (:outside, 1)
+  }
+
   max_coast = tracker.coast_limit(@settings.coast_frames)
-  @lock = lock.next(@lock, verdict, @settings.lock_frames, max_coast)
-  @verdicts = proof_only(@verdicts + [verdict])
+  for done in 0..frames {
+    invariant @verdicts == old @verdicts + List.filled(done, verdict)
+    invariant lock.is_earned(@lock, @verdicts, @settings.lock_frames, @settings.coast_frames)
+
+    @lock = lock.next(@lock, verdict, @settings.lock_frames, max_coast)
+    @verdicts = proof_only(@verdicts + [verdict])
+  }
 
   @status = match @lock {
     :holding(0) => :locked
@@ -234,15 +254,24 @@ fn Driver.read_pulses(edit self, frame: Frame) -> FrameCheck {
   previous
 }
 
-// What the pulses show of the frame that ended as `next` began.
-fn measure(ended: FrameCheck, next: Frame, position: Position, settings: Settings) -> Verdict {
+// What the pulses show of the frame that ended as `next` began, and how many frames that goes for.
+fn measure(
+  ended: FrameCheck,
+  next: Frame,
+  position: Position,
+  settings: Settings,
+) -> (Verdict, Int) {
+  // If the counter was reset, or the driver wasn't called for a long time, nothing is known.
+  length = timestamps.ns_between(ended.start, next.start) else return (:outside, 1)
+  if length <= 0 { return (:outside, 1) }
+
   verdict = ended.verdict(settings.tolerance_ns, next.trim, position.matching_trim)
+  if formats.fits(next.format, length * ticks_per_ns) { return (verdict, 1) }
 
-  // If a call was missed, then a frame went by unseen, and it can't be part of a run.
-  is_one_frame = timestamps.ns_between(ended.start, next.start) is some(length)
-    and formats.fits(next.format, length * ticks_per_ns)
-
-  if verdict is :within and not is_one_frame { :unmeasured } else { verdict }
+  // If a call was missed, then frames went by unseen, and they can't be part of a run.
+  period = formats.period(next.format)
+  frames = max((length * ticks_per_ns + period / 2) / period, 1)
+  (if verdict is :within { :unmeasured } else { verdict }, frames)
 }
 
 fn is_close(position: Position, settings: Settings) -> Bool {
@@ -253,6 +282,14 @@ fn is_close(position: Position, settings: Settings) -> Bool {
 spec fn is_next_frame(start: u64, frame: Frame) -> Bool {
   exact_ns = frame.format.seconds * 1_000_000_000
   (Int.wrap(frame.start -% start) * frame.format.frames - exact_ns).abs() * 1000 <= exact_ns
+}
+
+// Whether the time from `start` to the start of `frame` is this many frames or less, to the
+// nearest.
+spec fn is_covered(start: u64, frame: Frame, frames: Int) -> Bool {
+  0
+    <= 2 * Int.wrap(frame.start -% start) * frame.format.frames
+    <= (2 * frames + 1) * frame.format.seconds * 1_000_000_000
 }
 
 // Whether a frame's pulse came within tolerance. It was read either by the call at the start of

@@ -128,6 +128,29 @@ test "a frame that the driver wasn't called for breaks a run, but not a lock" {
   expect bench.run(1, [0]) == after
 }
 
+test "each frame that the driver wasn't called for counts toward the limit on coasting" {
+  (last_pause, status) = each((4, Status.coasting), (5, :no_reference))
+  var bench = locked_bench()
+  for pause in [9, 9, last_pause] {
+    bench.camera.start += u64(pause) * frame_ns
+    _ = bench.run(1, [])
+  }
+
+  expect bench.driver.status == status
+}
+
+test "a pause of more than half a second ends the lock, even if its pulses were kept" {
+  (pause, status) = each((11, Status.coasting), (12, :locking), (500, :locking))
+  var bench = locked_bench()
+  for _ in 0..pause {
+    bench.camera.pulses.push_back(bench.camera.start)
+    bench.camera.start += frame_ns
+    if bench.camera.pulses.size > 32 { _ = bench.camera.pulses.pop_front() }
+  }
+
+  expect bench.run(1, [0]) == status
+}
+
 test "a counter that jumps ends the lock, until the reference is found again" {
   var bench = locked_bench()
   bench.camera.start = each(0, 1 << 41, u64.max_value() - 3 * frame_ns)
