@@ -5,12 +5,15 @@ pub module
 // This runs in a camera's frame interrupt, so nothing that the hardware reports may crash it.
 must not panic
 
+import ./driver/evidence { Evidence, Margin, Step }
 import ./driver/format as formats { ticks_per_ns }
 import ./driver/lock { Lock, Verdict }
 import ./driver/reference { Reference }
 import ./driver/settings as options
 import ./driver/steering { Position }
 import ./driver/timestamps { FrameCheck }
+
+pub type ToleranceNs = options.ToleranceNs
 
 pub type Format = formats.Format
 pub type Settings = options.Settings
@@ -68,6 +71,7 @@ pub type Driver {
   pub readonly is_on_air: Bool,
   pub readonly status: Status = :no_reference,
   reference: Reference,
+  evidence: Evidence = Evidence.new(),
   lock: Lock = :seeking(0),
 
   // The frame that was in progress at the last call. Its pulse mostly arrives after that call.
@@ -166,6 +170,14 @@ pub fn Driver.on_frame(edit self) -> Status uses Camera {
   if @latest?.start == frame.start { return @status }
 
   ended = @read_pulses(frame)
+
+  // A big change of trim leaves so much doubt that it's better to start again after it.
+  if ended is some(last) and last.step.slack <= max_jitter(@settings) / 2 {
+    @evidence.add(last.step, last.check.lateness(@settings.tolerance_ns))
+  } else {
+    @evidence = Evidence.new()
+  }
+
   tracker = @reference.tracker else {
     @lock = :seeking(0)
     @status = :no_reference
@@ -179,19 +191,25 @@ pub fn Driver.on_frame(edit self) -> Status uses Camera {
 
   // The last frame has to be measured as within tolerance, and this one predicted to be.
   seems_in_step = is_right_format and is_in_range and is_close(position, @settings)
-  (verdict, frames) = if seems_in_step {
-    measure(ended, frame, position, @settings)
+  if seems_in_step and ended is some(last) {
+    verdict = measure(last.check, frame, position, @settings)
+    miscount_ns = last.check.miscount_ns(frame.trim, position.matching_trim)
+    is_sure = is_surely_within(@evidence, miscount_ns, @settings)
+    max_coast = tracker.coast_limit(@settings.coast_frames)
+    for done in 0..last.step.frames {
+      invariant @verdicts == old @verdicts + List.filled(done, verdict)
+      invariant lock.is_earned(@lock, @verdicts, @settings.lock_frames, @settings.coast_frames)
+
+      @lock = lock.next(@lock, verdict, is_sure, @settings.lock_frames, max_coast)
+      @verdicts = proof_only(@verdicts + [verdict])
+    }
+
+    // The reference may have moved, and then the earlier frames say nothing of where it is.
+    if verdict is :outside { @evidence = Evidence.new() }
   } else {
-    (:outside, 1)
-  }
-
-  max_coast = tracker.coast_limit(@settings.coast_frames)
-  for done in 0..frames {
-    invariant @verdicts == old @verdicts + List.filled(done, verdict)
-    invariant lock.is_earned(@lock, @verdicts, @settings.lock_frames, @settings.coast_frames)
-
-    @lock = lock.next(@lock, verdict, @settings.lock_frames, max_coast)
-    @verdicts = proof_only(@verdicts + [verdict])
+    @lock = :seeking(0)
+    @evidence = Evidence.new()
+    @verdicts = proof_only(@verdicts + [:outside])
   }
 
   @status = match @lock {
@@ -223,22 +241,28 @@ fn Driver.correct(self, frame: Frame, format: Format, position: Position) {
   }
 }
 
-// Passes the new pulses to the reference, and returns the check of the frame that just ended.
-fn Driver.read_pulses(edit self, frame: Frame) -> FrameCheck {
+// The frame that was in progress at the last call, and all that has gone by since it began.
+type Ended { check: FrameCheck, step: Step }
+
+// Passes the new pulses to the reference, and returns the frame that just ended, if that's known.
+fn Driver.read_pulses(edit self, frame: Frame) -> Ended? {
   spec delay = (old @settings).cable_delay_ns
 
   claim @latest is some(check) and is_true_check(check, frame.start, delay, none)
-  claim result.start == frame.start
-    or (old @latest is some(check) and is_true_check(result, check.start, delay, check.nearest_ns))
+  claim if result is some(ended) {
+    old @latest is some(check)
+      and is_true_check(ended.check, check.start, delay, check.nearest_ns)
+      and ended.step == check.step_to(frame.start, frame.format, frame.trim)
+  }
 
   var current = FrameCheck.new(frame.start, @settings.cable_delay_ns, frame.trim)
   var previous = copy (@latest else current)
-  var elapsed = timestamps.untrimmed_ticks(previous.start, frame.start, frame.trim) else -1
+  step = previous.step_to(frame.start, frame.format, frame.trim)
 
-  // The counter was reset, or the driver wasn't called for a long time.
-  if elapsed < 0 {
+  // This is the first call, the counter was reset, or the driver wasn't called for a long time.
+  if step is none {
     @reference.forget_timing()
-    (previous, elapsed) = (copy current, 0)
+    previous = copy current
   }
 
   for _ in 0..max_pulses_per_frame {
@@ -249,30 +273,31 @@ fn Driver.read_pulses(edit self, frame: Frame) -> FrameCheck {
     @reference.hear(time)
   }
 
-  @reference.advance(elapsed)
+  @reference.advance(step?.ticks else 0)
   @latest = current
-  previous
+  Ended { check: previous, step: try step }
 }
 
-// What the pulses show of the frame that ended as `next` began, and how many frames that goes for.
-fn measure(
-  ended: FrameCheck,
-  next: Frame,
-  position: Position,
-  settings: Settings,
-) -> (Verdict, Int) {
-  // If the counter was reset, or the driver wasn't called for a long time, nothing is known.
-  length = timestamps.ns_between(ended.start, next.start) else return (:outside, 1)
-  if length <= 0 { return (:outside, 1) }
-
+// What the pulses show of the frame that ended as `next` began.
+fn measure(ended: FrameCheck, next: Frame, position: Position, settings: Settings) -> Verdict {
   verdict = ended.verdict(settings.tolerance_ns, next.trim, position.matching_trim)
-  if formats.fits(next.format, length * ticks_per_ns) { return (verdict, 1) }
 
-  // If a call was missed, then frames went by unseen, and they can't be part of a run.
-  period = formats.period(next.format)
-  frames = max((length * ticks_per_ns + period / 2) / period, 1)
-  (if verdict is :within { :unmeasured } else { verdict }, frames)
+  // If a call was missed, then a frame went by unseen, and it can't be part of a run.
+  is_one_frame = timestamps.ns_between(ended.start, next.start) is some(length)
+    and formats.fits(next.format, length * ticks_per_ns)
+
+  if verdict is :within and not is_one_frame { :unmeasured } else { verdict }
 }
+
+// Whether the frame that's beginning is within tolerance, even if the jitter was at its worst.
+fn is_surely_within(evidence: Evidence, miscount_ns: Size, settings: Settings) -> Bool {
+  jitter = if evidence.is_noiseless() { 0 } else { max_jitter(settings) }
+  miscount_ns <= settings.tolerance_ns
+    and evidence.shows_within((settings.tolerance_ns - miscount_ns) * ticks_per_ns, jitter)
+}
+
+// README.md asks for a tolerance of at least five times the jitter.
+fn max_jitter(settings: Settings) -> Margin { settings.tolerance_ns * ticks_per_ns / 5 }
 
 fn is_close(position: Position, settings: Settings) -> Bool {
   position.lateness.abs() <= settings.tolerance_ns * ticks_per_ns

@@ -12,13 +12,23 @@ pub type Lock = seeking(Count) | holding(Count)
 
 type Count = Int where it >= 0
 
-pub fn next(lock: Lock, verdict: Verdict, needed: LockFrames, max_coast: CoastFrames) -> Lock {
+// `is_sure` says that the frame that's beginning can't be out of tolerance. A run that's complete
+// waits for that, and a lock ends without it.
+pub fn next(
+  lock: Lock,
+  verdict: Verdict,
+  is_sure: Bool,
+  needed: LockFrames,
+  max_coast: CoastFrames,
+) -> Lock {
   match (lock, verdict) {
     (_, :outside) => :seeking(0)
 
     // A frame that wasn't measured isn't known to be within tolerance, so it breaks the run.
     (:seeking(_), :unmeasured) => :seeking(0)
-    (:seeking(run), :within) => if run >= needed - 1 { :holding(0) } else { :seeking(run + 1) }
+    (:seeking(run), :within) if run < needed - 1 => :seeking(run + 1)
+    (:seeking(run), :within) => if is_sure { :holding(0) } else { :seeking(run) }
+    (:holding(_), _) if not is_sure => :seeking(0)
     (:holding(_), :within) => :holding(0)
     (:holding(coasted), :unmeasured) => {
       if coasted < max_coast { :holding(coasted + 1) } else { :seeking(0) }

@@ -1,15 +1,15 @@
 // Takes a letter for each frame's verdict, and returns one for each frame: L is locked, C is
-// coasting and a dot is neither.
+// coasting and a dot is neither. A capital is a verdict that comes without being sure.
 fn play(verdicts: Str, needed: LockFrames, max_coast: CoastFrames) -> Text {
   var lock = Lock.seeking(0), states = ""
   for letter in verdicts.chars {
-    verdict: Verdict = match letter {
+    verdict: Verdict = match letter.lower_ascii() {
       'w' => :within
       'o' => :outside
       else => :unmeasured
     }
 
-    lock = next(lock, verdict, needed, max_coast)
+    lock = next(lock, verdict, letter == letter.lower_ascii(), needed, max_coast)
     states.add(match lock {
       :seeking(_) => "."
       :holding(0) => "L"
@@ -29,4 +29,9 @@ test play {
   "wwwowww", 3, 2   => "..L...L"
   "wwwuouwww", 3, 2 => "..LC....L"
   "uwuw", 1, 0      => ".L.L"
+  "WWwu", 3, 2      => "..LC"
+  "wwWWw", 3, 2     => "....L"
+  "wwWuwww", 3, 2   => "......L"
+  "wwwWwww", 3, 2   => "..L...L"
+  "wwwUwww", 3, 2   => "..L...L"
 }

@@ -16,12 +16,14 @@ pub type Lines = Int where 1 <= it <= 65_535
 // In nanoseconds. The limit is 200 km of fiber, and keeps the delay well under a frame.
 pub type CableDelay = Int where 0 <= it <= 1_000_000
 
+pub type ToleranceNs = Int where 1 <= it <= 100_000
+
 pub data Settings {
   // How long a pulse takes to reach the camera, which is about 5 ns for a meter of cable.
   cable_delay_ns: CableDelay = 0,
 
   // A frame is within tolerance if it begins this close to the reference.
-  tolerance_ns: Int where 1 <= it <= 100_000 = 500,
+  tolerance_ns: ToleranceNs = 500,
 
   // Lock is reported after this many frames in a row were within tolerance.
   lock_frames: LockFrames = 5,

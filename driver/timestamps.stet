@@ -1,13 +1,17 @@
 // Arithmetic on the camera's timestamps.
 
-import ./format { ticks_per_ns }
+import ./evidence { Offset, Step, Stretch }
+import ./format as formats { Format, ticks_per_ns }
 import ./lock { Verdict }
-import ./settings { CableDelay, Trim }
+import ./settings { CableDelay, ToleranceNs, Trim }
 import ./steering { Rate }
 import ./tracker { Time, stray_margin_ns }
 
 // Timestamps that are further apart than this, which is many frames, can't be related.
 const max_gap_ns = 500_000_000
+
+// The driver is called, and so sets the trim, up to this long after a frame begins.
+const max_latency_ns = 1_000_000
 
 // Returns the nanoseconds from one timestamp to another, even if the counter wrapped between them.
 pub fn ns_between(from: u64, to: u64) -> Int? {
@@ -29,6 +33,7 @@ pub type FrameCheck {
 
   // How far from that time the nearest pulse was.
   pub readonly nearest_ns: Size? = none,
+  is_frame_late: Bool = false,
   first_trim: Trim,
 }
 
@@ -37,9 +42,34 @@ pub fn FrameCheck.new(start: u64, cable_delay_ns: CableDelay, trim: Trim) -> Fra
 }
 
 pub fn FrameCheck.hear(edit self, pulse: u64) {
-  distance = ((ns_between(@start, pulse) else return) - @cable_delay_ns).abs()
-  if @nearest_ns is some(nearest) and nearest <= distance { return }
-  @nearest_ns = distance
+  lateness = @cable_delay_ns - (ns_between(@start, pulse) else return)
+  if @nearest_ns is some(nearest) and nearest <= lateness.abs() { return }
+  @nearest_ns = lateness.abs()
+  @is_frame_late = lateness > 0
+}
+
+// How late the frame began, in ticks, if it had a pulse within tolerance.
+pub fn FrameCheck.lateness(self, tolerance_ns: ToleranceNs) -> Offset? {
+  nearest = try @nearest_ns
+  if nearest > tolerance_ns { return none }
+  ticks_per_ns * if @is_frame_late { nearest } else { -nearest }
+}
+
+// What went by from this frame's start to `end`, which is several frames if calls were missed. It's
+// none if the two can't be related.
+pub fn FrameCheck.step_to(self, end: u64, format: Format, last_trim: Trim) -> Step? {
+  length = try ns_between(@start, end) * ticks_per_ns
+  if length <= 0 { return none }
+  period = formats.period(format)
+  Stretch {
+    frames: if 2 * length < 3 * period { 1 } else { (length + period / 2) / period },
+    ticks: try untrimmed_ticks(@start, end, last_trim),
+
+    // The frame is counted as if it had its last trim throughout, but it began with its first.
+    slack: ((last_trim - @first_trim).abs() * max_latency_ns * ticks_per_ns).ceil_div(
+      1_000_000_000
+    ),
+  }
 }
 
 // `last_trim` is the one that the frame ended with.
@@ -54,8 +84,11 @@ pub fn FrameCheck.verdict(
   // One that's this far off is a stray, and the frame's own pulse was lost.
   if nearest > tolerance_ns + stray_margin_ns { return :unmeasured }
 
-  // A clock that's being pulled miscounts the cable delay, which matters on a very long cable.
+  if nearest + @miscount_ns(last_trim, matching_trim) <= tolerance_ns { :within } else { :outside }
+}
+
+// A clock that's being pulled miscounts the cable delay, which matters on a very long cable.
+pub fn FrameCheck.miscount_ns(self, last_trim: Trim, matching_trim: Rate) -> Size {
   pull = max((@first_trim - matching_trim).abs(), (last_trim - matching_trim).abs())
-  doubt_ns = @cable_delay_ns * pull / 1_000_000_000
-  if nearest + doubt_ns <= tolerance_ns { :within } else { :outside }
+  @cable_delay_ns * pull / 1_000_000_000
 }

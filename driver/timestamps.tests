@@ -38,3 +38,30 @@ test "a clock that's pulled by 180 ppm leaves 180 ns less tolerance on a cable o
   check.hear(u64(pulse))
   expect check.verdict(500, last_trim, 80_000) == verdict
 }
+
+test "a frame is late if its pulse comes before the cable's delay is up" {
+  (pulse, late_ns) = each((1_002_500, 500), (1_003_000, 0), (1_003_200, -200))
+  var check = FrameCheck.new(1_000_000, 3000, 0)
+  check.hear(1_004_000)
+  expect check.lateness(500) is none
+  check.hear(u64(pulse))
+  check.hear(1_002_000)
+  expect check.lateness(500) == late_ns * ticks_per_ns
+}
+
+fn frames_until(end: u64) -> Int? { FrameCheck.new(1000, 0, 0).step_to(end, :fps_25, 0)?.frames }
+
+test frames_until {
+  999         => none
+  1000        => none
+  1001        => 1
+  60_000_999  => 1
+  60_001_000  => 2
+  480_000_000 => 12
+  500_001_001 => none
+}
+
+test "a change of 180 ppm, up to 1 ms into a frame, leaves its length in doubt by 180 ns" {
+  step = FrameCheck.new(0, 0, each(-80_000, 280_000)).step_to(40_004_000, :fps_25, 100_000)
+  expect step == Stretch { frames: 1, ticks: 120_000_000_000, slack: 180 * ticks_per_ns }
+}

@@ -2,7 +2,7 @@
 // panics if a camera's lines or format change on air, so every test here checks that too.
 
 import genlock { Format, Limits, Settings }
-import ../simulator { CameraSetup, Noise, Reading, Studio }
+import ../simulator { CameraSetup, CrystalError, Noise, Percent, Reading, Studio }
 
 fn readings(edit studio: Studio, duration: Duration) -> List<Reading> {
   var all = List<Reading>()
@@ -172,6 +172,70 @@ test "a second outage soon after a long one doesn't leave a camera safe and out 
   studio.noise.lost_percent = 0
   studio.run(600ms)
   expect studio.status(0) == :locked
+  studio.noise.lost_percent = 100
+  expect readings(edit studio, 2s).all(reading => is_in_step(reading) or not reading.status.is_safe)
+}
+
+// For a while, this share of the pulses is lost.
+data Spell { lost_percent: Percent, ms: Int where 1 <= it <= 2000, is_cut_to: Bool }
+
+type Jitter = Int where 0 <= it <= 100
+type Spells = List<Spell> where it.size <= 8
+
+test "however pulses are lost, and whenever it's cut to, a safe camera is in step" (
+  start: Start,
+  spells: Spells,
+  jitter_ns: Jitter,
+  seed: u16,
+) {
+  var studio = Studio.new(start.reference, seed)
+  studio.noise.jitter_ns = jitter_ns
+  studio.run(1us * Int(start.phase_us))
+  _ = studio.add_camera(start.setup())
+  for spell in spells {
+    studio.noise.lost_percent = spell.lost_percent
+    if spell.is_cut_to { studio.cut_to(0) }
+    studio.watch(1ms * spell.ms, reading => {
+      expect is_in_step(reading) or not reading.status.is_safe
+    })
+  }
+}
+
+// A camera is switched on this far into the reference's frame, and its driver is called 1 ms late.
+fn called_late(
+  format: Format,
+  phase_us: Int,
+  crystal_ppb: CrystalError,
+  noise: Noise,
+  seed: Int,
+) -> Studio {
+  var studio = Studio.new(format, seed)
+  studio.noise = noise
+  studio.run(1us * phase_us)
+  _ = studio.add_camera(CameraSetup { crystal_ppb, format, latency: 1ms })
+  studio
+}
+
+test "a camera that's cut to while it's being pulled isn't safe as it swings out of tolerance" {
+  var (studio, until_cut) = each(
+    (called_late(:fps_25, 15_248, -60_000, Noise {}, 0), 290ms),
+    (called_late(:fps_30, 2764, 10_000, Noise { lost_percent: 30 }, 30_829), 220ms),
+    (called_late(:fps_59_94, 558, -50_000, Noise { jitter_ns: 50 }, 1923), 110ms),
+  )
+
+  studio.run(until_cut)
+  studio.cut_to(0)
+  expect readings(edit studio, 2s).all(reading => is_in_step(reading) or not reading.status.is_safe)
+  studio.noise.lost_percent = 0
+  studio.run(10s)
+  expect studio.status(0) == :locked
+}
+
+test "a rate that was learned from few pulses, with late calls, isn't coasted on for too long" {
+  noise = Noise { jitter_ns: 100, lost_percent: 30 }
+  var studio = called_late(:fps_50, 30_093, 50_000, noise, 52_787)
+  studio.run(540ms)
+  expect studio.status(0).is_safe
   studio.noise.lost_percent = 100
   expect readings(edit studio, 2s).all(reading => is_in_step(reading) or not reading.status.is_safe)
 }
