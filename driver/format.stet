@@ -1,5 +1,7 @@
 // The frame rates that a studio's reference can have, and the unit that the driver measures in.
 
+import arrays
+
 // The driver counts time in ticks of a third of a picosecond. The third makes every format's frame
 // a whole number of ticks, so no rate is ever rounded. The rest leaves room for the loop's small
 // corrections.
@@ -29,8 +31,11 @@ pub fn period(format: Format) -> Period {
   // Nothing is lost in the division.
   claim result * format.frames == format.seconds * ticks_per_second
 
-  format.seconds * ticks_per_second / format.frames
+  periods[Int(format)]
 }
+
+// The driver needs these several times in each frame, and a division is slow.
+const periods = arrays.map(Format.all, format => format.seconds * ticks_per_second / format.frames)
 
 // Whether this many ticks could be one frame of the format.
 pub fn fits(format: Format, gap: Int) -> Bool {
