@@ -20,6 +20,9 @@ pub const stray_margin_ns = 2000
 // would filter jitter better, but lag further behind a clock that's warming up.
 const max_memory = 32
 
+// Its lag is averaged over about this many pulses.
+const lag_memory = 16
+
 // After this many beats in a row with no pulse where it was expected, the prediction is in doubt.
 const misses_to_doubt = 3
 
@@ -38,6 +41,9 @@ pub type Tracker {
   // How late the pulse that's nearest to `due` was, of those heard so far.
   nearest: Offset? = none,
   memory: Int where pulses_to_start <= it <= max_memory = pulses_to_start,
+
+  // How late the pulses have been on average, which is about 0 while both clocks keep their rates.
+  lag: Offset = 0,
 
   // Beats in a row that had no pulse to learn from.
   silence: Int where 0 <= it <= max_memory + 1 = 0,
@@ -63,10 +69,15 @@ pub fn Tracker.is_in_doubt(self) -> Bool { @misses == misses_to_doubt }
 // its first period would be measured across the reference's jump.
 pub fn Tracker.has_lost_the_beat(self) -> Bool { @strays == pulses_to_start }
 
-// A period that was learned from few pulses still has much of their jitter in it, so at first it's
-// only trusted for as many frames as it took to learn.
+// How many frames the period can be trusted for, up to `wanted`.
 pub fn Tracker.coast_limit(self, wanted: CoastFrames) -> CoastFrames {
-  if @memory < max_memory { min(wanted, @memory) } else { wanted }
+  // One that was learned from few pulses still has much of their jitter in it, so at first it's
+  // only trusted for as many frames as it took to learn.
+  limit = if @memory < max_memory { min(wanted, @memory) } else { wanted }
+
+  // A loop that lags behind a warming crystal falls further behind as it coasts, by about a quarter
+  // of its lag in each frame. That's allowed to use up half of the tolerance.
+  if @lag == 0 { limit } else { min(limit, 2 * @tolerance / @lag.abs()) }
 }
 
 pub fn Tracker.hear(edit self, pulse: Time) {
@@ -120,6 +131,7 @@ fn Tracker.learn(edit self, late: Offset) -> Offset {
     return late
   }
 
+  @lag += (late - @lag) / lag_memory
   @memory = min(@memory + 1, max_memory)
   scale = @memory * (@memory + 1)
 

@@ -271,6 +271,21 @@ test "on air, it follows a crystal that warms up by 0.5 ppm a second" {
   }
 }
 
+test "a crystal that's warming up isn't coasted on until the camera is out of step" {
+  var studio = settled(each(Format.fps_23_98, :fps_60))
+  studio.cut_to(0)
+  ppb_a_tenth = each(-50, 10, 20, 30, 50)
+  for tenth in 0..120 {
+    if tenth == 100 { studio.noise.lost_percent = 100 }
+    studio.set_crystal(0, 37_000 + ppb_a_tenth * tenth)
+
+    // It still gets through a few lost pulses.
+    studio.watch(100ms, reading => {
+      expect is_in_step(reading) or (tenth > 100 and not reading.status.is_safe)
+    })
+  }
+}
+
 test "when the reference jumps, the live camera glides after it, and the others step" {
   var studio = settled(:fps_50)
   spare = studio.add_camera()
