@@ -83,7 +83,9 @@ pub type Driver {
   // A camera is only safe after the required run, with no frame out of tolerance since.
   claim @status.is_safe == (@lock is :holding(_))
   claim lock.is_earned(@lock, @verdicts, @settings.lock_frames, @settings.coast_frames)
-  claim if @status.is_safe { @latest is not none }
+
+  // It also takes evidence, which proved.stet shows to be sound.
+  claim if @status.is_safe { @latest is not none and is_vouched_for(@evidence, @settings) }
   claim if @latest is some(check) { check.cable_delay_ns == @settings.cable_delay_ns }
 
 // `is_on_air` has no default, since a driver may be restarted while its camera is live.
@@ -170,6 +172,37 @@ pub fn Driver.on_frame(edit self) -> Status uses Camera {
   if @latest?.start == frame.start { return @status }
 
   ended = @read_pulses(frame)
+  if @judge(ended, frame) is some(position) and @reference.tracker is some(tracker) {
+    @correct(frame, tracker.format, position)
+  }
+
+  @status
+}
+
+// Updates the lock and the status. Returns where the camera stands, if there's a beat to follow.
+fn Driver.judge(edit self, ended: Ended?, frame: Frame) -> Position? {
+  proved require @latest is not none
+  proved require if ended is some(last) {
+    last.step == last.check.step_to(frame.start, frame.format, frame.trim)
+  }
+
+  spec judged = (old @verdicts).size
+  claim @verdicts.size > judged and @verdicts[..judged] == old @verdicts
+  claim if @verdicts[judged..].has(:within) {
+    @verdicts.size == judged + 1
+      and ended is some(last)
+      and last.check.nearest_ns is some(nearest)
+      and nearest <= @settings.tolerance_ns
+      and is_next_frame(last.check.start, frame)
+  }
+
+  claim if @status.is_safe {
+    ended is some(last)
+      and @verdicts.size == judged + last.step.frames
+      and @reference.tracker?.format == frame.format
+      and result is some(position)
+      and is_close(position, @settings)
+  }
 
   // A big change of trim leaves so much doubt that it's better to start again after it.
   if ended is some(last) and last.step.slack <= max_jitter(@settings) / 2 {
@@ -182,7 +215,7 @@ pub fn Driver.on_frame(edit self) -> Status uses Camera {
     @lock = :seeking(0)
     @status = :no_reference
     @verdicts = proof_only(@verdicts + [:outside])
-    return @status
+    return none
   }
 
   position = steering.position(tracker, @settings.cable_delay_ns)
@@ -199,6 +232,7 @@ pub fn Driver.on_frame(edit self) -> Status uses Camera {
     for done in 0..last.step.frames {
       invariant @verdicts == old @verdicts + List.filled(done, verdict)
       invariant lock.is_earned(@lock, @verdicts, @settings.lock_frames, @settings.coast_frames)
+      invariant if done > 0 and @lock is :holding(_) { is_sure and verdict != :outside }
 
       @lock = lock.next(@lock, verdict, is_sure, @settings.lock_frames, max_coast)
       @verdicts = proof_only(@verdicts + [verdict])
@@ -221,8 +255,7 @@ pub fn Driver.on_frame(edit self) -> Status uses Camera {
     :seeking(_) => :locking
   }
 
-  @correct(frame, tracker.format, position)
-  @status
+  position
 }
 
 fn Driver.correct(self, frame: Frame, format: Format, position: Position) {
@@ -252,7 +285,7 @@ fn Driver.read_pulses(edit self, frame: Frame) -> Ended? {
   claim if result is some(ended) {
     old @latest is some(check)
       and is_true_check(ended.check, check.start, delay, check.nearest_ns)
-      and ended.step == check.step_to(frame.start, frame.format, frame.trim)
+      and ended.step == ended.check.step_to(frame.start, frame.format, frame.trim)
   }
 
   var current = FrameCheck.new(frame.start, @settings.cable_delay_ns, frame.trim)
@@ -291,6 +324,8 @@ fn measure(ended: FrameCheck, next: Frame, position: Position, settings: Setting
 
 // Whether the frame that's beginning is within tolerance, even if the jitter was at its worst.
 fn is_surely_within(evidence: Evidence, miscount_ns: Size, settings: Settings) -> Bool {
+  claim if result { is_vouched_for(evidence, settings) }
+
   jitter = if evidence.is_noiseless() { 0 } else { max_jitter(settings) }
   miscount_ns <= settings.tolerance_ns
     and evidence.shows_within((settings.tolerance_ns - miscount_ns) * ticks_per_ns, jitter)
@@ -301,6 +336,15 @@ fn max_jitter(settings: Settings) -> Margin { settings.tolerance_ns * ticks_per_
 
 fn is_close(position: Position, settings: Settings) -> Bool {
   position.lateness.abs() <= settings.tolerance_ns * ticks_per_ns
+}
+
+// Whether the present frame is shown to be within tolerance, for jitter of up to a fifth of that.
+spec fn is_vouched_for(evidence: Evidence, settings: Settings) -> Bool {
+  opaque
+
+  tolerance = settings.tolerance_ns * ticks_per_ns
+  evidence.shows_within(tolerance, tolerance / 5)
+    or (evidence.is_noiseless() and evidence.shows_within(tolerance, 0))
 }
 
 // Whether `frame` began one frame after `start`, to within a thousandth, so that none went unseen.

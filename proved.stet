@@ -1,6 +1,7 @@
 // Laws about several calls. This file is only here for its proofs, and users can't import it.
 
 import ./driver/detector { Detector }
+import ./driver/evidence as weighing { Evidence, Margin, Offset, Step, Truth }
 import ./driver/format as formats { Format, ticks_per_second }
 
 // A reference in one format has a lone stray pulse, which makes the two gaps at `stray` anything at
@@ -40,4 +41,49 @@ pub fn hear_four_pulses(real: Format, gaps: [Int; 3]) -> Format? {
 spec fn is_within_400_ppm(gap: Int, format: Format) -> Bool {
   exact = format.seconds * ticks_per_second
   (gap * format.frames - exact).abs() * 1_000_000 <= exact * 400
+}
+
+// What the driver saw of one frame, or of several if it missed calls.
+pub data Seen { step: Step, measured: Offset? }
+
+// The reference has a steady period, and `late` has how late each frame really was, and then the
+// present one. However many pulses were lost, and however the camera was steered, a frame that the
+// evidence shows to be within tolerance really is.
+pub fn weigh_frames(
+  frames: [Seen],
+  late: [Int],
+  period: Int,
+  jitter: Margin,
+  tolerance: Offset,
+) -> Bool {
+  require late.size == frames.size + 1
+  proved require every i, frame in frames {
+    was_seen_fairly(frame, late[i], late[i + 1], period, jitter)
+  }
+
+  claim if result { late[frames.size].abs() <= tolerance }
+
+  var evidence = Evidence.new()
+  spec var last_error = 0
+  for i, frame in frames {
+    invariant evidence.agrees_with(Truth { period, jitter, lateness: late[i], last_error })
+
+    evidence.add(frame.step, frame.measured)
+    spec last_error = if frame.measured is some(measured) { measured - late[i] } else { last_error }
+  }
+
+  proof weighing.is_sound(
+    evidence,
+    Truth { period, jitter, lateness: late[frames.size], last_error },
+    tolerance,
+    jitter,
+  )
+  evidence.shows_within(tolerance, jitter)
+}
+
+// Whether a frame was measured to within the jitter, if at all, and timed to within its slack.
+spec fn was_seen_fairly(frame: Seen, late: Int, next_late: Int, period: Int, jitter: Int) -> Bool {
+  real_ticks = frame.step.frames * period + next_late - late
+  (frame.step.ticks - real_ticks).abs() <= frame.step.slack
+    and if frame.measured is some(measured) { (measured - late).abs() <= jitter }
 }
