@@ -90,6 +90,8 @@ pub type Driver {
 
 // `is_on_air` has no default, since a driver may be restarted while its camera is live.
 pub fn Driver.new(settings: Settings, is_on_air: Bool) -> Driver {
+  claim result.settings == settings and result.is_on_air == is_on_air and result.verdicts.is_empty()
+
   Driver { settings, is_on_air, reference: Reference.new(settings.tolerance_ns * ticks_per_ns) }
 }
 
@@ -98,7 +100,8 @@ pub fn Driver.format(self) -> Format? { @reference.format() }
 
 // Call this before the switcher cuts to the camera. It cancels any step that's under way.
 pub fn Driver.go_on_air(edit self) uses Camera {
-  claim @is_on_air and Camera.set_extra_lines(0) called
+  claim identical(self, Driver { ..old self, is_on_air: true })
+  claim Camera.set_extra_lines(0) called
   claim before Camera.set_extra_lines(lines) { lines == 0 }
   claim never uses Camera except [Camera.set_extra_lines]
 
@@ -107,7 +110,11 @@ pub fn Driver.go_on_air(edit self) uses Camera {
 }
 
 // Call this after the switcher has cut away.
-pub fn Driver.go_off_air(edit self) { @is_on_air = false }
+pub fn Driver.go_off_air(edit self) {
+  claim identical(self, Driver { ..old self, is_on_air: false })
+
+  @is_on_air = false
+}
 
 // Call this as each frame begins. It reads the camera's pulses, corrects it, and returns its
 // status.
@@ -133,6 +140,23 @@ pub fn Driver.on_frame(edit self) -> Status uses Camera {
       and had_pulse_within(check, @settings)
       and last Camera.frame returned now
       and is_next_frame(check.start, now)
+  }
+
+  // A frame that was measured as out of tolerance ends the lock, and isn't taken for a lost pulse.
+  claim if result.is_safe and @verdicts.size > judged {
+    old @latest is some(check)
+      and (had_pulse_within(check, @settings)
+        or (result is :coasting and had_no_pulse(check, @settings)))
+  }
+
+  // A lock that has ended, for whatever reason, takes a whole new run.
+  claim if result.is_safe and not (old @status).is_safe {
+    result is :locked and lock.has_run(@verdicts, @verdicts.size, @settings.lock_frames)
+  }
+
+  // No pulse is read without being measured. A second call in one frame leaves them for the next.
+  claim if @verdicts == old @verdicts {
+    identical(self, old self) and Camera.next_pulse never called
   }
 
   claim @verdicts == old @verdicts
@@ -204,6 +228,16 @@ fn Driver.judge(edit self, ended: Ended?, frame: Frame) -> Position? {
       and is_close(position, @settings)
   }
 
+  claim if @status.is_safe and ended is some(last) {
+    nearest = last.check.nearest_ns else Int.max_value()
+    nearest <= @settings.tolerance_ns
+      or (@status is :coasting and nearest > @settings.tolerance_ns + 2000)
+  }
+
+  claim if @status.is_safe and not (old @status).is_safe {
+    @status is :locked and lock.has_run(@verdicts, @verdicts.size, @settings.lock_frames)
+  }
+
   // A big change of trim leaves so much doubt that it's better to start again after it.
   if ended is some(last) and last.step.slack <= max_jitter(@settings) / 2 {
     @evidence.add(last.step, last.check.lateness(@settings.tolerance_ns))
@@ -233,6 +267,15 @@ fn Driver.judge(edit self, ended: Ended?, frame: Frame) -> Position? {
       invariant @verdicts == old @verdicts + List.filled(done, verdict)
       invariant lock.is_earned(@lock, @verdicts, @settings.lock_frames, @settings.coast_frames)
       invariant if done > 0 and @lock is :holding(_) { is_sure and verdict != :outside }
+      invariant if done > 0 {
+        (@lock == :holding(0)) == (@lock is :holding(_) and verdict is :within)
+      }
+
+      invariant if @lock is :holding(_) and old @lock is :seeking(_) {
+        done == 1
+          and verdict is :within
+          and lock.has_run(@verdicts, @verdicts.size, @settings.lock_frames)
+      }
 
       @lock = lock.next(@lock, verdict, is_sure, @settings.lock_frames, max_coast)
       @verdicts = proof_only(@verdicts + [verdict])
@@ -361,28 +404,49 @@ spec fn is_covered(start: u64, frame: Frame, frames: Int) -> Bool {
     <= (2 * frames + 1) * frame.format.seconds * 1_000_000_000
 }
 
+// How far a pulse was from one cable delay after a frame's start.
+spec fn distance_ns(start: u64, cable_delay_ns: Int, pulse: u64) -> Int {
+  (Int.wrap(pulse -% start) - cable_delay_ns).abs()
+}
+
 // Whether a frame's pulse came within tolerance. It was read either by the call at the start of
 // that frame, or by this one.
 spec fn had_pulse_within(check: FrameCheck, settings: Settings) -> Bool {
   (check.nearest_ns is some(nearest) and nearest <= settings.tolerance_ns)
     or any Camera.next_pulse returned some(pulse) {
-      (Int.wrap(pulse -% check.start) - settings.cable_delay_ns).abs() <= settings.tolerance_ns
+      distance_ns(check.start, settings.cable_delay_ns, pulse) <= settings.tolerance_ns
     }
 }
 
+// Whether a frame's pulse was lost: neither call read one within the tolerance plus 2 us.
+spec fn had_no_pulse(check: FrameCheck, settings: Settings) -> Bool {
+  window_ns = settings.tolerance_ns + 2000
+  (check.nearest_ns is none or (check.nearest_ns is some(nearest) and nearest > window_ns))
+    and none_came_nearer(check.start, settings.cable_delay_ns, window_ns + 1)
+}
+
 // Whether this call read a pulse that was this far from one cable delay after the frame's start.
-spec fn was_heard(start: u64, cable_delay_ns: Int, distance_ns: Int) -> Bool {
+spec fn was_heard(start: u64, cable_delay_ns: Int, distance: Int) -> Bool {
   any Camera.next_pulse returned some(pulse) {
-    (Int.wrap(pulse -% start) - cable_delay_ns).abs() == distance_ns
+    distance_ns(start, cable_delay_ns, pulse) == distance
   }
 }
 
-// Whether `check` is for the frame at `start`, and knows of no pulse but those that this call read,
-// and one that was `known_ns` away.
+spec fn none_came_nearer(start: u64, cable_delay_ns: Int, distance: Int) -> Bool {
+  every Camera.next_pulse returned read_pulse {
+    if read_pulse is some(pulse) { distance_ns(start, cable_delay_ns, pulse) >= distance }
+  }
+}
+
+// Whether `check` is for the frame at `start`, and has the nearest of the pulses that this call
+// read and one that was `known_ns` away. Those that are over 400 ms away may be left out.
 spec fn is_true_check(check: FrameCheck, start: u64, delay_ns: Int, known_ns: Size?) -> Bool {
   check.start == start
     and check.cable_delay_ns == delay_ns
-    and if check.nearest_ns is some(nearest) {
-      known_ns == check.nearest_ns or was_heard(start, delay_ns, nearest)
+    and none_came_nearer(start, delay_ns, min(check.nearest_ns else 400_000_000, 400_000_000))
+    and match check.nearest_ns {
+      some(nearest) => (known_ns == nearest or was_heard(start, delay_ns, nearest))
+        and nearest <= (known_ns else nearest)
+      none => known_ns is none
     }
 }

@@ -70,6 +70,20 @@ test "one frame that's measured out of tolerance ends the lock" {
   expect bench.run(1, [0]) == :locked
 }
 
+test "a pulse that's out of tolerance is only taken for a stray if it's over 2 us further out" {
+  (off_ns, status) = each((501, Status.locking), (2500, :locking), (2501, :coasting))
+  var bench = locked_bench()
+  _ = bench.run(each(0, 1), [])
+
+  // An early one is read by the call at the start of its frame, and a late one by the next call.
+  if each(true, false) {
+    _ = bench.run(1, [0, frame_ns - u64(off_ns)])
+    expect bench.run(1, []) == status
+  } else {
+    expect bench.run(1, [u64(off_ns)]) == status
+  }
+}
+
 test "it coasts for the set number of frames, and no more" {
   var bench = locked_bench()
   expect bench.run(25, []) == :coasting

@@ -49,6 +49,6 @@ pub spec fn is_earned(lock: Lock, verdicts: [Verdict], needed: Int, max_coast: I
 }
 
 // Whether the `length` frames before `end` were all within tolerance.
-spec fn has_run(verdicts: [Verdict], end: Int, length: Int) -> Bool {
+pub spec fn has_run(verdicts: [Verdict], end: Int, length: Int) -> Bool {
   0 <= length <= end <= verdicts.size and every i in end - length..end { verdicts[i] == :within }
 }
