@@ -164,6 +164,13 @@ pub fn Driver.on_frame(edit self) -> Status uses Camera {
       and @latest is some(check)
       and is_true_check(check, now.start, @settings.cable_delay_ns, none))
 
+  // A safe camera is in the format that's reported for the reference, and no other is ever set.
+  claim if result.is_safe and @verdicts.size > judged {
+    last Camera.frame returned now and @format() == now.format
+  }
+
+  claim every Camera.set_format(format) returned _ { @format() == format }
+
   // The picture is only disturbed while it's off air, and isn't called safe.
   claim before Camera.set_extra_lines(_) { not old @is_on_air }
   claim before Camera.set_format(_) { not old @is_on_air }

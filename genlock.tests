@@ -124,6 +124,14 @@ test "a wrong format is reported on air, and mended off air" {
   expect bench.run(1, [0]) == :locking and bench.camera.format == :fps_25
 }
 
+test "a camera at half the reference's rate has a pulse for every frame, but isn't safe" {
+  var bench = each(Bench.new(), locked_bench())
+  with Camera = edit bench.camera { bench.driver.go_on_air() }
+  _ = bench.run(1, [0, frame_ns / 2])
+  for _ in 0..40 { expect bench.run(1, [0, frame_ns / 2]) == :wrong_format }
+  expect bench.driver.format() == :fps_50 and bench.camera.format == :fps_25
+}
+
 test "calling again in the same frame does nothing" {
   var bench = Bench.new(is_on_air: true)
   _ = bench.run(4, [400])

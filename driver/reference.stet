@@ -11,6 +11,8 @@ pub type Reference {
   last_pulse: Time? = none,
   tolerance: Tolerance,
 }
+  // The beat that's followed is always in the detected format.
+  claim if @tracker is some(found) { @detector.format == found.format }
 
 pub fn Reference.new(tolerance: Tolerance) -> Reference { Reference { tolerance } }
 
