@@ -11,6 +11,7 @@ import ./driver/lock { Lock, Verdict }
 import ./driver/reference { Reference }
 import ./driver/settings as options
 import ./driver/steering { Position }
+import ./driver/timeline { Timeline, shows_format }
 import ./driver/timestamps { FrameCheck }
 
 pub type ToleranceNs = options.ToleranceNs
@@ -130,7 +131,7 @@ pub fn Driver.on_frame(edit self) -> Status uses Camera {
   claim if result.is_safe {
     old @latest is some(check)
       and last Camera.frame returned now
-      and is_covered(check.start, now, @verdicts.size - judged)
+      and timestamps.is_covered(check.start, now.start, now.format, @verdicts.size - judged)
   }
 
   // It's only `within` if a pulse really came on time.
@@ -170,6 +171,15 @@ pub fn Driver.on_frame(edit self) -> Status uses Camera {
   }
 
   claim every Camera.set_format(format) returned _ { @format() == format }
+
+  // The format only changes when the camera has had four pulses in a row in the new one. With the
+  // law in proved.stet, that rules out a lone stray.
+  claim @verdicts == old @verdicts
+    or (last Camera.frame returned now
+      and is_timeline_after(@heard(), (old self).heard(), old @latest, now))
+  claim @format() == old @format()
+    or (@format() is some(found)
+      and shows_format(@heard().pulses, (old self).heard().pulses.size, found))
 
   // The picture is only disturbed while it's off air, and isn't called safe.
   claim before Camera.set_extra_lines(_) { not old @is_on_air }
@@ -213,11 +223,16 @@ pub fn Driver.on_frame(edit self) -> Status uses Camera {
 // Updates the lock and the status. Returns where the camera stands, if there's a beat to follow.
 fn Driver.judge(edit self, ended: Ended?, frame: Frame) -> Position? {
   proved require @latest is not none
-  proved require if ended is some(last) {
-    last.step == last.check.step_to(frame.start, frame.format, frame.trim)
-  }
 
   spec judged = (old @verdicts).size
+  claim identical(self, Driver {
+    ..old self,
+    status: @status,
+    evidence: @evidence,
+    lock: @lock,
+    verdicts: @verdicts,
+  })
+
   claim @verdicts.size > judged and @verdicts[..judged] == old @verdicts
   claim if @verdicts[judged..].has(:within) {
     @verdicts.size == judged + 1
@@ -266,7 +281,7 @@ fn Driver.judge(edit self, ended: Ended?, frame: Frame) -> Position? {
   // The last frame has to be measured as within tolerance, and this one predicted to be.
   seems_in_step = is_right_format and is_in_range and is_close(position, @settings)
   if seems_in_step and ended is some(last) {
-    verdict = measure(last.check, frame, position, @settings)
+    verdict = measure(last, frame, position, @settings)
     miscount_ns = last.check.miscount_ns(frame.trim, position.matching_trim)
     is_sure = is_surely_within(@evidence, miscount_ns, @settings)
     max_coast = tracker.coast_limit(@settings.coast_frames)
@@ -331,11 +346,16 @@ type Ended { check: FrameCheck, step: Step }
 fn Driver.read_pulses(edit self, frame: Frame) -> Ended? {
   spec delay = (old @settings).cable_delay_ns
 
+  claim identical(self, Driver { ..old self, reference: @reference, latest: @latest })
+  claim is_timeline_after(@heard(), (old self).heard(), old @latest, frame)
+  claim @format() == old @format()
+    or (@format() is some(found)
+      and shows_format(@heard().pulses, (old self).heard().pulses.size, found))
   claim @latest is some(check) and is_true_check(check, frame.start, delay, none)
   claim if result is some(ended) {
     old @latest is some(check)
       and is_true_check(ended.check, check.start, delay, check.nearest_ns)
-      and ended.step == ended.check.step_to(frame.start, frame.format, frame.trim)
+      and timestamps.is_covered(check.start, frame.start, frame.format, ended.step.frames)
   }
 
   var current = FrameCheck.new(frame.start, @settings.cable_delay_ns, frame.trim)
@@ -348,7 +368,19 @@ fn Driver.read_pulses(edit self, frame: Frame) -> Ended? {
     previous = copy current
   }
 
+  spec origin = @heard().origin
+  spec unread = previous
   for _ in 0..max_pulses_per_frame {
+    invariant is_true_check(current, frame.start, @settings.cable_delay_ns, none)
+    invariant is_true_check(previous, unread.start, @settings.cable_delay_ns, unread.nearest_ns)
+    invariant @heard().origin == origin
+    invariant @heard().pulses
+      == (old self).heard().pulses
+        + times_of(Camera.next_pulse.calls, previous.start, origin, frame.trim)
+    invariant @format() == old @format()
+      or (@format() is some(found)
+        and shows_format(@heard().pulses, (old self).heard().pulses.size, found))
+
     pulse = Camera.next_pulse() else break
     previous.hear(pulse)
     current.hear(pulse)
@@ -362,11 +394,12 @@ fn Driver.read_pulses(edit self, frame: Frame) -> Ended? {
 }
 
 // What the pulses show of the frame that ended as `next` began.
-fn measure(ended: FrameCheck, next: Frame, position: Position, settings: Settings) -> Verdict {
-  verdict = ended.verdict(settings.tolerance_ns, next.trim, position.matching_trim)
+fn measure(ended: Ended, next: Frame, position: Position, settings: Settings) -> Verdict {
+  verdict = ended.check.verdict(settings.tolerance_ns, next.trim, position.matching_trim)
 
   // If a call was missed, then a frame went by unseen, and it can't be part of a run.
-  is_one_frame = timestamps.ns_between(ended.start, next.start) is some(length)
+  is_one_frame = ended.step.frames == 1
+    and timestamps.ns_between(ended.check.start, next.start) is some(length)
     and formats.fits(next.format, length * ticks_per_ns)
 
   if verdict is :within and not is_one_frame { :unmeasured } else { verdict }
@@ -401,14 +434,6 @@ spec fn is_vouched_for(evidence: Evidence, settings: Settings) -> Bool {
 spec fn is_next_frame(start: u64, frame: Frame) -> Bool {
   exact_ns = frame.format.seconds * 1_000_000_000
   (Int.wrap(frame.start -% start) * frame.format.frames - exact_ns).abs() * 1000 <= exact_ns
-}
-
-// Whether the time from `start` to the start of `frame` is this many frames or less, to the
-// nearest.
-spec fn is_covered(start: u64, frame: Frame, frames: Int) -> Bool {
-  0
-    <= 2 * Int.wrap(frame.start -% start) * frame.format.frames
-    <= (2 * frames + 1) * frame.format.seconds * 1_000_000_000
 }
 
 // How far a pulse was from one cable delay after a frame's start.
@@ -456,4 +481,39 @@ spec fn is_true_check(check: FrameCheck, start: u64, delay_ns: Int, known_ns: Si
         and nearest <= (known_ns else nearest)
       none => known_ns is none
     }
+}
+
+internal spec fn Driver.heard(self) -> Timeline { @reference.heard }
+
+// Whether `after` is `before` with the pulses that this call read, and with its origin moved to the
+// start of `frame`. If that can't be related to the last frame's start, it's put 3 s later.
+spec fn is_timeline_after(
+  after: Timeline,
+  before: Timeline,
+  latest: FrameCheck?,
+  frame: Frame,
+) -> Bool {
+  calls = Camera.next_pulse.calls
+  if latest is some(check)
+      and timestamps.untrimmed_ticks(check.start, frame.start, frame.trim) is some(elapsed)
+      and elapsed > 0 {
+    after.origin == before.origin + elapsed
+      and after.pulses == before.pulses + times_of(calls, check.start, before.origin, frame.trim)
+  } else {
+    after.origin == before.origin + 3 * formats.ticks_per_second
+      and after.pulses == before.pulses + times_of(calls, frame.start, after.origin, frame.trim)
+  }
+}
+
+// The times of the pulses that were read, if the timestamp `start` was at `origin`. One that's over
+// half a second from there is left out.
+spec fn times_of(calls: [CallOf<Camera.next_pulse>], start: u64, origin: Int, trim: Trim) -> [Int] {
+  call = calls.last() else return []
+  earlier = times_of(calls[..calls.size - 1], start, origin, trim)
+  if call.result is some(some(pulse))
+      and timestamps.untrimmed_ticks(start, pulse, trim) is some(ticks) {
+    earlier + [origin + ticks]
+  } else {
+    earlier
+  }
 }

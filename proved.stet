@@ -2,7 +2,9 @@
 
 import ./driver/detector { Detector }
 import ./driver/evidence as weighing { Evidence, Margin, Offset, Step, Truth }
-import ./driver/format as formats { Format, ticks_per_second }
+import ./driver/format as formats { Format }
+import ./driver/timeline { has_rhythm, shows_format }
+import ./genlock { Camera, Driver }
 
 // A reference in one format has a lone stray pulse, which makes the two gaps at `stray` anything at
 // all. Whatever the detector said before, it never changes to any format but the real one. That's
@@ -27,20 +29,63 @@ fn could_be_real(gap: Int, real: Format) -> Bool {
   formats.fits(real, gap) or formats.with_period(gap) is none
 }
 
+// The same, of the whole driver. If the pulses that a call reads, and the three before them, are in
+// one format apart from pulse number `stray`, then no other format is newly reported or set. That's
+// so for any call, and so for every one.
+pub fn run_frame_with_one_stray(edit driver: Driver, real: Format, stray: Int) uses Camera {
+  spec first = (old driver).heard().pulses.size - 3
+  spec before = (old driver).format()
+
+  claim if has_one_stray(driver.heard().pulses, first, real, stray) {
+    (driver.format() == before or driver.format() == real)
+      and every Camera.set_format(format) returned _ { before == format or format == real }
+  }
+
+  _ = driver.on_frame()
+  proof stray_shows_nothing(
+    driver.heard().pulses,
+    first + 3,
+    real,
+    stray,
+    driver.format() else real,
+  )
+}
+
+// A stray only spoils two gaps, so any three in a row have one that's real.
+proof fn stray_shows_nothing(pulses: [Int], first: Int, real: Format, stray: Int, shown: Format) {
+  claim if has_one_stray(pulses, first - 3, real, stray) and shows_format(pulses, first, shown) {
+    shown == real
+  }
+
+  prove every last in first..pulses.size {
+    if has_one_stray(pulses, first - 3, real, stray) and has_rhythm(pulses, last, 3, shown) {
+      shown == real
+    }
+  } by {
+    clean = if last - 3 == stray - 1 or last - 3 == stray { last - 1 } else { last - 3 }
+    prove formats.is_within_400_ppm(pulses[clean + 1] - pulses[clean], shown)
+  }
+}
+
+// Whether no gap from pulse number `first` on is another format's frame, but those beside the
+// stray.
+spec fn has_one_stray(pulses: [Int], first: Int, real: Format, stray: Int) -> Bool {
+  every i in max(first, 0)..pulses.size - 1 {
+    i == stray - 1 or i == stray or every format: Format {
+      format == real or not formats.is_within_400_ppm(pulses[i + 1] - pulses[i], format)
+    }
+  }
+}
+
 // Four clean pulses are enough to recognize any format, by a clock that's up to 400 ppm off.
 pub fn hear_four_pulses(real: Format, gaps: [Int; 3]) -> Format? {
-  claim if gaps.all(gap => is_within_400_ppm(gap, real)) { result == real }
+  claim if gaps.all(gap => formats.is_within_400_ppm(gap, real)) { result == real }
 
   var detector = Detector.new()
   detector.hear_gap(gaps[0])
   detector.hear_gap(gaps[1])
   detector.hear_gap(gaps[2])
   detector.format
-}
-
-spec fn is_within_400_ppm(gap: Int, format: Format) -> Bool {
-  exact = format.seconds * ticks_per_second
-  (gap * format.frames - exact).abs() * 1_000_000 <= exact * 400
 }
 
 // What the driver saw of one frame, or of several if it missed calls.

@@ -39,9 +39,16 @@ const periods = arrays.map(Format.all, format => format.seconds * ticks_per_seco
 
 // Whether this many ticks could be one frame of the format.
 pub fn fits(format: Format, gap: Int) -> Bool {
+  claim result == is_within_400_ppm(gap, format)
+
   exact = period(format)
   margin = exact * max_clock_error_ppm / 1_000_000
   exact - margin <= gap <= exact + margin
+}
+
+pub spec fn is_within_400_ppm(gap: Int, format: Format) -> Bool {
+  exact = format.seconds * ticks_per_second
+  (gap * format.frames - exact).abs() * 1_000_000 <= exact * 400
 }
 
 // Returns the format that has frames of about this length.

@@ -2,7 +2,8 @@
 // tracker, which follows it until it moves.
 
 import ./detector { Detector }
-import ./format { Format }
+import ./format { Format, ticks_per_second }
+import ./timeline { Timeline, has_rhythm }
 import ./tracker { Time, Tolerance, Tracker }
 
 pub type Reference {
@@ -10,15 +11,51 @@ pub type Reference {
   pub readonly tracker: Tracker? = none,
   last_pulse: Time? = none,
   tolerance: Tolerance,
+  pub readonly heard: ProofOnly<Timeline> = proof_only(Timeline {}),
 }
   // The beat that's followed is always in the detected format.
   claim if @tracker is some(found) { @detector.format == found.format }
+
+  // The detector's run is of real gaps between the latest pulses, and leaves none of them out.
+  claim match @last_pulse {
+    some(last) => @heard.pulses.last() == @heard.origin + last
+    none => if @heard.pulses.last() is some(last) { last < @heard.origin - ticks_per_second }
+  }
+
+  claim every format: Format {
+    every gaps in 1..=3 {
+      has_rhythm(@heard.pulses, @heard.pulses.size - 1, gaps, format)
+        == (@detector.candidate == format and @detector.run >= gaps)
+    }
+  }
+
+  claim @follows_latest_pulses()
+
+// Whether the last four pulses, if they're in one format, have given it. The exception is half the
+// rate, which may just be lost pulses.
+pub spec fn Reference.follows_latest_pulses(self) -> Bool {
+  every real: Format {
+    if has_rhythm(@heard.pulses, @heard.pulses.size - 1, 3, real) {
+      @format() is some(found)
+        and (found == real or found.frames * real.seconds == 2 * real.frames * found.seconds)
+    }
+  }
+}
 
 pub fn Reference.new(tolerance: Tolerance) -> Reference { Reference { tolerance } }
 
 pub fn Reference.format(self) -> Format? { @detector.format }
 
 pub fn Reference.hear(edit self, pulse: Time) {
+  require pulse >= -ticks_per_second * 3 / 4
+
+  claim @heard.origin == old @heard.origin
+    and @heard.pulses == old @heard.pulses + [@heard.origin + pulse]
+  claim @format() == old @format()
+    or (@format() is some(found) and has_rhythm(@heard.pulses, @heard.pulses.size - 1, 3, found))
+
+  @heard = proof_only(Timeline { ..@heard, pulses: @heard.pulses + [@heard.origin + pulse] })
+
   // A pulse with none before it counts as a gap that fits no format.
   @detector.hear_gap(if @last_pulse is some(last) { pulse - last } else { Int.max_value() })
   @last_pulse = pulse
@@ -35,6 +72,10 @@ pub fn Reference.hear(edit self, pulse: Time) {
 pub fn Reference.advance(edit self, elapsed: Time) {
   require elapsed >= 0
 
+  claim @format() == old @format() and @heard.pulses == old @heard.pulses
+  claim @heard.origin == old @heard.origin + elapsed
+
+  @heard = proof_only(Timeline { ..@heard, origin: @heard.origin + elapsed })
   if edit @tracker is some(current) { current.advance(elapsed) }
 
   // A pulse that's too old to be a Time is many frames old, and so of no use to the detector.
@@ -45,4 +86,7 @@ pub fn Reference.advance(edit self, elapsed: Time) {
 pub fn Reference.forget_timing(edit self) {
   @tracker = none
   @last_pulse = none
+
+  // Three seconds part the pulses so far from any that are to come.
+  @heard = proof_only(Timeline { ..@heard, origin: @heard.origin + 3 * ticks_per_second })
 }

@@ -21,6 +21,14 @@ pub fn ns_between(from: u64, to: u64) -> Int? {
 
 // Returns what the camera's clock would have counted between two timestamps if it had no trim.
 pub fn untrimmed_ticks(from: u64, to: u64, trim: Trim) -> Time? {
+  spec gap_ns = Int.wrap(to -% from)
+
+  claim (result is none) == (gap_ns.abs() > 500_000_000)
+  claim if result is some(ticks) {
+    (ticks * (1_000_000_000 + trim) - gap_ns * ticks_per_ns * 1_000_000_000).abs()
+      < 1_000_000_000 + trim
+  }
+
   ticks = try ns_between(from, to) * ticks_per_ns
   ticks - ticks * trim / (1_000_000_000 + trim)
 }
@@ -58,6 +66,13 @@ pub fn FrameCheck.lateness(self, tolerance_ns: ToleranceNs) -> Offset? {
 // What went by from this frame's start to `end`, which is several frames if calls were missed. It's
 // none if the two can't be related.
 pub fn FrameCheck.step_to(self, end: u64, format: Format, last_trim: Trim) -> Step? {
+  claim (result is not none)
+    == (untrimmed_ticks(@start, end, last_trim) is some(ticks) and ticks > 0)
+  claim if result is some(step) {
+    untrimmed_ticks(@start, end, last_trim) == step.ticks
+      and is_covered(@start, end, format, step.frames)
+  }
+
   length = try ns_between(@start, end) * ticks_per_ns
   if length <= 0 { return none }
   period = formats.period(format)
@@ -70,6 +85,15 @@ pub fn FrameCheck.step_to(self, end: u64, format: Format, last_trim: Trim) -> St
       1_000_000_000
     ),
   }
+}
+
+// Whether the time from `start` to `end` is this many frames or less, to the nearest.
+pub spec fn is_covered(start: u64, end: u64, format: Format, frames: Int) -> Bool {
+  opaque
+
+  0
+    <= 2 * Int.wrap(end -% start) * format.frames
+    <= (2 * frames + 1) * format.seconds * 1_000_000_000
 }
 
 // `last_trim` is the one that the frame ended with.
