@@ -4,7 +4,7 @@ import ./driver/detector { Detector }
 import ./driver/evidence as weighing { Evidence, Margin, Offset, Step, Truth }
 import ./driver/format as formats { Format }
 import ./driver/timeline { has_rhythm, shows_format }
-import ./genlock { Camera, Driver }
+import ./genlock { Camera, Driver, Status }
 
 // A reference in one format has a lone stray pulse, which makes the two gaps at `stray` anything at
 // all. Whatever the detector said before, it never changes to any format but the real one. That's
@@ -75,6 +75,20 @@ spec fn has_one_stray(pulses: [Int], first: Int, real: Format, stray: Int) -> Bo
       format == real or not formats.is_within_400_ppm(pulses[i + 1] - pulses[i], format)
     }
   }
+}
+
+// No new frame is safe in another format than the last four pulses show, such as 25 on a reference
+// of 50. The exception is twice their rate, since the camera may just have lost every other pulse.
+pub fn run_frame_in_rhythm(edit driver: Driver, real: Format) -> Status uses Camera {
+  spec last_start = (old driver).heard().origin
+
+  claim if result.is_safe
+      and driver.heard().origin != last_start
+      and has_rhythm(driver.heard().pulses, driver.heard().pulses.size - 1, 3, real) {
+    last Camera.frame returned now and (now.format == real or formats.is_twice(now.format, real))
+  }
+
+  driver.on_frame()
 }
 
 // Four clean pulses are enough to recognize any format, by a clock that's up to 400 ppm off.

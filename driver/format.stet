@@ -65,3 +65,7 @@ pub fn with_period(gap: Int) -> Format? {
 
 // Whether `slow` is what `fast` looks like when every other pulse is lost.
 pub fn is_half_of(slow: Format, fast: Format) -> Bool { period(slow) == 2 * period(fast) }
+
+pub spec fn is_twice(fast: Format, slow: Format) -> Bool {
+  fast.frames * slow.seconds == 2 * slow.frames * fast.seconds
+}

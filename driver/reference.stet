@@ -2,7 +2,7 @@
 // tracker, which follows it until it moves.
 
 import ./detector { Detector }
-import ./format { Format, ticks_per_second }
+import ./format as formats { Format, ticks_per_second }
 import ./timeline { Timeline, has_rhythm }
 import ./tracker { Time, Tolerance, Tracker }
 
@@ -36,8 +36,7 @@ pub type Reference {
 pub spec fn Reference.follows_latest_pulses(self) -> Bool {
   every real: Format {
     if has_rhythm(@heard.pulses, @heard.pulses.size - 1, 3, real) {
-      @format() is some(found)
-        and (found == real or found.frames * real.seconds == 2 * real.frames * found.seconds)
+      @format() is some(found) and (found == real or formats.is_twice(found, real))
     }
   }
 }
