@@ -368,6 +368,12 @@ fn Driver.read_pulses(edit self, frame: Frame) -> Ended? {
     previous = copy current
   }
 
+  // If a very big change of trim came late in the last frame, that frame is miscounted, and the
+  // loop would take it for a change of rate. The first pulse to show it may be in that frame or the
+  // next.
+  is_miscounted = step is some(found) and found.slack > 2 * max_jitter(@settings)
+  if is_miscounted { @reference.doubt_phase() }
+
   spec origin = @heard().origin
   spec unread = previous
   for _ in 0..max_pulses_per_frame {
@@ -389,6 +395,7 @@ fn Driver.read_pulses(edit self, frame: Frame) -> Ended? {
   }
 
   @reference.advance(step?.ticks else 0)
+  if is_miscounted { @reference.doubt_phase() }
   @latest = current
   Ended { check: previous, step: try step }
 }

@@ -11,6 +11,7 @@ import ./sim/generator { Generator }
 
 pub type CrystalError = hardware.CrystalError
 pub type Percent = Int where 0 <= it <= 100
+pub type Latency = Duration where 0s <= it <= 10ms
 
 // Cameras are numbered from 0, in the order that they were added.
 pub type CameraId = Size
@@ -27,7 +28,7 @@ pub data CameraSetup {
   counter: u64 = 0,
 
   // How long after each frame begins the driver is called.
-  latency: Duration where 0s <= it <= 10ms = 20us,
+  latency: Latency = 20us,
 }
 
 // What goes wrong on the cables. Each camera's cable has its own luck.
@@ -104,6 +105,16 @@ pub fn Studio.set_crystal(edit self, camera: CameraId, crystal_ppb: CrystalError
   @rigs[camera].camera.crystal_ppb = crystal_ppb
 }
 
+// Changes how long after each frame begins a camera's driver is called.
+pub fn Studio.set_latency(edit self, camera: CameraId, latency: Latency) {
+  @rigs[camera].latency = span(latency)
+}
+
+// Leaves out this many of the next calls of a camera's driver. Those frames have no readings.
+pub fn Studio.miss_calls(edit self, camera: CameraId, count: Size) {
+  @rigs[camera].calls_to_miss = count
+}
+
 pub fn Studio.run(edit self, duration: Duration) {
   @watch(duration, _ => {})
 }
@@ -158,6 +169,7 @@ type Rig {
   // The pulses on their way, soonest first.
   cable: List<Pulse> = [],
   call_at: i128? = none,
+  calls_to_miss: Size = 0,
 }
 
 type Pulse { arrives: i128, jitter_ns: Int }
@@ -189,7 +201,7 @@ fn Rig.run_until(edit self, time: i128) -> Bool {
   loop {
     next = min(time, min(@call_at else time, @cable.first()?.arrives else time))
     if @camera.run_until(next) {
-      @call_at = @camera.now + @latency
+      if @calls_to_miss > 0 { @calls_to_miss -= 1 } else { @call_at = @camera.now + @latency }
     } else if @cable.first()?.arrives == next {
       @camera.receive_pulse(@cable.remove(0).jitter_ns)
     } else if @call_at == next {

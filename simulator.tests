@@ -28,6 +28,15 @@ test "a cut takes the other cameras off air" {
   expect readings(edit studio, 41ms).map(reading => reading.is_on_air) == [false, true, false]
 }
 
+test "a driver can be called later, or not at all" {
+  var studio = Studio.new(:fps_25)
+  camera = studio.add_camera()
+  studio.set_latency(camera, 5ms)
+  studio.miss_calls(camera, 2)
+  expect readings(edit studio, 124ms).is_empty()
+  expect readings(edit studio, 2ms).size == 1
+}
+
 fn noisy_run(seed: Int) -> List<Reading> {
   var studio = Studio.new(:fps_50, seed)
   studio.noise = Noise { jitter_ns: 100, lost_percent: 10, stray_percent: 10 }

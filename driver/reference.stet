@@ -81,6 +81,10 @@ pub fn Reference.advance(edit self, elapsed: Time) {
   if @last_pulse is some(last) { @last_pulse = Time.of(last - elapsed) }
 }
 
+pub fn Reference.doubt_phase(edit self) {
+  if edit @tracker is some(current) { current.doubt_phase() }
+}
+
 // For when it isn't known how much time has passed. The format is kept.
 pub fn Reference.forget_timing(edit self) {
   @tracker = none

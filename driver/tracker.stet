@@ -91,6 +91,10 @@ pub fn Tracker.hear(edit self, pulse: Time) {
   @nearest = offset
 }
 
+// For when the clock may have miscounted. It's taken like a long outage, so the next pulse only
+// sets the phase.
+pub fn Tracker.doubt_phase(edit self) { @silence = max_memory + 1 }
+
 // Moves the origin of time to the start of the camera's next frame.
 pub fn Tracker.advance(edit self, elapsed: Time) {
   require elapsed >= 0

@@ -240,6 +240,16 @@ test "a rate that was learned from few pulses, with late calls, isn't coasted on
   expect readings(edit studio, 2s).all(reading => is_in_step(reading) or not reading.status.is_safe)
 }
 
+test "late calls and a wide trim don't keep a camera from locking to a tight tolerance" {
+  settings = Settings { tolerance_ns: 100, limits: Limits { max_trim_ppb: 500_000 } }
+  var studio = Studio.new(:fps_25)
+  studio.run(1us * each(0..36))
+  _ = studio.add_camera(CameraSetup { settings, crystal_ppb: each(-80_000, 80_000), latency: 1ms })
+  studio.run(frames(:fps_25, 4 + 12))
+  expect readings(edit studio, 2s)
+    .all(seen => seen.status == :locked and seen.error_ns.abs() <= 100)
+}
+
 test "a stray pulse anywhere in a frame changes neither the format nor the lock" {
   format = each(Format.all)
   var studio = settled(format)

@@ -1,0 +1,72 @@
+// Puts many cameras through bad spells, and checks that none is ever safe while it's out of step,
+// and that each locks again. Faults of this kind can show in one run of ten thousand, which is too
+// few for a generated test to find.
+
+import genlock { Format, Limits, Settings }
+import random
+import ../simulator { CameraSetup, Noise, Studio }
+
+const runs = 100_000
+
+type Trouble = out_of_step(Int) | never_locked
+
+fn main() -> u8 {
+  for seed in 0..runs {
+    if find_trouble(seed) is some(trouble) {
+      Log.line("seed {seed}: {trouble}")
+      return 1
+    }
+  }
+
+  0
+}
+
+fn find_trouble(seed: Int) -> Trouble? {
+  var rng = random.new(seed)
+  var studio = Studio.new(pick(edit rng, Format.all), seed)
+  studio.run(1us * rng.below(42_000))
+  settings = Settings {
+    cable_delay_ns: pick(edit rng, [0, 450, rng.below(1_000_000), 1_000_000]),
+    tolerance_ns: pick(edit rng, [100, 500, 500, 5000]),
+    lock_frames: pick(edit rng, [1, 2, 5, 5]),
+    coast_frames: pick(edit rng, [25, 25, 1000]),
+    limits: Limits { max_trim_ppb: pick(edit rng, [100_000, 500_000]) },
+  }
+
+  camera = studio.add_camera(CameraSetup {
+    settings,
+    crystal_ppb: rng.between(-80_000, 80_000),
+    format: pick(edit rng, Format.all),
+    counter: u64.max_value() - u64(rng.below(5_000_000_000)),
+  })
+
+  // README.md allows jitter of a fifth of the tolerance, and calls that are 1 ms late.
+  jitter_ns = settings.tolerance_ns / 5 * pick(edit rng, [0, 1, 2, 2]) / 2
+  var worst_ns = 0
+  for _ in 0..10 {
+    lost_percent = pick(edit rng, [0, 0, 0, 10, 30, 60, 80, 100, 100])
+    studio.noise = Noise { jitter_ns, lost_percent }
+    studio.set_latency(camera, pick(edit rng, [20us, 1us * rng.below(1000), 1ms]))
+    if rng.below(16) == 0 { studio.cut_to(camera) }
+    if rng.below(8) == 0 { studio.miss_calls(camera, rng.between(1, 30)) }
+
+    is_long_outage = lost_percent == 100 and rng.below(10) == 0
+    longest_ms = if is_long_outage { 60_000 } else { pick(edit rng, [100, 600, 2000]) }
+    studio.watch(1ms * rng.below(longest_ms), reading => {
+      if reading.status.is_safe { worst_ns = max(worst_ns, reading.error_ns.abs()) }
+    })
+  }
+
+  if worst_ns > settings.tolerance_ns { return :out_of_step(worst_ns) }
+
+  // A driver that never called its camera safe would have got this far.
+  studio.noise = Noise { jitter_ns }
+  studio.miss_calls(camera, 0)
+  studio.cut_to(studio.add_camera())
+  studio.run(1500ms)
+  if studio.status(camera) == :locked { none } else { :never_locked }
+}
+
+fn pick<T: Plain + Copy>(edit rng: random.Rng, choices: [T]) -> T {
+  choices[rng.below(choices.size)]
+}
