@@ -66,6 +66,15 @@ pub fn fine(position: Position, is_locked: Bool, limits: Limits) -> Trim {
 
 // For a camera that's on air, and whose trim is now `trim`.
 pub fn gentle(position: Position, trim: Trim, settings: Settings) -> Trim {
+  spec rate = position.matching_trim
+
+  // It's never pulled further from the reference's rate than the limit, and only eases back if it
+  // already was.
+  claim if rate.abs() <= settings.limits.max_trim_ppb {
+    (result - rate).abs()
+      <= max(settings.on_air_pull_ppb, (trim - rate).abs() - settings.on_air_step_ppb)
+  }
+
   step = settings.on_air_step_ppb
   error = rate_to_gain(position.lateness, position.period)
 
