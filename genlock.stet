@@ -160,6 +160,8 @@ pub fn Driver.on_frame(edit self) -> Status uses Camera {
     identical(self, old self) and Camera.next_pulse never called
   }
 
+  // Nor is one left unread, and so taken for lost, unless there's a flood of them.
+  claim @verdicts == old @verdicts or has_read_all()
   claim @verdicts == old @verdicts
     or (last Camera.frame returned now
       and @latest is some(check)
@@ -248,6 +250,11 @@ fn Driver.judge(edit self, ended: Ended?, frame: Frame) -> Position? {
       and @reference.tracker?.format == frame.format
       and result is some(position)
       and is_close(position, @settings)
+  }
+
+  // The evidence that vouches for it is up to date.
+  claim if @status.is_safe and ended is some(last) {
+    @evidence == (old @evidence).after(last.step, last.check.lateness(@settings.tolerance_ns))
   }
 
   claim if @status.is_safe and ended is some(last) {
@@ -347,7 +354,7 @@ fn Driver.read_pulses(edit self, frame: Frame) -> Ended? {
   spec delay = (old @settings).cable_delay_ns
 
   claim identical(self, Driver { ..old self, reference: @reference, latest: @latest })
-  claim is_timeline_after(@heard(), (old self).heard(), old @latest, frame)
+  claim has_read_all() and is_timeline_after(@heard(), (old self).heard(), old @latest, frame)
   claim @format() == old @format()
     or (@format() is some(found)
       and shows_format(@heard().pulses, (old self).heard().pulses.size, found))
@@ -376,7 +383,8 @@ fn Driver.read_pulses(edit self, frame: Frame) -> Ended? {
 
   spec origin = @heard().origin
   spec unread = previous
-  for _ in 0..max_pulses_per_frame {
+  for count in 0..max_pulses_per_frame {
+    invariant Camera.next_pulse.calls.size == count
     invariant is_true_check(current, frame.start, @settings.cable_delay_ns, none)
     invariant is_true_check(previous, unread.start, @settings.cable_delay_ns, unread.nearest_ns)
     invariant @heard().origin == origin
@@ -462,6 +470,10 @@ spec fn had_no_pulse(check: FrameCheck, settings: Settings) -> Bool {
   window_ns = settings.tolerance_ns + 2000
   (check.nearest_ns is none or (check.nearest_ns is some(nearest) and nearest > window_ns))
     and none_came_nearer(check.start, settings.cable_delay_ns, window_ns + 1)
+}
+
+spec fn has_read_all() -> Bool {
+  Camera.next_pulse returned none or Camera.next_pulse.calls.size == 64
 }
 
 // Whether this call read a pulse that was this far from one cable delay after the frame's start.

@@ -78,6 +78,13 @@ pub fn Evidence.add(edit self, step: Step, lateness: Offset?) {
   }
 }
 
+// `add`, in a form that a claim can call.
+pub fn Evidence.after(take self, step: Step, lateness: Offset?) -> Evidence {
+  var later = self
+  later.add(step, lateness)
+  later
+}
+
 // Whether the present frame has to be within `tolerance`, if no measurement was off by more than
 // `jitter`, and the two clocks kept their rates.
 pub fn Evidence.shows_within(self, tolerance: Offset, jitter: Margin) -> Bool {
