@@ -124,6 +124,12 @@ test "a wrong format is reported on air, and mended off air" {
   expect bench.run(1, [0]) == :locking and bench.camera.format == :fps_25
 }
 
+test "a live camera in the wrong format isn't pulled, since it has no phase to aim at" {
+  var bench = Bench.new(is_on_air: true)
+  bench.camera.format = :fps_50
+  expect bench.run(20, [8_000_000]) == :wrong_format and bench.camera.trim == 0
+}
+
 test "a camera at half the reference's rate has a pulse for every frame, but isn't safe" {
   var bench = each(Bench.new(), locked_bench())
   with Camera = edit bench.camera { bench.driver.go_on_air() }

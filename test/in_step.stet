@@ -6,12 +6,22 @@ import genlock { Format, Limits, Settings }
 import random
 import ../simulator { CameraSetup, Noise, Studio }
 
-const runs = 100_000
+// An argument can ask for more. Built with `stet build`, a million take about 80 s.
+const default_runs = 40_000
+
+// These were slow to lock when a miscount first showed in the middle of a frame.
+const past_faults: List<Int> = [2_844_460, 3_797_322]
 
 type Trouble = out_of_step(Int) | never_locked
 
 fn main() -> u8 {
-  for seed in 0..runs {
+  runs = if Env.args().first() is some(arg) {
+    arg.to_int() else panic("expected a number of runs")
+  } else {
+    default_runs
+  }
+
+  for seed in past_faults + List.filled_by(runs, i => i) {
     if find_trouble(seed) is some(trouble) {
       Log.line("seed {seed}: {trouble}")
       return 1

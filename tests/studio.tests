@@ -250,6 +250,16 @@ test "late calls and a wide trim don't keep a camera from locking to a tight tol
     .all(seen => seen.status == :locked and seen.error_ns.abs() <= 100)
 }
 
+test "the doubt from a hard pull doesn't linger, so a camera can soon coast in full" {
+  settings = Settings { limits: Limits { max_trim_ppb: 500_000 } }
+  var studio = Studio.new(:fps_25)
+  studio.run(1us * each(0..36))
+  _ = studio.add_camera(CameraSetup { settings, crystal_ppb: 80_000, latency: 1ms })
+  studio.run(2s)
+  studio.noise.lost_percent = 100
+  expect readings(edit studio, frames(:fps_25, 25)).all(is_in_step)
+}
+
 test "a stray pulse anywhere in a frame changes neither the format nor the lock" {
   format = each(Format.all)
   var studio = settled(format)
