@@ -5,6 +5,8 @@ pub module
 // This runs in a camera's frame interrupt, so nothing that the hardware reports may crash it.
 must not panic
 
+part claim_terms
+
 import ./driver/evidence { Evidence, Margin, Step }
 import ./driver/format as formats { ticks_per_ns }
 import ./driver/lock { Lock, Verdict }
@@ -14,8 +16,6 @@ import ./driver/steering { Position }
 import ./driver/timeline { Timeline, shows_format }
 import ./driver/timestamps { FrameCheck }
 
-pub type ToleranceNs = options.ToleranceNs
-
 pub type Format = formats.Format
 pub type Settings = options.Settings
 pub type Limits = options.Limits
@@ -23,6 +23,7 @@ pub type Trim = options.Trim
 pub type Pull = options.Pull
 pub type Lines = options.Lines
 pub type CableDelay = options.CableDelay
+pub type ToleranceNs = options.ToleranceNs
 pub type LockFrames = lock.LockFrames
 pub type CoastFrames = lock.CoastFrames
 
@@ -155,12 +156,12 @@ pub fn Driver.on_frame(edit self) -> Status uses Camera {
     result is :locked and lock.has_run(@verdicts, @verdicts.size, @settings.lock_frames)
   }
 
-  // No pulse is read without being measured. A second call in one frame leaves them for the next.
+  // A second call in one frame changes nothing, and leaves the pulses for the next.
   claim if @verdicts == old @verdicts {
     identical(self, old self) and Camera.next_pulse never called
   }
 
-  // Nor is one left unread, and so taken for lost, unless there's a flood of them.
+  // Any other reads them all, unless there's a flood, and measures the new frame against them.
   claim @verdicts == old @verdicts or has_read_all()
   claim @verdicts == old @verdicts
     or (last Camera.frame returned now
@@ -179,9 +180,7 @@ pub fn Driver.on_frame(edit self) -> Status uses Camera {
   claim @verdicts == old @verdicts
     or (last Camera.frame returned now
       and is_timeline_after(@heard(), (old self).heard(), old @latest, now))
-  claim @format() == old @format()
-    or (@format() is some(found)
-      and shows_format(@heard().pulses, (old self).heard().pulses.size, found))
+  claim has_earned_format(self, old self)
 
   // The picture is only disturbed while it's off air, and isn't called safe.
   claim before Camera.set_extra_lines(_) { not old @is_on_air }
@@ -355,9 +354,7 @@ fn Driver.read_pulses(edit self, frame: Frame) -> Ended? {
 
   claim identical(self, Driver { ..old self, reference: @reference, latest: @latest })
   claim has_read_all() and is_timeline_after(@heard(), (old self).heard(), old @latest, frame)
-  claim @format() == old @format()
-    or (@format() is some(found)
-      and shows_format(@heard().pulses, (old self).heard().pulses.size, found))
+  claim has_earned_format(self, old self)
   claim @latest is some(check) and is_true_check(check, frame.start, delay, none)
   claim if result is some(ended) {
     old @latest is some(check)
@@ -391,9 +388,7 @@ fn Driver.read_pulses(edit self, frame: Frame) -> Ended? {
     invariant @heard().pulses
       == (old self).heard().pulses
         + times_of(Camera.next_pulse.calls, previous.start, origin, frame.trim)
-    invariant @format() == old @format()
-      or (@format() is some(found)
-        and shows_format(@heard().pulses, (old self).heard().pulses.size, found))
+    invariant has_earned_format(self, old self)
 
     pulse = Camera.next_pulse() else break
     previous.hear(pulse)
@@ -434,105 +429,4 @@ fn max_jitter(settings: Settings) -> Margin { settings.tolerance_ns * ticks_per_
 
 fn is_close(position: Position, settings: Settings) -> Bool {
   position.lateness.abs() <= settings.tolerance_ns * ticks_per_ns
-}
-
-// Whether the present frame is shown to be within tolerance, for jitter of up to a fifth of that.
-spec fn is_vouched_for(evidence: Evidence, settings: Settings) -> Bool {
-  opaque
-
-  tolerance = settings.tolerance_ns * ticks_per_ns
-  evidence.shows_within(tolerance, tolerance / 5)
-    or (evidence.is_noiseless() and evidence.shows_within(tolerance, 0))
-}
-
-// Whether `frame` began one frame after `start`, to within a thousandth, so that none went unseen.
-spec fn is_next_frame(start: u64, frame: Frame) -> Bool {
-  exact_ns = frame.format.seconds * 1_000_000_000
-  (Int.wrap(frame.start -% start) * frame.format.frames - exact_ns).abs() * 1000 <= exact_ns
-}
-
-// How far a pulse was from one cable delay after a frame's start.
-spec fn distance_ns(start: u64, cable_delay_ns: Int, pulse: u64) -> Int {
-  (Int.wrap(pulse -% start) - cable_delay_ns).abs()
-}
-
-// Whether a frame's pulse came within tolerance. It was read either by the call at the start of
-// that frame, or by this one.
-spec fn had_pulse_within(check: FrameCheck, settings: Settings) -> Bool {
-  (check.nearest_ns is some(nearest) and nearest <= settings.tolerance_ns)
-    or any Camera.next_pulse returned some(pulse) {
-      distance_ns(check.start, settings.cable_delay_ns, pulse) <= settings.tolerance_ns
-    }
-}
-
-// Whether a frame's pulse was lost: neither call read one within the tolerance plus 2 us.
-spec fn had_no_pulse(check: FrameCheck, settings: Settings) -> Bool {
-  window_ns = settings.tolerance_ns + 2000
-  (check.nearest_ns is none or (check.nearest_ns is some(nearest) and nearest > window_ns))
-    and none_came_nearer(check.start, settings.cable_delay_ns, window_ns + 1)
-}
-
-spec fn has_read_all() -> Bool {
-  Camera.next_pulse returned none or Camera.next_pulse.calls.size == 64
-}
-
-// Whether this call read a pulse that was this far from one cable delay after the frame's start.
-spec fn was_heard(start: u64, cable_delay_ns: Int, distance: Int) -> Bool {
-  any Camera.next_pulse returned some(pulse) {
-    distance_ns(start, cable_delay_ns, pulse) == distance
-  }
-}
-
-spec fn none_came_nearer(start: u64, cable_delay_ns: Int, distance: Int) -> Bool {
-  every Camera.next_pulse returned read_pulse {
-    if read_pulse is some(pulse) { distance_ns(start, cable_delay_ns, pulse) >= distance }
-  }
-}
-
-// Whether `check` is for the frame at `start`, and has the nearest of the pulses that this call
-// read and one that was `known_ns` away. Those that are over 400 ms away may be left out.
-spec fn is_true_check(check: FrameCheck, start: u64, delay_ns: Int, known_ns: Size?) -> Bool {
-  check.start == start
-    and check.cable_delay_ns == delay_ns
-    and none_came_nearer(start, delay_ns, min(check.nearest_ns else 400_000_000, 400_000_000))
-    and match check.nearest_ns {
-      some(nearest) => (known_ns == nearest or was_heard(start, delay_ns, nearest))
-        and nearest <= (known_ns else nearest)
-      none => known_ns is none
-    }
-}
-
-internal spec fn Driver.heard(self) -> Timeline { @reference.heard }
-
-// Whether `after` is `before` with the pulses that this call read, and with its origin moved to the
-// start of `frame`. If that can't be related to the last frame's start, it's put 3 s later.
-spec fn is_timeline_after(
-  after: Timeline,
-  before: Timeline,
-  latest: FrameCheck?,
-  frame: Frame,
-) -> Bool {
-  calls = Camera.next_pulse.calls
-  if latest is some(check)
-      and timestamps.untrimmed_ticks(check.start, frame.start, frame.trim) is some(elapsed)
-      and elapsed > 0 {
-    after.origin == before.origin + elapsed
-      and after.pulses == before.pulses + times_of(calls, check.start, before.origin, frame.trim)
-  } else {
-    after.origin == before.origin + 3 * formats.ticks_per_second
-      and after.pulses == before.pulses + times_of(calls, frame.start, after.origin, frame.trim)
-  }
-}
-
-// The times of the pulses that were read, if the timestamp `start` was at `origin`. One that's over
-// half a second from there is left out.
-spec fn times_of(calls: [CallOf<Camera.next_pulse>], start: u64, origin: Int, trim: Trim) -> [Int] {
-  call = calls.last() else return []
-  earlier = times_of(calls[..calls.size - 1], start, origin, trim)
-  if call.result is some(some(pulse))
-      and timestamps.untrimmed_ticks(start, pulse, trim) is some(ticks) {
-    earlier + [origin + ticks]
-  } else {
-    earlier
-  }
 }
