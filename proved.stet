@@ -56,15 +56,6 @@ proof fn stray_shows_nothing(pulses: [Int], first: Int, real: Format, stray: Int
   claim if has_one_stray(pulses, first - 3, real, stray) and shows_format(pulses, first, shown) {
     shown == real
   }
-
-  prove every last in first..pulses.size {
-    if has_one_stray(pulses, first - 3, real, stray) and has_rhythm(pulses, last, 3, shown) {
-      shown == real
-    }
-  } by {
-    clean = if last - 3 == stray - 1 or last - 3 == stray { last - 1 } else { last - 3 }
-    prove formats.is_within_400_ppm(pulses[clean + 1] - pulses[clean], shown)
-  }
 }
 
 // Whether no gap from pulse number `first` on is another format's frame, but those beside the

@@ -42,6 +42,8 @@ pub proof fn is_sound(evidence: Evidence, truth: Truth, tolerance: Offset, jitte
     rate_error = ticks - frames * truth.period
     scale_bound(frames, phase_error, jitter + since.slack)
     scale_bound(since.frames, rate_error, 2 * jitter + slack)
+
+    // The true lateness differs from the worked-out one by just those two errors.
     prove frames * truth.lateness
       == frames * (measured + since.ticks)
         - since.frames * ticks
