@@ -3,7 +3,7 @@ A video timing driver that pulls a camera into step with the studio's reference,
 
 - **Off air,** it sets the format and adds or drops blank lines to get within a line. Then a digital phase-locked loop trims the clock. With the defaults, that takes at most 12 frames after the fourth clean pulse.
 - **On air,** it only trims the clock, and gently.
-- **When pulses are lost,** it coasts at the rate that it has learned.
+- **When pulses are lost,** it coasts at the rate that it has learned, and stays safe only while it can't yet have drifted out of tolerance.
 
 The formats are 23.98, 24, 25, 29.97, 30, 50, 59.94 and 60, with one pulse for each frame.
 
@@ -75,19 +75,32 @@ Make one driver's calls one at a time. `status.is_safe` is true for `locked` and
 | `limits` | 1125 lines, +1125 or -40 in a frame, 100 ppm of trim | What the hardware can do |
 
 ## What's proved
+**The picture**
 - While the driver has been told that its camera is on air, it never adds or drops a line or sets the format, and going on air cancels a step. Nor does it do those in a frame that it calls safe.
-- On air, the trim changes at most once in a frame, by at most `on_air_step_ppb`.
+- On air, the trim changes at most once in a frame, by at most `on_air_step_ppb`. The steering never takes it further than `on_air_pull_ppb` from the rate that it's given, if the trim can reach that rate, and eases it back if it was further. That it's given the reference's true rate is only tested.
 - It never asks for more lines than the limits allow, or for more trim, unless it's easing back from a trim that was already beyond them.
-- A camera is only called safe after `lock_frames` frames in a row each had a pulse within tolerance of one cable delay after its start. No frame since has been judged out of tolerance, and at most `coast_frames` have gone by since the last good one. Judging a frame to be out of tolerance is only tested.
-- If the gaps between pulses are one format's frames, or no format's, then a lone stray can't make the detector change to any other format. Three clean gaps identify a format, by a clock that's up to 400 ppm off. Turning timestamps into gaps is only tested.
+
+**Lock**
+- A camera only becomes safe when `lock_frames` frames in a row have each had a pulse within tolerance of one cable delay after its start. A lock that has ended takes a whole new run.
+- It stays safe for at most `coast_frames` after the last good frame, counting those that the driver wasn't called for.
+- A frame whose nearest pulse is out of tolerance by up to 2 us ends the lock, and is never taken for a lost pulse. A pulse that's further out counts as a stray, and a frame that the driver wasn't called for isn't measured.
+- A camera is only safe while a check of its measured frames, which runs on every call, vouches for the present one. What that check vouches for really is within tolerance, however pulses were lost, provided that both clocks keep their rates, the jitter is at most a fifth of the tolerance, and it's given each frame's true length to within a stated margin. Turning timestamps into its measurements and margins is only tested. So is its one exception, which allows for no jitter while nine frames in a row were measured exactly alike.
+
+**Formats**
+- A safe camera is in the format that the driver reports, and no other format is ever set. If the last four pulses were in one format, a safe camera is in that one, or at twice its rate, since that looks like lost pulses.
+- The reported format only changes when four pulses in a row, as read from the camera, were each a frame of the new one apart, to within 400 ppm. So if the gaps are one format's frames, or no format's, a lone stray can't make the driver report or set any other. Four clean pulses identify a format, unless it's half the rate of the present one. That losing every other pulse takes 16 gaps to halve the rate is only tested.
 - Each format's period is its exact ratio, with no rounding, and no gap fits two formats.
-- The driver never panics and always returns, whatever timestamps it's given, as long as the camera's own operations do.
+
+The driver never panics and always returns, whatever timestamps it's given, as long as the camera's own operations do.
 
 ## What's only tested
 The tests run the driver against the simulator, which knows the true time, and stops if a live camera is disturbed. They cover:
-- that it locks at all, and how soon, with crystals up to 80 ppm off and 50 ns of jitter
-- that a safe camera truly is within tolerance, with 100 ns of jitter, through lost and stray pulses and on long cables
-- that fractional rates don't drift, and that `on_air_pull_ppb` is kept
-- jumps of the reference, changes of format, a warming crystal, missed calls and a counter that wraps
+- that it locks at all, and how soon, with crystals up to 80 ppm off and 50 ns of jitter, and that it coasts through 25 lost pulses once it has settled
+- that a safe camera truly is within tolerance, from timestamps to picture. test/in_step.stet puts 40,000 cameras through repeated outages, lost pulses, cuts, missed calls and calls up to 1 ms late, with jitter up to a fifth of the tolerance and cables up to 200 km.
+- the same through stray pulses, and through an outage while the crystal warms by up to 0.5 ppm a second
+- that fractional rates don't drift
+- jumps of the reference, changes of format and a counter that wraps
 
-Nothing about the simulator is proved. bench/main.stet runs eight cameras through a noisy day in about 6 seconds, which is 135 ns a frame with the simulator's own work.
+A safe camera can be out of tolerance if the jitter is over a fifth of it, if a stray lands within tolerance in place of a lost pulse, if the reference or the crystal changes suddenly during an outage, and for the first few frames after the reference jumps (see NOTES.md).
+
+Nothing about the simulator is proved. bench/main.stet runs eight cameras through a noisy day in about 14 seconds on a busy machine, which is 340 ns a frame with the simulator's own work.
