@@ -1,7 +1,5 @@
 // The frame rates that a studio's reference can have, and the unit that the driver measures in.
 
-import arrays
-
 // The driver counts time in ticks of a third of a picosecond. The third makes every format's frame
 // a whole number of ticks, so no rate is ever rounded. The rest leaves room for the loop's small
 // corrections.
@@ -35,7 +33,8 @@ pub fn period(format: Format) -> Period {
 }
 
 // The driver needs these several times in each frame, and a division is slow.
-const periods = arrays.map(Format.all, format => format.seconds * ticks_per_second / format.frames)
+const periods: List<Int> =
+  Format.all.map(format => format.seconds * ticks_per_second / format.frames)
 
 // Whether this many ticks could be one frame of the format.
 pub fn fits(format: Format, gap: Int) -> Bool {
