@@ -10,6 +10,7 @@ import ./sim/camera as hardware { SimulatedCamera, ns, second }
 import ./sim/generator { Generator }
 
 pub type CrystalError = hardware.CrystalError
+pub type Resolution = hardware.Resolution
 pub type Percent = Int where 0 <= it <= 100
 pub type Latency = Duration where 0s <= it <= 10ms
 
@@ -29,6 +30,9 @@ pub data CameraSetup {
 
   // How long after each frame begins the driver is called.
   latency: Latency = 20us,
+
+  // Each pulse's timestamp is rounded down to a multiple of this.
+  resolution_ns: Resolution = 1,
 }
 
 // What goes wrong on the cables. Each camera's cable has its own luck.
@@ -70,7 +74,9 @@ pub fn Studio.new(format: Format, seed: Int = 0) -> Studio {
 pub fn Studio.add_camera(edit self, setup: CameraSetup = CameraSetup {}) -> CameraId {
   limits = setup.settings.limits
   @rigs.push(Rig {
-    camera: SimulatedCamera.new(setup.format, limits, setup.crystal_ppb, @now, setup.counter),
+    camera: SimulatedCamera.new(
+      setup.format, limits, setup.crystal_ppb, @now, setup.counter, setup.resolution_ns,
+    ),
     driver: Driver.new(setup.settings, is_on_air: false),
     cable_delay: ns * (setup.real_delay_ns else setup.settings.cable_delay_ns),
     latency: span(setup.latency),

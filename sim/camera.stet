@@ -15,6 +15,9 @@ const queue_size = 32
 // How fast a crystal runs, in parts per billion. A real one is within about 50,000.
 pub type CrystalError = Int where -1_000_000 <= it <= 1_000_000
 
+// How many nanoseconds apart the timestamps are that a pulse can get.
+pub type Resolution = Int where 1 <= it <= 1_000_000
+
 // The camera notes these and doesn't panic, since it's called by a driver that mustn't.
 pub type Misuse = lines_on_air | format_on_air | too_many_lines | trim_out_of_range
 
@@ -30,6 +33,7 @@ pub type SimulatedCamera {
   pub readonly now: i128,
   pub readonly frame_began: i128,
   limits: Limits,
+  resolution_ns: Resolution,
 
   // These two are by the camera's own clock.
   count: i128,
@@ -44,9 +48,19 @@ pub fn SimulatedCamera.new(
   crystal_ppb: CrystalError,
   now: i128,
   counter: u64,
+  resolution_ns: Resolution = 1,
 ) -> SimulatedCamera {
   count = i128(counter) * ns
-  SimulatedCamera { crystal_ppb, format, now, frame_began: now, limits, count, frame_start: count }
+  SimulatedCamera {
+    crystal_ppb,
+    format,
+    now,
+    frame_began: now,
+    limits,
+    resolution_ns,
+    count,
+    frame_start: count,
+  }
 }
 
 // Runs until that time, or until a new frame begins. Returns whether one did.
@@ -72,7 +86,10 @@ pub fn SimulatedCamera.run_until(edit self, time: i128) -> Bool {
 
 // A pulse arrives now, and noise on its edge moves its timestamp by `jitter_ns`.
 pub fn SimulatedCamera.receive_pulse(edit self, jitter_ns: Int) {
-  if @pulses.size < queue_size { @pulses.push_back(u64.wrap(@count / ns + jitter_ns)) }
+  stamp = @count / ns + jitter_ns
+  if @pulses.size < queue_size {
+    @pulses.push_back(u64.wrap(stamp - stamp.floor_mod(@resolution_ns)))
+  }
 }
 
 pub fn SimulatedCamera.set_on_air(edit self, is_on_air: Bool) {

@@ -52,6 +52,14 @@ test "pulses are stamped by the camera's own clock, which wraps around" {
   }
 }
 
+test "a coarse counter rounds a pulse's timestamp down" {
+  var camera = SimulatedCamera.new(:fps_25, Limits {}, 0, 0, 0, resolution_ns: 100)
+  _ = camera.run_until(10 * ms)
+  (jitter_ns, stamp) = each((-1, 9_999_900), (0, 10_000_000), (99, 10_000_000))
+  camera.receive_pulse(jitter_ns)
+  with Camera = edit camera { expect Camera.next_pulse() == u64(stamp) }
+}
+
 test "each misuse is noted" {
   misuse = each(Misuse.all)
   var camera = switched_on()
