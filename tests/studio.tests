@@ -321,6 +321,22 @@ test "when the reference jumps, the live camera glides after it, and the others 
   expect frames_to_lock(live) > 1400
 }
 
+test "coarse timestamps that repeat don't make a camera safe while it's gliding into step" {
+  var studio = Studio.new(:fps_25)
+  _ = studio.add_camera(CameraSetup {
+    settings: Settings { on_air_pull_ppb: 100 },
+    resolution_ns: 100,
+  })
+
+  studio.run(3s)
+  studio.cut_to(0)
+  studio.switch_reference(:fps_25, after: 40ms + 3us)
+  studio.run(400ms)
+  expect readings(edit studio, 40s)
+    .all(reading => is_in_step(reading) or not reading.status.is_safe)
+  expect studio.status(0) == :locked
+}
+
 test "a new format is followed off air, and on air it waits for the cut" {
   (from, to) = each((Format.fps_30, Format.fps_29_97), (:fps_50, :fps_25), (:fps_24, :fps_60))
   var studio = settled(from)
