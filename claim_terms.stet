@@ -8,7 +8,6 @@ spec fn is_vouched_for(evidence: Evidence, settings: Settings) -> Bool {
 
   tolerance = settings.tolerance_ns * ticks_per_ns
   evidence.shows_within(tolerance, tolerance / 5)
-    or (evidence.is_noiseless() and evidence.shows_within(tolerance, 0))
 }
 
 // Whether `frame` began one frame after `start`, to within a thousandth, so that none went unseen.
