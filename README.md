@@ -67,7 +67,7 @@ Make one driver's calls one at a time. `status.is_safe` is true for `locked` and
 | Setting | Default | Meaning |
 |-|-|-|
 | `cable_delay_ns` | 0 | The reference cable's delay, about 5 ns a meter, up to 1 ms |
-| `tolerance_ns` | 500 | How close a frame has to be, up to 100 us. Keep it at five times the jitter or more. |
+| `tolerance_ns` | 500 | How close a frame has to be, up to 100 us. Keep it at five times the jitter or more, counting the step of a coarse timestamp as jitter. |
 | `lock_frames` | 5 | The run of frames within tolerance that lock takes |
 | `coast_frames` | 25 | The most lost pulses in a row that a camera stays safe through |
 | `on_air_step_ppb` | 1000 | The most that the trim changes in a frame on air |
@@ -84,7 +84,7 @@ Make one driver's calls one at a time. `status.is_safe` is true for `locked` and
 - A camera only becomes safe when `lock_frames` frames in a row have each had a pulse within tolerance of one cable delay after its start. A lock that has ended takes a whole new run.
 - It stays safe for at most `coast_frames` after the last good frame, counting those that the driver wasn't called for.
 - A frame whose nearest pulse is out of tolerance by up to 2 us ends the lock, and is never taken for a lost pulse. A pulse that's further out counts as a stray, and a frame that the driver wasn't called for isn't measured.
-- A camera is only safe while a check of its measured frames, which runs on every call, vouches for the present one. What that check vouches for really is within tolerance, however pulses were lost, provided that both clocks keep their rates, the jitter is at most a fifth of the tolerance, and it's given each frame's true length to within a stated margin. Turning timestamps into its measurements and margins is only tested. So is its one exception, which allows for no jitter while nine frames in a row were measured exactly alike.
+- A camera is only safe while a check of its measured frames, which runs on every call, vouches for the present one. What that check vouches for really is within tolerance, however pulses were lost, provided that both clocks keep their rates, the jitter is at most a fifth of the tolerance, and it's given each frame's true length to within a stated margin. Turning timestamps into its measurements and margins is only tested.
 
 **Formats**
 - A safe camera is in the format that the driver reports, and no other format is ever set. If the last four pulses were in one format, a safe camera is in that one, or at twice its rate, since that looks like lost pulses.

@@ -419,7 +419,7 @@ fn measure(ended: Ended, next: Frame, position: Position, settings: Settings) ->
 fn is_surely_within(evidence: Evidence, miscount_ns: Size, settings: Settings) -> Bool {
   claim if result { is_vouched_for(evidence, settings) }
 
-  jitter = if evidence.is_noiseless() { 0 } else { max_jitter(settings) }
+  jitter = max_jitter(settings)
   miscount_ns <= settings.tolerance_ns
     and evidence.shows_within((settings.tolerance_ns - miscount_ns) * ticks_per_ns, jitter)
 }

@@ -58,9 +58,10 @@ test "lock is reported at the last frame of the run, and no sooner" {
 }
 
 test "the tolerance is measured from the end of the cable delay" {
-  (pulse, status) = each((1500, Status.locked), (2500, :locked), (1499, :locking), (2501, :locking))
+  // Of the 500 ns, jitter may take 100, and twice that over a baseline of 18 frames is 11.1 more.
+  (off_ns, status) = each((388, Status.locked), (389, :locking), (500, :locking), (501, :locking))
   var bench = Bench.new(Settings { cable_delay_ns: 2000 })
-  expect bench.run(20, [u64(pulse)]) == status
+  expect bench.run(20, [u64(2000 + each(-1, 1) * off_ns)]) == status
 }
 
 test "one frame that's measured out of tolerance ends the lock" {

@@ -15,9 +15,6 @@ const min_baseline = 64
 // No baseline could vouch for more unmeasured frames than this.
 const max_unmeasured = 256
 
-// A cable is taken to have no jitter once this many frames in a row were measured exactly alike.
-const repeats_to_trust = 8
-
 const max_offset = 1_000_000 * ticks_per_ns
 
 // How late a frame was by its pulse, or how far off that may be.
@@ -47,7 +44,6 @@ pub type Evidence {
   // dropping the older.
   older: Stretch = Stretch {},
   newer: Stretch = Stretch {},
-  repeats: Int where 0 <= it <= repeats_to_trust = 0,
 }
   where since.frames <= max_unmeasured
     and newer.frames < min_baseline
@@ -66,15 +62,12 @@ pub fn Evidence.add(edit self, step: Step, lateness: Offset?) {
       } else {
         (newer, Stretch {})
       }
-
-      @repeats = if now == before { min(@repeats + 1, repeats_to_trust) } else { 0 }
     }
 
     @since = step
     @measured = now
   } else if @since.frames + step.frames <= max_unmeasured {
     @since = joined(@since, step)
-    @repeats = 0
   } else {
     self = Evidence {}
   }
@@ -100,9 +93,6 @@ pub fn Evidence.shows_within(self, tolerance: Offset, jitter: Margin) -> Bool {
   doubt_of_rate = @since.frames * (2 * jitter + baseline.slack)
   lateness.abs() + doubt_of_phase + doubt_of_rate <= baseline.frames * tolerance
 }
-
-// Whether the last few frames were all measured, and showed no jitter at all.
-pub fn Evidence.is_noiseless(self) -> Bool { @repeats == repeats_to_trust }
 
 fn joined(first: Stretch, second: Stretch) -> Stretch {
   require first.frames + second.frames <= 1024

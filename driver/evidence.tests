@@ -65,13 +65,3 @@ test "a rate from long ago is forgotten" {
   evidence.measure(65, 0)
   expect evidence.worst_ns() == 104
 }
-
-test "it takes nine frames in a row, measured exactly alike, to rule out jitter" {
-  var evidence = Evidence.new()
-  evidence.measure(8, 7)
-  expect not evidence.is_noiseless()
-  evidence.measure(1, 7)
-  expect evidence.is_noiseless()
-  evidence.measure(1, each(some(8), none))
-  expect not evidence.is_noiseless()
-}
