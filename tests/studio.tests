@@ -81,6 +81,17 @@ test "lock follows a run of frames that truly were within tolerance" (start: Sta
   _ = frames_to_lock(readings(edit studio, 2s))
 }
 
+test "a frame that jitter only makes look on time doesn't count toward the lock" {
+  (seed, phase_us, crystal_ppb) = each((2473, 3108, 41_000), (5919, 39_666, 12_000))
+  var studio = Studio.new(:fps_50, seed)
+  studio.noise.jitter_ns = 50
+  studio.run(1us * phase_us)
+  _ = studio.add_camera(CameraSetup { crystal_ppb })
+  seen = readings(edit studio, 2s)
+  first = frames_to_lock(seen)
+  expect seen[first - 5..first].all(reading => reading.error_ns.abs() <= 500)
+}
+
 test "cameras on cables from nothing to 200 km begin their frames within 10 ns of each other" {
   var studio = Studio.new(each(Format.all))
   for (cable_delay_ns, crystal_ppb) in [(0, 0), (1500, -60_000), (1_000_000, 60_000)] {
