@@ -21,12 +21,18 @@ spec fn distance_ns(start: u64, cable_delay_ns: Int, pulse: u64) -> Int {
   (Int.wrap(pulse -% start) - cable_delay_ns).abs()
 }
 
-// Whether a frame's pulse came within tolerance. It was read either by the call at the start of
-// that frame, or by this one.
+// Whether a frame whose pulse was this far off had to be within tolerance, for jitter of up to a
+// fifth of that.
+spec fn is_on_time(distance: Int, settings: Settings) -> Bool {
+  5 * distance + settings.tolerance_ns <= 5 * settings.tolerance_ns
+}
+
+// Whether a frame's pulse shows that it was within tolerance. It was read either by the call at the
+// start of that frame, or by this one.
 spec fn had_pulse_within(check: FrameCheck, settings: Settings) -> Bool {
-  (check.nearest_ns is some(nearest) and nearest <= settings.tolerance_ns)
+  (check.nearest_ns is some(nearest) and is_on_time(nearest, settings))
     or any Camera.next_pulse returned some(pulse) {
-      distance_ns(check.start, settings.cable_delay_ns, pulse) <= settings.tolerance_ns
+      is_on_time(distance_ns(check.start, settings.cable_delay_ns, pulse), settings)
     }
 }
 

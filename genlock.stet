@@ -239,7 +239,7 @@ fn Driver.judge(edit self, ended: Ended?, frame: Frame) -> Position? {
     @verdicts.size == judged + 1
       and ended is some(last)
       and last.check.nearest_ns is some(nearest)
-      and nearest <= @settings.tolerance_ns
+      and is_on_time(nearest, @settings)
       and is_next_frame(last.check.start, frame)
   }
 
@@ -258,7 +258,7 @@ fn Driver.judge(edit self, ended: Ended?, frame: Frame) -> Position? {
 
   claim if @status.is_safe and ended is some(last) {
     nearest = last.check.nearest_ns else Int.max_value()
-    nearest <= @settings.tolerance_ns
+    is_on_time(nearest, @settings)
       or (@status is :coasting and nearest > @settings.tolerance_ns + 2000)
   }
 

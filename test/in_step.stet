@@ -1,6 +1,6 @@
-// Puts many cameras through bad spells, and checks that none is ever safe while it's out of step,
-// and that each locks again. Faults of this kind can show in one run of ten thousand, which is too
-// few for a generated test to find.
+// Puts many cameras through bad spells, and checks that none is ever safe while it's out of step or
+// without a true run of good frames, and that each locks again. Faults of this kind can show in one
+// run of ten thousand, which is too few for a generated test to find.
 
 import genlock { Format, Limits, Settings }
 import random
@@ -12,7 +12,7 @@ const default_runs = 40_000
 // These were slow to lock when a miscount first showed in the middle of a frame.
 const past_faults: List<Int> = [2_844_460, 3_797_322]
 
-type Trouble = out_of_step(Int) | never_locked
+type Trouble = out_of_step(Int) | short_run | never_locked
 
 fn main() -> u8 {
   runs = if Env.args().first() is some(arg) {
@@ -52,7 +52,7 @@ fn find_trouble(seed: Int) -> Trouble? {
 
   // README.md allows jitter of a fifth of the tolerance, and calls that are 1 ms late.
   jitter_ns = settings.tolerance_ns / 5 * pick(edit rng, [0, 1, 2, 2]) / 2
-  var worst_ns = 0
+  var worst_ns = 0, good_frames = 0, was_safe = false, had_short_run = false
   for _ in 0..10 {
     lost_percent = pick(edit rng, [0, 0, 0, 10, 30, 60, 80, 100, 100])
     studio.noise = Noise { jitter_ns, lost_percent }
@@ -63,11 +63,22 @@ fn find_trouble(seed: Int) -> Trouble? {
     is_long_outage = lost_percent == 100 and rng.below(10) == 0
     longest_ms = if is_long_outage { 60_000 } else { pick(edit rng, [100, 600, 2000]) }
     studio.watch(1ms * rng.below(longest_ms), reading => {
-      if reading.status.is_safe { worst_ns = max(worst_ns, reading.error_ns.abs()) }
+      if reading.status.is_safe {
+        worst_ns = max(worst_ns, reading.error_ns.abs())
+        if not was_safe and good_frames < settings.lock_frames { had_short_run = true }
+      }
+
+      was_safe = reading.status.is_safe
+      good_frames = if reading.error_ns.abs() <= settings.tolerance_ns {
+        good_frames + 1
+      } else {
+        0
+      }
     })
   }
 
   if worst_ns > settings.tolerance_ns { return :out_of_step(worst_ns) }
+  if had_short_run { return :short_run }
 
   // A driver that never called its camera safe would have got this far.
   studio.noise = Noise { jitter_ns }

@@ -28,9 +28,7 @@ fn is_in_step(reading: Reading) -> Bool { reading.status.is_safe and reading.err
 // that the camera stays locked. Returns how many frames came before it.
 fn frames_to_lock(seen: [Reading]) -> Int {
   first = seen.find_where(reading => reading.status.is_safe) else panic("it never locked")
-
-  // The driver can only measure a frame to within the 50 ns of jitter.
-  expect seen[first - 5..first].all(reading => reading.error_ns.abs() <= 550)
+  expect seen[first - 5..first].all(reading => reading.error_ns.abs() <= 500)
   expect seen[first..].all(is_in_step)
   first
 }
@@ -87,9 +85,7 @@ test "a frame that jitter only makes look on time doesn't count toward the lock"
   studio.noise.jitter_ns = 50
   studio.run(1us * phase_us)
   _ = studio.add_camera(CameraSetup { crystal_ppb })
-  seen = readings(edit studio, 2s)
-  first = frames_to_lock(seen)
-  expect seen[first - 5..first].all(reading => reading.error_ns.abs() <= 500)
+  _ = frames_to_lock(readings(edit studio, 2s))
 }
 
 test "cameras on cables from nothing to 200 km begin their frames within 10 ns of each other" {
