@@ -23,7 +23,7 @@
 - A reference that's more than 400 ppm from its format, by the camera's untrimmed clock, isn't recognized.
 - A camera is only safe while its measured frames show that it's within tolerance, even if their jitter was a fifth of the tolerance and each call came 1 ms late. So near the edge it's `locking`, just after lock it may coast for only a few frames, and it never coasts more than 256.
 - A camera whose crystal is warming up coasts for less long: about 6 frames, if the format is 24 and it warms by 0.5 ppm a second.
-- A lost pulse restarts the run toward lock. One frame that's measured out of tolerance ends a lock.
+- A lost pulse restarts the run toward lock. One frame that's measured further out than four fifths of the tolerance does too, and ends a lock.
 - A frame's nearest pulse is taken for its own if it's within the tolerance plus 2 us. So a stray that lands there, when the real pulse was lost, ends the lock.
 - A camera that isn't locked reports `no_reference` after three beats in a row with no pulse within tolerance. It goes on following the last known beat.
 - A camera that's on air in the wrong format keeps that format until it's off air.

@@ -81,9 +81,9 @@ Make one driver's calls one at a time. `status.is_safe` is true for `locked` and
 - It never asks for more lines than the limits allow, or for more trim, unless it's easing back from a trim that was already beyond them.
 
 **Lock**
-- A camera only becomes safe when `lock_frames` frames in a row have each had a pulse within tolerance of one cable delay after its start. A lock that has ended takes a whole new run.
+- A camera only becomes safe when `lock_frames` frames in a row have each had a pulse within four fifths of the tolerance of one cable delay after its start, which leaves the last fifth for jitter. A lock that has ended takes a whole new run.
 - It stays safe for at most `coast_frames` after the last good frame, counting those that the driver wasn't called for.
-- A frame whose nearest pulse is out of tolerance by up to 2 us ends the lock, and is never taken for a lost pulse. A pulse that's further out counts as a stray, and a frame that the driver wasn't called for isn't measured.
+- A frame whose nearest pulse is further out than that, up to the tolerance plus 2 us, ends the lock, and is never taken for a lost pulse. A pulse that's further out counts as a stray, and a frame that the driver wasn't called for isn't measured.
 - A camera is only safe while a check of its measured frames, which runs on every call, vouches for the present one. What that check vouches for really is within tolerance, however pulses were lost, provided that both clocks keep their rates, the jitter is at most a fifth of the tolerance, and it's given each frame's true length to within a stated margin. Turning timestamps into its measurements and margins is only tested.
 
 **Formats**
@@ -96,7 +96,7 @@ The driver never panics and always returns, whatever timestamps it's given, as l
 ## What's only tested
 The tests run the driver against the simulator, which knows the true time, and stops if a live camera is disturbed. They cover:
 - that it locks at all, and how soon, with crystals up to 80 ppm off and 50 ns of jitter, and that it coasts through 25 lost pulses once it has settled
-- that a safe camera truly is within tolerance, from timestamps to picture. test/in_step.stet puts 40,000 cameras through repeated outages, lost pulses, cuts, missed calls and calls up to 1 ms late, with jitter up to a fifth of the tolerance and cables up to 200 km.
+- that a safe camera truly is within tolerance, and that the run before its lock truly was, from timestamps to picture. test/in_step.stet puts 40,000 cameras through repeated outages, lost pulses, cuts, missed calls and calls up to 1 ms late, with jitter up to a fifth of the tolerance and cables up to 200 km.
 - the same through stray pulses, and through an outage while the crystal warms by up to 0.5 ppm a second
 - that fractional rates don't drift
 - jumps of the reference, changes of format and a counter that wraps

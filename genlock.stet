@@ -135,7 +135,7 @@ pub fn Driver.on_frame(edit self) -> Status uses Camera {
       and timestamps.is_covered(check.start, now.start, now.format, @verdicts.size - judged)
   }
 
-  // It's only `within` if a pulse really came on time.
+  // It's only `within` if a pulse really came on time, with room left for its jitter.
   claim if @verdicts[judged..].has(:within) {
     @verdicts.size == judged + 1
       and old @latest is some(check)
@@ -405,7 +405,8 @@ fn Driver.read_pulses(edit self, frame: Frame) -> Ended? {
 
 // What the pulses show of the frame that ended as `next` began.
 fn measure(ended: Ended, next: Frame, position: Position, settings: Settings) -> Verdict {
-  verdict = ended.check.verdict(settings.tolerance_ns, next.trim, position.matching_trim)
+  jitter_ns = max_jitter(settings).ceil_div(ticks_per_ns)
+  verdict = ended.check.verdict(settings.tolerance_ns, jitter_ns, next.trim, position.matching_trim)
 
   // If a call was missed, then a frame went by unseen, and it can't be part of a run.
   is_one_frame = ended.step.frames == 1

@@ -1,6 +1,7 @@
 // Decides, frame by frame, whether a camera counts as locked.
 
-// `unmeasured` is a frame that seems to be in step, but had no pulse to show it.
+// `outside` is a frame that may have been out of tolerance. `unmeasured` is one that seems to be in
+// step, but had no pulse to show it.
 pub type Verdict = within | outside | unmeasured
 
 pub type LockFrames = Int where it >= 1

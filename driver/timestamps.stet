@@ -96,10 +96,12 @@ pub spec fn is_covered(start: u64, end: u64, format: Format, frames: Int) -> Boo
     <= (2 * frames + 1) * format.seconds * 1_000_000_000
 }
 
+// A frame is only `within` if it has to be, with its pulse's timestamp off by up to `jitter_ns`.
 // `last_trim` is the one that the frame ended with.
 pub fn FrameCheck.verdict(
   self,
   tolerance_ns: Size,
+  jitter_ns: Size,
   last_trim: Trim,
   matching_trim: Rate,
 ) -> Verdict {
@@ -108,7 +110,8 @@ pub fn FrameCheck.verdict(
   // One that's this far off is a stray, and the frame's own pulse was lost.
   if nearest > tolerance_ns + stray_margin_ns { return :unmeasured }
 
-  if nearest + @miscount_ns(last_trim, matching_trim) <= tolerance_ns { :within } else { :outside }
+  worst_ns = nearest + jitter_ns + @miscount_ns(last_trim, matching_trim)
+  if worst_ns <= tolerance_ns { :within } else { :outside }
 }
 
 // A clock that's being pulled miscounts the cable delay, which matters on a very long cable.

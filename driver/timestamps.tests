@@ -13,17 +13,20 @@ test untrimmed_ticks {
   39_996_000, 0, -100_000 => -120_000_000_000
 }
 
-// The frame starts at 1,000,000, behind 3000 ns of cable, with a tolerance of 500 ns.
+// The frame starts at 1,000,000, behind 3000 ns of cable, with a tolerance of 500 ns, of which
+// jitter may take 100.
 fn verdict_after(pulses: [u64]) -> Verdict {
   var check = FrameCheck.new(1_000_000, 3000, 0)
   for pulse in pulses { check.hear(pulse) }
-  check.verdict(500, 0, 0)
+  check.verdict(500, 100, 0, 0)
 }
 
 test verdict_after {
   []                     => :unmeasured
-  [1_003_500]            => :within
-  [1_002_500]            => :within
+  [1_003_400]            => :within
+  [1_002_600]            => :within
+  [1_003_401]            => :outside
+  [1_002_599]            => :outside
   [1_003_501]            => :outside
   [1_000_500]            => :outside
   [1_000_000]            => :unmeasured
@@ -36,7 +39,7 @@ test "a clock that's pulled by 180 ppm leaves 180 ns less tolerance on a cable o
   (pulse, verdict) = each((1_000_320, Verdict.within), (1_000_321, :outside))
   var check = FrameCheck.new(0, 1_000_000, first_trim)
   check.hear(u64(pulse))
-  expect check.verdict(500, last_trim, 80_000) == verdict
+  expect check.verdict(500, 0, last_trim, 80_000) == verdict
 }
 
 test "a frame is late if its pulse comes before the cable's delay is up" {
