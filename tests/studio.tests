@@ -238,6 +238,21 @@ test "a camera that's cut to while it's being pulled isn't safe as it swings out
   expect studio.status(0) == :locked
 }
 
+test "a camera that's cut to as soon as it's safe isn't then carried out of a wide tolerance" {
+  var studio = Studio.new(:fps_25)
+  studio.run(95us)
+  _ = studio.add_camera(CameraSetup {
+    settings: Settings { tolerance_ns: 100_000 },
+    crystal_ppb: 20_000,
+  })
+
+  while not studio.status(0).is_safe { studio.run(5ms) }
+  studio.cut_to(0)
+  expect readings(edit studio, 20s).map(reading => reading.error_ns.abs()).max() is some(worst)
+    and worst <= 100_000
+  expect studio.status(0) == :locked
+}
+
 test "a rate that was learned from few pulses, with late calls, isn't coasted on for too long" {
   noise = Noise { jitter_ns: 100, lost_percent: 30 }
   var studio = called_late(:fps_50, 30_093, 50_000, noise, 52_787)
