@@ -73,6 +73,11 @@ spec fn is_true_check(check: FrameCheck, start: u64, delay_ns: Int, known_ns: Si
     }
 }
 
+// Where the loop has the camera standing against the reference.
+spec fn Driver.position(self) -> Position? {
+  steering.position(try @reference.tracker, @settings.cable_delay_ns)
+}
+
 internal spec fn Driver.heard(self) -> Timeline { @reference.heard }
 
 // Whether `after` is `before` with the pulses that this call read, and with its origin moved to the

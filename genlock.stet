@@ -198,6 +198,14 @@ pub fn Driver.on_frame(edit self) -> Status uses Camera {
         and (trim - now.trim).abs() <= old @settings.on_air_step_ppb)
   }
 
+  // A safe camera may be cut to at any moment, so it's never left with a pull that would carry it
+  // past the reference once its trim can only change gently.
+  claim if result.is_safe and not @is_on_air and @verdicts.size > judged {
+    @position() is some(position)
+      and Camera.set_trim.calls is [call]
+      and steering.is_fit_for_air(position, call.args.trim, @settings)
+  }
+
   // The hardware's limits are kept, unless the trim was already beyond them.
   claim before Camera.set_extra_lines(lines) {
     -(old @settings.limits.max_lines_dropped) <= lines <= old @settings.limits.max_lines_added

@@ -85,6 +85,16 @@ pub fn gentle(position: Position, trim: Trim, settings: Settings) -> Trim {
   reachable(position.matching_trim + pull, settings.limits).clamp(trim - step, trim + step)
 }
 
+// Whether a camera with this trim could go on air as it is. It's within the limit on pull, and if
+// it's pulled at all, that's toward the reference, with room to ease off a step in each frame.
+pub spec fn is_fit_for_air(position: Position, trim: Trim, settings: Settings) -> Bool {
+  pull = trim - position.matching_trim
+  pull.abs() <= settings.on_air_pull_ppb
+    and (pull == 0 or pull.sign() == position.lateness.sign())
+    and pull * pull * position.period
+      <= 2 * settings.on_air_step_ppb * position.lateness.abs() * billion
+}
+
 // Rounds the lateness to whole lines. A crystal that's off leaves the trim more room on one side,
 // so this rounds to whichever side the clock can make up sooner, and not to the nearer one.
 fn lines_to_gain(position: Position, limits: Limits) -> Int {

@@ -253,6 +253,31 @@ test "a camera that's cut to as soon as it's safe isn't then carried out of a wi
   expect studio.status(0) == :locked
 }
 
+type Step = Int where 100 <= it <= 10_000
+type Tolerance = Int where 100 <= it <= 100_000
+
+test "a safe camera that's cut to stays in step, whatever its tolerance and its step" (
+  start: Start,
+  tolerance_ns: Tolerance,
+  on_air_step_ppb: Step,
+  is_run_short: Bool,
+) {
+  setup = start.setup()
+  settings = Settings {
+    ..setup.settings,
+    tolerance_ns,
+    on_air_step_ppb,
+    lock_frames: if is_run_short { 1 } else { 5 },
+  }
+
+  var studio = Studio.new(start.reference)
+  studio.run(1us * Int(start.phase_us))
+  _ = studio.add_camera(CameraSetup { ..setup, settings })
+  while not studio.status(0).is_safe { studio.run(5ms) }
+  studio.cut_to(0)
+  studio.watch(10s, reading => { expect reading.error_ns.abs() <= tolerance_ns })
+}
+
 test "a rate that was learned from few pulses, with late calls, isn't coasted on for too long" {
   noise = Noise { jitter_ns: 100, lost_percent: 30 }
   var studio = called_late(:fps_50, 30_093, 50_000, noise, 52_787)
