@@ -27,6 +27,6 @@
 - A frame's nearest pulse is taken for its own if it's within the tolerance plus 2 us. So a stray that lands there, when the real pulse was lost, ends the lock.
 - A camera that isn't locked reports `no_reference` after three beats in a row with no pulse within tolerance. It goes on following the last known beat.
 - A camera that's on air in the wrong format keeps that format until it's off air.
-- A camera that's cut to while it's being pulled hard overshoots, since its trim can then only change gently.
+- A camera that's cut to before it's safe may overshoot, since its trim can then only change gently. A safe one is never pulled that hard. But if `on_air_step_ppb` is well under the jitter in ns, one that has only just locked can drift out on air, and it then reports that it isn't safe.
 - If calls of `on_frame` are missed, each frame from the last call to the next counts as a lost pulse, and a second call in one frame does nothing. If the counter goes backward or skips more than half a second, the lock ends and the reference is found afresh.
 - At most 64 pulses are read in a frame. The rest wait for the next.

@@ -70,14 +70,15 @@ Make one driver's calls one at a time. `status.is_safe` is true for `locked` and
 | `tolerance_ns` | 500 | How close a frame has to be, up to 100 us. Keep it at five times the jitter or more, counting the step of a coarse timestamp as jitter. |
 | `lock_frames` | 5 | The run of frames within tolerance that lock takes |
 | `coast_frames` | 25 | The most lost pulses in a row that a camera stays safe through |
-| `on_air_step_ppb` | 1000 | The most that the trim changes in a frame on air |
-| `on_air_pull_ppb` | 10,000 | How far from the reference's rate a live camera aims, so 100 us takes 10 s |
+| `on_air_step_ppb` | 1000 | The most that the trim changes in a frame on air. Keep it at the jitter in ns or more. |
+| `on_air_pull_ppb` | 10,000 | How far from the reference's rate a live or safe camera aims, so 100 us takes 10 s |
 | `limits` | 1125 lines, +1125 or -40 in a frame, 100 ppm of trim | What the hardware can do |
 
 ## What's proved
 **The picture**
 - While the driver has been told that its camera is on air, it never adds or drops a line or sets the format, and going on air cancels a step. Nor does it do those in a frame that it calls safe.
 - On air, the trim changes at most once in a frame, by at most `on_air_step_ppb`. The steering never takes it further than `on_air_pull_ppb` from the rate that it's given, if the trim can reach that rate, and eases it back if it was further. That it's given the reference's true rate is only tested.
+- A safe camera that's off air is left ready for the cut: within `on_air_pull_ppb` of that rate, and pulled slowly enough to ease off about where the loop puts the reference. That it then stays in step is only tested.
 - It never asks for more lines than the limits allow, or for more trim, unless it's easing back from a trim that was already beyond them.
 
 **Lock**

@@ -256,8 +256,10 @@ fn Driver.judge(edit self, ended: Ended?, frame: Frame) -> Position? {
       and @verdicts.size == judged + last.step.frames
       and @reference.tracker?.format == frame.format
       and result is some(position)
-      and is_close(position, @settings)
+      and position.matching_trim.abs() <= @settings.limits.max_trim_ppb
   }
+
+  claim result == @position()
 
   // The evidence that vouches for it is up to date.
   claim if @status.is_safe and ended is some(last) {
@@ -343,8 +345,10 @@ fn Driver.correct(self, frame: Frame, format: Format, position: Position) {
     // In another format there's no phase to aim at, so only the clock's rate is matched.
     aim = if is_right_format { position } else { Position { ..position, lateness: 0 } }
     Camera.set_trim(steering.gentle(aim, frame.trim, @settings))
+  } else if @status.is_safe {
+    Camera.set_trim(steering.steady(position, @settings))
   } else if is_right_format and is_close(position, @settings) {
-    Camera.set_trim(steering.fine(position, @status.is_safe, @settings.limits))
+    Camera.set_trim(steering.fine(position, @settings.limits))
   } else {
     if not is_right_format { Camera.set_format(format) }
     correction = steering.coarse(position, @settings.limits)

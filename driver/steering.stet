@@ -1,13 +1,13 @@
 // Chooses the lines and the trim that bring a camera into step.
 
 import ./format as formats { Format, Period, ticks_per_ns, ticks_per_second }
-import ./settings { CableDelay, Limits, Settings, Trim }
+import ./settings { CableDelay, Limits, Pull, Settings, Trim }
 import ./tracker { Tracker }
 
 const billion = 1_000_000_000
 
-// A fine correction takes out this fraction of the error in each frame, so it doesn't chase jitter.
-const fine_divisor = 8
+// Steady steering takes out this fraction of the error in each frame, so it doesn't chase jitter.
+const steady_divisor = 8
 
 // How late a camera's frame began, in ticks. It's negative if the frame was early.
 pub type Lateness = Int where -ticks_per_second / 20 <= it <= ticks_per_second / 20
@@ -56,12 +56,32 @@ pub fn coarse(position: Position, limits: Limits) -> Correction {
   Correction { extra_lines, trim: reachable(position.matching_trim + pull, limits) }
 }
 
-// For a camera that's off air and within tolerance. Until it's locked, all of the error is taken
+// For a camera that's off air and within tolerance, but isn't yet locked. All of the error is taken
 // out at once, so that jitter can't push it back out of tolerance.
-pub fn fine(position: Position, is_locked: Bool, limits: Limits) -> Trim {
+pub fn fine(position: Position, limits: Limits) -> Trim {
+  reachable(position.matching_trim + rate_to_gain(position.lateness, position.period), limits)
+}
+
+// For a camera that's safe, and so may be cut to at any moment. A live one aims at this too.
+pub fn steady(position: Position, settings: Settings) -> Trim {
+  claim if position.matching_trim.abs() <= settings.limits.max_trim_ppb {
+    is_fit_for_air(position, result, settings)
+  }
+
   error = rate_to_gain(position.lateness, position.period)
-  pull = if is_locked { error / fine_divisor } else { error }
-  reachable(position.matching_trim + pull, limits)
+
+  // On air the trim can only come back a step at a time, so a faster approach would overshoot.
+  braking_limit = (error.abs() * settings.on_air_step_ppb).isqrt()
+  limit = min(settings.on_air_pull_ppb, braking_limit)
+  pull = (error / steady_divisor).clamp(-limit, limit)
+  trim = reachable(position.matching_trim + pull, settings.limits)
+  proof leaves_room_to_brake(
+    position,
+    trim - position.matching_trim,
+    braking_limit,
+    settings.on_air_step_ppb,
+  )
+  trim
 }
 
 // For a camera that's on air, and whose trim is now `trim`.
@@ -76,13 +96,7 @@ pub fn gentle(position: Position, trim: Trim, settings: Settings) -> Trim {
   }
 
   step = settings.on_air_step_ppb
-  error = rate_to_gain(position.lateness, position.period)
-
-  // The trim can only come back a step at a time, so a faster approach would overshoot.
-  braking_limit = (error.abs() * step).isqrt()
-  limit = min(settings.on_air_pull_ppb, braking_limit)
-  pull = (error / fine_divisor).clamp(-limit, limit)
-  reachable(position.matching_trim + pull, settings.limits).clamp(trim - step, trim + step)
+  steady(position, settings).clamp(trim - step, trim + step)
 }
 
 // Whether a camera with this trim could go on air as it is. It's within the limit on pull, and if
@@ -93,6 +107,24 @@ pub spec fn is_fit_for_air(position: Position, trim: Trim, settings: Settings) -
     and (pull == 0 or pull.sign() == position.lateness.sign())
     and pull * pull * position.period
       <= 2 * settings.on_air_step_ppb * position.lateness.abs() * billion
+}
+
+proof fn leaves_room_to_brake(position: Position, pull: Int, limit: Int, step: Pull) {
+  spec error = rate_to_gain(position.lateness, position.period).abs()
+
+  require limit * limit <= error * step
+
+  claim if pull.abs() <= limit {
+    pull * pull * position.period <= 2 * step * position.lateness.abs() * billion
+  }
+
+  prove error * (position.period / 1000) <= position.lateness.abs() * 1_000_000
+  prove error * position.period <= 2 * position.lateness.abs() * billion
+  prove step * error * position.period <= 2 * step * position.lateness.abs() * billion
+  if pull.abs() <= limit {
+    prove pull * pull <= limit * limit
+    prove pull * pull * position.period <= step * error * position.period
+  }
 }
 
 // Rounds the lateness to whole lines. A crystal that's off leaves the trim more room on one side,

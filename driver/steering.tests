@@ -39,9 +39,9 @@ test "a crystal that's 50 ppm slow needs 50 ppm of trim" {
   expect matching_trim(:fps_29_97, exact - exact / 20_000) == 50_002
 }
 
-test "a fine correction takes out an eighth of the error once the camera is locked" {
-  expect fine(late_by(320, 5000), true, limits) == 6000
-  expect fine(late_by(320, 5000), false, limits) == 13_000
+test "a correction takes out an eighth of the error once the camera is locked, and all until then" {
+  expect steady(late_by(320, 5000), Settings {}) == 6000
+  expect fine(late_by(320, 5000), limits) == 13_000
 }
 
 test "on air, the clock eases up to its limit and back, and never overshoots" {
