@@ -77,7 +77,7 @@ Make one driver's calls one at a time. `status.is_safe` is true for `locked` and
 ## What's proved
 **The picture**
 - While the driver has been told that its camera is on air, it never adds or drops a line or sets the format, and going on air cancels a step. Nor does it do those in a frame that it calls safe.
-- On air, the trim changes at most once in a frame, by at most `on_air_step_ppb`. The steering never takes it further than `on_air_pull_ppb` from the rate that it's given, if the trim can reach that rate, and eases it back if it was further. That it's given the reference's true rate is only tested.
+- On air, the trim changes at most once in a frame, by at most `on_air_step_ppb`. The driver never sets it further than `on_air_pull_ppb` from the rate that the loop has learned, if the trim can reach that rate, except to ease it back a step. That the loop learns the reference's true rate is only tested.
 - A safe camera that's off air is left ready for the cut: within `on_air_pull_ppb` of that rate, and pulled slowly enough to ease off about where the loop puts the reference. That it then stays in step is only tested.
 - It never asks for more lines than the limits allow, or for more trim, unless it's easing back from a trim that was already beyond them.
 

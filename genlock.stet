@@ -198,6 +198,13 @@ pub fn Driver.on_frame(edit self) -> Status uses Camera {
         and (trim - now.trim).abs() <= old @settings.on_air_step_ppb)
   }
 
+  // And it keeps near the rate that the loop has learned, in any format.
+  claim if @is_on_air and Camera.set_trim.calls is [call] {
+    last Camera.frame returned now
+      and @position() is some(position)
+      and steering.keeps_pull_limit(position.matching_trim, now.trim, call.args.trim, @settings)
+  }
+
   // A safe camera may be cut to at any moment, so it's never left with a pull that would carry it
   // past the reference once its trim can only change gently.
   claim if result.is_safe and not @is_on_air and @verdicts.size > judged {

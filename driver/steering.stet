@@ -86,17 +86,18 @@ pub fn steady(position: Position, settings: Settings) -> Trim {
 
 // For a camera that's on air, and whose trim is now `trim`.
 pub fn gentle(position: Position, trim: Trim, settings: Settings) -> Trim {
-  spec rate = position.matching_trim
-
-  // It's never pulled further from the reference's rate than the limit, and only eases back if it
-  // already was.
-  claim if rate.abs() <= settings.limits.max_trim_ppb {
-    (result - rate).abs()
-      <= max(settings.on_air_pull_ppb, (trim - rate).abs() - settings.on_air_step_ppb)
-  }
+  claim keeps_pull_limit(position.matching_trim, trim, result, settings)
 
   step = settings.on_air_step_ppb
   steady(position, settings).clamp(trim - step, trim + step)
+}
+
+// Whether the trim isn't pulled further from the reference's rate than the limit, or else eases
+// back a whole step. There's no limit if the trim can't reach that rate.
+pub spec fn keeps_pull_limit(rate: Rate, before: Trim, after: Trim, settings: Settings) -> Bool {
+  rate.abs() > settings.limits.max_trim_ppb
+    or (after - rate).abs()
+      <= max(settings.on_air_pull_ppb, (before - rate).abs() - settings.on_air_step_ppb)
 }
 
 // Whether a camera with this trim could go on air as it is. It's within the limit on pull, and if
