@@ -353,6 +353,28 @@ test "a crystal that's warming up isn't coasted on until the camera is out of st
   }
 }
 
+test "a crystal that warms from the start isn't coasted on for too long, however soon the outage" {
+  (coast_frames, ppb_a_tenth) = each((25, 50), (1000, 5))
+  outage_tenth = each(12, 14, 16, 40)
+  var studio = Studio.new(:fps_23_98)
+  studio.noise.jitter_ns = 50
+  _ = studio.add_camera(CameraSetup { settings: Settings { coast_frames } })
+  var worst_ns = 0
+  for tenth in 0..150 {
+    if tenth == outage_tenth {
+      expect studio.status(0) == :locked
+      studio.noise.lost_percent = 100
+    }
+
+    studio.set_crystal(0, ppb_a_tenth * tenth)
+    studio.watch(100ms, reading => {
+      if reading.status.is_safe { worst_ns = max(worst_ns, reading.error_ns.abs()) }
+    })
+  }
+
+  expect worst_ns <= 500
+}
+
 test "when the reference jumps, the live camera glides after it, and the others step" {
   var studio = settled(:fps_50)
   spare = studio.add_camera()
