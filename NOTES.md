@@ -3,7 +3,7 @@
 ## Open questions about the spec
 - **Where must frames begin together?** At the cameras, if `cable_delay_ns` is the reference cable's delay. To have them arrive together at the switcher, add the video cable's delay to it.
 - **How long is "the required run", and how tight is the tolerance?** The spec gives no numbers, so they're settings: 5 frames and 500 ns by default.
-- **Is a coasting camera safe to use?** Yes, for a set number of frames in a row (25 by default), and only if it was locked first. Until the driver has learned the rate from 32 pulses, it coasts no more frames than it has heard pulses. That count starts again after an outage that's longer than it.
+- **Is a coasting camera safe to use?** Yes, for a set number of frames in a row (25 by default), and only if it was locked first. It takes about 60 frames of lock to earn all 25, and that starts again after a long outage.
 - **Should a camera be called safe when it's probably in step, or only when it has to be?** Only when it has to be, with jitter of up to a fifth of the tolerance. A noisier cable makes the lock come and go, and needs a wider tolerance.
 - **Is a camera safe just after the reference jumps or changes format?** The first new pulses look like strays, so it coasts on the old beat, in step with the other cameras, until four of them agree.
 - **May an unlocked camera be put on air?** Yes. That's the director's decision, so the driver doesn't refuse. It corrects gently, and goes on reporting that the camera isn't safe.
@@ -21,8 +21,8 @@
 - A format is detected from four pulses in a row, so a cable with a stray in every frame never gives one. It's remembered through an outage.
 - A change to exactly half the rate takes 16 gaps in a row, since lost pulses look the same.
 - A reference that's more than 400 ppm from its format, by the camera's untrimmed clock, isn't recognized.
-- A camera is only safe while its measured frames show that it's within tolerance, even if their jitter was a fifth of the tolerance and each call came 1 ms late. So near the edge it's `locking`, just after lock it may coast for only a few frames, and it never coasts more than 256.
-- A camera whose crystal is warming up coasts for less long: about 6 frames, if the format is 24 and it warms by 0.5 ppm a second.
+- A camera is only safe while its measured frames show that it's within tolerance, even if their jitter was a fifth of the tolerance and each call came 1 ms late. So near the edge it's `locking`, just after lock it may coast for only a few frames, and it never coasts more than 98.
+- A camera coasts for less long if its pulses have been far from where they were expected. That's about 5 frames if the format is 24 and its crystal warms by 0.5 ppm a second, and about 23 if the jitter is a fifth of the tolerance.
 - A lost pulse restarts the run toward lock. One frame that's measured further out than four fifths of the tolerance does too, and ends a lock.
 - A frame's nearest pulse is taken for its own if it's within the tolerance plus 2 us. So a stray that lands there, when the real pulse was lost, ends the lock.
 - A camera that isn't locked reports `no_reference` after three beats in a row with no pulse within tolerance. It goes on following the last known beat.

@@ -98,7 +98,8 @@ The driver never panics and always returns, whatever timestamps it's given, as l
 The tests run the driver against the simulator, which knows the true time, and stops if a live camera is disturbed. They cover:
 - that it locks at all, and how soon, with crystals up to 80 ppm off and 50 ns of jitter, and that it coasts through 25 lost pulses once it has settled
 - that a safe camera truly is within tolerance, and that the run before its lock truly was, from timestamps to picture. test/in_step.stet puts 40,000 cameras through repeated outages, lost pulses, cuts, missed calls and calls up to 1 ms late, with jitter up to a fifth of the tolerance and cables up to 200 km.
-- the same through stray pulses, and through an outage while the crystal warms by up to 0.5 ppm a second
+- the same through stray pulses
+- the same through an outage while the crystal warms or cools steadily, by as many ppb a second as the tolerance has nanoseconds, which is 0.5 ppm a second by default. That rests on an estimate, and test/warming.stet tries it on 10,000 cameras.
 - that fractional rates don't drift
 - jumps of the reference, changes of format and a counter that wraps
 

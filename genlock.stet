@@ -307,7 +307,7 @@ fn Driver.judge(edit self, ended: Ended?, frame: Frame) -> Position? {
     verdict = measure(last, frame, position, @settings)
     miscount_ns = last.check.miscount_ns(frame.trim, position.matching_trim)
     is_sure = is_surely_within(@evidence, miscount_ns, @settings)
-    max_coast = tracker.coast_limit(@settings.coast_frames)
+    max_coast = tracker.coast_limit(@settings.coast_frames, position.lateness)
     for done in 0..last.step.frames {
       invariant @verdicts == old @verdicts + List.filled(done, verdict)
       invariant lock.is_earned(@lock, @verdicts, @settings.lock_frames, @settings.coast_frames)

@@ -20,8 +20,12 @@ pub const stray_margin_ns = 2000
 // would filter jitter better, but lag further behind a clock that's warming up.
 const max_memory = 32
 
-// Its lag is averaged over about this many pulses.
-const lag_memory = 16
+// Its error is averaged over about this many pulses, and takes this many to show a lag in full.
+const error_memory = 16
+const pulses_to_settle = 75
+
+// This many lost pulses are too few for a warming crystal to matter.
+const min_coast = 4
 
 // After this many beats in a row with no pulse where it was expected, the prediction is in doubt.
 const misses_to_doubt = 3
@@ -40,10 +44,10 @@ pub type Tracker {
 
   // How late the pulse that's nearest to `due` was, of those heard so far.
   nearest: Offset? = none,
-  memory: Int where pulses_to_start <= it <= max_memory = pulses_to_start,
 
-  // How late the pulses have been on average, which is about 0 while both clocks keep their rates.
-  lag: Offset = 0,
+  // How many pulses it has learned from, and how far they've been from its prediction on average.
+  heard: Int where pulses_to_start <= it <= pulses_to_settle = pulses_to_start,
+  error: Int where 0 <= it <= max_offset = 0,
 
   // Beats in a row that had no pulse to learn from.
   silence: Int where 0 <= it <= max_memory + 1 = 0,
@@ -69,15 +73,22 @@ pub fn Tracker.is_in_doubt(self) -> Bool { @misses == misses_to_doubt }
 // its first period would be measured across the reference's jump.
 pub fn Tracker.has_lost_the_beat(self) -> Bool { @strays == pulses_to_start }
 
-// How many frames the period can be trusted for, up to `wanted`.
-pub fn Tracker.coast_limit(self, wanted: CoastFrames) -> CoastFrames {
-  // One that was learned from few pulses still has much of their jitter in it, so at first it's
-  // only trusted for as many frames as it took to learn.
-  limit = if @memory < max_memory { min(wanted, @memory) } else { wanted }
+// How many frames the period can be trusted for, up to `wanted`, by a camera that's already this
+// late. It's an estimate, which test/warming.stet checks.
+pub fn Tracker.coast_limit(self, wanted: CoastFrames, lateness: Time) -> CoastFrames {
+  // The loop lags behind a warming crystal. Jitter can't be told from that, so all of the error is
+  // taken for lag, with a little more for what an early miscount may hide.
+  lag = @error + @tolerance.ceil_div(60)
 
-  // A loop that lags behind a warming crystal falls further behind as it coasts, by about a quarter
-  // of its lag in each frame. That's allowed to use up half of the tolerance.
-  if @lag == 0 { limit } else { min(limit, 2 * @tolerance / @lag.abs()) }
+  // A third of the tolerance is left for the jitter in the prediction.
+  room = max(@tolerance * 2 / 3 - lateness.abs(), 0)
+
+  // If each frame is d longer than the last, the lag is about d * heard * heard / 32, and n frames
+  // after the period was right, the prediction is d * n * n / 2 out. The period is a mean, so it's
+  // already some frames old.
+  frames = (room * @heard * @heard / (16 * lag)).isqrt()
+  age = min(@heard, 40) / 2
+  min(wanted, max(frames - age, min_coast))
 }
 
 pub fn Tracker.hear(edit self, pulse: Time) {
@@ -102,6 +113,8 @@ pub fn Tracker.advance(edit self, elapsed: Time) {
   @pass_beats_before(elapsed)
   @due -= elapsed
 }
+
+fn Tracker.memory(self) -> Int { min(@heard, max_memory) }
 
 fn Tracker.window(self) -> Offset { @tolerance + stray_margin_ns * ticks_per_ns }
 
@@ -130,18 +143,19 @@ fn Tracker.learn(edit self, late: Offset) -> Offset {
   // The gains expect a pulse on most beats. They'd take the drift of a long outage for one frame's,
   // and spoil the period. So the first pulse after it only sets the phase, and learning starts
   // over.
-  if @silence > @memory {
-    @memory = pulses_to_start
+  if @silence > @memory() {
+    (@heard, @error) = (pulses_to_start, 0)
     return late
   }
 
-  @lag += (late - @lag) / lag_memory
-  @memory = min(@memory + 1, max_memory)
-  scale = @memory * (@memory + 1)
+  @error += (late.abs() - @error) / error_memory
+  @heard = min(@heard + 1, pulses_to_settle)
+  memory = @memory()
+  scale = memory * (memory + 1)
 
   // A reference that drifts out of its format isn't followed there.
   period = @period + late * 6 / scale
   if formats.fits(@format, period) { @period = period }
 
-  late * (4 * @memory - 2) / scale
+  late * (4 * memory - 2) / scale
 }

@@ -72,13 +72,21 @@ test "the drift of a long outage isn't taken for a change of rate" {
   expect tracker.period == exact and tracker.due == late
 
   // It has learned from two of them, and the first counts as a fresh start's four.
-  expect tracker.coast_limit(25) == 5
+  expect tracker.coast_limit(25, 0) == 5
 }
 
 test "an outage that's no longer than its memory costs it nothing" {
   var tracker = started()
   for _ in 0..50 { run_frame(edit tracker, exact, [0]) }
-  for _ in 0..32 { run_frame(edit tracker, exact, []) }
+  for _ in 0..each(0, 32) { run_frame(edit tracker, exact, []) }
   for _ in 0..2 { run_frame(edit tracker, exact, [0]) }
-  expect tracker.coast_limit(100) == 100
+  expect tracker.coast_limit(100, 0) == 66
+}
+
+test "a camera that's already late may coast for less long, but always for a few frames" {
+  (late_ns, limit) = each((0, 98), (250, 39), (-250, 39), (500, 4))
+  var tracker = started()
+  for _ in 0..100 { run_frame(edit tracker, exact, [0]) }
+  expect tracker.coast_limit(1000, late_ns * ns) == limit
+    and tracker.coast_limit(2, late_ns * ns) == 2
 }

@@ -302,7 +302,7 @@ test "the doubt from a hard pull doesn't linger, so a camera can soon coast in f
   var studio = Studio.new(:fps_25)
   studio.run(1us * each(0..36))
   _ = studio.add_camera(CameraSetup { settings, crystal_ppb: 80_000, latency: 1ms })
-  studio.run(2s)
+  studio.run(2400ms)
   studio.noise.lost_percent = 100
   expect readings(edit studio, frames(:fps_25, 25)).all(is_in_step)
 }
