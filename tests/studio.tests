@@ -419,6 +419,14 @@ test "a new format is followed off air, and on air it waits for the cut" {
   expect studio.status(0) == :locked
 }
 
+test "a change to half the rate is followed on a bad cable too" {
+  var studio = settled(:fps_50)
+  studio.noise = Noise { jitter_ns: 50, lost_percent: 30, stray_percent: each(0, 10) }
+  studio.switch_reference(:fps_25, after: 20ms)
+  studio.run(4s)
+  expect readings(edit studio, 1s).all(reading => reading.detected_format == :fps_25)
+}
+
 type Event = wait(u8) | cut(Bool) | stray | switch(Format, u16) | noise(Noise)
 
 test "whatever happens, a live camera's trim moves gently, and all lock once it's calm" (
