@@ -52,6 +52,57 @@ test "losing every other pulse only halves the rate after sixteen gaps" {
   expect detector.format == :fps_25
 }
 
+// What comes before a clean frame: some lost pulses, and perhaps a stray this far into a frame.
+data Fault { lost: Int where 0 <= it <= 20, stray_percent: StrayPercent? }
+
+type StrayPercent = Int where 1 <= it <= 40
+type ClockPpm = Int where -399 <= it <= 399
+
+const halvings: List<(Format, Format)> = [
+  (:fps_50, :fps_25),
+  (:fps_59_94, :fps_29_97),
+  (:fps_60, :fps_30),
+]
+
+test "half the rate takes sixteen clean frames, whatever is lost or strays between them" (
+  faults: [Fault; 14],
+  ppm: ClockPpm,
+) {
+  (fast, slow) = each(halvings)
+  frame = formats.period(slow) + formats.period(slow) * ppm / 1_000_000
+  var detector = settled_on(fast)
+  for fault in faults {
+    if fault.stray_percent is some(percent) {
+      detector.hear_gap(frame * percent / 101)
+      detector.hear_gap((fault.lost + 1) * frame - frame * percent / 101)
+    } else if fault.lost > 0 {
+      detector.hear_gap((fault.lost + 1) * frame)
+    }
+
+    detector.hear_gap(frame)
+  }
+
+  detector.hear_gap(frame)
+  expect detector.format == fast
+  detector.hear_gap(frame)
+  expect detector.format == slow
+}
+
+test "one pulse at the full rate starts those sixteen again, even with a stray before it" (
+  fault: Fault,
+  ppm: ClockPpm,
+) {
+  (fast, slow) = each(halvings)
+  frame = formats.period(fast) + formats.period(fast) * ppm / 1_000_000
+  var detector = settled_on(fast)
+  hear_frames(edit detector, slow, 15)
+  stray = frame * (fault.stray_percent else 0) / 101
+  if stray > 0 { detector.hear_gap(stray) }
+  detector.hear_gap((2 * fault.lost + 1) * frame - stray)
+  hear_frames(edit detector, slow, 15)
+  expect detector.format == fast
+}
+
 test "the steady period is the mean of the last three gaps" {
   var detector = settled_on(:fps_25)
   exact = formats.period(:fps_25)
