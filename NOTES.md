@@ -19,7 +19,7 @@
 
 ## Other rules
 - A format is detected from four pulses in a row, so a cable with a stray in every frame never gives one. It's remembered through an outage.
-- A change to exactly half the rate takes 16 gaps in a row, since lost pulses look the same.
+- A change to exactly half the rate takes 16 of its gaps, the last three in a row, since lost pulses look the same. A pulse on one of the other beats, or a second with no such gap, starts the count again. Until then the camera may be safe at its old rate.
 - A reference that's more than 400 ppm from its format, by the camera's untrimmed clock, isn't recognized.
 - A camera is only safe while its measured frames show that it's within tolerance, even if their jitter was a fifth of the tolerance and each call came 1 ms late. So near the edge it's `locking`, just after lock it may coast for only a few frames, and it never coasts more than 98.
 - A camera coasts for less long if its pulses have been far from where they were expected. That's about 5 frames if the format is 24 and its crystal warms by 0.5 ppm a second, and about 23 if the jitter is a fifth of the tolerance.
