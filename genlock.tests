@@ -64,6 +64,15 @@ test "the tolerance is measured from the end of the cable delay" {
   expect bench.run(20, [u64(2000 + each(-1, 1) * off_ns)]) == status
 }
 
+test "a clock that's 75 ppm off the reference leaves 75 ns less tolerance on a cable of 1 ms" {
+  // The next frame slips 3001 ns more, jitter may take 20 us, and twice that over 20 frames is 2
+  // us.
+  (last_ns, status) = each((74_999 - 75, Status.locked), (74_999 - 74, :locking))
+  var bench = Bench.new(Settings { cable_delay_ns: 1_000_000, tolerance_ns: 100_000 })
+  for left in reverse 0..22 { _ = bench.run(1, [u64(1_000_000 + last_ns - 3001 * left)]) }
+  expect bench.driver.status == status
+}
+
 test "one frame that's measured out of tolerance ends the lock" {
   var bench = locked_bench()
   expect bench.run(1, [501]) == :locking
@@ -99,6 +108,13 @@ test "just after it has locked, it coasts only as long as it has been listening"
   var bench = Bench.new()
   expect bench.run(8, [0]) == :locked
   expect bench.run(8, []) == :coasting
+  expect bench.run(1, []) == :no_reference
+}
+
+test "a camera that's already half its tolerance out coasts for less long" {
+  var bench = Bench.new()
+  expect bench.run(40, [250]) == :locked
+  expect bench.run(11, []) == :coasting
   expect bench.run(1, []) == :no_reference
 }
 

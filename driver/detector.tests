@@ -52,6 +52,14 @@ test "losing every other pulse only halves the rate after sixteen gaps" {
   expect detector.format == :fps_25
 }
 
+test "the count toward half the rate doesn't carry over to a new format" {
+  var detector = settled_on(:fps_50)
+  hear_frames(edit detector, :fps_25, 15)
+  hear_frames(edit detector, :fps_60, 3)
+  hear_frames(edit detector, :fps_30, 15)
+  expect detector.format == :fps_60
+}
+
 // What comes before a clean frame: some lost pulses, and perhaps a stray this far into a frame.
 data Fault { lost: Int where 0 <= it <= 20, stray_percent: StrayPercent? }
 

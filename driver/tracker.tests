@@ -90,3 +90,21 @@ test "a camera that's already late may coast for less long, but always for a few
   expect tracker.coast_limit(1000, late_ns * ns) == limit
     and tracker.coast_limit(2, late_ns * ns) == 2
 }
+
+test "the errors from before a long outage don't shorten the coasting after it" {
+  var tracker = started()
+  for frame in 0..50 {
+    run_frame(edit tracker, exact, [(frame % 2 * 200 - 100) * ns])
+  }
+
+  for _ in 0..33 { run_frame(edit tracker, exact, []) }
+  for _ in 0..12 { run_frame(edit tracker, exact, [0]) }
+  expect tracker.coast_limit(10, 0) == 10
+}
+
+test "a reference that drifts out of its format isn't followed there" {
+  edge = exact + exact * 400 / 1_000_000
+  var tracker = Tracker.new(:fps_59_94, edge - 10 * ns, 0, 500 * ns)
+  for _ in 0..50 { run_frame(edit tracker, edge + 10 * ns, [0]) }
+  expect edge - 10 * ns < tracker.period <= edge
+}
