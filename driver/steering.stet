@@ -119,13 +119,8 @@ proof fn leaves_room_to_brake(position: Position, pull: Int, limit: Int, step: P
     pull * pull * position.period <= 2 * step * position.lateness.abs() * billion
   }
 
-  prove error * (position.period / 1000) <= position.lateness.abs() * 1_000_000
-  prove error * position.period <= 2 * position.lateness.abs() * billion
   prove step * error * position.period <= 2 * step * position.lateness.abs() * billion
-  if pull.abs() <= limit {
-    prove pull * pull <= limit * limit
-    prove pull * pull * position.period <= step * error * position.period
-  }
+  if pull.abs() <= limit { prove pull * pull <= limit * limit }
 }
 
 // Rounds the lateness to whole lines. A crystal that's off leaves the trim more room on one side,
