@@ -5,7 +5,9 @@
 - **How long is "the required run", and how tight is the tolerance?** The spec gives no numbers, so they're settings: 5 frames and 500 ns by default.
 - **Is a coasting camera safe to use?** Yes, for a set number of frames in a row (25 by default), and only if it was locked first. It takes about 60 frames of lock to earn all 25, and that starts again after a long outage.
 - **Should a camera be called safe when it's probably in step, or only when it has to be?** Only when it has to be, with jitter of up to a fifth of the tolerance. A noisier cable makes the lock come and go, and needs a wider tolerance.
-- **Is a camera safe just after the reference jumps or changes format?** The first new pulses look like strays, so it coasts on the old beat, in step with the other cameras, until four of them agree.
+- **Is a camera safe just after the reference jumps or changes format?** The first new pulses look like strays, so it coasts on the old beat until four in a row agree. On a cable that's losing pulses, that can take all of `coast_frames`, while the other cameras have moved. Ending the lock at the second pulse off the beat would shorten that, but noise during an outage would then end it too.
+- **How fast can a crystal drift?** The spec doesn't say. Coasting allows for a steady drift, which is estimated from the pulses, and not for one that starts with the outage. Always allowing for 0.5 ppm a second would cut coasting to about 6 frames at 24 a second.
+- **Must a cable that rings be usable?** It isn't. A format is detected from four pulses in a row, so a stray in every frame never gives one, and a camera that's locked can't follow a change. The spec only asks about a lone stray.
 - **May an unlocked camera be put on air?** Yes. That's the director's decision, so the driver doesn't refuse. It corrects gently, and goes on reporting that the camera isn't safe.
 
 ## Rules that must always hold
@@ -18,9 +20,9 @@
 7. Nothing that arrives on the reference cable crashes the driver.
 
 ## Other rules
-- A format is detected from four pulses in a row, so a cable with a stray in every frame never gives one. It's remembered through an outage.
+- The format is remembered through an outage.
 - A change to exactly half the rate takes 16 of its gaps, the last three in a row, since lost pulses look the same. A pulse on one of the other beats, or a second with no such gap, starts the count again. Until then the camera may be safe at its old rate.
-- A reference that's more than 400 ppm from its format, by the camera's untrimmed clock, isn't recognized.
+- A reference that's more than 400 ppm from its format, by the camera's untrimmed clock, isn't recognized. Each gap has to be that close, so jitter of over about 2 us slows recognition, however wide the tolerance is.
 - A camera is only safe while its measured frames show that it's within tolerance, even if their jitter was a fifth of the tolerance and each call came 1 ms late. So near the edge it's `locking`, just after lock it may coast for only a few frames, and it never coasts more than 98.
 - A camera coasts for less long if its pulses have been far from where they were expected. That's about 5 frames if the format is 24 and its crystal warms by 0.5 ppm a second, and about 23 if the jitter is a fifth of the tolerance.
 - A lost pulse restarts the run toward lock. One frame that's measured further out than four fifths of the tolerance does too, and ends a lock.

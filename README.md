@@ -67,7 +67,7 @@ Make one driver's calls one at a time. `status.is_safe` is true for `locked` and
 | Setting | Default | Meaning |
 |-|-|-|
 | `cable_delay_ns` | 0 | The reference cable's delay, about 5 ns a meter, up to 1 ms |
-| `tolerance_ns` | 500 | How close a frame has to be, up to 100 us. Keep it at five times the jitter or more, counting the step of a coarse timestamp as jitter. |
+| `tolerance_ns` | 500 | How close a frame has to be, up to 100 us. Keep it at five times the jitter or more. A coarse timestamp's step counts as jitter. |
 | `lock_frames` | 5 | The run of frames within tolerance that lock takes |
 | `coast_frames` | 25 | The most lost pulses in a row that a camera stays safe through |
 | `on_air_step_ppb` | 1000 | The most that the trim changes in a frame on air. Keep it at the jitter in ns or more. |
@@ -78,18 +78,18 @@ Make one driver's calls one at a time. `status.is_safe` is true for `locked` and
 **The picture**
 - While the driver has been told that its camera is on air, it never adds or drops a line or sets the format, and going on air cancels a step. Nor does it do those in a frame that it calls safe.
 - On air, the trim changes at most once in a frame, by at most `on_air_step_ppb`. The driver never sets it further than `on_air_pull_ppb` from the rate that the loop has learned, if the trim can reach that rate, except to ease it back a step. That the loop learns the reference's true rate is only tested.
-- A safe camera that's off air is left ready for the cut: within `on_air_pull_ppb` of that rate, and pulled slowly enough to ease off about where the loop puts the reference. That it then stays in step is only tested.
+- In each frame that an off-air camera is called safe, it's left ready for the cut: within `on_air_pull_ppb` of that rate, and pulled slowly enough to ease off about where the loop puts the reference. That it then stays in step is only tested.
 - It never asks for more lines than the limits allow, or for more trim, unless it's easing back from a trim that was already beyond them.
 
 **Lock**
 - A camera only becomes safe when `lock_frames` frames in a row have each had a pulse within four fifths of the tolerance of one cable delay after its start, which leaves the last fifth for jitter. A lock that has ended takes a whole new run.
-- It stays safe for at most `coast_frames` after the last good frame, counting those that the driver wasn't called for.
-- A frame whose nearest pulse is further out than that, up to the tolerance plus 2 us, ends the lock, and is never taken for a lost pulse. A pulse that's further out counts as a stray, and a frame that the driver wasn't called for isn't measured.
+- It stays safe for at most `coast_frames` after the last good frame, counting those that the driver wasn't called for. But the status only changes in a call, so it goes stale if the calls stop.
+- A frame whose nearest pulse is further out than that, up to the tolerance plus 2 us, ends the lock, and is never taken for a lost pulse. A pulse beyond that counts as a stray. A frame isn't measured if the driver wasn't called for it, or if a flood of pulses kept its own from being read.
 - A camera is only safe while a check of its measured frames, which runs on every call, vouches for the present one. What that check vouches for really is within tolerance, however pulses were lost, provided that both clocks keep their rates, the jitter is at most a fifth of the tolerance, and it's given each frame's true length to within a stated margin. Turning timestamps into its measurements and margins is only tested.
 
 **Formats**
 - A safe camera is in the format that the driver reports, and no other format is ever set. If the last four pulses were in one format, a safe camera is in that one, or at twice its rate, since that looks like lost pulses.
-- The reported format only changes when four pulses in a row, as read from the camera, were each a frame of the new one apart, to within 400 ppm. So if the gaps are one format's frames, or no format's, a lone stray can't make the driver report or set any other. Four clean pulses identify a format, unless it's half the rate of the present one. That losing every other pulse takes 16 gaps to halve the rate is only tested.
+- The reported format only changes when four pulses in a row, as read from the camera, were each a frame of the new one apart, to within 400 ppm. So if the gaps are one format's frames, or no format's, a lone stray can't make the driver report or set any other. Four clean pulses identify a format, unless it's half the rate of the present one. That halving the rate takes 16 gaps, and happens even on a bad cable, is only tested.
 - Each format's period is its exact ratio, with no rounding, and no gap fits two formats.
 
 The driver never panics and always returns, whatever timestamps it's given, as long as the camera's own operations do.
@@ -103,6 +103,9 @@ The tests run the driver against the simulator, which knows the true time, and s
 - that fractional rates don't drift
 - jumps of the reference, changes of format and a counter that wraps
 
-A safe camera can be out of tolerance if the jitter is over a fifth of it, if a stray lands within tolerance in place of a lost pulse, if the reference or the crystal changes suddenly during an outage, and for the first few frames after the reference jumps (see NOTES.md).
+A safe camera can still be out of tolerance in these cases (see NOTES.md):
+- The jitter is over a fifth of the tolerance, or a stray lands within tolerance in place of a lost pulse.
+- The crystal drifts faster than was tested, or its drift changes during an outage or just before one.
+- The reference has jumped. That lasts four frames on a clean cable, and up to `coast_frames` on one that's losing pulses.
 
 Nothing about the simulator is proved. bench/main.stet runs eight cameras through a noisy day in about 14 seconds on a busy machine, which is 340 ns a frame with the simulator's own work.

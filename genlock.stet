@@ -29,7 +29,7 @@ pub type CoastFrames = lock.CoastFrames
 
 // A camera's timing hardware. It has one clock, which the trim adjusts, and that drives both its
 // frames and its timestamps. A timestamp counts that clock's nanoseconds from any start, and may
-// wrap around.
+// wrap around, but only at 64 bits. A shorter counter has to be extended.
 pub port Camera {
   frame() -> Frame
 
