@@ -263,6 +263,7 @@ fn Driver.judge(edit self, ended: Ended?, frame: Frame) -> Position? {
       and @verdicts.size == judged + last.step.frames
       and @reference.tracker?.format == frame.format
       and result is some(position)
+      and is_close(position, @settings)
       and position.matching_trim.abs() <= @settings.limits.max_trim_ppb
   }
 
