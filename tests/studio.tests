@@ -320,6 +320,18 @@ test "a stray pulse anywhere in a frame changes neither the format nor the lock"
   }
 }
 
+test "a stray at the very start of a frame that's being stepped doesn't hold up the lock" {
+  var studio = Studio.new(:fps_24)
+  _ = studio.add_camera(CameraSetup { format: :fps_30, latency: 0us })
+
+  // The cut cancels the first step, so the second is in the frame that begins just now.
+  studio.run(175ms)
+  studio.cut_to(0)
+  studio.send_stray()
+  studio.cut_to(studio.add_camera())
+  expect frames_to_lock(readings(edit studio, 8s).filter(reading => reading.camera == 0)) <= 12
+}
+
 test "a bad cable costs neither the format nor the lock" {
   format = each(Format.all)
   var studio = settled(format)
