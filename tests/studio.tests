@@ -332,6 +332,43 @@ test "a stray at the very start of a frame that's being stepped doesn't hold up 
   expect frames_to_lock(readings(edit studio, 8s).filter(reading => reading.camera == 0)) <= 12
 }
 
+fn Start.studio(self) -> Studio {
+  var studio = Studio.new(@reference)
+  studio.run(1us * Int(@phase_us))
+  _ = studio.add_camera(@setup())
+  studio
+}
+
+// When each frame of a camera's first half second begins, counted from when it was switched on.
+fn Start.frame_starts(self) -> List<Duration> {
+  var studio = @studio(), starts = List<Duration>()
+  period_ns = 1_000_000_000 * @reference.seconds / @reference.frames
+  for ms in 0..500 {
+    for reading in readings(edit studio, 1ms) {
+      beat = (1000 * (1000 * ms + Int(@phase_us)) - reading.error_ns + period_ns / 2) / period_ns
+      start_ns = 1_000_000_000 * beat * @reference.seconds / @reference.frames + reading.error_ns
+      starts.push(1us * ((start_ns + 500) / 1000 - Int(@phase_us)))
+    }
+  }
+
+  starts
+}
+
+test "a lone stray that poses as any frame's own pulse neither hastens the lock nor holds it up" (
+  start: Start,
+) {
+  for at in start.frame_starts() {
+    var studio = start.studio()
+    var seen = readings(edit studio, at)
+    studio.send_stray()
+    seen += readings(edit studio, 2s)
+
+    detected =
+      seen.find_where(reading => reading.detected_format is not none) else panic("no format")
+    expect frames_to_lock(seen) - detected <= 12
+  }
+}
+
 test "a bad cable costs neither the format nor the lock" {
   format = each(Format.all)
   var studio = settled(format)
