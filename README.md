@@ -1,7 +1,7 @@
 # genlock
 A video timing driver that pulls a camera into step with the studio's reference, so that every camera's frames begin together. It recognizes the reference's format, allows for cable delay, and says when the camera is safe to cut to. It uses only integers, and its state has a fixed size.
 
-- **Off air,** it sets the format and adds or drops blank lines to get within a line. Then a digital phase-locked loop trims the clock. With the defaults, that takes at most 12 frames after the fourth clean pulse.
+- **Off air,** it sets the format and adds or drops blank lines to get within a line. Then a digital phase-locked loop trims the clock. With the defaults and a clean cable, that takes at most 12 frames after the fourth pulse.
 - **On air,** it only trims the clock, and gently.
 - **When pulses are lost,** it coasts at the rate that it has learned, and stays safe only while it can't yet have drifted out of tolerance.
 
@@ -98,7 +98,7 @@ The driver never panics and always returns, whatever timestamps it's given, as l
 The tests run the driver against the simulator, which knows the true time, and stops if a live camera is disturbed. They cover:
 - that it locks at all, and how soon, with crystals up to 80 ppm off and 50 ns of jitter, and that it coasts through 25 lost pulses once it has settled
 - that a safe camera truly is within tolerance, and that the run before its lock truly was, from timestamps to picture. test/in_step.stet puts 40,000 cameras through repeated outages, lost pulses, cuts, missed calls and calls up to 1 ms late, with jitter up to a fifth of the tolerance and cables up to 200 km.
-- the same through stray pulses
+- the same through stray pulses, including a lone one that poses as a frame's own pulse while the camera is locking
 - the same through an outage while the crystal warms or cools steadily, by as many ppb a second as the tolerance has nanoseconds, which is 0.5 ppm a second by default. That rests on an estimate, and test/warming.stet tries it on 10,000 cameras.
 - that fractional rates don't drift
 - jumps of the reference, changes of format and a counter that wraps

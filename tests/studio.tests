@@ -354,18 +354,27 @@ fn Start.frame_starts(self) -> List<Duration> {
   starts
 }
 
-test "a lone stray that poses as any frame's own pulse neither hastens the lock nor holds it up" (
+test "a lone stray that poses as any frame's own pulse neither fakes a run nor holds up the lock for long" (
   start: Start,
 ) {
   for at in start.frame_starts() {
     var studio = start.studio()
     var seen = readings(edit studio, at)
+    stray = seen.size
     studio.send_stray()
     seen += readings(edit studio, 2s)
 
     detected =
       seen.find_where(reading => reading.detected_format is not none) else panic("no format")
-    expect frames_to_lock(seen) - detected <= 12
+
+    if stray > detected {
+      expect frames_to_lock(seen) - detected <= 12
+    } else {
+      // It may be among the four pulses that give the format, and spoil the loop's first rate,
+      // which takes its memory of 32 pulses to wear off.
+      expect seen.all(reading => is_in_step(reading) or not reading.status.is_safe)
+      expect seen[detected + 32..].all(is_in_step)
+    }
   }
 }
 
