@@ -13,6 +13,7 @@ pub type CrystalError = hardware.CrystalError
 pub type Resolution = hardware.Resolution
 pub type Percent = Int where 0 <= it <= 100
 pub type Latency = Duration where 0s <= it <= 10ms
+pub type EchoDelay = Int where 1 <= it <= 1_000_000
 
 // Cameras are numbered from 0, in the order that they were added.
 pub type CameraId = Size
@@ -43,6 +44,10 @@ pub data Noise {
   // The chances that a frame's pulse is lost, and that the frame has a stray one.
   lost_percent: Percent = 0,
   stray_percent: Percent = 0,
+
+  // A cable that rings has an echo this long after each real pulse. Echoes have jitter of their
+  // own, and are lost when their pulse is.
+  echoes_ns: List<EchoDelay> = [],
 }
 
 // One camera, just after its driver was called for a frame.
@@ -64,10 +69,13 @@ pub type Studio {
   generator: Generator,
   rigs: List<Rig> = [],
   rng: random.Rng,
+
+  // Echoes draw on this, so that a seed has the same luck whether or not its cables ring.
+  echo_rng: random.Rng,
 }
 
 pub fn Studio.new(format: Format, seed: Int = 0) -> Studio {
-  Studio { generator: Generator.new(format, 0), rng: random.new(seed) }
+  Studio { generator: Generator.new(format, 0), rng: random.new(seed), echo_rng: random.new(~seed) }
 }
 
 // Switches a camera on, off air. Its first frame begins now.
@@ -101,9 +109,23 @@ pub fn Studio.switch_reference(edit self, format: Format, after: Duration) {
   @generator = Generator.new(format, @now + span(after))
 }
 
+// Moves the reference this much later, from its next pulse on. It's negative to move it earlier.
+pub fn Studio.move_reference(edit self, later_ns: Int) {
+  next_pulse = @generator.next_pulse() + ns * later_ns
+  if next_pulse < @now { panic("that moment has passed") }
+  @generator = Generator.new(@generator.format, next_pulse)
+}
+
 // Sends a stray pulse down every cable.
 pub fn Studio.send_stray(edit self) {
   for edit rig in @rigs { rig.send(@now, 0) }
+}
+
+// Sends a stray pulse down every cable, this long before the reference's next pulse.
+pub fn Studio.send_stray_before_pulse(edit self, lead_ns: Size) {
+  sent = @generator.next_pulse() - ns * lead_ns
+  if sent < @now { panic("that moment has passed") }
+  for edit rig in @rigs { rig.send(sent, 0) }
 }
 
 // Changes a camera's crystal, as warming up does.
@@ -144,6 +166,9 @@ fn Studio.send_pulse(edit self) {
   for edit rig in @rigs {
     if @rng.below(100) >= @noise.lost_percent {
       rig.send(@now, @rng.between(-@noise.jitter_ns, @noise.jitter_ns))
+      for echo_ns in @noise.echoes_ns {
+        rig.send(@now + ns * echo_ns, @echo_rng.between(-@noise.jitter_ns, @noise.jitter_ns))
+      }
     }
 
     if @rng.below(100) < @noise.stray_percent { rig.send(@now + ns * @rng.below(frame_ns), 0) }

@@ -47,3 +47,39 @@ fn noisy_run(seed: Int) -> List<Reading> {
 test "a seed repeats its run" {
   expect noisy_run(1) == noisy_run(1) and noisy_run(1) != noisy_run(2)
 }
+
+// How long after the first pulse that's on a camera's cable each of them arrives.
+fn Studio.on_cable_ns(self) -> List<Int> {
+  cable = @rigs[0].cable
+  cable.map(pulse => Int((pulse.arrives - cable[0].arrives) / ns))
+}
+
+// A pulse is due in 1 ms, and will then spend 1 ms on the cable.
+fn before_a_pulse() -> Studio {
+  var studio = Studio.new(:fps_25)
+  _ = studio.add_camera(CameraSetup { real_delay_ns: 1_000_000 })
+  studio.run(39ms)
+  studio
+}
+
+test "echoes follow each real pulse, and are lost with it" {
+  (lost_percent, pulses) = each((0, [0, 300, 19_000][..]), (100, []))
+  var studio = before_a_pulse()
+  studio.noise = Noise { lost_percent, echoes_ns: [19_000, 300] }
+  studio.run(1500us)
+  expect studio.on_cable_ns() == pulses
+}
+
+test "a stray can be aimed just before a pulse" {
+  var studio = before_a_pulse()
+  studio.send_stray_before_pulse(390)
+  studio.run(1500us)
+  expect studio.on_cable_ns() == [0, 390]
+}
+
+test "the reference can be moved by less than a microsecond" {
+  later_ns = each(-900, 900)
+  var studio = before_a_pulse()
+  studio.move_reference(later_ns)
+  expect readings(edit studio, 50ms).map(reading => reading.error_ns) == [-later_ns, -later_ns]
+}
