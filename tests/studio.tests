@@ -3,14 +3,7 @@
 
 import genlock { Format, Limits, Settings }
 import ../simulator { CameraSetup, CrystalError, Noise, Percent, Reading, Studio }
-
-fn readings(edit studio: Studio, duration: Duration) -> List<Reading> {
-  var all = List<Reading>()
-  studio.watch(duration, reading => all.push(reading))
-  all
-}
-
-fn frames(format: Format, count: Int) -> Duration { 1s * count * format.seconds / format.frames }
+import ./helpers { Start, frames, is_in_step, readings }
 
 // One camera that has been locked for a while.
 fn settled(format: Format, setup: CameraSetup = CameraSetup { crystal_ppb: 37_000 }) -> Studio {
@@ -22,8 +15,6 @@ fn settled(format: Format, setup: CameraSetup = CameraSetup { crystal_ppb: 37_00
   studio
 }
 
-fn is_in_step(reading: Reading) -> Bool { reading.status.is_safe and reading.error_ns.abs() <= 500 }
-
 // Checks that the first safe reading ends a run of frames that truly were within tolerance, and
 // that the camera stays locked. Returns how many frames came before it.
 fn frames_to_lock(seen: [Reading]) -> Int {
@@ -31,26 +22,6 @@ fn frames_to_lock(seen: [Reading]) -> Int {
   expect seen[first - 5..first].all(reading => reading.error_ns.abs() <= 500)
   expect seen[first..].all(is_in_step)
   first
-}
-
-data Start {
-  reference: Format,
-  format: Format,
-  phase_us: u16,
-  crystal_ppb: Int where -80_000 <= it <= 80_000,
-  cable_delay_ns: genlock.CableDelay,
-  counter: u64,
-  latency_us: Int where 0 <= it <= 1000,
-}
-
-fn Start.setup(self) -> CameraSetup {
-  CameraSetup {
-    settings: Settings { cable_delay_ns: @cable_delay_ns },
-    crystal_ppb: @crystal_ppb,
-    format: @format,
-    counter: @counter,
-    latency: 1us * @latency_us,
-  }
 }
 
 test "from any start, a camera locks within 12 frames of the fourth pulse" (
@@ -330,13 +301,6 @@ test "a stray at the very start of a frame that's being stepped doesn't hold up 
   studio.send_stray()
   studio.cut_to(studio.add_camera())
   expect frames_to_lock(readings(edit studio, 8s).filter(reading => reading.camera == 0)) <= 12
-}
-
-fn Start.studio(self) -> Studio {
-  var studio = Studio.new(@reference)
-  studio.run(1us * Int(@phase_us))
-  _ = studio.add_camera(@setup())
-  studio
 }
 
 // When each frame of a camera's first half second begins, counted from when it was switched on.

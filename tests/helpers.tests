@@ -1,0 +1,45 @@
+// What the tests that close the loop have in common.
+
+import genlock { Format, Settings }
+import ../simulator { CameraSetup, Reading, Studio }
+
+pub fn readings(edit studio: Studio, duration: Duration) -> List<Reading> {
+  var all = List<Reading>()
+  studio.watch(duration, reading => all.push(reading))
+  all
+}
+
+pub fn frames(format: Format, count: Int) -> Duration {
+  1s * count * format.seconds / format.frames
+}
+
+pub fn is_in_step(reading: Reading) -> Bool {
+  reading.status.is_safe and reading.error_ns.abs() <= 500
+}
+
+pub data Start {
+  reference: Format,
+  format: Format,
+  phase_us: u16,
+  crystal_ppb: Int where -80_000 <= it <= 80_000,
+  cable_delay_ns: genlock.CableDelay,
+  counter: u64,
+  latency_us: Int where 0 <= it <= 1000,
+}
+
+pub fn Start.setup(self) -> CameraSetup {
+  CameraSetup {
+    settings: Settings { cable_delay_ns: @cable_delay_ns },
+    crystal_ppb: @crystal_ppb,
+    format: @format,
+    counter: @counter,
+    latency: 1us * @latency_us,
+  }
+}
+
+pub fn Start.studio(self) -> Studio {
+  var studio = Studio.new(@reference)
+  studio.run(1us * Int(@phase_us))
+  _ = studio.add_camera(@setup())
+  studio
+}
