@@ -1,10 +1,11 @@
 // Puts many cameras through bad spells, and checks that none is ever safe while it's out of step or
 // without a true run of good frames, and that each locks again. Faults of this kind can show in one
-// run of ten thousand, which is too few for a generated test to find.
+// run of ten thousand, which is too few for a generated test to find. Each run is made twice, and
+// the second time its cable rings.
 
 import genlock { Format, Limits, Settings }
 import random
-import ../simulator { CameraSetup, Noise, Studio }
+import ../simulator { CameraSetup, EchoDelay, Noise, Studio }
 
 // An argument can ask for more. Built with `stet build`, a million take about 80 s.
 const default_runs = 40_000
@@ -22,17 +23,19 @@ fn main() -> u8 {
   }
 
   for seed in past_faults + List.filled_by(runs, i => i) {
-    if find_trouble(seed) is some(trouble) {
-      Log.line("seed {seed}: {trouble}")
-      return 1
+    for max_echoes in [0, 3] {
+      if find_trouble(seed, max_echoes) is some(trouble) {
+        Log.line("seed {seed}, with up to {max_echoes} echoes: {trouble}")
+        return 1
+      }
     }
   }
 
   0
 }
 
-fn find_trouble(seed: Int) -> Trouble? {
-  var rng = random.new(seed)
+fn find_trouble(seed: Int, max_echoes: Size) -> Trouble? {
+  var rng = random.new(seed), echo_rng = random.new(-1 - seed)
   var studio = Studio.new(pick(edit rng, Format.all), seed)
   studio.run(1us * rng.below(42_000))
   settings = Settings {
@@ -55,7 +58,7 @@ fn find_trouble(seed: Int) -> Trouble? {
   var worst_ns = 0, good_frames = 0, was_safe = false, had_short_run = false
   for _ in 0..10 {
     lost_percent = pick(edit rng, [0, 0, 0, 10, 30, 60, 80, 100, 100])
-    studio.noise = Noise { jitter_ns, lost_percent }
+    studio.noise = Noise { jitter_ns, lost_percent, echoes_ns: echoes(edit echo_rng, max_echoes) }
     studio.set_latency(camera, pick(edit rng, [20us, 1us * rng.below(1000), 1ms]))
     if rng.below(16) == 0 { studio.cut_to(camera) }
     if rng.below(8) == 0 { studio.miss_calls(camera, rng.between(1, 30)) }
@@ -81,11 +84,20 @@ fn find_trouble(seed: Int) -> Trouble? {
   if had_short_run { return :short_run }
 
   // A driver that never called its camera safe would have got this far.
-  studio.noise = Noise { jitter_ns }
+  studio.noise = Noise { jitter_ns, echoes_ns: echoes(edit echo_rng, max_echoes) }
   studio.miss_calls(camera, 0)
   studio.cut_to(studio.add_camera())
   studio.run(1500ms)
   if studio.status(camera) == :locked { none } else { :never_locked }
+}
+
+fn echoes(edit rng: random.Rng, most: Size) -> List<EchoDelay> {
+  var delays = List<EchoDelay>()
+  for _ in 0..rng.between(0, most) {
+    delays.push(pick(edit rng, [100, rng.between(100, 1000), rng.between(100, 20_000), 20_000]))
+  }
+
+  delays
 }
 
 fn pick<T: Plain + Copy>(edit rng: random.Rng, choices: [T]) -> T {

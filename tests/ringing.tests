@@ -2,7 +2,7 @@
 
 import genlock { Format, Settings }
 import ../simulator { CameraSetup, EchoDelay, Noise, Reading, Studio }
-import ./helpers { frames, is_in_step, readings }
+import ./helpers { Start, frames, is_in_step, readings }
 
 // A camera at 25, on a 450 ns cable, that's switched on this long after a pulse.
 fn switched_on(echoes_ns: [EchoDelay], seed: Int, phase: Duration = 7ms) -> Studio {
@@ -90,4 +90,146 @@ test "a stray just before a real pulse costs neither the lock nor the format" (s
   studio.send_stray_before_pulse(each(390, 1000, 10_000))
   expect readings(edit studio, 4s)
     .all(reading => is_in_step(reading) and reading.detected_format == :fps_25)
+}
+
+// The tests below draw any ringing that README.md allows, for any camera.
+type Delay = Int where 100 <= it <= 20_000
+
+// Half of these are squeezed into the first 2 us, where they can pass for the real pulse.
+data Ringing { delays: List<Delay> where it.size <= 3, is_tight: Bool }
+
+fn Ringing.echoes_ns(self) -> List<EchoDelay> {
+  @delays.map(delay => EchoDelay(if @is_tight { 100 + (delay - 100) / 10 } else { delay }))
+}
+
+type Jitter = Int where 0 <= it <= 100
+
+// It has been on for 200 frames, and its next pulse is due in half a frame.
+fn settled(start: Start, noise: Noise, seed: Int) -> Studio {
+  var studio = Studio.new(start.reference, seed)
+  studio.noise = noise
+  studio.run(1us * Int(start.phase_us))
+  _ = studio.add_camera(start.setup())
+  studio.run(frames(start.reference, 401) / 2 - 1us * Int(start.phase_us))
+  expect studio.status(0) == :locked
+  studio
+}
+
+test "however a cable rings, its camera locks within 12 frames, and to the real pulse" (
+  start: Start,
+  ringing: Ringing,
+  seed: u16,
+) {
+  var studio = Studio.new(start.reference, seed)
+  studio.noise = Noise { jitter_ns: 50, echoes_ns: ringing.echoes_ns() }
+  studio.run(1us * Int(start.phase_us))
+  _ = studio.add_camera(start.setup())
+  studio.run(frames(start.reference, 4) + 1us * (start.cable_delay_ns / 1000 + 1))
+  seen = readings(edit studio, 2s)
+  expect seen.all(reading => is_in_step(reading) or not reading.status.is_safe)
+  expect seen[12..].all(
+    reading => is_locked(reading) and reading.detected_format == start.reference
+  )
+  expect has_settled(edit studio)
+}
+
+// For a few frames, the cable rings like this, and loses this share of its pulses.
+data Spell { ringing: Ringing, lost_percent: Int where 0 <= it <= 30, frames: Frames }
+
+type Frames = Int where 1 <= it <= 40
+type Spells = List<Spell> where it.size <= 12
+
+test "as echoes start and stop, a settled camera does exactly what it would on a clean cable" (
+  start: Start,
+  spells: Spells,
+  seed: u16,
+) {
+  var clean = settled(start, Noise { jitter_ns: 50 }, seed), rung = copy clean
+  for spell in spells {
+    clean.noise.lost_percent = spell.lost_percent
+    rung.noise = Noise { ..clean.noise, echoes_ns: spell.ringing.echoes_ns() }
+    duration = frames(start.reference, spell.frames)
+    expect readings(edit rung, duration) == readings(edit clean, duration)
+  }
+}
+
+test "echoes that change in every frame never cost a lock, even a new one" (
+  start: Start,
+  ringing: [Ringing; 60],
+  jitter_ns: Jitter,
+  seed: u16,
+) {
+  var clean = Studio.new(start.reference, seed)
+  clean.noise.jitter_ns = jitter_ns
+  clean.run(1us * Int(start.phase_us))
+  _ = clean.add_camera(start.setup())
+  while not clean.status(0).is_safe { clean.run(5ms) }
+  var rung = copy clean
+  for now in ringing {
+    rung.noise.echoes_ns = now.echoes_ns()
+    rung.run(frames(start.reference, 1))
+    clean.run(frames(start.reference, 1))
+    expect rung.status(0).is_safe or not clean.status(0).is_safe
+  }
+}
+
+test "however a cable rings, any change of format is followed just as on a clean one" (
+  start: Start,
+  ringing: Ringing,
+  format: Format,
+  seed: u16,
+) {
+  var clean = settled(start, Noise { jitter_ns: 20 }, seed), rung = copy clean
+  rung.noise.echoes_ns = ringing.echoes_ns()
+  after = frames(start.reference, 1) / each(2, 3)
+  clean.switch_reference(format, after)
+  rung.switch_reference(format, after)
+  seen = readings(edit rung, 2s)
+  expect seen.map(reading => reading.detected_format)
+    == readings(edit clean, 2s).map(reading => reading.detected_format)
+  expect seen.last() is some(last) and is_locked(last) and last.detected_format == format
+}
+
+test "a reference that moves so that any echo lands on the old beat is followed" (
+  start: Start,
+  ringing: Ringing,
+  seed: u16,
+) {
+  echoes_ns = ringing.echoes_ns()
+  for echo_ns in echoes_ns {
+    var studio = settled(start, Noise { jitter_ns: 20, echoes_ns }, seed)
+    studio.move_reference(-echo_ns)
+    seen = readings(edit studio, frames(start.reference, 20))
+    expect seen.count(reading => reading.status.is_safe and not is_in_step(reading)) <= 4
+    expect seen.last() is some(last) and is_locked(last)
+    expect has_settled(edit studio)
+  }
+}
+
+test "while the loop overshoots after a move, jitter doesn't let an echo bias it" {
+  var clean = long_locked([], each(0..20))
+  clean.noise.jitter_ns = 100
+  clean.move_reference(750)
+  var rung = copy clean
+  rung.noise.echoes_ns = [100, 200]
+  expect readings(edit rung, 3s) == readings(edit clean, 3s)
+}
+
+type Lead = Int where 1 <= it <= 25_000
+
+test "a lone stray just before a real pulse never costs a settled camera its lock" (
+  start: Start,
+  ringing: (Ringing, Ringing),
+  lead_ns: Lead,
+  jitter_ns: Jitter,
+  seed: u16,
+) {
+  var studio = settled(start, Noise { jitter_ns, echoes_ns: ringing.0.echoes_ns() }, seed)
+
+  // The echoes may change at that very moment, so counting them doesn't show up the stray.
+  studio.noise.echoes_ns = ringing.1.echoes_ns()
+  studio.send_stray_before_pulse(lead_ns / each(1, 10, 50))
+  seen = readings(edit studio, 2s)
+  expect seen.all(reading => is_in_step(reading) and reading.detected_format == start.reference)
+  expect seen.count(reading => reading.status != :locked) <= 1
 }
