@@ -79,6 +79,9 @@ pub type Driver {
   // The frame that was in progress at the last call. Its pulse mostly arrives after that call.
   latest: FrameCheck? = none,
 
+  // The timestamp that was read last. Its echoes may not have arrived until after that call.
+  last_read: u64? = none,
+
   // The verdict on every frame so far. It's only for the proofs, and takes no memory.
   verdicts: ProofOnly<List<Verdict>> = proof_only([]),
 }
@@ -411,10 +414,17 @@ fn Driver.read_pulses(edit self, frame: Frame) -> Ended? {
     invariant has_earned_format(self, old self)
 
     pulse = Camera.next_pulse() else break
-    previous.hear(pulse)
-    current.hear(pulse)
-    time = timestamps.untrimmed_ticks(previous.start, pulse, frame.trim) else continue
-    @reference.hear(time)
+    time = timestamps.untrimmed_ticks(previous.start, pulse, frame.trim)
+    if not timestamps.is_echo(@last_read, pulse, @settings.tolerance_ns) {
+      previous.hear(pulse)
+      current.hear(pulse)
+      if time is some(ticks) { @reference.hear(ticks) }
+    } else if time is some(ticks) and @reference.hear_echo(ticks) {
+      previous.dispute(pulse)
+      current.dispute(pulse)
+    }
+
+    @last_read = pulse
   }
 
   @reference.advance(step?.ticks else 0)

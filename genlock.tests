@@ -94,6 +94,36 @@ test "a pulse that's out of tolerance is only taken for a stray if it's over 2 u
   }
 }
 
+// Runs a frame whose pulse is on time, but whose last pulse comes this long before the next
+// frame's. So the two are read by different calls.
+fn Bench.run_with_lead(edit self, lead_ns: u64) -> Status { @run(1, [0, frame_ns - lead_ns]) }
+
+test "a pulse that's early, with an echo on the beat, counts as lost until there are four in a row" {
+  var bench = locked_bench()
+  (lead_ns, once_believed) = each((u64(300), Status.locked), (1000, :locking))
+  expect bench.run_with_lead(lead_ns) == :locked
+  for _ in 0..2 { expect bench.run_with_lead(lead_ns) == :coasting }
+  expect bench.run(1, [0]) == :coasting
+  expect bench.run(1, [0]) == :locked
+  for _ in 0..4 { _ = bench.run_with_lead(lead_ns) }
+  expect bench.run_with_lead(lead_ns) == once_believed
+}
+
+test "a stray doesn't leave the real pulse's echoes to pass for real" {
+  var bench = Bench.new()
+  expect bench.run(40, [0, 900]) == :locked
+  expect bench.run(1, [0, 900, frame_ns - 19_900]) == :locked
+  expect bench.run(1, [0, 900]) == :coasting
+  expect bench.run(1, [0, 900]) == :locked
+}
+
+test "a stray before the real pulse doesn't move the loop, on a new lock either" {
+  var bench = Bench.new()
+  expect bench.run(8, [0]) == :locked
+  _ = bench.run_with_lead(390)
+  expect bench.run(1, [0]) == :coasting and bench.camera.trim == 0
+}
+
 test "it coasts for the set number of frames, and no more" {
   var bench = locked_bench()
   expect bench.run(25, []) == :coasting

@@ -10,6 +10,10 @@ pub type Reference {
   pub readonly detector: Detector = Detector.new(),
   pub readonly tracker: Tracker? = none,
   last_pulse: Time? = none,
+
+  // Whether that pulse has had an echo, and whether the one before it did.
+  is_ringing: Bool = false,
+  was_ringing: Bool = false,
   tolerance: Tolerance,
   pub readonly heard: ProofOnly<Timeline> = proof_only(Timeline {}),
 }
@@ -58,6 +62,7 @@ pub fn Reference.hear(edit self, pulse: Time) {
   // A pulse with none before it counts as a gap that fits no format.
   @detector.hear_gap(if @last_pulse is some(last) { pulse - last } else { Int.max_value() })
   @last_pulse = pulse
+  (@was_ringing, @is_ringing) = (@is_ringing, false)
   if edit @tracker is some(current) { current.hear(pulse) }
 
   // A steady rhythm that the tracker isn't following is a new reference, or one that has jumped.
@@ -65,6 +70,16 @@ pub fn Reference.hear(edit self, pulse: Time) {
   period = @detector.steady_period() else return
   is_followed = @tracker is some(found) and found.format == format and not found.has_lost_the_beat()
   if not is_followed { @tracker = Tracker.new(format, period, pulse, @tolerance) }
+}
+
+// Takes an echo of the latest pulse. Returns whether it shows that the pulse may have been a stray.
+pub fn Reference.hear_echo(edit self, echo: Time) -> Bool {
+  claim @format() == old @format() and identical(@heard, old @heard)
+
+  @is_ringing = true
+  pulse = @last_pulse else return false
+  edit current = @tracker else return false
+  current.hear_echo(pulse, echo, @was_ringing)
 }
 
 // Moves the origin of time to the start of the camera's next frame.

@@ -13,6 +13,9 @@ const max_gap_ns = 500_000_000
 // The driver is called, and so sets the trim, up to this long after a frame begins.
 const max_latency_ns = 1_000_000
 
+// An echo comes up to 20 us after its pulse, and a fast clock counts a little more in that long.
+const max_echo_ns = 20_020
+
 // Returns the nanoseconds from one timestamp to another, even if the counter wrapped between them.
 pub fn ns_between(from: u64, to: u64) -> Int? {
   gap = Int.wrap(to -% from)
@@ -33,6 +36,15 @@ pub fn untrimmed_ticks(from: u64, to: u64, trim: Trim) -> Time? {
   ticks - ticks * trim / (1_000_000_000 + trim)
 }
 
+// Whether a pulse is taken for an echo, given the one that was read just before it. That one may be
+// an echo too, so that a stray in front of a real pulse doesn't leave its echoes to pass for real.
+pub fn is_echo(before: u64?, pulse: u64, tolerance_ns: ToleranceNs) -> Bool {
+  // Each timestamp may be off by a fifth of the tolerance, so an echo's can even be the earlier.
+  before is some(last)
+    and ns_between(last, pulse) is some(gap)
+    and gap.abs() <= max_echo_ns + 2 * tolerance_ns / 5
+}
+
 // Checks one frame against the pulses themselves, so that lock never rests on a prediction alone.
 // The frame is in step if a pulse arrives one cable delay after its start.
 pub type FrameCheck {
@@ -42,6 +54,9 @@ pub type FrameCheck {
   // How far from that time the nearest pulse was.
   pub readonly nearest_ns: Size? = none,
   is_frame_late: Bool = false,
+
+  // Whether that pulse may have been a stray, which hid the frame's own among its echoes.
+  pub readonly is_disputed: Bool = false,
   first_trim: Trim,
 }
 
@@ -54,12 +69,19 @@ pub fn FrameCheck.hear(edit self, pulse: u64) {
   if @nearest_ns is some(nearest) and nearest <= lateness.abs() { return }
   @nearest_ns = lateness.abs()
   @is_frame_late = lateness > 0
+  @is_disputed = false
+}
+
+// Takes what seemed to be an echo, but may have been the real pulse. It never times the frame.
+pub fn FrameCheck.dispute(edit self, echo: u64) {
+  lateness = @cable_delay_ns - (ns_between(@start, echo) else return)
+  if @nearest_ns is some(nearest) and lateness.abs() < nearest { @is_disputed = true }
 }
 
 // How late the frame began, in ticks, if it had a pulse within tolerance.
 pub fn FrameCheck.lateness(self, tolerance_ns: ToleranceNs) -> Offset? {
   nearest = try @nearest_ns
-  if nearest > tolerance_ns { return none }
+  if nearest > tolerance_ns or @is_disputed { return none }
   ticks_per_ns * if @is_frame_late { nearest } else { -nearest }
 }
 
@@ -108,7 +130,7 @@ pub fn FrameCheck.verdict(
   nearest = @nearest_ns else return :unmeasured
 
   // One that's this far off is a stray, and the frame's own pulse was lost.
-  if nearest > tolerance_ns + stray_margin_ns { return :unmeasured }
+  if nearest > tolerance_ns + stray_margin_ns or @is_disputed { return :unmeasured }
 
   worst_ns = nearest + jitter_ns + @miscount_ns(last_trim, matching_trim)
   if worst_ns <= tolerance_ns { :within } else { :outside }

@@ -13,6 +13,17 @@ test untrimmed_ticks {
   39_996_000, 0, -100_000 => -120_000_000_000
 }
 
+test is_echo {
+  none, 0, 500              => false
+  1000, 1100, 500           => true
+  1000, 900, 500            => true
+  1000, 21_220, 500         => true
+  1000, 21_221, 500         => false
+  1000, 61_020, 100_000     => true
+  u64.max_value(), 900, 500 => true
+  40_000_000, 0, 500        => false
+}
+
 // The frame starts at 1,000,000, behind 3000 ns of cable, with a tolerance of 500 ns, of which
 // jitter may take 100.
 fn verdict_after(pulses: [u64]) -> Verdict {
@@ -50,6 +61,17 @@ test "a frame is late if its pulse comes before the cable's delay is up" {
   check.hear(u64(pulse))
   check.hear(1_002_000)
   expect check.lateness(500) == late_ns * ticks_per_ns
+}
+
+test "a pulse is only disputed by one that's nearer, and only until a better one is heard" {
+  var check = FrameCheck.new(0, 3000, 0)
+  check.hear(2700)
+  check.dispute(3300)
+  expect check.verdict(500, 100, 0, 0) == :within
+  check.dispute(3000)
+  expect check.verdict(500, 100, 0, 0) == :unmeasured and check.lateness(500) is none
+  check.hear(3100)
+  expect check.lateness(500) == -100 * ticks_per_ns
 }
 
 fn frames_until(end: u64) -> Int? { FrameCheck.new(1000, 0, 0).step_to(end, :fps_25, 0)?.frames }

@@ -55,6 +55,9 @@ pub type Tracker {
   // Beats in a row that had no pulse within tolerance, and pulses in a row that were on no beat.
   misses: Int where 0 <= it <= misses_to_doubt = 0,
   strays: Int where 0 <= it <= pulses_to_start = 0,
+
+  // Pulses in a row that were near the beat, but earlier than jitter can explain.
+  early: Int where 0 <= it <= pulses_to_start = 0,
 }
 
 const max_offset = (100_000 + stray_margin_ns) * ticks_per_ns
@@ -96,10 +99,27 @@ pub fn Tracker.hear(edit self, pulse: Time) {
   offset = pulse - @due
   @strays = if offset.abs() <= @tolerance { 0 } else { min(@strays + 1, pulses_to_start) }
   if not (-@window() <= offset <= @window()) { return }
+  @early = if -offset > @max_jitter_lead() { min(@early + 1, pulses_to_start) } else { 0 }
 
   // A stray may come just before the real pulse, so nothing is learned until the window has closed.
   if @nearest is some(other) and other.abs() <= offset.abs() { return }
   @nearest = offset
+}
+
+// Takes what seems to be an echo of `pulse`, and returns whether that makes the beat count as lost.
+// If the pulse was early and the echo is on the beat, then either a stray came just before the real
+// pulse, or the reference has moved. So neither is believed, until four in a row have been early.
+pub fn Tracker.hear_echo(edit self, pulse: Time, echo: Time, was_ringing: Bool) -> Bool {
+  // Real pulses often come before a rough prediction. Leaving those out on a cable that rings would
+  // hold up the lock, and bias the loop toward the echo.
+  is_rough = @heard < max_memory or @silence > max_memory or @error > @tolerance / 5
+  max_lead = if is_rough and was_ringing { @tolerance } else { @max_jitter_lead() }
+
+  lead = @due - pulse
+  is_disputed =
+    lead > max_lead and (echo - @due).abs() <= min(lead, @tolerance) and @early < pulses_to_start
+  if is_disputed { @nearest = none }
+  is_disputed
 }
 
 // For when the clock may have miscounted. It's taken like a long outage, so the next pulse only
@@ -117,6 +137,9 @@ pub fn Tracker.advance(edit self, elapsed: Time) {
 fn Tracker.memory(self) -> Int { min(@heard, max_memory) }
 
 fn Tracker.window(self) -> Offset { @tolerance + stray_margin_ns * ticks_per_ns }
+
+// Jitter may be a fifth of the tolerance, and may have misled the prediction by as much again.
+fn Tracker.max_jitter_lead(self) -> Offset { @tolerance * 2 / 5 }
 
 fn Tracker.pass_beats_before(edit self, now: Time) {
   claim @due >= now - max_offset

@@ -284,10 +284,13 @@ test "a stray pulse anywhere in a frame changes neither the format nor the lock"
 
   // The strays step through the frame, and land halfway through it, among other places.
   studio.run(frames(format, 200) - 3s)
-  for _ in 0..20 {
+  for stray in 0..20 {
     studio.send_stray()
     seen = readings(edit studio, frames(format, 101) / 20)
-    expect seen.all(reading => reading.status == :locked and reading.detected_format == format)
+    expect seen.all(reading => reading.status.is_safe and reading.detected_format == format)
+
+    // The first comes up to 1 us before a real pulse, so it may count as a lost one.
+    expect seen.count(reading => reading.status != :locked) <= if stray == 0 { 1 } else { 0 }
   }
 }
 
@@ -318,6 +321,12 @@ fn Start.frame_starts(self) -> List<Duration> {
   starts
 }
 
+// How long it is until the reference's next pulse, this long after the camera was switched on.
+fn Start.ns_to_pulse(self, at: Duration) -> Int {
+  now_ns = 1000 * (at.micros() + Int(@phase_us))
+  (-now_ns * @reference.frames).floor_mod(1_000_000_000 * @reference.seconds) / @reference.frames
+}
+
 test "a lone stray that poses as any frame's own pulse neither fakes a run nor holds up the lock for long" (
   start: Start,
 ) {
@@ -332,7 +341,9 @@ test "a lone stray that poses as any frame's own pulse neither fakes a run nor h
       seen.find_where(reading => reading.detected_format is not none) else panic("no format")
 
     if stray > detected {
-      expect frames_to_lock(seen) - detected <= 12
+      // One that's just before a real pulse may count as a lost one, which restarts the run of 5.
+      is_just_before = 0 < start.ns_to_pulse(at) <= 20_220
+      expect frames_to_lock(seen) <= max(detected + 12, if is_just_before { stray + 6 } else { 0 })
     } else {
       // It may be among the four pulses that give the format, and spoil the loop's first rate,
       // which takes its memory of 32 pulses to wear off.
