@@ -27,50 +27,96 @@ spec fn is_on_time(distance: Int, settings: Settings) -> Bool {
   5 * distance + settings.tolerance_ns <= 5 * settings.tolerance_ns
 }
 
-// Whether a frame's pulse shows that it was within tolerance. It was read either by the call at the
-// start of that frame, or by this one.
-spec fn had_pulse_within(check: FrameCheck, settings: Settings) -> Bool {
-  (check.nearest_ns is some(nearest) and is_on_time(nearest, settings))
-    or any Camera.next_pulse returned some(pulse) {
-      is_on_time(distance_ns(check.start, settings.cable_delay_ns, pulse), settings)
+// All that it takes to tell which of the pulses that a call reads are echoes.
+spec data Cable { last_read: u64?, settings: Settings }
+
+spec fn Driver.cable(self) -> Cable { Cable { last_read: @last_read, settings: @settings } }
+
+// The timestamp that was read before this call's read number `i`.
+spec fn read_before(calls: [CallOf<Camera.next_pulse>], i: Int, cable: Cable) -> u64? {
+  if calls.get(i - 1)?.result is some(some(pulse)) { pulse } else { cable.last_read }
+}
+
+// What read number `i` gave, unless that was an echo.
+spec fn first_at(calls: [CallOf<Camera.next_pulse>], i: Int, cable: Cable) -> u64? {
+  some(some(pulse)) = calls.get(i)?.result else return none
+  before = read_before(calls, i, cable)
+  if timestamps.follows_closely(before, pulse, cable.settings.tolerance_ns) { none } else { pulse }
+}
+
+// Whether a frame's pulse, and not an echo, shows that it was within tolerance. It was read either
+// by the call at the start of that frame, or by this one.
+spec fn had_pulse_within(check: FrameCheck, cable: Cable) -> Bool {
+  calls = Camera.next_pulse.calls
+  (check.nearest_ns is some(nearest) and is_on_time(nearest, cable.settings))
+    or any i in 0..calls.size {
+      first_at(calls, i, cable) is some(pulse)
+        and is_on_time(distance_ns(check.start, check.cable_delay_ns, pulse), cable.settings)
     }
 }
 
 // Whether a frame's pulse was lost: neither call read one within the tolerance plus 2 us.
-spec fn had_no_pulse(check: FrameCheck, settings: Settings) -> Bool {
-  window_ns = settings.tolerance_ns + 2000
+spec fn had_no_pulse(check: FrameCheck, cable: Cable) -> Bool {
+  window_ns = cable.settings.tolerance_ns + 2000
   (check.nearest_ns is none or (check.nearest_ns is some(nearest) and nearest > window_ns))
-    and none_came_nearer(check.start, settings.cable_delay_ns, window_ns + 1)
+    and none_came_nearer(check.start, cable, window_ns + 1)
+}
+
+// Whether a stray may have hidden a frame's pulse: either call read an echo that was nearer than
+// every pulse that wasn't one.
+spec fn had_nearer_echo(check: FrameCheck, cable: Cable) -> Bool {
+  check.is_disputed
+    or any Camera.next_pulse returned some(echo) {
+      distance = distance_ns(check.start, check.cable_delay_ns, echo)
+      distance < (check.nearest_ns else distance + 1)
+        and none_came_nearer(check.start, cable, distance + 1)
+    }
 }
 
 spec fn has_read_all() -> Bool {
   Camera.next_pulse returned none or Camera.next_pulse.calls.size == 64
 }
 
-// Whether this call read a pulse that was this far from one cable delay after the frame's start.
-spec fn was_heard(start: u64, cable_delay_ns: Int, distance: Int) -> Bool {
-  any Camera.next_pulse returned some(pulse) {
-    distance_ns(start, cable_delay_ns, pulse) == distance
+// Whether this call read a pulse, other than an echo, that was this far from one cable delay after
+// the frame's start.
+spec fn was_heard(start: u64, cable: Cable, distance: Int) -> Bool {
+  calls = Camera.next_pulse.calls
+  any i in 0..calls.size {
+    first_at(calls, i, cable) is some(pulse)
+      and distance_ns(start, cable.settings.cable_delay_ns, pulse) == distance
   }
 }
 
-spec fn none_came_nearer(start: u64, cable_delay_ns: Int, distance: Int) -> Bool {
-  every Camera.next_pulse returned read_pulse {
-    if read_pulse is some(pulse) { distance_ns(start, cable_delay_ns, pulse) >= distance }
-  }
-}
-
-// Whether `check` is for the frame at `start`, and has the nearest of the pulses that this call
-// read and one that was `known_ns` away. Those that are over 400 ms away may be left out.
-spec fn is_true_check(check: FrameCheck, start: u64, delay_ns: Int, known_ns: Size?) -> Bool {
-  check.start == start
-    and check.cable_delay_ns == delay_ns
-    and none_came_nearer(start, delay_ns, min(check.nearest_ns else 400_000_000, 400_000_000))
-    and match check.nearest_ns {
-      some(nearest) => (known_ns == nearest or was_heard(start, delay_ns, nearest))
-        and nearest <= (known_ns else nearest)
-      none => known_ns is none
+spec fn none_came_nearer(start: u64, cable: Cable, distance: Int) -> Bool {
+  calls = Camera.next_pulse.calls
+  every i in 0..calls.size {
+    if first_at(calls, i, cable) is some(pulse) {
+      distance_ns(start, cable.settings.cable_delay_ns, pulse) >= distance
     }
+  }
+}
+
+// Whether `check` is `before`, with the nearest of its pulse and those that this call read, echoes
+// aside. Those that are over 400 ms away may be left out. Only a nearer echo can dispute it.
+spec fn is_true_check(check: FrameCheck, before: FrameCheck, cable: Cable) -> Bool {
+  check.start == before.start
+    and check.cable_delay_ns == cable.settings.cable_delay_ns
+    and none_came_nearer(check.start, cable, min(check.nearest_ns else 400_000_000, 400_000_000))
+    and match check.nearest_ns {
+      some(nearest) => (before.nearest_ns == nearest or was_heard(check.start, cable, nearest))
+        and nearest <= (before.nearest_ns else nearest)
+        and if check.is_disputed and not before.is_disputed {
+          any Camera.next_pulse returned some(echo) {
+            distance_ns(check.start, check.cable_delay_ns, echo) < nearest
+          }
+        }
+      none => before.nearest_ns is none and check.is_disputed == before.is_disputed
+    }
+}
+
+// The check of a frame that no pulse has been read for.
+spec fn unheard(frame: Frame, settings: Settings) -> FrameCheck {
+  FrameCheck.new(frame.start, settings.cable_delay_ns, frame.trim)
 }
 
 // Where the loop has the camera standing against the reference.
@@ -80,37 +126,49 @@ spec fn Driver.position(self) -> Position? {
 
 internal spec fn Driver.heard(self) -> Timeline { @reference.heard }
 
-// Whether `after` is `before` with the pulses that this call read, and with its origin moved to the
-// start of `frame`. If that can't be related to the last frame's start, it's put 3 s later.
-spec fn is_timeline_after(
-  after: Timeline,
-  before: Timeline,
-  latest: FrameCheck?,
-  frame: Frame,
-) -> Bool {
+// Whether `after` is the timeline of `driver` with the pulses that this call read, and with its
+// origin moved to the start of `frame`. If that can't be related to the last frame's start, it's
+// put 3 s later.
+spec fn is_timeline_after(after: Timeline, driver: Driver, frame: Frame) -> Bool {
   calls = Camera.next_pulse.calls
-  if latest is some(check)
+  before = driver.heard()
+  if driver.latest is some(check)
       and timestamps.untrimmed_ticks(check.start, frame.start, frame.trim) is some(elapsed)
       and elapsed > 0 {
     after.origin == before.origin + elapsed
-      and after.pulses == before.pulses + times_of(calls, check.start, before.origin, frame.trim)
+      and after.pulses
+        == before.pulses + times_of(calls, driver.cable(), check.start, before.origin, frame.trim)
   } else {
     after.origin == before.origin + 3 * formats.ticks_per_second
-      and after.pulses == before.pulses + times_of(calls, frame.start, after.origin, frame.trim)
+      and after.pulses
+        == before.pulses + times_of(calls, driver.cable(), frame.start, after.origin, frame.trim)
   }
 }
 
-// The times of the pulses that were read, if the timestamp `start` was at `origin`. One that's over
-// half a second from there is left out.
-spec fn times_of(calls: [CallOf<Camera.next_pulse>], start: u64, origin: Int, trim: Trim) -> [Int] {
-  call = calls.last() else return []
-  earlier = times_of(calls[..calls.size - 1], start, origin, trim)
-  if call.result is some(some(pulse))
+// The times of the pulses that were read, if the timestamp `start` was at `origin`. An echo is left
+// out, and so is one that's over half a second from there.
+spec fn times_of(
+  calls: [CallOf<Camera.next_pulse>],
+  cable: Cable,
+  start: u64,
+  origin: Int,
+  trim: Trim,
+) -> [Int] {
+  if calls.is_empty() { return [] }
+  earlier = times_of(calls[..calls.size - 1], cable, start, origin, trim)
+  if first_at(calls, calls.size - 1, cable) is some(pulse)
       and timestamps.untrimmed_ticks(start, pulse, trim) is some(ticks) {
     earlier + [origin + ticks]
   } else {
     earlier
   }
+}
+
+// Whether `last_read` is the last timestamp that the camera gave, in this call or before it.
+spec fn is_last_read(last_read: u64?, cable: Cable) -> Bool {
+  calls = Camera.next_pulse.calls
+  pulses = calls.size - Int(last Camera.next_pulse returned none)
+  last_read == read_before(calls, pulses, cable)
 }
 
 // Whether the format is as it was, or else a pulse that's new was the fourth in a row of it.

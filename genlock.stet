@@ -129,6 +129,7 @@ pub fn Driver.on_frame(edit self) -> Status uses Camera {
 
   // Each frame that goes by adds a verdict, whether or not the driver was called for it.
   spec judged = (old @verdicts).size
+  spec cable = (old self).cable()
   claim @verdicts.size >= judged and @verdicts[..judged] == old @verdicts
   claim (@verdicts == old @verdicts)
     == (last Camera.frame returned now and (old @latest)?.start == now.start)
@@ -142,16 +143,17 @@ pub fn Driver.on_frame(edit self) -> Status uses Camera {
   claim if @verdicts[judged..].has(:within) {
     @verdicts.size == judged + 1
       and old @latest is some(check)
-      and had_pulse_within(check, @settings)
+      and had_pulse_within(check, cable)
       and last Camera.frame returned now
       and is_next_frame(check.start, now)
   }
 
-  // A frame that was measured as out of tolerance ends the lock, and isn't taken for a lost pulse.
+  // A frame that was measured as out of tolerance ends the lock, and isn't taken for a lost pulse,
+  // unless an echo was nearer.
   claim if result.is_safe and @verdicts.size > judged {
     old @latest is some(check)
-      and (had_pulse_within(check, @settings)
-        or (result is :coasting and had_no_pulse(check, @settings)))
+      and (had_pulse_within(check, cable)
+        or (result is :coasting and (had_no_pulse(check, cable) or had_nearer_echo(check, cable))))
   }
 
   // A lock that has ended, for whatever reason, takes a whole new run.
@@ -165,11 +167,11 @@ pub fn Driver.on_frame(edit self) -> Status uses Camera {
   }
 
   // Any other reads them all, unless there's a flood, and measures the new frame against them.
-  claim @verdicts == old @verdicts or has_read_all()
+  claim @verdicts == old @verdicts or (has_read_all() and is_last_read(@last_read, cable))
   claim @verdicts == old @verdicts
     or (last Camera.frame returned now
       and @latest is some(check)
-      and is_true_check(check, now.start, @settings.cable_delay_ns, none))
+      and is_true_check(check, unheard(now, @settings), cable))
 
   // A safe camera is in the format that's reported for the reference, and no other is ever set.
   claim if result.is_safe and @verdicts.size > judged {
@@ -181,8 +183,7 @@ pub fn Driver.on_frame(edit self) -> Status uses Camera {
   // The format only changes when the camera has had four pulses in a row in the new one. With the
   // law in proved.stet, that rules out a lone stray.
   claim @verdicts == old @verdicts
-    or (last Camera.frame returned now
-      and is_timeline_after(@heard(), (old self).heard(), old @latest, now))
+    or (last Camera.frame returned now and is_timeline_after(@heard(), old self, now))
   claim has_earned_format(self, old self)
 
   // The picture is only disturbed while it's off air, and isn't called safe.
@@ -280,7 +281,8 @@ fn Driver.judge(edit self, ended: Ended?, frame: Frame) -> Position? {
   claim if @status.is_safe and ended is some(last) {
     nearest = last.check.nearest_ns else Int.max_value()
     is_on_time(nearest, @settings)
-      or (@status is :coasting and nearest > @settings.tolerance_ns + 2000)
+      or (@status is :coasting
+        and (nearest > @settings.tolerance_ns + 2000 or last.check.is_disputed))
   }
 
   claim if @status.is_safe and not (old @status).is_safe {
@@ -373,15 +375,22 @@ type Ended { check: FrameCheck, step: Step }
 
 // Passes the new pulses to the reference, and returns the frame that just ended, if that's known.
 fn Driver.read_pulses(edit self, frame: Frame) -> Ended? {
-  spec delay = (old @settings).cable_delay_ns
+  spec cable = (old self).cable()
 
-  claim identical(self, Driver { ..old self, reference: @reference, latest: @latest })
-  claim has_read_all() and is_timeline_after(@heard(), (old self).heard(), old @latest, frame)
+  claim identical(self, Driver {
+    ..old self,
+    reference: @reference,
+    latest: @latest,
+    last_read: @last_read,
+  })
+
+  claim has_read_all() and is_last_read(@last_read, cable)
+  claim is_timeline_after(@heard(), old self, frame)
   claim has_earned_format(self, old self)
-  claim @latest is some(check) and is_true_check(check, frame.start, delay, none)
+  claim @latest is some(check) and is_true_check(check, unheard(frame, @settings), cable)
   claim if result is some(ended) {
     old @latest is some(check)
-      and is_true_check(ended.check, check.start, delay, check.nearest_ns)
+      and is_true_check(ended.check, check, cable)
       and timestamps.is_covered(check.start, frame.start, frame.format, ended.step.frames)
   }
 
@@ -405,12 +414,14 @@ fn Driver.read_pulses(edit self, frame: Frame) -> Ended? {
   spec unread = previous
   for count in 0..max_pulses_per_frame {
     invariant Camera.next_pulse.calls.size == count
-    invariant is_true_check(current, frame.start, @settings.cable_delay_ns, none)
-    invariant is_true_check(previous, unread.start, @settings.cable_delay_ns, unread.nearest_ns)
+    invariant Camera.next_pulse.calls.all(call => call.result is some(some(_)))
+    invariant @last_read == read_before(Camera.next_pulse.calls, count, cable)
+    invariant is_true_check(current, unheard(frame, @settings), cable)
+    invariant is_true_check(previous, unread, cable)
     invariant @heard().origin == origin
     invariant @heard().pulses
       == (old self).heard().pulses
-        + times_of(Camera.next_pulse.calls, previous.start, origin, frame.trim)
+        + times_of(Camera.next_pulse.calls, cable, previous.start, origin, frame.trim)
     invariant has_earned_format(self, old self)
 
     pulse = Camera.next_pulse() else break

@@ -2,8 +2,8 @@
 
 import ./format as formats { Format }
 
-// The start of the camera's current frame, and the pulses in the order that they were read. These
-// are ticks of the untrimmed clock since the driver began.
+// The start of the camera's current frame, and the pulses in the order that they were read, without
+// their echoes. These are ticks of the untrimmed clock since the driver began.
 pub spec data Timeline { origin: Int = 0, pulses: List<Int> = [] }
 
 // Whether the `gaps` gaps that lead up to pulse number `last` were each a frame of the format.

@@ -39,10 +39,18 @@ pub fn untrimmed_ticks(from: u64, to: u64, trim: Trim) -> Time? {
 // Whether a pulse is taken for an echo, given the one that was read just before it. That one may be
 // an echo too, so that a stray in front of a real pulse doesn't leave its echoes to pass for real.
 pub fn is_echo(before: u64?, pulse: u64, tolerance_ns: ToleranceNs) -> Bool {
+  claim result == follows_closely(before, pulse, tolerance_ns)
+
   // Each timestamp may be off by a fifth of the tolerance, so an echo's can even be the earlier.
   before is some(last)
     and ns_between(last, pulse) is some(gap)
     and gap.abs() <= max_echo_ns + 2 * tolerance_ns / 5
+}
+
+// Whether two timestamps could be of pulses 20 us apart or less, by a clock that's 1000 ppm fast,
+// and with jitter of a fifth of the tolerance.
+pub spec fn follows_closely(before: u64?, pulse: u64, tolerance_ns: Int) -> Bool {
+  before is some(last) and 5 * Int.wrap(pulse -% last).abs() <= 5 * 20_020 + 2 * tolerance_ns
 }
 
 // Checks one frame against the pulses themselves, so that lock never rests on a prediction alone.

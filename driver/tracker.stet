@@ -110,6 +110,9 @@ pub fn Tracker.hear(edit self, pulse: Time) {
 // If the pulse was early and the echo is on the beat, then either a stray came just before the real
 // pulse, or the reference has moved. So neither is believed, until four in a row have been early.
 pub fn Tracker.hear_echo(edit self, pulse: Time, echo: Time, was_ringing: Bool) -> Bool {
+  // An echo never gives the loop a time to learn from.
+  claim identical(self, Tracker { ..old self, nearest: if result { none } else { old @nearest } })
+
   // Real pulses often come before a rough prediction. Leaving those out on a cable that rings would
   // hold up the lock, and bias the loop toward the echo.
   is_rough = @heard < max_memory or @silence > max_memory or @error > @tolerance / 5
