@@ -77,13 +77,12 @@ spec fn has_read_all() -> Bool {
   Camera.next_pulse returned none or Camera.next_pulse.calls.size == 64
 }
 
-// Whether this call read a pulse, other than an echo, that was this far from one cable delay after
-// the frame's start.
-spec fn was_heard(start: u64, cable: Cable, distance: Int) -> Bool {
+// Whether this call read the pulse that `check` takes for its frame's, and it wasn't an echo.
+spec fn was_heard(check: FrameCheck, nearest: Int, cable: Cable) -> Bool {
   calls = Camera.next_pulse.calls
+  came_ns = check.cable_delay_ns + if check.is_frame_late { -nearest } else { nearest }
   any i in 0..calls.size {
-    first_at(calls, i, cable) is some(pulse)
-      and distance_ns(start, cable.settings.cable_delay_ns, pulse) == distance
+    first_at(calls, i, cable) is some(pulse) and Int.wrap(pulse -% check.start) == came_ns
   }
 }
 
@@ -100,10 +99,13 @@ spec fn none_came_nearer(start: u64, cable: Cable, distance: Int) -> Bool {
 // aside. Those that are over 400 ms away may be left out. Only a nearer echo can dispute it.
 spec fn is_true_check(check: FrameCheck, before: FrameCheck, cable: Cable) -> Bool {
   check.start == before.start
+    and check.first_trim == before.first_trim
     and check.cable_delay_ns == cable.settings.cable_delay_ns
     and none_came_nearer(check.start, cable, min(check.nearest_ns else 400_000_000, 400_000_000))
     and match check.nearest_ns {
-      some(nearest) => (before.nearest_ns == nearest or was_heard(check.start, cable, nearest))
+      some(nearest) => ((before.nearest_ns == nearest
+            and before.is_frame_late == check.is_frame_late)
+          or was_heard(check, nearest, cable))
         and nearest <= (before.nearest_ns else nearest)
         and if check.is_disputed and not before.is_disputed {
           any Camera.next_pulse returned some(echo) {

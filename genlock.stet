@@ -156,6 +156,17 @@ pub fn Driver.on_frame(edit self) -> Status uses Camera {
         or (result is :coasting and (had_no_pulse(check, cable) or had_nearer_echo(check, cable))))
   }
 
+  // Unless the evidence starts again, it takes in the frames and the pulse that the camera
+  // reported, and allows for a call that was up to 1 ms late.
+  claim if @verdicts.size > judged and (result.is_safe or @evidence != Evidence.new()) {
+    old @latest is some(check) and last Camera.frame returned now and any ended: Ended {
+      is_true_check(ended.check, check, cable)
+        and check.is_true_step(ended.step, now.start, now.format, now.trim)
+        and @evidence
+          == (old @evidence).after(ended.step, ended.check.lateness(@settings.tolerance_ns))
+    }
+  }
+
   // A lock that has ended, for whatever reason, takes a whole new run.
   claim if result.is_safe and not (old @status).is_safe {
     result is :locked and lock.has_run(@verdicts, @verdicts.size, @settings.lock_frames)
@@ -273,9 +284,10 @@ fn Driver.judge(edit self, ended: Ended?, frame: Frame) -> Position? {
 
   claim result == @position()
 
-  // The evidence that vouches for it is up to date.
-  claim if @status.is_safe and ended is some(last) {
-    @evidence == (old @evidence).after(last.step, last.check.lateness(@settings.tolerance_ns))
+  // The evidence is up to date, unless it starts again.
+  claim if @status.is_safe or @evidence != Evidence.new() {
+    ended is some(last)
+      and @evidence == (old @evidence).after(last.step, last.check.lateness(@settings.tolerance_ns))
   }
 
   claim if @status.is_safe and ended is some(last) {
@@ -391,7 +403,7 @@ fn Driver.read_pulses(edit self, frame: Frame) -> Ended? {
   claim if result is some(ended) {
     old @latest is some(check)
       and is_true_check(ended.check, check, cable)
-      and timestamps.is_covered(check.start, frame.start, frame.format, ended.step.frames)
+      and check.is_true_step(ended.step, frame.start, frame.format, frame.trim)
   }
 
   var current = FrameCheck.new(frame.start, @settings.cable_delay_ns, frame.trim)

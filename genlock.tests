@@ -64,6 +64,16 @@ test "the tolerance is measured from the end of the cable delay" {
   expect bench.run(20, [u64(2000 + each(-1, 1) * off_ns)]) == status
 }
 
+test "a change of trim in a call that may have come late leaves less tolerance" {
+  // The frame is 40,000,000 ns long untrimmed, but may be 20 ns off if the trim came 1 ms into it.
+  var bench = Bench.new()
+  expect bench.run(60, [380]) == :locked
+  bench.camera.pulses.push_back(bench.camera.start + 380)
+  bench.camera.start += 40_000_800
+  bench.camera.trim = 20_000
+  expect bench.call() == :locking
+}
+
 test "a clock that's 75 ppm off the reference leaves 75 ns less tolerance on a cable of 1 ms" {
   // The next frame slips 3001 ns more, jitter may take 20 us, and twice that over 20 frames is 2
   // us.

@@ -61,11 +61,11 @@ pub type FrameCheck {
 
   // How far from that time the nearest pulse was.
   pub readonly nearest_ns: Size? = none,
-  is_frame_late: Bool = false,
+  pub readonly is_frame_late: Bool = false,
 
   // Whether that pulse may have been a stray, which hid the frame's own among its echoes.
   pub readonly is_disputed: Bool = false,
-  first_trim: Trim,
+  pub readonly first_trim: Trim,
 }
 
 pub fn FrameCheck.new(start: u64, cable_delay_ns: CableDelay, trim: Trim) -> FrameCheck {
@@ -98,10 +98,7 @@ pub fn FrameCheck.lateness(self, tolerance_ns: ToleranceNs) -> Offset? {
 pub fn FrameCheck.step_to(self, end: u64, format: Format, last_trim: Trim) -> Step? {
   claim (result is not none)
     == (untrimmed_ticks(@start, end, last_trim) is some(ticks) and ticks > 0)
-  claim if result is some(step) {
-    untrimmed_ticks(@start, end, last_trim) == step.ticks
-      and is_covered(@start, end, format, step.frames)
-  }
+  claim if result is some(step) { @is_true_step(step, end, format, last_trim) }
 
   length = try ns_between(@start, end) * ticks_per_ns
   if length <= 0 { return none }
@@ -115,6 +112,21 @@ pub fn FrameCheck.step_to(self, end: u64, format: Format, last_trim: Trim) -> St
       1_000_000_000
     ),
   }
+}
+
+// Whether `step` is what went by from this frame's start to `end`, with enough slack for a trim
+// that changed up to 1 ms into the frame. In that long, each ppb makes a thousandth of a
+// nanosecond.
+pub spec fn FrameCheck.is_true_step(
+  self,
+  step: Step,
+  end: u64,
+  format: Format,
+  last_trim: Trim,
+) -> Bool {
+  untrimmed_ticks(@start, end, last_trim) == step.ticks
+    and is_covered(@start, end, format, step.frames)
+    and 1000 * step.slack >= (last_trim - @first_trim).abs() * ticks_per_ns
 }
 
 // Whether the time from `start` to `end` is this many frames or less, to the nearest.
