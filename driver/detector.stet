@@ -60,6 +60,10 @@ pub fn Detector.hear_gap(edit self, gap: Int) {
 // A pulse on a beat that half the rate wouldn't have starts the count again, and so does a second
 // with no gap to count. Lost pulses and strays say nothing either way.
 fn Detector.look_for_full_rate(edit self, gap: Int) {
+  claim if @slow_gaps > 0 {
+    @since_slow_gap == old @since_slow_gap + gap <= ticks_per_second
+  }
+
   if @slow_gaps > 0
       and @format is some(current)
       and @since_slow_gap.checked_add(gap) is some(total)

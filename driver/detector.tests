@@ -111,6 +111,30 @@ test "one pulse at the full rate starts those sixteen again, even with a stray b
   expect detector.format == fast
 }
 
+test "two seconds of silence start those sixteen again" {
+  var detector = settled_on(:fps_50)
+  hear_frames(edit detector, :fps_25, 15)
+  detector.hear_gap(2 * formats.ticks_per_second)
+  hear_frames(edit detector, :fps_25, 3)
+  expect detector.format == :fps_50
+}
+
+type SilentFrames = Int where 31 <= it <= 300
+
+test "so does any spell of over a second with no gap at half the rate" (silent: SilentFrames) {
+  (fast, slow) = each(halvings)
+  var detector = settled_on(fast)
+  hear_frames(edit detector, slow, 15)
+
+  // It's one long gap, or else only every third pulse is heard.
+  step = each(silent, 3)
+  for _ in 0..silent.ceil_div(step) { detector.hear_gap(step * formats.period(slow)) }
+  hear_frames(edit detector, slow, 15)
+  expect detector.format == fast
+  hear_frames(edit detector, slow, 1)
+  expect detector.format == slow
+}
+
 test "the steady period is the mean of the last three gaps" {
   var detector = settled_on(:fps_25)
   exact = formats.period(:fps_25)
