@@ -129,7 +129,10 @@ test "a stray doesn't leave the real pulse's echoes to pass for real" {
 
 test "a stray before the real pulse doesn't move the loop, on a new lock either" {
   var bench = Bench.new()
-  expect bench.run(8, [0]) == :locked
+
+  // Its cable has rung, but has stopped.
+  _ = bench.run(4, [0, 900])
+  expect bench.run(4, [0]) == :locked
   _ = bench.run_with_lead(390)
   expect bench.run(1, [0]) == :coasting and bench.camera.trim == 0
 }

@@ -58,3 +58,16 @@ test "once its timing is forgotten, it takes four new pulses" {
   run_frames(edit reference, 1, [700 * us])
   expect reference.is_present()
 }
+
+test "a new tracker believes a pulse that's a little early, if the cable was already ringing" {
+  is_ringing = each(false, true)
+  var reference = Reference.new(us / 2)
+  for _ in 0..4 {
+    reference.hear(700 * us)
+    if is_ringing { _ = reference.hear_echo(701 * us) }
+    reference.advance(frame)
+  }
+
+  reference.hear(700 * us - us / 4)
+  expect reference.hear_echo(700 * us) != is_ringing
+}

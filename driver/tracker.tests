@@ -108,3 +108,27 @@ test "a reference that drifts out of its format isn't followed there" {
   for _ in 0..50 { run_frame(edit tracker, edge + 10 * ns, [0]) }
   expect edge - 10 * ns < tracker.period <= edge
 }
+
+// Whether a pulse that's this early, with an echo that's `echo_ns` after the beat, counts as lost.
+fn Tracker.disputes(self, lead_ns: Int, was_ringing: Bool, echo_ns: Int = 0) -> Bool {
+  var tracker = copy self
+  tracker.hear(exact - lead_ns * ns)
+  tracker.hear_echo(exact - lead_ns * ns, exact + echo_ns * ns, was_ringing)
+}
+
+test "a rough prediction on a cable that rings only disputes a pulse that's out of tolerance" {
+  (heard, lost, is_rough) = each((10, 0, true), (50, 0, false), (50, 34, true))
+  was_ringing = each(false, true)
+  var tracker = started()
+  for _ in 0..heard { run_frame(edit tracker, exact, [0]) }
+  for _ in 0..lost { run_frame(edit tracker, exact, []) }
+  max_lead_ns = if is_rough and was_ringing { 500 } else { 200 }
+  expect not tracker.disputes(max_lead_ns, was_ringing)
+  expect tracker.disputes(max_lead_ns + 1, was_ringing)
+}
+
+test "only an echo that's within tolerance, and no further off than its pulse, disputes it" {
+  (lead_ns, last_echo_ns) = each((300, 300), (2000, 500))
+  expect started().disputes(lead_ns, false, last_echo_ns)
+  expect not started().disputes(lead_ns, false, last_echo_ns + 1)
+}

@@ -1,6 +1,6 @@
 // A cable with no terminator rings, so each pulse is followed by echoes.
 
-import genlock { Format, Settings }
+import genlock { Format, Limits, Settings }
 import ../simulator { CameraSetup, EchoDelay, Noise, Reading, Studio }
 import ./helpers { Start, frames, is_in_step, readings }
 
@@ -232,4 +232,23 @@ test "a lone stray just before a real pulse never costs a settled camera its loc
   seen = readings(edit studio, 2s)
   expect seen.all(reading => is_in_step(reading) and reading.detected_format == start.reference)
   expect seen.count(reading => reading.status != :locked) <= 1
+}
+
+test "the earliest and latest echoes are passed over at the ends of the settings' ranges" {
+  (tolerance_ns, jitter_ns) = each((5, 0), (100_000, 2000))
+  var studio = Studio.new(each(Format.fps_23_98, :fps_60))
+  studio.noise = Noise { jitter_ns, echoes_ns: each<List<EchoDelay>>([100, 101, 102], [20_000]) }
+  studio.run(9ms)
+  _ = studio.add_camera(CameraSetup {
+    settings: Settings {
+      cable_delay_ns: each(0, 1_000_000),
+      tolerance_ns,
+      limits: Limits { max_trim_ppb: 500_000 },
+    },
+    crystal_ppb: each(-390_000, 390_000),
+  })
+
+  studio.run(5s)
+  expect readings(edit studio, 1s)
+    .all(reading => reading.status == :locked and reading.error_ns.abs() <= max(jitter_ns, 5))
 }
