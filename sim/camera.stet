@@ -38,6 +38,9 @@ pub type SimulatedCamera {
   // These two are by the camera's own clock.
   count: i128,
   frame_start: i128,
+
+  // What the count has been rounded down by, so that it doesn't depend on how often it's stopped.
+  spare: i128 = 0,
   pulses: Deque<u64> = Deque(),
 }
 
@@ -71,15 +74,18 @@ pub fn SimulatedCamera.run_until(edit self, time: i128) -> Bool {
   length = second * @format.seconds * (lines + @extra_lines) / (@format.frames * lines)
   frame_end = max(@frame_start + length, @count)
   rate = (billion + @crystal_ppb) * (billion + @trim)
-  ends_at = @now + (frame_end - @count) * billion * billion / rate
+  ends_at = @now + max((frame_end - @count) * billion * billion - @spare, 0) / rate
   if time < ends_at {
-    @count += (time - @now) * rate / (billion * billion)
+    counted = (time - @now) * rate + @spare
+    whole = counted / (billion * billion)
+    @count += whole
+    @spare = counted - whole * billion * billion
     @now = time
     return false
   }
 
   (@now, @frame_began) = (ends_at, ends_at)
-  (@count, @frame_start) = (frame_end, frame_end)
+  (@count, @frame_start, @spare) = (frame_end, frame_end, 0)
   @extra_lines = 0
   true
 }

@@ -82,3 +82,10 @@ test "going on air with a step under way is a misuse" {
   camera.set_on_air(true)
   expect camera.misuse == :lines_on_air
 }
+
+test "stopping partway through a frame doesn't move its end" {
+  var once = switched_on(37_123), often = switched_on(37_123)
+  for stop in 1..100 { expect not often.run_until(333_333_337 * i128(stop)) }
+  expect once.run_until(second) and often.run_until(second)
+  expect often.frame_began == once.frame_began
+}
