@@ -137,6 +137,25 @@ test "a stray before the real pulse doesn't move the loop, on a new lock either"
   expect bench.run(1, [0]) == :coasting and bench.camera.trim == 0
 }
 
+test "an echo isn't believed if its pulse may have found the queue full" {
+  var bench = Bench.new()
+  expect bench.run(40, [0, 300]) == :locked
+  for _ in 0..4 {
+    for pulse in [0, 300] {
+      bench.camera.pulses.push_back(bench.camera.start + u64(pulse))
+    }
+
+    bench.camera.start += frame_ns
+  }
+
+  // This frame's pulse is lost. Its echo comes while the queue is being emptied, or just after.
+  is_read_at_once = each(true, false)
+  if is_read_at_once { bench.camera.pulses.push_back(bench.camera.start + 300) }
+  expect bench.call() == :coasting
+  expect bench.run(1, if is_read_at_once { [] } else { [300] }) == :coasting
+  expect bench.run(1, [0, 300]) == :locked and bench.camera.trim == 0
+}
+
 test "it coasts for the set number of frames, and no more" {
   var bench = locked_bench()
   expect bench.run(25, []) == :coasting

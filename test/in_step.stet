@@ -10,8 +10,9 @@ import ../simulator { CameraSetup, EchoDelay, Noise, Studio }
 // An argument can ask for more. Built with `stet build`, a million take about 80 s.
 const default_runs = 40_000
 
-// These were slow to lock when a miscount first showed in the middle of a frame.
-const past_faults: List<Int> = [2_844_460, 3_797_322]
+// Two of these were slow to lock when a miscount first showed in the middle of a frame, and the
+// last took an echo for its pulse, which a full queue had lost.
+const past_faults: List<Int> = [2_844_460, 3_797_322, 178_685]
 
 type Trouble = out_of_step(Int) | short_run | never_locked
 

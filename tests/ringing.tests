@@ -252,3 +252,19 @@ test "the earliest and latest echoes are passed over at the ends of the settings
   expect readings(edit studio, 1s)
     .all(reading => reading.status == :locked and reading.error_ns.abs() <= max(jitter_ns, 5))
 }
+
+type MissedCalls = Int where 1 <= it <= 20
+
+test "an echo isn't taken for its pulse when missed calls have filled the camera's queue" (
+  start: Start,
+  ringing: Ringing,
+  missed: MissedCalls,
+) {
+  // The driver is called just after each pulse, and so makes room in time for its echoes.
+  cable_delay_ns = max(1000 * start.latency_us - 50, 0)
+  noise = Noise { echoes_ns: ringing.echoes_ns() }
+  var studio = settled(Start { ..start, cable_delay_ns }, noise, 0)
+  studio.miss_calls(0, missed)
+  expect readings(edit studio, 3s).all(reading => reading.error_ns.abs() <= 10)
+  expect studio.status(0) == :locked
+}
