@@ -28,20 +28,27 @@ spec fn is_on_time(distance: Int, settings: Settings) -> Bool {
 }
 
 // All that it takes to tell which of the pulses that a call reads are echoes.
-spec data Cable { last_read: u64?, settings: Settings }
+spec data Cable { echoes: EchoFilter, start: u64, settings: Settings }
 
-spec fn Driver.cable(self) -> Cable { Cable { last_read: @last_read, settings: @settings } }
+spec fn Driver.cable(self, frame: Frame) -> Cable {
+  Cable { echoes: @echoes, start: frame.start, settings: @settings }
+}
 
-// The timestamp that was read before this call's read number `i`.
-spec fn read_before(calls: [CallOf<Camera.next_pulse>], i: Int, cable: Cable) -> u64? {
-  if calls.get(i - 1)?.result is some(some(pulse)) { pulse } else { cable.last_read }
+spec fn filter_after(calls: [CallOf<Camera.next_pulse>], cable: Cable) -> EchoFilter {
+  call = calls.last() else return cable.echoes
+  earlier = filter_after(calls[..calls.size - 1], cable)
+  some(some(pulse)) = call.result else return earlier
+  earlier.after(pulse, cable.start, cable.settings.tolerance_ns)
 }
 
 // What read number `i` gave, unless that was an echo.
 spec fn first_at(calls: [CallOf<Camera.next_pulse>], i: Int, cable: Cable) -> u64? {
   some(some(pulse)) = calls.get(i)?.result else return none
-  before = read_before(calls, i, cable)
-  if timestamps.follows_closely(before, pulse, cable.settings.tolerance_ns) { none } else { pulse }
+  if filter_after(calls[..i], cable).is_echo(pulse, cable.settings.tolerance_ns) {
+    none
+  } else {
+    pulse
+  }
 }
 
 // Whether a frame's pulse, and not an echo, shows that it was within tolerance. It was read either
@@ -134,16 +141,17 @@ internal spec fn Driver.heard(self) -> Timeline { @reference.heard }
 spec fn is_timeline_after(after: Timeline, driver: Driver, frame: Frame) -> Bool {
   calls = Camera.next_pulse.calls
   before = driver.heard()
+  cable = driver.cable(frame)
   if driver.latest is some(check)
       and timestamps.untrimmed_ticks(check.start, frame.start, frame.trim) is some(elapsed)
       and elapsed > 0 {
     after.origin == before.origin + elapsed
       and after.pulses
-        == before.pulses + times_of(calls, driver.cable(), check.start, before.origin, frame.trim)
+        == before.pulses + times_of(calls, cable, check.start, before.origin, frame.trim)
   } else {
     after.origin == before.origin + 3 * formats.ticks_per_second
       and after.pulses
-        == before.pulses + times_of(calls, driver.cable(), frame.start, after.origin, frame.trim)
+        == before.pulses + times_of(calls, cable, frame.start, after.origin, frame.trim)
   }
 }
 
@@ -164,13 +172,6 @@ spec fn times_of(
   } else {
     earlier
   }
-}
-
-// Whether `last_read` is the last timestamp that the camera gave, in this call or before it.
-spec fn is_last_read(last_read: u64?, cable: Cable) -> Bool {
-  calls = Camera.next_pulse.calls
-  pulses = calls.size - Int(last Camera.next_pulse returned none)
-  last_read == read_before(calls, pulses, cable)
 }
 
 // Whether the format is as it was, or else a pulse that's new was the fourth in a row of it.

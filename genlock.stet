@@ -7,6 +7,7 @@ must not panic
 
 part claim_terms
 
+import ./driver/echoes { EchoFilter }
 import ./driver/evidence { Evidence, Margin, Step }
 import ./driver/format as formats { ticks_per_ns }
 import ./driver/lock { Lock, Verdict }
@@ -79,8 +80,8 @@ pub type Driver {
   // The frame that was in progress at the last call. Its pulse mostly arrives after that call.
   latest: FrameCheck? = none,
 
-  // The timestamp that was read last. Its echoes may not have arrived until after that call.
-  last_read: u64? = none,
+  // A pulse's echoes may not arrive until after the call that read it.
+  echoes: EchoFilter = EchoFilter {},
 
   // The verdict on every frame so far. It's only for the proofs, and takes no memory.
   verdicts: ProofOnly<List<Verdict>> = proof_only([]),
@@ -129,7 +130,6 @@ pub fn Driver.on_frame(edit self) -> Status uses Camera {
 
   // Each frame that goes by adds a verdict, whether or not the driver was called for it.
   spec judged = (old @verdicts).size
-  spec cable = (old self).cable()
   claim @verdicts.size >= judged and @verdicts[..judged] == old @verdicts
   claim (@verdicts == old @verdicts)
     == (last Camera.frame returned now and (old @latest)?.start == now.start)
@@ -143,8 +143,8 @@ pub fn Driver.on_frame(edit self) -> Status uses Camera {
   claim if @verdicts[judged..].has(:within) {
     @verdicts.size == judged + 1
       and old @latest is some(check)
-      and had_pulse_within(check, cable)
       and last Camera.frame returned now
+      and had_pulse_within(check, (old self).cable(now))
       and is_next_frame(check.start, now)
   }
 
@@ -152,15 +152,17 @@ pub fn Driver.on_frame(edit self) -> Status uses Camera {
   // unless an echo was nearer.
   claim if result.is_safe and @verdicts.size > judged {
     old @latest is some(check)
-      and (had_pulse_within(check, cable)
-        or (result is :coasting and (had_no_pulse(check, cable) or had_nearer_echo(check, cable))))
+      and last Camera.frame returned now
+      and (had_pulse_within(check, (old self).cable(now))
+        or (result is :coasting and had_no_pulse(check, (old self).cable(now)))
+        or (result is :coasting and had_nearer_echo(check, (old self).cable(now))))
   }
 
   // Unless the evidence starts again, it takes in the frames and the pulse that the camera
   // reported, and allows for a call that was up to 1 ms late.
   claim if @verdicts.size > judged and (result.is_safe or @evidence != Evidence.new()) {
     old @latest is some(check) and last Camera.frame returned now and any ended: Ended {
-      is_true_check(ended.check, check, cable)
+      is_true_check(ended.check, check, (old self).cable(now))
         and check.is_true_step(ended.step, now.start, now.format, now.trim)
         and @evidence
           == (old @evidence).after(ended.step, ended.check.lateness(@settings.tolerance_ns))
@@ -178,11 +180,12 @@ pub fn Driver.on_frame(edit self) -> Status uses Camera {
   }
 
   // Any other reads them all, unless there's a flood, and measures the new frame against them.
-  claim @verdicts == old @verdicts or (has_read_all() and is_last_read(@last_read, cable))
+  claim @verdicts == old @verdicts or has_read_all()
   claim @verdicts == old @verdicts
     or (last Camera.frame returned now
       and @latest is some(check)
-      and is_true_check(check, unheard(now, @settings), cable))
+      and is_true_check(check, unheard(now, @settings), (old self).cable(now))
+      and @echoes == filter_after(Camera.next_pulse.calls, (old self).cable(now)))
 
   // A safe camera is in the format that's reported for the reference, and no other is ever set.
   claim if result.is_safe and @verdicts.size > judged {
@@ -387,16 +390,16 @@ type Ended { check: FrameCheck, step: Step }
 
 // Passes the new pulses to the reference, and returns the frame that just ended, if that's known.
 fn Driver.read_pulses(edit self, frame: Frame) -> Ended? {
-  spec cable = (old self).cable()
+  spec cable = (old self).cable(frame)
 
   claim identical(self, Driver {
     ..old self,
     reference: @reference,
     latest: @latest,
-    last_read: @last_read,
+    echoes: @echoes,
   })
 
-  claim has_read_all() and is_last_read(@last_read, cable)
+  claim has_read_all() and @echoes == filter_after(Camera.next_pulse.calls, cable)
   claim is_timeline_after(@heard(), old self, frame)
   claim has_earned_format(self, old self)
   claim @latest is some(check) and is_true_check(check, unheard(frame, @settings), cable)
@@ -426,8 +429,7 @@ fn Driver.read_pulses(edit self, frame: Frame) -> Ended? {
   spec unread = previous
   for count in 0..max_pulses_per_frame {
     invariant Camera.next_pulse.calls.size == count
-    invariant Camera.next_pulse.calls.all(call => call.result is some(some(_)))
-    invariant @last_read == read_before(Camera.next_pulse.calls, count, cable)
+    invariant @echoes == filter_after(Camera.next_pulse.calls, cable)
     invariant is_true_check(current, unheard(frame, @settings), cable)
     invariant is_true_check(previous, unread, cable)
     invariant @heard().origin == origin
@@ -438,7 +440,7 @@ fn Driver.read_pulses(edit self, frame: Frame) -> Ended? {
 
     pulse = Camera.next_pulse() else break
     time = timestamps.untrimmed_ticks(previous.start, pulse, frame.trim)
-    if not timestamps.is_echo(@last_read, pulse, @settings.tolerance_ns) {
+    if not @echoes.is_echo(pulse, @settings.tolerance_ns) {
       previous.hear(pulse)
       current.hear(pulse)
       if time is some(ticks) { @reference.hear(ticks) }
@@ -447,7 +449,7 @@ fn Driver.read_pulses(edit self, frame: Frame) -> Ended? {
       current.dispute(pulse)
     }
 
-    @last_read = pulse
+    @echoes = @echoes.after(pulse, frame.start, @settings.tolerance_ns)
   }
 
   @reference.advance(step?.ticks else 0)

@@ -11,10 +11,7 @@ import ./tracker { Time, stray_margin_ns }
 const max_gap_ns = 500_000_000
 
 // The driver is called, and so sets the trim, up to this long after a frame begins.
-const max_latency_ns = 1_000_000
-
-// An echo comes up to 20 us after its pulse, and a fast clock counts a little more in that long.
-const max_echo_ns = 20_020
+pub const max_latency_ns = 1_000_000
 
 // Returns the nanoseconds from one timestamp to another, even if the counter wrapped between them.
 pub fn ns_between(from: u64, to: u64) -> Int? {
@@ -34,23 +31,6 @@ pub fn untrimmed_ticks(from: u64, to: u64, trim: Trim) -> Time? {
 
   ticks = try ns_between(from, to) * ticks_per_ns
   ticks - ticks * trim / (1_000_000_000 + trim)
-}
-
-// Whether a pulse is taken for an echo, given the one that was read just before it. That one may be
-// an echo too, so that a stray in front of a real pulse doesn't leave its echoes to pass for real.
-pub fn is_echo(before: u64?, pulse: u64, tolerance_ns: ToleranceNs) -> Bool {
-  claim result == follows_closely(before, pulse, tolerance_ns)
-
-  // Each timestamp may be off by a fifth of the tolerance, so an echo's can even be the earlier.
-  before is some(last)
-    and ns_between(last, pulse) is some(gap)
-    and gap.abs() <= max_echo_ns + 2 * tolerance_ns / 5
-}
-
-// Whether two timestamps could be of pulses 20 us apart or less, by a clock that's 1000 ppm fast,
-// and with jitter of a fifth of the tolerance.
-pub spec fn follows_closely(before: u64?, pulse: u64, tolerance_ns: Int) -> Bool {
-  before is some(last) and 5 * Int.wrap(pulse -% last).abs() <= 5 * 20_020 + 2 * tolerance_ns
 }
 
 // Checks one frame against the pulses themselves, so that lock never rests on a prediction alone.

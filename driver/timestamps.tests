@@ -13,17 +13,6 @@ test untrimmed_ticks {
   39_996_000, 0, -100_000 => -120_000_000_000
 }
 
-test is_echo {
-  none, 0, 500              => false
-  1000, 1100, 500           => true
-  1000, 900, 500            => true
-  1000, 21_220, 500         => true
-  1000, 21_221, 500         => false
-  1000, 61_020, 100_000     => true
-  u64.max_value(), 900, 500 => true
-  40_000_000, 0, 500        => false
-}
-
 // The frame starts at 1,000,000, behind 3000 ns of cable, with a tolerance of 500 ns, of which
 // jitter may take 100.
 fn verdict_after(pulses: [u64]) -> Verdict {
