@@ -1,35 +1,37 @@
 # Notes
 
-## Open questions about the spec
-- **Where must frames begin together?** At the cameras, if `cable_delay_ns` is the reference cable's delay. To have them arrive together at the switcher, add the video cable's delay to it.
-- **How long is "the required run", and how tight is the tolerance?** The spec gives no numbers, so they're settings: 5 frames and 500 ns by default.
-- **Is a coasting camera safe to use?** Yes, for a set number of frames in a row (25 by default), and only if it was locked first. It takes about 60 frames of lock to earn all 25, and that starts again after a long outage.
-- **Should a camera be called safe when it's probably in step, or only when it has to be?** Only when it has to be, with jitter of up to a fifth of the tolerance. A noisier cable makes the lock come and go, and needs a wider tolerance.
-- **Is a camera safe just after the reference jumps or changes format?** The first new pulses look like strays, so it coasts on the old beat until four in a row agree. On a cable that's losing pulses, that can take all of `coast_frames`, while the other cameras have moved. Ending the lock at the second pulse off the beat would shorten that, but noise during an outage would then end it too.
-- **How fast can a crystal drift?** The spec doesn't say. Coasting allows for a steady drift, which is estimated from the pulses, and not for one that starts with the outage. Always allowing for 0.5 ppm a second would cut coasting to about 6 frames at 24 a second.
-- **Must a cable that rings be usable?** It isn't. A format is detected from four pulses in a row, so a stray in every frame never gives one, and a camera that's locked can't follow a change. The spec only asks about a lone stray.
-- **May an unlocked camera be put on air?** Yes. That's the director's decision, so the driver doesn't refuse. It corrects gently, and goes on reporting that the camera isn't safe.
-
 ## Rules that must always hold
 1. A camera that's on air never has lines added or dropped, or its format changed, even if it's cut to in the middle of a step.
 2. The clock of a camera that's on air only changes gently.
-3. A camera is only called locked after the required run of frames within tolerance, and a camera that's called safe really is in step with the studio, whatever its cable's length.
+3. A camera is only called locked after the required run of frames within tolerance, and a camera that's called safe really is in step with the studio, whatever its cable's length. The exceptions are in README.md's list of the cases where a safe camera can still be out of tolerance.
 4. A lone stray pulse never changes the detected format.
 5. Fractional frame rates are exact: 29.97 is 30000/1001, is never taken for 30, and never drifts.
 6. An off-air camera locks within few frames, and a few lost pulses don't cost it its lock.
 7. Nothing that arrives on the reference cable crashes the driver.
+8. A camera keeps time by the real pulse, and never by its echo.
 
 ## Other rules
+- Frames begin together at the cameras, if `cable_delay_ns` is the reference cable's delay. To have them arrive together at the switcher, add the video cable's delay to it.
+- The required run and the tolerance are settings: 5 frames and 500 ns by default.
+- A coasting camera is safe for a set number of frames in a row (25 by default), and only if it was locked first. It takes about 60 frames of lock to earn all 25, and that starts again after a long outage.
+- A camera is only called safe when it has to be in step, with jitter of up to a fifth of the tolerance. A noisier cable makes the lock come and go, and needs a wider tolerance.
+- After the reference jumps or changes format, the first new pulses look like strays, so a camera coasts on the old beat until four in a row agree. On a cable that's losing pulses, that can take all of `coast_frames`, while the other cameras have moved.
+- Coasting allows for a steady drift of the crystal, which is estimated from the pulses, and not for one that starts with the outage.
+- An unlocked camera may be put on air, since that's the director's decision. The driver corrects it gently, and goes on reporting that it isn't safe.
+- Echoes may start or stop at any moment without costing the lock.
+- A stray up to 20 us before a real pulse makes that pulse look like its echo, and may count as one lost pulse. So does a reference that has moved earlier by about an echo's delay, for up to three pulses in a row.
+- But a stray that's early by no more than two fifths of the tolerance is taken for the real pulse. On a cable that rings, so is one that's within tolerance until the loop has settled, which takes 32 pulses after a start, a jump or a long outage, and longer after a small move. Until then it may end the lock.
 - The format is remembered through an outage.
-- A stray within about 15 us of one of the four pulses that give the format may be taken for it. The lock may then come and go, and take up to 32 frames to settle.
+- A stray within about 15 us of one of the four pulses that give the format may be taken for it. The lock may then come and go, and take up to 32 frames to settle, or a few more with jitter.
 - A change to exactly half the rate takes 16 of its gaps, the last three in a row, since lost pulses look the same. A pulse on one of the other beats, or a second with no such gap, starts the count again. Until then the camera may be safe at its old rate.
 - A reference that's more than 400 ppm from its format, by the camera's untrimmed clock, isn't recognized. Each gap has to be that close, so jitter of over about 2 us slows recognition, however wide the tolerance is.
 - A camera is only safe while its measured frames show that it's within tolerance, even if their jitter was a fifth of the tolerance and each call came 1 ms late. So near the edge it's `locking`, just after lock it may coast for only a few frames, and it never coasts more than 98.
 - A camera coasts for less long if its pulses have been far from where they were expected. That's about 5 frames if the format is 24 and its crystal warms by 0.5 ppm a second, and about 23 if the jitter is a fifth of the tolerance.
 - A lost pulse restarts the run toward lock. One frame that's measured further out than four fifths of the tolerance does too, and ends a lock. So does one whose pulse was on time, if the loop puts the frame further out than that, since the pulse may have been a stray.
-- A frame's nearest pulse is taken for its own if it's within the tolerance plus 2 us. So a stray that lands there, when the real pulse was lost, ends the lock.
+- A frame's nearest pulse, echoes aside, is taken for its own if it's within the tolerance plus 2 us. So a stray that lands there, when the real pulse was lost, ends the lock.
 - A camera that isn't locked reports `no_reference` after three beats in a row with no pulse within tolerance. It goes on following the last known beat.
 - A camera that's on air in the wrong format keeps that format until it's off air.
 - A camera that's cut to before it's safe may overshoot, since its trim can then only change gently. A safe one is never pulled that hard. But if `on_air_step_ppb` is well under the jitter in ns, one that has only just locked can drift out on air, and it then reports that it isn't safe.
 - If calls of `on_frame` are missed, each frame from the last call to the next counts as a lost pulse, and a second call in one frame does nothing. If the counter goes backward or skips more than half a second, the lock ends and the reference is found afresh.
-- At most 64 pulses are read in a frame. The rest wait for the next.
+- At most 64 pulses are read in a frame, including echoes. The rest wait for the next. So on a cable that rings, fewer missed calls fill that limit or the camera's queue, and the lock can then take longer to come back.
+- A call that reads an echo which has waited over 100 ms counts its own frame's pulse as lost, since a full queue may have dropped that and kept its echo. So on a cable that rings, the queue has to hold 100 ms of pulses and their echoes, which 32 entries do.

@@ -4,6 +4,7 @@ A video timing driver that pulls a camera into step with the studio's reference,
 - **Off air,** it sets the format and adds or drops blank lines to get within a line. Then a digital phase-locked loop trims the clock. With the defaults and a clean cable, that takes at most 12 frames after the fourth pulse.
 - **On air,** it only trims the clock, and gently.
 - **When pulses are lost,** it coasts at the rate that it has learned, and stays safe only while it can't yet have drifted out of tolerance.
+- **On a cable that rings,** it keeps time by the real pulse, the first, and works as on a clean cable. Each pulse may have up to three echoes, from 100 ns to 20 us after it. Later echoes aren't supported.
 
 The formats are 23.98, 24, 25, 29.97, 30, 50, 59.94 and 60, with one pulse for each frame.
 
@@ -25,6 +26,8 @@ fn main() {
   studio.watch(100ms, seen => Console.print("{seen.status.name}, {seen.error_ns} ns out"))
 }
 ```
+
+To make the cables ring, set `studio.noise.echoes_ns = [300, 600, 900]`.
 
 demo/main.stet is a longer story, with three cameras, a dropout and a backup reference. Build it with `stet build demo/main.stet -o tmp/demo`, and run tmp/demo.
 
@@ -81,11 +84,14 @@ Make one driver's calls one at a time. `status.is_safe` is true for `locked` and
 - In each frame that an off-air camera is called safe, it's left ready for the cut: within `on_air_pull_ppb` of that rate, and pulled slowly enough to ease off about where the loop puts the reference. That it then stays in step is only tested.
 - It never asks for more lines than the limits allow, or for more trim, unless it's easing back from a trim that was already beyond them.
 
+**Echoes**
+- A pulse that's within 20.02 us of the one before it, plus two fifths of the tolerance for jitter, is taken for an echo, even if another call read that one. So is one in the first 1.02 ms of a frame whose call found a backlog of echoes (see NOTES.md), and nothing else is. No echo measures a frame or counts toward a format, and "pulse" below leaves them out. That the loop then follows the real pulse is only tested.
+
 **Lock**
 - A camera only becomes safe when `lock_frames` frames in a row have each had a pulse within four fifths of the tolerance of one cable delay after its start, which leaves the last fifth for jitter. A lock that has ended takes a whole new run.
 - It stays safe for at most `coast_frames` after the last good frame, counting those that the driver wasn't called for. But the status only changes in a call, so it goes stale if the calls stop.
-- A frame whose nearest pulse is further out than that, up to the tolerance plus 2 us, ends the lock, and is never taken for a lost pulse. A pulse beyond that counts as a stray. A frame isn't measured if the driver wasn't called for it, or if a flood of pulses kept its own from being read.
-- A camera is only safe while a check of its measured frames, which runs on every call, vouches for the present one. What that check vouches for really is within tolerance, however pulses were lost, provided that both clocks keep their rates, the jitter is at most a fifth of the tolerance, and it's given each frame's true length to within a stated margin. Turning timestamps into its measurements and margins is only tested.
+- A frame whose nearest pulse is further out than that, up to the tolerance plus 2 us, ends the lock. It's never taken for a lost pulse, unless an echo was nearer, as when a stray comes just before the real pulse. Which of those frames count as lost is only tested. A pulse further out still counts as a stray. A frame isn't measured if the driver wasn't called for it, or if a flood of pulses kept its own from being read.
+- A camera is only safe while a check of its measured frames, which runs on every call, vouches for the present one. What that check vouches for really is within tolerance, however pulses were lost, provided that both clocks keep their rates, the jitter is at most a fifth of the tolerance, and it's given each frame's true length to within a stated margin. It's given the frames and pulses that the camera reported, with a margin for a call that's 1 ms late. That this makes its measurements as good as it needs is only tested.
 
 **Formats**
 - A safe camera is in the format that the driver reports, and no other format is ever set. If the last four pulses were in one format, a safe camera is in that one, or at twice its rate, since that looks like lost pulses.
@@ -97,9 +103,11 @@ The driver never panics and always returns, whatever timestamps it's given, as l
 ## What's only tested
 The tests run the driver against the simulator, which knows the true time, and stops if a live camera is disturbed. They cover:
 - that it locks at all, and how soon, with crystals up to 80 ppm off and 50 ns of jitter, and that it coasts through 25 lost pulses once it has settled
-- that a safe camera truly is within tolerance, and that the run before its lock truly was, from timestamps to picture. test/in_step.stet puts 40,000 cameras through repeated outages, lost pulses, cuts, missed calls and calls up to 1 ms late, with jitter up to a fifth of the tolerance and cables up to 200 km.
-- the same through stray pulses, including a lone one that poses as a frame's own pulse while the camera is locking
+- that a safe camera truly is within tolerance, and that the run before its lock truly was, from timestamps to picture. test/in_step.stet puts 40,000 cameras through repeated outages, lost pulses, cuts, missed calls and calls up to 1 ms late, with jitter up to a fifth of the tolerance and cables up to 200 km. It does so again with echoes that come and go.
+- the same through stray pulses, including a lone one that poses as a frame's own pulse while the camera is locking, and that one just before a real pulse doesn't cost a settled camera its lock
+- that on a cable that rings it locks as soon, coasts, and follows moves and changes of format, mostly by comparing it with a twin on a clean cable
 - the same through an outage while the crystal warms or cools steadily, by as many ppb a second as the tolerance has nanoseconds, which is 0.5 ppm a second by default. That rests on an estimate, and test/warming.stet tries it on 10,000 cameras.
+- that an echo isn't believed when missed calls have left the queue too full for its pulse
 - that fractional rates don't drift
 - jumps of the reference, changes of format and a counter that wraps
 
@@ -107,5 +115,7 @@ A safe camera can still be out of tolerance in these cases (see NOTES.md):
 - The jitter is over a fifth of the tolerance, or a stray lands within tolerance in place of a lost pulse.
 - The crystal drifts faster than was tested, or its drift changes during an outage or just before one.
 - The reference has jumped. That lasts four frames on a clean cable, and up to `coast_frames` on one that's losing pulses.
+- The format has changed. A camera whose frames still meet pulses stays safe in the old format until four clean pulses come in a row. From 25 to 30 with 60% of pulses lost, that has lasted 112 frames, and with a stray in every frame it doesn't end.
+- The cable has echoes more than 20 us after their pulse. Those count as a stray in every frame, so the camera can't find a format or follow a change.
 
 Nothing about the simulator is proved. bench/main.stet runs eight cameras through a noisy day in about 14 seconds on a busy machine, which is 340 ns a frame with the simulator's own work.

@@ -7,7 +7,7 @@ import genlock { Format, Limits, Settings }
 import random
 import ../simulator { CameraSetup, EchoDelay, Noise, Studio }
 
-// An argument can ask for more. Built with `stet build`, a million take about 80 s.
+// An argument can ask for more. Built with `stet build`, a million take about 3 minutes.
 const default_runs = 40_000
 
 // Two of these were slow to lock when a miscount first showed in the middle of a frame, and the
