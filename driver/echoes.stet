@@ -35,9 +35,10 @@ pub fn EchoFilter.is_echo(self, pulse: u64, tolerance_ns: ToleranceNs) -> Bool {
 pub fn EchoFilter.after(self, pulse: u64, start: u64, tolerance_ns: ToleranceNs) -> EchoFilter {
   claim result.last_read == pulse
 
-  // A backlog costs nothing unless there's an echo in it.
+  // Only an echo that has waited over 100 ms costs a frame its pulse.
+  spec waited_ns = Int.wrap(start -% pulse)
   claim result.backlog_at == @backlog_at
-    or (result.backlog_at == start and @is_echo(pulse, tolerance_ns))
+    or (result.backlog_at == start and @is_echo(pulse, tolerance_ns) and waited_ns > 100_000_000)
 
   has_piled_up = Int.wrap(start -% pulse) > max_wait_ns and @is_echo(pulse, tolerance_ns)
   EchoFilter { last_read: pulse, backlog_at: if has_piled_up { start } else { @backlog_at } }
