@@ -9,6 +9,11 @@
 6. An off-air camera locks within few frames, and a few lost pulses don't cost it its lock.
 7. Nothing that arrives on the reference cable crashes the driver.
 8. A camera keeps time by the real pulse, and never by its echo.
+9. A changeover, to a ready backup or back to an unmoved main, is never seen: the camera stays safe and within tolerance of the main's beat, with no lines added or dropped.
+10. While the main is clean, nothing on the backup input changes what the camera does.
+11. A backup that isn't ready never times a frame or earns a lock, and no backup ever sets the format.
+
+Each of these holds on either input.
 
 ## Other rules
 - Frames begin together at the cameras, if `cable_delay_ns` is the reference cable's delay. To have them arrive together at the switcher, add the video cable's delay to it.
@@ -35,3 +40,15 @@
 - If calls of `on_frame` are missed, each frame from the last call to the next counts as a lost pulse, and a second call in one frame does nothing. If the counter goes backward or skips more than half a second, the lock ends and the reference is found afresh.
 - At most 64 pulses are read in a frame, including echoes. The rest wait for the next. So on a cable that rings, fewer missed calls fill that limit or the camera's queue, and the lock can then take longer to come back.
 - A call that reads an echo which has waited over 100 ms counts its own frame's pulse as lost, since a full queue may have dropped that and kept its echo. So on a cable that rings, the queue has to hold 100 ms of pulses and their echoes, which 32 entries do.
+
+## The backup
+- The main reference is studio time. The backup's offset is between the generators, allowing for both cables. It's positive if the backup is late, and within half a frame either way.
+- The backup is absent if there's no second input, or it has been silent for a second. It's measuring while pulses arrive and it isn't ready.
+- It's ready once 100 frames, each with both pulses and the camera locked, have shown a steady offset. Lost pulses, echoes and lone strays on either input don't restart that count or spoil the offset.
+- It's mismatched if it's in another format, or is drifting. One that drifts by twice the tolerance in 100 frames is never ready.
+- It's in use once it's standing in and the main has missed three pulses in a row, until the main gives four in a row.
+- It's measured afresh if one input moves against the other by more than the tolerance, or if it becomes absent while the main is there.
+- With the backup ready, a frame counts as lost only if it has neither pulse. The camera keeps to the main's beat, by the backup's pulses less the offset, and strays on a dead main don't prevent that.
+- A backup that was ready when the main stopped stands in until the main returns, under the rules above for a reference. If it changes format, it's mismatched and no longer stands in.
+- A main that returns on the old beat takes over, and the backup stays ready. One that moves, changes format or returns elsewhere is followed once four pulses in a row show it.
+- A backup that moves or drifts while it stands in, or just before, is followed as if the studio had moved.
