@@ -7,6 +7,7 @@ must not panic
 
 part claim_terms
 
+import ./driver/backup as backups { Backup, Passage }
 import ./driver/echoes { EchoFilter }
 import ./driver/evidence { Evidence, Margin, Step }
 import ./driver/format as formats { ticks_per_ns }
@@ -15,7 +16,7 @@ import ./driver/reference { Reference }
 import ./driver/settings as options
 import ./driver/steering { Position }
 import ./driver/timeline { Timeline, shows_format }
-import ./driver/timestamps { FrameCheck }
+import ./driver/timestamps { FrameCheck, max_pulses_per_frame }
 
 pub type Format = formats.Format
 pub type Settings = options.Settings
@@ -27,6 +28,7 @@ pub type CableDelay = options.CableDelay
 pub type ToleranceNs = options.ToleranceNs
 pub type LockFrames = lock.LockFrames
 pub type CoastFrames = lock.CoastFrames
+pub type BackupState = backups.State
 
 // A camera's timing hardware. It has one clock, which the trim adjusts, and that drives both its
 // frames and its timestamps. A timestamp counts that clock's nanoseconds from any start, and may
@@ -44,6 +46,12 @@ pub port Camera {
   // Adds blank lines to the end of the frame in progress, or drops them if `lines` is negative. It
   // replaces any earlier request, so 0 cancels one. Each frame begins with none.
   set_extra_lines(lines: Int)
+}
+
+// A camera's second input, if it has one. It has its own queue, and is stamped by the same clock.
+pub port BackupInput {
+  // Removes the oldest timestamp from the queue of the backup's pulses.
+  next_backup_pulse() -> u64?
 }
 
 // When the frame in progress began, and how the camera is set now.
@@ -65,15 +73,13 @@ pub table Status | is_safe: Bool {
   coasting       | true
 }
 
-// Noise on the cable mustn't keep the driver reading forever. Any more wait for the next frame.
-const max_pulses_per_frame = 64
-
 // Drives one camera.
 pub type Driver {
   pub readonly settings: Settings,
   pub readonly is_on_air: Bool,
   pub readonly status: Status = :no_reference,
   reference: Reference,
+  backup: Backup,
   evidence: Evidence = Evidence.new(),
   lock: Lock = :seeking(0),
 
@@ -98,11 +104,14 @@ pub type Driver {
 pub fn Driver.new(settings: Settings, is_on_air: Bool) -> Driver {
   claim result.settings == settings and result.is_on_air == is_on_air and result.verdicts.is_empty()
 
-  Driver { settings, is_on_air, reference: Reference.new(settings.tolerance_ns * ticks_per_ns) }
+  reference = Reference.new(settings.tolerance_ns * ticks_per_ns)
+  Driver { settings, is_on_air, reference, backup: Backup.new(settings) }
 }
 
 // The reference's format, once it's been recognized.
 pub fn Driver.format(self) -> Format? { @reference.format() }
+
+pub fn Driver.backup_state(self) -> BackupState { @backup.state() }
 
 // Call this before the switcher cuts to the camera. It cancels any step that's under way.
 pub fn Driver.go_on_air(edit self) uses Camera {
@@ -120,6 +129,12 @@ pub fn Driver.go_off_air(edit self) {
   claim identical(self, Driver { ..old self, is_on_air: false })
 
   @is_on_air = false
+}
+
+// Call this in place of `on_frame` if the camera has a second input.
+pub fn Driver.on_frame_with_backup(edit self) -> Status uses Camera, BackupInput {
+  @backup.collect(() => BackupInput.next_backup_pulse())
+  @on_frame()
 }
 
 // Call this as each frame begins. It reads the camera's pulses, corrects it, and returns its
@@ -247,6 +262,7 @@ pub fn Driver.on_frame(edit self) -> Status uses Camera {
   if @latest?.start == frame.start { return @status }
 
   ended = @read_pulses(frame)
+  if not @backup.is_idle() { @read_backup(ended, frame) }
   if @judge(ended, frame) is some(position) and @reference.tracker is some(tracker) {
     @correct(frame, tracker.format, position)
   }
@@ -419,10 +435,8 @@ fn Driver.read_pulses(edit self, frame: Frame) -> Ended? {
     previous = copy current
   }
 
-  // If a very big change of trim came late in the last frame, that frame is miscounted, and the
-  // loop would take it for a change of rate. The first pulse to show it may be in that frame or the
-  // next.
-  is_miscounted = step is some(found) and found.slack > 2 * max_jitter(@settings)
+  // The first pulse to show a miscount may be in the last frame or the next.
+  is_miscounted = was_miscounted(step, @settings)
   if is_miscounted { @reference.doubt_phase() }
 
   spec origin = @heard().origin
@@ -456,6 +470,24 @@ fn Driver.read_pulses(edit self, frame: Frame) -> Ended? {
   if is_miscounted { @reference.doubt_phase() }
   @latest = current
   Ended { check: previous, step: try step }
+}
+
+fn Driver.read_backup(edit self, main: Ended?, frame: Frame) {
+  @backup.read_pulses(Passage {
+    from: main?.check.start else frame.start,
+    to: frame.start,
+    trim: frame.trim,
+    step: main?.step,
+    is_miscounted: was_miscounted(main?.step, @settings),
+  })
+
+  @backup.compare(@reference)
+}
+
+// If a very big change of trim came late in a frame, that frame is miscounted, and the loop would
+// take it for a change of rate.
+fn was_miscounted(step: Step?, settings: Settings) -> Bool {
+  step is some(found) and found.slack > 2 * max_jitter(settings)
 }
 
 // What the pulses show of the frame that ended as `next` began.

@@ -10,6 +10,7 @@ type ScriptedCamera {
   trim: Trim = 0,
   extra_lines: Int = 0,
   pulses: Deque<u64> = Deque(),
+  backup_pulses: Deque<u64> = Deque(),
 }
 
 ScriptedCamera is Camera {
@@ -18,6 +19,10 @@ ScriptedCamera is Camera {
   fn set_trim(edit self, trim: Trim) { @trim = trim }
   fn set_format(edit self, format: Format) { @format = format }
   fn set_extra_lines(edit self, lines: Int) { @extra_lines = lines }
+}
+
+ScriptedCamera is BackupInput {
+  fn next_backup_pulse(edit self) -> u64? { @backup_pulses.pop_front() }
 }
 
 type Bench { driver: Driver, camera: ScriptedCamera = ScriptedCamera {} }
@@ -269,4 +274,52 @@ test "a flood of pulses doesn't hold the driver up" {
   var bench = Bench.new()
   expect bench.run(1, List.filled(1000, u64(5))) == :no_reference
   expect bench.camera.pulses.size == 1000 - max_pulses_per_frame
+}
+
+fn Bench.call_with_backup(edit self) -> Status {
+  with Camera, BackupInput = edit @camera { @driver.on_frame_with_backup() }
+}
+
+// The same as `run`, for a camera with two inputs. Returns the backup's state too.
+fn Bench.run_both(edit self, frames: Int, main: [u64], backup: [u64]) -> (Status, BackupState) {
+  for _ in 0..frames {
+    for pulse in main { @camera.pulses.push_back(@camera.start +% pulse) }
+    for pulse in backup { @camera.backup_pulses.push_back(@camera.start +% pulse) }
+    @camera.start = @camera.start +% frame_ns
+    (@camera.trim, @camera.extra_lines) = (0, 0)
+    _ = @call_with_backup()
+  }
+
+  (@driver.status, @driver.backup_state())
+}
+
+const ms: u64 = 1_000_000
+
+test "the backup is absent with no second input, and once that has been silent for a second" {
+  var bench = locked_bench()
+  expect bench.driver.backup_state() == :absent
+  expect bench.run_both(5, [0], []) == (:locked, :absent)
+  expect bench.run_both(1, [0], [ms]) == (:locked, :measuring)
+  expect bench.run_both(24, [0], []) == (:locked, :measuring)
+  expect bench.run_both(1, [0], []) == (:locked, :absent)
+}
+
+test "a backup in another format is mismatched, and that's forgotten when it's unplugged" {
+  var bench = locked_bench()
+  expect bench.run_both(2, [0], [ms, 21 * ms]) == (:locked, :mismatched)
+  expect bench.driver.format() == :fps_25
+  expect bench.run_both(25, [0], []) == (:locked, :absent)
+  expect bench.run_both(1, [0], [ms]) == (:locked, :measuring)
+}
+
+test "a backup alone gives neither a format nor a lock" {
+  var bench = Bench.new()
+  expect bench.run_both(500, [], [0]) == (:no_reference, :measuring)
+  expect bench.driver.format() is none
+}
+
+test "a flood on the backup doesn't hold the driver up" {
+  var bench = locked_bench()
+  expect bench.run_both(1, [0], List.filled(1000, u64(5))).0 == :locked
+  expect bench.camera.backup_pulses.size == 1000 - max_pulses_per_frame
 }

@@ -10,6 +10,9 @@ import ./tracker { Time, stray_margin_ns }
 // Timestamps that are further apart than this, which is many frames, can't be related.
 const max_gap_ns = 500_000_000
 
+// Noise on a cable mustn't keep the driver reading forever. Any more wait for the next frame.
+pub const max_pulses_per_frame = 64
+
 // The driver is called, and so sets the trim, up to this long after a frame begins.
 pub const max_latency_ns = 1_000_000
 
