@@ -1,16 +1,19 @@
-// A simulated studio: a reference, and cameras that each have a cable and a driver. It knows the
-// true time, so it can say how far out each camera really is. A run is repeated exactly by its
-// seed.
+// A simulated studio: a reference, perhaps a backup, and cameras that each have cables and a
+// driver. It knows the true time, so it can say how far out each camera really is. A run is
+// repeated exactly by its seed.
 
 pub module
 
 import random
-import ./genlock { CableDelay, Camera, Driver, Format, Settings, Status, Trim }
+import ./genlock {
+  BackupInput, BackupState, CableDelay, Camera, Driver, Format, Settings, Status, Trim,
+}
 import ./sim/camera as hardware { SimulatedCamera, ns, second }
 import ./sim/generator { Generator }
 
 pub type CrystalError = hardware.CrystalError
 pub type Resolution = hardware.Resolution
+pub type Input = hardware.Input
 pub type Percent = Int where 0 <= it <= 100
 pub type Latency = Duration where 0s <= it <= 10ms
 pub type EchoDelay = Int where 1 <= it <= 1_000_000
@@ -34,6 +37,9 @@ pub data CameraSetup {
 
   // Each pulse's timestamp is rounded down to a multiple of this.
   resolution_ns: Resolution = 1,
+
+  // Whether it has a second input, on a cable of `settings.backup_cable_delay_ns`.
+  has_backup: Bool = false,
 }
 
 // What goes wrong on the cables. Each camera's cable has its own luck.
@@ -59,23 +65,36 @@ pub data Reading {
   trim: Trim,
   extra_lines: Int,
 
-  // How late the frame really began, against the reference.
+  // How late the frame really began, against the main reference, even while that's stopped.
   error_ns: Int,
+  backup: BackupState = :absent,
 }
 
 pub type Studio {
+  // These are for the main's cables and the backup's. Losing every pulse stops that input.
   pub noise: Noise = Noise {},
+  pub backup_noise: Noise = Noise {},
   now: i128 = 0,
   generator: Generator,
+  backup: Generator? = none,
   rigs: List<Rig> = [],
-  rng: random.Rng,
 
-  // Echoes draw on this, so that a seed has the same luck whether or not its cables ring.
-  echo_rng: random.Rng,
+  // These are apart, so that a seed gives the same main pulses whatever the backup does.
+  luck: Luck,
+  backup_luck: Luck,
 }
 
+// Echoes have their own, so that a seed has the same luck whether or not its cables ring.
+type Luck { pulses: random.Rng, echoes: random.Rng }
+
+fn Luck.new(seed: Int) -> Luck { Luck { pulses: random.new(seed), echoes: random.new(~seed) } }
+
 pub fn Studio.new(format: Format, seed: Int = 0) -> Studio {
-  Studio { generator: Generator.new(format, 0), rng: random.new(seed), echo_rng: random.new(~seed) }
+  Studio {
+    generator: Generator.new(format, 0),
+    luck: Luck.new(seed),
+    backup_luck: Luck.new(seed ^ (1 << 62)),
+  }
 }
 
 // Switches a camera on, off air. Its first frame begins now.
@@ -86,7 +105,12 @@ pub fn Studio.add_camera(edit self, setup: CameraSetup = CameraSetup {}) -> Came
       setup.format, limits, setup.crystal_ppb, @now, setup.counter, setup.resolution_ns,
     ),
     driver: Driver.new(setup.settings, is_on_air: false),
-    cable_delay: ns * (setup.real_delay_ns else setup.settings.cable_delay_ns),
+    main: Cable { delay: ns * (setup.real_delay_ns else setup.settings.cable_delay_ns) },
+    backup: if setup.has_backup {
+      Cable { delay: ns * setup.settings.backup_cable_delay_ns }
+    } else {
+      none
+    },
     latency: span(setup.latency),
   })
 
@@ -94,6 +118,10 @@ pub fn Studio.add_camera(edit self, setup: CameraSetup = CameraSetup {}) -> Came
 }
 
 pub fn Studio.status(self, camera: CameraId) -> Status { @rigs[camera].driver.status }
+
+pub fn Studio.backup_state(self, camera: CameraId) -> BackupState {
+  @rigs[camera].driver.backup_state()
+}
 
 // Puts one camera on air, whether or not it's safe, and takes the others off.
 pub fn Studio.cut_to(edit self, camera: CameraId) {
@@ -116,16 +144,46 @@ pub fn Studio.move_reference(edit self, later_ns: Int) {
   @generator = Generator.new(@generator.format, next_pulse)
 }
 
-// Sends a stray pulse down every cable.
-pub fn Studio.send_stray(edit self) {
-  for edit rig in @rigs { rig.send(@now, 0) }
+// Starts a backup generator, in place of any other. One of its beats is `offset_ns` after the
+// main's next pulse, and it runs `fast_ppb` faster than its format.
+pub fn Studio.start_backup(edit self, format: Format, offset_ns: Int, fast_ppb: CrystalError = 0) {
+  period = Generator.new(format, 0, fast_ppb).period()
+  wait = (@generator.next_pulse() + ns * offset_ns - @now).floor_mod(period)
+  @backup = Generator.new(format, @now + wait, fast_ppb)
 }
 
-// Sends a stray pulse down every cable, this long before the reference's next pulse.
-pub fn Studio.send_stray_before_pulse(edit self, lead_ns: Size) {
-  sent = @generator.next_pulse() - ns * lead_ns
+// Moves the backup this much later, from its next pulse on. It's negative to move it earlier.
+pub fn Studio.move_backup(edit self, later_ns: Int) {
+  backup = @backup else panic("no backup has been started")
+  next_pulse = backup.next_pulse() + ns * later_ns
+  if next_pulse < @now { panic("that moment has passed") }
+  @backup = Generator.new(backup.format, next_pulse, backup.fast_ppb)
+}
+
+// Gives one camera's cable its own noise, or with none the studio's again.
+pub fn Studio.set_noise(edit self, camera: CameraId, input: Input, take noise: Noise?) {
+  edit cable = @rigs[camera].cable_to(input) else panic("that camera has no second input")
+  cable.noise = noise
+}
+
+// Sends a stray pulse down every cable to that input, or just one camera's.
+pub fn Studio.send_stray(edit self, input: Input = :main, camera: CameraId? = none) {
+  for id in 0..@rigs.size {
+    if id == (camera else id) { @rigs[id].send(input, @now, 0) }
+  }
+}
+
+// Sends a stray pulse down every cable to that input, this long before its next pulse.
+pub fn Studio.send_stray_before_pulse(edit self, lead_ns: Size, input: Input = :main) {
+  generator = if input is :main {
+    @generator
+  } else {
+    @backup else panic("no backup has been started")
+  }
+
+  sent = generator.next_pulse() - ns * lead_ns
   if sent < @now { panic("that moment has passed") }
-  for edit rig in @rigs { rig.send(sent, 0) }
+  for edit rig in @rigs { rig.send(input, sent, 0) }
 }
 
 // Changes a camera's crystal, as warming up does.
@@ -151,27 +209,45 @@ pub fn Studio.run(edit self, duration: Duration) {
 pub fn Studio.watch(edit self, duration: Duration, see: fn(Reading)) {
   end = @now + span(duration)
   while @now < end {
-    @now = min(end, @generator.next_pulse())
+    (main_due, backup_due) = (@generator.next_pulse(), @backup?.next_pulse())
+    @now = min(end, min(main_due, backup_due else end))
     for id in 0..@rigs.size {
       while @rigs[id].run_until(@now) { see(@reading(id)) }
     }
 
-    if @now == @generator.next_pulse() { @send_pulse() }
+    if @now == main_due {
+      send_pulse(edit @generator, :main, @noise, edit @luck, edit @rigs)
+    }
+
+    if backup_due == @now and edit @backup is some(backup) {
+      send_pulse(edit backup, :backup, @backup_noise, edit @backup_luck, edit @rigs)
+    }
   }
 }
 
-fn Studio.send_pulse(edit self) {
-  @generator.send()
-  frame_ns = Int((@generator.next_pulse() - @now) / ns)
-  for edit rig in @rigs {
-    if @rng.below(100) >= @noise.lost_percent {
-      rig.send(@now, @rng.between(-@noise.jitter_ns, @noise.jitter_ns))
-      for echo_ns in @noise.echoes_ns {
-        rig.send(@now + ns * echo_ns, @echo_rng.between(-@noise.jitter_ns, @noise.jitter_ns))
+fn send_pulse(
+  edit generator: Generator,
+  input: Input,
+  usual: Noise,
+  edit luck: Luck,
+  edit rigs: [Rig],
+) {
+  now = generator.next_pulse()
+  generator.send()
+  frame_ns = Int((generator.next_pulse() - now) / ns)
+  for edit rig in rigs {
+    edit cable = rig.cable_to(input) else continue
+    noise = cable.noise else usual
+    if luck.pulses.below(100) >= noise.lost_percent {
+      cable.send(now, luck.pulses.between(-noise.jitter_ns, noise.jitter_ns))
+      for echo_ns in noise.echoes_ns {
+        cable.send(now + ns * echo_ns, luck.echoes.between(-noise.jitter_ns, noise.jitter_ns))
       }
     }
 
-    if @rng.below(100) < @noise.stray_percent { rig.send(@now + ns * @rng.below(frame_ns), 0) }
+    if luck.pulses.below(100) < noise.stray_percent {
+      cable.send(now + ns * luck.pulses.below(frame_ns), 0)
+    }
   }
 }
 
@@ -185,32 +261,49 @@ fn Studio.reading(self, id: CameraId) -> Reading {
     trim: rig.camera.trim,
     extra_lines: rig.camera.extra_lines,
     error_ns: Int(@generator.lateness(rig.camera.frame_began) / ns),
+    backup: rig.driver.backup_state(),
   }
 }
 
 fn span(duration: Duration) -> i128 { second / 1_000_000 * duration.micros() }
 
-// A camera with its cable and its driver.
+// A camera with its cables and its driver.
 type Rig {
   camera: SimulatedCamera,
   driver: Driver,
-  cable_delay: i128,
+  main: Cable,
+  backup: Cable?,
   latency: i128,
-
-  // The pulses on their way, soonest first.
-  cable: List<Pulse> = [],
   call_at: i128? = none,
   calls_to_miss: Size = 0,
 }
 
+type Cable {
+  delay: i128,
+
+  // The pulses on their way, soonest first.
+  pulses: List<Pulse> = [],
+
+  // Its own noise, in place of the studio's.
+  noise: Noise? = none,
+}
+
 type Pulse { arrives: i128, jitter_ns: Int }
 
-fn Rig.send(edit self, sent: i128, jitter_ns: Int) {
-  arrives = sent + @cable_delay
-  @cable.insert(@cable.partition_point(pulse => pulse.arrives <= arrives), Pulse {
-    arrives,
-    jitter_ns,
-  })
+fn Cable.send(edit self, sent: i128, jitter_ns: Int) {
+  arrives = sent + @delay
+  at = @pulses.partition_point(pulse => pulse.arrives <= arrives)
+  @pulses.insert(at, Pulse { arrives, jitter_ns })
+}
+
+fn Cable.next_arrival(self) -> i128? { @pulses.first()?.arrives }
+
+fn Rig.cable_to(self, input: Input) -> edit Cable? {
+  if input is :main { @main } else { try @backup }
+}
+
+fn Rig.send(edit self, input: Input, sent: i128, jitter_ns: Int) {
+  if edit @cable_to(input) is some(cable) { cable.send(sent, jitter_ns) }
 }
 
 fn Rig.set_on_air(edit self, is_on_air: Bool) {
@@ -230,14 +323,20 @@ fn Rig.check_for_misuse(self) {
 // Runs until that time, or until the driver has been called. Returns whether it was.
 fn Rig.run_until(edit self, time: i128) -> Bool {
   loop {
-    next = min(time, min(@call_at else time, @cable.first()?.arrives else time))
+    arrival = min(@main.next_arrival() else time, @backup?.next_arrival() else time)
+    next = min(time, min(@call_at else time, arrival))
     if @camera.run_until(next) {
       if @calls_to_miss > 0 { @calls_to_miss -= 1 } else { @call_at = @camera.now + @latency }
-    } else if @cable.first()?.arrives == next {
-      @camera.receive_pulse(@cable.remove(0).jitter_ns)
+    } else if @main.next_arrival() == next {
+      @camera.receive_pulse(@main.pulses.remove(0).jitter_ns)
+    } else if edit @backup is some(cable) and cable.next_arrival() == next {
+      @camera.receive_pulse(cable.pulses.remove(0).jitter_ns, :backup)
     } else if @call_at == next {
       @call_at = none
-      _ = with Camera = edit @camera { @driver.on_frame() }
+      _ = with Camera, BackupInput = edit @camera {
+        if @backup is none { @driver.on_frame() } else { @driver.on_frame_with_backup() }
+      }
+
       @check_for_misuse()
       return true
     } else {

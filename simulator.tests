@@ -50,7 +50,7 @@ test "a seed repeats its run" {
 
 // How long after the first pulse that's on a camera's cable each of them arrives.
 fn Studio.on_cable_ns(self) -> List<Int> {
-  cable = @rigs[0].cable
+  cable = @rigs[0].main.pulses
   cable.map(pulse => Int((pulse.arrives - cable[0].arrives) / ns))
 }
 
@@ -82,4 +82,78 @@ test "the reference can be moved by less than a microsecond" {
   var studio = before_a_pulse()
   studio.move_reference(later_ns)
   expect readings(edit studio, 50ms).map(reading => reading.error_ns) == [-later_ns, -later_ns]
+}
+
+// Two cameras with two inputs each, at 39 ms. Their drivers aren't called, so pulses stay queued.
+fn with_two_inputs() -> Studio {
+  var studio = Studio.new(:fps_25)
+  studio.run(39ms)
+  for _ in 0..2 {
+    setup = CameraSetup { settings: Settings { backup_cable_delay_ns: 1200 }, has_backup: true }
+    studio.miss_calls(studio.add_camera(setup), 1000)
+  }
+
+  studio
+}
+
+// Empties one of a camera's queues. Its times count from when the camera was switched on.
+fn Studio.received_ns(edit self, camera: CameraId, input: Input) -> List<u64> {
+  var times = List<u64>()
+  with Camera, BackupInput = edit @rigs[camera].camera {
+    loop {
+      pulse = if input is :main { Camera.next_pulse() } else { BackupInput.next_backup_pulse() }
+      times.push(pulse else break)
+    }
+  }
+
+  times
+}
+
+test "a backup has its own offset, format, rate and cable" {
+  (format, offset_ns, fast_ppb, times) = each<(Format, Int, CrystalError, List<u64>)>(
+    (:fps_25, 2_000_000, 0, [3_001_200, 43_001_200]),
+    (:fps_25, -7_000_000, 0, [34_001_200]),
+    (:fps_50, 0, 0, [1_001_200, 21_001_200, 41_001_200]),
+    (:fps_25, 0, 1000, [1_001_200, 41_001_160]),
+  )
+
+  var studio = with_two_inputs()
+  studio.start_backup(format, offset_ns, fast_ppb)
+  studio.run(50ms)
+  expect studio.received_ns(0, :backup) == times
+  expect studio.received_ns(0, :main) == [1_000_000, 41_000_000]
+}
+
+test "a backup can be moved, and a stray aimed just before its pulse" {
+  var studio = with_two_inputs()
+  studio.start_backup(:fps_25, 0)
+  studio.move_backup(5000)
+  studio.send_stray_before_pulse(390, :backup)
+  studio.run(2ms)
+  expect studio.received_ns(0, :backup) == [1_005_810, 1_006_200]
+}
+
+test "each input can be stopped or spoiled for one camera" {
+  (input, other) = each((Input.main, Input.backup), (:backup, :main))
+  var studio = with_two_inputs()
+  studio.start_backup(:fps_25, 0)
+  studio.set_noise(0, input, Noise { lost_percent: 100 })
+  studio.send_stray(input, camera: 1)
+  studio.run(2ms)
+  expect studio.received_ns(0, input).size == 0 and studio.received_ns(0, other).size == 1
+  expect studio.received_ns(1, input).size == 2 and studio.received_ns(1, other).size == 1
+  studio.set_noise(0, input, none)
+  studio.run(40ms)
+  expect studio.received_ns(0, input).size == 1
+}
+
+test "a stopped backup is absent, and a camera with one input never has one" {
+  var studio = Studio.new(:fps_25)
+  studio.start_backup(:fps_25, 1_000_000)
+  for has_backup in [true, false] { _ = studio.add_camera(CameraSetup { has_backup }) }
+  studio.run(1s)
+  expect studio.backup_state(0) == :measuring and studio.backup_state(1) == :absent
+  studio.backup_noise.lost_percent = 100
+  studio.run(1100ms)
+  expect readings(edit studio, 1s).all(reading => reading.backup == :absent)
 }

@@ -37,6 +37,9 @@ pub data Settings {
   // On air, the clock is aimed at most this far from the reference's rate.
   on_air_pull_ppb: Pull = 10_000,
   limits: Limits = Limits {},
+
+  // The delay of the cable to the second input, if the camera has one.
+  backup_cable_delay_ns: CableDelay = 0,
 }
 
 // What the camera's hardware can do.

@@ -1,13 +1,13 @@
 // A simulated camera. It shares no arithmetic with the driver, so that it can judge it, and it
 // notes if the driver asks for something that would damage the picture.
 
-import ../genlock { Camera, Format, Frame, Limits, Trim }
+import ../genlock { BackupInput, Camera, Format, Frame, Limits, Trim }
 
 // The simulation counts in femtoseconds.
 pub const ns: i128 = 1_000_000
 pub const second: i128 = 1_000_000_000 * ns
 
-const billion: i128 = 1_000_000_000
+pub const billion: i128 = 1_000_000_000
 
 // Pulses that arrive while the queue is this full are lost.
 const queue_size = 32
@@ -17,6 +17,8 @@ pub type CrystalError = Int where -1_000_000 <= it <= 1_000_000
 
 // How many nanoseconds apart the timestamps are that a pulse can get.
 pub type Resolution = Int where 1 <= it <= 1_000_000
+
+pub type Input = main | backup
 
 // The camera notes these and doesn't panic, since it's called by a driver that mustn't.
 pub type Misuse = lines_on_air | format_on_air | too_many_lines | trim_out_of_range
@@ -42,6 +44,7 @@ pub type SimulatedCamera {
   // What the count has been rounded down by, so that it doesn't depend on how often it's stopped.
   spare: i128 = 0,
   pulses: Deque<u64> = Deque(),
+  backup_pulses: Deque<u64> = Deque(),
 }
 
 // The camera is switched on at `now`, and begins a frame, with its timestamps at `counter`.
@@ -91,10 +94,11 @@ pub fn SimulatedCamera.run_until(edit self, time: i128) -> Bool {
 }
 
 // A pulse arrives now, and noise on its edge moves its timestamp by `jitter_ns`.
-pub fn SimulatedCamera.receive_pulse(edit self, jitter_ns: Int) {
+pub fn SimulatedCamera.receive_pulse(edit self, jitter_ns: Int, input: Input = :main) {
   stamp = @count / ns + jitter_ns
-  if @pulses.size < queue_size {
-    @pulses.push_back(u64.wrap(stamp - stamp.floor_mod(@resolution_ns)))
+  edit queue = if input is :main { @pulses } else { @backup_pulses }
+  if queue.size < queue_size {
+    queue.push_back(u64.wrap(stamp - stamp.floor_mod(@resolution_ns)))
   }
 }
 
@@ -128,4 +132,8 @@ pub SimulatedCamera is Camera {
 
     @extra_lines = lines
   }
+}
+
+pub SimulatedCamera is BackupInput {
+  fn next_backup_pulse(edit self) -> u64? { @backup_pulses.pop_front() }
 }
