@@ -113,6 +113,9 @@ pub fn Driver.format(self) -> Format? { @reference.format() }
 
 pub fn Driver.backup_state(self) -> BackupState { @backup.state() }
 
+// How late the backup generator is against the main, once it's ready. It's within half a frame.
+pub fn Driver.backup_offset_ns(self) -> Int? { @backup.offset_ns() }
+
 // Call this before the switcher cuts to the camera. It cancels any step that's under way.
 pub fn Driver.go_on_air(edit self) uses Camera {
   claim identical(self, Driver { ..old self, is_on_air: true })
@@ -473,7 +476,7 @@ fn Driver.read_pulses(edit self, frame: Frame) -> Ended? {
 }
 
 fn Driver.read_backup(edit self, main: Ended?, frame: Frame) {
-  @backup.read_pulses(Passage {
+  sighting = @backup.read_pulses(Passage {
     from: main?.check.start else frame.start,
     to: frame.start,
     trim: frame.trim,
@@ -481,7 +484,21 @@ fn Driver.read_backup(edit self, main: Ended?, frame: Frame) {
     is_miscounted: was_miscounted(main?.step, @settings),
   })
 
-  @backup.compare(@reference)
+  is_main_good = main is some(ended) and @is_good(ended, @reference, frame)
+  @backup.compare(@reference, main?.check, sighting, is_locked: is_main_good and @status.is_safe)
+  @backup.follow(@reference)
+}
+
+// Whether a frame's pulse would keep the camera locked, or else count toward its lock.
+fn Driver.is_good(self, ended: Ended, reference: Reference, frame: Frame) -> Bool {
+  tracker = reference.tracker else return false
+  position = steering.position(tracker, @settings.cable_delay_ns)
+  if frame.format != tracker.format or not is_close(position, @settings) { return false }
+  if measure(ended, frame, position, @settings) is not :within { return false }
+
+  evidence = @evidence.after(ended.step, ended.check.lateness(@settings.tolerance_ns))
+  miscount_ns = ended.check.miscount_ns(frame.trim, position.matching_trim)
+  not @status.is_safe or is_surely_within(evidence, miscount_ns, @settings)
 }
 
 // If a very big change of trim came late in a frame, that frame is miscounted, and the loop would

@@ -323,3 +323,36 @@ test "a flood on the backup doesn't hold the driver up" {
   expect bench.run_both(1, [0], List.filled(1000, u64(5))).0 == :locked
   expect bench.camera.backup_pulses.size == 1000 - max_pulses_per_frame
 }
+
+// The backup's generator is 1 ms late, and the main's cable is the longer.
+fn ready_bench() -> Bench {
+  var bench = Bench.new(Settings { cable_delay_ns: 700, backup_cable_delay_ns: 200 })
+  expect bench.run_both(120, [700], [ms + 200]) == (:locked, :ready)
+  expect bench.driver.backup_offset_ns() == 1_000_000
+  bench
+}
+
+test "only frames with both pulses count toward ready, and a lost one doesn't restart that" {
+  var bench = locked_bench()
+
+  // It takes four pulses to find the backup's beat, and a frame more to look for it there.
+  _ = bench.run_both(5, [0], [ms])
+  for _ in 0..99 {
+    _ = bench.run_both(1, [0], [ms])
+    _ = bench.run_both(1, [0], [])
+  }
+
+  expect bench.run_both(1, [], [ms]) == (:coasting, :measuring)
+  expect bench.driver.backup_offset_ns() is none
+  expect bench.run_both(1, [0], [ms]) == (:locked, :ready)
+}
+
+test "a backup that falls silent, or has only strays, for a second is measured afresh" {
+  has_strays = each(false, true)
+  var bench = ready_bench()
+  expect bench.run_both(24, [700], []) == (:locked, :ready)
+  _ = bench.run_both(1, [700], if has_strays { [9 * ms] } else { [] })
+  expect bench.driver.backup_state() == if has_strays { :measuring } else { :absent }
+  expect bench.run_both(100, [700], [ms + 200]) == (:locked, :measuring)
+  expect bench.run_both(5, [700], [ms + 200]) == (:locked, :ready)
+}

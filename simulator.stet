@@ -68,6 +68,7 @@ pub data Reading {
   // How late the frame really began, against the main reference, even while that's stopped.
   error_ns: Int,
   backup: BackupState = :absent,
+  backup_offset_ns: Int? = none,
 }
 
 pub type Studio {
@@ -262,6 +263,7 @@ fn Studio.reading(self, id: CameraId) -> Reading {
     extra_lines: rig.camera.extra_lines,
     error_ns: Int(@generator.lateness(rig.camera.frame_began) / ns),
     backup: rig.driver.backup_state(),
+    backup_offset_ns: rig.driver.backup_offset_ns(),
   }
 }
 

@@ -1,11 +1,16 @@
 // The camera's second input, which has a reference of its own.
+//
+// Once its offset is known, each of its pulses is moved to where the main's would have been, and so
+// can check a frame just as the main's does.
 
 import ./echoes { EchoFilter }
 import ./evidence { Step }
 import ./format as formats { ticks_per_ns, ticks_per_second }
+import ./meter { Meter, Offset }
 import ./reference { Reference }
 import ./settings { Settings, Trim }
-import ./timestamps { max_pulses_per_frame }
+import ./timestamps { FrameCheck, max_pulses_per_frame }
+import ./tracker { Time, Tracker, stray_margin_ns }
 
 pub type State = absent | measuring | ready | mismatched | in_use
 
@@ -22,15 +27,25 @@ pub data Passage {
   is_miscounted: Bool,
 }
 
+// A frame, checked against the backup's pulses less this offset.
+pub data Sighting { check: FrameCheck, offset: Offset }
+
 pub type Backup {
   settings: Settings,
   reference: Reference,
   echoes: EchoFilter = EchoFilter {},
+  meter: Meter,
 
   // The pulses that have been taken from the camera, and are waiting for the frame's start.
   inbox: [u64; max_pulses_per_frame] = [0; max_pulses_per_frame],
   waiting: Int where 0 <= it <= max_pulses_per_frame = 0,
+
+  // The frame that was in progress at the last call.
+  latest: Sighting? = none,
+
+  // Since any pulse, and since one that was on the backup's beat.
   since_pulse: Wait = ticks_per_second,
+  since_beat: Wait = ticks_per_second,
   is_other_format: Bool = false,
 }
 
@@ -38,17 +53,36 @@ pub type Backup {
 type Wait = Int where 0 <= it <= ticks_per_second
 
 pub fn Backup.new(settings: Settings) -> Backup {
-  Backup { settings, reference: Reference.new(settings.tolerance_ns * ticks_per_ns) }
+  tolerance = settings.tolerance_ns * ticks_per_ns
+  Backup { settings, reference: Reference.new(tolerance), meter: Meter.new(tolerance) }
 }
 
 pub fn Backup.state(self) -> State {
-  if @is_absent() { :absent } else if @is_other_format { :mismatched } else { :measuring }
+  if @is_absent() {
+    :absent
+  } else if @is_ready() {
+    :ready
+  } else if @is_other_format or @meter.is_drifting {
+    :mismatched
+  } else {
+    :measuring
+  }
 }
+
+pub fn Backup.is_ready(self) -> Bool { @meter.is_ready() }
 
 fn Backup.is_absent(self) -> Bool { @since_pulse == ticks_per_second }
 
 // Whether there's nothing to do, as on a camera with one input.
-pub fn Backup.is_idle(self) -> Bool { @waiting == 0 and @is_absent() }
+pub fn Backup.is_idle(self) -> Bool { @waiting == 0 and @is_absent() and not @is_ready() }
+
+pub fn Backup.offset_ns(self) -> Int? {
+  if not @is_ready() { return none }
+
+  // One of about half a frame is kept on one side, even if it's measured as just over.
+  period = formats.period(try @reference.format())
+  ((try @meter.offset + period / 2).floor_mod(period) - period / 2) / ticks_per_ns
+}
 
 // Keeps the pulses that `next_pulse` gives, until it has no more or there's no room.
 pub fn Backup.collect(edit self, next_pulse: fn() -> u64?) {
@@ -60,38 +94,134 @@ pub fn Backup.collect(edit self, next_pulse: fn() -> u64?) {
   }
 }
 
-// Passes the waiting pulses to the backup's reference, under the same rules as the main's.
-pub fn Backup.read_pulses(edit self, passage: Passage) {
-  if passage.step is none { @reference.forget_timing() }
-  if passage.is_miscounted { @reference.doubt_phase() }
+// Passes the waiting pulses to the backup's reference, under the same rules as the main's. Returns
+// what they show of the frame that just ended, if there was an offset to look for them by.
+pub fn Backup.read_pulses(edit self, passage: Passage) -> Sighting? {
+  var previous = @latest.take()
+  if passage.step is none {
+    @reference.forget_timing()
+    previous = none
+  }
 
+  if @meter.offset is some(offset) {
+    check = FrameCheck.new(passage.to, @settings.cable_delay_ns, passage.trim)
+    @latest = Sighting { check, offset }
+  }
+
+  if passage.is_miscounted { @reference.doubt_phase() }
   for i in 0..@waiting {
     pulse = @inbox[i]
-    if timestamps.untrimmed_ticks(passage.from, pulse, passage.trim) is some(ticks) {
-      if not @echoes.is_echo(pulse, @settings.tolerance_ns) {
-        @reference.hear(ticks)
-      } else {
-        _ = @reference.hear_echo(ticks)
-      }
+    is_echo = @echoes.is_echo(pulse, @settings.tolerance_ns)
+    @echoes = @echoes.after(pulse, passage.to, @settings.tolerance_ns)
+    ticks = timestamps.untrimmed_ticks(passage.from, pulse, passage.trim) else continue
+    if not is_echo { @reference.hear(ticks) } else if not @reference.hear_echo(ticks) { continue }
+
+    loop_now = @reference.tracker else continue
+    if edit previous is some(frame) {
+      frame.hear(pulse, is_echo, loop_now, passage.trim, @settings)
     }
 
-    @echoes = @echoes.after(pulse, passage.to, @settings.tolerance_ns)
+    if edit @latest is some(frame) {
+      frame.hear(pulse, is_echo, loop_now, passage.trim, @settings)
+    }
   }
 
   elapsed = passage.step?.ticks else 0
   @reference.advance(elapsed)
   if passage.is_miscounted { @reference.doubt_phase() }
   @since_pulse = if @waiting > 0 { 0 } else { min(@since_pulse + elapsed, ticks_per_second) }
+  @since_beat = if has_hit(@reference) { 0 } else { min(@since_beat + elapsed, ticks_per_second) }
   @waiting = 0
+  previous
 }
 
-// Weighs the backup against the main, once both have been read.
-pub fn Backup.compare(edit self, main: Reference) {
+// Takes a pulse, or an echo that disputes one. The camera's clock had this trim while it waited.
+fn Sighting.hear(
+  edit self,
+  pulse: u64,
+  is_echo: Bool,
+  tracker: Tracker,
+  trim: Trim,
+  settings: Settings,
+) {
+  untrimmed = lag(@offset, tracker, settings)
+  counted = untrimmed + untrimmed * trim / 1_000_000_000
+  moved = pulse -% u64.wrap((counted + ticks_per_ns / 2).floor_div(ticks_per_ns))
+  if is_echo { @check.dispute(moved) } else { @check.hear(moved) }
+}
+
+// How long after the main's pulse the backup's arrives, by the untrimmed clock.
+fn lag(offset: Offset, tracker: Tracker, settings: Settings) -> Time {
+  cables_ns = settings.backup_cable_delay_ns - settings.cable_delay_ns
+  tracker.by_clock(offset + cables_ns * ticks_per_ns)
+}
+
+fn has_hit(reference: Reference) -> Bool { reference.tracker is some(found) and found.has_hit() }
+
+// Weighs the backup against the main, once both have been read. `is_locked` says that the main's
+// pulse has kept the camera locked through the frame that just ended.
+pub fn Backup.compare(
+  edit self,
+  main: Reference,
+  check: FrameCheck?,
+  sighting: Sighting?,
+  is_locked: Bool,
+) {
   // The next to be plugged in may be another generator.
-  if @is_absent() {
-    @reference = Reference.new(@settings.tolerance_ns * ticks_per_ns)
-  }
+  if @is_absent() { self = Backup.new(@settings) }
 
   @is_other_format =
     main.format() is some(wanted) and @reference.format() is some(found) and found != wanted
+  if @is_other_format { @meter = Meter.new(@settings.tolerance_ns * ticks_per_ns) }
+
+  // Strays alone don't keep it ready.
+  if @since_beat == ticks_per_second { @meter.forget() }
+
+  if main.tracker is some(beat) and @reference.tracker is some(own) and not @is_other_format {
+    if @meter.offset is some(offset) {
+      @look_for_jump(offset, beat, own)
+    } else if is_locked and own.has_hit() {
+      @start_measuring(beat, own)
+    }
+  }
+
+  if check is some(main_check) and sighting is some(seen) {
+    @hear_pair(main_check, seen, is_locked)
+  }
+
+  if @meter.offset is none { @latest = none }
+}
+
+// How much more than `offset` the two loops are apart.
+fn Backup.excess(self, offset: Offset, beat: Tracker, own: Tracker) -> Int {
+  beat.lag_of(own.due - lag(offset, beat, @settings))
+}
+
+fn Backup.start_measuring(edit self, beat: Tracker, own: Tracker) {
+  // The first guess is by the camera's clock, and the second takes out its error.
+  rough = Offset.of(@excess(0, beat, own)) else return
+  @meter.start(Offset.of(rough + @excess(rough, beat, own)) else return)
+}
+
+// The two loops are brought together in every frame. So they only part by much when four pulses in
+// a row have started one somewhere else, and by up to its window when it has learned from a stray.
+fn Backup.look_for_jump(edit self, offset: Offset, beat: Tracker, own: Tracker) {
+  if beat.is_in_doubt() { return }
+  later = @excess(offset, beat, own)
+  limit_ns = @settings.tolerance_ns + if beat.is_new or own.is_new { 0 } else { stray_margin_ns }
+  if later.abs() > limit_ns * ticks_per_ns { @meter.hear_move(later) }
+}
+
+fn Backup.hear_pair(edit self, check: FrameCheck, sighting: Sighting, is_locked: Bool) {
+  main_ns = check.pulse_ns(@settings.tolerance_ns) else return
+  own_ns = sighting.check.pulse_ns(@settings.tolerance_ns) else return
+  seen = Offset.of(sighting.offset + (own_ns - main_ns) * ticks_per_ns) else return
+  @meter.hear_pair(seen, counts: is_locked)
+}
+
+// Has the backup's loop carry on from the main's, so that it's as good as that one.
+pub fn Backup.follow(edit self, main: Reference) {
+  if @meter.offset is some(offset) and main.tracker is some(beat) {
+    @reference.follow(beat, lag(offset, beat, @settings))
+  }
 }

@@ -75,10 +75,10 @@ fn Meter.is_outlier(self, seen: Offset, mean: Offset) -> Bool {
 
 // For when one input has moved against the other, so that the offset is `later` by that many ticks.
 pub fn Meter.hear_move(edit self, later: Int) {
-  // A drift shows as an offset that has crept, or as two moves the same way. It can't hold still
-  // and then make a big one.
+  // A drift shows as an offset that has crept further than jitter explains, or as two moves the
+  // same way. It can't hold still and then make a big one.
   is_jump = @pairs >= 2 * pairs_to_trust and not (-2 * @tolerance <= later <= 2 * @tolerance)
-  has_crept = @pairs > 0 and @offset is some(mean) and 2 * (mean - @anchor).abs() > @tolerance
+  has_crept = @pairs > 0 and @offset is some(mean) and 5 * (mean - @anchor).abs() > 2 * @tolerance
   if not is_jump and (has_crept or later.sign() == @heading) { @is_drifting = true }
   @heading = if is_jump { 0 } else { later.sign() }
   @forget()

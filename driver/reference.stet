@@ -96,6 +96,16 @@ pub fn Reference.advance(edit self, elapsed: Time) {
   if @last_pulse is some(last) { @last_pulse = Time.of(last - elapsed) }
 }
 
+// Takes over the loop of another input in the same format, whose beat is `lead` before this one's.
+pub fn Reference.follow(edit self, other: Tracker, lead: Time) {
+  claim @format() == old @format() and identical(@heard, old @heard)
+
+  if @format() != other.format { return }
+  var own = @tracker else Tracker.unheard(other.format, @tolerance)
+  own.follow(other, lead)
+  @tracker = own
+}
+
 pub fn Reference.doubt_phase(edit self) {
   if edit @tracker is some(current) { current.doubt_phase() }
 }

@@ -69,6 +69,13 @@ pub fn FrameCheck.dispute(edit self, echo: u64) {
   if @nearest_ns is some(nearest) and lateness.abs() < nearest { @is_disputed = true }
 }
 
+// How long after the end of the cable delay its pulse came, unless that was lost.
+pub fn FrameCheck.pulse_ns(self, tolerance_ns: ToleranceNs) -> Int? {
+  nearest = try @nearest_ns
+  if nearest > tolerance_ns + stray_margin_ns or @is_disputed { return none }
+  if @is_frame_late { -nearest } else { nearest }
+}
+
 // How late the frame began, in ticks, if it had a pulse within tolerance.
 pub fn FrameCheck.lateness(self, tolerance_ns: ToleranceNs) -> Offset? {
   nearest = try @nearest_ns

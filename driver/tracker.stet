@@ -10,6 +10,12 @@ import ./lock { CoastFrames }
 // Ticks from the start of the camera's current frame.
 pub type Time = Int where -ticks_per_second <= it <= ticks_per_second
 
+// As far apart as two inputs' pulses can be, with their cables.
+pub type Span = Int where -ticks_per_second / 32 <= it <= ticks_per_second / 32
+
+// When a pulse is due, by a loop or for another input.
+type Beat = Int where -3 * ticks_per_second <= it <= 3 * ticks_per_second
+
 // How far a pulse may be from where it's expected, in ticks, and still be on the beat.
 pub type Tolerance = Int where 0 < it <= 100_000 * ticks_per_ns
 
@@ -56,6 +62,9 @@ pub type Tracker {
   misses: Int where 0 <= it <= misses_to_doubt = 0,
   strays: Int where 0 <= it <= pulses_to_start = 0,
 
+  // Whether it has just been started, and no beat has passed since.
+  pub readonly is_new: Bool = true,
+
   // Pulses in a row that were near the beat, but earlier than jitter can explain.
   early: Int where 0 <= it <= pulses_to_start = 0,
 }
@@ -71,6 +80,9 @@ pub fn Tracker.new(format: Format, period: Period, pulse: Time, tolerance: Toler
 
 // Whether the last few pulses were lost, or came somewhere else.
 pub fn Tracker.is_in_doubt(self) -> Bool { @misses == misses_to_doubt }
+
+// Whether the last beat had a pulse within tolerance.
+pub fn Tracker.has_hit(self) -> Bool { @misses == 0 }
 
 // Whether enough pulses in a row have been off the beat to start another tracker. With any fewer,
 // its first period would be measured across the reference's jump.
@@ -137,6 +149,42 @@ pub fn Tracker.advance(edit self, elapsed: Time) {
   @due -= elapsed
 }
 
+// How many ticks the untrimmed clock counts in this many of the reference's own.
+pub fn Tracker.by_clock(self, span: Span) -> Time {
+  exact = formats.period(@format)
+  span + span / ticks_per_ns * (@period - exact) / (exact / ticks_per_ns)
+}
+
+// How long after its own nearest beat this time is. It's negative if it's before.
+pub fn Tracker.lag_of(self, time: Beat) -> Int {
+  (time - @due + @period / 2).floor_mod(@period) - @period / 2
+}
+
+// Takes over what another input's loop has learned, whose beat is `lead` before this one's. Its
+// count of its own input's misses and strays is kept.
+pub fn Tracker.follow(edit self, other: Tracker, lead: Time) {
+  claim @format == old @format
+
+  // No beat is skipped or passed twice. None is due a second ahead, but any other would do then.
+  near = @due.clamp(-ticks_per_second, ticks_per_second)
+  due = near
+    + (other.due + lead - near + other.period / 2).floor_mod(other.period)
+    - other.period / 2
+  if @nearest is some(offset) {
+    moved = offset + @due - due
+    @nearest = if moved.abs() <= @window() { moved } else { none }
+  }
+
+  (@due, @period) = (due, other.period)
+  (@heard, @error, @silence) = (other.heard, other.error, other.silence)
+}
+
+// A loop for an input whose own pulses haven't shown it a beat.
+pub fn Tracker.unheard(format: Format, tolerance: Tolerance) -> Tracker {
+  period = formats.period(format)
+  Tracker { format, period, due: period / 2, tolerance, misses: misses_to_doubt, is_new: false }
+}
+
 fn Tracker.memory(self) -> Int { min(@heard, max_memory) }
 
 fn Tracker.window(self) -> Offset { @tolerance + stray_margin_ns * ticks_per_ns }
@@ -156,6 +204,7 @@ fn Tracker.pass_beats_before(edit self, now: Time) {
     @due += correction + @period
     @silence = if offset is none { min(@silence + 1, max_memory + 1) } else { 0 }
 
+    @is_new = false
     is_hit = offset is some(late) and late.abs() <= @tolerance
     @misses = if is_hit { 0 } else { min(@misses + 1, misses_to_doubt) }
   }

@@ -132,3 +132,23 @@ test "only an echo that's within tolerance, and no further off than its pulse, d
   expect started().disputes(lead_ns, false, last_echo_ns)
   expect not started().disputes(lead_ns, false, last_echo_ns + 1)
 }
+
+test "a loop that follows another takes its beat and its period, and keeps its own misses" {
+  real = exact + 30 * ns
+  var leader = started(), follower = started()
+  for _ in 0..200 {
+    run_frame(edit leader, real, [0])
+    run_frame(edit follower, real, [])
+  }
+
+  follower.follow(leader, 900 * ns)
+  expect follower.period == leader.period and follower.lag_of(leader.due) == -900 * ns
+  expect follower.is_in_doubt() and not leader.is_in_doubt()
+}
+
+test "following another loop doesn't move a pulse that has been heard" {
+  var follower = started()
+  follower.hear(exact)
+  follower.follow(started(), 300 * ns)
+  expect follower.due == exact + 300 * ns and follower.nearest == -300 * ns
+}

@@ -1,0 +1,127 @@
+// A backup is measured while the main runs.
+
+import genlock { Format }
+import ../simulator { CameraSetup, Input, Noise, Studio }
+import ./helpers { frames, is_in_step, readings }
+import ./two_inputs { behavior, dead, first_lock, generators, is_ready_at, next, ready, setup }
+
+const one_input = CameraSetup { ..setup, has_backup: false }
+
+test "from power on it locks as a twin with one input does, and is ready 100 frames later" (
+  seed: u16,
+) {
+  (format, offset_ns) =
+    each((Format.fps_25, 1_000_000), (:fps_25, 0), (:fps_25, -7_000_000), (:fps_59_94, 8_000_000))
+  var studio = generators(seed, offset_ns, format), twin = copy studio
+  _ = studio.add_camera(setup)
+  _ = twin.add_camera(one_input)
+  seen = readings(edit studio, frames(format, 150))
+  expect behavior(seen) == readings(edit twin, frames(format, 150))
+
+  lock = first_lock(seen)
+  expect seen[lock..lock + 100].all(reading => reading.backup == :measuring)
+  expect seen[lock + 110..].all(reading => is_ready_at(reading, offset_ns))
+}
+
+test "a backup in another format, or that drifts, is mismatched and never stands in" (seed: u16) {
+  (format, fast_ppb) = each(
+    (Format.fps_30, 0),
+    (:fps_50, 0),
+    (:fps_25, 1000),
+    (:fps_25, 250),
+    (:fps_25, -250),
+    (:fps_25, 10_000),
+    (:fps_25, -50_000),
+    (:fps_25, 300_000),
+  )
+
+  var studio = generators(seed)
+  studio.start_backup(format, 1_000_000, fast_ppb)
+  _ = studio.add_camera(setup)
+  seen = next(edit studio, 600)
+  expect seen.all(reading => reading.backup != :ready and reading.backup_offset_ns is none)
+  expect seen[first_lock(seen) + 110..].all(reading => reading.backup == :mismatched)
+
+  studio.noise = dead()
+  after = next(edit studio, 100)
+  expect after[1..26].all(reading => reading.status == :coasting)
+  expect after[26..].all(reading => reading.status == :no_reference)
+}
+
+test "a camera that's switched on with only the backup running has no reference" {
+  var studio = generators(0)
+  studio.noise = dead()
+  _ = studio.add_camera(setup)
+  expect next(edit studio, 500)
+    .all(reading => reading.status == :no_reference and reading.detected_format is none)
+}
+
+test "a backup that moves is measured afresh, and neither that nor a flood touches the camera" (
+  seed: u16,
+) {
+  var studio = generators(seed), twin = copy studio
+  _ = studio.add_camera(setup)
+  _ = twin.add_camera(one_input)
+  var seen = next(edit studio, 200)
+  studio.move_backup(5000)
+  moved = next(edit studio, 130)
+  expect moved[4..100].all(reading => reading.backup == :measuring)
+  expect moved[119..].all(reading => is_ready_at(reading, 1_005_000))
+
+  seen += moved
+  for _ in 0..100 * 50 {
+    studio.send_stray(:backup)
+    seen += readings(edit studio, 400us)
+  }
+
+  expect behavior(seen) == next(edit twin, 200 + 130 + 50)
+}
+
+type Move = Int where 501 <= it <= 9_000_000
+
+test "either input that moves by more than the tolerance is measured afresh" (
+  move_ns: Move,
+  is_earlier: Bool,
+  seed: u16,
+) {
+  // Most of these are near the tolerance, where they're hardest to see.
+  by_ns = (501 + (move_ns - 501) / each(1, 3000, 100_000)) * if is_earlier { -1 } else { 1 }
+  input = each(Input.main, :backup)
+  var studio = ready(seed)
+  if input is :main { studio.move_reference(by_ns) } else { studio.move_backup(by_ns) }
+  seen = next(edit studio, 140)
+  expect seen[5..100].all(reading => reading.backup == :measuring)
+  expect seen[130..].all(
+    reading => is_ready_at(reading, 1_000_000 + if input is :main { -by_ns } else { by_ns })
+  )
+}
+
+test "lost pulses, echoes and strays neither restart the count nor spoil the offset" (seed: u16) {
+  var studio = generators(seed)
+  _ = studio.add_camera(setup)
+  studio.run(3s)
+  noise = Noise { jitter_ns: 20, lost_percent: 30, stray_percent: 10, echoes_ns: [300, 900] }
+  (studio.noise, studio.backup_noise) = (noise, noise)
+
+  // It needs about 40 more frames with both pulses, and half of these have them.
+  studio.run(frames(:fps_25, 140))
+  seen = next(edit studio, 500)
+  expect seen.all(
+    reading => reading.backup_offset_ns is some(found) and (found - 1_000_000).abs() <= 50
+  )
+
+  // A stray in place of a lost pulse may end the lock, as NOTES.md says.
+  expect seen.all(reading => is_in_step(reading) or not reading.status.is_safe)
+}
+
+test "a stray beside a pulse, or in its place, doesn't spoil the backup's offset" (seed: u16) {
+  (lead_ns, lost_percent) = (each(150, 390, 1000, 2400, 10_000), each(0, 100))
+  var studio = generators(seed)
+  _ = studio.add_camera(setup)
+  studio.run(23ms + frames(:fps_25, 60))
+  studio.send_stray_before_pulse(lead_ns, :backup)
+  studio.backup_noise.lost_percent = lost_percent
+  studio.run(frames(:fps_25, 1))
+  studio.backup_noise.lost_percent = 0
+  expect next(edit studio, 100)[60..].all(reading => is_ready_at(reading, 1_000_000))
+}
