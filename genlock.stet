@@ -9,7 +9,7 @@ part claim_terms
 
 import ./driver/backup as backups { Backup, Passage }
 import ./driver/echoes { EchoFilter }
-import ./driver/evidence { Evidence, Margin, Step }
+import ./driver/evidence { Evidence, Margin, Memory, Step, max_memory }
 import ./driver/format as formats { ticks_per_ns }
 import ./driver/lock { Lock, Verdict }
 import ./driver/reference { Reference }
@@ -17,6 +17,7 @@ import ./driver/settings as options
 import ./driver/steering { Position }
 import ./driver/timeline { Timeline, shows_format }
 import ./driver/timestamps { FrameCheck, max_pulses_per_frame }
+import ./driver/tracker { Tracker }
 
 pub type Format = formats.Format
 pub type Settings = options.Settings
@@ -82,6 +83,9 @@ pub type Driver {
   backup: Backup,
   evidence: Evidence = Evidence.new(),
   lock: Lock = :seeking(0),
+
+  // For how many more of the main's pulses the evidence may still rest on one of the backup's.
+  backup_evidence: Memory = 0,
 
   // The frame that was in progress at the last call. Its pulse mostly arrives after that call.
   latest: FrameCheck? = none,
@@ -264,8 +268,8 @@ pub fn Driver.on_frame(edit self) -> Status uses Camera {
   // A second call in one frame mustn't count toward the lock, or take a second step.
   if @latest?.start == frame.start { return @status }
 
-  ended = @read_pulses(frame)
-  if not @backup.is_idle() { @read_backup(ended, frame) }
+  main = @read_pulses(frame)
+  ended = if @backup.is_idle() { main } else { @choose_input(main, frame) }
   if @judge(ended, frame) is some(position) and @reference.tracker is some(tracker) {
     @correct(frame, tracker.format, position)
   }
@@ -282,6 +286,7 @@ fn Driver.judge(edit self, ended: Ended?, frame: Frame) -> Position? {
     ..old self,
     status: @status,
     evidence: @evidence,
+    backup_evidence: @backup_evidence,
     lock: @lock,
     verdicts: @verdicts,
   })
@@ -326,6 +331,7 @@ fn Driver.judge(edit self, ended: Ended?, frame: Frame) -> Position? {
   // A big change of trim leaves so much doubt that it's better to start again after it.
   if ended is some(last) and last.step.slack <= max_jitter(@settings) / 2 {
     @evidence.add(last.step, last.check.lateness(@settings.tolerance_ns))
+    @backup_evidence = @backup_evidence_after(last)
   } else {
     @evidence = Evidence.new()
   }
@@ -346,8 +352,9 @@ fn Driver.judge(edit self, ended: Ended?, frame: Frame) -> Position? {
   if seems_in_step and ended is some(last) {
     verdict = measure(last, frame, position, @settings)
     miscount_ns = last.check.miscount_ns(frame.trim, position.matching_trim)
-    is_sure = is_surely_within(@evidence, miscount_ns, @settings)
-    max_coast = tracker.coast_limit(@settings.coast_frames, position.lateness)
+    doubt = offset_doubt(@backup_evidence > 0, @settings)
+    is_sure = is_surely_within(@evidence, miscount_ns, doubt, @settings)
+    max_coast = tracker.coast_limit(@settings.coast_frames, position.lateness.abs() + doubt)
     for done in 0..last.step.frames {
       invariant @verdicts == old @verdicts + List.filled(done, verdict)
       invariant lock.is_earned(@lock, @verdicts, @settings.lock_frames, @settings.coast_frames)
@@ -377,7 +384,7 @@ fn Driver.judge(edit self, ended: Ended?, frame: Frame) -> Position? {
   @status = match @lock {
     :holding(0) => :locked
     :holding(_) => :coasting
-    :seeking(_) if tracker.is_in_doubt() => :no_reference
+    :seeking(_) if tracker.is_in_doubt() and not @backup.is_keeping_time() => :no_reference
     :seeking(_) if @is_on_air and not is_right_format => :wrong_format
     :seeking(_) if not is_in_range => :out_of_range
     :seeking(_) => :locking
@@ -405,7 +412,7 @@ fn Driver.correct(self, frame: Frame, format: Format, position: Position) {
 }
 
 // The frame that was in progress at the last call, and all that has gone by since it began.
-type Ended { check: FrameCheck, step: Step }
+type Ended { check: FrameCheck, step: Step, is_by_backup: Bool = false }
 
 // Passes the new pulses to the reference, and returns the frame that just ended, if that's known.
 fn Driver.read_pulses(edit self, frame: Frame) -> Ended? {
@@ -475,7 +482,9 @@ fn Driver.read_pulses(edit self, frame: Frame) -> Ended? {
   Ended { check: previous, step: try step }
 }
 
-fn Driver.read_backup(edit self, main: Ended?, frame: Frame) {
+// Reads the backup, and returns the frame that just ended as the input that's to time it saw it.
+// The other input's loop then carries on from that one's.
+fn Driver.choose_input(edit self, main: Ended?, frame: Frame) -> Ended? {
   sighting = @backup.read_pulses(Passage {
     from: main?.check.start else frame.start,
     to: frame.start,
@@ -484,21 +493,57 @@ fn Driver.read_backup(edit self, main: Ended?, frame: Frame) {
     is_miscounted: was_miscounted(main?.step, @settings),
   })
 
-  is_main_good = main is some(ended) and @is_good(ended, @reference, frame)
+  is_main_good = main is some(ended) and @is_good(ended, @reference.tracker, frame)
   @backup.compare(@reference, main?.check, sighting, is_locked: is_main_good and @status.is_safe)
+
+  if main is some(ended) and sighting is some(seen) and @backup.is_ready() {
+    backup = Ended { check: seen.check, step: ended.step, is_by_backup: true }
+    if @prefers_backup(ended, is_main_good, backup, frame) {
+      @backup.lead(edit @reference)
+      return backup
+    }
+  }
+
   @backup.follow(@reference)
+  main
+}
+
+fn Driver.prefers_backup(
+  self,
+  main: Ended,
+  is_main_good: Bool,
+  backup: Ended,
+  frame: Frame,
+) -> Bool {
+  if @backup.is_leading() {
+    return not is_main_good or @is_good(backup, @backup.main_beat(), frame)
+  }
+
+  main.check.pulse_ns(@settings.tolerance_ns) is none
+    and not @reference.is_steady()
+    and @is_good(backup, @backup.main_beat(), frame)
 }
 
 // Whether a frame's pulse would keep the camera locked, or else count toward its lock.
-fn Driver.is_good(self, ended: Ended, reference: Reference, frame: Frame) -> Bool {
-  tracker = reference.tracker else return false
+fn Driver.is_good(self, ended: Ended, beat: Tracker?, frame: Frame) -> Bool {
+  tracker = beat else return false
   position = steering.position(tracker, @settings.cable_delay_ns)
   if frame.format != tracker.format or not is_close(position, @settings) { return false }
   if measure(ended, frame, position, @settings) is not :within { return false }
 
   evidence = @evidence.after(ended.step, ended.check.lateness(@settings.tolerance_ns))
   miscount_ns = ended.check.miscount_ns(frame.trim, position.matching_trim)
-  not @status.is_safe or is_surely_within(evidence, miscount_ns, @settings)
+  doubt = offset_doubt(@backup_evidence_after(ended) > 0, @settings)
+  not @status.is_safe or is_surely_within(evidence, miscount_ns, doubt, @settings)
+}
+
+fn Driver.backup_evidence_after(self, ended: Ended) -> Memory {
+  if ended.is_by_backup { return max_memory }
+  if @backup_evidence == 0 or ended.check.lateness(@settings.tolerance_ns) is none {
+    return @backup_evidence
+  }
+
+  @backup_evidence - 1
 }
 
 // If a very big change of trim came late in a frame, that frame is miscounted, and the loop would
@@ -509,7 +554,10 @@ fn was_miscounted(step: Step?, settings: Settings) -> Bool {
 
 // What the pulses show of the frame that ended as `next` began.
 fn measure(ended: Ended, next: Frame, position: Position, settings: Settings) -> Verdict {
-  jitter_ns = max_jitter(settings).ceil_div(ticks_per_ns)
+  // The backup's pulse may come long after the frame's start, and so after its trim was changed.
+  doubt = offset_doubt(ended.is_by_backup, settings)
+    + if ended.is_by_backup { ended.step.slack } else { 0 }
+  jitter_ns = (max_jitter(settings) + doubt).ceil_div(ticks_per_ns)
   verdict = ended.check.verdict(settings.tolerance_ns, jitter_ns, next.trim, position.matching_trim)
 
   // A stray may land just where a frame's own pulse should. So the loop has to agree, by working
@@ -527,16 +575,29 @@ fn measure(ended: Ended, next: Frame, position: Position, settings: Settings) ->
 }
 
 // Whether the frame that's beginning is within tolerance, even if the jitter was at its worst.
-fn is_surely_within(evidence: Evidence, miscount_ns: Size, settings: Settings) -> Bool {
+fn is_surely_within(
+  evidence: Evidence,
+  miscount_ns: Size,
+  doubt: Margin,
+  settings: Settings,
+) -> Bool {
+  proved require doubt <= max_jitter(settings)
+
   claim if result { is_vouched_for(evidence, settings) }
 
-  jitter = max_jitter(settings)
+  jitter = max_jitter(settings) + doubt
   miscount_ns <= settings.tolerance_ns
     and evidence.shows_within((settings.tolerance_ns - miscount_ns) * ticks_per_ns, jitter)
 }
 
 // README.md asks for a tolerance of at least five times the jitter.
 fn max_jitter(settings: Settings) -> Margin { settings.tolerance_ns * ticks_per_ns / 5 }
+
+// How far out the backup's offset may be, if that matters. With the most jitter that's allowed,
+// this is five standard deviations of its mean.
+fn offset_doubt(is_by_backup: Bool, settings: Settings) -> Margin {
+  if is_by_backup { max_jitter(settings) / 2 } else { 0 }
+}
 
 fn is_close(position: Position, settings: Settings) -> Bool {
   position.lateness.abs() <= settings.tolerance_ns * ticks_per_ns

@@ -356,3 +356,59 @@ test "a backup that falls silent, or has only strays, for a second is measured a
   expect bench.run_both(100, [700], [ms + 200]) == (:locked, :measuring)
   expect bench.run_both(5, [700], [ms + 200]) == (:locked, :ready)
 }
+
+test "with the backup ready, a frame is only lost if it has neither pulse" {
+  var bench = ready_bench()
+  for _ in 0..each(0, 10) { _ = bench.run_both(1, [], [ms + 200]) }
+  expect bench.run_both(1, [], [ms + 200]).0 == :locked
+  expect bench.run_both(1, [700], []).0 == :locked
+  expect bench.run_both(1, [], []).0 == :coasting
+  expect bench.run_both(1, [], [ms + 200]).0 == :locked
+}
+
+test "the backup is in use from the main's third miss in a row until its fourth pulse in a row" {
+  var bench = ready_bench()
+  main = each<List<u64>>([700], [700, 9 * ms])
+  expect bench.run_both(2, [], [ms + 200]) == (:locked, :ready)
+  expect bench.run_both(1, [], [ms + 200]) == (:locked, :in_use)
+  expect bench.run_both(3, main, [ms + 200]) == (:locked, :in_use)
+  expect bench.run_both(1, [], [ms + 200]) == (:locked, :in_use)
+  expect bench.run_both(3, main, [ms + 200]) == (:locked, :in_use)
+  expect bench.run_both(1, main, [ms + 200]) == (:locked, :ready)
+}
+
+test "a backup that isn't ready times no frame" {
+  var bench = locked_bench()
+  expect bench.run_both(104, [0], [ms]) == (:locked, :measuring)
+  expect bench.run_both(25, [], [ms]) == (:coasting, :measuring)
+  expect bench.run_both(200, [], [ms]) == (:no_reference, :measuring)
+}
+
+test "the backup's pulse has a tenth less tolerance, for the error in its offset" {
+  // That leaves 350 ns, and the rate's doubt takes 3 more.
+  (off_ns, status) = each((u64(340), Status.locked), (351, :locking))
+  var bench = ready_bench()
+  _ = bench.run_both(10, [], [ms + 200])
+  expect bench.run_both(1, [], [ms + 200 + off_ns]) == (status, :in_use)
+}
+
+test "a ready backup is found again after the counter jumps, whenever the main stopped" {
+  var bench = ready_bench()
+  _ = bench.run_both(each(0, 10), [], [ms + 200])
+  bench.camera.start = 1 << 50
+  expect bench.run_both(1, [], [ms + 200]).0 == :no_reference
+  expect bench.run_both(14, [], [ms + 200]) == (:locked, :in_use)
+  expect bench.run_both(4, [700], [ms + 200]) == (:locked, :ready)
+}
+
+test "a backup that stops with the main is waited for, until the main is back" {
+  var bench = ready_bench()
+  _ = bench.run_both(each(0, 23), [700], [])
+  expect bench.run_both(100, [], []) == (:no_reference, :absent)
+  if each(true, false) {
+    expect bench.run_both(5, [], [ms + 200]) == (:locked, :in_use)
+  } else {
+    expect bench.run_both(5, [700], []) == (:locked, :absent)
+    expect bench.run_both(1, [700], [ms + 200]) == (:locked, :measuring)
+  }
+}

@@ -47,7 +47,14 @@ pub type Backup {
   since_pulse: Wait = ticks_per_second,
   since_beat: Wait = ticks_per_second,
   is_other_format: Bool = false,
+
+  // This lasts through an outage of the backup's own, when it's reported as absent.
+  pub readonly is_in_use: Bool = false,
+  frames_without_main: Int where 0 <= it <= frames_to_find_main = 0,
 }
+
+// When the driver has lost track of time, a clean main shows its beat again well within this.
+const frames_to_find_main = 8
 
 // Ticks, up to a second.
 type Wait = Int where 0 <= it <= ticks_per_second
@@ -61,7 +68,7 @@ pub fn Backup.state(self) -> State {
   if @is_absent() {
     :absent
   } else if @is_ready() {
-    :ready
+    if @is_in_use { :in_use } else { :ready }
   } else if @is_other_format or @meter.is_drifting {
     :mismatched
   } else {
@@ -167,15 +174,17 @@ pub fn Backup.compare(
   sighting: Sighting?,
   is_locked: Bool,
 ) {
-  // The next to be plugged in may be another generator.
-  if @is_absent() { self = Backup.new(@settings) }
+  @watch_main(main)
+
+  // One that was ready when the main stopped is waited for. Any other may be replaced by another
+  // generator, and strays alone don't keep it ready.
+  is_awaited = @is_ready() and (@is_in_use or not has_hit(main))
+  if @is_absent() and not is_awaited { self = Backup.new(@settings) }
+  if @since_beat == ticks_per_second and not is_awaited { @meter.forget() }
 
   @is_other_format =
     main.format() is some(wanted) and @reference.format() is some(found) and found != wanted
   if @is_other_format { @meter = Meter.new(@settings.tolerance_ns * ticks_per_ns) }
-
-  // Strays alone don't keep it ready.
-  if @since_beat == ticks_per_second { @meter.forget() }
 
   if main.tracker is some(beat) and @reference.tracker is some(own) and not @is_other_format {
     if @meter.offset is some(offset) {
@@ -190,6 +199,21 @@ pub fn Backup.compare(
   }
 
   if @meter.offset is none { @latest = none }
+  if not @is_ready() { @is_in_use = false }
+}
+
+fn Backup.watch_main(edit self, main: Reference) {
+  @frames_without_main = if main.tracker is none {
+    min(@frames_without_main + 1, frames_to_find_main)
+  } else {
+    0
+  }
+
+  if main.is_steady() or (main.tracker is some(beat) and beat.has_hit_four()) {
+    @is_in_use = false
+  } else if main.tracker?.is_in_doubt() else (@frames_without_main == frames_to_find_main) {
+    @is_in_use = @is_ready()
+  }
 }
 
 // How much more than `offset` the two loops are apart.
@@ -213,10 +237,15 @@ fn Backup.look_for_jump(edit self, offset: Offset, beat: Tracker, own: Tracker) 
 }
 
 fn Backup.hear_pair(edit self, check: FrameCheck, sighting: Sighting, is_locked: Bool) {
-  main_ns = check.pulse_ns(@settings.tolerance_ns) else return
+  main_ns = check.pulse_ns(@settings.tolerance_ns) else {
+    // However many strays a dead main has, they don't add up to a move.
+    if @is_in_use { @meter.forget_outliers() }
+    return
+  }
+
   own_ns = sighting.check.pulse_ns(@settings.tolerance_ns) else return
   seen = Offset.of(sighting.offset + (own_ns - main_ns) * ticks_per_ns) else return
-  @meter.hear_pair(seen, counts: is_locked)
+  @meter.hear_pair(seen, counts: is_locked and not @is_in_use)
 }
 
 // Has the backup's loop carry on from the main's, so that it's as good as that one.
@@ -224,4 +253,31 @@ pub fn Backup.follow(edit self, main: Reference) {
   if @meter.offset is some(offset) and main.tracker is some(beat) {
     @reference.follow(beat, lag(offset, beat, @settings))
   }
+}
+
+// The reverse, for a frame that the backup times.
+pub fn Backup.lead(self, edit main: Reference) {
+  claim main.format() == (old main).format() and identical(main.heard, (old main).heard)
+
+  if @meter.offset is some(offset) and @reference.tracker is some(own) {
+    main.follow(own, -lag(offset, own, @settings))
+  }
+}
+
+// Where its loop puts the main's beat.
+pub fn Backup.main_beat(self) -> Tracker? {
+  own = try @reference.tracker
+  var beat = copy own
+  beat.follow(own, -lag(try @meter.offset, own, @settings))
+  beat
+}
+
+// Whether a frame is the backup's to time, unless only the main has a good pulse for it.
+pub fn Backup.is_leading(self) -> Bool {
+  @is_in_use and not @is_absent() and @reference.tracker is not none
+}
+
+// Whether it's in use, and its own pulses are arriving.
+pub fn Backup.is_keeping_time(self) -> Bool {
+  @is_in_use and @reference.tracker is some(own) and not own.is_in_doubt()
 }

@@ -12,6 +12,11 @@ import ./format { ticks_per_ns, ticks_per_second }
 // coasting, but lag further behind a clock that's warming up.
 const min_baseline = 64
 
+// A measurement has been dropped by the time that there have been this many more.
+pub const max_memory = 2 * min_baseline
+
+pub type Memory = Int where 0 <= it <= max_memory
+
 // No baseline could vouch for more unmeasured frames than this.
 const max_unmeasured = 256
 

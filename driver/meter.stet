@@ -48,6 +48,8 @@ pub fn Meter.start(edit self, guess: Offset) {
 // Drops the measurement. A drift is remembered, since only a steady offset shows that it's over.
 pub fn Meter.forget(edit self) { (@offset, @pairs, @outliers) = (none, 0, 0) }
 
+pub fn Meter.forget_outliers(edit self) { @outliers = 0 }
+
 // Takes the offset that one frame's two pulses show. If it doesn't `count`, it can only be a move.
 pub fn Meter.hear_pair(edit self, seen: Offset, counts: Bool) {
   mean = @offset else return

@@ -49,6 +49,12 @@ pub fn Reference.new(tolerance: Tolerance) -> Reference { Reference { tolerance 
 
 pub fn Reference.format(self) -> Format? { @detector.format }
 
+// Whether the last four pulses were a frame apart, and the next isn't overdue. That's so on a clean
+// cable even while the loop is out.
+pub fn Reference.is_steady(self) -> Bool {
+  @detector.steady_period() is some(period) and @last_pulse is some(last) and -2 * last < 3 * period
+}
+
 pub fn Reference.hear(edit self, pulse: Time) {
   require pulse >= -ticks_per_second * 3 / 4
 

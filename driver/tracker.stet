@@ -62,6 +62,9 @@ pub type Tracker {
   misses: Int where 0 <= it <= misses_to_doubt = 0,
   strays: Int where 0 <= it <= pulses_to_start = 0,
 
+  // Beats in a row that had a pulse within tolerance.
+  hits: Int where 0 <= it <= pulses_to_start = pulses_to_start,
+
   // Whether it has just been started, and no beat has passed since.
   pub readonly is_new: Bool = true,
 
@@ -83,6 +86,8 @@ pub fn Tracker.is_in_doubt(self) -> Bool { @misses == misses_to_doubt }
 
 // Whether the last beat had a pulse within tolerance.
 pub fn Tracker.has_hit(self) -> Bool { @misses == 0 }
+
+pub fn Tracker.has_hit_four(self) -> Bool { @hits == pulses_to_start }
 
 // Whether enough pulses in a row have been off the beat to start another tracker. With any fewer,
 // its first period would be measured across the reference's jump.
@@ -161,7 +166,7 @@ pub fn Tracker.lag_of(self, time: Beat) -> Int {
 }
 
 // Takes over what another input's loop has learned, whose beat is `lead` before this one's. Its
-// count of its own input's misses and strays is kept.
+// count of its own input's hits, misses and strays is kept.
 pub fn Tracker.follow(edit self, other: Tracker, lead: Time) {
   claim @format == old @format
 
@@ -182,7 +187,15 @@ pub fn Tracker.follow(edit self, other: Tracker, lead: Time) {
 // A loop for an input whose own pulses haven't shown it a beat.
 pub fn Tracker.unheard(format: Format, tolerance: Tolerance) -> Tracker {
   period = formats.period(format)
-  Tracker { format, period, due: period / 2, tolerance, misses: misses_to_doubt, is_new: false }
+  Tracker {
+    format,
+    period,
+    due: period / 2,
+    tolerance,
+    misses: misses_to_doubt,
+    hits: 0,
+    is_new: false,
+  }
 }
 
 fn Tracker.memory(self) -> Int { min(@heard, max_memory) }
@@ -206,6 +219,7 @@ fn Tracker.pass_beats_before(edit self, now: Time) {
 
     @is_new = false
     is_hit = offset is some(late) and late.abs() <= @tolerance
+    @hits = if is_hit { min(@hits + 1, pulses_to_start) } else { 0 }
     @misses = if is_hit { 0 } else { min(@misses + 1, misses_to_doubt) }
   }
 }

@@ -1,0 +1,141 @@
+// A ready backup stands in for the main.
+
+import genlock { Format }
+import ../simulator { Noise, Reading, Studio }
+import ./helpers { frames, is_in_step, readings }
+import ./two_inputs { clean, dead, generators, is_locked, is_ready_at, next, ready, setup }
+
+fn is_on_the_beat(reading: Reading) -> Bool {
+  reading.status == :locked and reading.error_ns.abs() <= 100 and reading.extra_lines == 0
+}
+
+fn is_honest(reading: Reading) -> Bool { is_in_step(reading) or not reading.status.is_safe }
+
+// Its backup has been in use for 200 frames.
+fn in_use(seed: Int, offset_ns: Int = 1_000_000) -> Studio {
+  var studio = ready(seed, offset_ns)
+  studio.noise = dead()
+  expect next(edit studio, 205).all(is_on_the_beat) and studio.backup_state(0) == :in_use
+  studio
+}
+
+test "the main stops for an hour and returns, and a live camera never shows it" {
+  (offset_ns, stray_percent) = each((1_000_000, 0), (20_000_000, 0), (1_000_000, 10))
+  var studio = ready(each(0, 1), offset_ns)
+  studio.cut_to(0)
+  studio.noise = Noise { lost_percent: 100, stray_percent }
+  away = readings(edit studio, 1h)
+  expect away.all(is_on_the_beat) and away[4..].all(reading => reading.backup == :in_use)
+
+  studio.noise = clean()
+  back = next(edit studio, 100)
+  expect back.all(is_on_the_beat) and back[5..].all(reading => reading.backup == :ready)
+}
+
+test "one camera's main is pulled, and then every cable goes bad" {
+  var studio = generators(each(0..10))
+  for _ in 0..2 { _ = studio.add_camera(setup) }
+  studio.run(23ms + frames(:fps_25, 200))
+  studio.set_noise(0, :main, dead())
+  pulled = next(edit studio, 3000)
+  expect pulled.size == 6000 and pulled.all(is_locked)
+  for pair in pulled.chunks(2) { expect (pair[0].error_ns - pair[1].error_ns).abs() <= 200 }
+  expect pulled[8..].all(
+    reading => reading.backup == if reading.camera == 0 { :in_use } else { :ready }
+  )
+
+  studio.set_noise(0, :main, none)
+  noise = Noise { jitter_ns: 20, lost_percent: 30, echoes_ns: [900] }
+  (studio.noise, studio.backup_noise) = (noise, noise)
+  expect next(edit studio, 3000).all(is_in_step)
+}
+
+test "a main that moves, or returns elsewhere, is followed, and the backup is measured afresh" (
+  seed: u16,
+) {
+  var studio = if each(true, false) { in_use(seed) } else { ready(seed) }
+  studio.noise = clean()
+  studio.move_reference(5_000_000)
+  seen = next(edit studio, 200)
+  expect seen.count(reading => not is_honest(reading)) <= 4
+  expect seen[19..].all(is_locked)
+  expect seen[129..].all(reading => is_ready_at(reading, -4_000_000))
+}
+
+test "a main that changes format, or returns in another, is followed" (seed: u16) {
+  format = each(Format.fps_30, :fps_50)
+  var studio = if each(true, false) { in_use(seed) } else { ready(seed) }
+  studio.noise = clean()
+  studio.switch_reference(format, after: 10ms)
+  seen = readings(edit studio, 2s)
+  expect seen.count(reading => reading.status.is_safe and reading.detected_format == :fps_25) <= 4
+  expect seen[20..].all(reading => {
+    is_locked(reading) and reading.detected_format == format and reading.backup == :mismatched
+  })
+}
+
+test "a backup in use is coasted through for 10 frames" (seed: u16) {
+  var studio = in_use(seed)
+  studio.backup_noise = dead()
+  expect next(edit studio, 10)[1..]
+    .all(reading => is_in_step(reading) and reading.status == :coasting)
+  studio.backup_noise = clean()
+  back = next(edit studio, 100)
+  expect is_in_step(back[0]) and back[1..].all(is_on_the_beat)
+}
+
+test "a backup in use that stops for 10 s is locked to again, on the main's beat" (seed: u16) {
+  var studio = in_use(seed)
+  studio.backup_noise = dead()
+
+  // If the crystal changes meanwhile, the camera has drifted, and the beat has to be found again.
+  var away = readings(edit studio, 2s)
+  studio.set_crystal(0, 40_000 + each(0, 150, 5000))
+  away += readings(edit studio, 8s)
+  expect away.all(is_honest) and away[26..].all(reading => reading.status == :no_reference)
+  expect studio.backup_state(0) == :absent
+
+  studio.backup_noise = clean()
+  back = next(edit studio, 100)
+  expect back.all(is_honest)
+  expect back[19..].all(reading => is_locked(reading) and reading.backup == :in_use)
+}
+
+test "a backup in use that changes format no longer stands in" (seed: u16) {
+  var studio = in_use(seed)
+  studio.start_backup(each(Format.fps_30, :fps_50), each(1_000_000, 5_000_000))
+  seen = next(edit studio, 500)
+  expect seen.all(reading => is_honest(reading) and reading.detected_format == :fps_25)
+  expect seen[5..].all(reading => reading.backup == :mismatched)
+  expect seen[34..].all(reading => reading.status == :no_reference)
+
+  // Nor does it once it's mended.
+  studio.start_backup(:fps_25, 1_000_000)
+  expect next(edit studio, 200).all(reading => reading.status == :no_reference)
+  expect studio.backup_state(0) == :measuring
+}
+
+test "a backup that jumps while it's in use is followed, until the main is back" (seed: u16) {
+  by_ns = each(-1000, 5000, 3_000_000)
+  var studio = in_use(seed)
+  studio.move_backup(by_ns)
+  expect next(edit studio, 100)[19..].all(reading => {
+    reading.status == :locked
+      and (reading.error_ns - by_ns).abs() <= 500
+      and reading.backup == :in_use
+  })
+
+  studio.noise = clean()
+  back = next(edit studio, 200)
+  expect back[19..].all(is_locked)
+  expect back[129..].all(reading => is_ready_at(reading, 1_000_000 + by_ns))
+}
+
+test "a crystal that warms by 60 ppm doesn't spoil a long offset" {
+  var studio = in_use(0, each(-19_000_000, 19_000_000))
+  studio.cut_to(0)
+  for tenth in 0..6000 {
+    studio.set_crystal(0, 40_000 - 10 * tenth)
+    expect readings(edit studio, 100ms).all(is_on_the_beat)
+  }
+}
