@@ -519,9 +519,18 @@ fn Driver.prefers_backup(
     return not is_main_good or @is_good(backup, @backup.main_beat(), frame)
   }
 
-  main.check.pulse_ns(@settings.tolerance_ns) is none
-    and not @reference.is_steady()
-    and @is_good(backup, @backup.main_beat(), frame)
+  if is_main_good or not @is_good(backup, @backup.main_beat(), frame) { return false }
+
+  // The main's pulse was lost, or it was out. If the two inputs agree, it's the camera that's out.
+  if main.check.pulse_ns(@settings.tolerance_ns) is some(main_ns)
+      and backup.check.pulse_ns(@settings.tolerance_ns) is some(backup_ns)
+      and 2 * (main_ns - backup_ns).abs() <= @settings.tolerance_ns {
+    return false
+  }
+
+  // A stray on a main that has just died may keep up its rhythm. But so does a clean main when the
+  // camera's own clock has changed, and then the backup's next pulse is off the beat too.
+  not @reference.is_steady() or (@status.is_safe and @backup.is_on_its_beat())
 }
 
 // Whether a frame's pulse would keep the camera locked, or else count toward its lock.

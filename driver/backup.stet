@@ -281,3 +281,8 @@ pub fn Backup.is_leading(self) -> Bool {
 pub fn Backup.is_keeping_time(self) -> Bool {
   @is_in_use and @reference.tracker is some(own) and not own.is_in_doubt()
 }
+
+// Whether the last pulse that it gave was where it was expected.
+pub fn Backup.is_on_its_beat(self) -> Bool {
+  @reference.tracker is some(own) and not own.has_strayed()
+}

@@ -89,6 +89,9 @@ pub fn Tracker.has_hit(self) -> Bool { @misses == 0 }
 
 pub fn Tracker.has_hit_four(self) -> Bool { @hits == pulses_to_start }
 
+// Whether the last pulse was off the beat.
+pub fn Tracker.has_strayed(self) -> Bool { @strays > 0 }
+
 // Whether enough pulses in a row have been off the beat to start another tracker. With any fewer,
 // its first period would be measured across the reference's jump.
 pub fn Tracker.has_lost_the_beat(self) -> Bool { @strays == pulses_to_start }

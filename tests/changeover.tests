@@ -139,3 +139,53 @@ test "a crystal that warms by 60 ppm doesn't spoil a long offset" {
     expect readings(edit studio, 100ms).all(is_on_the_beat)
   }
 }
+
+type Lead = Int where -3000 <= it <= 3000
+
+test "a stray beside the beat, at any moment of a changeover, doesn't cost the lock" (
+  lead_ns: Lead,
+  seed: u16,
+) {
+  var studio = ready(seed, each(1_000_000, -7_000_000))
+  studio.cut_to(0)
+  studio.noise = dead()
+  var seen = next(edit studio, each(0, 1, 2, 10))
+
+  // Most of these are near the tolerance, where they're hardest to tell from the main's own.
+  by_ns = lead_ns / each(1, 5)
+  studio.move_reference(-by_ns)
+  studio.send_stray_before_pulse(0)
+  studio.move_reference(by_ns)
+  seen += next(edit studio, 50)
+  expect seen.all(is_on_the_beat) and studio.backup_state(0) == :in_use
+}
+
+test "strays beside the beat of a dead main never add up to a move" {
+  var studio = in_use(0)
+  lead_ns = each(200, 450, 1000)
+  for _ in 0..50 {
+    studio.send_stray_before_pulse(lead_ns)
+    expect next(edit studio, 2)
+      .all(reading => is_on_the_beat(reading) and reading.backup == :in_use)
+  }
+
+  expect readings(edit studio, 40ms)[0].backup_offset_ns is some(found)
+    and (found - 1_000_000).abs() <= 10
+}
+
+test "a stray that hides the main's pulse among its echoes doesn't make a lost frame" (seed: u16) {
+  var studio = ready(seed)
+  studio.send_stray_before_pulse(each(390, 1000, 10_000, 19_000))
+  expect next(edit studio, 20).all(reading => is_on_the_beat(reading) and reading.backup == :ready)
+}
+
+test "the backup hides a small move of the main for no more than four frames" (
+  by_ns: Lead,
+  seed: u16,
+) {
+  var studio = if each(true, false) { in_use(seed) } else { ready(seed) }
+  studio.noise = Noise { jitter_ns: each(20, 100) }
+  studio.move_reference(by_ns / each(1, 4))
+  seen = next(edit studio, 60)
+  expect seen[4..].all(is_honest) and seen[30..].all(is_locked)
+}

@@ -125,3 +125,21 @@ test "a stray beside a pulse, or in its place, doesn't spoil the backup's offset
   studio.backup_noise.lost_percent = 0
   expect next(edit studio, 100)[60..].all(reading => is_ready_at(reading, 1_000_000))
 }
+
+type PhaseMs = Int where 0 <= it < 40
+type CrystalStep = Int where -60_000 <= it <= 50_000
+
+test "a jump of the camera's own crystal isn't taken for a main that has died" (
+  step_ppb: CrystalStep,
+  phase_ms: PhaseMs,
+  seed: u16,
+) {
+  var studio = generators(seed, each(-19_000_000, 19_000_000)), twin = copy studio
+  _ = studio.add_camera(setup)
+  _ = twin.add_camera(one_input)
+  studio.run(5s + 1ms * phase_ms)
+  twin.run(5s + 1ms * phase_ms)
+  studio.set_crystal(0, 40_000 + step_ppb)
+  twin.set_crystal(0, 40_000 + step_ppb)
+  expect behavior(next(edit studio, 60)) == next(edit twin, 60)
+}
