@@ -8,6 +8,7 @@ import ./evidence { Step }
 import ./format as formats { ticks_per_ns, ticks_per_second }
 import ./meter { Meter, Offset }
 import ./reference { Reference }
+import ./rhythm { OddRhythm }
 import ./settings { Settings, Trim }
 import ./timestamps { FrameCheck, max_pulses_per_frame }
 import ./tracker { Time, Tracker, stray_margin_ns }
@@ -34,6 +35,7 @@ pub type Backup {
   settings: Settings,
   reference: Reference,
   echoes: EchoFilter = EchoFilter {},
+  odd_rhythm: OddRhythm,
   meter: Meter,
 
   // The pulses that have been taken from the camera, and are waiting for the frame's start.
@@ -61,7 +63,12 @@ type Wait = Int where 0 <= it <= ticks_per_second
 
 pub fn Backup.new(settings: Settings) -> Backup {
   tolerance = settings.tolerance_ns * ticks_per_ns
-  Backup { settings, reference: Reference.new(tolerance), meter: Meter.new(tolerance) }
+  Backup {
+    settings,
+    reference: Reference.new(tolerance),
+    odd_rhythm: OddRhythm.new(tolerance),
+    meter: Meter.new(tolerance),
+  }
 }
 
 pub fn Backup.state(self) -> State {
@@ -121,7 +128,12 @@ pub fn Backup.read_pulses(edit self, passage: Passage) -> Sighting? {
     is_echo = @echoes.is_echo(pulse, @settings.tolerance_ns)
     @echoes = @echoes.after(pulse, passage.to, @settings.tolerance_ns)
     ticks = timestamps.untrimmed_ticks(passage.from, pulse, passage.trim) else continue
-    if not is_echo { @reference.hear(ticks) } else if not @reference.hear_echo(ticks) { continue }
+    if not is_echo {
+      if @reference.last_pulse is some(last) { @odd_rhythm.hear_gap(ticks - last) }
+      @reference.hear(ticks)
+    } else if not @reference.hear_echo(ticks) {
+      continue
+    }
 
     loop_now = @reference.tracker else continue
     if edit previous is some(frame) {
@@ -182,8 +194,9 @@ pub fn Backup.compare(
   if @is_absent() and not is_awaited { self = Backup.new(@settings) }
   if @since_beat == ticks_per_second and not is_awaited { @meter.forget() }
 
-  @is_other_format =
-    main.format() is some(wanted) and @reference.format() is some(found) and found != wanted
+  if @reference.is_steady() { @odd_rhythm.clear() }
+  @is_other_format = main.format() is some(wanted)
+    and (@odd_rhythm.is_found or (@reference.format() else wanted) != wanted)
   if @is_other_format { @meter = Meter.new(@settings.tolerance_ns * ticks_per_ns) }
 
   if main.tracker is some(beat) and @reference.tracker is some(own) and not @is_other_format {

@@ -9,7 +9,7 @@ import ./tracker { Time, Tolerance, Tracker }
 pub type Reference {
   pub readonly detector: Detector = Detector.new(),
   pub readonly tracker: Tracker? = none,
-  last_pulse: Time? = none,
+  pub readonly last_pulse: Time? = none,
 
   // Whether that pulse has had an echo, and whether the one before it did.
   is_ringing: Bool = false,

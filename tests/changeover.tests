@@ -101,9 +101,10 @@ test "a backup in use that stops for 10 s is locked to again, on the main's beat
   expect back[19..].all(reading => is_locked(reading) and reading.backup == :in_use)
 }
 
-test "a backup in use that changes format no longer stands in" (seed: u16) {
-  var studio = in_use(seed)
-  studio.start_backup(each(Format.fps_30, :fps_50), each(1_000_000, 5_000_000))
+test "a backup in use that changes format no longer stands in" {
+  var studio = in_use(each(0..20))
+  (format, fast_ppb) = each((Format.fps_30, 0), (:fps_50, 0), (:fps_25, -900_000))
+  studio.start_backup(format, each(1_000_000, 5_000_000), fast_ppb)
   seen = next(edit studio, 500)
   expect seen.all(reading => is_honest(reading) and reading.detected_format == :fps_25)
   expect seen[5..].all(reading => reading.backup == :mismatched)

@@ -23,7 +23,7 @@ test "from power on it locks as a twin with one input does, and is ready 100 fra
   expect seen[lock + 110..].all(reading => is_ready_at(reading, offset_ns))
 }
 
-test "a backup in another format, or that drifts, is mismatched and never stands in" (seed: u16) {
+test "a backup in another format, or that drifts, is mismatched and never stands in" {
   (format, fast_ppb) = each(
     (Format.fps_30, 0),
     (:fps_50, 0),
@@ -33,9 +33,10 @@ test "a backup in another format, or that drifts, is mismatched and never stands
     (:fps_25, 10_000),
     (:fps_25, -50_000),
     (:fps_25, 300_000),
+    (:fps_25, 500_000),
   )
 
-  var studio = generators(seed)
+  var studio = generators(each(0..20))
   studio.start_backup(format, 1_000_000, fast_ppb)
   _ = studio.add_camera(setup)
   seen = next(edit studio, 600)
