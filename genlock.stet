@@ -515,22 +515,36 @@ fn Driver.prefers_backup(
   backup: Ended,
   frame: Frame,
 ) -> Bool {
-  if @backup.is_leading() {
-    return not is_main_good or @is_good(backup, @backup.main_beat(), frame)
-  }
+  is_leading = @backup.is_leading()
+  if not is_leading and (is_main_good or @backup.is_in_grace()) { return false }
 
-  if is_main_good or not @is_good(backup, @backup.main_beat(), frame) { return false }
+  is_backup_good = @is_good(backup, @backup.main_beat(), frame)
+  main_ns = main.check.pulse_ns(@settings.tolerance_ns)
+  backup_ns = backup.check.pulse_ns(@settings.tolerance_ns)
+  if not is_leading { return is_backup_good and @may_overrule(main_ns, backup_ns) }
+  if is_backup_good or is_main_good { return is_backup_good }
+  if backup_ns is not none or main_ns is none { return true }
 
-  // The main's pulse was lost, or it was out. If the two inputs agree, it's the camera that's out.
-  if main.check.pulse_ns(@settings.tolerance_ns) is some(main_ns)
-      and backup.check.pulse_ns(@settings.tolerance_ns) is some(backup_ns)
-      and 2 * (main_ns - backup_ns).abs() <= @settings.tolerance_ns {
+  // Only the main has a pulse, and it's out. That ends the lock, unless it's plainly a stray.
+  @backup.is_keeping_time() and @reference.tracker is some(beat) and not beat.has_hit()
+}
+
+// Whether the backup's good pulse can be believed over a main that's there, but whose own pulse was
+// lost or out.
+fn Driver.may_overrule(self, main_ns: Int?, backup_ns: Int?) -> Bool {
+  // If the two inputs agree, it's the camera that's out.
+  if main_ns is some(main)
+      and backup_ns is some(backup)
+      and 2 * (main - backup).abs() <= @settings.tolerance_ns {
     return false
   }
 
-  // A stray on a main that has just died may keep up its rhythm. But so does a clean main when the
-  // camera's own clock has changed, and then the backup's next pulse is off the beat too.
-  not @reference.is_steady() or (@status.is_safe and @backup.is_on_its_beat())
+  if not @reference.is_steady() { return true }
+
+  // A stray on a main that has just died may keep up its rhythm. But a clean main's pulse is where
+  // it was expected, unless the camera's own clock has jumped, and then the backup's is off too.
+  is_suspect = @reference.tracker is some(beat) and not beat.was_as_expected
+  is_suspect and @status.is_safe and @backup.is_on_its_beat()
 }
 
 // Whether a frame's pulse would keep the camera locked, or else count toward its lock.

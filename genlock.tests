@@ -412,3 +412,22 @@ test "a backup that stops with the main is waited for, until the main is back" {
     expect bench.run_both(1, [700], [ms + 200]) == (:locked, :measuring)
   }
 }
+
+test "a backup that had only strays while it was in use isn't measured afresh when the main is back" {
+  var bench = ready_bench()
+  _ = bench.run_both(10, [], [ms + 200])
+  for frame in 0..50 {
+    _ = bench.run_both(1, [], [9 * ms + u64(frame * frame * 9000)])
+  }
+
+  expect bench.run_both(5, [700], []) == (:locked, :ready)
+}
+
+test "while the backup is in use and its pulse is lost, the main's is only passed over as a plain stray" {
+  (lost_before, off_ns, status) =
+    each((0, u64(1000), Status.coasting), (0, 450, :locking), (3, 1000, :no_reference))
+  var bench = ready_bench()
+  _ = bench.run_both(10, [], [ms + 200])
+  _ = bench.run_both(lost_before, [], [])
+  expect bench.run_both(1, [700 + off_ns], []) == (status, :in_use)
+}

@@ -45,17 +45,20 @@ pub type Backup {
   // The frame that was in progress at the last call.
   latest: Sighting? = none,
 
-  // Since any pulse, and since one that was on the backup's beat.
+  // Since any pulse, and since one that was on the backup's beat, or it was last in use.
   since_pulse: Wait = ticks_per_second,
   since_beat: Wait = ticks_per_second,
   is_other_format: Bool = false,
 
   // This lasts through an outage of the backup's own, when it's reported as absent.
   pub readonly is_in_use: Bool = false,
-  frames_without_main: Int where 0 <= it <= frames_to_find_main = 0,
+
+  // For this many more frames, the main isn't taken to have missed anything.
+  grace: Int where 0 <= it <= frames_to_find_main = 0,
 }
 
-// When the driver has lost track of time, a clean main shows its beat again well within this.
+// After a long run of missed calls, even a clean main has lost pulses to a full queue. It shows its
+// beat again well within this.
 const frames_to_find_main = 8
 
 // Ticks, up to a second.
@@ -112,6 +115,7 @@ pub fn Backup.collect(edit self, next_pulse: fn() -> u64?) {
 // what they show of the frame that just ended, if there was an offset to look for them by.
 pub fn Backup.read_pulses(edit self, passage: Passage) -> Sighting? {
   var previous = @latest.take()
+  @grace = if passage.step is none { frames_to_find_main } else { max(@grace - 1, 0) }
   if passage.step is none {
     @reference.forget_timing()
     previous = none
@@ -123,6 +127,7 @@ pub fn Backup.read_pulses(edit self, passage: Passage) -> Sighting? {
   }
 
   if passage.is_miscounted { @reference.doubt_phase() }
+  var had_beat = false
   for i in 0..@waiting {
     pulse = @inbox[i]
     is_echo = @echoes.is_echo(pulse, @settings.tolerance_ns)
@@ -131,6 +136,7 @@ pub fn Backup.read_pulses(edit self, passage: Passage) -> Sighting? {
     if not is_echo {
       if @reference.last_pulse is some(last) { @odd_rhythm.hear_gap(ticks - last) }
       @reference.hear(ticks)
+      if @is_on_its_beat() { had_beat = true }
     } else if not @reference.hear_echo(ticks) {
       continue
     }
@@ -149,7 +155,12 @@ pub fn Backup.read_pulses(edit self, passage: Passage) -> Sighting? {
   @reference.advance(elapsed)
   if passage.is_miscounted { @reference.doubt_phase() }
   @since_pulse = if @waiting > 0 { 0 } else { min(@since_pulse + elapsed, ticks_per_second) }
-  @since_beat = if has_hit(@reference) { 0 } else { min(@since_beat + elapsed, ticks_per_second) }
+  @since_beat = if had_beat or @is_in_use {
+    0
+  } else {
+    min(@since_beat + elapsed, ticks_per_second)
+  }
+
   @waiting = 0
   previous
 }
@@ -216,15 +227,9 @@ pub fn Backup.compare(
 }
 
 fn Backup.watch_main(edit self, main: Reference) {
-  @frames_without_main = if main.tracker is none {
-    min(@frames_without_main + 1, frames_to_find_main)
-  } else {
-    0
-  }
-
   if main.is_steady() or (main.tracker is some(beat) and beat.has_hit_four()) {
     @is_in_use = false
-  } else if main.tracker?.is_in_doubt() else (@frames_without_main == frames_to_find_main) {
+  } else if not @is_in_grace() and (main.tracker?.is_in_doubt() else true) {
     @is_in_use = @is_ready()
   }
 }
@@ -284,6 +289,8 @@ pub fn Backup.main_beat(self) -> Tracker? {
   beat.follow(own, -lag(try @meter.offset, own, @settings))
   beat
 }
+
+pub fn Backup.is_in_grace(self) -> Bool { @grace > 0 }
 
 // Whether a frame is the backup's to time, unless only the main has a good pulse for it.
 pub fn Backup.is_leading(self) -> Bool {

@@ -65,6 +65,9 @@ pub type Tracker {
   // Beats in a row that had a pulse within tolerance.
   hits: Int where 0 <= it <= pulses_to_start = pulses_to_start,
 
+  // Whether the last beat's pulse was as near as jitter and a warming crystal allow.
+  pub readonly was_as_expected: Bool = false,
+
   // Whether it has just been started, and no beat has passed since.
   pub readonly is_new: Bool = true,
 
@@ -221,6 +224,7 @@ fn Tracker.pass_beats_before(edit self, now: Time) {
     @silence = if offset is none { min(@silence + 1, max_memory + 1) } else { 0 }
 
     @is_new = false
+    @was_as_expected = offset is some(late) and 3 * late.abs() <= 2 * @tolerance
     is_hit = offset is some(late) and late.abs() <= @tolerance
     @hits = if is_hit { min(@hits + 1, pulses_to_start) } else { 0 }
     @misses = if is_hit { 0 } else { min(@misses + 1, misses_to_doubt) }

@@ -36,7 +36,7 @@ test "a backup in another format, or that drifts, is mismatched and never stands
     (:fps_25, 500_000),
   )
 
-  var studio = generators(each(0..20))
+  var studio = generators(25_527 + each(0..20))
   studio.start_backup(format, 1_000_000, fast_ppb)
   _ = studio.add_camera(setup)
   seen = next(edit studio, 600)

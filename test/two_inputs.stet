@@ -1,0 +1,220 @@
+// Puts many cameras with two inputs through random changeovers. Like in_step.stet, it looks for
+// faults that are too rare for a generated test to find.
+
+import genlock { Format, Limits, Settings }
+import random
+import ../simulator { CameraSetup, EchoDelay, Noise, Reading, Studio }
+
+// An argument can ask for more. About one run in 12,000 then meets the limit on a drifting crystal
+// and a lossy cable that README.md lists, as a camera with one input does.
+const default_runs = 6000
+
+// The first three took a clean main for a dead one. The last coasted past the pulses of a main that
+// was losing some, after its backup had stopped.
+const past_faults: List<Int> = [3658, 11_412, 14_126, 7617]
+
+type Trouble { what: Text }
+
+fn main() -> u8 {
+  runs = if Env.args().first() is some(arg) {
+    arg.to_int() else panic("expected a number of runs")
+  } else {
+    default_runs
+  }
+
+  for seed in past_faults + List.filled_by(runs, i => i) {
+    {
+      changeovers_are_unseen(seed)
+      warming_is_allowed_for(seed)
+      safe_is_in_step(seed)
+      backup_leaves_a_clean_main_alone(seed)
+    } catch trouble {
+      Log.line("seed {seed}: {trouble.what}")
+      return 1
+    }
+  }
+
+  0
+}
+
+// A studio with any settings, offset and cables, and as much jitter as README.md allows.
+type Trial { rng: random.Rng, studio: Studio, format: Format, setup: CameraSetup, jitter_ns: Size }
+
+fn Trial.new(seed: Int) -> Trial {
+  var rng = random.new(seed)
+  format = pick(edit rng, Format.all)
+  var studio = Studio.new(format, seed)
+  half_ns = 500_000_000 * format.seconds / format.frames
+  offset_ns = pick(edit rng, [0, half_ns, rng.between(-4000, 4000), rng.between(-half_ns, half_ns)])
+  studio.start_backup(format, offset_ns)
+  studio.run(1us * rng.below(42_000))
+  settings = Settings {
+    cable_delay_ns: pick(edit rng, [0, 450, rng.below(1_000_000), 1_000_000]),
+    backup_cable_delay_ns: pick(edit rng, [0, 1200, rng.below(1_000_000), 1_000_000]),
+    tolerance_ns: pick(edit rng, [100, 500, 500, 5000]),
+    lock_frames: pick(edit rng, [1, 2, 5, 5]),
+    coast_frames: pick(edit rng, [25, 25, 1000]),
+    limits: Limits { max_trim_ppb: pick(edit rng, [100_000, 500_000]) },
+  }
+
+  setup = CameraSetup {
+    settings,
+    crystal_ppb: rng.between(-80_000, 80_000),
+    format: pick(edit rng, Format.all),
+    counter: u64.max_value() - u64(rng.below(20_000_000_000)),
+    latency: pick(edit rng, [20us, 1us * rng.below(1000), 1ms]),
+    has_backup: true,
+  }
+
+  jitter_ns = settings.tolerance_ns / 5 * pick(edit rng, [0, 1, 2, 2]) / 2
+  (studio.noise, studio.backup_noise) = (Noise { jitter_ns }, Noise { jitter_ns })
+  Trial { rng, studio, format, setup, jitter_ns }
+}
+
+fn Trial.frames(self, count: Int) -> Duration { 1s * count * @format.seconds / @format.frames }
+
+fn Trial.get_ready(edit self) {
+  _ = @studio.add_camera(@setup)
+  @studio.run(@frames(140))
+  if @studio.backup_state(0) != :ready { fail Trouble { what: "the backup wasn't ready" } }
+}
+
+// A cable that may ring, and loses one of these shares of its pulses.
+fn Trial.noise(edit self, lost_percents: [Int]) -> Noise {
+  var echoes_ns = List<EchoDelay>()
+  for _ in 0..pick(edit @rng, [0, 0, 1, 3]) {
+    echoes_ns.push(pick(edit @rng, [100, @rng.between(100, 1000), @rng.between(100, 20_000)]))
+  }
+
+  Noise { jitter_ns: @jitter_ns, lost_percent: pick(edit @rng, lost_percents), echoes_ns }
+}
+
+fn Trial.readings(edit self, duration: Duration) -> List<Reading> {
+  var all = List<Reading>()
+  @studio.watch(duration, reading => all.push(reading))
+  all
+}
+
+fn Trial.is_within(self, reading: Reading) -> Bool {
+  reading.error_ns.abs() <= @setup.settings.tolerance_ns
+}
+
+// Whatever the main loses, the backup has every pulse.
+fn changeovers_are_unseen(seed: Int) {
+  var trial = Trial.new(seed)
+  trial.get_ready()
+  for _ in 0..10 {
+    trial.studio.noise = trial.noise([0, 0, 30, 60, 90, 100, 100])
+    trial.studio.backup_noise = trial.noise([0])
+    if trial.rng.below(8) == 0 { trial.studio.cut_to(0) }
+    for reading in trial.readings(trial.frames(trial.rng.below(pick(edit trial.rng, [8, 100])))) {
+      if reading.status != :locked
+          or not trial.is_within(reading)
+          or reading.backup_offset_ns is none {
+        fail Trouble { what: "a changeover was seen: {reading.status}, {reading.backup}" }
+      }
+    }
+  }
+}
+
+// The crystal drifts as fast as README.md allows, through a changeover and then an outage.
+fn warming_is_allowed_for(seed: Int) {
+  var trial = Trial.new(seed)
+  trial.get_ready()
+  ppb_a_slice = trial.setup.settings.tolerance_ns / 50 * pick(edit trial.rng, [-1, 1])
+  (changeover, outage) = (100 + trial.rng.below(200), 100 + trial.rng.below(400))
+  for slice in 0..700 {
+    if slice == changeover {
+      trial.studio.noise.lost_percent = pick(edit trial.rng, [40, 100])
+    }
+
+    if slice == outage { trial.studio.backup_noise.lost_percent = 100 }
+    trial.studio.set_crystal(0, trial.setup.crystal_ppb + ppb_a_slice * slice)
+    for reading in trial.readings(20ms) {
+      if reading.status.is_safe and not trial.is_within(reading) {
+        fail Trouble { what: "safe while {reading.error_ns} ns out, as its crystal drifted" }
+      }
+    }
+  }
+}
+
+// Both inputs lose pulses and stop, and calls are missed.
+fn safe_is_in_step(seed: Int) {
+  var trial = Trial.new(seed)
+  trial.get_ready()
+  var seen = trial.readings(trial.frames(10))
+  for _ in 0..10 {
+    trial.studio.noise = trial.noise([0, 30, 60, 80, 100, 100, 100])
+    trial.studio.backup_noise = trial.noise([0, 0, 10, 30, 60, 80, 100])
+    if trial.rng.below(16) == 0 { trial.studio.cut_to(0) }
+    if trial.rng.below(8) == 0 { trial.studio.miss_calls(0, trial.rng.between(1, 40)) }
+    is_long_outage = trial.studio.backup_noise.lost_percent == 100 and trial.rng.below(10) == 0
+    longest_ms = if is_long_outage { 60_000 } else { pick(edit trial.rng, [100, 600, 2000]) }
+    seen += trial.readings(1ms * trial.rng.below(longest_ms))
+  }
+
+  for i in 10..seen.size {
+    if not seen[i].status.is_safe { continue }
+    run = if seen[i - 1].status.is_safe { 0 } else { trial.setup.settings.lock_frames }
+    if not seen[i - run..i + 1].all(reading => trial.is_within(reading)) {
+      fail Trouble { what: "safe while {seen[i].error_ns} ns out, or without a true run" }
+    }
+  }
+
+  // Pulses that are still queued may show that the main was back, so those are read first.
+  trial.studio.miss_calls(0, 0)
+  trial.studio.noise = trial.noise([100])
+  trial.studio.run(trial.frames(4))
+
+  // A driver that never called its camera safe would have got this far.
+  is_main_back = trial.studio.backup_state(0) != :in_use or trial.rng.below(2) == 0
+  trial.studio.noise = trial.noise(if is_main_back { [0] } else { [100] })
+  trial.studio.backup_noise = trial.noise([0])
+  trial.studio.cut_to(trial.studio.add_camera())
+  trial.studio.run(1500ms)
+  if trial.studio.status(0) != :locked { fail Trouble { what: "it never locked again" } }
+}
+
+// The backup does anything at all, while the crystal warms and calls are missed.
+fn backup_leaves_a_clean_main_alone(seed: Int) {
+  var trial = Trial.new(seed), twin = Trial.new(seed)
+  trial.get_ready()
+  _ = twin.studio.add_camera(CameraSetup { ..twin.setup, has_backup: false })
+  twin.studio.run(twin.frames(140))
+
+  tolerance_ns = trial.setup.settings.tolerance_ns
+  var crystal_ppb = trial.setup.crystal_ppb
+  for _ in 0..40 {
+    match trial.rng.below(30) {
+      0 => trial.studio.start_backup(pick(edit trial.rng, Format.all), trial.rng.below(40_000_000))
+      1 => trial.studio.start_backup(trial.format, 0, trial.rng.between(-2000, 2000))
+      2 | 3 => trial.studio.move_backup(trial.rng.below(2 * tolerance_ns))
+      4 | 5 => trial.studio.backup_noise = Noise {
+        jitter_ns: trial.rng.below(2 * tolerance_ns),
+        lost_percent: pick(edit trial.rng, [0, 30, 100]),
+        stray_percent: trial.rng.below(101),
+      }
+      6 => {
+        missed = trial.rng.between(1, 40)
+        trial.studio.miss_calls(0, missed)
+        twin.studio.miss_calls(0, missed)
+      }
+      7 => {
+        trial.studio.cut_to(0)
+        twin.studio.cut_to(0)
+      }
+      else => {}
+    }
+
+    crystal_ppb += tolerance_ns / 10
+    trial.studio.set_crystal(0, crystal_ppb)
+    twin.studio.set_crystal(0, crystal_ppb)
+    done =
+      trial.readings(100ms).map(seen => Reading { ..seen, backup: :absent, backup_offset_ns: none })
+    if done != twin.readings(100ms) { fail Trouble { what: "it differed from its twin" } }
+  }
+}
+
+fn pick<T: Plain + Copy>(edit rng: random.Rng, choices: [T]) -> T {
+  choices[rng.below(choices.size)]
+}
