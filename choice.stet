@@ -5,6 +5,24 @@ part of genlock
 // Reads the backup, and returns the frame that just ended as the input that's to time it saw it.
 // The other input's loop then carries on from that one's.
 fn Driver.choose_input(edit self, main: Ended?, frame: Frame) -> Ended? {
+  claim identical(self, Driver { ..old self, reference: @reference, backup: @backup })
+  claim @format() == (old self).format() and identical(@heard(), (old self).heard())
+  claim @backup.pairs() <= (old @backup).pairs() + Int(@status.is_safe)
+
+  // Unless the backup stands in, nothing that it has heard reaches the rest of the driver.
+  claim (result == main and identical(@reference, old @reference))
+    or (main is some(ended)
+      and result is some(chosen)
+      and chosen.is_by_backup
+      and chosen.step == ended.step
+      and chosen.check.start == ended.check.start
+      and (old @backup).is_ready()
+      and @backup.is_ready()
+      and (old @backup).has_shown(chosen.check, frame.start)
+      and not (old @reference).is_clean()
+      and not @reference.is_clean())
+
+  was_ready = @backup.is_ready()
   sighting = @backup.read_pulses(Passage {
     from: main?.check.start else frame.start,
     to: frame.start,
@@ -16,7 +34,7 @@ fn Driver.choose_input(edit self, main: Ended?, frame: Frame) -> Ended? {
   is_main_good = main is some(ended) and @is_good(ended, @reference.tracker, frame)
   @backup.compare(@reference, main?.check, sighting, is_locked: is_main_good and @status.is_safe)
 
-  if main is some(ended) and sighting is some(seen) and @backup.is_ready() {
+  if main is some(ended) and sighting is some(seen) and was_ready and @backup.is_ready() {
     backup = Ended { check: seen.check, step: ended.step, is_by_backup: true }
     if @prefers_backup(ended, is_main_good, backup, frame) {
       @backup.lead(edit @reference)
@@ -35,6 +53,8 @@ fn Driver.prefers_backup(
   backup: Ended,
   frame: Frame,
 ) -> Bool {
+  claim if result and @reference.is_clean() { @backup.is_in_use }
+
   is_leading = @backup.is_leading()
   if not is_leading and (is_main_good or @backup.is_in_grace()) { return false }
 
@@ -51,7 +71,7 @@ fn Driver.prefers_backup(
 
 // Whether the backup's good pulse can be believed over a main that's there, but whose own pulse was
 // lost or out.
-fn Driver.may_overrule(self, main_ns: Int?, backup_ns: Int?) -> Bool {
+fn Driver.may_overrule(self, main_ns: PulseNs?, backup_ns: PulseNs?) -> Bool {
   // If the two inputs agree, it's the camera that's out.
   if main_ns is some(main)
       and backup_ns is some(backup)
@@ -63,8 +83,7 @@ fn Driver.may_overrule(self, main_ns: Int?, backup_ns: Int?) -> Bool {
 
   // A stray on a main that has just died may keep up its rhythm. But a clean main's pulse is where
   // it was expected, unless the camera's own clock has jumped, and then the backup's is off too.
-  is_suspect = @reference.tracker is some(beat) and not beat.was_as_expected
-  is_suspect and @status.is_safe and @backup.is_on_its_beat()
+  not @reference.is_clean() and @status.is_safe and @backup.is_on_its_beat()
 }
 
 // Whether a frame's pulse would keep the camera locked, or else count toward its lock.
@@ -76,15 +95,17 @@ fn Driver.is_good(self, ended: Ended, beat: Tracker?, frame: Frame) -> Bool {
 
   evidence = @evidence.after(ended.step, ended.check.lateness(@settings.tolerance_ns))
   miscount_ns = ended.check.miscount_ns(frame.trim, position.matching_trim)
-  doubt = offset_doubt(@backup_evidence_after(ended) > 0, @settings)
+  doubt = offset_doubt(backup_evidence_after(@backup_evidence, ended, @settings) > 0, @settings)
   not @status.is_safe or is_surely_within(evidence, miscount_ns, doubt, @settings)
 }
 
-fn Driver.backup_evidence_after(self, ended: Ended) -> Memory {
+// For how many more of the main's pulses the evidence rests on the backup's, once it has this
+// frame.
+fn backup_evidence_after(before: Memory, ended: Ended, settings: Settings) -> Memory {
   if ended.is_by_backup { return max_memory }
-  if @backup_evidence == 0 or ended.check.lateness(@settings.tolerance_ns) is none {
-    return @backup_evidence
+  if before > 0 and ended.check.lateness(settings.tolerance_ns) is not none {
+    before - 1
+  } else {
+    before
   }
-
-  @backup_evidence - 1
 }

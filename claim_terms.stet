@@ -180,3 +180,12 @@ spec fn has_earned_format(after: Driver, before: Driver) -> Bool {
     or (after.format() is some(found)
       and shows_format(after.heard().pulses, before.heard().pulses.size, found))
 }
+
+spec fn stand_in_for(ended: Ended?) -> FrameCheck? {
+  if ended is some(last) and last.is_by_backup { last.check } else { none }
+}
+
+// Whether the backup's pulse, less the offset, was on time with a tenth of the tolerance to spare.
+spec fn is_on_time_by_backup(check: FrameCheck, settings: Settings) -> Bool {
+  check.nearest_ns is some(nearest) and 10 * nearest <= 7 * settings.tolerance_ns
+}

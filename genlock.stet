@@ -16,7 +16,7 @@ import ./driver/reference { Reference }
 import ./driver/settings as options
 import ./driver/steering { Position }
 import ./driver/timeline { Timeline, shows_format }
-import ./driver/timestamps { FrameCheck, max_pulses_per_frame }
+import ./driver/timestamps { FrameCheck, PulseNs, max_pulses_per_frame }
 import ./driver/tracker { Tracker }
 
 pub type Format = formats.Format
@@ -95,6 +95,9 @@ pub type Driver {
 
   // The verdict on every frame so far. It's only for the proofs, and takes no memory.
   verdicts: ProofOnly<List<Verdict>> = proof_only([]),
+
+  // What the backup showed of the last frame that ended, if it timed that in place of the main.
+  stand_in: ProofOnly<FrameCheck?> = proof_only(none),
 }
   // A camera is only safe after the required run, with no frame out of tolerance since.
   claim @status.is_safe == (@lock is :holding(_))
@@ -107,6 +110,7 @@ pub type Driver {
 // `is_on_air` has no default, since a driver may be restarted while its camera is live.
 pub fn Driver.new(settings: Settings, is_on_air: Bool) -> Driver {
   claim result.settings == settings and result.is_on_air == is_on_air and result.verdicts.is_empty()
+  claim result.backup.is_idle()
 
   reference = Reference.new(settings.tolerance_ns * ticks_per_ns)
   Driver { settings, is_on_air, reference, backup: Backup.new(settings) }
@@ -140,6 +144,13 @@ pub fn Driver.go_off_air(edit self) {
 
 // Call this in place of `on_frame` if the camera has a second input.
 pub fn Driver.on_frame_with_backup(edit self) -> Status uses Camera, BackupInput {
+  // It only reaches the camera through one call of `on_frame`, whose claims cover both inputs.
+  claim never uses Camera except [Driver.on_frame]
+  claim Driver.on_frame.calls.size == 1 and result == @status
+  claim @is_on_air == old @is_on_air and @settings == old @settings
+  claim BackupInput.next_backup_pulse.calls.size <= 64
+  claim terminates
+
   @backup.collect(() => BackupInput.next_backup_pulse())
   @on_frame()
 }
@@ -166,13 +177,16 @@ pub fn Driver.on_frame(edit self) -> Status uses Camera {
     @verdicts.size == judged + 1
       and old @latest is some(check)
       and last Camera.frame returned now
-      and had_pulse_within(check, (old self).cable(now))
+      and match @stand_in {
+        none => had_pulse_within(check, (old self).cable(now))
+        some(seen) => is_on_time_by_backup(seen, @settings)
+      }
       and is_next_frame(check.start, now)
   }
 
   // A frame that was measured as out of tolerance ends the lock, and isn't taken for a lost pulse,
   // unless an echo was nearer.
-  claim if result.is_safe and @verdicts.size > judged {
+  claim if result.is_safe and @verdicts.size > judged and @stand_in is none {
     old @latest is some(check)
       and last Camera.frame returned now
       and (had_pulse_within(check, (old self).cable(now))
@@ -180,11 +194,37 @@ pub fn Driver.on_frame(edit self) -> Status uses Camera {
         or (result is :coasting and had_nearer_echo(check, (old self).cable(now))))
   }
 
+  claim if result.is_safe and @verdicts.size > judged and @stand_in is some(seen) {
+    is_on_time_by_backup(seen, @settings)
+      or (result is :coasting and seen.pulse_ns(@settings.tolerance_ns) is none)
+  }
+
+  // Only a backup that was ready, and still is, stands in. It does so by its own pulses, and never
+  // while the main is clean.
+  claim if @verdicts.size > judged and @stand_in is some(seen) {
+    (old @backup).is_ready()
+      and @backup.is_ready()
+      and old @latest is some(check)
+      and seen.start == check.start
+      and last Camera.frame returned now
+      and (old @backup).has_shown(seen, now.start)
+      and not @reference.is_clean()
+  }
+
+  // A camera with one input never has a backup, so the main times every frame.
+  claim if (old @backup).is_idle() {
+    identical(@backup, old @backup) and (@verdicts == old @verdicts or @stand_in is none)
+  }
+
+  // A frame only counts toward ready if the camera was safe as it began.
+  claim @backup.pairs() <= (old @backup).pairs() + Int((old @status).is_safe)
+
   // Unless the evidence starts again, it takes in the frames and the pulse that the camera
   // reported, and allows for a call that was up to 1 ms late.
   claim if @verdicts.size > judged and (result.is_safe or @evidence != Evidence.new()) {
     old @latest is some(check) and last Camera.frame returned now and any ended: Ended {
-      is_true_check(ended.check, check, (old self).cable(now))
+      (@stand_in == ended.check
+          or (@stand_in is none and is_true_check(ended.check, check, (old self).cable(now))))
         and check.is_true_step(ended.step, now.start, now.format, now.trim)
         and @evidence
           == (old @evidence).after(ended.step, ended.check.lateness(@settings.tolerance_ns))
@@ -270,6 +310,7 @@ pub fn Driver.on_frame(edit self) -> Status uses Camera {
 
   main = @read_pulses(frame)
   ended = if @backup.is_idle() { main } else { @choose_input(main, frame) }
+  @stand_in = proof_only(stand_in_for(ended))
   if @judge(ended, frame) is some(position) and @reference.tracker is some(tracker) {
     @correct(frame, tracker.format, position)
   }
@@ -297,6 +338,7 @@ fn Driver.judge(edit self, ended: Ended?, frame: Frame) -> Position? {
       and ended is some(last)
       and last.check.nearest_ns is some(nearest)
       and is_on_time(nearest, @settings)
+      and (not last.is_by_backup or is_on_time_by_backup(last.check, @settings))
       and is_next_frame(last.check.start, frame)
   }
 
@@ -319,7 +361,8 @@ fn Driver.judge(edit self, ended: Ended?, frame: Frame) -> Position? {
 
   claim if @status.is_safe and ended is some(last) {
     nearest = last.check.nearest_ns else Int.max_value()
-    is_on_time(nearest, @settings)
+    (is_on_time(nearest, @settings)
+        and (not last.is_by_backup or is_on_time_by_backup(last.check, @settings)))
       or (@status is :coasting
         and (nearest > @settings.tolerance_ns + 2000 or last.check.is_disputed))
   }
@@ -331,7 +374,7 @@ fn Driver.judge(edit self, ended: Ended?, frame: Frame) -> Position? {
   // A big change of trim leaves so much doubt that it's better to start again after it.
   if ended is some(last) and last.step.slack <= max_jitter(@settings) / 2 {
     @evidence.add(last.step, last.check.lateness(@settings.tolerance_ns))
-    @backup_evidence = @backup_evidence_after(last)
+    @backup_evidence = backup_evidence_after(@backup_evidence, last, @settings)
   } else {
     @evidence = Evidence.new()
   }
@@ -413,6 +456,7 @@ fn Driver.correct(self, frame: Frame, format: Format, position: Position) {
 
 // The frame that was in progress at the last call, and all that has gone by since it began.
 type Ended { check: FrameCheck, step: Step, is_by_backup: Bool = false }
+  where step.ticks <= formats.ticks_per_second
 
 // Passes the new pulses to the reference, and returns the frame that just ended, if that's known.
 fn Driver.read_pulses(edit self, frame: Frame) -> Ended? {
@@ -431,6 +475,7 @@ fn Driver.read_pulses(edit self, frame: Frame) -> Ended? {
   claim @latest is some(check) and is_true_check(check, unheard(frame, @settings), cable)
   claim if result is some(ended) {
     old @latest is some(check)
+      and not ended.is_by_backup
       and is_true_check(ended.check, check, cable)
       and check.is_true_step(ended.step, frame.start, frame.format, frame.trim)
   }
@@ -438,6 +483,8 @@ fn Driver.read_pulses(edit self, frame: Frame) -> Ended? {
   var current = FrameCheck.new(frame.start, @settings.cable_delay_ns, frame.trim)
   var previous = copy (@latest else current)
   step = previous.step_to(frame.start, frame.format, frame.trim)
+
+  prove if @latest is none { step is none }
 
   // This is the first call, the counter was reset, or the driver wasn't called for a long time.
   if step is none {

@@ -3,7 +3,9 @@
 import ./driver/detector { Detector }
 import ./driver/evidence as weighing { Evidence, Margin, Offset, Step, Truth }
 import ./driver/format as formats { Format }
+import ./driver/meter { Meter }
 import ./driver/timeline { has_rhythm, shows_format }
+import ./driver/tracker { Tolerance }
 import ./genlock { Camera, Driver, Status }
 
 // A reference in one format has a lone stray pulse, which makes the two gaps at `stray` anything at
@@ -136,4 +138,38 @@ spec fn was_seen_fairly(frame: Seen, late: Int, next_late: Int, period: Int, jit
   real_ticks = frame.step.frames * period + next_late - late
   (frame.step.ticks - real_ticks).abs() <= frame.step.slack
     and if frame.measured is some(measured) { (measured - late).abs() <= jitter }
+}
+
+// One frame that had both pulses: how late the backup really was, and what its pulses showed.
+pub data Pair { real: Int, seen: meter.Offset, counts: Bool }
+
+// A backup that drifts by twice the tolerance in 100 frames or fewer is never ready, with jitter of
+// up to a fifth of the tolerance on each input. Frames with no pair only add to its drift.
+pub fn measure_a_drift(pairs: [Pair], is_slow: Bool, tolerance: Tolerance) -> Bool {
+  proved require every pair in pairs { 5 * (pair.seen - pair.real).abs() <= 2 * tolerance }
+  proved require every i in 1..pairs.size {
+    100 * gained(pairs[i - 1].real, pairs[i].real, is_slow) >= 2 * tolerance
+  }
+
+  claim not result
+
+  var offsets = Meter.new(tolerance)
+  for i, pair in pairs {
+    invariant not offsets.is_ready() and offsets.tolerance == tolerance
+    invariant if offsets.pairs > 0 {
+      i > 0
+        and 50 * gained(offsets.anchor, pairs[i - 1].real, is_slow)
+          >= (offsets.pairs - 21) * tolerance
+    }
+
+    if offsets.offset is none { offsets.start(pair.seen) }
+    offsets.hear_pair(pair.seen, pair.counts)
+    if offsets.is_ready() { return true }
+  }
+
+  false
+}
+
+spec fn gained(from: Int, to: Int, is_slow: Bool) -> Int {
+  if is_slow { to - from } else { from - to }
 }

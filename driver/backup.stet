@@ -26,7 +26,7 @@ pub data Passage {
   // This is none if the two starts can't be related, and then `from` is `to`.
   step: Step?,
   is_miscounted: Bool,
-}
+} where (step?.ticks else 0) <= ticks_per_second
 
 // A frame, checked against the backup's pulses less this offset.
 pub data Sighting { check: FrameCheck, offset: Offset }
@@ -94,6 +94,12 @@ fn Backup.is_absent(self) -> Bool { @since_pulse == ticks_per_second }
 pub fn Backup.is_idle(self) -> Bool { @waiting == 0 and @is_absent() and not @is_ready() }
 
 pub fn Backup.offset_ns(self) -> Int? {
+  claim if result is some(ns) {
+    @is_ready()
+      and @reference.format() is some(format)
+      and 2 * ns.abs() * format.frames <= format.seconds * 1_000_000_000
+  }
+
   if not @is_ready() { return none }
 
   // One of about half a frame is kept on one side, even if it's measured as just over.
@@ -103,6 +109,8 @@ pub fn Backup.offset_ns(self) -> Int? {
 
 // Keeps the pulses that `next_pulse` gives, until it has no more or there's no room.
 pub fn Backup.collect(edit self, next_pulse: fn() -> u64?) {
+  claim identical(self, Backup { ..old self, inbox: @inbox, waiting: @waiting })
+
   while @waiting < max_pulses_per_frame {
     decreases max_pulses_per_frame - @waiting
 
@@ -114,12 +122,19 @@ pub fn Backup.collect(edit self, next_pulse: fn() -> u64?) {
 // Passes the waiting pulses to the backup's reference, under the same rules as the main's. Returns
 // what they show of the frame that just ended, if there was an offset to look for them by.
 pub fn Backup.read_pulses(edit self, passage: Passage) -> Sighting? {
-  var previous = @latest.take()
-  @grace = if passage.step is none { frames_to_find_main } else { max(@grace - 1, 0) }
-  if passage.step is none {
-    @reference.forget_timing()
-    previous = none
+  claim identical(@meter, old @meter)
+  claim if result is some(seen) {
+    seen.check.start == passage.from and (old self).has_shown(seen.check, passage.to)
   }
+
+  claim if @latest is some(seen) {
+    (old self).has_heard(seen.check, none, old @waiting, passage.to)
+  }
+
+  var previous = @latest.take()
+  if previous?.check.start != passage.from { previous = none }
+  if passage.step is none { @reference.forget_timing() }
+  @grace = if passage.step is none { frames_to_find_main } else { max(@grace - 1, 0) }
 
   if @meter.offset is some(offset) {
     check = FrameCheck.new(passage.to, @settings.cable_delay_ns, passage.trim)
@@ -129,6 +144,15 @@ pub fn Backup.read_pulses(edit self, passage: Passage) -> Sighting? {
   if passage.is_miscounted { @reference.doubt_phase() }
   var had_beat = false
   for i in 0..@waiting {
+    invariant @echoes == (old self).filter_after(i, passage.to)
+    invariant if previous is some(seen) {
+      seen.check.start == passage.from
+        and old @latest is some(before)
+        and (old self).has_heard(seen.check, before.check.nearest_ns, i, passage.to)
+    }
+
+    invariant if @latest is some(seen) { (old self).has_heard(seen.check, none, i, passage.to) }
+
     pulse = @inbox[i]
     is_echo = @echoes.is_echo(pulse, @settings.tolerance_ns)
     @echoes = @echoes.after(pulse, passage.to, @settings.tolerance_ns)
@@ -174,6 +198,9 @@ fn Sighting.hear(
   trim: Trim,
   settings: Settings,
 ) {
+  claim @check.start == old @check.start
+  claim @check.nearest_ns == old @check.nearest_ns or not is_echo
+
   untrimmed = lag(@offset, tracker, settings)
   counted = untrimmed + untrimmed * trim / 1_000_000_000
   moved = pulse -% u64.wrap((counted + ticks_per_ns / 2).floor_div(ticks_per_ns))
@@ -197,6 +224,15 @@ pub fn Backup.compare(
   sighting: Sighting?,
   is_locked: Bool,
 ) {
+  claim @pairs()
+    <= (old self).pairs() + Int(is_locked and check is not none and sighting is not none)
+  claim if main.is_steady() { not @is_in_use }
+
+  // It's never ready in another format than the main's.
+  claim if @is_ready() and main.format() is some(wanted) {
+    (@reference.format() else wanted) == wanted
+  }
+
   @watch_main(main)
 
   // One that was ready when the main stopped is waited for. Any other may be replaced by another
@@ -276,6 +312,7 @@ pub fn Backup.follow(edit self, main: Reference) {
 // The reverse, for a frame that the backup times.
 pub fn Backup.lead(self, edit main: Reference) {
   claim main.format() == (old main).format() and identical(main.heard, (old main).heard)
+  claim main.is_clean() == (old main).is_clean()
 
   if @meter.offset is some(offset) and @reference.tracker is some(own) {
     main.follow(own, -lag(offset, own, @settings))
@@ -306,3 +343,31 @@ pub fn Backup.is_keeping_time(self) -> Bool {
 pub fn Backup.is_on_its_beat(self) -> Bool {
   @reference.tracker is some(own) and not own.has_strayed()
 }
+
+// These terms are for the call at the start of the frame at `start`, which reads the waiting
+// pulses.
+
+// Whether `check`, of the frame that just ended, only has a pulse that the backup really gave.
+pub spec fn Backup.has_shown(self, check: FrameCheck, start: u64) -> Bool {
+  @latest is some(before) and @has_heard(check, before.check.nearest_ns, @waiting, start)
+}
+
+// Whether a check's pulse is as it was before, unless one of the first `count` isn't an echo.
+spec fn Backup.has_heard(
+  self,
+  check: FrameCheck,
+  before_ns: Size?,
+  count: Int,
+  start: u64,
+) -> Bool {
+  check.nearest_ns == before_ns or any i in 0..min(count, max_pulses_per_frame) {
+    not @filter_after(i, start).is_echo(@inbox[i], @settings.tolerance_ns)
+  }
+}
+
+spec fn Backup.filter_after(self, count: Int, start: u64) -> EchoFilter {
+  if not (0 < count <= max_pulses_per_frame) { return @echoes }
+  @filter_after(count - 1, start).after(@inbox[count - 1], start, @settings.tolerance_ns)
+}
+
+pub spec fn Backup.pairs(self) -> Int { @meter.pairs }

@@ -18,17 +18,17 @@ const pairs_to_trust = 8
 const outliers_to_move = 4
 
 pub type Meter {
-  tolerance: Tolerance,
+  pub readonly tolerance: Tolerance,
 
   // The best guess so far.
   pub readonly offset: Offset? = none,
 
   // The frames with both pulses that have shown it, and those in a row since that haven't.
-  pairs: Int where 0 <= it <= pairs_to_ready = 0,
+  pub readonly pairs: Int where 0 <= it <= pairs_to_ready = 0,
   outliers: Int where 0 <= it < outliers_to_move = 0,
 
   // The first pair, and later the offset as it became ready. A drift is seen against this.
-  anchor: Offset = 0,
+  pub readonly anchor: Offset = 0,
 
   // The sign of the last move, if it may have been part of a drift.
   heading: Int where -1 <= it <= 1 = 0,

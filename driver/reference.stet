@@ -55,6 +55,11 @@ pub fn Reference.is_steady(self) -> Bool {
   @detector.steady_period() is some(period) and @last_pulse is some(last) and -2 * last < 3 * period
 }
 
+// Whether it's steady, and the loop found its last pulse where it should be.
+pub fn Reference.is_clean(self) -> Bool {
+  @is_steady() and @tracker is some(current) and current.was_as_expected
+}
+
 pub fn Reference.hear(edit self, pulse: Time) {
   require pulse >= -ticks_per_second * 3 / 4
 
@@ -105,6 +110,7 @@ pub fn Reference.advance(edit self, elapsed: Time) {
 // Takes over the loop of another input in the same format, whose beat is `lead` before this one's.
 pub fn Reference.follow(edit self, other: Tracker, lead: Time) {
   claim @format() == old @format() and identical(@heard, old @heard)
+  claim @is_clean() == old @is_clean()
 
   if @format() != other.format { return }
   var own = @tracker else Tracker.unheard(other.format, @tolerance)

@@ -69,8 +69,11 @@ pub fn FrameCheck.dispute(edit self, echo: u64) {
   if @nearest_ns is some(nearest) and lateness.abs() < nearest { @is_disputed = true }
 }
 
+// The widest tolerance, and the margin beyond it.
+pub type PulseNs = Int where -102_000 <= it <= 102_000
+
 // How long after the end of the cable delay its pulse came, unless that was lost.
-pub fn FrameCheck.pulse_ns(self, tolerance_ns: ToleranceNs) -> Int? {
+pub fn FrameCheck.pulse_ns(self, tolerance_ns: ToleranceNs) -> PulseNs? {
   nearest = try @nearest_ns
   if nearest > tolerance_ns + stray_margin_ns or @is_disputed { return none }
   if @is_frame_late { -nearest } else { nearest }

@@ -174,7 +174,7 @@ pub fn Tracker.lag_of(self, time: Beat) -> Int {
 // Takes over what another input's loop has learned, whose beat is `lead` before this one's. Its
 // count of its own input's hits, misses and strays is kept.
 pub fn Tracker.follow(edit self, other: Tracker, lead: Time) {
-  claim @format == old @format
+  claim @format == old @format and @was_as_expected == old @was_as_expected
 
   // No beat is skipped or passed twice. None is due a second ahead, but any other would do then.
   near = @due.clamp(-ticks_per_second, ticks_per_second)
