@@ -286,7 +286,11 @@ fn Backup.start_measuring(edit self, beat: Tracker, own: Tracker) {
 fn Backup.look_for_jump(edit self, offset: Offset, beat: Tracker, own: Tracker) {
   if beat.is_in_doubt() { return }
   later = @excess(offset, beat, own)
-  limit_ns = @settings.tolerance_ns + if beat.is_new or own.is_new { 0 } else { stray_margin_ns }
+
+  // Until it's ready, a stray may have thrown both loops, and the first to start again is right. So
+  // a small move is left for the pairs to show.
+  is_sure = @is_ready() and (beat.is_new or own.is_new)
+  limit_ns = @settings.tolerance_ns + if is_sure { 0 } else { stray_margin_ns }
   if later.abs() > limit_ns * ticks_per_ns { @meter.hear_move(later) }
 }
 

@@ -1,7 +1,7 @@
 // A ready backup stands in for the main.
 
-import genlock { Format }
-import ../simulator { Noise, Reading, Studio }
+import genlock { Format, Limits, Settings }
+import ../simulator { CameraSetup, Noise, Reading, Studio }
 import ./helpers { frames, is_in_step, readings }
 import ./two_inputs { clean, dead, generators, is_locked, is_ready_at, next, ready, setup }
 
@@ -189,4 +189,29 @@ test "the backup hides a small move of the main for no more than four frames" (
   studio.move_reference(by_ns / each(1, 4))
   seen = next(edit studio, 60)
   expect seen[4..].all(is_honest) and seen[30..].all(is_locked)
+}
+
+test "a changeover is unseen at the ends of the settings' ranges" {
+  format = each(Format.fps_23_98, :fps_60)
+  (tolerance_ns, jitter_ns) = each((5, 0), (100_000, 1000))
+  (cable_delay_ns, backup_cable_delay_ns) = each((0, 1_000_000), (1_000_000, 0))
+  limits = Limits { max_trim_ppb: 500_000 }
+  var studio = generators(0, each(-500, 500) * frames(format, 1).micros(), format)
+  (studio.noise, studio.backup_noise) = (Noise { jitter_ns }, Noise { jitter_ns })
+  _ = studio.add_camera(CameraSetup {
+    settings: Settings { cable_delay_ns, backup_cable_delay_ns, tolerance_ns, limits },
+    crystal_ppb: each(-390_000, 390_000),
+    has_backup: true,
+  })
+
+  studio.run(6s)
+  studio.cut_to(0)
+  for (lost_percent, state) in [(100, genlock.BackupState.in_use), (0, :ready)] {
+    studio.noise.lost_percent = lost_percent
+    for reading in readings(edit studio, 2s) {
+      expect reading.status == :locked and reading.error_ns.abs() <= max(jitter_ns, 5)
+    }
+
+    expect studio.backup_state(0) == state
+  }
 }

@@ -1,6 +1,6 @@
 // A backup is measured while the main runs.
 
-import genlock { Format }
+import genlock { Format, Settings }
 import ../simulator { CameraSetup, Input, Noise, Studio }
 import ./helpers { frames, is_in_step, readings }
 import ./two_inputs { behavior, dead, first_lock, generators, is_ready_at, next, ready, setup }
@@ -143,4 +143,34 @@ test "a jump of the camera's own crystal isn't taken for a main that has died" (
   studio.set_crystal(0, 40_000 + step_ppb)
   twin.set_crystal(0, 40_000 + step_ppb)
   expect behavior(next(edit studio, 60)) == next(edit twin, 60)
+}
+
+test "a stray in place of a pulse doesn't restart the count, even if it throws the loop off the beat" {
+  (input, lead_ns) = (each(Input.main, :backup), each(150, 1000, 2000))
+  var studio = generators(each(0..5), each(1_000_000, -7_000_000))
+  _ = studio.add_camera(CameraSetup {
+    ..setup,
+    settings: Settings { ..setup.settings, tolerance_ns: 100 },
+  })
+
+  before = each(50, 80, 130)
+  studio.run(23ms + frames(:fps_25, before))
+  studio.send_stray_before_pulse(lead_ns, input)
+  studio.set_noise(0, input, dead())
+  studio.run(frames(:fps_25, 1))
+  studio.set_noise(0, input, none)
+  expect next(edit studio, 150 - before)[135 - before..].all(reading => reading.backup == :ready)
+}
+
+type SmallMove = Int where 501 <= it <= 3500
+
+test "a move while it's being measured restarts the count" (by_ns: SmallMove, seed: u16) {
+  input = each(Input.main, :backup)
+  var studio = generators(seed)
+  _ = studio.add_camera(setup)
+  studio.run(23ms + frames(:fps_25, 100))
+  if input is :main { studio.move_reference(by_ns) } else { studio.move_backup(by_ns) }
+  seen = next(edit studio, 140)
+  expect seen[..100].all(reading => reading.backup == :measuring)
+  expect is_ready_at(seen[139], 1_000_000 + if input is :main { -by_ns } else { by_ns })
 }
