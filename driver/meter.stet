@@ -37,7 +37,11 @@ pub type Meter {
 
 pub fn Meter.new(tolerance: Tolerance) -> Meter { Meter { tolerance } }
 
-pub fn Meter.is_ready(self) -> Bool { @pairs == pairs_to_ready }
+pub fn Meter.is_ready(self) -> Bool {
+  claim result == (@pairs >= 100)
+
+  @pairs == pairs_to_ready
+}
 
 // Starts from a rough guess, which says where to look for the backup's pulses.
 pub fn Meter.start(edit self, guess: Offset) {
