@@ -1,5 +1,9 @@
 # Notes
 
+## Open questions
+- A move of a main that's losing pulses is hidden by a ready backup with no limit on time, since it takes four pulses in a row to show (see README.md). Should several pulses on a new beat, though not in a row, make the camera unsafe?
+- A stray on a main that has just died looks the same as a clean main whose pulse is suddenly far off, if the backup's is still on the beat. For up to three frames the backup is believed. So "clean" in rule 10 means no lost pulses, strays or moves, and jitter within README.md's limit.
+
 ## Rules that must always hold
 1. A camera that's on air never has lines added or dropped, or its format changed, even if it's cut to in the middle of a step.
 2. The clock of a camera that's on air only changes gently.
@@ -16,11 +20,12 @@
 Each of these holds on either input.
 
 ## Other rules
+These are for one input. The last section says what a backup changes.
 - Frames begin together at the cameras, if `cable_delay_ns` is the reference cable's delay. To have them arrive together at the switcher, add the video cable's delay to it.
 - The required run and the tolerance are settings: 5 frames and 500 ns by default.
 - A coasting camera is safe for a set number of frames in a row (25 by default), and only if it was locked first. It takes about 60 frames of lock to earn all 25, and that starts again after a long outage.
 - A camera is only called safe when it has to be in step, with jitter of up to a fifth of the tolerance. A noisier cable makes the lock come and go, and needs a wider tolerance.
-- After the reference jumps or changes format, the first new pulses look like strays, so a camera coasts on the old beat until four in a row agree. On a cable that's losing pulses, that can take all of `coast_frames`, while the other cameras have moved.
+- After the reference jumps or changes format, the first new pulses look like strays, so a camera coasts on the old beat until four in a row agree. On a cable that's losing pulses, that can take all of `coast_frames`, while the other cameras have moved. With a ready backup it stays `locked` instead, for as long as that takes.
 - Coasting allows for a steady drift of the crystal, which is estimated from the pulses, and not for one that starts with the outage.
 - An unlocked camera may be put on air, since that's the director's decision. The driver corrects it gently, and goes on reporting that it isn't safe.
 - Echoes may start or stop at any moment without costing the lock.
@@ -42,13 +47,18 @@ Each of these holds on either input.
 - A call that reads an echo which has waited over 100 ms counts its own frame's pulse as lost, since a full queue may have dropped that and kept its echo. So on a cable that rings, the queue has to hold 100 ms of pulses and their echoes, which 32 entries do.
 
 ## The backup
-- The main reference is studio time. The backup's offset is between the generators, allowing for both cables. It's positive if the backup is late, and within half a frame either way.
-- The backup is absent if there's no second input, or it has been silent for a second. It's measuring while pulses arrive and it isn't ready.
-- It's ready once 100 frames, each with both pulses and the camera locked, have shown a steady offset. Lost pulses, echoes and lone strays on either input don't restart that count or spoil the offset.
-- It's mismatched if it's in another format, or is drifting. One that drifts by twice the tolerance in 100 frames is never ready.
-- It's in use once it's standing in and the main has missed three pulses in a row, until the main gives four in a row.
-- It's measured afresh if one input moves against the other by more than the tolerance, or if it becomes absent while the main is there.
+README.md gives its states.
+- The main reference is studio time. The offset is only reported while the backup is ready or standing in. One of about half a frame may be reported with either sign.
+- Lost pulses, echoes and lone strays on either input don't restart the count toward ready or spoil the offset. Measuring starts once the camera is locked and the backup has given four pulses in a row.
+- A backup that drifts by twice the tolerance in 100 frames is never ready. A slower one may be, and is called mismatched each time that its drift adds up to the tolerance. Two moves the same way with no ready between them count as a drift too, unless one was a clear jump.
+- A drifting backup stays mismatched until 100 frames have shown a steady offset, or it has been absent. A steady rhythm that's in no format, such as 25 that's 500 ppm off, is mismatched too.
+- It's measured afresh if one input moves against the other by more than the tolerance, or if it becomes absent while the main is there. A move of over half the tolerance is enough, since jitter could hide the difference. The offset follows a smaller one over about 32 frames.
+- While the main is there, a second with strays but no pulse on the backup's beat also has it measured afresh.
 - With the backup ready, a frame counts as lost only if it has neither pulse. The camera keeps to the main's beat, by the backup's pulses less the offset, and strays on a dead main don't prevent that.
-- A backup that was ready when the main stopped stands in until the main returns, under the rules above for a reference. If it changes format, it's mismatched and no longer stands in.
-- A main that returns on the old beat takes over, and the backup stays ready. One that moves, changes format or returns elsewhere is followed once four pulses in a row show it.
+- A backup that was ready when the main stopped stands in until the main returns, under the rules above for a reference, even if it's absent for a while. If it changes format, it's mismatched and no longer stands in, even if it changes back.
+- The backup's pulse has to be within seven tenths of the tolerance, which leaves a tenth for the offset's error. That tenth also shortens coasting a little, until the main has given 128 more pulses.
+- While it's in use, a frame that has only a pulse of the main's is timed by that. One that's out of tolerance is passed over as a stray, unless the backup has missed three in a row.
+- A main that returns on the old beat takes over, and the backup stays ready. One that moves, changes format or returns elsewhere is followed once four pulses in a row show it. So is one that returns after both inputs were away for so long that the camera has drifted, and the backup is then measured afresh.
 - A backup that moves or drifts while it stands in, or just before, is followed as if the studio had moved.
+- After calls were missed for over half a second, the main has 8 frames to show its beat before the backup starts to stand in.
+- Each input has its own limit of 64 pulses in a frame, and needs its own queue.

@@ -5,6 +5,7 @@ A video timing driver that pulls a camera into step with the studio's reference,
 - **On air,** it only trims the clock, and gently.
 - **When pulses are lost,** it coasts at the rate that it has learned, and stays safe only while it can't yet have drifted out of tolerance.
 - **On a cable that rings,** it keeps time by the real pulse, the first, and works as on a clean cable. Each pulse may have up to three echoes, from 100 ns to 20 us after it. Later echoes aren't supported.
+- **With a backup reference** on a second input, it measures the backup's offset, and keeps to the main's beat by it whenever the main's pulses are missing.
 
 The formats are 23.98, 24, 25, 29.97, 30, 50, 59.94 and 60, with one pulse for each frame.
 
@@ -29,7 +30,7 @@ fn main() {
 
 To make the cables ring, set `studio.noise.echoes_ns = [300, 600, 900]`.
 
-demo/main.stet is a longer story, with three cameras, a dropout and a backup reference. Build it with `stet build demo/main.stet -o tmp/demo`, and run tmp/demo.
+demo/main.stet is a longer story, with three cameras, a dropout, a jump and a changeover to a backup. Build it with `stet build demo/main.stet -o tmp/demo`, and run tmp/demo.
 
 ## Drive your own camera
 Provide the `Camera` port, which genlock.stet describes, and keep one `Driver` for each camera.
@@ -62,6 +63,7 @@ fn main() {
 | Call | When |
 |-|-|
 | `on_frame()` | As each frame begins, within about 1 ms. It returns the status, which stands until the next call. |
+| `on_frame_with_backup()` | In place of that, if the camera has a second input. |
 | `go_on_air()` | Before the switcher cuts to the camera. It cancels any step that's under way. |
 | `go_off_air()` | After the switcher has cut away. |
 
@@ -76,8 +78,46 @@ Make one driver's calls one at a time. `status.is_safe` is true for `locked` and
 | `on_air_step_ppb` | 1000 | The most that the trim changes in a frame on air. Keep it at the jitter in ns or more. |
 | `on_air_pull_ppb` | 10,000 | How far from the reference's rate a live or safe camera aims, so 100 us takes 10 s |
 | `limits` | 1125 lines, +1125 or -40 in a frame, 100 ppm of trim | What the hardware can do |
+| `backup_cable_delay_ns` | 0 | The delay of the cable to the second input, up to 1 ms |
+
+## Connect a backup
+The backup generator has to run at the main's rate, and may have any fixed offset from it. Provide the `BackupInput` port as well as `Camera`, with timestamps from the same clock. Set its cable's delay, and call `on_frame_with_backup`. To the example above, add a field `backup_pulses: Deque<u64> = Deque()`, import `BackupInput`, and write:
+
+```stet
+Registers is BackupInput {
+  fn next_backup_pulse(edit self) -> u64? { @backup_pulses.pop_front() }
+}
+
+fn main() {
+  var registers = Registers { frame: Frame { start: 0, format: :fps_25, trim: 0 } }
+  settings = Settings { cable_delay_ns: 450, backup_cable_delay_ns: 1200 }
+  var driver = Driver.new(settings, is_on_air: false)
+  for frame in 0..130 {
+    // The backup is 1 ms late, and the main dies at frame 120.
+    if frame < 120 { registers.pulses.push_back(registers.frame.start + 450) }
+    registers.backup_pulses.push_back(registers.frame.start + 1_000_000 + 1200)
+    registers.frame.start += 40_000_000
+    status = with Camera, BackupInput = edit registers { driver.on_frame_with_backup() }
+    Console.print("{status.name}, backup {driver.backup_state().name}")
+  }
+}
+```
+
+| `backup_state()` | Meaning |
+|-|-|
+| `absent` | There's no second input, or it has been silent for a second. |
+| `measuring` | Pulses are arriving, but it isn't ready. |
+| `ready` | 100 frames, each with both pulses and the camera locked, have shown a steady offset. It covers any pulse that the main loses. |
+| `mismatched` | It's in another format, or is drifting. |
+| `in_use` | It's standing in, and the main has missed three pulses in a row. That lasts until the main gives four in a row. |
+
+Once it's ready, `backup_offset_ns()` says how late the backup generator is against the main, allowing for both cables. It's within half a frame either way.
+
+In the simulator, give a camera `has_backup: true`, and call `studio.start_backup(format, offset_ns, fast_ppb)`. `studio.noise` spoils the main's cables, `studio.backup_noise` the backup's, and `studio.set_noise(camera, input, noise)` one cable. To stop an input, set `lost_percent` to 100. A reading has `backup` and `backup_offset_ns`, and its `error_ns` is always against the main's beat.
 
 ## What's proved
+All of this holds with one input or two. A "pulse" is the main's, except in a frame that the backup times, which is under its own heading.
+
 **The picture**
 - While the driver has been told that its camera is on air, it never adds or drops a line or sets the format, and going on air cancels a step. Nor does it do those in a frame that it calls safe.
 - On air, the trim changes at most once in a frame, by at most `on_air_step_ppb`. The driver never sets it further than `on_air_pull_ppb` from the rate that the loop has learned, if the trim can reach that rate, except to ease it back a step. That the loop learns the reference's true rate is only tested.
@@ -98,7 +138,15 @@ Make one driver's calls one at a time. `status.is_safe` is true for `locked` and
 - The reported format only changes when four pulses in a row, as read from the camera, were each a frame of the new one apart, to within 400 ppm. So if the gaps are one format's frames, or no format's, a lone stray can't make the driver report or set any other. Four clean pulses identify a format, unless it's half the rate of the present one. That halving the rate takes 16 gaps, and happens even on a bad cable, is only tested.
 - Each format's period is its exact ratio, with no rounding, and no gap fits two formats.
 
-The driver never panics and always returns, whatever timestamps it's given, as long as the camera's own operations do.
+**The backup**
+- It only times a frame if it was ready before that call and still is. It's never ready while its detected format differs from the main's. A camera with one input never has a frame timed by a backup.
+- It never times a frame while the main is clean, which here means that the main's last four pulses were a frame apart, the next isn't overdue, and the last was within two thirds of the tolerance of where the loop expected it. In a frame that it doesn't time, it leaves the main's loop and measurement untouched. That the camera then does exactly what a twin with one input does is only tested.
+- A frame that it times only counts toward a lock, or keeps the camera `locked`, if the backup's pulse, less the offset, was within seven tenths of the tolerance. One that's measured further out ends the lock, as on the main. A frame only gets such a pulse from a call that read one on that input which wasn't an echo. That the right pulse is moved by the right amount, and that the offset is within the tenth that's left for it, are only tested.
+- It never sets the format, since the rules on formats only count the main's pulses.
+- It takes 100 frames that the camera began safe to make it ready. If its offset drifts by twice the tolerance in 100 frames or fewer, with jitter of up to a fifth of the tolerance on each input, the measurement never becomes ready. That the measurement is given each frame's true pair of pulses is only tested.
+- The offset that's reported is within half a frame.
+
+The driver never panics and always returns, whatever timestamps it's given on either input, as long as the camera's own operations do.
 
 ## What's only tested
 The tests run the driver against the simulator, which knows the true time, and stops if a live camera is disturbed. They cover:
@@ -108,14 +156,18 @@ The tests run the driver against the simulator, which knows the true time, and s
 - that on a cable that rings it locks as soon, coasts, and follows moves and changes of format, mostly by comparing it with a twin on a clean cable
 - the same through an outage while the crystal warms or cools steadily, by as many ppb a second as the tolerance has nanoseconds, which is 0.5 ppm a second by default. That rests on an estimate, and test/warming.stet tries it on 10,000 cameras.
 - that an echo isn't believed when missed calls have left the queue too full for its pulse
+- that a backup becomes ready, at the right offset, and is measured afresh or called mismatched when it should be
+- that a changeover is unseen, that a safe camera is in step while both inputs lose pulses and stop, and that a camera with a clean main does just what its twin with one input does. test/two_inputs.stet tries each of those, and a drifting crystal, on 6000 cameras with any offset, cables and format.
 - that fractional rates don't drift
 - jumps of the reference, changes of format and a counter that wraps
 
 A safe camera can still be out of tolerance in these cases (see NOTES.md):
 - The jitter is over a fifth of the tolerance, or a stray lands within tolerance in place of a lost pulse.
-- The crystal drifts faster than was tested, or its drift changes during an outage or just before one.
+- The crystal drifts faster than was tested, or its drift changes during an outage or just before one. At the fastest drift that's tested, on a cable that's also losing 40% of its pulses, a camera at 25 or slower has been up to 8% beyond its tolerance. That was about once in 1000 such runs of 14 s, with or without a backup.
 - The reference has jumped. That lasts four frames on a clean cable, and up to `coast_frames` on one that's losing pulses.
 - The format has changed. A camera whose frames still meet pulses stays safe in the old format until four clean pulses come in a row. From 25 to 30 with 60% of pulses lost, that has lasted 112 frames, and with a stray in every frame it doesn't end.
 - The cable has echoes more than 20 us after their pulse. Those count as a stray in every frame, so the camera can't find a format or follow a change.
+- The backup moves or drifts while it stands in, or just before. The driver can't tell that from a studio that moved, and follows it.
+- The main has moved while it's losing pulses, and a ready backup keeps the camera locked to the old beat. That lasts until the main gives four pulses in a row, and `coast_frames` doesn't limit it. With 30% of its pulses lost, that took 10 frames on average, and at most 64 in 2000 tries. With 60% it took 64, and at most 713. With a stray in every frame, or if the main then dies, it doesn't end.
 
 Nothing about the simulator is proved. bench/main.stet runs eight cameras through a noisy day in about 14 seconds on a busy machine, which is 340 ns a frame with the simulator's own work.
