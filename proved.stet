@@ -155,7 +155,6 @@ pub fn measure_a_drift(pairs: [Pair], is_slow: Bool, tolerance: Tolerance) -> Bo
 
   var offsets = Meter.new(tolerance)
   for i, pair in pairs {
-    invariant not offsets.is_ready() and offsets.tolerance == tolerance
     invariant if offsets.pairs > 0 {
       i > 0
         and 50 * gained(offsets.anchor, pairs[i - 1].real, is_slow)

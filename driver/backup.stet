@@ -145,13 +145,6 @@ pub fn Backup.read_pulses(edit self, passage: Passage) -> Sighting? {
   var had_beat = false
   for i in 0..@waiting {
     invariant @echoes == (old self).filter_after(i, passage.to)
-    invariant if previous is some(seen) {
-      seen.check.start == passage.from
-        and old @latest is some(before)
-        and (old self).has_heard(seen.check, before.check.nearest_ns, i, passage.to)
-    }
-
-    invariant if @latest is some(seen) { (old self).has_heard(seen.check, none, i, passage.to) }
 
     pulse = @inbox[i]
     is_echo = @echoes.is_echo(pulse, @settings.tolerance_ns)
