@@ -1,8 +1,7 @@
 # Notes
 
 ## Open questions
-- A move of a main that's losing pulses is hidden by a ready backup with no limit on time, since it takes four pulses in a row to show (see README.md). Should several pulses on a new beat, though not in a row, make the camera unsafe?
-- A stray on a main that has just died looks the same as a clean main whose pulse is suddenly far off, if the backup's is still on the beat. For up to three frames the backup is believed. So "clean" in rule 10 means no lost pulses, strays or moves, and jitter within README.md's limit.
+None.
 
 ## Rules that must always hold
 1. A camera that's on air never has lines added or dropped, or its format changed, even if it's cut to in the middle of a step.
@@ -14,19 +13,21 @@
 7. Nothing that arrives on the reference cable crashes the driver.
 8. A camera keeps time by the real pulse, and never by its echo.
 9. A changeover, to a ready backup or back to an unmoved main, is never seen: the camera stays safe and within tolerance of the main's beat, with no lines added or dropped.
-10. While the main is clean, nothing on the backup input changes what the camera does.
+10. While the main is clean, nothing on the backup input changes what the camera does. Clean means no lost pulses, strays or moves, and jitter within README.md's limit.
 11. A backup that isn't ready never times a frame or earns a lock, and no backup ever sets the format.
+12. After its cable delay is changed, a camera ends up at the same timing as one whose driver was started with the new delay.
+13. Setting the delay that the driver already has changes nothing.
 
 Each of these holds on either input.
 
 ## Other rules
-These are for one input. The last section says what a backup changes.
+These are for one input. The next section says what a backup changes.
 - Frames begin together at the cameras, if `cable_delay_ns` is the reference cable's delay. To have them arrive together at the switcher, add the video cable's delay to it.
 - The required run and the tolerance are settings: 5 frames and 500 ns by default.
 - A coasting camera is safe for a set number of frames in a row (25 by default), and only if it was locked first. It takes about 60 frames of lock to earn all 25, and that starts again after a long outage.
 - A camera is only called safe when it has to be in step, with jitter of up to a fifth of the tolerance. A noisier cable makes the lock come and go, and needs a wider tolerance.
 - After the reference jumps or changes format, the first new pulses look like strays, so a camera coasts on the old beat until four in a row agree. On a cable that's losing pulses, that can take all of `coast_frames`, while the other cameras have moved. With a ready backup it stays `locked` instead, for as long as that takes.
-- Coasting allows for a steady drift of the crystal, which is estimated from the pulses, and not for one that starts with the outage.
+- Coasting allows for a steady drift of the crystal, which is estimated from the pulses, however many of those are lost, and not for one that starts with the outage.
 - An unlocked camera may be put on air, since that's the director's decision. The driver corrects it gently, and goes on reporting that it isn't safe.
 - Echoes may start or stop at any moment without costing the lock.
 - A stray up to 20 us before a real pulse makes that pulse look like its echo, and may count as one lost pulse. So does a reference that has moved earlier by about an echo's delay, for up to three pulses in a row.
@@ -59,6 +60,14 @@ README.md gives its states.
 - The backup's pulse has to be within seven tenths of the tolerance, which leaves a tenth for the offset's error. That tenth also shortens coasting a little, until the main has given 128 more pulses.
 - While it's in use, a frame that has only a pulse of the main's is timed by that. One that's out of tolerance is passed over as a stray, unless the backup has missed three in a row.
 - A main that returns on the old beat takes over, and the backup stays ready. One that moves, changes format or returns elsewhere is followed once four pulses in a row show it. So is one that returns after both inputs were away for so long that the camera has drifted, and the backup is then measured afresh.
+- Pulses of the main's on a new beat don't make the camera unsafe unless four come in a row. So a ready backup hides a move of a main that's losing pulses, with no limit on time.
+- A stray on a main that has just died looks the same as a main whose pulse is suddenly far off. If the backup's pulse is still on the beat, the backup is believed, for up to three frames.
 - A backup that moves or drifts while it stands in, or just before, is followed as if the studio had moved.
 - After calls were missed for over half a second, the main has 8 frames to show its beat before the backup starts to stand in.
 - Each input has its own limit of 64 pulses in a frame, and needs its own queue.
+
+## Changing the cable delay
+- A change applies at once, to the frame in progress too. The camera starts to move at the next frame, as it would for any other error: gently if it's safe or on air.
+- A settled camera stays `locked` through a nudge of a fifth of the tolerance. A change that leaves the present frame in doubt ends the lock at once, without waiting for the next frame, and changing it back doesn't restore that.
+- A run toward lock goes on if its frames were all on time by the new delay too, and otherwise starts again.
+- The format, the clock's rate and the backup's measurement are kept, however big the change. Raising the delay raises the backup's offset by as much.
