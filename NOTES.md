@@ -37,7 +37,8 @@ These are for one input. The next section says what a backup changes.
 - A change to exactly half the rate takes 16 of its gaps, the last three in a row, since lost pulses look the same. A pulse on one of the other beats, or a second with no such gap, starts the count again. Until then the camera may be safe at its old rate.
 - A reference that's more than 400 ppm from its format, by the camera's untrimmed clock, isn't recognized. Each gap has to be that close, so jitter of over about 2 us slows recognition, however wide the tolerance is.
 - A camera is only safe while its measured frames show that it's within tolerance, even if their jitter was a fifth of the tolerance and each call came 1 ms late. So near the edge it's `locking`, just after lock it may coast for only a few frames, and it never coasts more than 98.
-- A camera coasts for less long if its pulses have been far from where they were expected. That's about 5 frames if the format is 24 and its crystal warms by 0.5 ppm a second, and about 23 if the jitter is a fifth of the tolerance.
+- A camera coasts for less long if its pulses have been far from where they were expected. That's about 4 frames if the format is 24 and its crystal warms by 0.5 ppm a second, and about 22 if the jitter is a fifth of the tolerance.
+- It coasts for less long again if it has lost other pulses in the last 32. Then a camera that's near the edge of its tolerance, as at that drift, may not be safe even in a frame that has its pulse.
 - A lost pulse restarts the run toward lock. One frame that's measured further out than four fifths of the tolerance does too, and ends a lock. So does one whose pulse was on time, if the loop puts the frame further out than that, since the pulse may have been a stray.
 - A frame's nearest pulse, echoes aside, is taken for its own if it's within the tolerance plus 2 us. So a stray that lands there, when the real pulse was lost, ends the lock.
 - A camera that isn't locked reports `no_reference` after three beats in a row with no pulse within tolerance. It goes on following the last known beat.

@@ -155,6 +155,7 @@ The tests run the driver against the simulator, which knows the true time, and s
 - the same through stray pulses, including a lone one that poses as a frame's own pulse while the camera is locking, and that one just before a real pulse doesn't cost a settled camera its lock
 - that on a cable that rings it locks as soon, coasts, and follows moves and changes of format, mostly by comparing it with a twin on a clean cable
 - the same through an outage while the crystal warms or cools steadily, by as many ppb a second as the tolerance has nanoseconds, which is 0.5 ppm a second by default. That rests on an estimate, and test/warming.stet tries it on 10,000 cameras.
+- the same at that drift on a cable that's losing pulses. test/lossy_drift.stet tries 30,000 cameras at 25 or slower with 40% lost and the most jitter, and twice as many with other settings and losses.
 - that an echo isn't believed when missed calls have left the queue too full for its pulse
 - that a backup becomes ready, at the right offset, and is measured afresh or called mismatched when it should be
 - that a changeover is unseen, that a safe camera is in step while both inputs lose pulses and stop, and that a camera with a clean main does just what its twin with one input does. test/two_inputs.stet tries each of those, and a drifting crystal, on 6000 cameras with any offset, cables and format.
@@ -163,7 +164,7 @@ The tests run the driver against the simulator, which knows the true time, and s
 
 A safe camera can still be out of tolerance in these cases (see NOTES.md):
 - The jitter is over a fifth of the tolerance, or a stray lands within tolerance in place of a lost pulse.
-- The crystal drifts faster than was tested, or its drift changes during an outage or just before one. At the fastest drift that's tested, on a cable that's also losing 40% of its pulses, a camera at 25 or slower has been up to 8% beyond its tolerance. That was about once in 1000 such runs of 14 s, with or without a backup.
+- The crystal drifts faster than was tested, or its drift changes during an outage or just before one.
 - The reference has jumped. That lasts four frames on a clean cable, and up to `coast_frames` on one that's losing pulses.
 - The format has changed. A camera whose frames still meet pulses stays safe in the old format until four clean pulses come in a row. From 25 to 30 with 60% of pulses lost, that has lasted 112 frames, and with a stray in every frame it doesn't end.
 - The cable has echoes more than 20 us after their pulse. Those count as a stray in every frame, so the camera can't find a format or follow a change.

@@ -96,7 +96,7 @@ fn Driver.is_good(self, ended: Ended, beat: Tracker?, frame: Frame) -> Bool {
   evidence = @evidence.after(ended.step, ended.check.lateness(@settings.tolerance_ns))
   miscount_ns = ended.check.miscount_ns(frame.trim, position.matching_trim)
   doubt = offset_doubt(backup_evidence_after(@backup_evidence, ended, @settings) > 0, @settings)
-  not @status.is_safe or is_surely_within(evidence, miscount_ns, doubt, @settings)
+  not @status.is_safe or is_surely_within(evidence, tracker, miscount_ns, doubt, @settings)
 }
 
 // For how many more of the main's pulses the evidence rests on the backup's, once it has this

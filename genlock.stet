@@ -396,7 +396,7 @@ fn Driver.judge(edit self, ended: Ended?, frame: Frame) -> Position? {
     verdict = measure(last, frame, position, @settings)
     miscount_ns = last.check.miscount_ns(frame.trim, position.matching_trim)
     doubt = offset_doubt(@backup_evidence > 0, @settings)
-    is_sure = is_surely_within(@evidence, miscount_ns, doubt, @settings)
+    is_sure = is_surely_within(@evidence, tracker, miscount_ns, doubt, @settings)
     max_coast = tracker.coast_limit(@settings.coast_frames, position.lateness.abs() + doubt)
     for done in 0..last.step.frames {
       invariant @verdicts == old @verdicts + List.filled(done, verdict)
@@ -560,6 +560,7 @@ fn measure(ended: Ended, next: Frame, position: Position, settings: Settings) ->
 // Whether the frame that's beginning is within tolerance, even if the jitter was at its worst.
 fn is_surely_within(
   evidence: Evidence,
+  tracker: Tracker,
   miscount_ns: Size,
   doubt: Margin,
   settings: Settings,
@@ -568,9 +569,30 @@ fn is_surely_within(
 
   claim if result { is_vouched_for(evidence, settings) }
 
+  if miscount_ns > settings.tolerance_ns { return false }
+  tolerance = (settings.tolerance_ns - miscount_ns) * ticks_per_ns
   jitter = max_jitter(settings) + doubt
-  miscount_ns <= settings.tolerance_ns
-    and evidence.shows_within((settings.tolerance_ns - miscount_ns) * ticks_per_ns, jitter)
+  evidence.shows_within(tolerance, jitter)
+    and has_room_to_drift(evidence, tracker, tolerance, jitter)
+}
+
+// The evidence takes the clocks to keep their rates. That's near enough while every pulse comes,
+// since the loop then keeps a camera from slipping as its crystal drifts.
+fn has_room_to_drift(
+  evidence: Evidence,
+  tracker: Tracker,
+  tolerance: Margin,
+  jitter: Margin,
+) -> Bool {
+  if evidence.age() == 1 and not tracker.is_stale() { return true }
+  room = Margin.of(tolerance - tracker.drift_over(evidence.age())) else return false
+
+  // The loop's period is more recent than the evidence's, but is rough just after it has restarted.
+  if tracker.is_stale() and tracker.is_young() and not evidence.shows_within(room, jitter) {
+    return false
+  }
+
+  evidence.worst_at(tracker.period) is some(worst) and worst + jitter <= room
 }
 
 // README.md asks for a tolerance of at least five times the jitter.

@@ -6,7 +6,7 @@
 
 part evidence_proof
 
-import ./format { ticks_per_ns, ticks_per_second }
+import ./format { Period, ticks_per_ns, ticks_per_second }
 
 // The reference's rate is measured over one to two times this many frames. More would allow longer
 // coasting, but lag further behind a clock that's warming up.
@@ -19,6 +19,8 @@ pub type Memory = Int where 0 <= it <= max_memory
 
 // No baseline could vouch for more unmeasured frames than this.
 const max_unmeasured = 256
+
+pub type Unmeasured = Int where 0 <= it <= max_unmeasured
 
 const max_offset = 1_000_000 * ticks_per_ns
 
@@ -97,6 +99,15 @@ pub fn Evidence.shows_within(self, tolerance: Offset, jitter: Margin) -> Bool {
   doubt_of_phase = baseline.frames * (jitter + @since.slack)
   doubt_of_rate = @since.frames * (2 * jitter + baseline.slack)
   lateness.abs() + doubt_of_phase + doubt_of_rate <= baseline.frames * tolerance
+}
+
+// How many frames before the present one the last that was measured began.
+pub fn Evidence.age(self) -> Unmeasured { @since.frames }
+
+// How far out the present frame may be, if the last measurement was right and the reference has had
+// this period since.
+pub fn Evidence.worst_at(self, period: Period) -> Size? {
+  (try @measured + @since.ticks - @since.frames * period).abs() + @since.slack
 }
 
 fn joined(first: Stretch, second: Stretch) -> Stretch {

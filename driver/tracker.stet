@@ -4,6 +4,7 @@
 // Its times are by the camera's untrimmed clock, so steering the camera doesn't disturb it. They
 // count from the start of the camera's current frame, so they never grow.
 
+import ./evidence { Unmeasured }
 import ./format as formats { Format, Period, ticks_per_ns, ticks_per_second }
 import ./lock { CoastFrames }
 
@@ -30,7 +31,14 @@ const max_memory = 32
 const error_memory = 16
 const pulses_to_settle = 75
 
-// This many lost pulses are too few for a warming crystal to matter.
+// Its error is also averaged with its sign, over about this many. That shows a lag sooner.
+const bias_memory = 8
+
+// The period goes uncorrected through a lost pulse, and is slower to catch up after several. So
+// each counts as this many frames of its age, and each pulse that comes takes one off.
+const staleness_per_loss = 3
+
+// The limit on coasting is too rough to refuse this few lost pulses. `drift_over` decides on those.
 const min_coast = 4
 
 // After this many beats in a row with no pulse where it was expected, the prediction is in doubt.
@@ -54,6 +62,12 @@ pub type Tracker {
   // How many pulses it has learned from, and how far they've been from its prediction on average.
   heard: Int where pulses_to_start <= it <= pulses_to_settle = pulses_to_start,
   error: Int where 0 <= it <= max_offset = 0,
+
+  // How late they've been on average. Jitter cancels out of this, and a drifting crystal doesn't.
+  bias: Offset = 0,
+
+  // How many frames older than usual its period is, since pulses were lost.
+  staleness: Int where 0 <= it <= max_memory = 0,
 
   // Beats in a row that had no pulse to learn from.
   silence: Int where 0 <= it <= max_memory + 1 = 0,
@@ -102,19 +116,35 @@ pub fn Tracker.has_lost_the_beat(self) -> Bool { @strays == pulses_to_start }
 // How many frames the period can be trusted for, up to `wanted`, by a camera that's already this
 // late. It's an estimate, which test/warming.stet checks.
 pub fn Tracker.coast_limit(self, wanted: CoastFrames, lateness: Time) -> CoastFrames {
-  // The loop lags behind a warming crystal. Jitter can't be told from that, so all of the error is
-  // taken for lag, with a little more for what an early miscount may hide.
-  lag = @error + @tolerance.ceil_div(60)
-
   // A third of the tolerance is left for the jitter in the prediction.
   room = max(@tolerance * 2 / 3 - lateness.abs(), 0)
 
   // If each frame is d longer than the last, the lag is about d * heard * heard / 32, and n frames
   // after the period was right, the prediction is d * n * n / 2 out. The period is a mean, so it's
   // already some frames old.
-  frames = (room * @heard * @heard / (16 * lag)).isqrt()
+  frames = (room * @heard * @heard / (16 * @lag())).isqrt()
   age = min(@heard, 40) / 2
   min(wanted, max(frames - age, min_coast))
+}
+
+// Whether it has yet to make up for pulses that were lost.
+pub fn Tracker.is_stale(self) -> Bool { @staleness > 0 }
+
+// Whether it has learned from too few pulses to be at its lowest gains.
+pub fn Tracker.is_young(self) -> Bool { @heard < max_memory }
+
+// How far a drifting crystal may take the beat from where the period puts it, in this many frames
+// after a pulse. It's an estimate, which test/lossy_drift.stet checks.
+pub fn Tracker.drift_over(self, frames: Unmeasured) -> Size {
+  // These are how much longer each frame is than the last, as in `coast_limit`. The mean error
+  // trails a lag that's growing, so the bias is added. README.md allows as many ppb a second as the
+  // tolerance has nanoseconds.
+  shown = 32 * (@lag() + @bias.abs()) / (@heard * @heard)
+  fastest =
+    (@tolerance * @format.seconds * @format.seconds).ceil_div(@format.frames * @format.frames)
+
+  age = @memory() * 3 / 4 + @staleness
+  min(shown, fastest) * frames * (frames + 2 * age) / 2
 }
 
 pub fn Tracker.hear(edit self, pulse: Time) {
@@ -138,7 +168,7 @@ pub fn Tracker.hear_echo(edit self, pulse: Time, echo: Time, was_ringing: Bool) 
 
   // Real pulses often come before a rough prediction. Leaving those out on a cable that rings would
   // hold up the lock, and bias the loop toward the echo.
-  is_rough = @heard < max_memory or @silence > max_memory or @error > @tolerance / 5
+  is_rough = @is_young() or @silence > max_memory or @error > @tolerance / 5
   max_lead = if is_rough and was_ringing { @tolerance } else { @max_jitter_lead() }
 
   lead = @due - pulse
@@ -188,6 +218,7 @@ pub fn Tracker.follow(edit self, other: Tracker, lead: Time) {
 
   (@due, @period) = (due, other.period)
   (@heard, @error, @silence) = (other.heard, other.error, other.silence)
+  (@bias, @staleness) = (other.bias, other.staleness)
 }
 
 // A loop for an input whose own pulses haven't shown it a beat.
@@ -205,6 +236,10 @@ pub fn Tracker.unheard(format: Format, tolerance: Tolerance) -> Tracker {
 }
 
 fn Tracker.memory(self) -> Int { min(@heard, max_memory) }
+
+// The loop lags behind a warming crystal. Jitter can't be told from that, so all of the error is
+// taken for lag, with a little more for what an early miscount may hide.
+fn Tracker.lag(self) -> Int { @error + @tolerance.ceil_div(60) }
 
 fn Tracker.window(self) -> Offset { @tolerance + stray_margin_ns * ticks_per_ns }
 
@@ -236,15 +271,18 @@ fn Tracker.pass_beats_before(edit self, now: Time) {
 fn Tracker.learn(edit self, late: Offset) -> Offset {
   claim @due == old @due
 
+  @staleness = (@staleness + staleness_per_loss * @silence - 1).clamp(0, max_memory)
+
   // The gains expect a pulse on most beats. They'd take the drift of a long outage for one frame's,
   // and spoil the period. So the first pulse after it only sets the phase, and learning starts
   // over.
   if @silence > @memory() {
-    (@heard, @error) = (pulses_to_start, 0)
+    (@heard, @error, @bias) = (pulses_to_start, 0, 0)
     return late
   }
 
   @error += (late.abs() - @error) / error_memory
+  @bias += (late - @bias) / bias_memory
   @heard = min(@heard + 1, pulses_to_settle)
   memory = @memory()
   scale = memory * (memory + 1)

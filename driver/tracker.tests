@@ -152,3 +152,24 @@ test "following another loop doesn't move a pulse that has been heard" {
   follower.follow(started(), 300 * ns)
   expect follower.due == exact + 300 * ns and follower.nearest == -300 * ns
 }
+
+test "it's stale for three pulses after each that was lost, counting the first to come" {
+  (lost, pulses) = each((1, 3), (4, 12), (30, 33))
+  var tracker = started()
+  for _ in 0..lost { run_frame(edit tracker, exact, []) }
+  for _ in 0..pulses { run_frame(edit tracker, exact, [0]) }
+  expect tracker.is_stale()
+  run_frame(edit tracker, exact, [0])
+  expect not tracker.is_stale()
+}
+
+test "the allowance for drift covers the fastest that's tested, and is small without any" {
+  // At 0.5 ppm a second, each frame of 59.94 is 418 ticks longer than the last.
+  growth = each(0, -418, 418)
+  var tracker = started()
+  for frame in 0..200 { run_frame(edit tracker, exact + growth * frame, [0]) }
+  error_before = error_ns(tracker)
+  for frame in 200..225 { run_frame(edit tracker, exact + growth * frame, []) }
+  drifted_ns = (error_ns(tracker) - error_before).abs()
+  expect drifted_ns <= tracker.drift_over(25) / ns <= drifted_ns + 45
+}

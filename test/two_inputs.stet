@@ -5,8 +5,7 @@ import genlock { Format, Limits, Settings }
 import random
 import ../simulator { CameraSetup, EchoDelay, Noise, Reading, Studio }
 
-// An argument can ask for more. About one run in 12,000 then meets the limit on a drifting crystal
-// and a lossy cable that README.md lists, as a camera with one input does.
+// An argument can ask for more.
 const default_runs = 6000
 
 // The first three took a clean main for a dead one. The last coasted past the pulses of a main that

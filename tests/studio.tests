@@ -108,6 +108,24 @@ test "it coasts through 25 lost pulses, and stays in step" {
   expect readings(edit studio, 1s).all(is_in_step) and studio.status(0) == :locked
 }
 
+test "with a steady crystal it coasts through 25 lost pulses, even after losing others" (
+  seed: u16,
+) {
+  format = each(Format.fps_23_98, :fps_24, :fps_25)
+  var studio = Studio.new(format, seed)
+  studio.noise.jitter_ns = 20
+  _ = studio.add_camera(CameraSetup {
+    settings: Settings { cable_delay_ns: 450 },
+    crystal_ppb: 40_000,
+  })
+
+  studio.run(frames(format, 281) / 2)
+  for (lost_percent, count) in [(each(0, 40), 100), (0, 1), (100, 25), (0, 1), (100, 25), (0, 5)] {
+    studio.noise.lost_percent = lost_percent
+    expect readings(edit studio, frames(format, count)).all(is_in_step)
+  }
+}
+
 test "after a long outage it isn't safe, but has held its rate, and locks again" {
   var studio = settled(:fps_50)
   studio.noise.lost_percent = 100
