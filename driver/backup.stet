@@ -2,6 +2,9 @@
 //
 // Once its offset is known, each of its pulses is moved to where the main's would have been, and so
 // can check a frame just as the main's does.
+//
+// The offset that's kept is from the main's pulse as it reaches the camera, so it doesn't depend on
+// what the main cable's delay is said to be. That's added when it's reported.
 
 import ./echoes { EchoFilter }
 import ./evidence { Step }
@@ -104,7 +107,8 @@ pub fn Backup.offset_ns(self) -> Int? {
 
   // One of about half a frame is kept on one side, even if it's measured as just over.
   period = formats.period(try @reference.format())
-  ((try @meter.offset + period / 2).floor_mod(period) - period / 2) / ticks_per_ns
+  offset = try @meter.offset + @settings.cable_delay_ns * ticks_per_ns
+  ((offset + period / 2).floor_mod(period) - period / 2) / ticks_per_ns
 }
 
 // Keeps the pulses that `next_pulse` gives, until it has no more or there's no room.
@@ -202,8 +206,7 @@ fn Sighting.hear(
 
 // How long after the main's pulse the backup's arrives, by the untrimmed clock.
 fn lag(offset: Offset, tracker: Tracker, settings: Settings) -> Time {
-  cables_ns = settings.backup_cable_delay_ns - settings.cable_delay_ns
-  tracker.by_clock(offset + cables_ns * ticks_per_ns)
+  tracker.by_clock(offset + settings.backup_cable_delay_ns * ticks_per_ns)
 }
 
 fn has_hit(reference: Reference) -> Bool { reference.tracker is some(found) and found.has_hit() }
@@ -270,7 +273,8 @@ fn Backup.excess(self, offset: Offset, beat: Tracker, own: Tracker) -> Int {
 
 fn Backup.start_measuring(edit self, beat: Tracker, own: Tracker) {
   // The first guess is by the camera's clock, and the second takes out its error.
-  rough = Offset.of(@excess(0, beat, own)) else return
+  in_step = -@settings.cable_delay_ns * ticks_per_ns
+  rough = Offset.of(in_step + @excess(in_step, beat, own)) else return
   @meter.start(Offset.of(rough + @excess(rough, beat, own)) else return)
 }
 

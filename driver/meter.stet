@@ -3,7 +3,7 @@
 import ./format { ticks_per_second }
 import ./tracker { Tolerance }
 
-// In ticks of true time. This has room for half of the longest frame, either way.
+// In ticks of true time. This has room for half of the longest frame and a cable, either way.
 pub type Offset = Int where -ticks_per_second / 40 <= it <= ticks_per_second / 40
 
 pub const pairs_to_ready = 100
