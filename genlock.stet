@@ -142,6 +142,35 @@ pub fn Driver.go_off_air(edit self) {
   @is_on_air = false
 }
 
+// Changes the main cable's delay, between any two other calls. Raising it makes frames begin
+// earlier, from the next `on_frame` on. If the frame in progress may be out of tolerance by the new
+// delay, the camera stops being safe at once.
+pub fn Driver.set_cable_delay(edit self, delay_ns: CableDelay) {
+  longer_ns = delay_ns - @settings.cable_delay_ns
+  if longer_ns == 0 { return }
+
+  @settings.cable_delay_ns = delay_ns
+  if edit @latest is some(check) { check.set_cable_delay(delay_ns) }
+  @evidence.shift(longer_ns * ticks_per_ns)
+  @backup.set_cable_delay(delay_ns)
+
+  if @lock is :holding(coasted) and @latest is some(check) and @reference.tracker is some(tracker) {
+    position = steering.position(tracker, delay_ns)
+    miscount_ns = check.miscount_ns(check.first_trim, position.matching_trim)
+    doubt = offset_doubt(@backup_evidence > 0, @settings)
+    if is_close(position, @settings)
+        and is_surely_within(@evidence, tracker, miscount_ns, doubt, @settings)
+        and coasted
+          <= tracker.coast_limit(@settings.coast_frames, position.lateness.abs() + doubt) {
+      return
+    }
+
+    @status = if has_no_beat(tracker, @backup) { :no_reference } else { :locking }
+  }
+
+  @lock = :seeking(0)
+}
+
 // Call this in place of `on_frame` if the camera has a second input.
 pub fn Driver.on_frame_with_backup(edit self) -> Status uses Camera, BackupInput {
   // It only reaches the camera through one call of `on_frame`, whose claims cover both inputs.
@@ -427,13 +456,17 @@ fn Driver.judge(edit self, ended: Ended?, frame: Frame) -> Position? {
   @status = match @lock {
     :holding(0) => :locked
     :holding(_) => :coasting
-    :seeking(_) if tracker.is_in_doubt() and not @backup.is_keeping_time() => :no_reference
+    :seeking(_) if has_no_beat(tracker, @backup) => :no_reference
     :seeking(_) if @is_on_air and not is_right_format => :wrong_format
     :seeking(_) if not is_in_range => :out_of_range
     :seeking(_) => :locking
   }
 
   position
+}
+
+fn has_no_beat(tracker: Tracker, backup: Backup) -> Bool {
+  tracker.is_in_doubt() and not backup.is_keeping_time()
 }
 
 fn Driver.correct(self, frame: Frame, format: Format, position: Position) {

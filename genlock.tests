@@ -276,6 +276,31 @@ test "a flood of pulses doesn't hold the driver up" {
   expect bench.camera.pulses.size == 1000 - max_pulses_per_frame
 }
 
+test "a change of delay shows at once, and ends the lock at once if the frame may be out" {
+  // Of the 500 ns, jitter may take 100, and twice that over a baseline of 38 frames is 5.3 more.
+  (by_ns, status) = each((100, Status.locked), (394, :locked), (395, :locking), (2000, :locking))
+  var bench = Bench.new(Settings { cable_delay_ns: 2000 })
+  expect bench.run(40, [2000]) == :locked
+  delay_ns = 2000 + each(-1, 1) * by_ns
+  bench.driver.set_cable_delay(delay_ns)
+  expect bench.driver.settings == Settings { cable_delay_ns: delay_ns }
+  expect bench.driver.status == status and bench.driver.format() == :fps_25
+
+  // A lock that has ended takes a whole new run.
+  bench.driver.set_cable_delay(2000)
+  expect bench.call() == status and bench.run(4, [2000]) == status
+  expect bench.run(1, [2000]) == :locked
+}
+
+test "a change of delay can end coasting at once" {
+  (lost, delay_ns, status) =
+    each((20, 100, Status.coasting), (20, 250, :no_reference), (1, 600, :locking))
+  var bench = locked_bench()
+  expect bench.run(lost, []) == :coasting
+  bench.driver.set_cable_delay(delay_ns)
+  expect bench.driver.status == status
+}
+
 fn Bench.call_with_backup(edit self) -> Status {
   with Camera, BackupInput = edit @camera { @driver.on_frame_with_backup() }
 }

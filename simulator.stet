@@ -120,6 +120,12 @@ pub fn Studio.add_camera(edit self, setup: CameraSetup = CameraSetup {}) -> Came
 
 pub fn Studio.status(self, camera: CameraId) -> Status { @rigs[camera].driver.status }
 
+pub fn Studio.settings(self, camera: CameraId) -> Settings { @rigs[camera].driver.settings }
+
+pub fn Studio.backup_offset_ns(self, camera: CameraId) -> Int? {
+  @rigs[camera].driver.backup_offset_ns()
+}
+
 pub fn Studio.backup_state(self, camera: CameraId) -> BackupState {
   @rigs[camera].driver.backup_state()
 }
@@ -190,6 +196,11 @@ pub fn Studio.send_stray_before_pulse(edit self, lead_ns: Size, input: Input = :
 // Changes a camera's crystal, as warming up does.
 pub fn Studio.set_crystal(edit self, camera: CameraId, crystal_ppb: CrystalError) {
   @rigs[camera].camera.crystal_ppb = crystal_ppb
+}
+
+// Tells a camera's driver that its main cable has this delay. The real cable stays as it is.
+pub fn Studio.set_cable_delay(edit self, camera: CameraId, delay_ns: CableDelay) {
+  @rigs[camera].driver.set_cable_delay(delay_ns)
 }
 
 // Changes how long after each frame begins a camera's driver is called.

@@ -12,7 +12,7 @@ import ./format as formats { ticks_per_ns, ticks_per_second }
 import ./meter { Meter, Offset }
 import ./reference { Reference }
 import ./rhythm { OddRhythm }
-import ./settings { Settings, Trim }
+import ./settings { CableDelay, Settings, Trim }
 import ./timestamps { FrameCheck, max_pulses_per_frame }
 import ./tracker { Time, Tracker, stray_margin_ns }
 
@@ -109,6 +109,12 @@ pub fn Backup.offset_ns(self) -> Int? {
   period = formats.period(try @reference.format())
   offset = try @meter.offset + @settings.cable_delay_ns * ticks_per_ns
   ((offset + period / 2).floor_mod(period) - period / 2) / ticks_per_ns
+}
+
+// Takes a new delay for the main's cable.
+pub fn Backup.set_cable_delay(edit self, delay_ns: CableDelay) {
+  @settings.cable_delay_ns = delay_ns
+  if edit @latest is some(seen) { seen.check.set_cable_delay(delay_ns) }
 }
 
 // Keeps the pulses that `next_pulse` gives, until it has no more or there's no room.

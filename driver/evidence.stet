@@ -87,6 +87,13 @@ pub fn Evidence.after(take self, step: Step, lateness: Offset?) -> Evidence {
   later
 }
 
+// For when every frame turns out to have been this much later than it was measured. That leaves the
+// reference's rate as it was. A frame that's out by more than any tolerance is no evidence.
+pub fn Evidence.shift(edit self, later: Offset) {
+  measured = @measured else return
+  if Offset.of(measured + later) is some(moved) { @measured = moved } else { self = Evidence {} }
+}
+
 // Whether the present frame has to be within `tolerance`, if no measurement was off by more than
 // `jitter`, and the two clocks kept their rates.
 pub fn Evidence.shows_within(self, tolerance: Offset, jitter: Margin) -> Bool {

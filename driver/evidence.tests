@@ -65,3 +65,14 @@ test "a rate from long ago is forgotten" {
   evidence.measure(65, 0)
   expect evidence.worst_ns() == 104
 }
+
+test "a shift moves the present frame, and keeps the baseline" {
+  var evidence = Evidence.new()
+  evidence.measure(5, 40)
+  evidence.shift(100 * ns)
+  expect evidence.worst_ns() == 140 + 150
+  evidence.measure(1, 140)
+  expect evidence.worst_ns() == 140 + 140
+  evidence.shift(1_000_000 * ns)
+  expect evidence == Evidence.new()
+}

@@ -50,6 +50,7 @@ pub type FrameCheck {
   pub readonly is_disputed: Bool = false,
   pub readonly first_trim: Trim,
 }
+  claim if @arrival_ns() is some(ns) { ns.abs() <= max_gap_ns }
 
 pub fn FrameCheck.new(start: u64, cable_delay_ns: CableDelay, trim: Trim) -> FrameCheck {
   FrameCheck { start, cable_delay_ns, first_trim: trim }
@@ -67,6 +68,24 @@ pub fn FrameCheck.hear(edit self, pulse: u64) {
 pub fn FrameCheck.dispute(edit self, echo: u64) {
   lateness = @cable_delay_ns - (ns_between(@start, echo) else return)
   if @nearest_ns is some(nearest) and lateness.abs() < nearest { @is_disputed = true }
+}
+
+// How long after the frame's start its nearest pulse came.
+pub fn FrameCheck.arrival_ns(self) -> Int? {
+  nearest = try @nearest_ns
+  @cable_delay_ns + if @is_frame_late { -nearest } else { nearest }
+}
+
+// Measures the frame by another delay, with the pulse that it has already.
+pub fn FrameCheck.set_cable_delay(edit self, delay_ns: CableDelay) {
+  claim @cable_delay_ns == delay_ns and @arrival_ns() == (old self).arrival_ns()
+  claim @start == old @start and @first_trim == old @first_trim and @is_disputed == old @is_disputed
+
+  if @arrival_ns() is some(arrival) {
+    (@nearest_ns, @is_frame_late) = ((delay_ns - arrival).abs(), arrival < delay_ns)
+  }
+
+  @cable_delay_ns = delay_ns
 }
 
 // The widest tolerance, and the margin beyond it.

@@ -79,3 +79,12 @@ test "a change of 180 ppm, up to 1 ms into a frame, leaves its length in doubt b
   step = FrameCheck.new(0, 0, each(-80_000, 280_000)).step_to(40_004_000, :fps_25, 100_000)
   expect step == Stretch { frames: 1, ticks: 120_000_000_000, slack: 180 * ticks_per_ns }
 }
+
+test "a pulse that has been heard is measured again by a new delay" {
+  (delay_ns, late_ns) = each<(CableDelay, Int)>((3100, -100), (3200, 0), (3500, 300))
+  var check = FrameCheck.new(0, 3000, 0)
+  check.hear(3200)
+  check.set_cable_delay(each(0, 1_000_000))
+  check.set_cable_delay(delay_ns)
+  expect check.lateness(500) == late_ns * ticks_per_ns
+}

@@ -1,0 +1,129 @@
+// The main cable's delay is changed on a running driver.
+
+import genlock { BackupState, CableDelay, Format, Settings }
+import ../simulator { CameraSetup, Noise, Reading, Studio }
+import ./helpers { Start, frames, is_in_step, readings }
+import ./two_inputs { clean, dead, generators, next, setup }
+
+// One camera at 25 that has been locked for 200 frames, with its delay set to 450 ns.
+fn settled(seed: Int, real_delay_ns: CableDelay, has_backup: Bool = false) -> Studio {
+  var studio = generators(seed)
+  _ = studio.add_camera(CameraSetup { ..setup, real_delay_ns, has_backup })
+  studio.run(23ms + frames(:fps_25, 16))
+  expect next(edit studio, 200).all(is_undisturbed)
+  studio
+}
+
+fn is_undisturbed(reading: Reading) -> Bool {
+  reading.status == :locked and reading.extra_lines == 0
+}
+
+fn is_on_the_beat(reading: Reading) -> Bool { reading.error_ns.abs() <= 40 }
+
+test "a nudge of 100 ns moves the camera, which stays locked, on air or off" (seed: u16) {
+  real_ns = each(550, 350)
+  var studio = settled(seed, real_ns)
+  if each(false, true) { studio.cut_to(0) }
+  expect (next(edit studio, 1)[0].error_ns - (real_ns - 450)).abs() <= 40
+
+  studio.set_cable_delay(0, real_ns)
+  expect studio.status(0) == :locked and studio.settings(0).cable_delay_ns == real_ns
+  seen = next(edit studio, 200)
+  expect seen.all(is_undisturbed) and seen[59..].all(is_on_the_beat)
+}
+
+test "ten nudges take out a microsecond" (seed: u16) {
+  var studio = settled(seed, 1450)
+  for nudge in 1..=10 {
+    studio.set_cable_delay(0, 450 + 100 * nudge)
+    seen = next(edit studio, 100)
+    expect seen.all(is_undisturbed) and (nudge < 10 or seen[59..].all(is_on_the_beat))
+  }
+}
+
+test "a nudge only reaches the camera that it's for" {
+  var studio = settled(0, 450)
+  _ = studio.add_camera(CameraSetup { ..setup, has_backup: false })
+  studio.set_cable_delay(0, 550)
+  studio.run(3s)
+  expect next(edit studio, 50)
+    .all(seen => (seen.error_ns - if seen.camera == 0 { -100 } else { 0 }).abs() <= 40)
+}
+
+test "a change before the first frame is the same as starting with that delay" (seed: u16) {
+  has_backup = each(false, true)
+  var studio = generators(seed), twin = generators(seed)
+  for_delay = CameraSetup { ..setup, real_delay_ns: 1_000_000, has_backup }
+  _ = studio.add_camera(CameraSetup { ..for_delay, settings: Settings {} })
+  _ = twin.add_camera(CameraSetup { ..for_delay, settings: Settings { cable_delay_ns: 1_000_000 } })
+  studio.set_cable_delay(0, 1_000_000)
+  expect next(edit studio, 500) == next(edit twin, 500) and studio.status(0) == :locked
+}
+
+test "setting the delay that it has changes nothing, through lost pulses and a changeover" (
+  seed: u16,
+) {
+  var studio = generators(seed)
+  _ = studio.add_camera(setup)
+  var twin = copy studio
+  spells: List<(Noise, Int, BackupState)> = [
+    (clean(), 60, :measuring),
+    (dead(), 10, :measuring),
+    (clean(), 100, :ready),
+    (dead(), 50, :in_use),
+    (clean(), 50, :ready),
+  ]
+
+  for (noise, count, state) in spells {
+    (studio.noise, twin.noise) = (noise, noise)
+    for _ in 0..2 * count {
+      studio.set_cable_delay(0, 450)
+      expect readings(edit studio, 20ms) == readings(edit twin, 20ms)
+    }
+
+    expect studio.status(0).is_safe and studio.backup_state(0) == state
+  }
+}
+
+type Ms = Int where 0 <= it <= 3000
+
+test "after any change, at any time, a camera ends up with a twin that began with that delay" (
+  start: Start,
+  delay_ns: CableDelay,
+  at_ms: Ms,
+) {
+  var studio = start.studio()
+  twin = studio.add_camera(CameraSetup {
+    ..start.setup(),
+    settings: Settings { cable_delay_ns: delay_ns },
+    real_delay_ns: start.cable_delay_ns,
+  })
+
+  studio.run(1ms * at_ms)
+  studio.set_cable_delay(0, delay_ns)
+
+  // The format is kept, so it takes no longer than a new camera does after its fourth pulse.
+  studio.run(frames(start.reference, if at_ms < 250 { 4 + 13 } else { 13 }))
+  expect studio.status(0) == :locked and studio.status(twin) == :locked
+  studio.run(3s)
+  late_ns = start.cable_delay_ns - delay_ns
+  expect readings(edit studio, 1s)
+    .all(seen => is_undisturbed(seen) and (seen.error_ns - late_ns).abs() <= 5)
+}
+
+test "a live camera glides through the biggest change, and isn't safe until it's there" {
+  (set_ns, real_ns) = each((0, 1_000_000), (1_000_000, 0))
+  var studio = generators(0)
+  settings = Settings { cable_delay_ns: set_ns }
+  _ = studio.add_camera(CameraSetup { settings, real_delay_ns: real_ns, crystal_ppb: 40_000 })
+  studio.run(5s)
+  studio.cut_to(0)
+  studio.set_cable_delay(0, real_ns)
+  expect studio.status(0) == :locking
+
+  // At 10 ppm, 1 ms takes 100 s.
+  seen = readings(edit studio, 105s)
+  expect seen.all(reading => is_in_step(reading) or reading.status == :locking)
+  expect seen.all(reading => (reading.trim + 40_000).abs() <= 10_200)
+  expect next(edit studio, 50).all(reading => is_undisturbed(reading) and is_on_the_beat(reading))
+}
