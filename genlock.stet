@@ -84,6 +84,9 @@ pub type Driver {
   evidence: Evidence = Evidence.new(),
   lock: Lock = :seeking(0),
 
+  // The delays by which every frame of a run that's under way would have been on time.
+  run_delays: Delays = Delays {},
+
   // For how many more of the main's pulses the evidence may still rest on one of the backup's.
   backup_evidence: Memory = 0,
 
@@ -106,6 +109,19 @@ pub type Driver {
   // It also takes evidence, which proved.stet shows to be sound.
   claim if @status.is_safe { @latest is not none and is_vouched_for(@evidence, @settings) }
   claim if @latest is some(check) { check.cable_delay_ns == @settings.cable_delay_ns }
+
+type Delays { shortest_ns: Int = 0, longest_ns: Int = Int.max_value() }
+
+// Leaves those by which this frame's pulse was on time too.
+fn Delays.narrowed(self, ended: Ended, settings: Settings) -> Delays {
+  arrival = ended.check.arrival_ns() else return self
+  jitter = max_jitter(settings) + offset_doubt(ended.is_by_backup, settings)
+  reach = settings.tolerance_ns - jitter.ceil_div(ticks_per_ns)
+  Delays {
+    shortest_ns: max(@shortest_ns, arrival - reach),
+    longest_ns: min(@longest_ns, arrival + reach),
+  }
+}
 
 // `is_on_air` has no default, since a driver may be restarted while its camera is live.
 pub fn Driver.new(settings: Settings, is_on_air: Bool) -> Driver {
@@ -153,6 +169,10 @@ pub fn Driver.set_cable_delay(edit self, delay_ns: CableDelay) {
   if edit @latest is some(check) { check.set_cable_delay(delay_ns) }
   @evidence.shift(longer_ns * ticks_per_ns)
   @backup.set_cable_delay(delay_ns)
+
+  if @lock is :seeking(_) and @run_delays.shortest_ns <= delay_ns <= @run_delays.longest_ns {
+    return
+  }
 
   if @lock is :holding(coasted) and @latest is some(check) and @reference.tracker is some(tracker) {
     position = steering.position(tracker, delay_ns)
@@ -358,6 +378,7 @@ fn Driver.judge(edit self, ended: Ended?, frame: Frame) -> Position? {
     evidence: @evidence,
     backup_evidence: @backup_evidence,
     lock: @lock,
+    run_delays: @run_delays,
     verdicts: @verdicts,
   })
 
@@ -427,6 +448,10 @@ fn Driver.judge(edit self, ended: Ended?, frame: Frame) -> Position? {
     doubt = offset_doubt(@backup_evidence > 0, @settings)
     is_sure = is_surely_within(@evidence, tracker, miscount_ns, doubt, @settings)
     max_coast = tracker.coast_limit(@settings.coast_frames, position.lateness.abs() + doubt)
+    if @lock is :seeking(run) {
+      @run_delays = (if run == 0 { Delays {} } else { @run_delays }).narrowed(last, @settings)
+    }
+
     for done in 0..last.step.frames {
       invariant @verdicts == old @verdicts + List.filled(done, verdict)
       invariant lock.is_earned(@lock, @verdicts, @settings.lock_frames, @settings.coast_frames)

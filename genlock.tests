@@ -292,6 +292,18 @@ test "a change of delay shows at once, and ends the lock at once if the frame ma
   expect bench.run(1, [2000]) == :locked
 }
 
+test "a run goes on through a change of delay, if its frames were all on time by the new one too" {
+  (delay_ns, frames_left) = each((2100, 2), (1600, 2), (2101, 5), (1599, 5))
+  var bench = Bench.new(Settings { cable_delay_ns: 2000 })
+  _ = bench.run(40, [2000])
+  _ = bench.run(1, [2450])
+  _ = bench.run(1, [1700])
+  _ = bench.run(2, [2000])
+  bench.driver.set_cable_delay(delay_ns)
+  expect bench.run(frames_left - 1, [1900]) == :locking
+  expect bench.run(1, [1900]) == :locked
+}
+
 test "a change of delay can end coasting at once" {
   (lost, delay_ns, status) =
     each((20, 100, Status.coasting), (20, 250, :no_reference), (1, 600, :locking))

@@ -85,6 +85,17 @@ test "setting the delay that it has changes nothing, through lost pulses and a c
   }
 }
 
+test "a delay that's nudged in every frame doesn't keep a camera from locking" (start: Start) {
+  var studio = start.studio()
+  other_ns = (start.cable_delay_ns - 50).abs()
+  for frame in 0..4 + 13 {
+    studio.set_cable_delay(0, if frame % 2 == 0 { other_ns } else { start.cable_delay_ns })
+    studio.run(frames(start.reference, 1))
+  }
+
+  expect studio.status(0) == :locked
+}
+
 type Ms = Int where 0 <= it <= 3000
 
 test "after any change, at any time, a camera ends up with a twin that began with that delay" (
