@@ -64,11 +64,12 @@ README.md gives its states.
 - Pulses of the main's on a new beat don't make the camera unsafe unless four come in a row. So a ready backup hides a move of a main that's losing pulses, with no limit on time.
 - A stray on a main that has just died looks the same as a main whose pulse is suddenly far off. If the backup's pulse is still on the beat, the backup is believed, for up to three frames.
 - A backup that moves or drifts while it stands in, or just before, is followed as if the studio had moved.
-- After calls were missed for over half a second, the main has 8 frames to show its beat before the backup starts to stand in.
+- After calls were missed for half a second or more, the main has 8 frames to show its beat before the backup starts to stand in.
 - Each input has its own limit of 64 pulses in a frame, and needs its own queue.
 
 ## Changing the cable delay
 - A change applies at once, to the frame in progress too. The camera starts to move at the next frame, as it would for any other error: gently if it's safe or on air.
 - A settled camera stays `locked` through a nudge of a fifth of the tolerance. A change that leaves the present frame in doubt ends the lock at once, without waiting for the next frame, and changing it back doesn't restore that.
 - A run toward lock goes on if its frames were all on time by the new delay too, and otherwise starts again.
-- The format, the clock's rate and the backup's measurement are kept, however big the change. Raising the delay raises the backup's offset by as much.
+- The format, the clock's rate and the backup's measurement are kept, however big the change. Raising the delay raises the backup's offset by as much, give or take a nanosecond of rounding if that changes its sign.
+- With a tolerance well under the default and calls that come late, a big change off air can pull the clock hard enough to miscount a frame. The loop may then measure the rate again, and take a second or two to lock. For 16 frames after any such miscount, a ready backup is only measured afresh for a move of over the tolerance plus 2 us.

@@ -113,10 +113,9 @@ pub type Driver {
 type Delays { shortest_ns: Int = 0, longest_ns: Int = Int.max_value() }
 
 // Leaves those by which this frame's pulse was on time too.
-fn Delays.narrowed(self, ended: Ended, settings: Settings) -> Delays {
+fn Delays.narrowed(self, ended: Ended, miscount_ns: Size, settings: Settings) -> Delays {
   arrival = ended.check.arrival_ns() else return self
-  jitter = max_jitter(settings) + offset_doubt(ended.is_by_backup, settings)
-  reach = settings.tolerance_ns - jitter.ceil_div(ticks_per_ns)
+  reach = settings.tolerance_ns - ended.jitter_ns(settings) - miscount_ns
   Delays {
     shortest_ns: max(@shortest_ns, arrival - reach),
     longest_ns: min(@longest_ns, arrival + reach),
@@ -449,7 +448,8 @@ fn Driver.judge(edit self, ended: Ended?, frame: Frame) -> Position? {
     is_sure = is_surely_within(@evidence, tracker, miscount_ns, doubt, @settings)
     max_coast = tracker.coast_limit(@settings.coast_frames, position.lateness.abs() + doubt)
     if @lock is :seeking(run) {
-      @run_delays = (if run == 0 { Delays {} } else { @run_delays }).narrowed(last, @settings)
+      @run_delays =
+        (if run == 0 { Delays {} } else { @run_delays }).narrowed(last, miscount_ns, @settings)
     }
 
     for done in 0..last.step.frames {
@@ -515,6 +515,13 @@ fn Driver.correct(self, frame: Frame, format: Format, position: Position) {
 // The frame that was in progress at the last call, and all that has gone by since it began.
 type Ended { check: FrameCheck, step: Step, is_by_backup: Bool = false }
   where step.ticks <= formats.ticks_per_second
+
+// How far off its pulse's timestamp may be.
+fn Ended.jitter_ns(self, settings: Settings) -> Size {
+  // The backup's pulse may come long after the frame's start, and so after its trim was changed.
+  doubt = offset_doubt(@is_by_backup, settings) + if @is_by_backup { @step.slack } else { 0 }
+  (max_jitter(settings) + doubt).ceil_div(ticks_per_ns)
+}
 
 // Passes the new pulses to the reference, and returns the frame that just ended, if that's known.
 fn Driver.read_pulses(edit self, frame: Frame) -> Ended? {
@@ -595,10 +602,7 @@ fn was_miscounted(step: Step?, settings: Settings) -> Bool {
 
 // What the pulses show of the frame that ended as `next` began.
 fn measure(ended: Ended, next: Frame, position: Position, settings: Settings) -> Verdict {
-  // The backup's pulse may come long after the frame's start, and so after its trim was changed.
-  doubt = offset_doubt(ended.is_by_backup, settings)
-    + if ended.is_by_backup { ended.step.slack } else { 0 }
-  jitter_ns = (max_jitter(settings) + doubt).ceil_div(ticks_per_ns)
+  jitter_ns = ended.jitter_ns(settings)
   verdict = ended.check.verdict(settings.tolerance_ns, jitter_ns, next.trim, position.matching_trim)
 
   // A stray may land just where a frame's own pulse should. So the loop has to agree, by working

@@ -58,11 +58,22 @@ pub type Backup {
 
   // For this many more frames, the main isn't taken to have missed anything.
   grace: Int where 0 <= it <= frames_to_find_main = 0,
+
+  // For this many more frames, a miscount may make the two inputs seem to have parted.
+  unsettled: Int where 0 <= it <= frames_to_settle = 0,
 }
+
+// A camera that's pulled hard, as after a big change of delay, miscounts its frames. That may
+// restart either loop with a poor period, which takes about this long to mend.
+const frames_to_settle = 16
 
 // After a long run of missed calls, even a clean main has lost pulses to a full queue. It shows its
 // beat again well within this.
 const frames_to_find_main = 8
+
+// After any longer, the newest pulse may be too far from the last call's frame to be timed, which
+// loses it too.
+const longest_whole_step = ticks_per_second / 1000 * 498
 
 // Ticks, up to a second.
 type Wait = Int where 0 <= it <= ticks_per_second
@@ -144,7 +155,9 @@ pub fn Backup.read_pulses(edit self, passage: Passage) -> Sighting? {
   var previous = @latest.take()
   if previous?.check.start != passage.from { previous = none }
   if passage.step is none { @reference.forget_timing() }
-  @grace = if passage.step is none { frames_to_find_main } else { max(@grace - 1, 0) }
+  is_long = (passage.step?.ticks else ticks_per_second) > longest_whole_step
+  @grace = if is_long { frames_to_find_main } else { max(@grace - 1, 0) }
+  @unsettled = if passage.is_miscounted { frames_to_settle } else { max(@unsettled - 1, 0) }
 
   if @meter.offset is some(offset) {
     check = FrameCheck.new(passage.to, @settings.cable_delay_ns, passage.trim)
@@ -291,13 +304,14 @@ fn Backup.look_for_jump(edit self, offset: Offset, beat: Tracker, own: Tracker) 
   later = @excess(offset, beat, own)
 
   // Until it's ready, a stray may have thrown both loops, and the first to start again is right. So
-  // a small move is left for the pairs to show.
-  is_sure = @is_ready() and (beat.is_new or own.is_new)
+  // a small move is left for the pairs to show, as it is after a miscount.
+  is_sure = @is_ready() and @unsettled == 0 and (beat.is_new or own.is_new)
   limit_ns = @settings.tolerance_ns + if is_sure { 0 } else { stray_margin_ns }
   if later.abs() > limit_ns * ticks_per_ns { @meter.hear_move(later) }
 }
 
 fn Backup.hear_pair(edit self, check: FrameCheck, sighting: Sighting, is_locked: Bool) {
+  if @is_ready() and @unsettled > 0 { return }
   main_ns = check.pulse_ns(@settings.tolerance_ns) else {
     // However many strays a dead main has, they don't add up to a move.
     if @is_in_use { @meter.forget_outliers() }

@@ -1,5 +1,5 @@
-// Puts many cameras with two inputs through random changeovers. Like in_step.stet, it looks for
-// faults that are too rare for a generated test to find.
+// Puts many cameras with two inputs through random changeovers and changes of delay. Like
+// in_step.stet, it looks for faults that are too rare for a generated test to find.
 
 import genlock { Format, Limits, Settings }
 import random
@@ -12,6 +12,11 @@ const default_runs = 6000
 // was losing some, after its backup had stopped.
 const past_faults: List<Int> = [3658, 11_412, 14_126, 7617]
 
+// These were pulled hard by a change of delay. The first two took the miscount for a move of the
+// backup, and the third counted a miscounted frame toward its lock. The next two had just missed
+// calls for half a second, and let the backup overrule a clean main. The last is slow to settle.
+const past_faults_of_changes: List<Int> = [178, 11_706, 12_146, 6591, 214_529, 179_268]
+
 type Trouble { what: Text }
 
 fn main() -> u8 {
@@ -21,12 +26,15 @@ fn main() -> u8 {
     default_runs
   }
 
-  for seed in past_faults + List.filled_by(runs, i => i) {
+  for seed in past_faults + past_faults_of_changes + List.filled_by(runs, i => i) {
     {
       changeovers_are_unseen(seed)
       warming_is_allowed_for(seed)
       safe_is_in_step(seed)
-      backup_leaves_a_clean_main_alone(seed)
+      for has_changes in [false, true] { backup_leaves_a_clean_main_alone(seed, has_changes) }
+      nudges_are_unseen(seed)
+      any_change_keeps_the_backup(seed)
+      safe_is_in_step_through_changes(seed)
     } catch trouble {
       Log.line("seed {seed}: {trouble.what}")
       return 1
@@ -94,8 +102,18 @@ fn Trial.readings(edit self, duration: Duration) -> List<Reading> {
   all
 }
 
+// The real cable is as the camera was set up, so a change of delay moves where it's meant to be.
 fn Trial.is_within(self, reading: Reading) -> Bool {
-  reading.error_ns.abs() <= @setup.settings.tolerance_ns
+  (reading.error_ns + @delay_ns() - @setup.settings.cable_delay_ns).abs()
+    <= @setup.settings.tolerance_ns
+}
+
+fn Trial.delay_ns(self) -> Int { @studio.settings(0).cable_delay_ns }
+
+// Moves the delay this far, up or down, as its range allows.
+fn Trial.change_delay(edit self, by_ns: Int) {
+  delay_ns = @delay_ns() + by_ns * pick(edit @rng, [-1, 1])
+  @studio.set_cable_delay(0, delay_ns.clamp(0, 1_000_000))
 }
 
 // Whatever the main loses, the backup has every pulse.
@@ -174,14 +192,14 @@ fn safe_is_in_step(seed: Int) {
   if trial.studio.status(0) != :locked { fail Trouble { what: "it never locked again" } }
 }
 
-// The backup does anything at all, while the crystal warms and calls are missed.
-fn backup_leaves_a_clean_main_alone(seed: Int) {
+// The backup does anything at all, while the crystal warms, calls are missed and the delay changes.
+fn backup_leaves_a_clean_main_alone(seed: Int, has_changes: Bool) {
   var trial = Trial.new(seed), twin = Trial.new(seed)
   trial.get_ready()
   _ = twin.studio.add_camera(CameraSetup { ..twin.setup, has_backup: false })
   twin.studio.run(twin.frames(140))
 
-  tolerance_ns = trial.setup.settings.tolerance_ns
+  tolerance_ns: Int = trial.setup.settings.tolerance_ns
   var crystal_ppb = trial.setup.crystal_ppb
   for _ in 0..40 {
     match trial.rng.below(30) {
@@ -202,6 +220,10 @@ fn backup_leaves_a_clean_main_alone(seed: Int) {
         trial.studio.cut_to(0)
         twin.studio.cut_to(0)
       }
+      8..=11 if has_changes => {
+        trial.change_delay(trial.rng.below(pick(edit trial.rng, [1_000_000, tolerance_ns])))
+        twin.studio.set_cable_delay(0, trial.delay_ns())
+      }
       else => {}
     }
 
@@ -211,6 +233,79 @@ fn backup_leaves_a_clean_main_alone(seed: Int) {
     done =
       trial.readings(100ms).map(seen => Reading { ..seen, backup: :absent, backup_offset_ns: none })
     if done != twin.readings(100ms) { fail Trouble { what: "it differed from its twin" } }
+  }
+}
+
+// The main may be clean, lossy or dead.
+fn nudges_are_unseen(seed: Int) {
+  var trial = Trial.new(seed)
+  trial.get_ready()
+  for _ in 0..3 {
+    trial.studio.noise = trial.noise([0, 0, 30, 100])
+    if trial.rng.below(4) == 0 { trial.studio.cut_to(0) }
+    var seen = trial.readings(1us * trial.rng.below(300_000))
+    trial.change_delay(trial.setup.settings.tolerance_ns / 5)
+    is_locked = trial.studio.status(0) == :locked
+    seen += trial.readings(trial.frames(50))
+    if not is_locked
+        or seen.any(reading => reading.status != :locked or not trial.is_within(reading)) {
+      fail Trouble { what: "a nudge was seen" }
+    }
+  }
+}
+
+// Changes of any size come at any moment, even while the camera is stepping.
+fn any_change_keeps_the_backup(seed: Int) {
+  var trial = Trial.new(seed)
+  trial.get_ready()
+  trial.studio.noise = trial.noise([0, 0, 100])
+  var seen = trial.readings(trial.frames(6))
+  state = trial.studio.backup_state(0)
+  for _ in 0..6 { trial.change_and_watch(edit seen) }
+
+  // A miscount may have restarted the loop with a poor period, so it gets longer than a new one.
+  trial.studio.cut_to(trial.studio.add_camera())
+  seen += trial.readings(3s).filter(reading => reading.camera == 0)
+  if seen[5..].any(reading => reading.backup != state) {
+    fail Trouble { what: "a change cost it the backup" }
+  }
+
+  if trial.studio.status(0) != :locked or not trial.is_within(seen[seen.size - 1]) {
+    fail Trouble { what: "it didn't settle after a change" }
+  }
+}
+
+// The same changes come while both inputs lose pulses and stop.
+fn safe_is_in_step_through_changes(seed: Int) {
+  var trial = Trial.new(seed)
+  trial.get_ready()
+  var seen = trial.readings(trial.frames(6))
+  for _ in 0..12 {
+    trial.studio.noise = trial.noise([0, 0, 30, 60, 100])
+    trial.studio.backup_noise = trial.noise([0, 30, 100, 100])
+    trial.change_and_watch(edit seen)
+  }
+}
+
+// Whenever the camera is safe, it's in step by the new delay, and so was the run that earned that.
+fn Trial.change_and_watch(edit self, edit seen: List<Reading>) {
+  if @rng.below(16) == 0 { @studio.cut_to(0) }
+  tolerance_ns: Int = @setup.settings.tolerance_ns
+  @change_delay(@rng.below(pick(edit @rng, [1_000_000, 50_000, 5 * tolerance_ns, tolerance_ns])))
+
+  var was_safe = @studio.status(0).is_safe
+  if was_safe and not @is_within(seen[seen.size - 1]) {
+    fail Trouble { what: "it stayed safe through too big a change" }
+  }
+
+  for reading in @readings(1ms * @rng.below(pick(edit @rng, [100, 1000]))) {
+    seen.push(reading)
+    run = if was_safe { 0 } else { @setup.settings.lock_frames }
+    if reading.status.is_safe and not seen.last_items(run + 1).all(one => @is_within(one)) {
+      fail Trouble { what: "safe after a change while out of step, or without a true run" }
+    }
+
+    was_safe = reading.status.is_safe
   }
 }
 

@@ -138,3 +138,64 @@ test "a live camera glides through the biggest change, and isn't safe until it's
   expect seen.all(reading => (reading.trim + 40_000).abs() <= 10_200)
   expect next(edit studio, 50).all(reading => is_undisturbed(reading) and is_on_the_beat(reading))
 }
+
+fn has_offset(reading: Reading, offset_ns: Int) -> Bool {
+  reading.backup_offset_ns is some(found) and (found - offset_ns).abs() <= 40
+}
+
+test "a backup stays ready or in use through a nudge, and its offset allows for that at once" (
+  seed: u16,
+) {
+  (main, state) = each((clean(), BackupState.ready), (dead(), BackupState.in_use))
+  var studio = settled(seed, 550, has_backup: true)
+  studio.noise = main
+  expect next(edit studio, 10).all(reading => has_offset(reading, 999_900))
+  before = studio.backup_offset_ns(0) else panic("it isn't ready")
+
+  studio.set_cable_delay(0, 550)
+  expect studio.backup_offset_ns(0) == before + 100 and studio.backup_state(0) == state
+  expect studio.settings(0).backup_cable_delay_ns == 1200
+  seen = next(edit studio, 300)
+  expect seen.all(
+    reading => is_undisturbed(reading)
+      and reading.backup == state
+      and has_offset(reading, 1_000_000)
+  )
+  expect seen[59..].all(is_on_the_beat)
+}
+
+test "a backup is kept through the biggest change, and then stands in on the new timing" (
+  seed: u16,
+) {
+  (main, state) = each((clean(), BackupState.ready), (dead(), BackupState.in_use))
+  var studio = settled(seed, 1_000_000, has_backup: true)
+  studio.noise = main
+  _ = next(edit studio, 10)
+  studio.set_cable_delay(0, 1_000_000)
+  seen = next(edit studio, 50)
+  expect seen.all(reading => reading.backup == state and has_offset(reading, 1_000_000))
+  studio.noise = dead()
+  expect (seen[12..] + next(edit studio, 100)).all(
+    reading => is_undisturbed(reading) and is_in_step(reading)
+  )
+}
+
+test "a change doesn't hold up a backup that's being measured" {
+  var studio = generators(0)
+  _ = studio.add_camera(setup)
+  studio.run(2s)
+  var twin = copy studio
+  studio.set_cable_delay(0, 550)
+  expect next(edit studio, 100).map(seen => seen.backup)
+    == next(edit twin, 100).map(seen => seen.backup)
+  expect next(edit studio, 1).all(reading => has_offset(reading, 1_000_100))
+}
+
+test "an offset that a change takes past half a frame is reported from the other side" {
+  var studio = generators(0, 19_900_000)
+  _ = studio.add_camera(setup)
+  studio.run(6s)
+  studio.set_cable_delay(0, 500_450)
+  expect next(edit studio, 50)
+    .all(reading => reading.backup == :ready and has_offset(reading, -19_600_000))
+}
