@@ -468,3 +468,13 @@ test "while the backup is in use and its pulse is lost, the main's is only passe
   _ = bench.run_both(lost_before, [], [])
   expect bench.run_both(1, [700 + off_ns], []) == (status, :in_use)
 }
+
+test "a ready backup hides a move of the main until four pulses in a row show it" {
+  var bench = ready_bench()
+  for _ in 0..100 {
+    expect bench.run_both(1, [], [ms + 200]).0 == :locked
+    for _ in 0..3 { expect bench.run_both(1, [5 * ms], [ms + 200]).0 == :locked }
+  }
+
+  expect bench.run_both(1, [5 * ms], [ms + 200]) == (:locking, :measuring)
+}
