@@ -109,6 +109,7 @@ pub type Driver {
   // It also takes evidence, which proved.stet shows to be sound.
   claim if @status.is_safe { @latest is not none and is_vouched_for(@evidence, @settings) }
   claim if @latest is some(check) { check.cable_delay_ns == @settings.cable_delay_ns }
+  claim @backup.settings == @settings
 
 type Delays { shortest_ns: Int = 0, longest_ns: Int = Int.max_value() }
 
@@ -160,34 +161,77 @@ pub fn Driver.go_off_air(edit self) {
 // Changes the main cable's delay, between any two other calls. Raising it makes frames begin
 // earlier, from the next `on_frame` on. If the frame in progress may be out of tolerance by the new
 // delay, the camera stops being safe at once.
-pub fn Driver.set_cable_delay(edit self, delay_ns: CableDelay) {
+pub fn Driver.set_cable_delay(edit self, delay_ns: CableDelay) uses nothing {
+  spec later = (delay_ns - old @settings.cable_delay_ns) * ticks_per_ns
+  claim @settings == Settings { ..old @settings, cable_delay_ns: delay_ns }
+  claim if later == 0 { identical(self, old self) }
+
+  // Nothing that it has learned is lost, and no pulse is moved.
+  claim identical(@reference, old @reference) and @is_on_air == old @is_on_air
+  claim @verdicts == old @verdicts and @echoes == old @echoes
+  claim @backup_state() == (old self).backup_state() and identical(@backup.meter, old @backup.meter)
+  claim @latest?.start == (old @latest)?.start
+    and @latest?.arrival_ns() == (old @latest)?.arrival_ns()
+
+  // It never makes a camera safe, or leaves one safe on evidence that's by the old delay.
+  claim if @status.is_safe {
+    @status == old @status and @evidence == (old @evidence).shifted(later)
+  }
+
+  // One that has had no frame is just like a new driver.
+  claim if identical(old self, Driver.new(old @settings, @is_on_air)) {
+    identical(self, Driver.new(@settings, @is_on_air))
+  }
+
   longer_ns = delay_ns - @settings.cable_delay_ns
   if longer_ns == 0 { return }
 
   @settings.cable_delay_ns = delay_ns
   if edit @latest is some(check) { check.set_cable_delay(delay_ns) }
-  @evidence.shift(longer_ns * ticks_per_ns)
+  @evidence = @evidence.shifted(longer_ns * ticks_per_ns)
   @backup.set_cable_delay(delay_ns)
 
-  if @lock is :seeking(_) and @run_delays.shortest_ns <= delay_ns <= @run_delays.longest_ns {
-    return
+  keeps_lock = match @lock {
+    :seeking(_) => @run_delays.shortest_ns <= delay_ns <= @run_delays.longest_ns
+    :holding(coasted) => @latest is some(check)
+      and @reference.tracker is some(tracker)
+      and is_still_safe(
+        check,
+        coasted,
+        @evidence,
+        tracker,
+        offset_doubt(@backup_evidence > 0, @settings),
+        @settings,
+      )
   }
 
-  if @lock is :holding(coasted) and @latest is some(check) and @reference.tracker is some(tracker) {
-    position = steering.position(tracker, delay_ns)
-    miscount_ns = check.miscount_ns(check.first_trim, position.matching_trim)
-    doubt = offset_doubt(@backup_evidence > 0, @settings)
-    if is_close(position, @settings)
-        and is_surely_within(@evidence, tracker, miscount_ns, doubt, @settings)
-        and coasted
-          <= tracker.coast_limit(@settings.coast_frames, position.lateness.abs() + doubt) {
-      return
-    }
-
-    @status = if has_no_beat(tracker, @backup) { :no_reference } else { :locking }
-  }
-
+  if keeps_lock { return }
   @lock = :seeking(0)
+  if @status.is_safe {
+    @status = if @reference.tracker is some(tracker) and has_no_beat(tracker, @backup) {
+      :no_reference
+    } else {
+      :locking
+    }
+  }
+}
+
+// Whether the frame in progress, which was safe, would have been by these settings.
+fn is_still_safe(
+  check: FrameCheck,
+  coasted: Int,
+  evidence: Evidence,
+  tracker: Tracker,
+  doubt: Margin,
+  settings: Settings,
+) -> Bool {
+  proved require doubt <= max_jitter(settings)
+
+  position = steering.position(tracker, settings.cable_delay_ns)
+  miscount_ns = check.miscount_ns(check.first_trim, position.matching_trim)
+  is_close(position, settings)
+    and is_surely_within(evidence, tracker, miscount_ns, doubt, settings)
+    and coasted <= tracker.coast_limit(settings.coast_frames, position.lateness.abs() + doubt)
 }
 
 // Call this in place of `on_frame` if the camera has a second input.

@@ -95,12 +95,13 @@ pub fn hear_four_pulses(real: Format, gaps: [Int; 3]) -> Format? {
   detector.format
 }
 
-// What the driver saw of one frame, or of several if it missed calls.
-pub data Seen { step: Step, measured: Offset? }
+// What the driver saw of one frame, or of several if it missed calls, and how much the cable delay
+// was then raised by.
+pub data Seen { step: Step, measured: Offset?, raised: Offset }
 
 // The reference has a steady period, and `late` has how late each frame really was, and then the
-// present one. However many pulses were lost, and however the camera was steered, a frame that the
-// evidence shows to be within tolerance really is.
+// present one. However many pulses were lost, the camera was steered and the delay was changed, a
+// frame that the evidence shows to be within tolerance really is.
 pub fn weigh_frames(
   frames: [Seen],
   late: [Int],
@@ -121,6 +122,7 @@ pub fn weigh_frames(
     invariant evidence.agrees_with(Truth { period, jitter, lateness: late[i], last_error })
 
     evidence.add(frame.step, frame.measured)
+    evidence = evidence.shifted(frame.raised)
     spec last_error = if frame.measured is some(measured) { measured - late[i] } else { last_error }
   }
 
@@ -135,7 +137,7 @@ pub fn weigh_frames(
 
 // Whether a frame was measured to within the jitter, if at all, and timed to within its slack.
 spec fn was_seen_fairly(frame: Seen, late: Int, next_late: Int, period: Int, jitter: Int) -> Bool {
-  real_ticks = frame.step.frames * period + next_late - late
+  real_ticks = frame.step.frames * period + next_late - frame.raised - late
   (frame.step.ticks - real_ticks).abs() <= frame.step.slack
     and if frame.measured is some(measured) { (measured - late).abs() <= jitter }
 }

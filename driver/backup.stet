@@ -35,11 +35,11 @@ pub data Passage {
 pub data Sighting { check: FrameCheck, offset: Offset }
 
 pub type Backup {
-  settings: Settings,
+  pub readonly settings: Settings,
   reference: Reference,
   echoes: EchoFilter = EchoFilter {},
   odd_rhythm: OddRhythm,
-  meter: Meter,
+  pub readonly meter: Meter,
 
   // The pulses that have been taken from the camera, and are waiting for the frame's start.
   inbox: [u64; max_pulses_per_frame] = [0; max_pulses_per_frame],
@@ -112,6 +112,20 @@ pub fn Backup.offset_ns(self) -> Int? {
     @is_ready()
       and @reference.format() is some(format)
       and 2 * ns.abs() * format.frames <= format.seconds * 1_000_000_000
+  }
+
+  // It's the measured offset with the delay that's set now, to the nanosecond, less whole frames.
+  claim if result is some(ns)
+      and @meter.offset is some(offset)
+      and @reference.format() is some(format) {
+    any frames in -2..=2 {
+      (
+        ns * ticks_per_ns
+          - offset
+          - @settings.cable_delay_ns * ticks_per_ns
+          + frames * formats.period(format)
+      ).abs() < ticks_per_ns
+    }
   }
 
   if not @is_ready() { return none }

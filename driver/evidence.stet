@@ -89,9 +89,9 @@ pub fn Evidence.after(take self, step: Step, lateness: Offset?) -> Evidence {
 
 // For when every frame turns out to have been this much later than it was measured. That leaves the
 // reference's rate as it was. A frame that's out by more than any tolerance is no evidence.
-pub fn Evidence.shift(edit self, later: Offset) {
-  measured = @measured else return
-  if Offset.of(measured + later) is some(moved) { @measured = moved } else { self = Evidence {} }
+pub fn Evidence.shifted(self, later: Offset) -> Evidence {
+  measured = @measured else return self
+  Evidence { ..self, measured: Offset.of(measured + later) else return Evidence {} }
 }
 
 // Whether the present frame has to be within `tolerance`, if no measurement was off by more than

@@ -69,10 +69,9 @@ test "a rate from long ago is forgotten" {
 test "a shift moves the present frame, and keeps the baseline" {
   var evidence = Evidence.new()
   evidence.measure(5, 40)
-  evidence.shift(100 * ns)
+  evidence = evidence.shifted(100 * ns)
   expect evidence.worst_ns() == 140 + 150
   evidence.measure(1, 140)
   expect evidence.worst_ns() == 140 + 140
-  evidence.shift(1_000_000 * ns)
-  expect evidence == Evidence.new()
+  expect evidence.shifted(1_000_000 * ns) == Evidence.new()
 }
