@@ -6,6 +6,7 @@ A video timing driver that pulls a camera into step with the studio's reference,
 - **When pulses are lost,** it coasts at the rate that it has learned, and stays safe only while it can't yet have drifted out of tolerance.
 - **On a cable that rings,** it keeps time by the real pulse, the first, and works as on a clean cable. Each pulse may have up to three echoes, from 100 ns to 20 us after it. Later echoes aren't supported.
 - **With a backup reference** on a second input, it measures the backup's offset, and keeps to the main's beat by it whenever the main's pulses are missing.
+- **While it runs,** its cable delay can be changed, to trim the camera's timing without starting over.
 
 The formats are 23.98, 24, 25, 29.97, 30, 50, 59.94 and 60, with one pulse for each frame.
 
@@ -66,6 +67,7 @@ fn main() {
 | `on_frame_with_backup()` | In place of that, if the camera has a second input. |
 | `go_on_air()` | Before the switcher cuts to the camera. It cancels any step that's under way. |
 | `go_off_air()` | After the switcher has cut away. |
+| `set_cable_delay(ns)` | Between any two other calls, to trim the timing. |
 
 Make one driver's calls one at a time. `status.is_safe` is true for `locked` and `coasting`, and false for `locking`, `no_reference`, `wrong_format` and `out_of_range`.
 
@@ -79,6 +81,30 @@ Make one driver's calls one at a time. `status.is_safe` is true for `locked` and
 | `on_air_pull_ppb` | 10,000 | How far from the reference's rate a live or safe camera aims, so 100 us takes 10 s |
 | `limits` | 1125 lines, +1125 or -40 in a frame, 100 ppm of trim | What the hardware can do |
 | `backup_cable_delay_ns` | 0 | The delay of the cable to the second input, up to 1 ms |
+
+## Trim a camera's timing
+`driver.set_cable_delay(ns)` changes the main cable's delay on a running driver, and `driver.settings` shows it at once. Raising it by 100 ns makes frames begin 100 ns earlier. The driver keeps the format, the clock's rate and its backup, whose reported offset rises by as much at once.
+
+A settled camera stays `locked` through a nudge of a fifth of the tolerance, and takes about 30 frames to move. "In step" always means by the delay that's set. So a change that may put the frame in progress out of tolerance ends the lock at once, and the camera then steps to the new timing off air, or glides to it on air.
+
+In the simulator, `studio.set_cable_delay` tells one camera's driver, and leaves its real cable as it is:
+
+```stet
+import studio/genlock { Settings }
+import studio/genlock/simulator { CameraSetup, Studio }
+
+fn main() {
+  var studio = Studio.new(:fps_25)
+  settings = Settings { cable_delay_ns: 450 }
+  camera = studio.add_camera(CameraSetup { settings, real_delay_ns: 550 })
+  studio.run(8s)  // It locks, and its frames begin 100 ns late.
+
+  studio.set_cable_delay(camera, 550)
+  studio.watch(2s, seen => Console.print("{seen.status.name}, {seen.error_ns} ns out"))
+}
+```
+
+`studio.settings(camera)` and `studio.backup_offset_ns(camera)` read the driver between frames.
 
 ## Connect a backup
 The backup generator has to run at the main's rate, and may have any fixed offset from it. Provide the `BackupInput` port as well as `Camera`, with timestamps from the same clock. Set its cable's delay, and call `on_frame_with_backup`. To the example above, add a field `backup_pulses: Deque<u64> = Deque()`, import `BackupInput`, and write:
@@ -121,7 +147,7 @@ All of this holds with one input or two. A "pulse" is the main's, except in a fr
 **The picture**
 - While the driver has been told that its camera is on air, it never adds or drops a line or sets the format, and going on air cancels a step. Nor does it do those in a frame that it calls safe.
 - On air, the trim changes at most once in a frame, by at most `on_air_step_ppb`. The driver never sets it further than `on_air_pull_ppb` from the rate that the loop has learned, if the trim can reach that rate, except to ease it back a step. That the loop learns the reference's true rate is only tested.
-- In each frame that an off-air camera is called safe, it's left ready for the cut: within `on_air_pull_ppb` of that rate, and pulled slowly enough to ease off about where the loop puts the reference. That it then stays in step is only tested.
+- In each frame that `on_frame` calls an off-air camera safe, it's left ready for the cut: within `on_air_pull_ppb` of that rate, and pulled slowly enough to ease off about where the loop puts the reference. That it then stays in step is only tested.
 - It never asks for more lines than the limits allow, or for more trim, unless it's easing back from a trim that was already beyond them.
 
 **Echoes**
@@ -146,6 +172,12 @@ All of this holds with one input or two. A "pulse" is the main's, except in a fr
 - It takes 100 frames that the camera began safe to make it ready. If its offset drifts by twice the tolerance in 100 frames or fewer, with jitter of up to a fifth of the tolerance on each input, the measurement never becomes ready. That the measurement is given each frame's true pair of pulses is only tested.
 - The offset that's reported is within half a frame.
 
+**A change of delay**
+- It sets that one setting, never touches the camera, and leaves the format, the loop and the backup's state and measurement as they were. The offset that's reported is the measured one with the delay that's set now, to the nanosecond, less whole frames. That the camera then moves to the new timing is only tested.
+- Setting the delay that the driver already has changes nothing. A new driver whose delay is changed is identical to one that was started with that delay.
+- It never makes a camera safe. One stays safe only if the check under "Lock" vouches for the present frame with its measurement moved by the change, and that check is as sound through any changes as without them. That a nudge does leave it locked is only tested.
+- The frame in progress keeps the pulse that was nearest when it was read, and is judged by the new delay. So under "Lock", each frame's delay is the one that was set as it ended. That a run which spans a change was also on time by the new delay is only tested.
+
 The driver never panics and always returns, whatever timestamps it's given on either input, as long as the camera's own operations do.
 
 ## What's only tested
@@ -159,6 +191,7 @@ The tests run the driver against the simulator, which knows the true time, and s
 - that an echo isn't believed when missed calls have left the queue too full for its pulse
 - that a backup becomes ready, at the right offset, and is measured afresh or called mismatched when it should be
 - that a changeover is unseen, that a safe camera is in step while both inputs lose pulses and stop, and that a camera with a clean main does just what its twin with one input does. test/two_inputs.stet tries each of those, and a drifting crystal, on 6000 cameras with any offset, cables and format.
+- that a nudge of the delay is unseen, that a backup stays ready or in use through the frames after a change of any size, and that the camera ends up where a twin that was started with that delay is. test/two_inputs.stet puts its cameras through changes at any moment, and checks that a safe one is in step by the new delay.
 - that fractional rates don't drift
 - jumps of the reference, changes of format and a counter that wraps
 
