@@ -199,3 +199,23 @@ test "an offset that a change takes past half a frame is reported from the other
   expect next(edit studio, 50)
     .all(reading => reading.backup == :ready and has_offset(reading, -19_600_000))
 }
+
+test "a nudge is unseen at the ends of the settings' ranges" {
+  format = each(Format.fps_23_98, :fps_60)
+  (tolerance_ns, jitter_ns) = each((5, 0), (100_000, 1000))
+  (set_ns, sign) = each((0, 1), (1_000_000, -1))
+  real_ns = set_ns + sign * tolerance_ns / 5
+  var studio = Studio.new(format)
+  studio.noise = Noise { jitter_ns }
+  _ = studio.add_camera(CameraSetup {
+    settings: Settings { cable_delay_ns: set_ns, tolerance_ns },
+    real_delay_ns: real_ns,
+    crystal_ppb: each(-80_000, 80_000),
+  })
+
+  studio.run(6s)
+  if each(false, true) { studio.cut_to(0) }
+  studio.set_cable_delay(0, real_ns)
+  expect studio.status(0) == :locked and readings(edit studio, 5s).all(is_undisturbed)
+  expect readings(edit studio, 1s).all(seen => seen.error_ns.abs() <= max(jitter_ns, 2))
+}
