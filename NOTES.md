@@ -68,8 +68,9 @@ README.md gives its states.
 - Each input has its own limit of 64 pulses in a frame, and needs its own queue.
 
 ## Changing the cable delay
-- A change applies at once, to the frame in progress too. The camera starts to move at the next frame, as it would for any other error: gently if it's safe or on air.
-- A settled camera stays `locked` through a nudge of a fifth of the tolerance. A change that leaves the present frame in doubt ends the lock at once, without waiting for the next frame, and changing it back doesn't restore that.
+README.md says what a change does.
+- The camera starts to move at the next frame, as it would for any other error: gently if it's safe or on air.
+- A lock that a change has ended takes a whole new run, even if the delay is changed straight back.
 - A run toward lock goes on if its frames were all on time by the new delay too, and otherwise starts again.
-- The format, the clock's rate and the backup's measurement are kept, however big the change. Raising the delay raises the backup's offset by as much, give or take a nanosecond of rounding if that changes its sign.
+- The backup's offset is rounded toward zero, so one that changes sign may move by a nanosecond less than the delay did.
 - With a tolerance well under the default and calls that come late, a big change off air can pull the clock hard enough to miscount a frame. The loop may then measure the rate again, and take a second or two to lock. For 16 frames after any such miscount, a ready backup is only measured afresh for a move of over the tolerance plus 2 us.
