@@ -154,10 +154,11 @@ All of this holds with one input or two. A "pulse" is the main's, except in a fr
 - A pulse that's within 20.02 us of the one before it, plus two fifths of the tolerance for jitter, is taken for an echo, even if another call read that one. So is one in the first 1.02 ms of a frame whose call found a backlog of echoes (see NOTES.md), and nothing else is. No echo measures a frame or counts toward a format, and "pulse" below leaves them out. That the loop then follows the real pulse is only tested.
 
 **Lock**
-- A camera only becomes safe when `lock_frames` frames in a row have each had a pulse within four fifths of the tolerance of one cable delay after its start, which leaves the last fifth for jitter. A lock that has ended takes a whole new run.
+- A camera only becomes safe when `lock_frames` frames in a row have each had a pulse within four fifths of the tolerance of one cable delay after its start, which leaves the last fifth for jitter. That goes for every return to lock too. That the run starts again from nothing when a lock ends is only tested.
 - It stays safe for at most `coast_frames` after the last good frame, counting those that the driver wasn't called for. But the status only changes in a call, so it goes stale if the calls stop.
 - A frame whose nearest pulse is further out than that, up to the tolerance plus 2 us, ends the lock. It's never taken for a lost pulse, unless an echo was nearer, as when a stray comes just before the real pulse. Which of those frames count as lost is only tested. A pulse further out still counts as a stray. A frame isn't measured if the driver wasn't called for it, or if a flood of pulses kept its own from being read.
-- A camera is only safe while a check of its measured frames, which runs on every call, vouches for the present one. What that check vouches for really is within tolerance, however pulses were lost, provided that both clocks keep their rates, the jitter is at most a fifth of the tolerance, and it's given each frame's true length to within a stated margin. It's given the frames and pulses that the camera reported, with a margin for a call that's 1 ms late. That this makes its measurements as good as it needs is only tested.
+- A camera is only safe while a check of its measured frames, which runs on every call, vouches for the present one. The check is given the frames and pulses that the camera reported, with a margin for a call that's 1 ms late.
+- A frame that the check vouches for really is within tolerance, however pulses were lost and the delay was changed, provided that both clocks keep their rates, the jitter is at most a fifth of the tolerance, and each frame's length was measured to within that margin. That the driver's measurements are that good is only tested. The proof doesn't cover a crystal that's warming or cooling.
 
 **Formats**
 - A safe camera is in the format that the driver reports, and no other format is ever set. If the last four pulses were in one format, a safe camera is in that one, or at twice its rate, since that looks like lost pulses.
@@ -173,10 +174,11 @@ All of this holds with one input or two. A "pulse" is the main's, except in a fr
 - The offset that's reported is within half a frame.
 
 **A change of delay**
-- It sets that one setting, never touches the camera, and leaves the format, the loop and the backup's state and measurement as they were. The offset that's reported is the measured one with the delay that's set now, to the nanosecond, less whole frames. That the camera then moves to the new timing is only tested.
+- It sets that one setting, never touches the camera, and leaves the format, the main's loop and the backup's state and measurement as they were. That's proved of the call itself. That the camera then moves to the new timing, and keeps its backup as it does, is only tested.
+- The backup's reported offset is the measured one, allowing for the delay that's set now, to the nanosecond, less whole frames.
 - Setting the delay that the driver already has changes nothing. A new driver whose delay is changed is identical to one that was started with that delay.
-- It never makes a camera safe. One stays safe only if the check under "Lock" vouches for the present frame with its measurement moved by the change, and that check is as sound through any changes as without them. That a nudge does leave it locked is only tested.
-- The frame in progress keeps the pulse that was nearest when it was read, and is judged by the new delay. So under "Lock", each frame's delay is the one that was set as it ended. That a run which spans a change was also on time by the new delay is only tested.
+- It never makes a camera safe. One stays safe only if the check under "Lock" vouches for the present frame by the new delay. That a nudge does leave it locked is only tested, and only with a steady crystal.
+- The frame in progress keeps the pulse that it had, and is judged by the new delay. So under "Lock", each frame's delay is the one that was set as it ended. For a frame that the backup times, that's only tested. So is the rule that a run toward lock only survives a change if it was on time by the new delay too.
 
 The driver never panics and always returns, whatever timestamps it's given on either input, as long as the camera's own operations do.
 
