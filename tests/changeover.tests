@@ -215,3 +215,18 @@ test "a changeover is unseen at the ends of the settings' ranges" {
     expect studio.backup_state(0) == state
   }
 }
+
+test "a backup that's 17 ms late still stands in after both generators change from 25 to 60" {
+  var studio = generators(0, 17_000_000)
+  _ = studio.add_camera(setup)
+  studio.run(8s)
+  studio.switch_reference(:fps_60, after: 0s)
+  studio.start_backup(:fps_60, 17_000_000)
+  studio.run(frames(:fps_60, 300))
+  expect studio.status(0) == :locked and studio.backup_state(0) == :ready
+  expect studio.backup_offset_ns(0) is some(found) and (found - 333_333).abs() <= 40
+
+  studio.cut_to(0)
+  studio.noise = dead()
+  expect readings(edit studio, 1m).all(is_locked)
+}
