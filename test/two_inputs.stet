@@ -29,6 +29,7 @@ fn main() -> u8 {
   for seed in past_faults + past_faults_of_changes + List.filled_by(runs, i => i) {
     {
       changeovers_are_unseen(seed)
+      ready_can_stand_in(seed)
       warming_is_allowed_for(seed)
       safe_is_in_step(seed)
       for has_changes in [false, true] { backup_leaves_a_clean_main_alone(seed, has_changes) }
@@ -131,6 +132,66 @@ fn changeovers_are_unseen(seed: Int) {
         fail Trouble { what: "a changeover was seen: {reading.status}, {reading.backup}" }
       }
     }
+  }
+}
+
+// Whatever the generators have been through, a locked camera whose backup reads ready can lose its
+// main unseen. That's tried on a copy of the studio, in the first such frame and in a later one.
+fn ready_can_stand_in(seed: Int) {
+  var trial = Trial.new(seed)
+  trial.get_ready()
+  for _ in 0..2 {
+    trial.upset_generators()
+    trial.wait_until_ready()
+    trial.lose_the_main()
+    trial.studio.run(1us * trial.rng.below(500_000))
+    trial.lose_the_main()
+  }
+}
+
+// One or both of them move or change format, at any moment.
+fn Trial.upset_generators(edit self) {
+  (old_format, old_ns) = (@format, 1000 * @frames(1).micros())
+  offset_ns = @studio.backup_offset_ns(0) else panic("it isn't ready")
+  @studio.run(1us * @rng.below(42_000))
+  match @rng.below(6) {
+    0 => @studio.move_reference(@rng.below(old_ns))
+    1 => @studio.move_backup(@rng.below(old_ns))
+    else => {
+      @format = pick(edit @rng, Format.all)
+      @studio.switch_reference(@format, after: pick(edit @rng, [0s, 1us * @rng.below(42_000)]))
+      @studio.run(pick(edit @rng, [0s, 0s, 1us * @rng.below(100_000)]))
+      @studio.start_backup(@format, pick(edit @rng, [offset_ns, offset_ns, @rng.below(old_ns)]))
+
+      // If they've only moved together, the backup stays ready. But a camera that has just locked
+      // may not have the tenth of its tolerance to spare that the backup needs, so it's let settle.
+      if @format == old_format { @studio.run(@frames(60)) }
+    }
+  }
+
+  // It takes four pulses to show a new beat, and up to two of the longest frames to read them.
+  @studio.run(@frames(4) + 84ms)
+}
+
+fn Trial.wait_until_ready(edit self) {
+  for _ in 0..300 {
+    if @readings(@frames(1)).last() is some(seen)
+        and seen.status == :locked
+        and seen.detected_format == @format
+        and seen.backup == :ready {
+      return
+    }
+  }
+
+  fail Trouble { what: "the backup wasn't ready again" }
+}
+
+fn Trial.lose_the_main(self) {
+  var fork = copy self
+  fork.studio.cut_to(0)
+  fork.studio.noise.lost_percent = 100
+  if fork.readings(@frames(10)).any(seen => seen.status != :locked or not @is_within(seen)) {
+    fail Trouble { what: "a backup that read ready couldn't stand in" }
   }
 }
 

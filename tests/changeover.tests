@@ -230,3 +230,29 @@ test "a backup that's 17 ms late still stands in after both generators change fr
   studio.noise = dead()
   expect readings(edit studio, 1m).all(is_locked)
 }
+
+fn is_covered_in(reading: Reading, format: Format) -> Bool {
+  reading.status == :locked and reading.detected_format == format and reading.backup == :ready
+}
+
+test "after any change of format, a backup can stand in from the first frame that it reads ready" {
+  (from, to) = (each(Format.all), each(Format.all))
+  offset_ns = each(17_000_000, -17_000_000, 500_000_000 * from.seconds / from.frames)
+  var studio = generators(0, offset_ns, from)
+  _ = studio.add_camera(CameraSetup { ..setup, format: from })
+  studio.run(frames(from, 120) + frames(from, each(0..3)) / 3)
+  studio.switch_reference(to, after: 0s)
+  studio.start_backup(to, offset_ns)
+
+  // If the format is the same, this is a move, which takes four pulses to show.
+  if to == from { studio.run(frames(to, 6)) }
+  var waited = 0
+  while not readings(edit studio, frames(to, 1)).any(seen => is_covered_in(seen, to)) {
+    waited += 1
+    expect waited < 300
+  }
+
+  studio.cut_to(0)
+  studio.noise = dead()
+  expect readings(edit studio, frames(to, 30)).all(is_locked)
+}
