@@ -1,7 +1,7 @@
 # Notes
 
 ## Open questions
-None.
+- Rule 9 is at odds with rules 10 and 11 for a camera that's near the edge of its tolerance, as it may be in its first frames back in lock. The main can keep it locked there, but the backup needs a tenth of the tolerance more, so a changeover just then can make it unsafe for some frames. The driver errs that way. Should the backup read something other than `ready` meanwhile?
 
 ## Rules that must always hold
 1. A camera that's on air never has lines added or dropped, or its format changed, even if it's cut to in the middle of a step.
@@ -54,7 +54,7 @@ README.md gives its states.
 - Lost pulses, echoes and lone strays on either input don't restart the count toward ready or spoil the offset. Measuring starts once the camera is locked and the backup has given four pulses in a row.
 - A backup that drifts by twice the tolerance in 100 frames is never ready. A slower one may be, and is called mismatched each time that its drift adds up to the tolerance. Two moves the same way with no ready between them count as a drift too, unless one was a clear jump.
 - A drifting backup stays mismatched until 100 frames have shown a steady offset, or it has been absent. A steady rhythm that's in no format, such as 25 that's 500 ppm off, is mismatched too.
-- It's measured afresh if one input moves against the other by more than the tolerance, or if it becomes absent while the main is there. A move of over half the tolerance is enough, since jitter could hide the difference. The offset follows a smaller one over about 32 frames.
+- It's measured afresh if the format changes, if one input moves against the other by more than the tolerance, or if it becomes absent while the main is there. A move of over half the tolerance is enough, since jitter could hide the difference. The offset follows a smaller one over about 32 frames.
 - While the main is there, a second with strays but no pulse on the backup's beat also has it measured afresh.
 - With the backup ready, a frame counts as lost only if it has neither pulse. The camera keeps to the main's beat, by the backup's pulses less the offset, and strays on a dead main don't prevent that.
 - A backup that was ready when the main stopped stands in until the main returns, under the rules above for a reference, even if it's absent for a while. If it changes format, it's mismatched and no longer stands in, even if it changes back.

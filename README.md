@@ -192,6 +192,7 @@ The tests run the driver against the simulator, which knows the true time, and s
 - the same at that drift on a cable that's losing pulses. test/lossy_drift.stet tries 30,000 cameras at 25 or slower with 40% lost and the most jitter, and twice as many with other settings and losses.
 - that an echo isn't believed when missed calls have left the queue too full for its pulse
 - that a backup becomes ready, at the right offset, and is measured afresh or called mismatched when it should be
+- that a backup that reads `ready` can stand in after any change of format, or a move of either generator
 - that a changeover is unseen, that a safe camera is in step while both inputs lose pulses and stop, and that a camera with a clean main does just what its twin with one input does. test/two_inputs.stet tries each of those, and a drifting crystal, on 6000 cameras with any offset, cables and format.
 - that a nudge of the delay is unseen, that a backup stays ready or in use through the frames after a change of any size, and that the camera ends up where a twin that was started with that delay is. test/two_inputs.stet puts its cameras through changes at any moment, and checks that a safe one is in step by the new delay.
 - that fractional rates don't drift

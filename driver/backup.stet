@@ -8,7 +8,7 @@
 
 import ./echoes { EchoFilter }
 import ./evidence { Step }
-import ./format as formats { ticks_per_ns, ticks_per_second }
+import ./format as formats { Format, ticks_per_ns, ticks_per_second }
 import ./meter { Meter, Offset }
 import ./reference { Reference }
 import ./rhythm { OddRhythm }
@@ -40,6 +40,9 @@ pub type Backup {
   echoes: EchoFilter = EchoFilter {},
   odd_rhythm: OddRhythm,
   pub readonly meter: Meter,
+
+  // The main's format at the last call, which is the one that the offset was measured in.
+  main_format: Format? = none,
 
   // The pulses that have been taken from the camera, and are waiting for the frame's start.
   inbox: [u64; max_pulses_per_frame] = [0; max_pulses_per_frame],
@@ -273,7 +276,13 @@ pub fn Backup.compare(
   if @reference.is_steady() { @odd_rhythm.clear() }
   @is_other_format = main.format() is some(wanted)
     and (@odd_rhythm.is_found or (@reference.format() else wanted) != wanted)
-  if @is_other_format { @meter = Meter.new(@settings.tolerance_ns * ticks_per_ns) }
+
+  // An offset from another format may still fit the beat, but be over a frame long. The pulse that
+  // it points to would then be read too late, or too soon, to time its frame.
+  if @is_other_format or main.format() != @main_format {
+    @meter = Meter.new(@settings.tolerance_ns * ticks_per_ns)
+    @main_format = main.format()
+  }
 
   if main.tracker is some(beat) and @reference.tracker is some(own) and not @is_other_format {
     if @meter.offset is some(offset) {
