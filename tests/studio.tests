@@ -533,3 +533,13 @@ test "it locks at the ends of the settings' ranges" {
   expect readings(edit studio, 1s)
     .all(reading => { reading.status == :locked and reading.error_ns.abs() <= 5 })
 }
+
+test "a camera that's switched on at 50, with 40% of its pulses lost, is never safe at 25" {
+  var studio = Studio.new(:fps_50, 11_747)
+  studio.noise = Noise { jitter_ns: 20, lost_percent: 40 }
+  studio.run(7ms)
+  settings = Settings { cable_delay_ns: 450 }
+  _ = studio.add_camera(CameraSetup { settings, crystal_ppb: 40_000, format: :fps_50 })
+  expect readings(edit studio, 10s)
+    .all(reading => not reading.status.is_safe or reading.detected_format == :fps_50)
+}
