@@ -222,6 +222,25 @@ test "a camera at half the reference's rate has a pulse for every frame, but isn
   expect bench.driver.format() == :fps_50 and bench.camera.format == :fps_25
 }
 
+// A reference at 50 has a pulse halfway through a frame of 25, which may be the only one in it.
+// Then some frames have just the pulse at their start.
+data Mimicry { is_alone: Bool, frames: Int where 0 <= it <= 20 }
+
+test "whichever pulses of 50 are lost, it never becomes safe at 25 within 16 frames of a sign of 50" (
+  spells: List<Mimicry>,
+) {
+  var bench = Bench.new()
+  _ = bench.run(4, [0])
+  for spell in spells {
+    sign: List<u64> = if spell.is_alone { [frame_ns / 2] } else { [0, frame_ns / 2] }
+    for frame in 0..=spell.frames {
+      was_safe = bench.driver.status.is_safe
+      status = bench.run(1, if frame == 0 { sign } else { [0] })
+      expect was_safe or not status.is_safe or frame >= 16
+    }
+  }
+}
+
 test "calling again in the same frame does nothing" {
   var bench = Bench.new(is_on_air: true)
   _ = bench.run(4, [400])
