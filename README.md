@@ -4,6 +4,7 @@ A video timing driver that pulls a camera into step with the studio's reference,
 - **Off air,** it sets the format and adds or drops blank lines to get within a line. Then a digital phase-locked loop trims the clock. With the defaults and a clean cable, that takes at most 12 frames after the fourth pulse.
 - **On air,** it only trims the clock, and gently.
 - **When pulses are lost,** it coasts at the rate that it has learned, and stays safe only while it can't yet have drifted out of tolerance.
+- **At 25, 29.97 or 30,** a pulse that's halfway between two beats may be a sign of twice that rate, with pulses lost. So it keeps a camera from becoming safe for 16 frames. It doesn't end a lock.
 - **On a cable that rings,** it keeps time by the real pulse, the first, and works as on a clean cable. Each pulse may have up to three echoes, from 100 ns to 20 us after it. Later echoes aren't supported.
 - **With a backup reference** on a second input, it measures the backup's offset, and keeps to the main's beat by it whenever the main's pulses are missing.
 - **While it runs,** its cable delay can be changed, to trim the camera's timing without starting over.
@@ -195,6 +196,7 @@ The tests run the driver against the simulator, which knows the true time, and s
 - that a backup that reads `ready` can stand in after any change of format, or a move of either generator
 - that a changeover is unseen, that a safe camera is in step while both inputs lose pulses and stop, and that a camera with a clean main does just what its twin with one input does. test/two_inputs.stet tries each of those, and a drifting crystal, on 6000 cameras with any offset, cables and format.
 - that a nudge of the delay is unseen, that a backup stays ready or in use through the frames after a change of any size, and that the camera ends up where a twin that was started with that delay is. test/two_inputs.stet puts its cameras through changes at any moment, and checks that a safe one is in step by the new delay.
+- that a halfway pulse holds up a lock for 16 frames. test/half_rate.stet counts the cameras that lost pulses still make safe at half the studio's rate.
 - that fractional rates don't drift
 - jumps of the reference, changes of format and a counter that wraps
 
@@ -206,5 +208,7 @@ A safe camera can still be out of tolerance in these cases (see NOTES.md):
 - The cable has echoes more than 20 us after their pulse. Those count as a stray in every frame, so the camera can't find a format or follow a change.
 - The backup moves or drifts while it stands in, or just before. The driver can't tell that from a studio that moved, and follows it.
 - The main has moved while it's losing pulses, and a ready backup keeps the camera locked to the old beat. That lasts until the main gives four pulses in a row, and `coast_frames` doesn't limit it. With 30% of its pulses lost, that took 10 frames on average, and at most 64 in 2000 tries. With 60% it took 64, and at most 713. With a stray in every frame, or if the main then dies, it doesn't end.
+
+A camera can also be safe at half the studio's rate, though its frames begin on the beat. That takes a cable that loses every other pulse from when that format is found until the lock, or for 16 frames in a row, and it lasts until four pulses come in a row. Of 20,000 cameras that were switched on at 50, 59.94 or 60, it happened to at most 1 with 40% of the pulses lost, and 3 with 60%.
 
 Nothing about the simulator is proved. bench/main.stet runs eight cameras through a noisy day in about 14 seconds on a busy machine, which is 340 ns a frame with the simulator's own work.

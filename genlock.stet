@@ -489,7 +489,8 @@ fn Driver.judge(edit self, ended: Ended?, frame: Frame) -> Position? {
     verdict = measure(last, frame, position, @settings)
     miscount_ns = last.check.miscount_ns(frame.trim, position.matching_trim)
     doubt = offset_doubt(@backup_evidence > 0, @settings)
-    is_sure = is_surely_within(@evidence, tracker, miscount_ns, doubt, @settings)
+    is_held_up = not @status.is_safe and @reference.may_be_faster()
+    is_sure = not is_held_up and is_surely_within(@evidence, tracker, miscount_ns, doubt, @settings)
     max_coast = tracker.coast_limit(@settings.coast_frames, position.lateness.abs() + doubt)
     if @lock is :seeking(run) {
       @run_delays =
@@ -632,6 +633,7 @@ fn Driver.read_pulses(edit self, frame: Frame) -> Ended? {
     @echoes = @echoes.after(pulse, frame.start, @settings.tolerance_ns)
   }
 
+  if @status.is_safe { @reference.accept_move() }
   @reference.advance(step?.ticks else 0)
   if is_miscounted { @reference.doubt_phase() }
   @latest = current

@@ -241,6 +241,23 @@ test "whichever pulses of 50 are lost, it never becomes safe at 25 within 16 fra
   }
 }
 
+test "a halfway pulse holds up a lock for 16 frames, but not one that's over 2.5 us from halfway" {
+  (off_ns, frames) = each((0, 16), (2500, 16), (2501, 2))
+  var bench = Bench.new()
+  _ = bench.run(5, [0])
+  expect bench.run(1, [0, u64(20_000_000 + each(-1, 1) * off_ns)]) == :locking
+  expect bench.run(frames - 1, [0]) == :locking
+  expect bench.run(1, [0]) == :locked
+}
+
+test "a halfway pulse doesn't end a lock, but holds up the next if something else does" {
+  var bench = locked_bench()
+  expect bench.run(1, [0, frame_ns / 2]) == :locked
+  expect bench.run(1, [501]) == :locking
+  expect bench.run(14, [0]) == :locking
+  expect bench.run(1, [0]) == :locked
+}
+
 test "calling again in the same frame does nothing" {
   var bench = Bench.new(is_on_air: true)
   _ = bench.run(4, [400])

@@ -65,6 +65,9 @@ pub fn with_period(gap: Int) -> Format? {
 // Whether `slow` is what `fast` looks like when every other pulse is lost.
 pub fn is_half_of(slow: Format, fast: Format) -> Bool { period(slow) == 2 * period(fast) }
 
+// Whether it's what some faster format looks like then.
+pub fn is_half_rate(format: Format) -> Bool { Format.all.any(fast => is_half_of(format, fast)) }
+
 pub spec fn is_twice(fast: Format, slow: Format) -> Bool {
   fast.frames * slow.seconds == 2 * slow.frames * fast.seconds
 }

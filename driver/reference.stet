@@ -6,6 +6,10 @@ import ./format as formats { Format, ticks_per_second }
 import ./timeline { Timeline, has_rhythm }
 import ./tracker { Time, Tolerance, Tracker }
 
+// A pulse halfway between two beats may be all that a lossy cable lets through of twice the rate.
+// It takes this many frames without another to believe that it was a stray.
+const frames_to_trust_rate = 16
+
 pub type Reference {
   pub readonly detector: Detector = Detector.new(),
   pub readonly tracker: Tracker? = none,
@@ -14,6 +18,9 @@ pub type Reference {
   // Whether that pulse has had an echo, and whether the one before it did.
   is_ringing: Bool = false,
   was_ringing: Bool = false,
+
+  // The last pulse that was halfway between two beats of the present format.
+  halfway_pulse: Time? = none,
   tolerance: Tolerance,
   pub readonly heard: ProofOnly<Timeline> = proof_only(Timeline {}),
 }
@@ -60,6 +67,20 @@ pub fn Reference.is_clean(self) -> Bool {
   @is_steady() and @tracker is some(current) and current.was_as_expected
 }
 
+// Whether a recent pulse suggests that the real format has twice the rate of the detected one.
+pub fn Reference.may_be_faster(self) -> Bool {
+  @halfway_pulse is some(pulse)
+    and @format() is some(format)
+    and formats.is_half_rate(format)
+    and -pulse < frames_to_trust_rate * formats.period(format)
+}
+
+// For when the old beat was trusted. If the last four pulses have shown that it moved, even by half
+// a frame, then they're on the new beat and say nothing of the rate.
+pub fn Reference.accept_move(edit self) {
+  if @tracker is some(current) and current.is_new { @halfway_pulse = none }
+}
+
 pub fn Reference.hear(edit self, pulse: Time) {
   require pulse >= -ticks_per_second * 3 / 4
 
@@ -69,12 +90,18 @@ pub fn Reference.hear(edit self, pulse: Time) {
     or (@format() is some(found) and has_rhythm(@heard.pulses, @heard.pulses.size - 1, 3, found))
 
   @heard = proof_only(Timeline { ..@heard, pulses: @heard.pulses + [@heard.origin + pulse] })
+  format_before = @format()
 
   // A pulse with none before it counts as a gap that fits no format.
   @detector.hear_gap(if @last_pulse is some(last) { pulse - last } else { Int.max_value() })
   @last_pulse = pulse
   (@was_ringing, @is_ringing) = (@is_ringing, false)
-  if edit @tracker is some(current) { current.hear(pulse) }
+  if edit @tracker is some(current) {
+    current.hear(pulse)
+    if current.has_strayed() and current.is_halfway(pulse) { @halfway_pulse = pulse }
+  }
+
+  if @format() != format_before { @halfway_pulse = none }
 
   // A steady rhythm that the tracker isn't following is a new reference, or one that has jumped.
   format = @detector.format else return
@@ -105,6 +132,7 @@ pub fn Reference.advance(edit self, elapsed: Time) {
 
   // A pulse that's too old to be a Time is many frames old, and so of no use to the detector.
   if @last_pulse is some(last) { @last_pulse = Time.of(last - elapsed) }
+  if @halfway_pulse is some(last) { @halfway_pulse = Time.of(last - elapsed) }
 }
 
 // Takes over the loop of another input in the same format, whose beat is `lead` before this one's.

@@ -201,6 +201,11 @@ pub fn Tracker.lag_of(self, time: Beat) -> Int {
   (time - @due + @period / 2).floor_mod(@period) - @period / 2
 }
 
+// Whether this time is halfway between two beats, as nearly as a pulse has to be on one.
+pub fn Tracker.is_halfway(self, time: Time) -> Bool {
+  @lag_of(time + @period / 2).abs() <= @window()
+}
+
 // Takes over what another input's loop has learned, whose beat is `lead` before this one's. Its
 // count of its own input's hits, misses and strays is kept.
 pub fn Tracker.follow(edit self, other: Tracker, lead: Time) {

@@ -543,3 +543,51 @@ test "a camera that's switched on at 50, with 40% of its pulses lost, is never s
   expect readings(edit studio, 10s)
     .all(reading => not reading.status.is_safe or reading.detected_format == :fps_50)
 }
+
+// The camera is switched on 7 ms after the studio, and has just found its format.
+fn just_found(format: Format, seed: Int) -> Studio {
+  var studio = Studio.new(format, seed)
+  studio.noise.jitter_ns = 20
+  studio.run(7ms)
+  settings = Settings { cable_delay_ns: 450 }
+  _ = studio.add_camera(CameraSetup { settings, crystal_ppb: 40_000, format })
+  while studio.status(0) != :locking { studio.run(1ms) }
+  studio
+}
+
+fn send_halfway_stray(edit studio: Studio, format: Format) {
+  half_ns = 500_000_000 * format.seconds / format.frames
+  studio.move_reference(half_ns)
+  studio.send_stray_before_pulse(0)
+  studio.move_reference(-half_ns)
+}
+
+test "a stray halfway between two pulses holds up a lock at 25, 29.97 or 30, but doesn't end one" (
+  seed: u16,
+) {
+  format = each(Format.fps_25, :fps_29_97, :fps_30)
+  var studio = just_found(format, seed)
+  send_halfway_stray(edit studio, format)
+  seen = readings(edit studio, frames(format, 200))
+  expect seen.all(reading => reading.detected_format == format)
+  expect 16 <= frames_to_lock(seen) < 25
+
+  send_halfway_stray(edit studio, format)
+  expect readings(edit studio, frames(format, 30)).all(reading => reading.status == :locked)
+}
+
+test "it doesn't hold up a lock in any other format" (seed: u16) {
+  format = each(Format.fps_23_98, :fps_24, :fps_50, :fps_59_94, :fps_60)
+  var studio = just_found(format, seed), twin = copy studio
+  send_halfway_stray(edit studio, format)
+  expect readings(edit studio, 1s) == readings(edit twin, 1s)
+}
+
+test "a locked camera follows a move of half a frame, or a doubled rate, as soon as any other" {
+  (from, fast) = each((Format.fps_25, Format.fps_50), (:fps_30, :fps_60))
+  var studio = settled(from)
+  to = each(from, fast)
+  studio.switch_reference(to, after: frames(from, 1) / 2)
+  expect readings(edit studio, 1s)[4 + 12..]
+    .all(reading => is_in_step(reading) and reading.detected_format == to)
+}
