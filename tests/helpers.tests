@@ -43,3 +43,20 @@ pub fn Start.studio(self) -> Studio {
   _ = studio.add_camera(@setup())
   studio
 }
+
+// Runs these frames of a drift, in which camera 0's crystal gains this much a second from 40 ppm.
+pub fn drifting(
+  edit studio: Studio,
+  format: Format,
+  ppb_a_second: Int,
+  from: Int,
+  to: Int,
+) -> List<Reading> {
+  var all = List<Reading>()
+  for frame in from..to {
+    studio.set_crystal(0, 40_000 + ppb_a_second * frame * format.seconds / format.frames)
+    all += readings(edit studio, frames(format, 1))
+  }
+
+  all
+}

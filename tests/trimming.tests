@@ -2,7 +2,7 @@
 
 import genlock { BackupState, CableDelay, Format, Settings }
 import ../simulator { CameraSetup, Noise, Reading, Studio }
-import ./helpers { Start, frames, is_in_step, readings }
+import ./helpers { Start, drifting, frames, is_in_step, readings }
 import ./two_inputs { clean, dead, generators, next, setup }
 
 // One camera at 25 that has been locked for 200 frames, with its delay set to 450 ns.
@@ -218,4 +218,27 @@ test "a nudge is unseen at the ends of the settings' ranges" {
   studio.set_cable_delay(0, real_ns)
   expect studio.status(0) == :locked and readings(edit studio, 5s).all(is_undisturbed)
   expect readings(edit studio, 1s).all(seen => seen.error_ns.abs() <= max(jitter_ns, 2))
+}
+
+// One camera with one input, which has run for 200 frames with its delay rightly set to 450 ns.
+fn running(format: Format, seed: Int, jitter_ns: Size) -> Studio {
+  var studio = Studio.new(format, seed)
+  studio.noise = Noise { jitter_ns }
+  studio.run(7ms)
+  _ = studio.add_camera(CameraSetup { ..setup, format, has_backup: false })
+  studio.run(frames(format, 200))
+  studio
+}
+
+test "a warming camera isn't safe while it's out by its new delay, at once or in a later frame" {
+  (seed, ppb_a_second, delay_ns) = each((9859, 500, 200), (11_179, 250, 100))
+  var studio = running(:fps_25, seed, 100)
+  before = drifting(edit studio, :fps_25, ppb_a_second, 0, 150)[149]
+  studio.set_cable_delay(0, delay_ns)
+  at_once = Reading { ..before, status: studio.status(0) }
+  for reading in [at_once] + drifting(edit studio, :fps_25, ppb_a_second, 150, 170) {
+    expect not reading.status.is_safe or (reading.error_ns + delay_ns - 450).abs() <= 500
+  }
+
+  expect studio.status(0).is_safe
 }
