@@ -1,0 +1,138 @@
+// Changes things for many cameras whose crystals are warming or cooling. The proofs take a crystal
+// to be steady, and the allowance for one that isn't is an estimate.
+
+import genlock { Format, Settings }
+import random
+import ../simulator { CameraSetup, Noise, Reading, Studio }
+
+// An argument can ask for more.
+const default_runs = 2000
+
+type Trouble { what: Text }
+
+fn main() -> u8 {
+  runs = if Env.args().first() is some(arg) {
+    arg.to_int() else panic("expected a number of runs")
+  } else {
+    default_runs
+  }
+
+  for seed in 0..runs {
+    {
+      changes_to_the_edge_are_honest(seed)
+      round_changes_are_honest(seed)
+    } catch trouble {
+      Log.line("seed {seed}: {trouble.what}")
+      return 1
+    }
+  }
+
+  0
+}
+
+// One camera, whose crystal takes a step before each frame of its drift.
+type Trial { studio: Studio, setup: CameraSetup, ppb_a_second: Int, frame: Int = 0 }
+
+fn Trial.new(
+  seed: Int,
+  setup: CameraSetup,
+  jitter_ns: Size,
+  offset_ns: Int,
+  ppb_a_second: Int,
+) -> Trial {
+  var studio = Studio.new(setup.format, seed)
+  (studio.noise, studio.backup_noise) = (Noise { jitter_ns }, Noise { jitter_ns })
+  if setup.has_backup { studio.start_backup(setup.format, offset_ns) }
+  studio.run(7ms)
+  _ = studio.add_camera(setup)
+  Trial { studio, setup, ppb_a_second }
+}
+
+fn Trial.frames(self, count: Int) -> Duration {
+  1s * count * @setup.format.seconds / @setup.format.frames
+}
+
+fn Trial.drift(edit self, count: Int) -> List<Reading> {
+  var all = List<Reading>()
+  for _ in 0..count {
+    drift_ppb = @ppb_a_second * @frame * @setup.format.seconds / @setup.format.frames
+    @studio.set_crystal(0, @setup.crystal_ppb + drift_ppb)
+    @studio.watch(@frames(1), reading => all.push(reading))
+    @frame += 1
+  }
+
+  all
+}
+
+// On a copy, raises the delay by this much during the frame that gave `last`.
+fn Trial.try_change(self, last: Reading, by_ns: Int) {
+  var fork = copy self
+  fork.studio.set_cable_delay(0, @setup.settings.cable_delay_ns + by_ns)
+  at_once = Reading { ..last, status: fork.studio.status(0) }
+  for reading in [at_once] + fork.drift(20) {
+    if reading.status.is_safe and (reading.error_ns + by_ns).abs() > @setup.settings.tolerance_ns {
+      fail Trouble { what: "safe while {reading.error_ns + by_ns} ns out by its new delay" }
+    }
+  }
+}
+
+// At any moment of any drift, a change puts the camera just beyond its tolerance, or just within.
+fn changes_to_the_edge_are_honest(seed: Int) {
+  var rng = random.new(seed)
+  tolerance_ns = pick(edit rng, [100, 500, 500, 5000])
+  setup = CameraSetup {
+    settings: Settings {
+      cable_delay_ns: pick(edit rng, [20_000, 900_000]),
+      tolerance_ns,
+      lock_frames: pick(edit rng, [1, 5]),
+      on_air_pull_ppb: pick(edit rng, [10_000, 10_000, tolerance_ns]),
+    },
+    format: pick(edit rng, if rng.below(4) == 0 { Format.all[..] } else { slow_formats[..] }),
+    latency: pick(edit rng, [20us, 1ms]),
+    has_backup: rng.below(4) == 0,
+  }
+
+  jitter_ns = tolerance_ns / pick(edit rng, [5, 5, 5, 10])
+  ppb_a_second = tolerance_ns * pick(edit rng, [-10, -10, -7, -3, -1, 2, 5, 10, 10]) / 10
+  var trial = Trial.new(seed, setup, jitter_ns, rng.below(40_000_000), ppb_a_second)
+  trial.studio.run(trial.frames(pick(edit rng, [0, 200])))
+  for _ in 0..25 {
+    last = trial.drift(rng.between(1, 15)).last() else continue
+    if not last.status.is_safe { continue }
+    if rng.below(25) == 0 { trial.studio.cut_to(0) }
+    if rng.below(25) == 0 {
+      trial.studio.noise.lost_percent = pick(edit rng, [0, 30, 100])
+    }
+
+    for sign in [-1, 1] {
+      out_ns = tolerance_ns + pick(edit rng, [1, 1, -rng.below(tolerance_ns / 20)])
+      trial.try_change(last, sign * out_ns - last.error_ns)
+    }
+  }
+}
+
+// These drift furthest in a frame.
+const slow_formats: List<Format> = [:fps_23_98, :fps_24, :fps_25]
+
+// With the default settings and the most jitter, a change adds to the error that the drift has
+// made.
+fn round_changes_are_honest(seed: Int) {
+  for format in [Format.fps_23_98, :fps_25] {
+    for ppb_a_second in [-500, -350, -250, 250, 350, 500] {
+      setup = CameraSetup {
+        settings: Settings { cable_delay_ns: 450 },
+        crystal_ppb: 40_000,
+        format,
+      }
+
+      var trial = Trial.new(seed, setup, 100, 0, ppb_a_second)
+      trial.studio.run(trial.frames(200))
+      last = trial.drift(150)[149]
+      for by_ns in [200, 250, 300, 350] { trial.try_change(last, -ppb_a_second.sign() * by_ns) }
+    }
+  }
+}
+
+fn pick<T: Plain + Copy>(edit rng: random.Rng, choices: [T]) -> T {
+  choices[rng.below(choices.size)]
+}
