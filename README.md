@@ -86,7 +86,7 @@ Make one driver's calls one at a time. `status.is_safe` is true for `locked` and
 ## Trim a camera's timing
 `driver.set_cable_delay(ns)` changes the main cable's delay on a running driver, and `driver.settings` shows it at once. Raising it by 100 ns makes frames begin 100 ns earlier. The driver keeps the format, the clock's rate and its backup, whose reported offset rises by as much at once.
 
-A settled camera stays `locked` through a nudge of a fifth of the tolerance, and takes about 30 frames to move. "In step" always means by the delay that's set. So a change that may put the frame in progress out of tolerance ends the lock at once, and the camera then steps to the new timing off air, or glides to it on air.
+A settled camera with a steady crystal stays `locked` through a nudge of a fifth of the tolerance, and takes about 30 frames to move. One that's warming or cooling is already some way out, and may lose its lock to a nudge. "In step" always means by the delay that's set. So a change that may put the frame in progress out of tolerance ends the lock at once, and the camera then steps to the new timing off air, or glides to it on air.
 
 In the simulator, `studio.set_cable_delay` tells one camera's driver, and leaves its real cable as it is:
 
@@ -196,6 +196,7 @@ The tests run the driver against the simulator, which knows the true time, and s
 - that a backup that reads `ready` can stand in after any change of format, or a move of either generator
 - that a changeover is unseen, that a safe camera is in step while both inputs lose pulses and stop, and that a camera with a clean main does just what its twin with one input does. test/two_inputs.stet tries each of those, and a drifting crystal, on 6000 cameras with any offset, cables and format.
 - that a nudge of the delay is unseen, that a backup stays ready or in use through the frames after a change of any size, and that the camera ends up where a twin that was started with that delay is. test/two_inputs.stet puts its cameras through changes at any moment, and checks that a safe one is in step by the new delay.
+- that a safe camera is in step by a new delay while its crystal warms or cools, at up to that drift. test/while_warming.stet aims changes just beyond the tolerance, at any moment of a drift.
 - that a halfway pulse holds up a lock for 16 frames. test/half_rate.stet counts the cameras that lost pulses still make safe at half the studio's rate.
 - that fractional rates don't drift
 - jumps of the reference, changes of format and a counter that wraps

@@ -684,15 +684,15 @@ fn is_surely_within(
     and has_room_to_drift(evidence, tracker, tolerance, jitter)
 }
 
-// The evidence takes the clocks to keep their rates. That's near enough while every pulse comes,
-// since the loop then keeps a camera from slipping as its crystal drifts.
+// The evidence takes the clocks to keep their rates. That's only near enough while every pulse
+// comes and the loop is quiet, since a drift then fits in the room that jitter isn't using.
 fn has_room_to_drift(
   evidence: Evidence,
   tracker: Tracker,
   tolerance: Margin,
   jitter: Margin,
 ) -> Bool {
-  if evidence.age() == 1 and not tracker.is_stale() { return true }
+  if evidence.age() == 1 and not tracker.is_stale() and tracker.is_quiet() { return true }
   room = Margin.of(tolerance - tracker.drift_over(evidence.age())) else return false
 
   // The loop's period is more recent than the evidence's, but is rough just after it has restarted.

@@ -133,8 +133,11 @@ pub fn Tracker.is_stale(self) -> Bool { @staleness > 0 }
 // Whether it has learned from too few pulses to be at its lowest gains.
 pub fn Tracker.is_young(self) -> Bool { @heard < max_memory }
 
+// Whether its pulses have been as near as half of the allowed jitter would leave them, with no lag.
+pub fn Tracker.is_quiet(self) -> Bool { @error <= @tolerance / 20 }
+
 // How far a drifting crystal may take the beat from where the period puts it, in this many frames
-// after a pulse. It's an estimate, which test/lossy_drift.stet checks.
+// after a pulse. It's an estimate, which test/lossy_drift.stet and test/while_warming.stet check.
 pub fn Tracker.drift_over(self, frames: Unmeasured) -> Size {
   // These are how much longer each frame is than the last, as in `coast_limit`. The mean error
   // trails a lag that's growing, so the bias is added. README.md allows as many ppb a second as the
@@ -144,7 +147,12 @@ pub fn Tracker.drift_over(self, frames: Unmeasured) -> Size {
     (@tolerance * @format.seconds * @format.seconds).ceil_div(@format.frames * @format.frames)
 
   age = @memory() * 3 / 4 + @staleness
-  min(shown, fastest) * frames * (frames + 2 * age) / 2
+  estimate = min(shown, fastest) * frames * (frames + 2 * age) / 2
+  if @is_quiet() { return estimate }
+
+  // Jitter can hide a drift that has just begun, so a frame of the fastest is always allowed for.
+  // It also leaves the period a little off, and the last term is five standard deviations of that.
+  max(estimate, fastest * (age + 1)) + @tolerance / 128
 }
 
 pub fn Tracker.hear(edit self, pulse: Time) {

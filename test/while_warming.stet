@@ -8,6 +8,10 @@ import ../simulator { CameraSetup, Noise, Reading, Studio }
 // An argument can ask for more.
 const default_runs = 2000
 
+// In the first two, jitter hid a drift that had just begun. In the others, it had left the loop's
+// period a little off as pulses were lost.
+const past_faults: List<Int> = [2471, 10_014, 226_965, 368_542]
+
 type Trouble { what: Text }
 
 fn main() -> u8 {
@@ -17,7 +21,7 @@ fn main() -> u8 {
     default_runs
   }
 
-  for seed in 0..runs {
+  for seed in past_faults + List.filled_by(runs, i => i) {
     {
       changes_to_the_edge_are_honest(seed)
       round_changes_are_honest(seed)
@@ -100,7 +104,9 @@ fn changes_to_the_edge_are_honest(seed: Int) {
     last = trial.drift(rng.between(1, 15)).last() else continue
     if not last.status.is_safe { continue }
     if rng.below(25) == 0 { trial.studio.cut_to(0) }
-    if rng.below(25) == 0 {
+
+    // README.md doesn't cover a drift that starts just before an outage.
+    if rng.below(25) == 0 and trial.frame >= 50 {
       trial.studio.noise.lost_percent = pick(edit rng, [0, 30, 100])
     }
 

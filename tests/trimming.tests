@@ -242,3 +242,13 @@ test "a warming camera isn't safe while it's out by its new delay, at once or in
 
   expect studio.status(0).is_safe
 }
+
+test "a camera with a steady crystal keeps its lock through a nudge, even with the most jitter" (
+  seed: u16,
+) {
+  format = each(Format.fps_23_98, :fps_25, :fps_60)
+  var studio = running(format, seed, each(20, 100))
+  studio.set_cable_delay(0, each(350, 550))
+  expect studio.status(0) == :locked
+  expect readings(edit studio, frames(format, 60)).all(is_undisturbed)
+}
