@@ -1,7 +1,7 @@
 // These tests close the loop, and judge the driver by the simulator's true time. The simulator
 // panics if a camera's lines or format change on air, so every test here checks that too.
 
-import genlock { Format, Limits, Settings }
+import genlock { Format, Limits, Settings, ToleranceNs }
 import ../simulator { CameraSetup, CrystalError, Noise, Percent, Reading, Studio }
 import ./helpers { Start, frames, is_in_step, readings }
 
@@ -590,4 +590,30 @@ test "a locked camera follows a move of half a frame, or a doubled rate, as soon
   studio.switch_reference(to, after: frames(from, 1) / 2)
   expect readings(edit studio, 1s)[4 + 12..]
     .all(reading => is_in_step(reading) and reading.detected_format == to)
+}
+
+// A camera that has run for 200 frames with the most jitter allowed, unless the tolerance is
+// refused.
+fn jittery(format: Format, wanted_ns: Int, seed: Int) -> Studio? {
+  tolerance_ns = try ToleranceNs.of(wanted_ns)
+  var studio = Studio.new(format, seed)
+  studio.noise.jitter_ns = tolerance_ns / 5
+  studio.run(7ms)
+  settings = Settings { cable_delay_ns: 450, tolerance_ns }
+  _ = studio.add_camera(CameraSetup { settings, crystal_ppb: 40_000, format })
+  studio.run(frames(format, 200))
+  studio
+}
+
+test "at any tolerance that's accepted, its jitter doesn't make 60 and 59.94 pass for each other" {
+  format = each(Format.fps_60, :fps_59_94)
+  var studio = jittery(format, each(10_000, 100_000), 0) else return
+  studio.watch(1h, reading => { expect reading.detected_format == format })
+}
+
+test "nor does a lone stray just before a pulse" {
+  format = each(Format.fps_60, :fps_59_94)
+  var studio = jittery(format, each(10_000, 75_000), 174) else return
+  studio.send_stray_before_pulse(1000 * each(1..=40))
+  studio.watch(1s, reading => { expect reading.detected_format == format })
 }
