@@ -2,11 +2,11 @@
 
 import ./driver/detector { Detector }
 import ./driver/evidence as weighing { Evidence, Margin, Offset, Step, Truth }
-import ./driver/format as formats { Format }
+import ./driver/format as formats { Format, ticks_per_ns }
 import ./driver/meter { Meter }
 import ./driver/timeline { has_rhythm, shows_format }
 import ./driver/tracker { Tolerance }
-import ./genlock { Camera, Driver, Status }
+import ./genlock { Camera, Driver, Status, ToleranceNs }
 
 // A reference in one format has a lone stray pulse, which makes the two gaps at `stray` anything at
 // all. Whatever the detector said before, it never changes to any format but the real one. That's
@@ -67,6 +67,66 @@ spec fn has_one_stray(pulses: [Int], first: Int, real: Format, stray: Int) -> Bo
     i == stray - 1 or i == stray or every format: Format {
       format == real or not formats.is_within_400_ppm(pulses[i + 1] - pulses[i], format)
     }
+  }
+}
+
+// The same, with no assumption about which formats the gaps fit. At any tolerance that's accepted,
+// with jitter of up to a fifth of it, and by a clock that's up to 400 ppm off, neither that jitter
+// nor a lone stray makes the driver report or set another format.
+pub fn run_frame_with_jitter(edit driver: Driver, real: Format, source: Source) uses Camera {
+  spec first = (old driver).heard().pulses.size - 3
+  spec before = (old driver).format()
+  spec jitter = (old driver).settings.tolerance_ns * ticks_per_ns / 5
+
+  claim if formats.fits(real, source.period)
+      and came_from(driver.heard().pulses, first, source, jitter) {
+    (driver.format() == before or driver.format() == real)
+      and every Camera.set_format(format) returned _ { before == format or format == real }
+  }
+
+  _ = driver.on_frame()
+  proof jitter_shows_nothing(
+    driver.heard().pulses,
+    first + 3,
+    real,
+    source,
+    driver.settings.tolerance_ns,
+    driver.format() else real,
+  )
+}
+
+// A reference with a steady period. Pulse number `stray` isn't one of its own, and came either as
+// well as those or in place of one.
+pub data Source { period: Int, stray: Int, is_stray_extra: Bool }
+
+// Whether the real pulses from number `first` on were as far apart as their beats, give or take
+// the jitter of each. That's only needed of those that are among four in a row.
+spec fn came_from(pulses: [Int], first: Int, source: Source, jitter: Int) -> Bool {
+  every i in max(first, 0)..pulses.size {
+    every j in i + 1..min(i + 4, pulses.size) { is_on_beats(pulses, i, j, source, jitter) }
+  }
+}
+
+spec fn is_on_beats(pulses: [Int], i: Int, j: Int, source: Source, jitter: Int) -> Bool {
+  beats = j - i - Int(source.is_stray_extra and i < source.stray < j)
+  i == source.stray
+    or j == source.stray
+    or (0 <= i < j < pulses.size
+      and (pulses[j] - pulses[i] - beats * source.period).abs() <= 2 * jitter)
+}
+
+proof fn jitter_shows_nothing(
+  pulses: [Int],
+  first: Int,
+  real: Format,
+  source: Source,
+  tolerance_ns: ToleranceNs,
+  shown: Format,
+) {
+  claim if formats.fits(real, source.period)
+      and came_from(pulses, first - 3, source, tolerance_ns * ticks_per_ns / 5)
+      and shows_format(pulses, first, shown) {
+    shown == real
   }
 }
 
