@@ -7,7 +7,7 @@
 1. A camera that's on air never has lines added or dropped, or its format changed, even if it's cut to in the middle of a step.
 2. The clock of a camera that's on air only changes gently.
 3. A camera is only called locked after the required run of frames within tolerance, and a camera that's called safe really is in step with the studio by the delay that's set, whatever its cable's length, and even while it warms. The exceptions are in README.md's list of the cases where a safe camera can still be out of tolerance.
-4. A lone stray pulse never changes the detected format.
+4. A lone stray pulse never changes the detected format, at any tolerance that's accepted, with jitter of up to a fifth of that.
 5. Fractional frame rates are exact: 29.97 is 30000/1001, is never taken for 30, and never drifts.
 6. An off-air camera locks within few frames, and a few lost pulses don't cost it its lock.
 7. Nothing that arrives on the reference cable crashes the driver.
@@ -36,7 +36,7 @@ These are for one input. The next section says what a backup changes.
 - A stray within about 15 us of one of the four pulses that give the format may be taken for it. The lock may then come and go, and take up to 32 frames to settle, or a few more with jitter.
 - A change to exactly half the rate takes 16 of its gaps, the last three in a row, since lost pulses look the same. A pulse on one of the other beats, or a second with no such gap, starts the count again. Until then the camera may be safe at its old rate.
 - At 25, 29.97 or 30, a pulse of the main's counts as halfway between two beats if it's within the tolerance plus 2 us of that. Its 16 frames run even if the camera was safe as it came. A change of format ends them, and so does a move of a safe camera's reference, so a move of half a frame is followed as soon as any other.
-- A reference that's more than 400 ppm from its format, by the camera's untrimmed clock, isn't recognized. Each gap has to be that close, so jitter of over about 2 us slows recognition, however wide the tolerance is.
+- A reference that's more than 400 ppm from its format, by the camera's untrimmed clock, isn't recognized. Each gap has to be that close, so jitter slows recognition near that limit.
 - A camera is only safe while its measured frames show that it's within tolerance, even if their jitter was a fifth of the tolerance and each call came 1 ms late. So near the edge it's `locking`, just after lock it may coast for only a few frames, and it never coasts more than 98.
 - If its pulses have been over a twentieth of the tolerance from where they were expected, on average, it also needs room for a frame of the fastest drift that README.md allows. By default that's 25 ns at 23.98, and 7 ns at 60.
 - A camera coasts for less long if its pulses have been far from where they were expected. That's about 4 frames if the format is 24 and its crystal warms by 0.5 ppm a second, and about 22 if the jitter is a fifth of the tolerance.

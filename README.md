@@ -75,7 +75,7 @@ Make one driver's calls one at a time. `status.is_safe` is true for `locked` and
 | Setting | Default | Meaning |
 |-|-|-|
 | `cable_delay_ns` | 0 | The reference cable's delay, about 5 ns a meter, up to 1 ms |
-| `tolerance_ns` | 500 | How close a frame has to be, up to 100 us. Keep it at five times the jitter or more. A coarse timestamp's step counts as jitter. |
+| `tolerance_ns` | 500 | How close a frame has to be, up to 10 us. Keep it at five times the jitter or more. A coarse timestamp's step counts as jitter. Jitter of over 2 us can make one format pass for its neighbor, such as 60 for 59.94. |
 | `lock_frames` | 5 | The run of frames within tolerance that lock takes |
 | `coast_frames` | 25 | The most lost pulses in a row that a camera stays safe through |
 | `on_air_step_ppb` | 1000 | The most that the trim changes in a frame on air. Keep it at the jitter in ns or more. |
@@ -164,6 +164,7 @@ All of this holds with one input or two. A "pulse" is the main's, except in a fr
 **Formats**
 - A safe camera is in the format that the driver reports, and no other format is ever set. If the last four pulses were in one format, a safe camera is in that one, or at twice its rate, since that looks like lost pulses.
 - The reported format only changes when four pulses in a row, as read from the camera, were each a frame of the new one apart, to within 400 ppm. So if the gaps are one format's frames, or no format's, a lone stray can't make the driver report or set any other. Four clean pulses identify a format, unless it's half the rate of the present one. That halving the rate takes 16 gaps, and happens even on a bad cable, is only tested.
+- At any tolerance that's accepted, with jitter of up to a fifth of it and a clock that's up to 400 ppm off, neither that jitter nor a lone stray makes the driver report or set another format. That's proved where no pulse is lost, unless the stray takes its place.
 - Each format's period is its exact ratio, with no rounding, and no gap fits two formats.
 
 **The backup**

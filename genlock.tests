@@ -79,12 +79,12 @@ test "a change of trim in a call that may have come late leaves less tolerance" 
   expect bench.call() == :locking
 }
 
-test "a clock that's 75 ppm off the reference leaves 75 ns less tolerance on a cable of 1 ms" {
-  // The next frame slips 3001 ns more, jitter may take 20 us, and twice that over 20 frames is 2
-  // us.
-  (last_ns, status) = each((74_999 - 75, Status.locked), (74_999 - 74, :locking))
-  var bench = Bench.new(Settings { cable_delay_ns: 1_000_000, tolerance_ns: 100_000 })
-  for left in reverse 0..22 { _ = bench.run(1, [u64(1_000_000 + last_ns - 3001 * left)]) }
+test "a clock that's 10 ppm off the reference leaves 10 ns less tolerance on a cable of 1 ms" {
+  // The next frame slips 401 ns more, jitter may take 2 us, and twice that over 20 frames is 200
+  // ns.
+  (last_ns, status) = each((7399 - 10, Status.locked), (7399 - 9, :locking))
+  var bench = Bench.new(Settings { cable_delay_ns: 1_000_000, tolerance_ns: 10_000 })
+  for left in reverse 0..22 { _ = bench.run(1, [u64(1_000_000 + last_ns - 401 * left)]) }
   expect bench.driver.status == status
 }
 

@@ -8,7 +8,7 @@ test is_echo_after {
   1000, 900, 500            => true
   1000, 21_220, 500         => true
   1000, 21_221, 500         => false
-  1000, 61_020, 100_000     => true
+  1000, 25_020, 10_000      => true
   u64.max_value(), 900, 500 => true
   40_000_000, 0, 500        => false
 }

@@ -17,4 +17,4 @@ expect not is_odd([40_020, 40_030, 40_020, 40_030])
 expect not is_odd([40_016, 40_016, 40_016])
 expect not is_odd([50_000, 50_000, 50_000])
 expect not is_odd([400, 400, 400])
-expect not is_odd([16_657, 16_657, 16_657], 100 * us)
+expect not is_odd([16_657, 16_657, 16_657], 10 * us)

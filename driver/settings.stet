@@ -16,7 +16,10 @@ pub type Lines = Int where 1 <= it <= 65_535
 // In nanoseconds. The limit is 200 km of fiber, and keeps the delay well under a frame.
 pub type CableDelay = Int where 0 <= it <= 1_000_000
 
-pub type ToleranceNs = Int where 1 <= it <= 100_000
+// The jitter may be a fifth of this, and with any more than 2 us, 60 can pass for 59.94.
+pub type ToleranceNs = Int where 1 <= it <= max_tolerance_ns
+
+pub const max_tolerance_ns = 10_000
 
 pub data Settings {
   // How long a pulse takes to reach the camera, which is about 5 ns for a meter of cable.

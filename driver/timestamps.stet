@@ -89,7 +89,7 @@ pub fn FrameCheck.set_cable_delay(edit self, delay_ns: CableDelay) {
 }
 
 // The widest tolerance, and the margin beyond it.
-pub type PulseNs = Int where -102_000 <= it <= 102_000
+pub type PulseNs = Int where -12_000 <= it <= 12_000
 
 // How long after the end of the cable delay its pulse came, unless that was lost.
 pub fn FrameCheck.pulse_ns(self, tolerance_ns: ToleranceNs) -> PulseNs? {

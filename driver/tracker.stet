@@ -7,6 +7,7 @@
 import ./evidence { Unmeasured }
 import ./format as formats { Format, Period, ticks_per_ns, ticks_per_second }
 import ./lock { CoastFrames }
+import ./settings { max_tolerance_ns }
 
 // Ticks from the start of the camera's current frame.
 pub type Time = Int where -ticks_per_second <= it <= ticks_per_second
@@ -18,7 +19,7 @@ pub type Span = Int where -ticks_per_second / 32 <= it <= ticks_per_second / 32
 type Beat = Int where -3 * ticks_per_second <= it <= 3 * ticks_per_second
 
 // How far a pulse may be from where it's expected, in ticks, and still be on the beat.
-pub type Tolerance = Int where 0 < it <= 100_000 * ticks_per_ns
+pub type Tolerance = Int where 0 < it <= max_tolerance_ns * ticks_per_ns
 
 // A pulse that's further off than the tolerance and this margin is ignored as a stray.
 pub const stray_margin_ns = 2000
@@ -89,7 +90,7 @@ pub type Tracker {
   early: Int where 0 <= it <= pulses_to_start = 0,
 }
 
-const max_offset = (100_000 + stray_margin_ns) * ticks_per_ns
+const max_offset = (max_tolerance_ns + stray_margin_ns) * ticks_per_ns
 
 type Offset = Int where -max_offset <= it <= max_offset
 

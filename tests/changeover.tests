@@ -193,7 +193,7 @@ test "the backup hides a small move of the main for no more than four frames" (
 
 test "a changeover is unseen at the ends of the settings' ranges" {
   format = each(Format.fps_23_98, :fps_60)
-  (tolerance_ns, jitter_ns) = each((5, 0), (100_000, 1000))
+  (tolerance_ns, jitter_ns) = each((5, 0), (10_000, 1000))
   (cable_delay_ns, backup_cable_delay_ns) = each((0, 1_000_000), (1_000_000, 0))
   limits = Limits { max_trim_ppb: 500_000 }
   var studio = generators(0, each(-500, 500) * frames(format, 1).micros(), format)

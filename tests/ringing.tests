@@ -235,7 +235,7 @@ test "a lone stray just before a real pulse never costs a settled camera its loc
 }
 
 test "the earliest and latest echoes are passed over at the ends of the settings' ranges" {
-  (tolerance_ns, jitter_ns) = each((5, 0), (100_000, 2000))
+  (tolerance_ns, jitter_ns) = each((5, 0), (10_000, 2000))
   var studio = Studio.new(each(Format.fps_23_98, :fps_60))
   studio.noise = Noise { jitter_ns, echoes_ns: each<List<EchoDelay>>([100, 101, 102], [20_000]) }
   studio.run(9ms)

@@ -229,21 +229,21 @@ test "a camera that's cut to while it's being pulled isn't safe as it swings out
 
 test "a camera that's cut to as soon as it's safe isn't then carried out of a wide tolerance" {
   var studio = Studio.new(:fps_25)
-  studio.run(95us)
+  studio.run(9us)
   _ = studio.add_camera(CameraSetup {
-    settings: Settings { tolerance_ns: 100_000 },
+    settings: Settings { tolerance_ns: 10_000 },
     crystal_ppb: 20_000,
   })
 
   while not studio.status(0).is_safe { studio.run(5ms) }
   studio.cut_to(0)
   expect readings(edit studio, 20s).map(reading => reading.error_ns.abs()).max() is some(worst)
-    and worst <= 100_000
+    and worst <= 10_000
   expect studio.status(0) == :locked
 }
 
 type Step = Int where 100 <= it <= 10_000
-type Tolerance = Int where 100 <= it <= 100_000
+type Tolerance = Int where 100 <= it <= 10_000
 
 test "a safe camera that's cut to stays in step, whatever its tolerance and its step" (
   start: Start,
@@ -519,7 +519,7 @@ test "it locks at the ends of the settings' ranges" {
   widest = Limits { lines: 65_535, max_lines_added: 65_535, max_trim_ppb: 500_000 }
   settings = Settings {
     cable_delay_ns: each(0, 1_000_000),
-    tolerance_ns: each(5, 100_000),
+    tolerance_ns: each(5, 10_000),
     lock_frames: each(1, 50),
     coast_frames: each(0, Int.max_value()),
     limits: widest,
@@ -592,28 +592,28 @@ test "a locked camera follows a move of half a frame, or a doubled rate, as soon
     .all(reading => is_in_step(reading) and reading.detected_format == to)
 }
 
-// A camera that has run for 200 frames with the most jitter allowed, unless the tolerance is
-// refused.
-fn jittery(format: Format, wanted_ns: Int, seed: Int) -> Studio? {
-  tolerance_ns = try ToleranceNs.of(wanted_ns)
+expect ToleranceNs.of(10_000) is not none and ToleranceNs.of(10_001) is none
+
+// A camera with the widest tolerance, which has run for 200 frames with the most jitter for that.
+fn jittery(format: Format, seed: Int) -> Studio {
   var studio = Studio.new(format, seed)
-  studio.noise.jitter_ns = tolerance_ns / 5
+  studio.noise.jitter_ns = 2000
   studio.run(7ms)
-  settings = Settings { cable_delay_ns: 450, tolerance_ns }
+  settings = Settings { cable_delay_ns: 450, tolerance_ns: 10_000 }
   _ = studio.add_camera(CameraSetup { settings, crystal_ppb: 40_000, format })
   studio.run(frames(format, 200))
   studio
 }
 
-test "at any tolerance that's accepted, its jitter doesn't make 60 and 59.94 pass for each other" {
+test "the most jitter that's allowed doesn't make 60 and 59.94 pass for each other" {
   format = each(Format.fps_60, :fps_59_94)
-  var studio = jittery(format, each(10_000, 100_000), 0) else return
+  var studio = jittery(format, 0)
   studio.watch(1h, reading => { expect reading.detected_format == format })
 }
 
 test "nor does a lone stray just before a pulse" {
   format = each(Format.fps_60, :fps_59_94)
-  var studio = jittery(format, each(10_000, 75_000), 174) else return
+  var studio = jittery(format, 174)
   studio.send_stray_before_pulse(1000 * each(1..=40))
   studio.watch(1s, reading => { expect reading.detected_format == format })
 }

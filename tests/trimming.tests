@@ -202,7 +202,7 @@ test "an offset that a change takes past half a frame is reported from the other
 
 test "a nudge is unseen at the ends of the settings' ranges" {
   format = each(Format.fps_23_98, :fps_60)
-  (tolerance_ns, jitter_ns) = each((5, 0), (100_000, 1000))
+  (tolerance_ns, jitter_ns) = each((5, 0), (10_000, 1000))
   (set_ns, sign) = each((0, 1), (1_000_000, -1))
   real_ns = set_ns + sign * tolerance_ns / 5
   var studio = Studio.new(format)
