@@ -2,7 +2,7 @@
 
 import genlock { Format, Limits, Settings }
 import ../simulator { CameraSetup, Noise, Reading, Studio }
-import ./helpers { frames, is_in_step, readings }
+import ./helpers { drifting, frames, is_in_step, readings }
 import ./two_inputs { clean, dead, generators, is_locked, is_ready_at, next, ready, setup }
 
 fn is_on_the_beat(reading: Reading) -> Bool {
@@ -255,4 +255,17 @@ test "after any change of format, a backup can stand in from the first frame tha
   studio.cut_to(0)
   studio.noise = dead()
   expect readings(edit studio, frames(to, 30)).all(is_locked)
+}
+
+test "a changeover doesn't cost a warming or cooling camera its lock" {
+  (format, ppb_a_second) = (each(Format.fps_23_98, :fps_24, :fps_25), each(500, -500))
+  var studio = generators(0, 1_000_000, format)
+  (studio.noise.jitter_ns, studio.backup_noise.jitter_ns) = (50, 50)
+  _ = studio.add_camera(CameraSetup { ..setup, format })
+  studio.run(frames(format, 200))
+  if each(true, false) { studio.cut_to(0) }
+  _ = drifting(edit studio, format, ppb_a_second, 0, 150)
+  studio.noise = dead()
+  expect drifting(edit studio, format, ppb_a_second, 150, 450)
+    .all(reading => is_locked(reading) and reading.extra_lines == 0)
 }
