@@ -1,9 +1,9 @@
 // Changes things for many cameras whose crystals are warming or cooling. The proofs take a crystal
 // to be steady, and the allowance for one that isn't is an estimate.
 
-import genlock { Format, Settings }
+import genlock { Format, Limits, Settings }
 import random
-import ../simulator { CameraSetup, Noise, Reading, Studio }
+import ../simulator { CameraSetup, Noise, Percent, Reading, Studio }
 
 // An argument can ask for more.
 const default_runs = 2000
@@ -25,6 +25,8 @@ fn main() -> u8 {
     {
       changes_to_the_edge_are_honest(seed)
       round_changes_are_honest(seed)
+      any_changeover_is_unseen(seed)
+      slow_changeovers_are_unseen(seed)
     } catch trouble {
       Log.line("seed {seed}: {trouble.what}")
       return 1
@@ -56,11 +58,18 @@ fn Trial.frames(self, count: Int) -> Duration {
   1s * count * @setup.format.seconds / @setup.format.frames
 }
 
+fn Trial.crystal_ppb(self) -> Int {
+  @setup.crystal_ppb + @ppb_a_second * @frame * @setup.format.seconds / @setup.format.frames
+}
+
+fn Trial.turn_round(edit self) {
+  (@setup.crystal_ppb, @ppb_a_second, @frame) = (@crystal_ppb(), -@ppb_a_second, 0)
+}
+
 fn Trial.drift(edit self, count: Int) -> List<Reading> {
   var all = List<Reading>()
   for _ in 0..count {
-    drift_ppb = @ppb_a_second * @frame * @setup.format.seconds / @setup.format.frames
-    @studio.set_crystal(0, @setup.crystal_ppb + drift_ppb)
+    @studio.set_crystal(0, @crystal_ppb())
     @studio.watch(@frames(1), reading => all.push(reading))
     @frame += 1
   }
@@ -135,6 +144,60 @@ fn round_changes_are_honest(seed: Int) {
       trial.studio.run(trial.frames(200))
       last = trial.drift(150)[149]
       for by_ns in [200, 250, 300, 350] { trial.try_change(last, -ppb_a_second.sign() * by_ns) }
+    }
+  }
+}
+
+// The camera's backup has every pulse, and the main loses this share of its own.
+fn Trial.stay_locked(edit self, lost_percent: Percent, count: Int) {
+  @studio.noise.lost_percent = lost_percent
+  for reading in @drift(count) {
+    if reading.status != :locked or reading.error_ns.abs() > @setup.settings.tolerance_ns {
+      fail Trouble { what: "a changeover was seen: {reading.status}, {reading.error_ns} ns out" }
+    }
+  }
+}
+
+// The main stops, loses pulses and returns, at any moment of the fastest drift, which may start or
+// turn round meanwhile. The jitter is a tenth of the tolerance.
+fn any_changeover_is_unseen(seed: Int) {
+  var rng = random.new(~seed)
+  tolerance_ns = pick(edit rng, [100, 500, 500, 10_000])
+  setup = CameraSetup {
+    settings: Settings {
+      cable_delay_ns: pick(edit rng, [450, 1_000_000]),
+      backup_cable_delay_ns: pick(edit rng, [1200, 1_000_000]),
+      tolerance_ns,
+      limits: Limits { max_trim_ppb: 500_000 },
+    },
+    format: pick(edit rng, if rng.below(4) == 0 { Format.all[..] } else { slow_formats[..] }),
+    latency: pick(edit rng, [20us, 1ms]),
+    has_backup: true,
+  }
+
+  ppb_a_second = tolerance_ns * pick(edit rng, [-1, 1])
+  var trial = Trial.new(seed, setup, tolerance_ns / 10, rng.below(42_000_000), ppb_a_second)
+  if rng.below(2) == 0 { trial.studio.run(trial.frames(140)) } else { _ = trial.drift(140) }
+  for _ in 0..8 {
+    if rng.below(8) == 0 { trial.studio.cut_to(0) }
+    if rng.below(8) == 0 { trial.turn_round() }
+    trial.stay_locked(pick(edit rng, [0, 40, 100, 100]), rng.below(100))
+  }
+}
+
+// With the default settings, the main stops once the loop has had time to lag in full.
+fn slow_changeovers_are_unseen(seed: Int) {
+  for format in slow_formats {
+    for ppb_a_second in [-500, 500] {
+      settings = Settings { cable_delay_ns: 450, backup_cable_delay_ns: 1200 }
+      setup = CameraSetup { settings, crystal_ppb: 40_000, format, has_backup: true }
+      var trial = Trial.new(seed, setup, 50, 1_000_000, ppb_a_second)
+      trial.studio.run(trial.frames(200))
+      trial.stay_locked(0, 150)
+      var live = copy trial
+      live.studio.cut_to(0)
+      live.stay_locked(100, 300)
+      trial.stay_locked(100, 300)
     }
   }
 }
