@@ -12,7 +12,7 @@
 6. An off-air camera locks within few frames, and a few lost pulses don't cost it its lock.
 7. Nothing that arrives on the reference cable crashes the driver.
 8. A camera keeps time by the real pulse, and never by its echo.
-9. A changeover, to a ready backup or back to an unmoved main, is never seen: the camera stays safe and within tolerance of the main's beat, with no lines added or dropped.
+9. A changeover, to a ready backup or back to an unmoved main, is never seen: the camera stays safe and within tolerance of the main's beat, with no lines added or dropped. That holds while it warms too, within README.md's limit on jitter.
 10. While the main is clean, nothing on the backup input changes what the camera does. Clean means no lost pulses, strays or moves, and jitter within README.md's limit.
 11. A backup that isn't ready never times a frame or earns a lock, and no backup ever sets the format.
 12. After its cable delay is changed, a camera ends up at the same timing as one whose driver was started with the new delay.
@@ -27,6 +27,7 @@ These are for one input. The next section says what a backup changes.
 - A coasting camera is safe for a set number of frames in a row (25 by default), and only if it was locked first. It takes about 60 frames of lock to earn all 25, and that starts again after a long outage.
 - A camera is only called safe when it has to be in step, with jitter of up to a fifth of the tolerance. A noisier cable makes the lock come and go, and needs a wider tolerance.
 - After the reference jumps or changes format, the first new pulses look like strays, so a camera coasts on the old beat until four in a row agree. On a cable that's losing pulses, that can take all of `coast_frames`, while the other cameras have moved. With a ready backup it stays `locked` instead, for as long as that takes.
+- A warming camera's frames begin early, and a cooling one's late. At 23.98 and 0.5 ppm a second, that's by about 210 ns.
 - Coasting allows for a steady drift of the crystal, which is estimated from the pulses, however many of those are lost, and not for one that starts with the outage.
 - An unlocked camera may be put on air, since that's the director's decision. The driver corrects it gently, and goes on reporting that it isn't safe.
 - Echoes may start or stop at any moment without costing the lock.

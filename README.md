@@ -140,6 +140,8 @@ fn main() {
 
 Once it's ready, `backup_offset_ns()` says how late the backup generator is against the main, allowing for both cables. It's within half a frame either way.
 
+A changeover is unseen even while the crystal warms or cools at the fastest rate that's tested, 0.5 ppm a second by default, if the jitter is at most a tenth of the tolerance. With more jitter at that drift, a camera at 25 or slower may lose its lock now and then while the backup stands in, though it's never safe while it's out. With the defaults, none of 4000 did so in 300 frames with 75 ns of jitter. With 100 ns, 60% did at 23.98, 14% at 25, and none at 29.97 or faster.
+
 In the simulator, give a camera `has_backup: true`, and call `studio.start_backup(format, offset_ns, fast_ppb)`. `studio.noise` spoils the main's cables, `studio.backup_noise` the backup's, and `studio.set_noise(camera, input, noise)` one cable. To stop an input, set `lost_percent` to 100. A reading has `backup` and `backup_offset_ns`, and its `error_ns` is always against the main's beat.
 
 ## What's proved
@@ -196,7 +198,8 @@ The tests run the driver against the simulator, which knows the true time, and s
 - that a backup becomes ready, at the right offset, and is measured afresh or called mismatched when it should be
 - that a backup that reads `ready` can stand in after any change of format, or a move of either generator
 - that a changeover is unseen, that a safe camera is in step while both inputs lose pulses and stop, and that a camera with a clean main does just what its twin with one input does. test/two_inputs.stet tries each of those, and a drifting crystal, on 6000 cameras with any offset, cables and format.
-- that a nudge of the delay is unseen, that a backup stays ready or in use through the frames after a change of any size, and that the camera ends up where a twin that was started with that delay is. test/two_inputs.stet puts its cameras through changes at any moment, and checks that a safe one is in step by the new delay.
+- that a changeover is unseen at the fastest drift too, with jitter of a tenth of the tolerance. test/while_warming.stet tries that on 2000 cameras with any offset and format, and on more at 25 or slower.
+- that a nudge of the delay is unseen with a steady crystal, that a backup stays ready or in use through the frames after a change of any size, and that the camera ends up where a twin that was started with that delay is. test/two_inputs.stet puts its cameras through changes at any moment, and checks that a safe one is in step by the new delay.
 - that a safe camera is in step by a new delay while its crystal warms or cools, at up to that drift. test/while_warming.stet aims changes just beyond the tolerance, at any moment of a drift.
 - that a halfway pulse holds up a lock for 16 frames. test/half_rate.stet counts the cameras that lost pulses still make safe at half the studio's rate.
 - that fractional rates don't drift

@@ -128,6 +128,15 @@ pub fn Tracker.coast_limit(self, wanted: CoastFrames, lateness: Time) -> CoastFr
   min(wanted, max(frames - age, min_coast))
 }
 
+// How much later than `due` the next pulse is likely to be. The loop trails a drifting crystal, and
+// the steering trails the loop, which together would leave a backup too little of the tolerance.
+// A bias that jitter could have made is left out, and the limit is all that the fastest drift
+// needs.
+pub fn Tracker.shortfall(self) -> Offset {
+  if @is_young() { return 0 }
+  @bias.sign() * (@bias.abs() - @tolerance / 8).clamp(0, @tolerance / 5)
+}
+
 // Whether it has yet to make up for pulses that were lost.
 pub fn Tracker.is_stale(self) -> Bool { @staleness > 0 }
 

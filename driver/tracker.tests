@@ -173,3 +173,15 @@ test "the allowance for drift covers the fastest that's tested, and is small wit
   drifted_ns = (error_ns(tracker) - error_before).abs()
   expect drifted_ns <= tracker.drift_over(25) / ns <= drifted_ns + 45
 }
+
+test "the shortfall makes up for much of the lag behind a drift, and is nothing without one" (
+  seed: u16,
+) {
+  // At 0.5 ppm a second, each frame of 25 is 2400 ticks longer than the last. The lag is 141 ns.
+  (growth, least_ns, most_ns) = each((0, 0, 0), (2400, 45, 100), (-2400, -100, -45))
+  var tracker = started(), rng = random.new(seed)
+  for frame in 0..200 {
+    run_frame(edit tracker, exact + growth * frame, [rng.between(-50, 50) * ns])
+    if frame > 100 { expect least_ns * ns <= tracker.shortfall() <= most_ns * ns }
+  }
+}
