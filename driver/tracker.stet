@@ -157,12 +157,14 @@ pub fn Tracker.drift_over(self, frames: Unmeasured) -> Size {
     (@tolerance * @format.seconds * @format.seconds).ceil_div(@format.frames * @format.frames)
 
   age = @memory() * 3 / 4 + @staleness
-  estimate = min(shown, fastest) * frames * (frames + 2 * age) / 2
-  if @is_quiet() { return estimate }
+  twice_the_sum = frames * (frames + 2 * age)
+  (likely, most) = (shown * twice_the_sum / 2, fastest * twice_the_sum / 2)
+  if @is_quiet() { return min(likely, most) }
 
-  // Jitter can hide a drift that has just begun, so a frame of the fastest is always allowed for.
-  // It also leaves the period a little off, and the last term is five standard deviations of that.
-  max(estimate, fastest * (age + 1)) + @tolerance / 128
+  // Jitter leaves the period a little off, and this is five standard deviations of that. It can
+  // also hide a drift that has just begun, so a frame of the fastest is always allowed for.
+  noise = @tolerance / 128
+  max(min(likely, most + noise), fastest * (age + 1) + noise)
 }
 
 pub fn Tracker.hear(edit self, pulse: Time) {
