@@ -89,8 +89,8 @@ pub fn Reference.hear(edit self, pulse: Time) {
   claim @format() == old @format()
     or (@format() is some(found) and has_rhythm(@heard.pulses, @heard.pulses.size - 1, 3, found))
 
+  format_before = @detector.format
   @heard = proof_only(Timeline { ..@heard, pulses: @heard.pulses + [@heard.origin + pulse] })
-  format_before = @format()
 
   // A pulse with none before it counts as a gap that fits no format.
   @detector.hear_gap(if @last_pulse is some(last) { pulse - last } else { Int.max_value() })
@@ -101,7 +101,7 @@ pub fn Reference.hear(edit self, pulse: Time) {
     if current.has_strayed() and current.is_halfway(pulse) { @halfway_pulse = pulse }
   }
 
-  if @format() != format_before { @halfway_pulse = none }
+  if @detector.format != format_before { @halfway_pulse = none }
 
   // A steady rhythm that the tracker isn't following is a new reference, or one that has jumped.
   format = @detector.format else return
