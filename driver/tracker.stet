@@ -67,6 +67,9 @@ pub type Tracker {
   // How late they've been on average. Jitter cancels out of this, and a drifting crystal doesn't.
   bias: Offset = 0,
 
+  // How much later than `due` the next pulse is likely to be, since the loop trails a drift.
+  pub readonly shortfall: Offset = 0,
+
   // How many frames older than usual its period is, since pulses were lost.
   staleness: Int where 0 <= it <= max_memory = 0,
 
@@ -126,15 +129,6 @@ pub fn Tracker.coast_limit(self, wanted: CoastFrames, lateness: Time) -> CoastFr
   frames = (room * @heard * @heard / (16 * @lag())).isqrt()
   age = min(@heard, 40) / 2
   min(wanted, max(frames - age, min_coast))
-}
-
-// How much later than `due` the next pulse is likely to be. The loop trails a drifting crystal, and
-// the steering trails the loop, which together would leave a backup too little of the tolerance.
-// A bias that jitter could have made is left out, and the limit is all that the fastest drift
-// needs.
-pub fn Tracker.shortfall(self) -> Offset {
-  if @is_young() { return 0 }
-  @bias.sign() * (@bias.abs() - @tolerance / 8).clamp(0, @tolerance / 5)
 }
 
 // Whether it has yet to make up for pulses that were lost.
@@ -243,7 +237,7 @@ pub fn Tracker.follow(edit self, other: Tracker, lead: Time) {
 
   (@due, @period) = (due, other.period)
   (@heard, @error, @silence) = (other.heard, other.error, other.silence)
-  (@bias, @staleness) = (other.bias, other.staleness)
+  (@bias, @shortfall, @staleness) = (other.bias, other.shortfall, other.staleness)
 }
 
 // A loop for an input whose own pulses haven't shown it a beat.
@@ -302,13 +296,14 @@ fn Tracker.learn(edit self, late: Offset) -> Offset {
   // and spoil the period. So the first pulse after it only sets the phase, and learning starts
   // over.
   if @silence > @memory() {
-    (@heard, @error, @bias) = (pulses_to_start, 0, 0)
+    (@heard, @error, @bias, @shortfall) = (pulses_to_start, 0, 0, 0)
     return late
   }
 
   @error += (late.abs() - @error) / error_memory
   @bias += (late - @bias) / bias_memory
   @heard = min(@heard + 1, pulses_to_settle)
+  @shortfall = @next_shortfall(late)
   memory = @memory()
   scale = memory * (memory + 1)
 
@@ -317,4 +312,18 @@ fn Tracker.learn(edit self, late: Offset) -> Offset {
   if formats.fits(@format, period) { @period = period }
 
   late * (4 * memory - 2) / scale
+}
+
+// The loop trails a drifting crystal, and the steering trails the loop. Together they'd leave a
+// backup too little of the tolerance, so the camera aims past the loop by what the bias shows.
+fn Tracker.next_shortfall(self, late: Offset) -> Offset {
+  // A drift keeps every pulse near the bias. After a stray or a move, they're far beyond it at
+  // first, and then cross to the other side.
+  if @is_young() or (late - @bias).abs() > @bias.abs() { return 0 }
+
+  // A bias that jitter could have made is left out, and the fastest drift needs no more than this.
+  shown = (@bias.abs() - @tolerance / 8).clamp(0, @tolerance / 5)
+
+  // It grows no faster than a drift's lag does, so it's still small when they cross.
+  @bias.sign() * min(shown, @shortfall.abs() + @tolerance / 128)
 }

@@ -182,6 +182,6 @@ test "the shortfall makes up for much of the lag behind a drift, and is nothing 
   var tracker = started(), rng = random.new(seed)
   for frame in 0..200 {
     run_frame(edit tracker, exact + growth * frame, [rng.between(-50, 50) * ns])
-    if frame > 100 { expect least_ns * ns <= tracker.shortfall() <= most_ns * ns }
+    if frame > 100 { expect least_ns * ns <= tracker.shortfall <= most_ns * ns }
   }
 }

@@ -617,3 +617,17 @@ test "nor does a lone stray just before a pulse" {
   studio.send_stray_before_pulse(1000 * each(1..=40))
   studio.watch(1s, reading => { expect reading.detected_format == format })
 }
+
+test "a stray in place of a pulse isn't taken for a drift, and so only costs one new run" (
+  seed: u16,
+) {
+  var studio = just_found(:fps_25, seed)
+  studio.run(8s)
+  studio.send_stray_before_pulse(each(1000, 2000, 2400))
+  studio.noise.lost_percent = 100
+  var seen = readings(edit studio, 40ms)
+  studio.noise.lost_percent = 0
+  seen += readings(edit studio, 2s)
+  expect seen.count(reading => not is_in_step(reading)) == 5
+  expect seen.all(reading => reading.error_ns.abs() <= 350)
+}
