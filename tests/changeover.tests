@@ -191,6 +191,13 @@ test "the backup hides a small move of the main for no more than four frames" (
   expect seen[4..].all(is_honest) and seen[30..].all(is_locked)
 }
 
+test "a camera that has followed a small move isn't held to the backup's tolerance any longer" {
+  var studio = ready(each(75, 186, 280))
+  studio.noise = Noise { jitter_ns: 100 }
+  studio.move_reference(650)
+  expect next(edit studio, 60)[30..].all(is_locked)
+}
+
 test "a changeover is unseen at the ends of the settings' ranges" {
   format = each(Format.fps_23_98, :fps_60)
   (tolerance_ns, jitter_ns) = each((5, 0), (10_000, 1000))
