@@ -464,6 +464,9 @@ fn Driver.judge(edit self, ended: Ended?, frame: Frame) -> Position? {
     @status is :locked and lock.has_run(@verdicts, @verdicts.size, @settings.lock_frames)
   }
 
+  // Evidence that has started again no longer rests on any of the backup's pulses.
+  if @evidence.age() == 0 { @backup_evidence = 0 }
+
   // A big change of trim leaves so much doubt that it's better to start again after it.
   if ended is some(last) and last.step.slack <= max_jitter(@settings) / 2 {
     @evidence.add(last.step, last.check.lateness(@settings.tolerance_ns))
