@@ -62,6 +62,7 @@ README.md gives its states.
 - With the backup ready, a frame counts as lost only if it has neither pulse. The camera keeps to the main's beat, by the backup's pulses less the offset, and strays on a dead main don't prevent that.
 - A backup that was ready when the main stopped stands in until the main returns, under the rules above for a reference, even if it's absent for a while. If it changes format, it's mismatched and no longer stands in, even if it changes back.
 - The backup's pulse has to be within seven tenths of the tolerance, which leaves a tenth for the offset's error. That tenth also shortens coasting a little, until the main has given 128 more pulses or a frame is out of tolerance.
+- With a tolerance near 10 us, the default `on_air_step_ppb` only just lets a camera keep up with the fastest drift. If that drift suddenly turns round while the backup stands in, it can rarely cost the lock. A step of 2000 leaves room.
 - While it's in use, a frame that has only a pulse of the main's is timed by that. One that's out of tolerance is passed over as a stray, unless the backup has missed three in a row.
 - A main that returns on the old beat takes over, and the backup stays ready. One that moves, changes format or returns elsewhere is followed once four pulses in a row show it. So is one that returns after both inputs were away for so long that the camera has drifted, and the backup is then measured afresh.
 - Pulses of the main's on a new beat don't make the camera unsafe unless four come in a row. So a ready backup hides a move of a main that's losing pulses, with no limit on time.

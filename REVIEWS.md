@@ -1,4 +1,5 @@
 # Reviews
+Of the bugs below, only 4 is still open. Bugs 1, 2, 5, 6 and 7 have been fixed. README.md now allows 3, and 8 needs a tolerance that's now refused.
 
 ## 2027-01-09, of 11c6269
 I read the driver and its claims, ran README.md's four examples, and drove the simulator from callers that aren't committed. 1.6 million random runs crossed changes of delay from nothing to 0.5 ms with the formats, tolerances from 20 ns to 100 us, the limits, drift, jitter, lost pulses, strays, echoes, late and missed calls, a backup, and being on air. Nothing panicked or disturbed a live picture. With a steady crystal, no safe frame was out of tolerance.
