@@ -1,8 +1,5 @@
 # Notes
 
-## Open questions
-- Rule 9 is at odds with rules 10 and 11 for a camera that's near the edge of its tolerance, as it may be in its first frames back in lock. The main can keep it locked there, but the backup needs a tenth of the tolerance more, so a changeover just then can make it unsafe for some frames. The driver errs that way. Should the backup read something other than `ready` meanwhile?
-
 ## Rules that must always hold
 1. A camera that's on air never has lines added or dropped, or its format changed, even if it's cut to in the middle of a step.
 2. The clock of a camera that's on air only changes gently.
@@ -12,7 +9,7 @@
 6. An off-air camera locks within few frames, and a few lost pulses don't cost it its lock.
 7. Nothing that arrives on the reference cable crashes the driver.
 8. A camera keeps time by the real pulse, and never by its echo.
-9. A changeover, to a ready backup or back to an unmoved main, is never seen: the camera stays safe and within tolerance of the main's beat, with no lines added or dropped. That holds while it warms too, within README.md's limit on jitter.
+9. A changeover, to a ready backup or back to an unmoved main, is never seen: the camera stays safe and within tolerance of the main's beat, with no lines added or dropped. That holds while it warms too. The exceptions are README.md's limits on a changeover: too much jitter at the fastest drift, and a camera at the very edge of its tolerance.
 10. While the main is clean, nothing on the backup input changes what the camera does. Clean means no lost pulses, strays or moves, and jitter within README.md's limit.
 11. A backup that isn't ready never times a frame or earns a lock, and no backup ever sets the format.
 12. After its cable delay is changed, a camera ends up at the same timing as one whose driver was started with the new delay.

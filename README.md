@@ -142,6 +142,8 @@ Once it's ready, `backup_offset_ns()` says how late the backup generator is agai
 
 A changeover is unseen even while the crystal warms or cools steadily at the fastest rate that's tested, 0.5 ppm a second by default, if the jitter is at most a tenth of the tolerance. With more jitter at that drift, a camera at 25 or slower may lose its lock now and then while the backup stands in, though it's never safe while it's out. With the defaults, none of 4000 did so in 300 frames with 75 ns of jitter. With 100 ns, 72% did at 23.98, 33% at 25, and none at 29.97 or faster.
 
+A camera at the very edge of its tolerance, as in its first frames back in lock, may be unsafe for some frames at a changeover, though the backup reads `ready`. The backup needs a tenth of the tolerance more room than the main does.
+
 In the simulator, give a camera `has_backup: true`, and call `studio.start_backup(format, offset_ns, fast_ppb)`. `studio.noise` spoils the main's cables, `studio.backup_noise` the backup's, and `studio.set_noise(camera, input, noise)` one cable. To stop an input, set `lost_percent` to 100. A reading has `backup` and `backup_offset_ns`, and its `error_ns` is always against the main's beat.
 
 ## What's proved
