@@ -276,3 +276,19 @@ test "a changeover doesn't cost a warming or cooling camera its lock" {
   expect drifting(edit studio, format, ppb_a_second, 150, 450)
     .all(reading => is_locked(reading) and reading.extra_lines == 0)
 }
+
+test "a stray that hides the pulse of a backup in use among its echoes costs one frame of coasting" {
+  var studio = generators(0)
+  studio.backup_noise.echoes_ns = [900]
+  _ = studio.add_camera(setup)
+  studio.run(8s)
+  studio.noise.lost_percent = 100
+  studio.run(8s)
+  studio.send_stray_before_pulse(1000, :backup)
+  seen = next(edit studio, 50)
+  expect seen.size == 50
+  for i, reading in seen {
+    expect reading.status == if i == 1 { :coasting } else { :locked }
+    expect reading.backup == :in_use
+  }
+}

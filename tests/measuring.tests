@@ -174,3 +174,18 @@ test "a move while it's being measured restarts the count" (by_ns: SmallMove, se
   expect seen[..100].all(reading => reading.backup == :measuring)
   expect is_ready_at(seen[139], 1_000_000 + if input is :main { -by_ns } else { by_ns })
 }
+
+test "a halfway stray holds up a lock if it's on the main, but not if it's on the backup" {
+  (input, at, frames_locking) = each((Input.backup, 214ms, 8), (Input.main, 213ms, 16))
+  var studio = generators(0), twin = copy studio
+  _ = studio.add_camera(setup)
+  _ = twin.add_camera(one_input)
+  studio.run(at)
+  twin.run(at)
+  studio.send_stray(input)
+  twin.send_stray(input)
+  seen = next(edit studio, 50)
+  expect seen[..frames_locking].all(reading => reading.status == :locking)
+  expect seen[frames_locking..].all(reading => reading.status == :locked)
+  expect behavior(seen) == next(edit twin, 50)
+}

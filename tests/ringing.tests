@@ -268,3 +268,9 @@ test "an echo isn't taken for its pulse when missed calls have filled the camera
   expect readings(edit studio, 3s).all(reading => reading.error_ns.abs() <= 10)
   expect studio.status(0) == :locked
 }
+
+test "an echo that's over 20 us late keeps a camera from finding any format" {
+  var studio = switched_on([25_000], 0)
+  expect readings(edit studio, 1m)
+    .all(reading => reading.status == :no_reference and reading.detected_format is none)
+}

@@ -631,3 +631,27 @@ test "a stray in place of a pulse isn't taken for a drift, and so only costs one
   expect seen.count(reading => not is_in_step(reading)) == 5
   expect seen.all(reading => reading.error_ns.abs() <= 350)
 }
+
+test "a clock that's 450 ppm off recognizes no format, even if the trim could make up for it" {
+  var studio = Studio.new(:fps_29_97)
+  studio.noise.jitter_ns = 20
+  studio.run(7ms)
+  settings = Settings { cable_delay_ns: 450, limits: Limits { max_trim_ppb: 500_000 } }
+  _ = studio.add_camera(CameraSetup { settings, crystal_ppb: -450_000, format: :fps_29_97 })
+  expect readings(edit studio, 10s)
+    .all(reading => reading.status == :no_reference and reading.detected_format is none)
+}
+
+test "a crystal that's just within the trim's range is safe by its 16th frame, and stays so" {
+  crystal_ppb = each(99_500, -99_500)
+  for seed in 0..1000 {
+    var studio = Studio.new(:fps_25, seed)
+    studio.noise.jitter_ns = 100
+    studio.run(7ms)
+    _ = studio.add_camera(CameraSetup { settings: Settings { cable_delay_ns: 450 }, crystal_ppb })
+    seen = readings(edit studio, 20s)
+    expect seen.find_where(reading => reading.status.is_safe) is some(first)
+      and first < 16
+      and seen[first..].all(is_in_step)
+  }
+}

@@ -1,6 +1,6 @@
 // The main cable's delay is changed on a running driver.
 
-import genlock { BackupState, CableDelay, Format, Settings }
+import genlock { BackupState, CableDelay, Format, Settings, Status }
 import ../simulator { CameraSetup, Noise, Reading, Studio }
 import ./helpers { Start, drifting, frames, is_in_step, readings }
 import ./two_inputs { clean, dead, generators, next, setup }
@@ -251,4 +251,41 @@ test "a camera with a steady crystal keeps its lock through a nudge, even with t
   studio.set_cable_delay(0, each(350, 550))
   expect studio.status(0) == :locked
   expect readings(edit studio, frames(format, 60)).all(is_undisturbed)
+}
+
+test "a live camera in the wrong format goes on saying so through a change of delay" {
+  var studio = generators(0)
+  _ = studio.add_camera(CameraSetup { ..setup, has_backup: false })
+  studio.run(8s)
+  studio.cut_to(0)
+  studio.switch_reference(:fps_30, after: 0s)
+  studio.run(2s)
+  expect studio.status(0) == :wrong_format
+  studio.set_cable_delay(0, 5450)
+  expect studio.status(0) == :wrong_format
+  expect readings(edit studio, 2s).all(reading => reading.status == :wrong_format)
+}
+
+test "a camera that's out of range goes on saying so through a change of delay" {
+  var studio = generators(0)
+  _ = studio.add_camera(CameraSetup { ..setup, crystal_ppb: 150_000, has_backup: false })
+  studio.run(2s)
+  expect studio.status(0) == :out_of_range
+  studio.set_cable_delay(0, 5450)
+  expect studio.status(0) == :out_of_range
+  expect readings(edit studio, 2s).all(reading => reading.status == :out_of_range)
+}
+
+test "a change that ends a lock on the backup leaves the camera locking, since it has a reference" {
+  var studio = generators(0)
+  _ = studio.add_camera(setup)
+  studio.run(8s)
+  studio.noise.lost_percent = 100
+  studio.run(2s)
+  studio.set_cable_delay(0, 5450)
+  expect studio.status(0) == :locking and studio.backup_state(0) == :in_use
+  seen = next(edit studio, 50)
+  expect seen.map(reading => reading.status)
+    == List.filled(6, Status.locking) + List.filled(44, Status.locked)
+  expect seen.all(reading => reading.backup == :in_use)
 }
