@@ -5,7 +5,8 @@ pub module
 // This runs in a camera's frame interrupt, so nothing that the hardware reports may crash it.
 must not panic
 
-part choice, claim_terms
+// This file is the interface. The steps of `on_frame` are in the first four of these, in order.
+part reading, choice, judging, correcting, claim_terms
 
 import ./driver/backup as backups { Backup, Passage }
 import ./driver/echoes { EchoFilter }
@@ -111,18 +112,6 @@ pub type Driver {
   claim if @latest is some(check) { check.cable_delay_ns == @settings.cable_delay_ns }
   claim @backup.settings == @settings
 
-type Delays { shortest_ns: Int = 0, longest_ns: Int = Int.max_value() }
-
-// Leaves those by which this frame's pulse was on time too.
-fn Delays.narrowed(self, ended: Ended, miscount_ns: Size, settings: Settings) -> Delays {
-  arrival = ended.check.arrival_ns() else return self
-  reach = settings.tolerance_ns - ended.jitter_ns(settings) - miscount_ns
-  Delays {
-    shortest_ns: max(@shortest_ns, arrival - reach),
-    longest_ns: min(@longest_ns, arrival + reach),
-  }
-}
-
 // `is_on_air` has no default, since a driver may be restarted while its camera is live.
 pub fn Driver.new(settings: Settings, is_on_air: Bool) -> Driver {
   claim result.settings == settings and result.is_on_air == is_on_air and result.verdicts.is_empty()
@@ -214,24 +203,6 @@ pub fn Driver.set_cable_delay(edit self, delay_ns: CableDelay) uses nothing {
       :locking
     }
   }
-}
-
-// Whether the frame in progress, which was safe, would have been by these settings.
-fn is_still_safe(
-  check: FrameCheck,
-  coasted: Int,
-  evidence: Evidence,
-  tracker: Tracker,
-  doubt: Margin,
-  settings: Settings,
-) -> Bool {
-  proved require doubt <= max_jitter(settings)
-
-  position = steering.position(tracker, settings.cable_delay_ns)
-  miscount_ns = check.miscount_ns(check.first_trim, position.matching_trim)
-  is_close(position, settings)
-    and is_surely_within(evidence, tracker, miscount_ns, doubt, settings)
-    and coasted <= tracker.coast_limit(settings.coast_frames, position.lateness.abs() + doubt)
 }
 
 // Call this in place of `on_frame` if the camera has a second input.
@@ -408,313 +379,4 @@ pub fn Driver.on_frame(edit self) -> Status uses Camera {
   }
 
   @status
-}
-
-// Updates the lock and the status. Returns where the camera stands, if there's a beat to follow.
-fn Driver.judge(edit self, ended: Ended?, frame: Frame) -> Position? {
-  proved require @latest is not none
-
-  spec judged = (old @verdicts).size
-  claim identical(self, Driver {
-    ..old self,
-    status: @status,
-    evidence: @evidence,
-    backup_evidence: @backup_evidence,
-    lock: @lock,
-    run_delays: @run_delays,
-    verdicts: @verdicts,
-  })
-
-  claim @verdicts.size > judged and @verdicts[..judged] == old @verdicts
-  claim if @verdicts[judged..].has(:within) {
-    @verdicts.size == judged + 1
-      and ended is some(last)
-      and last.check.nearest_ns is some(nearest)
-      and is_on_time(nearest, @settings)
-      and (not last.is_by_backup or is_on_time_by_backup(last.check, @settings))
-      and is_next_frame(last.check.start, frame)
-  }
-
-  claim if @status.is_safe {
-    ended is some(last)
-      and @verdicts.size == judged + last.step.frames
-      and @reference.tracker?.format == frame.format
-      and result is some(position)
-      and is_close(position, @settings)
-      and position.matching_trim.abs() <= @settings.limits.max_trim_ppb
-  }
-
-  claim result == @position()
-
-  // The evidence is up to date, unless it starts again.
-  claim if @status.is_safe or @evidence != Evidence.new() {
-    ended is some(last)
-      and @evidence == (old @evidence).after(last.step, last.check.lateness(@settings.tolerance_ns))
-  }
-
-  claim if @status.is_safe and ended is some(last) {
-    nearest = last.check.nearest_ns else Int.max_value()
-    (is_on_time(nearest, @settings)
-        and (not last.is_by_backup or is_on_time_by_backup(last.check, @settings)))
-      or (@status is :coasting
-        and (nearest > @settings.tolerance_ns + 2000 or last.check.is_disputed))
-  }
-
-  claim if @status.is_safe and not (old @status).is_safe {
-    @status is :locked and lock.has_run(@verdicts, @verdicts.size, @settings.lock_frames)
-  }
-
-  // Evidence that has started again no longer rests on any of the backup's pulses.
-  if @evidence.age() == 0 { @backup_evidence = 0 }
-
-  // A big change of trim leaves so much doubt that it's better to start again after it.
-  if ended is some(last) and last.step.slack <= max_jitter(@settings) / 2 {
-    @evidence.add(last.step, last.check.lateness(@settings.tolerance_ns))
-    @backup_evidence = backup_evidence_after(@backup_evidence, last, @settings)
-  } else {
-    @evidence = Evidence.new()
-  }
-
-  tracker = @reference.tracker else {
-    @lock = :seeking(0)
-    @status = :no_reference
-    @verdicts = proof_only(@verdicts + [:outside])
-    return none
-  }
-
-  position = steering.position(tracker, @settings.cable_delay_ns)
-  is_right_format = frame.format == tracker.format
-  is_in_range = position.matching_trim.abs() <= @settings.limits.max_trim_ppb
-
-  // The last frame has to be measured as within tolerance, and this one predicted to be.
-  seems_in_step = is_right_format and is_in_range and is_close(position, @settings)
-  if seems_in_step and ended is some(last) {
-    verdict = measure(last, frame, position, @settings)
-    miscount_ns = last.check.miscount_ns(frame.trim, position.matching_trim)
-    doubt = offset_doubt(@backup_evidence > 0, @settings)
-    is_held_up = not @status.is_safe and @reference.may_be_faster()
-    is_sure = not is_held_up and is_surely_within(@evidence, tracker, miscount_ns, doubt, @settings)
-    max_coast = tracker.coast_limit(@settings.coast_frames, position.lateness.abs() + doubt)
-    if @lock is :seeking(run) {
-      @run_delays =
-        (if run == 0 { Delays {} } else { @run_delays }).narrowed(last, miscount_ns, @settings)
-    }
-
-    for done in 0..last.step.frames {
-      invariant @verdicts == old @verdicts + List.filled(done, verdict)
-      invariant lock.is_earned(@lock, @verdicts, @settings.lock_frames, @settings.coast_frames)
-      invariant if done > 0 and @lock is :holding(_) { is_sure and verdict != :outside }
-      invariant if done > 0 {
-        (@lock == :holding(0)) == (@lock is :holding(_) and verdict is :within)
-      }
-
-      invariant if @lock is :holding(_) and old @lock is :seeking(_) {
-        done == 1
-          and verdict is :within
-          and lock.has_run(@verdicts, @verdicts.size, @settings.lock_frames)
-      }
-
-      @lock = lock.next(@lock, verdict, is_sure, @settings.lock_frames, max_coast)
-      @verdicts = proof_only(@verdicts + [verdict])
-    }
-
-    // The reference may have moved, and then the earlier frames say nothing of where it is.
-    if verdict is :outside { @evidence = Evidence.new() }
-  } else {
-    @lock = :seeking(0)
-    @evidence = Evidence.new()
-    @verdicts = proof_only(@verdicts + [:outside])
-  }
-
-  @status = match @lock {
-    :holding(0) => :locked
-    :holding(_) => :coasting
-    :seeking(_) if has_no_beat(tracker, @backup) => :no_reference
-    :seeking(_) if @is_on_air and not is_right_format => :wrong_format
-    :seeking(_) if not is_in_range => :out_of_range
-    :seeking(_) => :locking
-  }
-
-  position
-}
-
-fn has_no_beat(tracker: Tracker, backup: Backup) -> Bool {
-  tracker.is_in_doubt() and not backup.is_keeping_time()
-}
-
-fn Driver.correct(self, frame: Frame, format: Format, position: Position) {
-  is_right_format = frame.format == format
-  if @is_on_air {
-    // In another format there's no phase to aim at, so only the clock's rate is matched.
-    aim = if is_right_format { position } else { Position { ..position, lateness: 0 } }
-    Camera.set_trim(steering.gentle(aim, frame.trim, @settings))
-  } else if @status.is_safe {
-    Camera.set_trim(steering.steady(position, @settings))
-  } else if is_right_format and is_close(position, @settings) {
-    Camera.set_trim(steering.fine(position, @settings.limits))
-  } else {
-    if not is_right_format { Camera.set_format(format) }
-    correction = steering.coarse(position, @settings.limits)
-    Camera.set_extra_lines(correction.extra_lines)
-    Camera.set_trim(correction.trim)
-  }
-}
-
-// The frame that was in progress at the last call, and all that has gone by since it began.
-type Ended { check: FrameCheck, step: Step, is_by_backup: Bool = false }
-  where step.ticks <= formats.ticks_per_second
-
-// How far off its pulse's timestamp may be.
-fn Ended.jitter_ns(self, settings: Settings) -> Size {
-  // The backup's pulse may come long after the frame's start, and so after its trim was changed.
-  doubt = offset_doubt(@is_by_backup, settings) + if @is_by_backup { @step.slack } else { 0 }
-  (max_jitter(settings) + doubt).ceil_div(ticks_per_ns)
-}
-
-// Passes the new pulses to the reference, and returns the frame that just ended, if that's known.
-fn Driver.read_pulses(edit self, frame: Frame) -> Ended? {
-  spec cable = (old self).cable(frame)
-
-  claim identical(self, Driver {
-    ..old self,
-    reference: @reference,
-    latest: @latest,
-    echoes: @echoes,
-  })
-
-  claim has_read_all() and @echoes == filter_after(Camera.next_pulse.calls, cable)
-  claim is_timeline_after(@heard(), old self, frame)
-  claim has_earned_format(self, old self)
-  claim @latest is some(check) and is_true_check(check, unheard(frame, @settings), cable)
-  claim if result is some(ended) {
-    old @latest is some(check)
-      and not ended.is_by_backup
-      and is_true_check(ended.check, check, cable)
-      and check.is_true_step(ended.step, frame.start, frame.format, frame.trim)
-  }
-
-  var current = FrameCheck.new(frame.start, @settings.cable_delay_ns, frame.trim)
-  var previous = copy (@latest else current)
-  step = previous.step_to(frame.start, frame.format, frame.trim)
-
-  prove if @latest is none { step is none }
-
-  // This is the first call, the counter was reset, or the driver wasn't called for a long time.
-  if step is none {
-    @reference.forget_timing()
-    previous = copy current
-  }
-
-  // The first pulse to show a miscount may be in the last frame or the next.
-  is_miscounted = was_miscounted(step, @settings)
-  if is_miscounted { @reference.doubt_phase() }
-
-  spec origin = @heard().origin
-  spec unread = previous
-  for count in 0..max_pulses_per_frame {
-    invariant Camera.next_pulse.calls.size == count
-    invariant @echoes == filter_after(Camera.next_pulse.calls, cable)
-    invariant is_true_check(current, unheard(frame, @settings), cable)
-    invariant is_true_check(previous, unread, cable)
-    invariant @heard().origin == origin
-    invariant @heard().pulses
-      == (old self).heard().pulses
-        + times_of(Camera.next_pulse.calls, cable, previous.start, origin, frame.trim)
-    invariant has_earned_format(self, old self)
-
-    pulse = Camera.next_pulse() else break
-    time = timestamps.untrimmed_ticks(previous.start, pulse, frame.trim)
-    if not @echoes.is_echo(pulse, @settings.tolerance_ns) {
-      previous.hear(pulse)
-      current.hear(pulse)
-      if time is some(ticks) { @reference.hear(ticks) }
-    } else if time is some(ticks) and @reference.hear_echo(ticks) {
-      previous.dispute(pulse)
-      current.dispute(pulse)
-    }
-
-    @echoes = @echoes.after(pulse, frame.start, @settings.tolerance_ns)
-  }
-
-  if @status.is_safe { @reference.accept_move() }
-  @reference.advance(step?.ticks else 0)
-  if is_miscounted { @reference.doubt_phase() }
-  @latest = current
-  Ended { check: previous, step: try step }
-}
-
-// If a very big change of trim came late in a frame, that frame is miscounted, and the loop would
-// take it for a change of rate.
-fn was_miscounted(step: Step?, settings: Settings) -> Bool {
-  step is some(found) and found.slack > 2 * max_jitter(settings)
-}
-
-// What the pulses show of the frame that ended as `next` began.
-fn measure(ended: Ended, next: Frame, position: Position, settings: Settings) -> Verdict {
-  jitter_ns = ended.jitter_ns(settings)
-  verdict = ended.check.verdict(settings.tolerance_ns, jitter_ns, next.trim, position.matching_trim)
-
-  // A stray may land just where a frame's own pulse should. So the loop has to agree, by working
-  // back from the frame that's beginning.
-  slip = ended.step.ticks - ended.step.frames * position.period
-  worst_by_loop = (position.lateness - slip).abs() + max_jitter(settings)
-  if verdict is :within and worst_by_loop > settings.tolerance_ns * ticks_per_ns { return :outside }
-
-  // If a call was missed, then a frame went by unseen, and it can't be part of a run.
-  is_one_frame = ended.step.frames == 1
-    and timestamps.ns_between(ended.check.start, next.start) is some(length)
-    and formats.fits(next.format, length * ticks_per_ns)
-
-  if verdict is :within and not is_one_frame { :unmeasured } else { verdict }
-}
-
-// Whether the frame that's beginning is within tolerance, even if the jitter was at its worst.
-fn is_surely_within(
-  evidence: Evidence,
-  tracker: Tracker,
-  miscount_ns: Size,
-  doubt: Margin,
-  settings: Settings,
-) -> Bool {
-  proved require doubt <= max_jitter(settings)
-
-  claim if result { is_vouched_for(evidence, settings) }
-
-  if miscount_ns > settings.tolerance_ns { return false }
-  tolerance = (settings.tolerance_ns - miscount_ns) * ticks_per_ns
-  jitter = max_jitter(settings) + doubt
-  evidence.shows_within(tolerance, jitter)
-    and has_room_to_drift(evidence, tracker, tolerance, jitter)
-}
-
-// The evidence takes the clocks to keep their rates. That's only near enough while every pulse
-// comes and the loop is quiet, since a drift then fits in the room that jitter isn't using.
-fn has_room_to_drift(
-  evidence: Evidence,
-  tracker: Tracker,
-  tolerance: Margin,
-  jitter: Margin,
-) -> Bool {
-  if evidence.age() == 1 and not tracker.is_stale() and tracker.is_quiet() { return true }
-  room = Margin.of(tolerance - tracker.drift_over(evidence.age())) else return false
-
-  // The loop's period is more recent than the evidence's, but is rough just after it has restarted.
-  if tracker.is_stale() and tracker.is_young() and not evidence.shows_within(room, jitter) {
-    return false
-  }
-
-  evidence.worst_at(tracker.period) is some(worst) and worst + jitter <= room
-}
-
-// README.md asks for a tolerance of at least five times the jitter.
-fn max_jitter(settings: Settings) -> Margin { settings.tolerance_ns * ticks_per_ns / 5 }
-
-// How far out the backup's offset may be, if that matters. With the most jitter that's allowed,
-// this is five standard deviations of its mean.
-fn offset_doubt(is_by_backup: Bool, settings: Settings) -> Margin {
-  if is_by_backup { max_jitter(settings) / 2 } else { 0 }
-}
-
-fn is_close(position: Position, settings: Settings) -> Bool {
-  position.lateness.abs() <= settings.tolerance_ns * ticks_per_ns
 }
