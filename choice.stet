@@ -92,20 +92,10 @@ fn Driver.is_good(self, ended: Ended, beat: Tracker?, frame: Frame) -> Bool {
   position = steering.position(tracker, @settings.cable_delay_ns)
   if frame.format != tracker.format or not is_close(position, @settings) { return false }
   if measure(ended, frame, position, @settings) is not :within { return false }
+  if not @status.is_safe { return true }
 
-  evidence = @evidence.after(ended.step, ended.check.lateness(@settings.tolerance_ns))
+  var assurance = copy @assurance
+  assurance.add(ended, @settings)
   miscount_ns = ended.check.miscount_ns(frame.trim, position.matching_trim)
-  doubt = offset_doubt(backup_evidence_after(@backup_evidence, ended, @settings) > 0, @settings)
-  not @status.is_safe or is_surely_within(evidence, tracker, miscount_ns, doubt, @settings)
-}
-
-// For how many more of the main's pulses the evidence rests on the backup's, once it has this
-// frame.
-fn backup_evidence_after(before: Memory, ended: Ended, settings: Settings) -> Memory {
-  if ended.is_by_backup { return max_memory }
-  if before > 0 and ended.check.lateness(settings.tolerance_ns) is not none {
-    before - 1
-  } else {
-    before
-  }
+  assurance.is_sure(tracker, position, miscount_ns, @settings)
 }

@@ -2,14 +2,6 @@
 
 part of genlock
 
-// Whether the present frame is shown to be within tolerance, for jitter of up to a fifth of that.
-spec fn is_vouched_for(evidence: Evidence, settings: Settings) -> Bool {
-  opaque
-
-  tolerance = settings.tolerance_ns * ticks_per_ns
-  evidence.shows_within(tolerance, tolerance / 5)
-}
-
 // Whether `frame` began one frame after `start`, to within a thousandth, so that none went unseen.
 spec fn is_next_frame(start: u64, frame: Frame) -> Bool {
   exact_ns = frame.format.seconds * 1_000_000_000

@@ -8,14 +8,16 @@ must not panic
 // This file is the interface. The steps of `on_frame` are in the first four of these, in order.
 part reading, choice, judging, correcting, claim_terms
 
+import ./driver/assurance { Assurance, is_vouched_for }
 import ./driver/backup as backups { Backup, Passage }
 import ./driver/echoes { EchoFilter }
-import ./driver/evidence { Evidence, Margin, Memory, Step, max_memory }
+import ./driver/ended { Ended }
+import ./driver/evidence { Evidence, Step }
 import ./driver/format as formats { ticks_per_ns }
 import ./driver/lock { Lock, Verdict }
 import ./driver/reference { Reference }
-import ./driver/settings as options
-import ./driver/steering { Position }
+import ./driver/settings as options { max_jitter }
+import ./driver/steering { Position, is_close }
 import ./driver/timeline { Timeline, shows_format }
 import ./driver/timestamps { FrameCheck, PulseNs, max_pulses_per_frame }
 import ./driver/tracker { Tracker }
@@ -82,14 +84,11 @@ pub type Driver {
   pub readonly status: Status = :no_reference,
   reference: Reference,
   backup: Backup,
-  evidence: Evidence = Evidence.new(),
+  assurance: Assurance = Assurance.new(),
   lock: Lock = :seeking(0),
 
   // The delays by which every frame of a run that's under way would have been on time.
   run_delays: Delays = Delays {},
-
-  // For how many more of the main's pulses the evidence may still rest on one of the backup's.
-  backup_evidence: Memory = 0,
 
   // The frame that was in progress at the last call. Its pulse mostly arrives after that call.
   latest: FrameCheck? = none,
@@ -108,7 +107,9 @@ pub type Driver {
   claim lock.is_earned(@lock, @verdicts, @settings.lock_frames, @settings.coast_frames)
 
   // It also takes evidence, which proved.stet shows to be sound.
-  claim if @status.is_safe { @latest is not none and is_vouched_for(@evidence, @settings) }
+  claim if @status.is_safe {
+    @latest is not none and is_vouched_for(@assurance.evidence, @settings)
+  }
   claim if @latest is some(check) { check.cable_delay_ns == @settings.cable_delay_ns }
   claim @backup.settings == @settings
 
@@ -164,7 +165,7 @@ pub fn Driver.set_cable_delay(edit self, delay_ns: CableDelay) uses nothing {
 
   // It never makes a camera safe, or leaves one safe on evidence that's by the old delay.
   claim if @status.is_safe {
-    @status == old @status and @evidence == (old @evidence).shifted(later)
+    @status == old @status and @assurance.evidence == (old @assurance.evidence).shifted(later)
   }
 
   // One that has had no frame is just like a new driver.
@@ -177,21 +178,14 @@ pub fn Driver.set_cable_delay(edit self, delay_ns: CableDelay) uses nothing {
 
   @settings.cable_delay_ns = delay_ns
   if edit @latest is some(check) { check.set_cable_delay(delay_ns) }
-  @evidence = @evidence.shifted(longer_ns * ticks_per_ns)
+  @assurance.shift(longer_ns * ticks_per_ns)
   @backup.set_cable_delay(delay_ns)
 
   keeps_lock = match @lock {
     :seeking(_) => @run_delays.shortest_ns <= delay_ns <= @run_delays.longest_ns
     :holding(coasted) => @latest is some(check)
       and @reference.tracker is some(tracker)
-      and is_still_safe(
-        check,
-        coasted,
-        @evidence,
-        tracker,
-        offset_doubt(@backup_evidence > 0, @settings),
-        @settings,
-      )
+      and is_still_safe(check, coasted, @assurance, tracker, @settings)
   }
 
   if keeps_lock { return }
@@ -284,13 +278,15 @@ pub fn Driver.on_frame(edit self) -> Status uses Camera {
 
   // Unless the evidence starts again, it takes in the frames and the pulse that the camera
   // reported, and allows for a call that was up to 1 ms late.
-  claim if @verdicts.size > judged and (result.is_safe or @evidence != Evidence.new()) {
+  claim if @verdicts.size > judged and (result.is_safe or @assurance.evidence != Evidence.new()) {
     old @latest is some(check) and last Camera.frame returned now and any ended: Ended {
       (@stand_in == ended.check
           or (@stand_in is none and is_true_check(ended.check, check, (old self).cable(now))))
         and check.is_true_step(ended.step, now.start, now.format, now.trim)
-        and @evidence
-          == (old @evidence).after(ended.step, ended.check.lateness(@settings.tolerance_ns))
+        and @assurance.evidence == (old @assurance.evidence).after(
+          ended.step,
+          ended.check.lateness(@settings.tolerance_ns),
+        )
     }
   }
 

@@ -10,8 +10,7 @@ fn Driver.judge(edit self, ended: Ended?, frame: Frame) -> Position? {
   claim identical(self, Driver {
     ..old self,
     status: @status,
-    evidence: @evidence,
-    backup_evidence: @backup_evidence,
+    assurance: @assurance,
     lock: @lock,
     run_delays: @run_delays,
     verdicts: @verdicts,
@@ -39,9 +38,10 @@ fn Driver.judge(edit self, ended: Ended?, frame: Frame) -> Position? {
   claim result == @position()
 
   // The evidence is up to date, unless it starts again.
-  claim if @status.is_safe or @evidence != Evidence.new() {
+  claim if @status.is_safe or @assurance.evidence != Evidence.new() {
     ended is some(last)
-      and @evidence == (old @evidence).after(last.step, last.check.lateness(@settings.tolerance_ns))
+      and @assurance.evidence
+        == (old @assurance.evidence).after(last.step, last.check.lateness(@settings.tolerance_ns))
   }
 
   claim if @status.is_safe and ended is some(last) {
@@ -56,17 +56,7 @@ fn Driver.judge(edit self, ended: Ended?, frame: Frame) -> Position? {
     @status is :locked and lock.has_run(@verdicts, @verdicts.size, @settings.lock_frames)
   }
 
-  // Evidence that has started again no longer rests on any of the backup's pulses.
-  if @evidence.age() == 0 { @backup_evidence = 0 }
-
-  // A big change of trim leaves so much doubt that it's better to start again after it.
-  if ended is some(last) and last.step.slack <= max_jitter(@settings) / 2 {
-    @evidence.add(last.step, last.check.lateness(@settings.tolerance_ns))
-    @backup_evidence = backup_evidence_after(@backup_evidence, last, @settings)
-  } else {
-    @evidence = Evidence.new()
-  }
-
+  @assurance.update(ended, @settings)
   tracker = @reference.tracker else {
     @lock = :seeking(0)
     @status = :no_reference
@@ -83,10 +73,9 @@ fn Driver.judge(edit self, ended: Ended?, frame: Frame) -> Position? {
   if seems_in_step and ended is some(last) {
     verdict = measure(last, frame, position, @settings)
     miscount_ns = last.check.miscount_ns(frame.trim, position.matching_trim)
-    doubt = offset_doubt(@backup_evidence > 0, @settings)
     is_held_up = not @status.is_safe and @reference.may_be_faster()
-    is_sure = not is_held_up and is_surely_within(@evidence, tracker, miscount_ns, doubt, @settings)
-    max_coast = tracker.coast_limit(@settings.coast_frames, position.lateness.abs() + doubt)
+    is_sure = not is_held_up and @assurance.is_sure(tracker, position, miscount_ns, @settings)
+    max_coast = @assurance.coast_limit(tracker, position, @settings)
     if @lock is :seeking(run) {
       @run_delays =
         (if run == 0 { Delays {} } else { @run_delays }).narrowed(last, miscount_ns, @settings)
@@ -111,10 +100,10 @@ fn Driver.judge(edit self, ended: Ended?, frame: Frame) -> Position? {
     }
 
     // The reference may have moved, and then the earlier frames say nothing of where it is.
-    if verdict is :outside { @evidence = Evidence.new() }
+    if verdict is :outside { @assurance = Assurance.new() }
   } else {
     @lock = :seeking(0)
-    @evidence = Evidence.new()
+    @assurance = Assurance.new()
     @verdicts = proof_only(@verdicts + [:outside])
   }
 
@@ -138,18 +127,14 @@ fn has_no_beat(tracker: Tracker, backup: Backup) -> Bool {
 fn is_still_safe(
   check: FrameCheck,
   coasted: Int,
-  evidence: Evidence,
+  assurance: Assurance,
   tracker: Tracker,
-  doubt: Margin,
   settings: Settings,
 ) -> Bool {
-  proved require doubt <= max_jitter(settings)
-
   position = steering.position(tracker, settings.cable_delay_ns)
   miscount_ns = check.miscount_ns(check.first_trim, position.matching_trim)
-  is_close(position, settings)
-    and is_surely_within(evidence, tracker, miscount_ns, doubt, settings)
-    and coasted <= tracker.coast_limit(settings.coast_frames, position.lateness.abs() + doubt)
+  assurance.is_sure(tracker, position, miscount_ns, settings)
+    and coasted <= assurance.coast_limit(tracker, position, settings)
 }
 
 type Delays { shortest_ns: Int = 0, longest_ns: Int = Int.max_value() }
@@ -181,55 +166,4 @@ fn measure(ended: Ended, next: Frame, position: Position, settings: Settings) ->
     and formats.fits(next.format, length * ticks_per_ns)
 
   if verdict is :within and not is_one_frame { :unmeasured } else { verdict }
-}
-
-// Whether the frame that's beginning is within tolerance, even if the jitter was at its worst.
-fn is_surely_within(
-  evidence: Evidence,
-  tracker: Tracker,
-  miscount_ns: Size,
-  doubt: Margin,
-  settings: Settings,
-) -> Bool {
-  proved require doubt <= max_jitter(settings)
-
-  claim if result { is_vouched_for(evidence, settings) }
-
-  if miscount_ns > settings.tolerance_ns { return false }
-  tolerance = (settings.tolerance_ns - miscount_ns) * ticks_per_ns
-  jitter = max_jitter(settings) + doubt
-  evidence.shows_within(tolerance, jitter)
-    and has_room_to_drift(evidence, tracker, tolerance, jitter)
-}
-
-// The evidence takes the clocks to keep their rates. That's only near enough while every pulse
-// comes and the loop is quiet, since a drift then fits in the room that jitter isn't using.
-fn has_room_to_drift(
-  evidence: Evidence,
-  tracker: Tracker,
-  tolerance: Margin,
-  jitter: Margin,
-) -> Bool {
-  if evidence.age() == 1 and not tracker.is_stale() and tracker.is_quiet() { return true }
-  room = Margin.of(tolerance - tracker.drift_over(evidence.age())) else return false
-
-  // The loop's period is more recent than the evidence's, but is rough just after it has restarted.
-  if tracker.is_stale() and tracker.is_young() and not evidence.shows_within(room, jitter) {
-    return false
-  }
-
-  evidence.worst_at(tracker.period) is some(worst) and worst + jitter <= room
-}
-
-// README.md asks for a tolerance of at least five times the jitter.
-fn max_jitter(settings: Settings) -> Margin { settings.tolerance_ns * ticks_per_ns / 5 }
-
-// How far out the backup's offset may be, if that matters. With the most jitter that's allowed,
-// this is five standard deviations of its mean.
-fn offset_doubt(is_by_backup: Bool, settings: Settings) -> Margin {
-  if is_by_backup { max_jitter(settings) / 2 } else { 0 }
-}
-
-fn is_close(position: Position, settings: Settings) -> Bool {
-  position.lateness.abs() <= settings.tolerance_ns * ticks_per_ns
 }

@@ -2,17 +2,6 @@
 
 part of genlock
 
-// The frame that was in progress at the last call, and all that has gone by since it began.
-type Ended { check: FrameCheck, step: Step, is_by_backup: Bool = false }
-  where step.ticks <= formats.ticks_per_second
-
-// How far off its pulse's timestamp may be.
-fn Ended.jitter_ns(self, settings: Settings) -> Size {
-  // The backup's pulse may come long after the frame's start, and so after its trim was changed.
-  doubt = offset_doubt(@is_by_backup, settings) + if @is_by_backup { @step.slack } else { 0 }
-  (max_jitter(settings) + doubt).ceil_div(ticks_per_ns)
-}
-
 // Passes the new pulses to the reference, and returns the frame that just ended, if that's known.
 fn Driver.read_pulses(edit self, frame: Frame) -> Ended? {
   spec cable = (old self).cable(frame)

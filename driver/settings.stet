@@ -1,5 +1,6 @@
 // What the driver has to be told about its camera and its studio.
 
+import ./format { ticks_per_ns }
 import ./lock { CoastFrames, LockFrames }
 
 // How much faster than its crystal a camera's clock is made to run, in parts per billion.
@@ -55,3 +56,6 @@ pub data Limits {
   max_lines_dropped: Lines = 40,
   max_trim_ppb: Pull = 100_000,
 } where max_lines_dropped < lines
+
+// In ticks. README.md asks for a tolerance of at least five times the jitter.
+pub fn max_jitter(settings: Settings) -> Size { settings.tolerance_ns * ticks_per_ns / 5 }

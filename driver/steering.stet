@@ -42,6 +42,11 @@ pub fn position(tracker: Tracker, cable_delay_ns: CableDelay) -> Position {
   Position { lateness, period, matching_trim: rate }
 }
 
+// Whether the loop puts the frame within tolerance.
+pub fn is_close(position: Position, settings: Settings) -> Bool {
+  position.lateness.abs() <= settings.tolerance_ns * ticks_per_ns
+}
+
 fn matching_trim(format: Format, period: Period) -> Rate {
   rate_to_gain(formats.period(format) - period, period)
 }

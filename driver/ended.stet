@@ -1,0 +1,21 @@
+// The frame that a call of the driver has to judge, as one of the two inputs saw it.
+
+import ./evidence { Margin, Step }
+import ./format { ticks_per_ns, ticks_per_second }
+import ./settings { Settings, max_jitter }
+import ./timestamps { FrameCheck }
+
+// The frame that was in progress at the last call, and all that has gone by since it began.
+pub data Ended { check: FrameCheck, step: Step, is_by_backup: Bool = false }
+  where step.ticks <= ticks_per_second
+
+// How far off its pulse's timestamp may be.
+pub fn Ended.jitter_ns(self, settings: Settings) -> Size {
+  // The backup's pulse may come long after the frame's start, and so after its trim was changed.
+  doubt = if @is_by_backup { offset_doubt(settings) + @step.slack } else { 0 }
+  (max_jitter(settings) + doubt).ceil_div(ticks_per_ns)
+}
+
+// How far out the backup's offset may be. With the most jitter that's allowed, this is five
+// standard deviations of its mean.
+pub fn offset_doubt(settings: Settings) -> Margin { max_jitter(settings) / 2 }
