@@ -15,6 +15,7 @@ import ./driver/ended { Ended }
 import ./driver/evidence { Evidence, Step }
 import ./driver/format as formats { ticks_per_ns }
 import ./driver/lock { Lock, Verdict }
+import ./driver/progress { Finding, Progress }
 import ./driver/reference { Reference }
 import ./driver/settings as options { max_jitter }
 import ./driver/steering { Position, is_close }
@@ -85,10 +86,7 @@ pub type Driver {
   reference: Reference,
   backup: Backup,
   assurance: Assurance = Assurance.new(),
-  lock: Lock = :seeking(0),
-
-  // The delays by which every frame of a run that's under way would have been on time.
-  run_delays: Delays = Delays {},
+  progress: Progress = Progress.new(),
 
   // The frame that was in progress at the last call. Its pulse mostly arrives after that call.
   latest: FrameCheck? = none,
@@ -103,8 +101,8 @@ pub type Driver {
   stand_in: ProofOnly<FrameCheck?> = proof_only(none),
 }
   // A camera is only safe after the required run, with no frame out of tolerance since.
-  claim @status.is_safe == (@lock is :holding(_))
-  claim lock.is_earned(@lock, @verdicts, @settings.lock_frames, @settings.coast_frames)
+  claim @status.is_safe == (@progress.lock is :holding(_))
+  claim lock.is_earned(@progress.lock, @verdicts, @settings.lock_frames, @settings.coast_frames)
 
   // It also takes evidence, which proved.stet shows to be sound.
   claim if @status.is_safe {
@@ -181,20 +179,18 @@ pub fn Driver.set_cable_delay(edit self, delay_ns: CableDelay) uses nothing {
   @assurance.shift(longer_ns * ticks_per_ns)
   @backup.set_cable_delay(delay_ns)
 
-  keeps_lock = match @lock {
-    :seeking(_) => @run_delays.shortest_ns <= delay_ns <= @run_delays.longest_ns
-    :holding(coasted) => @latest is some(check)
-      and @reference.tracker is some(tracker)
-      and is_still_safe(check, coasted, @assurance, tracker, @settings)
-  }
+  match @progress.lock {
+    :seeking(_) => if not @progress.has_run_by(delay_ns) { @progress.restart() }
+    :holding(coasted) => if not is_still_safe(@latest, coasted, @assurance, @reference, @settings) {
+      @progress.restart()
 
-  if keeps_lock { return }
-  @lock = :seeking(0)
-  if @status.is_safe {
-    @status = if @reference.tracker is some(tracker) and has_no_beat(tracker, @backup) {
-      :no_reference
-    } else {
-      :locking
+      // It was safe, so its format and its rate are right.
+      @status = status_of(
+        @progress.lock,
+        has_beat: has_beat(@reference, @backup),
+        is_stuck_in_format: false,
+        is_in_range: true,
+      )
     }
   }
 }

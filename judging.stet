@@ -11,8 +11,7 @@ fn Driver.judge(edit self, ended: Ended?, frame: Frame) -> Position? {
     ..old self,
     status: @status,
     assurance: @assurance,
-    lock: @lock,
-    run_delays: @run_delays,
+    progress: @progress,
     verdicts: @verdicts,
   })
 
@@ -57,95 +56,78 @@ fn Driver.judge(edit self, ended: Ended?, frame: Frame) -> Position? {
   }
 
   @assurance.update(ended, @settings)
-  tracker = @reference.tracker else {
-    @lock = :seeking(0)
+  beat = @reference.tracker else {
+    @progress.add(Finding.outside(), @settings, edit @verdicts)
     @status = :no_reference
-    @verdicts = proof_only(@verdicts + [:outside])
     return none
   }
 
-  position = steering.position(tracker, @settings.cable_delay_ns)
-  is_right_format = frame.format == tracker.format
+  position = steering.position(beat, @settings.cable_delay_ns)
+  is_right_format = frame.format == beat.format
   is_in_range = position.matching_trim.abs() <= @settings.limits.max_trim_ppb
 
   // The last frame has to be measured as within tolerance, and this one predicted to be.
   seems_in_step = is_right_format and is_in_range and is_close(position, @settings)
-  if seems_in_step and ended is some(last) {
-    verdict = measure(last, frame, position, @settings)
-    miscount_ns = last.check.miscount_ns(frame.trim, position.matching_trim)
-    is_held_up = not @status.is_safe and @reference.may_be_faster()
-    is_sure = not is_held_up and @assurance.is_sure(tracker, position, miscount_ns, @settings)
-    max_coast = @assurance.coast_limit(tracker, position, @settings)
-    if @lock is :seeking(run) {
-      @run_delays =
-        (if run == 0 { Delays {} } else { @run_delays }).narrowed(last, miscount_ns, @settings)
-    }
-
-    for done in 0..last.step.frames {
-      invariant @verdicts == old @verdicts + List.filled(done, verdict)
-      invariant lock.is_earned(@lock, @verdicts, @settings.lock_frames, @settings.coast_frames)
-      invariant if done > 0 and @lock is :holding(_) { is_sure and verdict != :outside }
-      invariant if done > 0 {
-        (@lock == :holding(0)) == (@lock is :holding(_) and verdict is :within)
-      }
-
-      invariant if @lock is :holding(_) and old @lock is :seeking(_) {
-        done == 1
-          and verdict is :within
-          and lock.has_run(@verdicts, @verdicts.size, @settings.lock_frames)
-      }
-
-      @lock = lock.next(@lock, verdict, is_sure, @settings.lock_frames, max_coast)
-      @verdicts = proof_only(@verdicts + [verdict])
-    }
-
-    // The reference may have moved, and then the earlier frames say nothing of where it is.
-    if verdict is :outside { @assurance = Assurance.new() }
+  var finding = if seems_in_step and ended is some(last) {
+    examine(last, frame, beat, position, @assurance, @settings)
   } else {
-    @lock = :seeking(0)
-    @assurance = Assurance.new()
-    @verdicts = proof_only(@verdicts + [:outside])
+    Finding.outside()
   }
 
-  @status = match @lock {
-    :holding(0) => :locked
-    :holding(_) => :coasting
-    :seeking(_) if has_no_beat(tracker, @backup) => :no_reference
-    :seeking(_) if @is_on_air and not is_right_format => :wrong_format
-    :seeking(_) if not is_in_range => :out_of_range
-    :seeking(_) => :locking
-  }
+  // A sign of twice the rate holds up a new lock, but doesn't end one.
+  if not @status.is_safe and @reference.may_be_faster() { finding.is_sure = false }
+  @progress.add(finding, @settings, edit @verdicts)
+
+  // The reference may have moved, and then the earlier frames say nothing of where it is.
+  if finding.verdict is :outside { @assurance = Assurance.new() }
+
+  @status = status_of(
+    @progress.lock,
+    has_beat: has_beat(@reference, @backup),
+    is_stuck_in_format: @is_on_air and not is_right_format,
+    is_in_range: is_in_range,
+  )
 
   position
 }
 
-fn has_no_beat(tracker: Tracker, backup: Backup) -> Bool {
-  tracker.is_in_doubt() and not backup.is_keeping_time()
+table status_of(lock: Lock, has_beat: Bool, is_stuck_in_format: Bool, is_in_range: Bool) -> Status {
+  :holding(0) | _     | _     | _     => :locked
+  :holding(_) | _     | _     | _     => :coasting
+  :seeking(_) | false | _     | _     => :no_reference
+  :seeking(_) | true  | true  | _     => :wrong_format
+  :seeking(_) | true  | false | false => :out_of_range
+  :seeking(_) | true  | false | true  => :locking
 }
 
-// Whether the frame in progress, which was safe, would have been by these settings.
-fn is_still_safe(
-  check: FrameCheck,
-  coasted: Int,
+// Whether pulses are arriving on the beat, from the main or from a backup that stands in.
+fn has_beat(main: Reference, backup: Backup) -> Bool {
+  main.tracker is some(beat) and (not beat.is_in_doubt() or backup.is_keeping_time())
+}
+
+// Weighs the frames that ended as `next` began. `assurance` has already taken them in.
+fn examine(
+  ended: Ended,
+  next: Frame,
+  beat: Tracker,
+  position: Position,
   assurance: Assurance,
-  tracker: Tracker,
   settings: Settings,
-) -> Bool {
-  position = steering.position(tracker, settings.cable_delay_ns)
-  miscount_ns = check.miscount_ns(check.first_trim, position.matching_trim)
-  assurance.is_sure(tracker, position, miscount_ns, settings)
-    and coasted <= assurance.coast_limit(tracker, position, settings)
-}
+) -> Finding {
+  verdict = measure(ended, next, position, settings)
+  miscount_ns = ended.check.miscount_ns(next.trim, position.matching_trim)
+  Finding {
+    verdict,
+    frames: ended.step.frames,
+    is_sure: assurance.is_sure(beat, position, miscount_ns, settings),
 
-type Delays { shortest_ns: Int = 0, longest_ns: Int = Int.max_value() }
-
-// Leaves those by which this frame's pulse was on time too.
-fn Delays.narrowed(self, ended: Ended, miscount_ns: Size, settings: Settings) -> Delays {
-  arrival = ended.check.arrival_ns() else return self
-  reach = settings.tolerance_ns - ended.jitter_ns(settings) - miscount_ns
-  Delays {
-    shortest_ns: max(@shortest_ns, arrival - reach),
-    longest_ns: min(@longest_ns, arrival + reach),
+    // This takes a square root, so it's only worked out when a pulse was lost.
+    max_coast: if verdict is :unmeasured {
+      assurance.coast_limit(beat, position, settings)
+    } else {
+      0
+    },
+    on_time: ended.on_time_delays(miscount_ns, settings),
   }
 }
 
@@ -166,4 +148,20 @@ fn measure(ended: Ended, next: Frame, position: Position, settings: Settings) ->
     and formats.fits(next.format, length * ticks_per_ns)
 
   if verdict is :within and not is_one_frame { :unmeasured } else { verdict }
+}
+
+// Whether the frame in progress, which was safe, would have been by these settings.
+fn is_still_safe(
+  latest: FrameCheck?,
+  coasted: Int,
+  assurance: Assurance,
+  main: Reference,
+  settings: Settings,
+) -> Bool {
+  check = latest else return false
+  beat = main.tracker else return false
+  position = steering.position(beat, settings.cable_delay_ns)
+  miscount_ns = check.miscount_ns(check.first_trim, position.matching_trim)
+  assurance.is_sure(beat, position, miscount_ns, settings)
+    and coasted <= assurance.coast_limit(beat, position, settings)
 }
