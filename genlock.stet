@@ -17,10 +17,11 @@ import ./driver/format as formats { ticks_per_ns }
 import ./driver/lock { Lock, Verdict }
 import ./driver/progress { Finding, Progress }
 import ./driver/reference { Reference }
-import ./driver/settings as options { max_jitter }
+import ./driver/settings as options { tolerance_of }
 import ./driver/steering { Position, is_close }
 import ./driver/timeline { Timeline, shows_format }
 import ./driver/timestamps { FrameCheck, PulseNs, max_pulses_per_frame }
+import ./driver/tolerance as tolerances { max_jitter }
 import ./driver/tracker { Tracker }
 
 pub type Format = formats.Format
@@ -30,7 +31,7 @@ pub type Trim = options.Trim
 pub type Pull = options.Pull
 pub type Lines = options.Lines
 pub type CableDelay = options.CableDelay
-pub type ToleranceNs = options.ToleranceNs
+pub type ToleranceNs = tolerances.ToleranceNs
 pub type LockFrames = lock.LockFrames
 pub type CoastFrames = lock.CoastFrames
 pub type BackupState = backups.State
@@ -116,7 +117,7 @@ pub fn Driver.new(settings: Settings, is_on_air: Bool) -> Driver {
   claim result.settings == settings and result.is_on_air == is_on_air and result.verdicts.is_empty()
   claim result.backup.is_idle()
 
-  reference = Reference.new(settings.tolerance_ns * ticks_per_ns)
+  reference = Reference.new(tolerance_of(settings))
   Driver { settings, is_on_air, reference, backup: Backup.new(settings) }
 }
 

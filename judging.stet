@@ -139,8 +139,9 @@ fn measure(ended: Ended, next: Frame, position: Position, settings: Settings) ->
   // A stray may land just where a frame's own pulse should. So the loop has to agree, by working
   // back from the frame that's beginning.
   slip = ended.step.ticks - ended.step.frames * position.period
-  worst_by_loop = (position.lateness - slip).abs() + max_jitter(settings)
-  if verdict is :within and worst_by_loop > settings.tolerance_ns * ticks_per_ns { return :outside }
+  tolerance = tolerance_of(settings)
+  worst_by_loop = (position.lateness - slip).abs() + max_jitter(tolerance)
+  if verdict is :within and worst_by_loop > tolerance { return :outside }
 
   // If a call was missed, then a frame went by unseen, and it can't be part of a run.
   is_one_frame = ended.step.frames == 1

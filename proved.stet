@@ -5,7 +5,7 @@ import ./driver/evidence as weighing { Evidence, Margin, Offset, Step, Truth }
 import ./driver/format as formats { Format, ticks_per_ns }
 import ./driver/meter { Meter }
 import ./driver/timeline { has_rhythm, shows_format }
-import ./driver/tracker { Tolerance }
+import ./driver/tolerance { Tolerance }
 import ./genlock { Camera, Driver, Status, ToleranceNs }
 
 // A reference in one format has a lone stray pulse, which makes the two gaps at `stray` anything at

@@ -77,5 +77,5 @@ fn Driver.read_pulses(edit self, frame: Frame) -> Ended? {
 // If a very big change of trim came late in a frame, that frame is miscounted, and the loop would
 // take it for a change of rate.
 fn was_miscounted(step: Step?, settings: Settings) -> Bool {
-  step is some(found) and found.slack > 2 * max_jitter(settings)
+  step is some(found) and found.slack > 2 * max_jitter(tolerance_of(settings))
 }

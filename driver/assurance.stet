@@ -7,8 +7,9 @@ import ./ended { Ended, offset_doubt }
 import ./evidence { Evidence, Margin, Memory, Offset, max_memory }
 import ./format { ticks_per_ns }
 import ./lock { CoastFrames }
-import ./settings { Settings, max_jitter }
+import ./settings { Settings, tolerance_of }
 import ./steering { Position, is_close }
+import ./tolerance { max_jitter }
 import ./tracker { Tracker }
 
 pub type Assurance {
@@ -23,7 +24,7 @@ pub fn Assurance.new() -> Assurance { Assurance {} }
 // Takes the frame that just ended, or starts again if that can't be relied on.
 pub fn Assurance.update(edit self, ended: Ended?, settings: Settings) {
   // A big change of trim leaves so much doubt that it's better to start again after it.
-  if ended is some(last) and last.step.slack <= max_jitter(settings) / 2 {
+  if ended is some(last) and last.step.slack <= max_jitter(tolerance_of(settings)) / 2 {
     @add(last, settings)
   } else {
     self = Assurance.new()
@@ -60,8 +61,8 @@ pub fn Assurance.is_sure(
   }
 
   if not is_close(position, settings) or miscount_ns > settings.tolerance_ns { return false }
-  tolerance = (settings.tolerance_ns - miscount_ns) * ticks_per_ns
-  jitter = max_jitter(settings) + @doubt(settings)
+  tolerance = tolerance_of(settings) - miscount_ns * ticks_per_ns
+  jitter = max_jitter(tolerance_of(settings)) + @doubt(settings)
   @evidence.shows_within(tolerance, jitter) and @has_room_to_drift(beat, tolerance, jitter)
 }
 

@@ -12,9 +12,10 @@ import ./format as formats { Format, ticks_per_ns, ticks_per_second }
 import ./meter { Meter, Offset }
 import ./reference { Reference }
 import ./rhythm { OddRhythm }
-import ./settings { CableDelay, Settings, Trim }
+import ./settings { CableDelay, Settings, Trim, tolerance_of }
 import ./timestamps { FrameCheck, max_pulses_per_frame }
-import ./tracker { Time, Tracker, stray_margin_ns }
+import ./tolerance { window }
+import ./tracker { Time, Tracker }
 
 pub type State = absent | measuring | ready | mismatched | in_use
 
@@ -82,7 +83,7 @@ const longest_whole_step = ticks_per_second / 1000 * 498
 type Wait = Int where 0 <= it <= ticks_per_second
 
 pub fn Backup.new(settings: Settings) -> Backup {
-  tolerance = settings.tolerance_ns * ticks_per_ns
+  tolerance = tolerance_of(settings)
   Backup {
     settings,
     reference: Reference.new(tolerance),
@@ -280,7 +281,7 @@ pub fn Backup.compare(
   // An offset from another format may still fit the beat, but be over a frame long. The pulse that
   // it points to would then be read too late, or too soon, to time its frame.
   if @is_other_format or main.format() != @main_format {
-    @meter = Meter.new(@settings.tolerance_ns * ticks_per_ns)
+    @meter = Meter.new(tolerance_of(@settings))
     @main_format = main.format()
   }
 
@@ -329,8 +330,9 @@ fn Backup.look_for_jump(edit self, offset: Offset, beat: Tracker, own: Tracker) 
   // Until it's ready, a stray may have thrown both loops, and the first to start again is right. So
   // a small move is left for the pairs to show, as it is after a miscount.
   is_sure = @is_ready() and @unsettled == 0 and (beat.is_new or own.is_new)
-  limit_ns = @settings.tolerance_ns + if is_sure { 0 } else { stray_margin_ns }
-  if later.abs() > limit_ns * ticks_per_ns { @meter.hear_move(later) }
+  tolerance = tolerance_of(@settings)
+  limit = if is_sure { tolerance } else { window(tolerance) }
+  if later.abs() > limit { @meter.hear_move(later) }
 }
 
 fn Backup.hear_pair(edit self, check: FrameCheck, sighting: Sighting, is_locked: Bool) {

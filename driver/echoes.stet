@@ -1,7 +1,8 @@
 // Tells the echoes on a cable that rings from the pulses that they follow.
 
-import ./settings { ToleranceNs }
+import ./format { ticks_per_ns }
 import ./timestamps { max_latency_ns, ns_between }
+import ./tolerance { ToleranceNs, in_ticks, max_jitter }
 
 // An echo comes up to 20 us after its pulse, and a fast clock counts a little more in that long.
 const max_echo_ns = 20_020
@@ -46,8 +47,8 @@ pub fn EchoFilter.after(self, pulse: u64, start: u64, tolerance_ns: ToleranceNs)
 
 // Whether `pulse` could be the echo of one that came between `from` and `span_ns` later.
 fn is_near(from: u64?, span_ns: Size, pulse: u64, tolerance_ns: ToleranceNs) -> Bool {
-  // Each timestamp may be off by a fifth of the tolerance, so an echo's can even be the earlier.
-  reach_ns = max_echo_ns + 2 * tolerance_ns / 5
+  // Both timestamps may have jitter, so an echo's can even be the earlier.
+  reach_ns = max_echo_ns + 2 * max_jitter(in_ticks(tolerance_ns)) / ticks_per_ns
   from is some(first)
     and ns_between(first, pulse) is some(gap)
     and -reach_ns <= gap <= span_ns + reach_ns

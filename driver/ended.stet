@@ -3,8 +3,9 @@
 import ./evidence { Margin, Step }
 import ./format { ticks_per_ns, ticks_per_second }
 import ./progress { Delays }
-import ./settings { Settings, max_jitter }
+import ./settings { Settings, tolerance_of }
 import ./timestamps { FrameCheck }
+import ./tolerance { max_jitter }
 
 // The frame that was in progress at the last call, and all that has gone by since it began.
 pub data Ended { check: FrameCheck, step: Step, is_by_backup: Bool = false }
@@ -14,7 +15,7 @@ pub data Ended { check: FrameCheck, step: Step, is_by_backup: Bool = false }
 pub fn Ended.jitter_ns(self, settings: Settings) -> Size {
   // The backup's pulse may come long after the frame's start, and so after its trim was changed.
   doubt = if @is_by_backup { offset_doubt(settings) + @step.slack } else { 0 }
-  (max_jitter(settings) + doubt).ceil_div(ticks_per_ns)
+  (max_jitter(tolerance_of(settings)) + doubt).ceil_div(ticks_per_ns)
 }
 
 // The cable delays by which its pulse would have been on time. A lost one rules out none.
@@ -26,4 +27,4 @@ pub fn Ended.on_time_delays(self, miscount_ns: Size, settings: Settings) -> Dela
 
 // How far out the backup's offset may be. With the most jitter that's allowed, this is five
 // standard deviations of its mean.
-pub fn offset_doubt(settings: Settings) -> Margin { max_jitter(settings) / 2 }
+pub fn offset_doubt(settings: Settings) -> Margin { max_jitter(tolerance_of(settings)) / 2 }

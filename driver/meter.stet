@@ -1,7 +1,7 @@
 // Measures how late the backup is against the main, and notices when that isn't steady.
 
 import ./format { ticks_per_second }
-import ./tracker { Tolerance }
+import ./tolerance { Tolerance, max_jitter }
 
 // In ticks of true time. This has room for half of the longest frame and a cable, either way.
 pub type Offset = Int where -ticks_per_second / 40 <= it <= ticks_per_second / 40
@@ -84,7 +84,8 @@ pub fn Meter.hear_move(edit self, later: Int) {
   // A drift shows as an offset that has crept further than jitter explains, or as two moves the
   // same way. It can't hold still and then make a big one.
   is_jump = @pairs >= 2 * pairs_to_trust and not (-2 * @tolerance <= later <= 2 * @tolerance)
-  has_crept = @pairs > 0 and @offset is some(mean) and 5 * (mean - @anchor).abs() > 2 * @tolerance
+  has_crept =
+    @pairs > 0 and @offset is some(mean) and (mean - @anchor).abs() > 2 * max_jitter(@tolerance)
   if not is_jump and (has_crept or later.sign() == @heading) { @is_drifting = true }
   @heading = if is_jump { 0 } else { later.sign() }
   @forget()

@@ -4,7 +4,8 @@
 import ./detector { Detector }
 import ./format as formats { Format, ticks_per_second }
 import ./timeline { Timeline, has_rhythm }
-import ./tracker { Time, Tolerance, Tracker }
+import ./tolerance { Tolerance }
+import ./tracker { Time, Tracker }
 
 // A pulse halfway between two beats may be all that a lossy cable lets through of twice the rate.
 // It takes this many frames without another to believe that it was a stray.

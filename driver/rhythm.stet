@@ -3,7 +3,7 @@
 
 import ./detector { run_to_detect }
 import ./format as formats { Format, ticks_per_second }
-import ./tracker { Tolerance }
+import ./tolerance { Tolerance }
 
 // Anything longer may be several frames of a format, with their pulses lost.
 type Gap = Int where ticks_per_second / 70 <= it <= ticks_per_second / 22

@@ -1,7 +1,7 @@
 // What the driver has to be told about its camera and its studio.
 
-import ./format { ticks_per_ns }
 import ./lock { CoastFrames, LockFrames }
+import ./tolerance { Tolerance, ToleranceNs, in_ticks }
 
 // How much faster than its crystal a camera's clock is made to run, in parts per billion.
 pub type Trim = Int where -max_trim <= it <= max_trim
@@ -16,11 +16,6 @@ pub type Lines = Int where 1 <= it <= 65_535
 
 // In nanoseconds. The limit is 200 km of fiber, and keeps the delay well under a frame.
 pub type CableDelay = Int where 0 <= it <= 1_000_000
-
-// The jitter may be a fifth of this, and with any more than 2 us, 60 can pass for 59.94.
-pub type ToleranceNs = Int where 1 <= it <= max_tolerance_ns
-
-pub const max_tolerance_ns = 10_000
 
 pub data Settings {
   // How long a pulse takes to reach the camera, which is about 5 ns for a meter of cable.
@@ -57,5 +52,5 @@ pub data Limits {
   max_trim_ppb: Pull = 100_000,
 } where max_lines_dropped < lines
 
-// In ticks. README.md asks for a tolerance of at least five times the jitter.
-pub fn max_jitter(settings: Settings) -> Size { settings.tolerance_ns * ticks_per_ns / 5 }
+// In ticks.
+pub fn tolerance_of(settings: Settings) -> Tolerance { in_ticks(settings.tolerance_ns) }

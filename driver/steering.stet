@@ -1,7 +1,7 @@
 // Chooses the lines and the trim that bring a camera into step.
 
 import ./format as formats { Format, Period, ticks_per_ns, ticks_per_second }
-import ./settings { CableDelay, Limits, Pull, Settings, Trim }
+import ./settings { CableDelay, Limits, Pull, Settings, Trim, tolerance_of }
 import ./tracker { Tracker }
 
 const billion = 1_000_000_000
@@ -44,7 +44,7 @@ pub fn position(tracker: Tracker, cable_delay_ns: CableDelay) -> Position {
 
 // Whether the loop puts the frame within tolerance.
 pub fn is_close(position: Position, settings: Settings) -> Bool {
-  position.lateness.abs() <= settings.tolerance_ns * ticks_per_ns
+  position.lateness.abs() <= tolerance_of(settings)
 }
 
 fn matching_trim(format: Format, period: Period) -> Rate {

@@ -3,9 +3,10 @@
 import ./evidence { Offset, Step, Stretch }
 import ./format as formats { Format, ticks_per_ns }
 import ./lock { Verdict }
-import ./settings { CableDelay, ToleranceNs, Trim }
+import ./settings { CableDelay, Trim }
 import ./steering { Rate }
-import ./tracker { Time, stray_margin_ns }
+import ./tolerance { ToleranceNs, max_window_ns, window_ns }
+import ./tracker { Time }
 
 // Timestamps that are further apart than this, which is many frames, can't be related.
 const max_gap_ns = 500_000_000
@@ -88,13 +89,12 @@ pub fn FrameCheck.set_cable_delay(edit self, delay_ns: CableDelay) {
   @cable_delay_ns = delay_ns
 }
 
-// The widest tolerance, and the margin beyond it.
-pub type PulseNs = Int where -12_000 <= it <= 12_000
+pub type PulseNs = Int where -max_window_ns <= it <= max_window_ns
 
 // How long after the end of the cable delay its pulse came, unless that was lost.
 pub fn FrameCheck.pulse_ns(self, tolerance_ns: ToleranceNs) -> PulseNs? {
   nearest = try @nearest_ns
-  if nearest > tolerance_ns + stray_margin_ns or @is_disputed { return none }
+  if nearest > window_ns(tolerance_ns) or @is_disputed { return none }
   if @is_frame_late { -nearest } else { nearest }
 }
 
@@ -154,7 +154,7 @@ pub spec fn is_covered(start: u64, end: u64, format: Format, frames: Int) -> Boo
 // `last_trim` is the one that the frame ended with.
 pub fn FrameCheck.verdict(
   self,
-  tolerance_ns: Size,
+  tolerance_ns: ToleranceNs,
   jitter_ns: Size,
   last_trim: Trim,
   matching_trim: Rate,
@@ -162,7 +162,7 @@ pub fn FrameCheck.verdict(
   nearest = @nearest_ns else return :unmeasured
 
   // One that's this far off is a stray, and the frame's own pulse was lost.
-  if nearest > tolerance_ns + stray_margin_ns or @is_disputed { return :unmeasured }
+  if nearest > window_ns(tolerance_ns) or @is_disputed { return :unmeasured }
 
   worst_ns = nearest + jitter_ns + @miscount_ns(last_trim, matching_trim)
   if worst_ns <= tolerance_ns { :within } else { :outside }

@@ -7,7 +7,7 @@
 import ./evidence { Unmeasured }
 import ./format as formats { Format, Period, ticks_per_ns, ticks_per_second }
 import ./lock { CoastFrames }
-import ./settings { max_tolerance_ns }
+import ./tolerance { Tolerance, max_jitter, max_window_ns, window }
 
 // Ticks from the start of the camera's current frame.
 pub type Time = Int where -ticks_per_second <= it <= ticks_per_second
@@ -17,12 +17,6 @@ pub type Span = Int where -ticks_per_second / 32 <= it <= ticks_per_second / 32
 
 // When a pulse is due, by a loop or for another input.
 type Beat = Int where -3 * ticks_per_second <= it <= 3 * ticks_per_second
-
-// How far a pulse may be from where it's expected, in ticks, and still be on the beat.
-pub type Tolerance = Int where 0 < it <= max_tolerance_ns * ticks_per_ns
-
-// A pulse that's further off than the tolerance and this margin is ignored as a stray.
-pub const stray_margin_ns = 2000
 
 // The loop starts with high gains, and lowers them until it's averaging over this many pulses. More
 // would filter jitter better, but lag further behind a clock that's warming up.
@@ -93,7 +87,7 @@ pub type Tracker {
   early: Int where 0 <= it <= pulses_to_start = 0,
 }
 
-const max_offset = (max_tolerance_ns + stray_margin_ns) * ticks_per_ns
+const max_offset = max_window_ns * ticks_per_ns
 
 type Offset = Int where -max_offset <= it <= max_offset
 
@@ -138,7 +132,7 @@ pub fn Tracker.is_stale(self) -> Bool { @staleness > 0 }
 pub fn Tracker.is_young(self) -> Bool { @heard < max_memory }
 
 // Whether its pulses have been as near as half of the allowed jitter would leave them, with no lag.
-pub fn Tracker.is_quiet(self) -> Bool { @error <= @tolerance / 20 }
+pub fn Tracker.is_quiet(self) -> Bool { @error <= max_jitter(@tolerance) / 4 }
 
 // How far a drifting crystal may take the beat from where the period puts it, in this many frames
 // after a pulse. It's an estimate, which test/lossy_drift.stet and test/while_warming.stet check.
@@ -165,7 +159,7 @@ pub fn Tracker.hear(edit self, pulse: Time) {
   @pass_beats_before(pulse)
   offset = pulse - @due
   @strays = if offset.abs() <= @tolerance { 0 } else { min(@strays + 1, pulses_to_start) }
-  if not (-@window() <= offset <= @window()) { return }
+  if not (-window(@tolerance) <= offset <= window(@tolerance)) { return }
   @early = if -offset > @max_jitter_lead() { min(@early + 1, pulses_to_start) } else { 0 }
 
   // A stray may come just before the real pulse, so nothing is learned until the window has closed.
@@ -182,7 +176,7 @@ pub fn Tracker.hear_echo(edit self, pulse: Time, echo: Time, was_ringing: Bool) 
 
   // Real pulses often come before a rough prediction. Leaving those out on a cable that rings would
   // hold up the lock, and bias the loop toward the echo.
-  is_rough = @is_young() or @silence > max_memory or @error > @tolerance / 5
+  is_rough = @is_young() or @silence > max_memory or @error > max_jitter(@tolerance)
   max_lead = if is_rough and was_ringing { @tolerance } else { @max_jitter_lead() }
 
   lead = @due - pulse
@@ -217,7 +211,7 @@ pub fn Tracker.lag_of(self, time: Beat) -> Int {
 
 // Whether this time is halfway between two beats, as nearly as a pulse has to be on one.
 pub fn Tracker.is_halfway(self, time: Time) -> Bool {
-  @lag_of(time + @period / 2).abs() <= @window()
+  @lag_of(time + @period / 2).abs() <= window(@tolerance)
 }
 
 // Takes over what another input's loop has learned, whose beat is `lead` before this one's. Its
@@ -232,7 +226,7 @@ pub fn Tracker.follow(edit self, other: Tracker, lead: Time) {
     - other.period / 2
   if @nearest is some(offset) {
     moved = offset + @due - due
-    @nearest = if moved.abs() <= @window() { moved } else { none }
+    @nearest = if moved.abs() <= window(@tolerance) { moved } else { none }
   }
 
   (@due, @period) = (due, other.period)
@@ -260,15 +254,13 @@ fn Tracker.memory(self) -> Int { min(@heard, max_memory) }
 // taken for lag, with a little more for what an early miscount may hide.
 fn Tracker.lag(self) -> Int { @error + @tolerance.ceil_div(60) }
 
-fn Tracker.window(self) -> Offset { @tolerance + stray_margin_ns * ticks_per_ns }
-
-// Jitter may be a fifth of the tolerance, and may have misled the prediction by as much again.
-fn Tracker.max_jitter_lead(self) -> Offset { @tolerance * 2 / 5 }
+// Jitter may make a pulse early, and may have misled the prediction by as much again.
+fn Tracker.max_jitter_lead(self) -> Offset { 2 * max_jitter(@tolerance) }
 
 fn Tracker.pass_beats_before(edit self, now: Time) {
   claim @due >= now - max_offset
 
-  while @due + @window() < now {
+  while @due + window(@tolerance) < now {
     decreases now - @due
 
     // With no pulse to correct it, the loop coasts at the period that it has learned.
