@@ -66,7 +66,7 @@ fn Driver.prefers_backup(
   if backup_ns is not none or main_ns is none { return true }
 
   // Only the main has a pulse, and it's out. That ends the lock, unless it's plainly a stray.
-  @backup.is_keeping_time() and @reference.tracker is some(beat) and not beat.has_hit()
+  @backup.is_keeping_time() and @reference.tracker is some(beat) and not beat.tally.has_hit()
 }
 
 // Whether the backup's good pulse can be believed over a main that's there, but whose own pulse was

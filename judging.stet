@@ -102,7 +102,7 @@ table status_of(lock: Lock, has_beat: Bool, is_stuck_in_format: Bool, is_in_rang
 
 // Whether pulses are arriving on the beat, from the main or from a backup that stands in.
 fn has_beat(main: Reference, backup: Backup) -> Bool {
-  main.tracker is some(beat) and (not beat.is_in_doubt() or backup.is_keeping_time())
+  main.tracker is some(beat) and (not beat.tally.is_in_doubt() or backup.is_keeping_time())
 }
 
 // Weighs the frames that ended as `next` began. `assurance` has already taken them in.

@@ -246,7 +246,9 @@ fn lag(offset: Offset, tracker: Tracker, settings: Settings) -> Time {
   tracker.by_clock(offset + settings.backup_cable_delay_ns * ticks_per_ns)
 }
 
-fn has_hit(reference: Reference) -> Bool { reference.tracker is some(found) and found.has_hit() }
+fn has_hit(reference: Reference) -> Bool {
+  reference.tracker is some(found) and found.tally.has_hit()
+}
 
 // Weighs the backup against the main, once both have been read. `is_locked` says that the main's
 // pulse has kept the camera locked through the frame that just ended.
@@ -288,7 +290,7 @@ pub fn Backup.compare(
   if main.tracker is some(beat) and @reference.tracker is some(own) and not @is_other_format {
     if @meter.offset is some(offset) {
       @look_for_jump(offset, beat, own)
-    } else if is_locked and own.has_hit() {
+    } else if is_locked and own.tally.has_hit() {
       @start_measuring(beat, own)
     }
   }
@@ -302,9 +304,9 @@ pub fn Backup.compare(
 }
 
 fn Backup.watch_main(edit self, main: Reference) {
-  if main.is_steady() or (main.tracker is some(beat) and beat.has_hit_four()) {
+  if main.is_steady() or (main.tracker is some(beat) and beat.tally.has_hit_four()) {
     @is_in_use = false
-  } else if not @is_in_grace() and (main.tracker?.is_in_doubt() else true) {
+  } else if not @is_in_grace() and (main.tracker?.tally.is_in_doubt() else true) {
     @is_in_use = @is_ready()
   }
 }
@@ -324,12 +326,12 @@ fn Backup.start_measuring(edit self, beat: Tracker, own: Tracker) {
 // The two loops are brought together in every frame. So they only part by much when four pulses in
 // a row have started one somewhere else, and by up to its window when it has learned from a stray.
 fn Backup.look_for_jump(edit self, offset: Offset, beat: Tracker, own: Tracker) {
-  if beat.is_in_doubt() { return }
+  if beat.tally.is_in_doubt() { return }
   later = @excess(offset, beat, own)
 
   // Until it's ready, a stray may have thrown both loops, and the first to start again is right. So
   // a small move is left for the pairs to show, as it is after a miscount.
-  is_sure = @is_ready() and @unsettled == 0 and (beat.is_new or own.is_new)
+  is_sure = @is_ready() and @unsettled == 0 and (beat.tally.is_new or own.tally.is_new)
   tolerance = tolerance_of(@settings)
   limit = if is_sure { tolerance } else { window(tolerance) }
   if later.abs() > limit { @meter.hear_move(later) }
@@ -382,12 +384,12 @@ pub fn Backup.is_leading(self) -> Bool {
 
 // Whether it's in use, and its own pulses are arriving.
 pub fn Backup.is_keeping_time(self) -> Bool {
-  @is_in_use and @reference.tracker is some(own) and not own.is_in_doubt()
+  @is_in_use and @reference.tracker is some(own) and not own.tally.is_in_doubt()
 }
 
 // Whether the last pulse that it gave was where it was expected.
 pub fn Backup.is_on_its_beat(self) -> Bool {
-  @reference.tracker is some(own) and not own.has_strayed()
+  @reference.tracker is some(own) and not own.tally.has_strayed()
 }
 
 // These terms are for the call at the start of the frame at `start`, which reads the waiting

@@ -65,7 +65,7 @@ pub fn Reference.is_steady(self) -> Bool {
 
 // Whether it's steady, and the loop found its last pulse where it should be.
 pub fn Reference.is_clean(self) -> Bool {
-  @is_steady() and @tracker is some(current) and current.was_as_expected
+  @is_steady() and @tracker is some(current) and current.tally.was_as_expected
 }
 
 // Whether a recent pulse suggests that the real format has twice the rate of the detected one.
@@ -79,7 +79,7 @@ pub fn Reference.may_be_faster(self) -> Bool {
 // For when the old beat was trusted. If the last four pulses have shown that it moved, even by half
 // a frame, then they're on the new beat and say nothing of the rate.
 pub fn Reference.accept_move(edit self) {
-  if @tracker is some(current) and current.is_new { @halfway_pulse = none }
+  if @tracker is some(current) and current.tally.is_new { @halfway_pulse = none }
 }
 
 pub fn Reference.hear(edit self, pulse: Time) {
@@ -99,7 +99,7 @@ pub fn Reference.hear(edit self, pulse: Time) {
   (@was_ringing, @is_ringing) = (@is_ringing, false)
   if edit @tracker is some(current) {
     current.hear(pulse)
-    if current.has_strayed() and current.is_halfway(pulse) { @halfway_pulse = pulse }
+    if current.tally.has_strayed() and current.is_halfway(pulse) { @halfway_pulse = pulse }
   }
 
   if @detector.format != format_before { @halfway_pulse = none }
@@ -107,7 +107,8 @@ pub fn Reference.hear(edit self, pulse: Time) {
   // A steady rhythm that the tracker isn't following is a new reference, or one that has jumped.
   format = @detector.format else return
   period = @detector.steady_period() else return
-  is_followed = @tracker is some(found) and found.format == format and not found.has_lost_the_beat()
+  is_followed =
+    @tracker is some(found) and found.format == format and not found.tally.has_lost_the_beat()
   if not is_followed { @tracker = Tracker.new(format, period, pulse, @tolerance) }
 }
 

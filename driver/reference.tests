@@ -11,7 +11,7 @@ fn run_frames(edit reference: Reference, count: Int, pulses: [Int]) {
   }
 }
 
-fn Reference.is_present(self) -> Bool { @tracker is some(found) and not found.is_in_doubt() }
+fn Reference.is_present(self) -> Bool { @tracker is some(found) and not found.tally.is_in_doubt() }
 
 fn following(pulse: Int) -> Reference {
   var reference = Reference.new(us / 2)

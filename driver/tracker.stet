@@ -7,6 +7,7 @@
 import ./evidence { Unmeasured }
 import ./format as formats { Format, Period, ticks_per_ns, ticks_per_second }
 import ./lock { CoastFrames }
+import ./tally { Tally, pulses_to_start }
 import ./tolerance { Tolerance, max_jitter, max_window_ns, window }
 
 // Ticks from the start of the camera's current frame.
@@ -36,12 +37,6 @@ const staleness_per_loss = 3
 // The limit on coasting is too rough to refuse this few lost pulses. `drift_over` decides on those.
 const min_coast = 4
 
-// After this many beats in a row with no pulse where it was expected, the prediction is in doubt.
-const misses_to_doubt = 3
-
-// A tracker starts from this many pulses.
-const pulses_to_start = 4
-
 pub type Tracker {
   pub readonly format: Format,
   pub readonly period: Period,
@@ -70,21 +65,7 @@ pub type Tracker {
   // Beats in a row that had no pulse to learn from.
   silence: Int where 0 <= it <= max_memory + 1 = 0,
 
-  // Beats in a row that had no pulse within tolerance, and pulses in a row that were on no beat.
-  misses: Int where 0 <= it <= misses_to_doubt = 0,
-  strays: Int where 0 <= it <= pulses_to_start = 0,
-
-  // Beats in a row that had a pulse within tolerance.
-  hits: Int where 0 <= it <= pulses_to_start = pulses_to_start,
-
-  // Whether the last beat's pulse was as near as jitter and a warming crystal allow.
-  pub readonly was_as_expected: Bool = false,
-
-  // Whether it has just been started, and no beat has passed since.
-  pub readonly is_new: Bool = true,
-
-  // Pulses in a row that were near the beat, but earlier than jitter can explain.
-  early: Int where 0 <= it <= pulses_to_start = 0,
+  pub readonly tally: Tally,
 }
 
 const max_offset = max_window_ns * ticks_per_ns
@@ -93,23 +74,8 @@ type Offset = Int where -max_offset <= it <= max_offset
 
 // Starts from four pulses that were `period` apart, of which the last was at `pulse`.
 pub fn Tracker.new(format: Format, period: Period, pulse: Time, tolerance: Tolerance) -> Tracker {
-  Tracker { format, period, due: pulse + period, tolerance }
+  Tracker { format, period, due: pulse + period, tolerance, tally: Tally.new() }
 }
-
-// Whether the last few pulses were lost, or came somewhere else.
-pub fn Tracker.is_in_doubt(self) -> Bool { @misses == misses_to_doubt }
-
-// Whether the last beat had a pulse within tolerance.
-pub fn Tracker.has_hit(self) -> Bool { @misses == 0 }
-
-pub fn Tracker.has_hit_four(self) -> Bool { @hits == pulses_to_start }
-
-// Whether the last pulse was off the beat.
-pub fn Tracker.has_strayed(self) -> Bool { @strays > 0 }
-
-// Whether enough pulses in a row have been off the beat to start another tracker. With any fewer,
-// its first period would be measured across the reference's jump.
-pub fn Tracker.has_lost_the_beat(self) -> Bool { @strays == pulses_to_start }
 
 // How many frames the period can be trusted for, up to `wanted`, by a camera that's already this
 // late. It's an estimate, which test/warming.stet checks.
@@ -158,9 +124,9 @@ pub fn Tracker.drift_over(self, frames: Unmeasured) -> Size {
 pub fn Tracker.hear(edit self, pulse: Time) {
   @pass_beats_before(pulse)
   offset = pulse - @due
-  @strays = if offset.abs() <= @tolerance { 0 } else { min(@strays + 1, pulses_to_start) }
+  @tally.count_pulse(is_stray: offset.abs() > @tolerance)
   if not (-window(@tolerance) <= offset <= window(@tolerance)) { return }
-  @early = if -offset > @max_jitter_lead() { min(@early + 1, pulses_to_start) } else { 0 }
+  @tally.count_near_pulse(is_early: -offset > @max_jitter_lead())
 
   // A stray may come just before the real pulse, so nothing is learned until the window has closed.
   if @nearest is some(other) and other.abs() <= offset.abs() { return }
@@ -180,8 +146,9 @@ pub fn Tracker.hear_echo(edit self, pulse: Time, echo: Time, was_ringing: Bool) 
   max_lead = if is_rough and was_ringing { @tolerance } else { @max_jitter_lead() }
 
   lead = @due - pulse
-  is_disputed =
-    lead > max_lead and (echo - @due).abs() <= min(lead, @tolerance) and @early < pulses_to_start
+  is_disputed = lead > max_lead
+    and (echo - @due).abs() <= min(lead, @tolerance)
+    and not @tally.keeps_coming_early()
   if is_disputed { @nearest = none }
   is_disputed
 }
@@ -214,10 +181,10 @@ pub fn Tracker.is_halfway(self, time: Time) -> Bool {
   @lag_of(time + @period / 2).abs() <= window(@tolerance)
 }
 
-// Takes over what another input's loop has learned, whose beat is `lead` before this one's. Its
-// count of its own input's hits, misses and strays is kept.
+// Takes over what another input's loop has learned, whose beat is `lead` before this one's. The
+// tally is of its own input, and is kept.
 pub fn Tracker.follow(edit self, other: Tracker, lead: Time) {
-  claim @format == old @format and @was_as_expected == old @was_as_expected
+  claim @format == old @format and @tally == old @tally
 
   // No beat is skipped or passed twice. None is due a second ahead, but any other would do then.
   near = @due.clamp(-ticks_per_second, ticks_per_second)
@@ -237,15 +204,7 @@ pub fn Tracker.follow(edit self, other: Tracker, lead: Time) {
 // A loop for an input whose own pulses haven't shown it a beat.
 pub fn Tracker.unheard(format: Format, tolerance: Tolerance) -> Tracker {
   period = formats.period(format)
-  Tracker {
-    format,
-    period,
-    due: period / 2,
-    tolerance,
-    misses: misses_to_doubt,
-    hits: 0,
-    is_new: false,
-  }
+  Tracker { format, period, due: period / 2, tolerance, tally: Tally.unheard() }
 }
 
 fn Tracker.memory(self) -> Int { min(@heard, max_memory) }
@@ -268,12 +227,7 @@ fn Tracker.pass_beats_before(edit self, now: Time) {
     correction = if offset is some(late) { @learn(late) } else { 0 }
     @due += correction + @period
     @silence = if offset is none { min(@silence + 1, max_memory + 1) } else { 0 }
-
-    @is_new = false
-    @was_as_expected = offset is some(late) and 3 * late.abs() <= 2 * @tolerance
-    is_hit = offset is some(late) and late.abs() <= @tolerance
-    @hits = if is_hit { min(@hits + 1, pulses_to_start) } else { 0 }
-    @misses = if is_hit { 0 } else { min(@misses + 1, misses_to_doubt) }
+    @tally.count_beat(offset, @tolerance)
   }
 }
 

@@ -56,11 +56,11 @@ test "a stray in place of the real pulse is ignored if it's outside the window" 
 test "three misses put it in doubt, and a pulse on the beat ends that" {
   var tracker = started()
   for _ in 0..3 { run_frame(edit tracker, exact, []) }
-  expect not tracker.is_in_doubt()  // The third pulse could still come.
+  expect not tracker.tally.is_in_doubt()  // The third pulse could still come.
   run_frame(edit tracker, exact, [0])
-  expect tracker.is_in_doubt()
+  expect tracker.tally.is_in_doubt()
   run_frame(edit tracker, exact, [0])
-  expect not tracker.is_in_doubt()
+  expect not tracker.tally.is_in_doubt()
 }
 
 test "the drift of a long outage isn't taken for a change of rate" {
@@ -143,7 +143,7 @@ test "a loop that follows another takes its beat and its period, and keeps its o
 
   follower.follow(leader, 900 * ns)
   expect follower.period == leader.period and follower.lag_of(leader.due) == -900 * ns
-  expect follower.is_in_doubt() and not leader.is_in_doubt()
+  expect follower.tally.is_in_doubt() and not leader.tally.is_in_doubt()
 }
 
 test "following another loop doesn't move a pulse that has been heard" {
