@@ -92,11 +92,11 @@ fn Assurance.doubt(self, settings: Settings) -> Margin {
 // The evidence takes the clocks to keep their rates. That's only near enough while every pulse
 // comes and the loop is quiet, since a drift then fits in the room that jitter isn't using.
 fn Assurance.has_room_to_drift(self, beat: Tracker, tolerance: Margin, jitter: Margin) -> Bool {
-  if @evidence.age() == 1 and not beat.is_stale() and beat.is_quiet() { return true }
+  if @evidence.age() == 1 and beat.is_calm() { return true }
   room = Margin.of(tolerance - beat.drift_over(@evidence.age())) else return false
 
   // The loop's period is more recent than the evidence's, but is rough just after it has restarted.
-  if beat.is_stale() and beat.is_young() and not @evidence.shows_within(room, jitter) {
+  if beat.drift.is_stale() and beat.drift.is_young() and not @evidence.shows_within(room, jitter) {
     return false
   }
 

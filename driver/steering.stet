@@ -37,7 +37,7 @@ pub fn position(tracker: Tracker, cable_delay_ns: CableDelay) -> Position {
   // The delay is in true time, and the untrimmed clock counts a little more or less in that long.
   true_delay = cable_delay_ns * ticks_per_ns
   delay = true_delay - true_delay / 1000 * rate / 1_000_000
-  due = tracker.due + tracker.shortfall
+  due = tracker.due + tracker.drift.shortfall
   lateness = (delay - due + period / 2).floor_mod(period) - period / 2
   Position { lateness, period, matching_trim: rate }
 }

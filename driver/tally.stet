@@ -1,6 +1,6 @@
 // Counts one input's recent hits, misses and strays, which say whether a loop is still on its beat.
 
-import ./tolerance { Tolerance }
+import ./tolerance { PulseError, Tolerance }
 
 // After this many beats in a row with no pulse where it was expected, the prediction is in doubt.
 const misses_to_doubt = 3
@@ -40,12 +40,12 @@ pub fn Tally.count_pulse(edit self, is_stray: Bool) { @strays = run_after(@stray
 // Takes a pulse that's near enough to be its beat's own.
 pub fn Tally.count_near_pulse(edit self, is_early: Bool) { @early = run_after(@early, is_early) }
 
-// Takes a beat that has passed, and how many ticks late its pulse was, if it had one.
-pub fn Tally.count_beat(edit self, late: Int?, tolerance: Tolerance) {
-  is_hit = late is some(ticks) and -tolerance <= ticks <= tolerance
+// Takes a beat that has passed, and how late its pulse was, if it had one.
+pub fn Tally.count_beat(edit self, late: PulseError?, tolerance: Tolerance) {
+  is_hit = late is some(ticks) and ticks.abs() <= tolerance
   @hits = run_after(@hits, is_hit)
   @misses = if is_hit { 0 } else { min(@misses + 1, misses_to_doubt) }
-  @was_as_expected = is_hit and late is some(ticks) and 3 * ticks.abs() <= 2 * tolerance
+  @was_as_expected = late is some(ticks) and 3 * ticks.abs() <= 2 * tolerance
   @is_new = false
 }
 

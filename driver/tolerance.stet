@@ -24,3 +24,8 @@ pub fn window(tolerance: Tolerance) -> Size { tolerance + stray_margin_ns * tick
 pub fn window_ns(tolerance_ns: ToleranceNs) -> Size { tolerance_ns + stray_margin_ns }
 
 pub const max_window_ns = max_tolerance_ns + stray_margin_ns
+
+pub const max_pulse_error = max_window_ns * ticks_per_ns
+
+// How many ticks after its beat a pulse came, if that was within the window.
+pub type PulseError = Int where -max_pulse_error <= it <= max_pulse_error

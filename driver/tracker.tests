@@ -158,9 +158,9 @@ test "it's stale for three pulses after each that was lost, counting the first t
   var tracker = started()
   for _ in 0..lost { run_frame(edit tracker, exact, []) }
   for _ in 0..pulses { run_frame(edit tracker, exact, [0]) }
-  expect tracker.is_stale()
+  expect tracker.drift.is_stale()
   run_frame(edit tracker, exact, [0])
-  expect not tracker.is_stale()
+  expect not tracker.drift.is_stale()
 }
 
 test "the allowance for drift covers the fastest that's tested, and is small without any" {
@@ -182,6 +182,8 @@ test "the shortfall makes up for much of the lag behind a drift, and is nothing 
   var tracker = started(), rng = random.new(seed)
   for frame in 0..200 {
     run_frame(edit tracker, exact + growth * frame, [rng.between(-50, 50) * ns])
-    if frame > 100 { expect least_ns * ns <= tracker.shortfall <= most_ns * ns }
+    if frame > 100 {
+      expect least_ns * ns <= tracker.drift.shortfall <= most_ns * ns
+    }
   }
 }
