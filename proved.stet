@@ -1,9 +1,9 @@
 // Laws about several calls. This file is only here for its proofs, and users can't import it.
 
 import ./driver/detector { Detector }
-import ./driver/evidence as weighing { Evidence, Margin, Offset, Step, Truth }
+import ./driver/evidence as weighing { Evidence, FrameError, Margin, Step, Truth }
 import ./driver/format as formats { Format, ticks_per_ns }
-import ./driver/meter { Meter }
+import ./driver/meter { Meter, Offset }
 import ./driver/timeline { has_rhythm, shows_format }
 import ./driver/tolerance { Tolerance }
 import ./genlock { Camera, Driver, Status, ToleranceNs }
@@ -157,7 +157,7 @@ pub fn hear_four_pulses(real: Format, gaps: [Int; 3]) -> Format? {
 
 // What the driver saw of one frame, or of several if it missed calls, and how much the cable delay
 // was then raised by.
-pub data Seen { step: Step, measured: Offset?, raised: Offset }
+pub data Seen { step: Step, measured: FrameError?, raised: FrameError }
 
 // The reference has a steady period, and `late` has how late each frame really was, and then the
 // present one. However many pulses were lost, the camera was steered and the delay was changed, a
@@ -167,7 +167,7 @@ pub fn weigh_frames(
   late: [Int],
   period: Int,
   jitter: Margin,
-  tolerance: Offset,
+  tolerance: FrameError,
 ) -> Bool {
   require late.size == frames.size + 1
   proved require every i, frame in frames {
@@ -203,7 +203,7 @@ spec fn was_seen_fairly(frame: Seen, late: Int, next_late: Int, period: Int, jit
 }
 
 // One frame that had both pulses: how late the backup really was, and what its pulses showed.
-pub data Pair { real: Int, seen: meter.Offset, counts: Bool }
+pub data Pair { real: Int, seen: Offset, counts: Bool }
 
 // A backup that drifts by twice the tolerance in 100 frames or fewer is never ready, with jitter of
 // up to a fifth of the tolerance on each input. Frames with no pair only add to its drift.

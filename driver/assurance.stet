@@ -4,7 +4,7 @@
 // being pulled, the error in the backup's offset, and a crystal that drifts.
 
 import ./ended { Ended, offset_doubt }
-import ./evidence { Evidence, Margin, Memory, Offset, max_memory }
+import ./evidence { Evidence, FrameError, Margin, measurement_life }
 import ./format { ticks_per_ns }
 import ./lock { CoastFrames }
 import ./settings { Settings, tolerance_of }
@@ -16,7 +16,7 @@ pub type Assurance {
   pub readonly evidence: Evidence = Evidence.new(),
 
   // For how many more of the main's pulses the evidence may still rest on one of the backup's.
-  rests_on_backup: Memory = 0,
+  rests_on_backup: Int where 0 <= it <= measurement_life = 0,
 }
 
 pub fn Assurance.new() -> Assurance { Assurance {} }
@@ -38,14 +38,14 @@ pub fn Assurance.add(edit self, ended: Ended, settings: Settings) {
   lateness = ended.check.lateness(settings.tolerance_ns)
   @evidence.add(ended.step, lateness)
   if ended.is_by_backup {
-    @rests_on_backup = max_memory
+    @rests_on_backup = measurement_life
   } else if @rests_on_backup > 0 and lateness is not none {
     @rests_on_backup -= 1
   }
 }
 
 // For when every frame turns out to have been this much later than it was measured.
-pub fn Assurance.shift(edit self, later: Offset) { @evidence = @evidence.shifted(later) }
+pub fn Assurance.shift(edit self, later: FrameError) { @evidence = @evidence.shifted(later) }
 
 // Whether the frame in progress has to be within tolerance. `position` is where `beat` puts it, and
 // the clock may have miscounted the cable's delay by `miscount_ns`.

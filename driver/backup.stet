@@ -235,14 +235,14 @@ fn Sighting.hear(
   claim @check.start == old @check.start
   claim @check.nearest_ns == old @check.nearest_ns or not is_echo
 
-  untrimmed = lag(@offset, tracker, settings)
+  untrimmed = arrival_gap(@offset, tracker, settings)
   counted = untrimmed + untrimmed * trim / 1_000_000_000
   moved = pulse -% u64.wrap((counted + ticks_per_ns / 2).floor_div(ticks_per_ns))
   if is_echo { @check.dispute(moved) } else { @check.hear(moved) }
 }
 
 // How long after the main's pulse the backup's arrives, by the untrimmed clock.
-fn lag(offset: Offset, tracker: Tracker, settings: Settings) -> Time {
+fn arrival_gap(offset: Offset, tracker: Tracker, settings: Settings) -> Time {
   tracker.by_clock(offset + settings.backup_cable_delay_ns * ticks_per_ns)
 }
 
@@ -313,7 +313,7 @@ fn Backup.watch_main(edit self, main: Reference) {
 
 // How much more than `offset` the two loops are apart.
 fn Backup.excess(self, offset: Offset, beat: Tracker, own: Tracker) -> Int {
-  beat.lag_of(own.due - lag(offset, beat, @settings))
+  beat.after_nearest_beat(own.due - arrival_gap(offset, beat, @settings))
 }
 
 fn Backup.start_measuring(edit self, beat: Tracker, own: Tracker) {
@@ -353,7 +353,7 @@ fn Backup.hear_pair(edit self, check: FrameCheck, sighting: Sighting, is_locked:
 // Has the backup's loop carry on from the main's, so that it's as good as that one.
 pub fn Backup.follow(edit self, main: Reference) {
   if @meter.offset is some(offset) and main.tracker is some(beat) {
-    @reference.follow(beat, lag(offset, beat, @settings))
+    @reference.follow(beat, arrival_gap(offset, beat, @settings))
   }
 }
 
@@ -363,7 +363,7 @@ pub fn Backup.lead(self, edit main: Reference) {
   claim main.is_clean() == (old main).is_clean()
 
   if @meter.offset is some(offset) and @reference.tracker is some(own) {
-    main.follow(own, -lag(offset, own, @settings))
+    main.follow(own, -arrival_gap(offset, own, @settings))
   }
 }
 
@@ -371,7 +371,7 @@ pub fn Backup.lead(self, edit main: Reference) {
 pub fn Backup.main_beat(self) -> Tracker? {
   own = try @reference.tracker
   var beat = copy own
-  beat.follow(own, -lag(try @meter.offset, own, @settings))
+  beat.follow(own, -arrival_gap(try @meter.offset, own, @settings))
   beat
 }
 

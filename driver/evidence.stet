@@ -13,29 +13,27 @@ import ./format { Period, ticks_per_ns, ticks_per_second }
 const min_baseline = 64
 
 // A measurement has been dropped by the time that there have been this many more.
-pub const max_memory = 2 * min_baseline
-
-pub type Memory = Int where 0 <= it <= max_memory
+pub const measurement_life = 2 * min_baseline
 
 // No baseline could vouch for more unmeasured frames than this.
 const max_unmeasured = 256
 
 pub type Unmeasured = Int where 0 <= it <= max_unmeasured
 
-const max_offset = 1_000_000 * ticks_per_ns
+const max_frame_error = 1_000_000 * ticks_per_ns
 
 // How late a frame was by its pulse, or how far off that may be.
-pub type Offset = Int where -max_offset <= it <= max_offset
-pub type Margin = Int where 0 <= it <= max_offset
+pub type FrameError = Int where -max_frame_error <= it <= max_frame_error
+pub type Margin = Int where 0 <= it <= max_frame_error
 
 // Some frames in a row, which took `ticks`, give or take `slack`.
 pub data Stretch { frames: Int = 0, ticks: Int = 0, slack: Int = 0 }
   where 0 <= frames <= 1024
     and -frames * ticks_per_second <= ticks <= frames * ticks_per_second
-    and 0 <= slack <= frames * max_offset
+    and 0 <= slack <= frames * max_frame_error
 
-// A camera's frames leave room in a Stretch for an Offset at each end.
-const max_frame = ticks_per_second - 2 * max_offset
+// A camera's frames leave room in a Stretch for a FrameError at each end.
+const max_frame = ticks_per_second - 2 * max_frame_error
 
 type CameraFrames = Stretch where 0 <= it.ticks <= it.frames * max_frame
 
@@ -44,7 +42,7 @@ pub type Step = CameraFrames where 1 <= it.frames <= 64
 
 pub type Evidence {
   // The last frame that was measured, and the camera's frames from its start to the present one's.
-  measured: Offset? = none,
+  measured: FrameError? = none,
   since: CameraFrames = Stretch {},
 
   // The reference's frames, up to that one. These two make the baseline, and it's kept short by
@@ -60,7 +58,7 @@ pub type Evidence {
 pub fn Evidence.new() -> Evidence { Evidence {} }
 
 // Takes the frames that just ended, and how late the first of them was, if its pulse came.
-pub fn Evidence.add(edit self, step: Step, lateness: Offset?) {
+pub fn Evidence.add(edit self, step: Step, lateness: FrameError?) {
   if lateness is some(now) {
     if @measured is some(before) {
       newer = joined(@newer, Stretch { ..@since, ticks: @since.ticks + before - now })
@@ -81,7 +79,7 @@ pub fn Evidence.add(edit self, step: Step, lateness: Offset?) {
 }
 
 // `add`, in a form that a claim can call.
-pub fn Evidence.after(take self, step: Step, lateness: Offset?) -> Evidence {
+pub fn Evidence.after(take self, step: Step, lateness: FrameError?) -> Evidence {
   var later = self
   later.add(step, lateness)
   later
@@ -89,14 +87,14 @@ pub fn Evidence.after(take self, step: Step, lateness: Offset?) -> Evidence {
 
 // For when every frame turns out to have been this much later than it was measured. That leaves the
 // reference's rate as it was. A frame that's out by more than any tolerance is no evidence.
-pub fn Evidence.shifted(self, later: Offset) -> Evidence {
+pub fn Evidence.shifted(self, later: FrameError) -> Evidence {
   measured = @measured else return self
-  Evidence { ..self, measured: Offset.of(measured + later) else return Evidence {} }
+  Evidence { ..self, measured: FrameError.of(measured + later) else return Evidence {} }
 }
 
 // Whether the present frame has to be within `tolerance`, if no measurement was off by more than
 // `jitter`, and the two clocks kept their rates.
-pub fn Evidence.shows_within(self, tolerance: Offset, jitter: Margin) -> Bool {
+pub fn Evidence.shows_within(self, tolerance: FrameError, jitter: Margin) -> Bool {
   measured = @measured else return false
   baseline = joined(@older, @newer)
   if baseline.frames == 0 { return false }

@@ -28,7 +28,7 @@ pub spec fn Evidence.agrees_with(self, truth: Truth) -> Bool {
 }
 
 // A frame that's shown to be within tolerance really is.
-pub proof fn is_sound(evidence: Evidence, truth: Truth, tolerance: Offset, jitter: Margin) {
+pub proof fn is_sound(evidence: Evidence, truth: Truth, tolerance: FrameError, jitter: Margin) {
   require evidence.agrees_with(truth) and truth.jitter == jitter
 
   claim if evidence.shows_within(tolerance, jitter) { truth.lateness.abs() <= tolerance }

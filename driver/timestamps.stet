@@ -1,6 +1,6 @@
 // Arithmetic on the camera's timestamps.
 
-import ./evidence { Offset, Step, Stretch }
+import ./evidence { FrameError, Step, Stretch }
 import ./format as formats { Format, ticks_per_ns }
 import ./lock { Verdict }
 import ./settings { CableDelay, Trim }
@@ -99,7 +99,7 @@ pub fn FrameCheck.pulse_ns(self, tolerance_ns: ToleranceNs) -> PulseNs? {
 }
 
 // How late the frame began, in ticks, if it had a pulse within tolerance.
-pub fn FrameCheck.lateness(self, tolerance_ns: ToleranceNs) -> Offset? {
+pub fn FrameCheck.lateness(self, tolerance_ns: ToleranceNs) -> FrameError? {
   nearest = try @nearest_ns
   if nearest > tolerance_ns or @is_disputed { return none }
   ticks_per_ns * if @is_frame_late { nearest } else { -nearest }

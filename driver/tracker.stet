@@ -108,13 +108,13 @@ pub fn Tracker.by_clock(self, span: Span) -> Time {
 }
 
 // How long after its own nearest beat this time is. It's negative if it's before.
-pub fn Tracker.lag_of(self, time: Beat) -> Int {
+pub fn Tracker.after_nearest_beat(self, time: Beat) -> Int {
   (time - @due + @period / 2).floor_mod(@period) - @period / 2
 }
 
 // Whether this time is halfway between two beats, as nearly as a pulse has to be on one.
 pub fn Tracker.is_halfway(self, time: Time) -> Bool {
-  @lag_of(time + @period / 2).abs() <= window(@tolerance)
+  @after_nearest_beat(time + @period / 2).abs() <= window(@tolerance)
 }
 
 // Takes over what another input's loop has learned, whose beat is `lead` before this one's. The

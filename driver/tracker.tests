@@ -142,7 +142,7 @@ test "a loop that follows another takes its beat and its period, and keeps its o
   }
 
   follower.follow(leader, 900 * ns)
-  expect follower.period == leader.period and follower.lag_of(leader.due) == -900 * ns
+  expect follower.period == leader.period and follower.after_nearest_beat(leader.due) == -900 * ns
   expect follower.tally.is_in_doubt() and not leader.tally.is_in_doubt()
 }
 
