@@ -47,7 +47,7 @@ spec fn first_at(calls: [CallOf<Camera.next_pulse>], i: Int, cable: Cable) -> u6
 // by the call at the start of that frame, or by this one.
 spec fn had_pulse_within(check: FrameCheck, cable: Cable) -> Bool {
   calls = Camera.next_pulse.calls
-  (check.nearest_ns is some(nearest) and is_on_time(nearest, cable.settings))
+  (check.nearest_ns() is some(nearest) and is_on_time(nearest, cable.settings))
     or any i in 0..calls.size {
       first_at(calls, i, cable) is some(pulse)
         and is_on_time(distance_ns(check.start, check.cable_delay_ns, pulse), cable.settings)
@@ -57,7 +57,7 @@ spec fn had_pulse_within(check: FrameCheck, cable: Cable) -> Bool {
 // Whether a frame's pulse was lost: neither call read one within the tolerance plus 2 us.
 spec fn had_no_pulse(check: FrameCheck, cable: Cable) -> Bool {
   window_ns = cable.settings.tolerance_ns + 2000
-  (check.nearest_ns is none or (check.nearest_ns is some(nearest) and nearest > window_ns))
+  (check.nearest_ns() is none or (check.nearest_ns() is some(nearest) and nearest > window_ns))
     and none_came_nearer(check.start, cable, window_ns + 1)
 }
 
@@ -67,7 +67,7 @@ spec fn had_nearer_echo(check: FrameCheck, cable: Cable) -> Bool {
   check.is_disputed
     or any Camera.next_pulse returned some(echo) {
       distance = distance_ns(check.start, check.cable_delay_ns, echo)
-      distance < (check.nearest_ns else distance + 1)
+      distance < (check.nearest_ns() else distance + 1)
         and none_came_nearer(check.start, cable, distance + 1)
     }
 }
@@ -77,9 +77,9 @@ spec fn has_read_all() -> Bool {
 }
 
 // Whether this call read the pulse that `check` takes for its frame's, and it wasn't an echo.
-spec fn was_heard(check: FrameCheck, nearest: Int, cable: Cable) -> Bool {
+spec fn was_heard(check: FrameCheck, miss_ns: Int, cable: Cable) -> Bool {
   calls = Camera.next_pulse.calls
-  came_ns = check.cable_delay_ns + if check.is_frame_late { -nearest } else { nearest }
+  came_ns = check.cable_delay_ns + miss_ns
   any i in 0..calls.size {
     first_at(calls, i, cable) is some(pulse) and Int.wrap(pulse -% check.start) == came_ns
   }
@@ -100,18 +100,16 @@ spec fn is_true_check(check: FrameCheck, before: FrameCheck, cable: Cable) -> Bo
   check.start == before.start
     and check.first_trim == before.first_trim
     and check.cable_delay_ns == cable.settings.cable_delay_ns
-    and none_came_nearer(check.start, cable, min(check.nearest_ns else 400_000_000, 400_000_000))
-    and match check.nearest_ns {
-      some(nearest) => ((before.nearest_ns == nearest
-            and before.is_frame_late == check.is_frame_late)
-          or was_heard(check, nearest, cable))
-        and nearest <= (before.nearest_ns else nearest)
+    and none_came_nearer(check.start, cable, min(check.nearest_ns() else 400_000_000, 400_000_000))
+    and match check.miss_ns {
+      some(miss) => (before.miss_ns == miss or was_heard(check, miss, cable))
+        and miss.abs() <= (before.miss_ns else miss).abs()
         and if check.is_disputed and not before.is_disputed {
           any Camera.next_pulse returned some(echo) {
-            distance_ns(check.start, check.cable_delay_ns, echo) < nearest
+            distance_ns(check.start, check.cable_delay_ns, echo) < miss.abs()
           }
         }
-      none => before.nearest_ns is none and check.is_disputed == before.is_disputed
+      none => before.miss_ns is none and check.is_disputed == before.is_disputed
     }
 }
 
@@ -179,5 +177,5 @@ spec fn stand_in_for(ended: Ended?) -> FrameCheck? {
 
 // Whether the backup's pulse, less the offset, was on time with a tenth of the tolerance to spare.
 spec fn is_on_time_by_backup(check: FrameCheck, settings: Settings) -> Bool {
-  check.nearest_ns is some(nearest) and 10 * nearest <= 7 * settings.tolerance_ns
+  check.nearest_ns() is some(nearest) and 10 * nearest <= 7 * settings.tolerance_ns
 }

@@ -19,7 +19,7 @@ fn Driver.judge(edit self, ended: Ended?, frame: Frame) -> Position? {
   claim if @verdicts[judged..].has(:within) {
     @verdicts.size == judged + 1
       and ended is some(last)
-      and last.check.nearest_ns is some(nearest)
+      and last.check.nearest_ns() is some(nearest)
       and is_on_time(nearest, @settings)
       and (not last.is_by_backup or is_on_time_by_backup(last.check, @settings))
       and is_next_frame(last.check.start, frame)
@@ -44,7 +44,7 @@ fn Driver.judge(edit self, ended: Ended?, frame: Frame) -> Position? {
   }
 
   claim if @status.is_safe and ended is some(last) {
-    nearest = last.check.nearest_ns else Int.max_value()
+    nearest = last.check.nearest_ns() else Int.max_value()
     (is_on_time(nearest, @settings)
         and (not last.is_by_backup or is_on_time_by_backup(last.check, @settings)))
       or (@status is :coasting

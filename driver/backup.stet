@@ -233,7 +233,7 @@ fn Sighting.hear(
   settings: Settings,
 ) {
   claim @check.start == old @check.start
-  claim @check.nearest_ns == old @check.nearest_ns or not is_echo
+  claim @check.nearest_ns() == old @check.nearest_ns() or not is_echo
 
   untrimmed = arrival_gap(@offset, tracker, settings)
   counted = untrimmed + untrimmed * trim / 1_000_000_000
@@ -397,18 +397,12 @@ pub fn Backup.is_on_its_beat(self) -> Bool {
 
 // Whether `check`, of the frame that just ended, only has a pulse that the backup really gave.
 pub spec fn Backup.has_shown(self, check: FrameCheck, start: u64) -> Bool {
-  @latest is some(before) and @has_heard(check, before.check.nearest_ns, @waiting, start)
+  @latest is some(before) and @has_heard(check, before.check.nearest_ns(), @waiting, start)
 }
 
 // Whether a check's pulse is as it was before, unless one of the first `count` isn't an echo.
-spec fn Backup.has_heard(
-  self,
-  check: FrameCheck,
-  before_ns: Size?,
-  count: Int,
-  start: u64,
-) -> Bool {
-  check.nearest_ns == before_ns or any i in 0..min(count, max_pulses_per_frame) {
+spec fn Backup.has_heard(self, check: FrameCheck, before_ns: Int?, count: Int, start: u64) -> Bool {
+  check.nearest_ns() == before_ns or any i in 0..min(count, max_pulses_per_frame) {
     not @filter_after(i, start).is_echo(@inbox[i], @settings.tolerance_ns)
   }
 }

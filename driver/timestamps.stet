@@ -37,15 +37,16 @@ pub fn untrimmed_ticks(from: u64, to: u64, trim: Trim) -> Time? {
   ticks - ticks * trim / (1_000_000_000 + trim)
 }
 
+type Miss = Int where -2 * max_gap_ns <= it <= 2 * max_gap_ns
+
 // Checks one frame against the pulses themselves, so that lock never rests on a prediction alone.
 // The frame is in step if a pulse arrives one cable delay after its start.
 pub type FrameCheck {
   pub readonly start: u64,
   pub readonly cable_delay_ns: CableDelay,
 
-  // How far from that time the nearest pulse was.
-  pub readonly nearest_ns: Size? = none,
-  pub readonly is_frame_late: Bool = false,
+  // How long after that time the nearest pulse came. It's negative if the frame began late.
+  pub readonly miss_ns: Miss? = none,
 
   // Whether that pulse may have been a stray, which hid the frame's own among its echoes.
   pub readonly is_disputed: Bool = false,
@@ -57,52 +58,46 @@ pub fn FrameCheck.new(start: u64, cable_delay_ns: CableDelay, trim: Trim) -> Fra
   FrameCheck { start, cable_delay_ns, first_trim: trim }
 }
 
+// How far the nearest pulse was from its time, either way.
+pub spec fn FrameCheck.nearest_ns(self) -> Int? { (try @miss_ns).abs() }
+
 pub fn FrameCheck.hear(edit self, pulse: u64) {
-  lateness = @cable_delay_ns - (ns_between(@start, pulse) else return)
-  if @nearest_ns is some(nearest) and nearest <= lateness.abs() { return }
-  @nearest_ns = lateness.abs()
-  @is_frame_late = lateness > 0
-  @is_disputed = false
+  miss = (ns_between(@start, pulse) else return) - @cable_delay_ns
+  if @miss_ns is some(best) and best.abs() <= miss.abs() { return }
+  (@miss_ns, @is_disputed) = (miss, false)
 }
 
 // Takes what seemed to be an echo, but may have been the real pulse. It never times the frame.
 pub fn FrameCheck.dispute(edit self, echo: u64) {
-  lateness = @cable_delay_ns - (ns_between(@start, echo) else return)
-  if @nearest_ns is some(nearest) and lateness.abs() < nearest { @is_disputed = true }
+  miss = (ns_between(@start, echo) else return) - @cable_delay_ns
+  if @miss_ns is some(best) and miss.abs() < best.abs() { @is_disputed = true }
 }
 
 // How long after the frame's start its nearest pulse came.
-pub fn FrameCheck.arrival_ns(self) -> Int? {
-  nearest = try @nearest_ns
-  @cable_delay_ns + if @is_frame_late { -nearest } else { nearest }
-}
+pub fn FrameCheck.arrival_ns(self) -> Int? { @cable_delay_ns + try @miss_ns }
 
 // Measures the frame by another delay, with the pulse that it has already.
 pub fn FrameCheck.set_cable_delay(edit self, delay_ns: CableDelay) {
   claim @cable_delay_ns == delay_ns and @arrival_ns() == (old self).arrival_ns()
   claim @start == old @start and @first_trim == old @first_trim and @is_disputed == old @is_disputed
 
-  if @arrival_ns() is some(arrival) {
-    (@nearest_ns, @is_frame_late) = ((delay_ns - arrival).abs(), arrival < delay_ns)
-  }
-
+  if @arrival_ns() is some(arrival) { @miss_ns = arrival - delay_ns }
   @cable_delay_ns = delay_ns
 }
 
 pub type PulseNs = Int where -max_window_ns <= it <= max_window_ns
 
-// How long after the end of the cable delay its pulse came, unless that was lost.
+// How long after the end of the cable delay its pulse came, unless that was lost. One that's
+// outside the window is a stray.
 pub fn FrameCheck.pulse_ns(self, tolerance_ns: ToleranceNs) -> PulseNs? {
-  nearest = try @nearest_ns
-  if nearest > window_ns(tolerance_ns) or @is_disputed { return none }
-  if @is_frame_late { -nearest } else { nearest }
+  miss = try @miss_ns
+  if miss.abs() > window_ns(tolerance_ns) or @is_disputed { none } else { miss }
 }
 
 // How late the frame began, in ticks, if it had a pulse within tolerance.
 pub fn FrameCheck.lateness(self, tolerance_ns: ToleranceNs) -> FrameError? {
-  nearest = try @nearest_ns
-  if nearest > tolerance_ns or @is_disputed { return none }
-  ticks_per_ns * if @is_frame_late { nearest } else { -nearest }
+  miss = try @pulse_ns(tolerance_ns)
+  if miss.abs() > tolerance_ns { none } else { -miss * ticks_per_ns }
 }
 
 // What went by from this frame's start to `end`, which is several frames if calls were missed. It's
@@ -159,12 +154,8 @@ pub fn FrameCheck.verdict(
   last_trim: Trim,
   matching_trim: Rate,
 ) -> Verdict {
-  nearest = @nearest_ns else return :unmeasured
-
-  // One that's this far off is a stray, and the frame's own pulse was lost.
-  if nearest > window_ns(tolerance_ns) or @is_disputed { return :unmeasured }
-
-  worst_ns = nearest + jitter_ns + @miscount_ns(last_trim, matching_trim)
+  miss = @pulse_ns(tolerance_ns) else return :unmeasured
+  worst_ns = miss.abs() + jitter_ns + @miscount_ns(last_trim, matching_trim)
   if worst_ns <= tolerance_ns { :within } else { :outside }
 }
 
