@@ -28,7 +28,6 @@ fn Driver.choose_input(edit self, main: Ended?, frame: Frame) -> Ended? {
     to: frame.start,
     trim: frame.trim,
     step: main?.step,
-    is_miscounted: was_miscounted(main?.step, @settings),
   })
 
   is_main_good = main is some(ended) and @is_good(ended, @reference.tracker, frame)

@@ -9,12 +9,13 @@ must not panic
 part reading, choice, judging, correcting, claim_terms
 
 import ./driver/assurance { Assurance, is_vouched_for }
-import ./driver/backup as backups { Backup, Passage }
+import ./driver/backup as backups { Backup }
 import ./driver/echoes { EchoFilter }
 import ./driver/ended { Ended }
-import ./driver/evidence { Evidence, Step }
+import ./driver/evidence { Evidence }
 import ./driver/format as formats { ticks_per_ns }
 import ./driver/lock { Lock, Verdict }
+import ./driver/passage { Passage }
 import ./driver/progress { Finding, Progress }
 import ./driver/reference { Reference }
 import ./driver/settings as options { tolerance_of }

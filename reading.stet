@@ -25,20 +25,13 @@ fn Driver.read_pulses(edit self, frame: Frame) -> Ended? {
   }
 
   var current = FrameCheck.new(frame.start, @settings.cable_delay_ns, frame.trim)
-  var previous = copy (@latest else current)
-  step = previous.step_to(frame.start, frame.format, frame.trim)
+  step = (@latest else current).step_to(frame.start, frame.format, frame.trim)
 
   prove if @latest is none { step is none }
 
-  // This is the first call, the counter was reset, or the driver wasn't called for a long time.
-  if step is none {
-    @reference.forget_timing()
-    previous = copy current
-  }
-
-  // The first pulse to show a miscount may be in the last frame or the next.
-  is_miscounted = was_miscounted(step, @settings)
-  if is_miscounted { @reference.doubt_phase() }
+  var previous = copy if step is none { current } else { @latest else current }
+  passage = Passage { from: previous.start, to: frame.start, trim: frame.trim, step }
+  passage.begin(edit @reference, @settings)
 
   spec origin = @heard().origin
   spec unread = previous
@@ -53,29 +46,23 @@ fn Driver.read_pulses(edit self, frame: Frame) -> Ended? {
         + times_of(Camera.next_pulse.calls, cable, previous.start, origin, frame.trim)
     invariant has_earned_format(self, old self)
 
-    pulse = Camera.next_pulse() else break
-    time = timestamps.untrimmed_ticks(previous.start, pulse, frame.trim)
-    if not @echoes.is_echo(pulse, @settings.tolerance_ns) {
-      previous.hear(pulse)
-      current.hear(pulse)
-      if time is some(ticks) { @reference.hear(ticks) }
-    } else if time is some(ticks) and @reference.hear_echo(ticks) {
-      previous.dispute(pulse)
-      current.dispute(pulse)
+    stamp = Camera.next_pulse() else break
+    match passage.hear(stamp, edit @echoes, edit @reference, @settings) {
+      :pulse(_) => {
+        previous.hear(stamp)
+        current.hear(stamp)
+      }
+      :dispute => {
+        previous.dispute(stamp)
+        current.dispute(stamp)
+      }
+      :echo => {}
     }
-
-    @echoes = @echoes.after(pulse, frame.start, @settings.tolerance_ns)
   }
 
-  if @status.is_safe { @reference.accept_move() }
-  @reference.advance(step?.ticks else 0)
-  if is_miscounted { @reference.doubt_phase() }
+  // If the old beat was trusted, then pulses on a new one say nothing of the rate.
+  if @status.is_safe { @reference.forget_halfway_pulse_if_moved() }
+  passage.finish(edit @reference, @settings)
   @latest = current
   Ended { check: previous, step: try step }
-}
-
-// If a very big change of trim came late in a frame, that frame is miscounted, and the loop would
-// take it for a change of rate.
-fn was_miscounted(step: Step?, settings: Settings) -> Bool {
-  step is some(found) and found.slack > 2 * max_jitter(tolerance_of(settings))
 }

@@ -7,9 +7,9 @@
 // what the main cable's delay is said to be. That's added when it's reported.
 
 import ./echoes { EchoFilter }
-import ./evidence { Step }
 import ./format as formats { Format, ticks_per_ns, ticks_per_second }
 import ./meter { Meter, Offset }
+import ./passage { Passage }
 import ./reference { Reference }
 import ./rhythm { OddRhythm }
 import ./settings { CableDelay, Settings, Trim, tolerance_of }
@@ -18,19 +18,6 @@ import ./tolerance { window }
 import ./tracker { Time, Tracker }
 
 pub type State = absent | measuring | ready | mismatched | in_use
-
-// The camera's frames from one call of the driver to the next.
-pub data Passage {
-  from: u64,
-  to: u64,
-
-  // The trim that they ended with.
-  trim: Trim,
-
-  // This is none if the two starts can't be related, and then `from` is `to`.
-  step: Step?,
-  is_miscounted: Bool,
-} where (step?.ticks else 0) <= ticks_per_second
 
 // A frame, checked against the backup's pulses less this offset.
 pub data Sighting { check: FrameCheck, offset: Offset }
@@ -172,46 +159,44 @@ pub fn Backup.read_pulses(edit self, passage: Passage) -> Sighting? {
 
   var previous = @latest.take()
   if previous?.check.start != passage.from { previous = none }
-  if passage.step is none { @reference.forget_timing() }
   is_long = (passage.step?.ticks else ticks_per_second) > longest_whole_step
   @grace = if is_long { frames_to_find_main } else { max(@grace - 1, 0) }
-  @unsettled = if passage.is_miscounted { frames_to_settle } else { max(@unsettled - 1, 0) }
+  @unsettled = if passage.is_miscounted(@settings) {
+    frames_to_settle
+  } else {
+    max(@unsettled - 1, 0)
+  }
 
   if @meter.offset is some(offset) {
     check = FrameCheck.new(passage.to, @settings.cable_delay_ns, passage.trim)
     @latest = Sighting { check, offset }
   }
 
-  if passage.is_miscounted { @reference.doubt_phase() }
+  passage.begin(edit @reference, @settings)
   var had_beat = false
   for i in 0..@waiting {
     invariant @echoes == (old self).filter_after(i, passage.to)
 
-    pulse = @inbox[i]
-    is_echo = @echoes.is_echo(pulse, @settings.tolerance_ns)
-    @echoes = @echoes.after(pulse, passage.to, @settings.tolerance_ns)
-    ticks = timestamps.untrimmed_ticks(passage.from, pulse, passage.trim) else continue
-    if not is_echo {
-      if @reference.last_pulse is some(last) { @odd_rhythm.hear_gap(ticks - last) }
-      @reference.hear(ticks)
-      if @is_on_its_beat() { had_beat = true }
-    } else if not @reference.hear_echo(ticks) {
-      continue
+    stamp = @inbox[i]
+    last_pulse = @reference.last_pulse
+    heard = passage.hear(stamp, edit @echoes, edit @reference, @settings)
+    match heard {
+      :pulse(some(ticks)) => {
+        if last_pulse is some(last) { @odd_rhythm.hear_gap(ticks - last) }
+        if @is_on_its_beat() { had_beat = true }
+      }
+      :dispute => {}
+      :pulse(none) | :echo => continue
     }
 
-    loop_now = @reference.tracker else continue
-    if edit previous is some(frame) {
-      frame.hear(pulse, is_echo, loop_now, passage.trim, @settings)
-    }
-
-    if edit @latest is some(frame) {
-      frame.hear(pulse, is_echo, loop_now, passage.trim, @settings)
-    }
+    own = @reference.tracker else continue
+    is_echo = heard is :dispute
+    if edit previous is some(frame) { frame.hear(stamp, is_echo, own, passage.trim, @settings) }
+    if edit @latest is some(frame) { frame.hear(stamp, is_echo, own, passage.trim, @settings) }
   }
 
-  elapsed = passage.step?.ticks else 0
-  @reference.advance(elapsed)
-  if passage.is_miscounted { @reference.doubt_phase() }
+  passage.finish(edit @reference, @settings)
+  elapsed = passage.elapsed()
   @since_pulse = if @waiting > 0 { 0 } else { min(@since_pulse + elapsed, ticks_per_second) }
   @since_beat = if had_beat or @is_in_use {
     0

@@ -76,9 +76,9 @@ pub fn Reference.may_be_faster(self) -> Bool {
     and -pulse < frames_to_trust_rate * formats.period(format)
 }
 
-// For when the old beat was trusted. If the last four pulses have shown that it moved, even by half
-// a frame, then they're on the new beat and say nothing of the rate.
-pub fn Reference.accept_move(edit self) {
+// If the last four pulses have just started a loop on a new beat, then that beat may be half a
+// frame from the old one, and they themselves were the halfway pulses.
+pub fn Reference.forget_halfway_pulse_if_moved(edit self) {
   if @tracker is some(current) and current.tally.is_new { @halfway_pulse = none }
 }
 
