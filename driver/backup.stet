@@ -7,12 +7,13 @@
 // what the main cable's delay is said to be. That's added when it's reported.
 
 import ./echoes { EchoFilter }
-import ./format as formats { Format, ticks_per_ns, ticks_per_second }
+import ./format as formats { Format, ticks_per_ns }
 import ./meter { Meter, Offset }
 import ./passage { Passage }
 import ./reference { Reference }
 import ./rhythm { OddRhythm }
 import ./settings { CableDelay, Settings, Trim, tolerance_of }
+import ./timers { Timers }
 import ./timestamps { FrameCheck, max_pulses_per_frame }
 import ./tolerance { window }
 import ./tracker { Time, Tracker }
@@ -38,36 +39,12 @@ pub type Backup {
 
   // The frame that was in progress at the last call.
   latest: Sighting? = none,
-
-  // Since any pulse, and since one that was on the backup's beat, or it was last in use.
-  since_pulse: Wait = ticks_per_second,
-  since_beat: Wait = ticks_per_second,
+  timers: Timers = Timers.new(),
   is_other_format: Bool = false,
 
   // This lasts through an outage of the backup's own, when it's reported as absent.
   pub readonly is_in_use: Bool = false,
-
-  // For this many more frames, the main isn't taken to have missed anything.
-  grace: Int where 0 <= it <= frames_to_find_main = 0,
-
-  // For this many more frames, a miscount may make the two inputs seem to have parted.
-  unsettled: Int where 0 <= it <= frames_to_settle = 0,
 }
-
-// A camera that's pulled hard, as after a big change of delay, miscounts its frames. That may
-// restart either loop with a poor period, which takes about this long to mend.
-const frames_to_settle = 16
-
-// After a long run of missed calls, even a clean main has lost pulses to a full queue. It shows its
-// beat again well within this.
-const frames_to_find_main = 8
-
-// After any longer, the newest pulse may be too far from the last call's frame to be timed, which
-// loses it too.
-const longest_whole_step = ticks_per_second / 1000 * 498
-
-// Ticks, up to a second.
-type Wait = Int where 0 <= it <= ticks_per_second
 
 pub fn Backup.new(settings: Settings) -> Backup {
   tolerance = tolerance_of(settings)
@@ -93,7 +70,7 @@ pub fn Backup.state(self) -> State {
 
 pub fn Backup.is_ready(self) -> Bool { @meter.is_ready() }
 
-fn Backup.is_absent(self) -> Bool { @since_pulse == ticks_per_second }
+fn Backup.is_absent(self) -> Bool { @timers.is_silent() }
 
 // Whether there's nothing to do, as on a camera with one input.
 pub fn Backup.is_idle(self) -> Bool { @waiting == 0 and @is_absent() and not @is_ready() }
@@ -159,14 +136,6 @@ pub fn Backup.read_pulses(edit self, passage: Passage) -> Sighting? {
 
   var previous = @latest.take()
   if previous?.check.start != passage.from { previous = none }
-  is_long = (passage.step?.ticks else ticks_per_second) > longest_whole_step
-  @grace = if is_long { frames_to_find_main } else { max(@grace - 1, 0) }
-  @unsettled = if passage.is_miscounted(@settings) {
-    frames_to_settle
-  } else {
-    max(@unsettled - 1, 0)
-  }
-
   if @meter.offset is some(offset) {
     check = FrameCheck.new(passage.to, @settings.cable_delay_ns, passage.trim)
     @latest = Sighting { check, offset }
@@ -196,14 +165,14 @@ pub fn Backup.read_pulses(edit self, passage: Passage) -> Sighting? {
   }
 
   passage.finish(edit @reference, @settings)
-  elapsed = passage.elapsed()
-  @since_pulse = if @waiting > 0 { 0 } else { min(@since_pulse + elapsed, ticks_per_second) }
-  @since_beat = if had_beat or @is_in_use {
-    0
-  } else {
-    min(@since_beat + elapsed, ticks_per_second)
-  }
 
+  // While it's in use, it keeps its offset even if it has only strays.
+  @timers.advance(
+    passage,
+    had_pulse: @waiting > 0,
+    had_beat: had_beat or @is_in_use,
+    settings: @settings,
+  )
   @waiting = 0
   previous
 }
@@ -259,7 +228,7 @@ pub fn Backup.compare(
   // generator, and strays alone don't keep it ready.
   is_awaited = @is_ready() and (@is_in_use or not has_hit(main))
   if @is_absent() and not is_awaited { self = Backup.new(@settings) }
-  if @since_beat == ticks_per_second and not is_awaited { @meter.forget() }
+  if @timers.is_off_beat() and not is_awaited { @meter.forget() }
 
   if @reference.is_steady() { @odd_rhythm.clear() }
   @is_other_format = main.format() is some(wanted)
@@ -316,14 +285,14 @@ fn Backup.look_for_jump(edit self, offset: Offset, beat: Tracker, own: Tracker) 
 
   // Until it's ready, a stray may have thrown both loops, and the first to start again is right. So
   // a small move is left for the pairs to show, as it is after a miscount.
-  is_sure = @is_ready() and @unsettled == 0 and (beat.tally.is_new or own.tally.is_new)
+  is_sure = @is_ready() and not @timers.is_unsettled() and (beat.tally.is_new or own.tally.is_new)
   tolerance = tolerance_of(@settings)
   limit = if is_sure { tolerance } else { window(tolerance) }
   if later.abs() > limit { @meter.hear_move(later) }
 }
 
 fn Backup.hear_pair(edit self, check: FrameCheck, sighting: Sighting, is_locked: Bool) {
-  if @is_ready() and @unsettled > 0 { return }
+  if @is_ready() and @timers.is_unsettled() { return }
   main_ns = check.pulse_ns(@settings.tolerance_ns) else {
     // However many strays a dead main has, they don't add up to a move.
     if @is_in_use { @meter.forget_outliers() }
@@ -360,7 +329,7 @@ pub fn Backup.main_beat(self) -> Tracker? {
   beat
 }
 
-pub fn Backup.is_in_grace(self) -> Bool { @grace > 0 }
+pub fn Backup.is_in_grace(self) -> Bool { @timers.is_in_grace() }
 
 // Whether a frame is the backup's to time, unless only the main has a good pulse for it.
 pub fn Backup.is_leading(self) -> Bool {
