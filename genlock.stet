@@ -20,7 +20,7 @@ import ./driver/progress { Finding, Progress }
 import ./driver/reference { Reference }
 import ./driver/settings as options { tolerance_of }
 import ./driver/steering { Position, is_close }
-import ./driver/timeline { Timeline, shows_format }
+import ./driver/timeline { Timeline, has_rhythm, shows_format }
 import ./driver/timestamps { FrameCheck, PulseNs, max_pulses_per_frame }
 import ./driver/tolerance as tolerances { max_jitter }
 import ./driver/tracker { Tracker }

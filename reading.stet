@@ -35,6 +35,9 @@ fn Driver.read_pulses(edit self, frame: Frame) -> Ended? {
 
   spec origin = @heard().origin
   spec unread = previous
+
+  // The number of the pulse that last changed the format.
+  spec var changed_at = 0
   for count in 0..max_pulses_per_frame {
     invariant Camera.next_pulse.calls.size == count
     invariant @echoes == filter_after(Camera.next_pulse.calls, cable)
@@ -44,9 +47,13 @@ fn Driver.read_pulses(edit self, frame: Frame) -> Ended? {
     invariant @heard().pulses
       == (old self).heard().pulses
         + times_of(Camera.next_pulse.calls, cable, previous.start, origin, frame.trim)
-    invariant has_earned_format(self, old self)
+    invariant @format() == (old self).format()
+      or (@format() is some(found)
+        and changed_at >= (old self).heard().pulses.size
+        and has_rhythm(@heard().pulses, changed_at, 3, found))
 
     stamp = Camera.next_pulse() else break
+    spec format_before = @format()
     match passage.hear(stamp, edit @echoes, edit @reference, @settings) {
       :pulse(_) => {
         previous.hear(stamp)
@@ -58,6 +65,8 @@ fn Driver.read_pulses(edit self, frame: Frame) -> Ended? {
       }
       :echo => {}
     }
+
+    spec changed_at = if @format() == format_before { changed_at } else { @heard().pulses.size - 1 }
   }
 
   // If the old beat was trusted, then pulses on a new one say nothing of the rate.

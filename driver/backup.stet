@@ -200,10 +200,6 @@ fn arrival_gap(offset: Offset, tracker: Tracker, settings: Settings) -> Time {
   tracker.by_clock(offset + settings.backup_cable_delay_ns * ticks_per_ns)
 }
 
-fn has_hit(reference: Reference) -> Bool {
-  reference.tracker is some(found) and found.tally.has_hit()
-}
-
 // Weighs the backup against the main, once both have been read. `is_locked` says that the main's
 // pulse has kept the camera locked through the frame that just ended.
 pub fn Backup.compare(
@@ -222,46 +218,66 @@ pub fn Backup.compare(
     (@reference.format() else wanted) == wanted
   }
 
+  // The order matters. A silent backup is only kept if it's in use or the main is gone too, so that
+  // is settled first. One that's forgotten leaves no format to judge.
   @watch_main(main)
+  @forget_if_gone(main)
+  @judge_format(main.format())
 
-  // One that was ready when the main stopped is waited for. Any other may be replaced by another
-  // generator, and strays alone don't keep it ready.
-  is_awaited = @is_ready() and (@is_in_use or not has_hit(main))
-  if @is_absent() and not is_awaited { self = Backup.new(@settings) }
-  if @timers.is_off_beat() and not is_awaited { @meter.forget() }
-
-  if @reference.is_steady() { @odd_rhythm.clear() }
-  @is_other_format = main.format() is some(wanted)
-    and (@odd_rhythm.is_found or (@reference.format() else wanted) != wanted)
-
-  // An offset from another format may still fit the beat, but be over a frame long. The pulse that
-  // it points to would then be read too late, or too soon, to time its frame.
-  if @is_other_format or main.format() != @main_format {
-    @meter = Meter.new(tolerance_of(@settings))
-    @main_format = main.format()
-  }
-
-  if main.tracker is some(beat) and @reference.tracker is some(own) and not @is_other_format {
-    if @meter.offset is some(offset) {
-      @look_for_jump(offset, beat, own)
-    } else if is_locked and own.tally.has_hit() {
-      @start_measuring(beat, own)
-    }
-  }
-
+  // Beats can only be compared in one format. That comes before the pair, whose pulse was looked
+  // for by the old offset, and so mustn't count if there has been a jump.
+  if not @is_other_format { @compare_beats(main, is_locked) }
   if check is some(main_check) and sighting is some(seen) {
     @hear_pair(main_check, seen, is_locked)
   }
 
+  // Any of those steps may have dropped the measurement.
   if @meter.offset is none { @latest = none }
   if not @is_ready() { @is_in_use = false }
 }
 
+// A ready backup is in use from when the main's beat is in doubt until the main has shown it again.
 fn Backup.watch_main(edit self, main: Reference) {
   if main.is_steady() or (main.tracker is some(beat) and beat.tally.has_hit_four()) {
     @is_in_use = false
   } else if not @is_in_grace() and (main.tracker?.tally.is_in_doubt() else true) {
     @is_in_use = @is_ready()
+  }
+}
+
+// One that was ready when the main stopped is waited for. Any other may be replaced by another
+// generator, and strays alone don't keep it ready.
+fn Backup.forget_if_gone(edit self, main: Reference) {
+  if @is_ready() and (@is_in_use or not has_hit(main)) { return }
+  if @is_absent() { self = Backup.new(@settings) } else if @timers.is_off_beat() { @meter.forget() }
+}
+
+fn has_hit(reference: Reference) -> Bool {
+  reference.tracker is some(found) and found.tally.has_hit()
+}
+
+// Notes whether it's in another format than the main's, and measures it afresh after any change.
+fn Backup.judge_format(edit self, main_format: Format?) {
+  if @reference.is_steady() { @odd_rhythm.clear() }
+  @is_other_format = main_format is some(wanted)
+    and (@odd_rhythm.is_found or (@reference.format() else wanted) != wanted)
+
+  // An offset from another format may still fit the beat, but be over a frame long. The pulse that
+  // it points to would then be read too late, or too soon, to time its frame.
+  if @is_other_format or main_format != @main_format {
+    @meter = Meter.new(tolerance_of(@settings))
+    @main_format = main_format
+  }
+}
+
+// Takes a first guess at the offset from the two loops, or else checks that they still agree on it.
+fn Backup.compare_beats(edit self, main: Reference, is_locked: Bool) {
+  beat = main.tracker else return
+  own = @reference.tracker else return
+  if @meter.offset is some(offset) {
+    @look_for_jump(offset, beat, own)
+  } else if is_locked and own.tally.has_hit() {
+    @start_measuring(beat, own)
   }
 }
 
