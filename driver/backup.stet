@@ -146,22 +146,7 @@ pub fn Backup.read_pulses(edit self, passage: Passage) -> Sighting? {
   for i in 0..@waiting {
     invariant @echoes == (old self).filter_after(i, passage.to)
 
-    stamp = @inbox[i]
-    last_pulse = @reference.last_pulse
-    heard = passage.hear(stamp, edit @echoes, edit @reference, @settings)
-    match heard {
-      :pulse(some(ticks)) => {
-        if last_pulse is some(last) { @odd_rhythm.hear_gap(ticks - last) }
-        if @is_on_its_beat() { had_beat = true }
-      }
-      :dispute => {}
-      :pulse(none) | :echo => continue
-    }
-
-    own = @reference.tracker else continue
-    is_echo = heard is :dispute
-    if edit previous is some(frame) { frame.hear(stamp, is_echo, own, passage.trim, @settings) }
-    if edit @latest is some(frame) { frame.hear(stamp, is_echo, own, passage.trim, @settings) }
+    if @hear(@inbox[i], passage, edit previous) { had_beat = true }
   }
 
   passage.finish(edit @reference, @settings)
@@ -175,6 +160,25 @@ pub fn Backup.read_pulses(edit self, passage: Passage) -> Sighting? {
   )
   @waiting = 0
   previous
+}
+
+// Takes one timestamp, for the frame that just ended and the one that's beginning. Returns whether
+// it was a pulse on the backup's beat.
+fn Backup.hear(edit self, stamp: u64, passage: Passage, edit previous: Sighting?) -> Bool {
+  last_pulse = @reference.last_pulse
+  is_echo = match passage.hear(stamp, edit @echoes, edit @reference, @settings) {
+    :pulse(some(ticks)) => {
+      if last_pulse is some(last) { @odd_rhythm.hear_gap(ticks - last) }
+      false
+    }
+    :dispute => true
+    :pulse(none) | :echo => return false
+  }
+
+  own = @reference.tracker else return false
+  if edit previous is some(frame) { frame.hear(stamp, is_echo, own, passage.trim, @settings) }
+  if edit @latest is some(frame) { frame.hear(stamp, is_echo, own, passage.trim, @settings) }
+  not is_echo and @is_on_its_beat()
 }
 
 // Takes a pulse, or an echo that disputes one. The camera's clock had this trim while it waited.
