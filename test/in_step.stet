@@ -6,6 +6,7 @@
 import genlock { Format, Limits, Settings }
 import random
 import ../simulator { CameraSetup, EchoDelay, Noise, Studio }
+import ./common/seeds { Trouble, check_seeds, pick }
 
 // An argument can ask for more. Built with `stet build`, a million take about 3 minutes.
 const default_runs = 40_000
@@ -14,28 +15,13 @@ const default_runs = 40_000
 // last took an echo for its pulse, which a full queue had lost.
 const past_faults: List<Int> = [2_844_460, 3_797_322, 178_685]
 
-type Trouble = out_of_step(Int) | short_run | never_locked
-
 fn main() -> u8 {
-  runs = if Env.args().first() is some(arg) {
-    arg.to_int() else panic("expected a number of runs")
-  } else {
-    default_runs
-  }
-
-  for seed in past_faults + List.filled_by(runs, i => i) {
-    for max_echoes in [0, 3] {
-      if find_trouble(seed, max_echoes) is some(trouble) {
-        Log.line("seed {seed}, with up to {max_echoes} echoes: {trouble}")
-        return 1
-      }
-    }
-  }
-
-  0
+  check_seeds(past_faults, default_runs, seed => {
+    for max_echoes in [0, 3] { safe_is_in_step(seed, max_echoes) }
+  })
 }
 
-fn find_trouble(seed: Int, max_echoes: Size) -> Trouble? {
+fn safe_is_in_step(seed: Int, max_echoes: Size) {
   var rng = random.new(seed), echo_rng = random.new(-1 - seed)
   var studio = Studio.new(pick(edit rng, Format.all), seed)
   studio.run(1us * rng.below(42_000))
@@ -81,15 +67,19 @@ fn find_trouble(seed: Int, max_echoes: Size) -> Trouble? {
     })
   }
 
-  if worst_ns > settings.tolerance_ns { return :out_of_step(worst_ns) }
-  if had_short_run { return :short_run }
+  cable = "with up to {max_echoes} echoes"
+  if worst_ns > settings.tolerance_ns {
+    fail Trouble { what: "safe while {worst_ns} ns out, {cable}" }
+  }
+
+  if had_short_run { fail Trouble { what: "safe without a true run, {cable}" } }
 
   // A driver that never called its camera safe would have got this far.
   studio.noise = Noise { jitter_ns, echoes_ns: echoes(edit echo_rng, max_echoes) }
   studio.miss_calls(camera, 0)
   studio.cut_to(studio.add_camera())
   studio.run(1500ms)
-  if studio.status(camera) == :locked { none } else { :never_locked }
+  if studio.status(camera) != :locked { fail Trouble { what: "it never locked again, {cable}" } }
 }
 
 fn echoes(edit rng: random.Rng, most: Size) -> List<EchoDelay> {
@@ -99,8 +89,4 @@ fn echoes(edit rng: random.Rng, most: Size) -> List<EchoDelay> {
   }
 
   delays
-}
-
-fn pick<T: Plain + Copy>(edit rng: random.Rng, choices: [T]) -> T {
-  choices[rng.below(choices.size)]
 }

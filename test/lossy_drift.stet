@@ -4,35 +4,23 @@
 import genlock { Format, Settings }
 import random
 import ../simulator { CameraSetup, Noise, Percent, Studio }
+import ./common/seeds { Trouble, check_seeds, pick, pick_format_for_drift, slow_formats }
 
-// An argument can ask for more.
 const default_runs = 30_000
 
 // In the first, a loop that had just restarted had a poor period. In the second, jitter hid the
 // drift in the last pulses before an outage.
 const past_faults: List<Int> = [256_959, 25_587]
 
-// These drift furthest in a frame.
-const slow_formats: List<Format> = [:fps_23_98, :fps_24, :fps_25]
-
 fn main() -> u8 {
-  runs = if Env.args().first() is some(arg) {
-    arg.to_int() else panic("expected a number of runs")
-  } else {
-    default_runs
-  }
-
-  for seed in past_faults + List.filled_by(runs, i => i) {
+  check_seeds(past_faults, default_runs, seed => {
     for kind, trial in [Trial.fastest(seed), Trial.any(seed), Trial.outages(seed)] {
       worst_ns = trial.worst_ns(seed)
       if worst_ns > trial.setup.settings.tolerance_ns {
-        Log.line("seed {seed}, trial {kind}: safe while {worst_ns} ns out")
-        return 1
+        fail Trouble { what: "safe while {worst_ns} ns out, in trial {kind}" }
       }
     }
-  }
-
-  0
+  })
 }
 
 // The crystal is steady for some frames, and then drifts for 350.
@@ -81,7 +69,7 @@ fn Trial.any(seed: Int) -> Trial {
   }
 
   Trial {
-    format: pick(edit rng, if rng.below(4) == 0 { Format.all[..] } else { slow_formats[..] }),
+    format: pick_format_for_drift(edit rng),
     setup: CameraSetup { settings, crystal_ppb: 40_000, latency: pick(edit rng, [20us, 1ms]) },
     jitter_ns: settings.tolerance_ns / pick(edit rng, [5, 5, 10, 25]),
     steady_frames,
@@ -134,8 +122,4 @@ fn Trial.worst_ns(self, seed: Int) -> Int {
   }
 
   worst_ns
-}
-
-fn pick<T: Plain + Copy>(edit rng: random.Rng, choices: [T]) -> T {
-  choices[rng.below(choices.size)]
 }

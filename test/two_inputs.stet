@@ -4,8 +4,8 @@
 import genlock { Format, Limits, Settings }
 import random
 import ../simulator { CameraSetup, EchoDelay, Noise, Reading, Studio }
+import ./common/seeds { Trouble, check_seeds, pick }
 
-// An argument can ask for more.
 const default_runs = 6000
 
 // The first three took a clean main for a dead one. The last coasted past the pulses of a main that
@@ -17,32 +17,17 @@ const past_faults: List<Int> = [3658, 11_412, 14_126, 7617]
 // calls for half a second, and let the backup overrule a clean main. The last is slow to settle.
 const past_faults_of_changes: List<Int> = [178, 11_706, 12_146, 6591, 214_529, 179_268]
 
-type Trouble { what: Text }
-
 fn main() -> u8 {
-  runs = if Env.args().first() is some(arg) {
-    arg.to_int() else panic("expected a number of runs")
-  } else {
-    default_runs
-  }
-
-  for seed in past_faults + past_faults_of_changes + List.filled_by(runs, i => i) {
-    {
-      changeovers_are_unseen(seed)
-      ready_can_stand_in(seed)
-      warming_is_allowed_for(seed)
-      safe_is_in_step(seed)
-      for has_changes in [false, true] { backup_leaves_a_clean_main_alone(seed, has_changes) }
-      nudges_are_unseen(seed)
-      any_change_keeps_the_backup(seed)
-      safe_is_in_step_through_changes(seed)
-    } catch trouble {
-      Log.line("seed {seed}: {trouble.what}")
-      return 1
-    }
-  }
-
-  0
+  check_seeds(past_faults + past_faults_of_changes, default_runs, seed => {
+    changeovers_are_unseen(seed)
+    ready_can_stand_in(seed)
+    warming_is_allowed_for(seed)
+    safe_is_in_step(seed)
+    for has_changes in [false, true] { backup_leaves_a_clean_main_alone(seed, has_changes) }
+    nudges_are_unseen(seed)
+    any_change_keeps_the_backup(seed)
+    safe_is_in_step_through_changes(seed)
+  })
 }
 
 // A studio with any settings, offset and cables, and as much jitter as README.md allows.
@@ -368,8 +353,4 @@ fn Trial.change_and_watch(edit self, edit seen: List<Reading>) {
 
     was_safe = reading.status.is_safe
   }
-}
-
-fn pick<T: Plain + Copy>(edit rng: random.Rng, choices: [T]) -> T {
-  choices[rng.below(choices.size)]
 }

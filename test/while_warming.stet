@@ -4,36 +4,21 @@
 import genlock { Format, Limits, Settings }
 import random
 import ../simulator { CameraSetup, Noise, Percent, Reading, Studio }
+import ./common/seeds { Trouble, check_seeds, pick, pick_format_for_drift, slow_formats }
 
-// An argument can ask for more.
 const default_runs = 2000
 
 // In the first two, jitter hid a drift that had just begun. In the others, it had left the loop's
 // period a little off as pulses were lost.
 const past_faults: List<Int> = [2471, 10_014, 226_965, 368_542]
 
-type Trouble { what: Text }
-
 fn main() -> u8 {
-  runs = if Env.args().first() is some(arg) {
-    arg.to_int() else panic("expected a number of runs")
-  } else {
-    default_runs
-  }
-
-  for seed in past_faults + List.filled_by(runs, i => i) {
-    {
-      changes_to_the_edge_are_honest(seed)
-      round_changes_are_honest(seed)
-      any_changeover_is_unseen(seed)
-      slow_changeovers_are_unseen(seed)
-    } catch trouble {
-      Log.line("seed {seed}: {trouble.what}")
-      return 1
-    }
-  }
-
-  0
+  check_seeds(past_faults, default_runs, seed => {
+    changes_to_the_edge_are_honest(seed)
+    round_changes_are_honest(seed)
+    any_changeover_is_unseen(seed)
+    slow_changeovers_are_unseen(seed)
+  })
 }
 
 // One camera, whose crystal takes a step before each frame of its drift.
@@ -100,7 +85,7 @@ fn changes_to_the_edge_are_honest(seed: Int) {
       lock_frames: pick(edit rng, [1, 5]),
       on_air_pull_ppb: pick(edit rng, [10_000, 10_000, tolerance_ns]),
     },
-    format: pick(edit rng, if rng.below(4) == 0 { Format.all[..] } else { slow_formats[..] }),
+    format: pick_format_for_drift(edit rng),
     latency: pick(edit rng, [20us, 1ms]),
     has_backup: rng.below(4) == 0,
   }
@@ -125,9 +110,6 @@ fn changes_to_the_edge_are_honest(seed: Int) {
     }
   }
 }
-
-// These drift furthest in a frame.
-const slow_formats: List<Format> = [:fps_23_98, :fps_24, :fps_25]
 
 // With the default settings and the most jitter, a change adds to the error that the drift has
 // made.
@@ -170,7 +152,7 @@ fn any_changeover_is_unseen(seed: Int) {
       tolerance_ns,
       limits: Limits { max_trim_ppb: 500_000 },
     },
-    format: pick(edit rng, if rng.below(4) == 0 { Format.all[..] } else { slow_formats[..] }),
+    format: pick_format_for_drift(edit rng),
     latency: pick(edit rng, [20us, 1ms]),
     has_backup: true,
   }
@@ -200,8 +182,4 @@ fn slow_changeovers_are_unseen(seed: Int) {
       trial.stay_locked(100, 300)
     }
   }
-}
-
-fn pick<T: Plain + Copy>(edit rng: random.Rng, choices: [T]) -> T {
-  choices[rng.below(choices.size)]
 }
