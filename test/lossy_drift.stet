@@ -1,10 +1,11 @@
 // Makes the cables of many cameras lose pulses while their crystals drift, and checks that none is
 // safe while it's out of step. The allowance for that is an estimate, so no proof covers this.
 
-import genlock { Format, Settings }
+import genlock { Settings }
 import random
-import ../simulator { CameraSetup, Noise, Percent, Studio }
-import ./common/seeds { Trouble, check_seeds, pick, pick_format_for_drift, slow_formats }
+import ../simulator { CameraSetup, Percent }
+import ./common/seeds { check_seeds, pick, pick_format_for_drift, slow_formats }
+import ./common/trial { Trial }
 
 const default_runs = 30_000
 
@@ -14,43 +15,28 @@ const past_faults: List<Int> = [256_959, 25_587]
 
 fn main() -> u8 {
   check_seeds(past_faults, default_runs, seed => {
-    for kind, trial in [Trial.fastest(seed), Trial.any(seed), Trial.outages(seed)] {
-      worst_ns = trial.worst_ns(seed)
-      if worst_ns > trial.setup.settings.tolerance_ns {
-        fail Trouble { what: "safe while {worst_ns} ns out, in trial {kind}" }
-      }
-    }
+    fastest_drift_is_allowed_for(seed)
+    any_losses_are_allowed_for(seed)
+    restarts_are_allowed_for(seed)
   })
 }
 
-// The crystal is steady for some frames, and then drifts for 350.
-type Trial {
-  format: Format,
-  setup: CameraSetup,
-  jitter_ns: Size,
-  steady_frames: Size,
-  ppb_a_second: Int,
-
-  // These count frames from the start of the drift. Each share of pulses is lost from its frame on.
-  losses: List<(Int, Percent)>,
-  cut: Int? = none,
-}
+const drift_frames = 350
 
 // The fastest drift and the most jitter that README.md allows, and 40% of the pulses lost.
-fn Trial.fastest(seed: Int) -> Trial {
+fn fastest_drift_is_allowed_for(seed: Int) {
   var rng = random.new(seed)
-  Trial {
-    format: pick(edit rng, slow_formats),
-    setup: CameraSetup { settings: Settings { cable_delay_ns: 450 }, crystal_ppb: 40_000 },
-    jitter_ns: 100,
-    steady_frames: 140,
-    ppb_a_second: pick(edit rng, [-500, 500]),
-    losses: [(rng.between(50, 150), 40)],
-  }
+  format = pick(edit rng, slow_formats)
+  setup = CameraSetup { settings: Settings { cable_delay_ns: 450 }, crystal_ppb: 40_000 }
+  var trial = Trial.new(seed, rng, format, setup, jitter_ns: 100, phase: phase_for(seed))
+  trial.studio.run(trial.frames(1) * 140)
+  trial.set_drift(pick(edit trial.rng, [-500, 500]))
+  losses: List<Loss> = [(trial.rng.between(50, 150), 40)]
+  lose_pulses(edit trial, losses)
 }
 
 // Any settings, drift up to that, and spells with any share of the pulses lost.
-fn Trial.any(seed: Int) -> Trial {
+fn any_losses_are_allowed_for(seed: Int) {
   var rng = random.new(~seed)
   settings = Settings {
     cable_delay_ns: pick(edit rng, [450, 450, 1_000_000]),
@@ -61,65 +47,52 @@ fn Trial.any(seed: Int) -> Trial {
 
   // README.md doesn't cover a drift that starts just before an outage.
   steady_frames = pick(edit rng, [0, 140])
-  var losses = List<(Int, Percent)>()
+  var losses = List<Loss>()
   var frame = rng.below(100) + if steady_frames > 0 { 50 } else { 0 }
-  while frame < 350 {
+  while frame < drift_frames {
     losses.push((frame, pick(edit rng, [0, 10, 30, 40, 60, 80, 100])))
     frame += rng.between(1, 120)
   }
 
-  Trial {
-    format: pick_format_for_drift(edit rng),
-    setup: CameraSetup { settings, crystal_ppb: 40_000, latency: pick(edit rng, [20us, 1ms]) },
-    jitter_ns: settings.tolerance_ns / pick(edit rng, [5, 5, 10, 25]),
-    steady_frames,
-    ppb_a_second: settings.tolerance_ns * pick(edit rng, [-10, -7, -3, 5, 10]) / 10,
-    losses,
-    cut: rng.below(700),
-  }
+  format = pick_format_for_drift(edit rng)
+  setup = CameraSetup { settings, crystal_ppb: 40_000, latency: pick(edit rng, [20us, 1ms]) }
+  jitter_ns = settings.tolerance_ns / pick(edit rng, [5, 5, 10, 25])
+  var trial = Trial.new(seed, rng, format, setup, jitter_ns, phase_for(seed))
+  trial.studio.run(trial.frames(1) * steady_frames)
+  trial.set_drift(settings.tolerance_ns * pick(edit trial.rng, [-10, -7, -3, 5, 10]) / 10)
+  cut = trial.rng.below(2 * drift_frames)
+  lose_pulses(edit trial, losses, cut)
 }
 
 // Outages that restart the loop each end in a lossy spell, and the camera is quick to lock.
-fn Trial.outages(seed: Int) -> Trial {
+fn restarts_are_allowed_for(seed: Int) {
   var rng = random.new(seed + (1 << 62))
-  settings = Settings { lock_frames: 1, coast_frames: 1000 }
-  var losses = List<(Int, Percent)>()
-  for frame in rng.between(50, 100)..350 by 80 {
+  var losses = List<Loss>()
+  for frame in rng.between(50, 100)..drift_frames by 80 {
     losses += [(frame, 100), (frame + 40, pick(edit rng, [40, 60, 80]))]
   }
 
-  Trial {
-    format: pick(edit rng, slow_formats),
-    setup: CameraSetup { settings, crystal_ppb: 40_000 },
-    jitter_ns: 100,
-    steady_frames: 0,
-    ppb_a_second: pick(edit rng, [-250, -150, 150, 250]),
-    losses,
-  }
+  format = pick(edit rng, slow_formats)
+  settings = Settings { lock_frames: 1, coast_frames: 1000 }
+  setup = CameraSetup { settings, crystal_ppb: 40_000 }
+  var trial = Trial.new(seed, rng, format, setup, jitter_ns: 100, phase: phase_for(seed))
+  trial.set_drift(pick(edit trial.rng, [-250, -150, 150, 250]))
+  lose_pulses(edit trial, losses)
 }
 
-// The furthest out that the camera was while it was safe.
-fn Trial.worst_ns(self, seed: Int) -> Int {
-  frame = 1s * @format.seconds / @format.frames
-  var studio = Studio.new(@format, seed)
-  studio.noise = Noise { jitter_ns: @jitter_ns }
-  studio.run(1us * (seed * 7919 % 42_000))
-  camera = studio.add_camera(@setup)
-  studio.run(frame * @steady_frames)
+fn phase_for(seed: Int) -> Duration { 1us * (seed * 7919 % 42_000) }
 
-  var worst_ns = 0
-  for i in 0..350 {
-    for (from, percent) in @losses {
-      if i == from { studio.noise.lost_percent = percent }
+// From this frame of the drift on, this share of the pulses is lost.
+type Loss = (Int, Percent)
+
+// Runs the drift. The camera is cut to at frame `cut`, if it gets that far.
+fn lose_pulses(edit trial: Trial, losses: [Loss], cut: Int? = none) {
+  for frame in 0..drift_frames {
+    for (from, percent) in losses {
+      if frame == from { trial.studio.noise.lost_percent = percent }
     }
 
-    if i == @cut { studio.cut_to(camera) }
-    drift_ppb = @ppb_a_second * i * @format.seconds / @format.frames
-    studio.set_crystal(camera, @setup.crystal_ppb + drift_ppb)
-    studio.watch(frame, reading => {
-      if reading.status.is_safe { worst_ns = max(worst_ns, reading.error_ns.abs()) }
-    })
+    if frame == cut { trial.studio.cut_to(0) }
+    trial.drift_honestly(1)
   }
-
-  worst_ns
 }

@@ -3,8 +3,9 @@
 
 import genlock { Format, Limits, Settings }
 import random
-import ../simulator { CameraSetup, Noise, Percent, Reading, Studio }
+import ../simulator { CameraSetup, Percent, Reading }
 import ./common/seeds { Trouble, check_seeds, pick, pick_format_for_drift, slow_formats }
+import ./common/trial { Trial }
 
 const default_runs = 2000
 
@@ -21,57 +22,15 @@ fn main() -> u8 {
   })
 }
 
-// One camera, whose crystal takes a step before each frame of its drift.
-type Trial { studio: Studio, setup: CameraSetup, ppb_a_second: Int, frame: Int = 0 }
-
-fn Trial.new(
-  seed: Int,
-  setup: CameraSetup,
-  jitter_ns: Size,
-  offset_ns: Int,
-  ppb_a_second: Int,
-) -> Trial {
-  var studio = Studio.new(setup.format, seed)
-  (studio.noise, studio.backup_noise) = (Noise { jitter_ns }, Noise { jitter_ns })
-  if setup.has_backup { studio.start_backup(setup.format, offset_ns) }
-  studio.run(7ms)
-  _ = studio.add_camera(setup)
-  Trial { studio, setup, ppb_a_second }
-}
-
-fn Trial.frames(self, count: Int) -> Duration {
-  1s * count * @setup.format.seconds / @setup.format.frames
-}
-
-fn Trial.crystal_ppb(self) -> Int {
-  @setup.crystal_ppb + @ppb_a_second * @frame * @setup.format.seconds / @setup.format.frames
-}
-
-fn Trial.turn_round(edit self) {
-  (@setup.crystal_ppb, @ppb_a_second, @frame) = (@crystal_ppb(), -@ppb_a_second, 0)
-}
-
-fn Trial.drift(edit self, count: Int) -> List<Reading> {
-  var all = List<Reading>()
-  for _ in 0..count {
-    @studio.set_crystal(0, @crystal_ppb())
-    @studio.watch(@frames(1), reading => all.push(reading))
-    @frame += 1
-  }
-
-  all
-}
-
 // On a copy, raises the delay by this much during the frame that gave `last`.
-fn Trial.try_change(self, last: Reading, by_ns: Int) {
-  var fork = copy self
-  fork.studio.set_cable_delay(0, @setup.settings.cable_delay_ns + by_ns)
-  at_once = Reading { ..last, status: fork.studio.status(0) }
-  for reading in [at_once] + fork.drift(20) {
-    if reading.status.is_safe and (reading.error_ns + by_ns).abs() > @setup.settings.tolerance_ns {
-      fail Trouble { what: "safe while {reading.error_ns + by_ns} ns out by its new delay" }
-    }
+fn try_change(trial: Trial, last: Reading, by_ns: Int) {
+  var fork = copy trial
+  fork.studio.set_cable_delay(0, trial.delay_ns() + by_ns)
+  if fork.studio.status(0).is_safe and not fork.is_within(last) {
+    fail Trouble { what: "it stayed safe through too big a change" }
   }
+
+  fork.drift_honestly(20)
 }
 
 // At any moment of any drift, a change puts the camera just beyond its tolerance, or just within.
@@ -92,21 +51,24 @@ fn changes_to_the_edge_are_honest(seed: Int) {
 
   jitter_ns = tolerance_ns / pick(edit rng, [5, 5, 5, 10])
   ppb_a_second = tolerance_ns * pick(edit rng, [-10, -10, -7, -3, -1, 2, 5, 10, 10]) / 10
-  var trial = Trial.new(seed, setup, jitter_ns, rng.below(40_000_000), ppb_a_second)
-  trial.studio.run(trial.frames(pick(edit rng, [0, 200])))
+  offset_ns = rng.below(40_000_000)
+  var trial = Trial.new(seed, rng, setup.format, setup, jitter_ns, backup_offset_ns: offset_ns)
+  trial.set_drift(ppb_a_second)
+  trial.studio.run(trial.frames(pick(edit trial.rng, [0, 200])))
   for _ in 0..25 {
-    last = trial.drift(rng.between(1, 15)).last() else continue
+    last = trial.drift_readings(trial.rng.between(1, 15)).last() else continue
     if not last.status.is_safe { continue }
-    if rng.below(25) == 0 { trial.studio.cut_to(0) }
+    if trial.rng.below(25) == 0 { trial.studio.cut_to(0) }
 
     // README.md doesn't cover a drift that starts just before an outage.
-    if rng.below(25) == 0 and trial.frame >= 50 {
-      trial.studio.noise.lost_percent = pick(edit rng, [0, 30, 100])
+    if trial.rng.below(25) == 0 and trial.drift.taken >= 50 {
+      trial.studio.noise.lost_percent = pick(edit trial.rng, [0, 30, 100])
     }
 
     for sign in [-1, 1] {
-      out_ns = tolerance_ns + pick(edit rng, [1, 1, -rng.below(tolerance_ns / 20)])
-      trial.try_change(last, sign * out_ns - last.error_ns)
+      inside_ns = trial.rng.below(tolerance_ns / 20)
+      out_ns = tolerance_ns + pick(edit trial.rng, [1, 1, -inside_ns])
+      try_change(trial, last, sign * out_ns - last.error_ns)
     }
   }
 }
@@ -122,19 +84,20 @@ fn round_changes_are_honest(seed: Int) {
         format,
       }
 
-      var trial = Trial.new(seed, setup, 100, 0, ppb_a_second)
+      var trial = Trial.new(seed, random.new(seed), format, setup, jitter_ns: 100)
+      trial.set_drift(ppb_a_second)
       trial.studio.run(trial.frames(200))
-      last = trial.drift(150)[149]
-      for by_ns in [200, 250, 300, 350] { trial.try_change(last, -ppb_a_second.sign() * by_ns) }
+      last = trial.drift_readings(150)[149]
+      for by_ns in [200, 250, 300, 350] { try_change(trial, last, -ppb_a_second.sign() * by_ns) }
     }
   }
 }
 
 // The camera's backup has every pulse, and the main loses this share of its own.
-fn Trial.stay_locked(edit self, lost_percent: Percent, count: Int) {
-  @studio.noise.lost_percent = lost_percent
-  for reading in @drift(count) {
-    if reading.status != :locked or reading.error_ns.abs() > @setup.settings.tolerance_ns {
+fn stay_locked(edit trial: Trial, lost_percent: Percent, count: Int) {
+  trial.studio.noise.lost_percent = lost_percent
+  for reading in trial.drift_readings(count) {
+    if reading.status != :locked or not trial.is_within(reading) {
       fail Trouble { what: "a changeover was seen: {reading.status}, {reading.error_ns} ns out" }
     }
   }
@@ -158,12 +121,22 @@ fn any_changeover_is_unseen(seed: Int) {
   }
 
   ppb_a_second = tolerance_ns * pick(edit rng, [-1, 1])
-  var trial = Trial.new(seed, setup, tolerance_ns / 10, rng.below(42_000_000), ppb_a_second)
-  if rng.below(2) == 0 { trial.studio.run(trial.frames(140)) } else { _ = trial.drift(140) }
+  offset_ns = rng.below(42_000_000)
+  var trial =
+    Trial.new(seed, rng, setup.format, setup, tolerance_ns / 10, backup_offset_ns: offset_ns)
+  trial.set_drift(ppb_a_second)
+  if trial.rng.below(2) == 0 {
+    trial.studio.run(trial.frames(140))
+  } else {
+    _ = trial.drift_readings(140)
+  }
+
   for _ in 0..8 {
-    if rng.below(8) == 0 { trial.studio.cut_to(0) }
-    if rng.below(8) == 0 { trial.turn_round() }
-    trial.stay_locked(pick(edit rng, [0, 40, 100, 100]), rng.below(100))
+    if trial.rng.below(8) == 0 { trial.studio.cut_to(0) }
+    if trial.rng.below(8) == 0 { trial.set_drift(-trial.drift.ppb_a_second) }
+    lost_percent = pick(edit trial.rng, [0, 40, 100, 100])
+    count = trial.rng.below(100)
+    stay_locked(edit trial, lost_percent, count)
   }
 }
 
@@ -173,13 +146,14 @@ fn slow_changeovers_are_unseen(seed: Int) {
     for ppb_a_second in [-500, 500] {
       settings = Settings { cable_delay_ns: 450, backup_cable_delay_ns: 1200 }
       setup = CameraSetup { settings, crystal_ppb: 40_000, format, has_backup: true }
-      var trial = Trial.new(seed, setup, 50, 1_000_000, ppb_a_second)
+      var trial = Trial.new(seed, random.new(seed), format, setup, 50, backup_offset_ns: 1_000_000)
+      trial.set_drift(ppb_a_second)
       trial.studio.run(trial.frames(200))
-      trial.stay_locked(0, 150)
+      stay_locked(edit trial, 0, 150)
       var live = copy trial
       live.studio.cut_to(0)
-      live.stay_locked(100, 300)
-      trial.stay_locked(100, 300)
+      stay_locked(edit live, 100, 300)
+      stay_locked(edit trial, 100, 300)
     }
   }
 }
