@@ -194,15 +194,15 @@ The tests run the driver against the simulator, which knows the true time, and s
 - that a safe camera truly is within tolerance, and that the run before its lock truly was, from timestamps to picture. test/in_step.stet puts 40,000 cameras through repeated outages, lost pulses, cuts, missed calls and calls up to 1 ms late, with jitter up to a fifth of the tolerance and cables up to 200 km. It does so again with echoes that come and go.
 - the same through stray pulses, including a lone one that poses as a frame's own pulse while the camera is locking, and that one just before a real pulse doesn't cost a settled camera its lock
 - that on a cable that rings it locks as soon, coasts, and follows moves and changes of format, mostly by comparing it with a twin on a clean cable
-- the same through an outage while the crystal warms or cools steadily, by as many ppb a second as the tolerance has nanoseconds, which is 0.5 ppm a second by default. That rests on an estimate, and test/warming.stet tries it on 10,000 cameras.
-- the same at that drift on a cable that's losing pulses. test/lossy_drift.stet tries 30,000 cameras at 25 or slower with 40% lost and the most jitter, and twice as many with other settings and losses.
+- the same through an outage while the crystal warms or cools steadily, by as many ppb a second as the tolerance has nanoseconds, which is 0.5 ppm a second by default. That rests on an estimate, and test/drift_outage.stet tries it on 10,000 cameras.
+- the same at that drift on a cable that's losing pulses. test/drift_lost_pulses.stet tries 30,000 cameras at 25 or slower with 40% lost and the most jitter, and twice as many with other settings and losses.
 - that an echo isn't believed when missed calls have left the queue too full for its pulse
 - that a backup becomes ready, at the right offset, and is measured afresh or called mismatched when it should be
 - that a backup that reads `ready` can stand in after any change of format, or a move of either generator
 - that a changeover is unseen, that a safe camera is in step while both inputs lose pulses and stop, and that a camera with a clean main does just what its twin with one input does. test/two_inputs.stet tries each of those, and a drifting crystal, on 6000 cameras with any offset, cables and format.
-- that a changeover is unseen at the fastest drift too, with jitter of a tenth of the tolerance. test/while_warming.stet tries that on 2000 cameras with any offset and format, and on more at 25 or slower.
+- that a changeover is unseen at the fastest drift too, with jitter of a tenth of the tolerance. test/drift_delay_and_changeover.stet tries that on 2000 cameras with any offset and format, and on more at 25 or slower.
 - that a nudge of the delay is unseen with a steady crystal, that a backup stays ready or in use through the frames after a change of any size, and that the camera ends up where a twin that was started with that delay is. test/two_inputs.stet puts its cameras through changes at any moment, and checks that a safe one is in step by the new delay.
-- that a safe camera is in step by a new delay while its crystal warms or cools, at up to that drift. test/while_warming.stet aims changes just beyond the tolerance, at any moment of a drift.
+- that a safe camera is in step by a new delay while its crystal warms or cools, at up to that drift. test/drift_delay_and_changeover.stet aims changes just beyond the tolerance, at any moment of a drift.
 - that a halfway pulse holds up a lock for 16 frames. test/half_rate.stet counts the cameras that lost pulses still make safe at half the studio's rate.
 - that fractional rates don't drift
 - jumps of the reference, changes of format and a counter that wraps

@@ -1,5 +1,5 @@
 // Estimates how fast the camera's crystal is drifting, from how far the pulses have been from the
-// loop's prediction. No proof covers the estimates, so the scripts in test/ check them.
+// loop's prediction. No proof covers the estimates, so the scripts test/drift_* check them.
 //
 // If each frame is d longer than the last, the loop trails the pulses by a lag of about
 // d * heard * heard / 32. And n frames after its period was right, it's d * n * n / 2 out.

@@ -1,5 +1,7 @@
-// Changes things for many cameras whose crystals are warming or cooling. The proofs take a crystal
-// to be steady, and the allowance for one that isn't is an estimate.
+// Changes the delay of many cameras whose crystals are warming or cooling, and checks that none is
+// safe while it's out by the new one. Others lose their main, and have to stay locked on the
+// backup. The proofs take a crystal to be steady, and the allowance for one that isn't is an
+// estimate.
 
 import genlock { Format, Limits, Settings }
 import random
