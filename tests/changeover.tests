@@ -1,21 +1,22 @@
 // A ready backup stands in for the main.
 
-import genlock { Format, Limits, Settings }
+import genlock { BackupState, Format, Limits, Settings }
 import ../simulator { CameraSetup, Noise, Reading, Studio }
-import ./helpers { drifting, frames, is_in_step, readings }
-import ./two_inputs { clean, dead, generators, is_locked, is_ready_at, next, ready, setup }
-
-fn is_on_the_beat(reading: Reading) -> Bool {
-  reading.status == :locked and reading.error_ns.abs() <= 100 and reading.extra_lines == 0
+import ./helpers {
+  clean, dead, drifting, frames, generators, is_honest, is_in_step, is_locked, is_ready_at, next,
+  readings, ready, with_backup,
 }
 
-fn is_honest(reading: Reading) -> Bool { is_in_step(reading) or not reading.status.is_safe }
+// Whether a frame shows no sign of a changeover.
+fn is_unseen(reading: Reading) -> Bool {
+  reading.status == :locked and reading.error_ns.abs() <= 100 and reading.extra_lines == 0
+}
 
 // Its backup has been in use for 200 frames.
 fn in_use(seed: Int, offset_ns: Int = 1_000_000) -> Studio {
   var studio = ready(seed, offset_ns)
   studio.noise = dead()
-  expect next(edit studio, 205).all(is_on_the_beat) and studio.backup_state(0) == :in_use
+  expect next(edit studio, 205).all(is_unseen) and studio.backup_state(0) == :in_use
   studio
 }
 
@@ -25,16 +26,16 @@ test "the main stops for an hour and returns, and a live camera never shows it" 
   studio.cut_to(0)
   studio.noise = Noise { lost_percent: 100, stray_percent }
   away = readings(edit studio, 1h)
-  expect away.all(is_on_the_beat) and away[4..].all(reading => reading.backup == :in_use)
+  expect away.all(is_unseen) and away[4..].all(reading => reading.backup == :in_use)
 
   studio.noise = clean()
   back = next(edit studio, 100)
-  expect back.all(is_on_the_beat) and back[5..].all(reading => reading.backup == :ready)
+  expect back.all(is_unseen) and back[5..].all(reading => reading.backup == :ready)
 }
 
 test "one camera's main is pulled, and then every cable goes bad" {
   var studio = generators(each(0..10))
-  for _ in 0..2 { _ = studio.add_camera(setup) }
+  for _ in 0..2 { _ = studio.add_camera(with_backup) }
   studio.run(23ms + frames(:fps_25, 200))
   studio.set_noise(0, :main, dead())
   pulled = next(edit studio, 3000)
@@ -81,7 +82,7 @@ test "a backup in use is coasted through for 10 frames" (seed: u16) {
     .all(reading => is_in_step(reading) and reading.status == :coasting)
   studio.backup_noise = clean()
   back = next(edit studio, 100)
-  expect is_in_step(back[0]) and back[1..].all(is_on_the_beat)
+  expect is_in_step(back[0]) and back[1..].all(is_unseen)
 }
 
 test "a backup in use that stops for 10 s is locked to again, on the main's beat" (seed: u16) {
@@ -137,7 +138,7 @@ test "a crystal that warms by 60 ppm doesn't spoil a long offset" {
   studio.cut_to(0)
   for tenth in 0..6000 {
     studio.set_crystal(0, 40_000 - 10 * tenth)
-    expect readings(edit studio, 100ms).all(is_on_the_beat)
+    expect readings(edit studio, 100ms).all(is_unseen)
   }
 }
 
@@ -158,7 +159,7 @@ test "a stray beside the beat, at any moment of a changeover, doesn't cost the l
   studio.send_stray_before_pulse(0)
   studio.move_reference(by_ns)
   seen += next(edit studio, 50)
-  expect seen.all(is_on_the_beat) and studio.backup_state(0) == :in_use
+  expect seen.all(is_unseen) and studio.backup_state(0) == :in_use
 }
 
 test "strays beside the beat of a dead main never add up to a move" {
@@ -166,8 +167,7 @@ test "strays beside the beat of a dead main never add up to a move" {
   lead_ns = each(200, 450, 1000)
   for _ in 0..50 {
     studio.send_stray_before_pulse(lead_ns)
-    expect next(edit studio, 2)
-      .all(reading => is_on_the_beat(reading) and reading.backup == :in_use)
+    expect next(edit studio, 2).all(reading => is_unseen(reading) and reading.backup == :in_use)
   }
 
   expect readings(edit studio, 40ms)[0].backup_offset_ns is some(found)
@@ -177,7 +177,7 @@ test "strays beside the beat of a dead main never add up to a move" {
 test "a stray that hides the main's pulse among its echoes doesn't make a lost frame" (seed: u16) {
   var studio = ready(seed)
   studio.send_stray_before_pulse(each(390, 1000, 10_000, 19_000))
-  expect next(edit studio, 20).all(reading => is_on_the_beat(reading) and reading.backup == :ready)
+  expect next(edit studio, 20).all(reading => is_unseen(reading) and reading.backup == :ready)
 }
 
 test "the backup hides a small move of the main for no more than four frames" (
@@ -213,7 +213,7 @@ test "a changeover is unseen at the ends of the settings' ranges" {
 
   studio.run(6s)
   studio.cut_to(0)
-  for (lost_percent, state) in [(100, genlock.BackupState.in_use), (0, :ready)] {
+  for (lost_percent, state) in [(100, BackupState.in_use), (0, :ready)] {
     studio.noise.lost_percent = lost_percent
     for reading in readings(edit studio, 2s) {
       expect reading.status == :locked and reading.error_ns.abs() <= max(jitter_ns, 5)
@@ -225,7 +225,7 @@ test "a changeover is unseen at the ends of the settings' ranges" {
 
 test "a backup that's 17 ms late still stands in after both generators change from 25 to 60" {
   var studio = generators(0, 17_000_000)
-  _ = studio.add_camera(setup)
+  _ = studio.add_camera(with_backup)
   studio.run(8s)
   studio.switch_reference(:fps_60, after: 0s)
   studio.start_backup(:fps_60, 17_000_000)
@@ -246,7 +246,7 @@ test "after any change of format, a backup can stand in from the first frame tha
   (from, to) = (each(Format.all), each(Format.all))
   offset_ns = each(17_000_000, -17_000_000, 500_000_000 * from.seconds / from.frames)
   var studio = generators(0, offset_ns, from)
-  _ = studio.add_camera(CameraSetup { ..setup, format: from })
+  _ = studio.add_camera(CameraSetup { ..with_backup, format: from })
   studio.run(frames(from, 120) + frames(from, each(0..3)) / 3)
   studio.switch_reference(to, after: 0s)
   studio.start_backup(to, offset_ns)
@@ -268,7 +268,7 @@ test "a changeover doesn't cost a warming or cooling camera its lock" {
   (format, ppb_a_second) = (each(Format.fps_23_98, :fps_24, :fps_25), each(500, -500))
   var studio = generators(0, 1_000_000, format)
   (studio.noise.jitter_ns, studio.backup_noise.jitter_ns) = (50, 50)
-  _ = studio.add_camera(CameraSetup { ..setup, format })
+  _ = studio.add_camera(CameraSetup { ..with_backup, format })
   studio.run(frames(format, 200))
   if each(true, false) { studio.cut_to(0) }
   _ = drifting(edit studio, format, ppb_a_second, 0, 150)
@@ -280,7 +280,7 @@ test "a changeover doesn't cost a warming or cooling camera its lock" {
 test "a stray that hides the pulse of a backup in use among its echoes costs one frame of coasting" {
   var studio = generators(0)
   studio.backup_noise.echoes_ns = [900]
-  _ = studio.add_camera(setup)
+  _ = studio.add_camera(with_backup)
   studio.run(8s)
   studio.noise.lost_percent = 100
   studio.run(8s)

@@ -1,7 +1,7 @@
 // What the tests that close the loop have in common.
 
-import genlock { Format, Settings }
-import ../simulator { CameraSetup, Reading, Studio }
+import genlock { CableDelay, Format, Settings }
+import ../simulator { CameraSetup, Noise, Reading, Studio }
 
 pub fn readings(edit studio: Studio, duration: Duration) -> List<Reading> {
   var all = List<Reading>()
@@ -13,16 +13,59 @@ pub fn frames(format: Format, count: Int) -> Duration {
   1s * count * format.seconds / format.frames
 }
 
+// The readings for this many frames at 25.
+pub fn next(edit studio: Studio, count: Int) -> List<Reading> {
+  readings(edit studio, frames(:fps_25, count))
+}
+
 pub fn is_in_step(reading: Reading) -> Bool {
   reading.status.is_safe and reading.error_ns.abs() <= 500
 }
 
+pub fn is_locked(reading: Reading) -> Bool { reading.status == :locked and is_in_step(reading) }
+
+// Whether the camera is in step, or else doesn't say that it's safe.
+pub fn is_honest(reading: Reading) -> Bool { is_in_step(reading) or not reading.status.is_safe }
+
+pub fn first_lock(seen: [Reading]) -> Int {
+  seen.find_where(reading => reading.status.is_safe) else panic("it never locked")
+}
+
+pub fn clean() -> Noise { Noise { jitter_ns: 20 } }
+
+pub fn dead() -> Noise { Noise { lost_percent: 100 } }
+
+// The usual camera, with and without a second input.
+pub const one_input = CameraSetup {
+  settings: Settings { cable_delay_ns: 450, backup_cable_delay_ns: 1200 },
+  crystal_ppb: 40_000,
+}
+
+pub const with_backup = CameraSetup { ..one_input, has_backup: true }
+
+// A studio whose camera has just been switched on, `phase` after a pulse. Unless `setup` says
+// otherwise, it's the usual camera with one input, and is already in the studio's format.
+pub fn switched_on(
+  format: Format,
+  seed: Int = 0,
+  noise: Noise = clean(),
+  setup: CameraSetup? = none,
+  phase: Duration = 7ms,
+) -> Studio {
+  var studio = Studio.new(format, seed)
+  studio.noise = noise
+  studio.run(phase)
+  _ = studio.add_camera(setup else CameraSetup { ..one_input, format })
+  studio
+}
+
+// Any way for a camera to be switched on.
 pub data Start {
   reference: Format,
   format: Format,
   phase_us: u16,
   crystal_ppb: Int where -80_000 <= it <= 80_000,
-  cable_delay_ns: genlock.CableDelay,
+  cable_delay_ns: CableDelay,
   counter: u64,
   latency_us: Int where 0 <= it <= 1000,
 }
@@ -37,12 +80,12 @@ pub fn Start.setup(self) -> CameraSetup {
   }
 }
 
-pub fn Start.studio(self) -> Studio {
-  var studio = Studio.new(@reference)
-  studio.run(1us * Int(@phase_us))
-  _ = studio.add_camera(@setup())
-  studio
+pub fn Start.studio(self, noise: Noise = Noise {}, seed: Int = 0) -> Studio {
+  switched_on(@reference, seed, noise, @setup(), 1us * Int(@phase_us))
 }
+
+// As much as README.md allows with the default tolerance.
+pub type Jitter = Int where 0 <= it <= 100
 
 // Runs these frames of a drift, in which camera 0's crystal gains this much a second from 40 ppm.
 pub fn drifting(
@@ -59,4 +102,28 @@ pub fn drifting(
   }
 
   all
+}
+
+// Both generators are running, and there's no camera yet.
+pub fn generators(seed: Int, offset_ns: Int = 1_000_000, format: Format = :fps_25) -> Studio {
+  var studio = Studio.new(format, seed)
+  (studio.noise, studio.backup_noise) = (clean(), clean())
+  studio.start_backup(format, offset_ns)
+  studio.run(7ms)
+  studio
+}
+
+// One camera at 25 whose backup is ready. The main's next pulse is due in 10 ms.
+pub fn ready(seed: Int, offset_ns: Int = 1_000_000) -> Studio {
+  var studio = generators(seed, offset_ns)
+  _ = studio.add_camera(with_backup)
+  studio.run(23ms + frames(:fps_25, 200))
+  expect studio.status(0) == :locked and studio.backup_state(0) == :ready
+  studio
+}
+
+pub fn is_ready_at(reading: Reading, offset_ns: Int) -> Bool {
+  reading.backup == :ready
+    and reading.backup_offset_ns is some(found)
+    and (found - offset_ns).abs() <= 50
 }

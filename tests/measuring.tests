@@ -1,11 +1,16 @@
 // A backup is measured while the main runs.
 
 import genlock { Format, Settings }
-import ../simulator { CameraSetup, Input, Noise, Studio }
-import ./helpers { frames, is_in_step, readings }
-import ./two_inputs { behavior, dead, first_lock, generators, is_ready_at, next, ready, setup }
+import ../simulator { CameraSetup, Input, Noise, Reading }
+import ./helpers {
+  dead, first_lock, frames, generators, is_honest, is_ready_at, next, one_input, readings, ready,
+  with_backup,
+}
 
-const one_input = CameraSetup { ..setup, has_backup: false }
+// What the camera did, without what it said of its backup.
+fn behavior(seen: [Reading]) -> List<Reading> {
+  seen.map(reading => Reading { ..reading, backup: :absent, backup_offset_ns: none })
+}
 
 test "from power on it locks as a twin with one input does, and is ready 100 frames later" (
   seed: u16,
@@ -13,7 +18,7 @@ test "from power on it locks as a twin with one input does, and is ready 100 fra
   (format, offset_ns) =
     each((Format.fps_25, 1_000_000), (:fps_25, 0), (:fps_25, -7_000_000), (:fps_59_94, 8_000_000))
   var studio = generators(seed, offset_ns, format), twin = copy studio
-  _ = studio.add_camera(setup)
+  _ = studio.add_camera(with_backup)
   _ = twin.add_camera(one_input)
   seen = readings(edit studio, frames(format, 150))
   expect behavior(seen) == readings(edit twin, frames(format, 150))
@@ -38,7 +43,7 @@ test "a backup in another format, or that drifts, is mismatched and never stands
 
   var studio = generators(25_527 + each(0..20))
   studio.start_backup(format, 1_000_000, fast_ppb)
-  _ = studio.add_camera(setup)
+  _ = studio.add_camera(with_backup)
   seen = next(edit studio, 600)
   expect seen.all(reading => reading.backup != :ready and reading.backup_offset_ns is none)
   expect seen[first_lock(seen) + 110..].all(reading => reading.backup == :mismatched)
@@ -52,7 +57,7 @@ test "a backup in another format, or that drifts, is mismatched and never stands
 test "a camera that's switched on with only the backup running has no reference" {
   var studio = generators(0)
   studio.noise = dead()
-  _ = studio.add_camera(setup)
+  _ = studio.add_camera(with_backup)
   expect next(edit studio, 500)
     .all(reading => reading.status == :no_reference and reading.detected_format is none)
 }
@@ -61,7 +66,7 @@ test "a backup that moves is measured afresh, and neither that nor a flood touch
   seed: u16,
 ) {
   var studio = generators(seed), twin = copy studio
-  _ = studio.add_camera(setup)
+  _ = studio.add_camera(with_backup)
   _ = twin.add_camera(one_input)
   var seen = next(edit studio, 200)
   studio.move_backup(5000)
@@ -99,7 +104,7 @@ test "either input that moves by more than the tolerance is measured afresh" (
 
 test "lost pulses, echoes and strays neither restart the count nor spoil the offset" (seed: u16) {
   var studio = generators(seed)
-  _ = studio.add_camera(setup)
+  _ = studio.add_camera(with_backup)
   studio.run(3s)
   noise = Noise { jitter_ns: 20, lost_percent: 30, stray_percent: 10, echoes_ns: [300, 900] }
   (studio.noise, studio.backup_noise) = (noise, noise)
@@ -112,13 +117,13 @@ test "lost pulses, echoes and strays neither restart the count nor spoil the off
   )
 
   // A stray in place of a lost pulse may end the lock, as NOTES.md says.
-  expect seen.all(reading => is_in_step(reading) or not reading.status.is_safe)
+  expect seen.all(is_honest)
 }
 
 test "a stray beside a pulse, or in its place, doesn't spoil the backup's offset" (seed: u16) {
   (lead_ns, lost_percent) = (each(150, 390, 1000, 2400, 10_000), each(0, 100))
   var studio = generators(seed)
-  _ = studio.add_camera(setup)
+  _ = studio.add_camera(with_backup)
   studio.run(23ms + frames(:fps_25, 60))
   studio.send_stray_before_pulse(lead_ns, :backup)
   studio.backup_noise.lost_percent = lost_percent
@@ -136,7 +141,7 @@ test "a jump of the camera's own crystal isn't taken for a main that has died" (
   seed: u16,
 ) {
   var studio = generators(seed, each(-19_000_000, 19_000_000)), twin = copy studio
-  _ = studio.add_camera(setup)
+  _ = studio.add_camera(with_backup)
   _ = twin.add_camera(one_input)
   studio.run(5s + 1ms * phase_ms)
   twin.run(5s + 1ms * phase_ms)
@@ -149,8 +154,8 @@ test "a stray in place of a pulse doesn't restart the count, even if it throws t
   (input, lead_ns) = (each(Input.main, :backup), each(150, 1000, 2000))
   var studio = generators(each(0..5), each(1_000_000, -7_000_000))
   _ = studio.add_camera(CameraSetup {
-    ..setup,
-    settings: Settings { ..setup.settings, tolerance_ns: 100 },
+    ..with_backup,
+    settings: Settings { ..with_backup.settings, tolerance_ns: 100 },
   })
 
   before = each(50, 80, 130)
@@ -167,7 +172,7 @@ type SmallMove = Int where 501 <= it <= 3500
 test "a move while it's being measured restarts the count" (by_ns: SmallMove, seed: u16) {
   input = each(Input.main, :backup)
   var studio = generators(seed)
-  _ = studio.add_camera(setup)
+  _ = studio.add_camera(with_backup)
   studio.run(23ms + frames(:fps_25, 100))
   if input is :main { studio.move_reference(by_ns) } else { studio.move_backup(by_ns) }
   seen = next(edit studio, 140)
@@ -178,7 +183,7 @@ test "a move while it's being measured restarts the count" (by_ns: SmallMove, se
 test "a halfway stray holds up a lock if it's on the main, but not if it's on the backup" {
   (input, at, frames_locking) = each((Input.backup, 214ms, 8), (Input.main, 213ms, 16))
   var studio = generators(0), twin = copy studio
-  _ = studio.add_camera(setup)
+  _ = studio.add_camera(with_backup)
   _ = twin.add_camera(one_input)
   studio.run(at)
   twin.run(at)

@@ -1,34 +1,22 @@
 // A cable with no terminator rings, so each pulse is followed by echoes.
 
 import genlock { Format, Limits, Settings }
-import ../simulator { CameraSetup, EchoDelay, Noise, Reading, Studio }
-import ./helpers { Start, frames, is_in_step, readings }
-
-// A camera at 25, on a 450 ns cable, that's switched on this long after a pulse.
-fn switched_on(echoes_ns: [EchoDelay], seed: Int, phase: Duration = 7ms) -> Studio {
-  var studio = Studio.new(:fps_25, seed)
-  studio.noise = Noise { jitter_ns: 20, echoes_ns }
-  studio.run(phase)
-  _ = studio.add_camera(CameraSetup {
-    settings: Settings { cable_delay_ns: 450 },
-    crystal_ppb: 40_000,
-  })
-
-  studio
+import ../simulator { CameraSetup, EchoDelay, Noise, Studio }
+import ./helpers {
+  Jitter, Start, clean, frames, is_honest, is_in_step, is_locked, readings, switched_on,
 }
 
-// It has been locked for 200 frames, and its next pulse is due in 20 ms.
+// The usual camera at 25 has been locked for 200 frames, and its next pulse is due in 20 ms.
 fn long_locked(echoes_ns: [EchoDelay], seed: Int) -> Studio {
-  var studio = switched_on([], seed)
+  var studio = switched_on(:fps_25, seed)
   studio.run(13ms + frames(:fps_25, 20))
   studio.noise.echoes_ns = echoes_ns
   expect readings(edit studio, frames(:fps_25, 200)).all(is_locked)
   studio
 }
 
-fn is_locked(reading: Reading) -> Bool { reading.status == :locked and is_in_step(reading) }
-
-fn has_settled(edit studio: Studio) -> Bool {
+// Whether it has found the real pulse after 4 s more, and then stays there.
+fn ends_on_the_real_pulse(edit studio: Studio) -> Bool {
   studio.run(4s)
   readings(edit studio, 4s).all(reading => is_locked(reading) and reading.error_ns.abs() <= 50)
 }
@@ -40,10 +28,10 @@ test "with echoes from power on, it locks within 12 frames of the fourth real pu
   seed: u16,
 ) {
   echoes_ns = each<List<EchoDelay>>([900], [300, 600, 900], [19_000])
-  var studio = switched_on(echoes_ns, seed, 1us * phase_us)
+  var studio = switched_on(:fps_25, seed, Noise { ..clean(), echoes_ns }, phase: 1us * phase_us)
   studio.run(frames(:fps_25, 4 + 12) - 1us * phase_us + 1ms)
   expect studio.status(0) == :locked
-  expect has_settled(edit studio)
+  expect ends_on_the_real_pulse(edit studio)
 }
 
 test "an echo that comes and goes leaves every frame locked" (seed: u16) {
@@ -67,9 +55,9 @@ test "a reference that moves is followed, though its echo lands on the old beat"
   var studio = long_locked([900], seed)
   studio.move_reference(-900)
   seen = readings(edit studio, frames(:fps_25, 20))
-  expect seen.count(reading => reading.status.is_safe and not is_in_step(reading)) <= 4
+  expect seen.count(reading => not is_honest(reading)) <= 4
   expect seen.last() is some(last) and is_locked(last)
-  expect has_settled(edit studio)
+  expect ends_on_the_real_pulse(edit studio)
 }
 
 test "a live camera glides after that move" (seed: u16) {
@@ -102,14 +90,9 @@ fn Ringing.echoes_ns(self) -> List<EchoDelay> {
   @delays.map(delay => EchoDelay(if @is_tight { 100 + (delay - 100) / 10 } else { delay }))
 }
 
-type Jitter = Int where 0 <= it <= 100
-
 // It has been on for 200 frames, and its next pulse is due in half a frame.
-fn settled(start: Start, noise: Noise, seed: Int) -> Studio {
-  var studio = Studio.new(start.reference, seed)
-  studio.noise = noise
-  studio.run(1us * Int(start.phase_us))
-  _ = studio.add_camera(start.setup())
+fn locked_from(start: Start, noise: Noise, seed: Int) -> Studio {
+  var studio = start.studio(noise, seed)
   studio.run(frames(start.reference, 401) / 2 - 1us * Int(start.phase_us))
   expect studio.status(0) == :locked
   studio
@@ -120,17 +103,14 @@ test "however a cable rings, its camera locks within 12 frames, and to the real 
   ringing: Ringing,
   seed: u16,
 ) {
-  var studio = Studio.new(start.reference, seed)
-  studio.noise = Noise { jitter_ns: 50, echoes_ns: ringing.echoes_ns() }
-  studio.run(1us * Int(start.phase_us))
-  _ = studio.add_camera(start.setup())
+  var studio = start.studio(Noise { jitter_ns: 50, echoes_ns: ringing.echoes_ns() }, seed)
   studio.run(frames(start.reference, 4) + 1us * (start.cable_delay_ns / 1000 + 1))
   seen = readings(edit studio, 2s)
-  expect seen.all(reading => is_in_step(reading) or not reading.status.is_safe)
+  expect seen.all(is_honest)
   expect seen[12..].all(
     reading => is_locked(reading) and reading.detected_format == start.reference
   )
-  expect has_settled(edit studio)
+  expect ends_on_the_real_pulse(edit studio)
 }
 
 // For a few frames, the cable rings like this, and loses this share of its pulses.
@@ -144,12 +124,12 @@ test "as echoes start and stop, a settled camera does exactly what it would on a
   spells: Spells,
   seed: u16,
 ) {
-  var clean = settled(start, Noise { jitter_ns: 50 }, seed), rung = copy clean
+  var twin = locked_from(start, Noise { jitter_ns: 50 }, seed), rung = copy twin
   for spell in spells {
-    clean.noise.lost_percent = spell.lost_percent
-    rung.noise = Noise { ..clean.noise, echoes_ns: spell.ringing.echoes_ns() }
+    twin.noise.lost_percent = spell.lost_percent
+    rung.noise = Noise { ..twin.noise, echoes_ns: spell.ringing.echoes_ns() }
     duration = frames(start.reference, spell.frames)
-    expect readings(edit rung, duration) == readings(edit clean, duration)
+    expect readings(edit rung, duration) == readings(edit twin, duration)
   }
 }
 
@@ -159,17 +139,14 @@ test "echoes that change in every frame never cost a lock, even a new one" (
   jitter_ns: Jitter,
   seed: u16,
 ) {
-  var clean = Studio.new(start.reference, seed)
-  clean.noise.jitter_ns = jitter_ns
-  clean.run(1us * Int(start.phase_us))
-  _ = clean.add_camera(start.setup())
-  while not clean.status(0).is_safe { clean.run(5ms) }
-  var rung = copy clean
+  var twin = start.studio(Noise { jitter_ns }, seed)
+  while not twin.status(0).is_safe { twin.run(5ms) }
+  var rung = copy twin
   for now in ringing {
     rung.noise.echoes_ns = now.echoes_ns()
     rung.run(frames(start.reference, 1))
-    clean.run(frames(start.reference, 1))
-    expect rung.status(0).is_safe or not clean.status(0).is_safe
+    twin.run(frames(start.reference, 1))
+    expect rung.status(0).is_safe or not twin.status(0).is_safe
   }
 }
 
@@ -179,14 +156,14 @@ test "however a cable rings, any change of format is followed just as on a clean
   format: Format,
   seed: u16,
 ) {
-  var clean = settled(start, Noise { jitter_ns: 20 }, seed), rung = copy clean
+  var twin = locked_from(start, Noise { jitter_ns: 20 }, seed), rung = copy twin
   rung.noise.echoes_ns = ringing.echoes_ns()
   after = frames(start.reference, 1) / each(2, 3)
-  clean.switch_reference(format, after)
+  twin.switch_reference(format, after)
   rung.switch_reference(format, after)
   seen = readings(edit rung, 2s)
   expect seen.map(reading => reading.detected_format)
-    == readings(edit clean, 2s).map(reading => reading.detected_format)
+    == readings(edit twin, 2s).map(reading => reading.detected_format)
   expect seen.last() is some(last) and is_locked(last) and last.detected_format == format
 }
 
@@ -197,22 +174,22 @@ test "a reference that moves so that any echo lands on the old beat is followed"
 ) {
   echoes_ns = ringing.echoes_ns()
   for echo_ns in echoes_ns {
-    var studio = settled(start, Noise { jitter_ns: 20, echoes_ns }, seed)
+    var studio = locked_from(start, Noise { jitter_ns: 20, echoes_ns }, seed)
     studio.move_reference(-echo_ns)
     seen = readings(edit studio, frames(start.reference, 20))
-    expect seen.count(reading => reading.status.is_safe and not is_in_step(reading)) <= 4
+    expect seen.count(reading => not is_honest(reading)) <= 4
     expect seen.last() is some(last) and is_locked(last)
-    expect has_settled(edit studio)
+    expect ends_on_the_real_pulse(edit studio)
   }
 }
 
 test "while the loop overshoots after a move, jitter doesn't let an echo bias it" {
-  var clean = long_locked([], each(0..20))
-  clean.noise.jitter_ns = 100
-  clean.move_reference(750)
-  var rung = copy clean
+  var twin = long_locked([], each(0..20))
+  twin.noise.jitter_ns = 100
+  twin.move_reference(750)
+  var rung = copy twin
   rung.noise.echoes_ns = [100, 200]
-  expect readings(edit rung, 3s) == readings(edit clean, 3s)
+  expect readings(edit rung, 3s) == readings(edit twin, 3s)
 }
 
 type Lead = Int where 1 <= it <= 25_000
@@ -224,7 +201,7 @@ test "a lone stray just before a real pulse never costs a settled camera its loc
   jitter_ns: Jitter,
   seed: u16,
 ) {
-  var studio = settled(start, Noise { jitter_ns, echoes_ns: ringing.0.echoes_ns() }, seed)
+  var studio = locked_from(start, Noise { jitter_ns, echoes_ns: ringing.0.echoes_ns() }, seed)
 
   // The echoes may change at that very moment, so counting them doesn't show up the stray.
   studio.noise.echoes_ns = ringing.1.echoes_ns()
@@ -263,14 +240,14 @@ test "an echo isn't taken for its pulse when missed calls have filled the camera
   // The driver is called just after each pulse, and so makes room in time for its echoes.
   cable_delay_ns = max(1000 * start.latency_us - 50, 0)
   noise = Noise { echoes_ns: ringing.echoes_ns() }
-  var studio = settled(Start { ..start, cable_delay_ns }, noise, 0)
+  var studio = locked_from(Start { ..start, cable_delay_ns }, noise, 0)
   studio.miss_calls(0, missed)
   expect readings(edit studio, 3s).all(reading => reading.error_ns.abs() <= 10)
   expect studio.status(0) == :locked
 }
 
 test "an echo that's over 20 us late keeps a camera from finding any format" {
-  var studio = switched_on([25_000], 0)
+  var studio = switched_on(:fps_25, noise: Noise { ..clean(), echoes_ns: [25_000] })
   expect readings(edit studio, 1m)
     .all(reading => reading.status == :no_reference and reading.detected_format is none)
 }

@@ -3,13 +3,14 @@
 
 import genlock { Format, Limits, Settings, ToleranceNs }
 import ../simulator { CameraSetup, CrystalError, Noise, Percent, Reading, Studio }
-import ./helpers { Start, frames, is_in_step, readings }
+import ./helpers {
+  Jitter, Start, clean, first_lock, frames, is_honest, is_in_step, one_input, readings, switched_on,
+}
 
-// One camera that has been locked for a while.
-fn settled(format: Format, setup: CameraSetup = CameraSetup { crystal_ppb: 37_000 }) -> Studio {
-  var studio = Studio.new(format)
-  studio.noise.jitter_ns = 50
-  _ = studio.add_camera(setup)
+// One camera that has been on for 3 s, with 50 ns of jitter and a crystal that's 37 ppm fast.
+fn locked_in(format: Format) -> Studio {
+  setup = CameraSetup { crystal_ppb: 37_000 }
+  var studio = switched_on(format, 0, Noise { jitter_ns: 50 }, setup, phase: 0s)
   studio.run(3s)
   expect studio.status(0) == :locked
   studio
@@ -18,7 +19,7 @@ fn settled(format: Format, setup: CameraSetup = CameraSetup { crystal_ppb: 37_00
 // Checks that the first safe reading ends a run of frames that truly were within tolerance, and
 // that the camera stays locked. Returns how many frames came before it.
 fn frames_to_lock(seen: [Reading]) -> Int {
-  first = seen.find_where(reading => reading.status.is_safe) else panic("it never locked")
+  first = first_lock(seen)
   expect seen[first - 5..first].all(reading => reading.error_ns.abs() <= 500)
   expect seen[first..].all(is_in_step)
   first
@@ -28,25 +29,19 @@ test "from any start, a camera locks within 12 frames of the fourth pulse" (
   start: Start,
   seed: u16,
 ) {
-  var studio = Studio.new(start.reference, seed)
-  studio.noise.jitter_ns = 50
-  studio.run(1us * Int(start.phase_us))
-  _ = studio.add_camera(start.setup())
+  var studio = start.studio(Noise { jitter_ns: 50 }, seed)
   studio.run(frames(start.reference, 4) + 1us * (start.cable_delay_ns / 1000 + 1))
   expect not studio.status(0).is_safe
   seen = readings(edit studio, 2s)
   expect seen.find_where(reading => reading.status.is_safe) is some(first) and first <= 12
-  expect seen.all(reading => is_in_step(reading) or not reading.status.is_safe)
+  expect seen.all(is_honest)
   expect seen[12..].all(
     reading => is_in_step(reading) and reading.detected_format == start.reference
   )
 }
 
 test "lock follows a run of frames that truly were within tolerance" (start: Start) {
-  var studio = Studio.new(start.reference)
-  studio.noise.jitter_ns = 50
-  studio.run(1us * Int(start.phase_us))
-  _ = studio.add_camera(start.setup())
+  var studio = start.studio(Noise { jitter_ns: 50 })
   _ = frames_to_lock(readings(edit studio, 2s))
 }
 
@@ -100,7 +95,7 @@ test "a crystal that the trim can't make up for is reported, and never called sa
 
 test "it coasts through 25 lost pulses, and stays in step" {
   format = each(Format.all)
-  var studio = settled(format)
+  var studio = locked_in(format)
   studio.noise.lost_percent = 100
   seen = readings(edit studio, frames(format, 25))
   expect seen.all(is_in_step) and studio.status(0) == :coasting
@@ -112,13 +107,7 @@ test "with a steady crystal it coasts through 25 lost pulses, even after losing 
   seed: u16,
 ) {
   format = each(Format.fps_23_98, :fps_24, :fps_25)
-  var studio = Studio.new(format, seed)
-  studio.noise.jitter_ns = 20
-  _ = studio.add_camera(CameraSetup {
-    settings: Settings { cable_delay_ns: 450 },
-    crystal_ppb: 40_000,
-  })
-
+  var studio = switched_on(format, seed, clean(), one_input, phase: 0s)
   studio.run(frames(format, 281) / 2)
   for (lost_percent, count) in [(each(0, 40), 100), (0, 1), (100, 25), (0, 1), (100, 25), (0, 5)] {
     studio.noise.lost_percent = lost_percent
@@ -127,7 +116,7 @@ test "with a steady crystal it coasts through 25 lost pulses, even after losing 
 }
 
 test "after a long outage it isn't safe, but has held its rate, and locks again" {
-  var studio = settled(:fps_50)
+  var studio = locked_in(:fps_50)
   studio.noise.lost_percent = 100
   studio.run(1s)
   expect readings(edit studio, 60s).all(reading => {
@@ -150,18 +139,12 @@ test "an outage at any moment never leaves a camera safe and out of step" (
   _ = studio.add_camera(start.setup())
   studio.run(1ms * outage_ms)
   studio.noise.lost_percent = 100
-  expect readings(edit studio, 2s).all(reading => is_in_step(reading) or not reading.status.is_safe)
+  expect readings(edit studio, 2s).all(is_honest)
 }
 
 test "a second outage soon after a long one doesn't leave a camera safe and out of step" {
   (jitter_ns, outage, seed) = each((50, 30s, 1), (100, 60s, 0))
-  var studio = Studio.new(:fps_25, seed)
-  studio.noise.jitter_ns = jitter_ns
-  _ = studio.add_camera(CameraSetup {
-    settings: Settings { cable_delay_ns: 450 },
-    crystal_ppb: 40_000,
-  })
-
+  var studio = switched_on(:fps_25, seed, Noise { jitter_ns }, phase: 0s)
   studio.run(10s)
   studio.noise.lost_percent = 100
   studio.run(outage)
@@ -169,13 +152,12 @@ test "a second outage soon after a long one doesn't leave a camera safe and out 
   studio.run(600ms)
   expect studio.status(0) == :locked
   studio.noise.lost_percent = 100
-  expect readings(edit studio, 2s).all(reading => is_in_step(reading) or not reading.status.is_safe)
+  expect readings(edit studio, 2s).all(is_honest)
 }
 
 // For a while, this share of the pulses is lost.
 data Spell { lost_percent: Percent, ms: Int where 1 <= it <= 2000, is_cut_to: Bool }
 
-type Jitter = Int where 0 <= it <= 100
 type Spells = List<Spell> where it.size <= 8
 
 test "however pulses are lost, and whenever it's cut to, a safe camera is in step" (
@@ -184,16 +166,11 @@ test "however pulses are lost, and whenever it's cut to, a safe camera is in ste
   jitter_ns: Jitter,
   seed: u16,
 ) {
-  var studio = Studio.new(start.reference, seed)
-  studio.noise.jitter_ns = jitter_ns
-  studio.run(1us * Int(start.phase_us))
-  _ = studio.add_camera(start.setup())
+  var studio = start.studio(Noise { jitter_ns }, seed)
   for spell in spells {
     studio.noise.lost_percent = spell.lost_percent
     if spell.is_cut_to { studio.cut_to(0) }
-    studio.watch(1ms * spell.ms, reading => {
-      expect is_in_step(reading) or not reading.status.is_safe
-    })
+    studio.watch(1ms * spell.ms, reading => { expect is_honest(reading) })
   }
 }
 
@@ -205,11 +182,8 @@ fn called_late(
   noise: Noise,
   seed: Int,
 ) -> Studio {
-  var studio = Studio.new(format, seed)
-  studio.noise = noise
-  studio.run(1us * phase_us)
-  _ = studio.add_camera(CameraSetup { crystal_ppb, format, latency: 1ms })
-  studio
+  setup = CameraSetup { crystal_ppb, format, latency: 1ms }
+  switched_on(format, seed, noise, setup, 1us * phase_us)
 }
 
 test "a camera that's cut to while it's being pulled isn't safe as it swings out of tolerance" {
@@ -221,7 +195,7 @@ test "a camera that's cut to while it's being pulled isn't safe as it swings out
 
   studio.run(until_cut)
   studio.cut_to(0)
-  expect readings(edit studio, 2s).all(reading => is_in_step(reading) or not reading.status.is_safe)
+  expect readings(edit studio, 2s).all(is_honest)
   studio.noise.lost_percent = 0
   studio.run(10s)
   expect studio.status(0) == :locked
@@ -273,7 +247,7 @@ test "a rate that was learned from few pulses, with late calls, isn't coasted on
   studio.run(540ms)
   expect studio.status(0).is_safe
   studio.noise.lost_percent = 100
-  expect readings(edit studio, 2s).all(reading => is_in_step(reading) or not reading.status.is_safe)
+  expect readings(edit studio, 2s).all(is_honest)
 }
 
 test "late calls and a wide trim don't keep a camera from locking to a tight tolerance" {
@@ -298,7 +272,7 @@ test "the doubt from a hard pull doesn't linger, so a camera can soon coast in f
 
 test "a stray pulse anywhere in a frame changes neither the format nor the lock" {
   format = each(Format.all)
-  var studio = settled(format)
+  var studio = locked_in(format)
 
   // The strays step through the frame, and land halfway through it, among other places.
   studio.run(frames(format, 200) - 3s)
@@ -365,7 +339,7 @@ test "a lone stray that poses as any frame's own pulse neither fakes a run nor h
     } else {
       // It may be among the four pulses that give the format, and spoil the loop's first rate,
       // which takes its memory of 32 pulses to wear off.
-      expect seen.all(reading => is_in_step(reading) or not reading.status.is_safe)
+      expect seen.all(is_honest)
       expect seen[detected + 32..].all(is_in_step)
     }
   }
@@ -373,7 +347,7 @@ test "a lone stray that poses as any frame's own pulse neither fakes a run nor h
 
 test "a bad cable costs neither the format nor the lock" {
   format = each(Format.all)
-  var studio = settled(format)
+  var studio = locked_in(format)
   studio.noise = Noise { jitter_ns: 100, lost_percent: 30, stray_percent: 10 }
   studio.watch(20s, reading => {
     expect is_in_step(reading) and reading.detected_format == format
@@ -381,7 +355,7 @@ test "a bad cable costs neither the format nor the lock" {
 }
 
 test "on air, it follows a crystal that warms up by 0.5 ppm a second" {
-  var studio = settled(each(Format.fps_23_98, :fps_60))
+  var studio = locked_in(each(Format.fps_23_98, :fps_60))
   studio.cut_to(0)
   for tenth in 0..300 {
     studio.set_crystal(0, 37_000 - 50 * tenth)
@@ -390,7 +364,7 @@ test "on air, it follows a crystal that warms up by 0.5 ppm a second" {
 }
 
 test "a crystal that's warming up isn't coasted on until the camera is out of step" {
-  var studio = settled(each(Format.fps_23_98, :fps_60))
+  var studio = locked_in(each(Format.fps_23_98, :fps_60))
   studio.cut_to(0)
   ppb_a_tenth = each(-50, 10, 20, 30, 50)
   for tenth in 0..120 {
@@ -427,7 +401,7 @@ test "a crystal that warms from the start isn't coasted on for too long, however
 }
 
 test "when the reference jumps, the live camera glides after it, and the others step" {
-  var studio = settled(:fps_50)
+  var studio = locked_in(:fps_50)
   spare = studio.add_camera()
   studio.run(1s)
   studio.cut_to(0)
@@ -452,14 +426,13 @@ test "coarse timestamps that repeat don't make a camera safe while it's gliding 
   studio.cut_to(0)
   studio.switch_reference(:fps_25, after: 40ms + 3us)
   studio.run(400ms)
-  expect readings(edit studio, 40s)
-    .all(reading => is_in_step(reading) or not reading.status.is_safe)
+  expect readings(edit studio, 40s).all(is_honest)
   expect studio.status(0) == :locked
 }
 
 test "a new format is followed off air, and on air it waits for the cut" {
   (from, to) = each((Format.fps_30, Format.fps_29_97), (:fps_50, :fps_25), (:fps_24, :fps_60))
-  var studio = settled(from)
+  var studio = locked_in(from)
   spare = studio.add_camera()
   studio.cut_to(0)
   studio.switch_reference(to, after: each(0ms, 5ms))
@@ -471,7 +444,7 @@ test "a new format is followed off air, and on air it waits for the cut" {
 }
 
 test "a change to half the rate is followed on a bad cable too" {
-  var studio = settled(:fps_50)
+  var studio = locked_in(:fps_50)
   studio.noise = Noise { jitter_ns: 50, lost_percent: 30, stray_percent: each(0, 10) }
   studio.switch_reference(:fps_25, after: 20ms)
   studio.run(4s)
@@ -535,24 +508,14 @@ test "it locks at the ends of the settings' ranges" {
 }
 
 test "a camera that's switched on at 50, with 40% of its pulses lost, is never safe at 25" {
-  var studio = Studio.new(:fps_50, 11_747)
-  studio.noise = Noise { jitter_ns: 20, lost_percent: 40 }
-  studio.run(7ms)
-  settings = Settings { cable_delay_ns: 450 }
-  _ = studio.add_camera(CameraSetup { settings, crystal_ppb: 40_000, format: :fps_50 })
+  var studio = switched_on(:fps_50, 11_747, Noise { ..clean(), lost_percent: 40 })
   expect readings(edit studio, 10s)
     .all(reading => not reading.status.is_safe or reading.detected_format == :fps_50)
 }
 
-// The camera is switched on 7 ms after the studio, and has just found its format.
-fn just_found(format: Format, seed: Int) -> Studio {
-  var studio = Studio.new(format, seed)
-  studio.noise.jitter_ns = 20
-  studio.run(7ms)
-  settings = Settings { cable_delay_ns: 450 }
-  _ = studio.add_camera(CameraSetup { settings, crystal_ppb: 40_000, format })
+// Runs until the camera has just found its format.
+fn find_format(edit studio: Studio) {
   while studio.status(0) != :locking { studio.run(1ms) }
-  studio
 }
 
 fn send_halfway_stray(edit studio: Studio, format: Format) {
@@ -566,7 +529,8 @@ test "a stray halfway between two pulses holds up a lock at 25, 29.97 or 30, but
   seed: u16,
 ) {
   format = each(Format.fps_25, :fps_29_97, :fps_30)
-  var studio = just_found(format, seed)
+  var studio = switched_on(format, seed)
+  find_format(edit studio)
   send_halfway_stray(edit studio, format)
   seen = readings(edit studio, frames(format, 200))
   expect seen.all(reading => reading.detected_format == format)
@@ -578,14 +542,16 @@ test "a stray halfway between two pulses holds up a lock at 25, 29.97 or 30, but
 
 test "it doesn't hold up a lock in any other format" (seed: u16) {
   format = each(Format.fps_23_98, :fps_24, :fps_50, :fps_59_94, :fps_60)
-  var studio = just_found(format, seed), twin = copy studio
+  var studio = switched_on(format, seed)
+  find_format(edit studio)
+  var twin = copy studio
   send_halfway_stray(edit studio, format)
   expect readings(edit studio, 1s) == readings(edit twin, 1s)
 }
 
 test "a locked camera follows a move of half a frame, or a doubled rate, as soon as any other" {
   (from, fast) = each((Format.fps_25, Format.fps_50), (:fps_30, :fps_60))
-  var studio = settled(from)
+  var studio = locked_in(from)
   to = each(from, fast)
   studio.switch_reference(to, after: frames(from, 1) / 2)
   expect readings(edit studio, 1s)[4 + 12..]
@@ -595,25 +561,23 @@ test "a locked camera follows a move of half a frame, or a doubled rate, as soon
 expect ToleranceNs.of(10_000) is not none and ToleranceNs.of(10_001) is none
 
 // A camera with the widest tolerance, which has run for 200 frames with the most jitter for that.
-fn jittery(format: Format, seed: Int) -> Studio {
-  var studio = Studio.new(format, seed)
-  studio.noise.jitter_ns = 2000
-  studio.run(7ms)
-  settings = Settings { cable_delay_ns: 450, tolerance_ns: 10_000 }
-  _ = studio.add_camera(CameraSetup { settings, crystal_ppb: 40_000, format })
+fn with_widest_tolerance(format: Format, seed: Int) -> Studio {
+  settings = Settings { ..one_input.settings, tolerance_ns: 10_000 }
+  setup = CameraSetup { ..one_input, settings, format }
+  var studio = switched_on(format, seed, Noise { jitter_ns: 2000 }, setup)
   studio.run(frames(format, 200))
   studio
 }
 
 test "the most jitter that's allowed doesn't make 60 and 59.94 pass for each other" {
   format = each(Format.fps_60, :fps_59_94)
-  var studio = jittery(format, 0)
+  var studio = with_widest_tolerance(format, 0)
   studio.watch(1h, reading => { expect reading.detected_format == format })
 }
 
 test "nor does a lone stray just before a pulse" {
   format = each(Format.fps_60, :fps_59_94)
-  var studio = jittery(format, 174)
+  var studio = with_widest_tolerance(format, 174)
   studio.send_stray_before_pulse(1000 * each(1..=40))
   studio.watch(1s, reading => { expect reading.detected_format == format })
 }
@@ -621,7 +585,8 @@ test "nor does a lone stray just before a pulse" {
 test "a stray in place of a pulse isn't taken for a drift, and so only costs one new run" (
   seed: u16,
 ) {
-  var studio = just_found(:fps_25, seed)
+  var studio = switched_on(:fps_25, seed)
+  find_format(edit studio)
   studio.run(8s)
   studio.send_stray_before_pulse(each(1000, 2000, 2400))
   studio.noise.lost_percent = 100
@@ -633,22 +598,17 @@ test "a stray in place of a pulse isn't taken for a drift, and so only costs one
 }
 
 test "a clock that's 450 ppm off recognizes no format, even if the trim could make up for it" {
-  var studio = Studio.new(:fps_29_97)
-  studio.noise.jitter_ns = 20
-  studio.run(7ms)
   settings = Settings { cable_delay_ns: 450, limits: Limits { max_trim_ppb: 500_000 } }
-  _ = studio.add_camera(CameraSetup { settings, crystal_ppb: -450_000, format: :fps_29_97 })
+  setup = CameraSetup { settings, crystal_ppb: -450_000, format: :fps_29_97 }
+  var studio = switched_on(:fps_29_97, 0, clean(), setup)
   expect readings(edit studio, 10s)
     .all(reading => reading.status == :no_reference and reading.detected_format is none)
 }
 
 test "a crystal that's just within the trim's range is safe by its 16th frame, and stays so" {
-  crystal_ppb = each(99_500, -99_500)
+  setup = CameraSetup { ..one_input, crystal_ppb: each(99_500, -99_500) }
   for seed in 0..1000 {
-    var studio = Studio.new(:fps_25, seed)
-    studio.noise.jitter_ns = 100
-    studio.run(7ms)
-    _ = studio.add_camera(CameraSetup { settings: Settings { cable_delay_ns: 450 }, crystal_ppb })
+    var studio = switched_on(:fps_25, seed, Noise { jitter_ns: 100 }, setup)
     seen = readings(edit studio, 20s)
     expect seen.find_where(reading => reading.status.is_safe) is some(first)
       and first < 16

@@ -2,13 +2,15 @@
 
 import genlock { BackupState, CableDelay, Format, Settings, Status }
 import ../simulator { CameraSetup, Noise, Reading, Studio }
-import ./helpers { Start, drifting, frames, is_in_step, readings }
-import ./two_inputs { clean, dead, generators, next, setup }
+import ./helpers {
+  Start, clean, dead, drifting, frames, generators, is_in_step, next, one_input, readings,
+  switched_on, with_backup,
+}
 
 // One camera at 25 that has been locked for 200 frames, with its delay set to 450 ns.
-fn settled(seed: Int, real_delay_ns: CableDelay, has_backup: Bool = false) -> Studio {
+fn locked_on_cable(seed: Int, real_delay_ns: CableDelay, has_backup: Bool = false) -> Studio {
   var studio = generators(seed)
-  _ = studio.add_camera(CameraSetup { ..setup, real_delay_ns, has_backup })
+  _ = studio.add_camera(CameraSetup { ..one_input, real_delay_ns, has_backup })
   studio.run(23ms + frames(:fps_25, 16))
   expect next(edit studio, 200).all(is_undisturbed)
   studio
@@ -18,32 +20,32 @@ fn is_undisturbed(reading: Reading) -> Bool {
   reading.status == :locked and reading.extra_lines == 0
 }
 
-fn is_on_the_beat(reading: Reading) -> Bool { reading.error_ns.abs() <= 40 }
+fn is_within_40_ns(reading: Reading) -> Bool { reading.error_ns.abs() <= 40 }
 
 test "a nudge of 100 ns moves the camera, which stays locked, on air or off" (seed: u16) {
   real_ns = each(550, 350)
-  var studio = settled(seed, real_ns)
+  var studio = locked_on_cable(seed, real_ns)
   if each(false, true) { studio.cut_to(0) }
   expect (next(edit studio, 1)[0].error_ns - (real_ns - 450)).abs() <= 40
 
   studio.set_cable_delay(0, real_ns)
   expect studio.status(0) == :locked and studio.settings(0).cable_delay_ns == real_ns
   seen = next(edit studio, 200)
-  expect seen.all(is_undisturbed) and seen[59..].all(is_on_the_beat)
+  expect seen.all(is_undisturbed) and seen[59..].all(is_within_40_ns)
 }
 
 test "ten nudges take out a microsecond" (seed: u16) {
-  var studio = settled(seed, 1450)
+  var studio = locked_on_cable(seed, 1450)
   for nudge in 1..=10 {
     studio.set_cable_delay(0, 450 + 100 * nudge)
     seen = next(edit studio, 100)
-    expect seen.all(is_undisturbed) and (nudge < 10 or seen[59..].all(is_on_the_beat))
+    expect seen.all(is_undisturbed) and (nudge < 10 or seen[59..].all(is_within_40_ns))
   }
 }
 
 test "a nudge only reaches the camera that it's for" {
-  var studio = settled(0, 450)
-  _ = studio.add_camera(CameraSetup { ..setup, has_backup: false })
+  var studio = locked_on_cable(0, 450)
+  _ = studio.add_camera(one_input)
   studio.set_cable_delay(0, 550)
   studio.run(3s)
   expect next(edit studio, 50)
@@ -53,7 +55,7 @@ test "a nudge only reaches the camera that it's for" {
 test "a change before the first frame is the same as starting with that delay" (seed: u16) {
   has_backup = each(false, true)
   var studio = generators(seed), twin = generators(seed)
-  for_delay = CameraSetup { ..setup, real_delay_ns: 1_000_000, has_backup }
+  for_delay = CameraSetup { ..one_input, real_delay_ns: 1_000_000, has_backup }
   _ = studio.add_camera(CameraSetup { ..for_delay, settings: Settings {} })
   _ = twin.add_camera(CameraSetup { ..for_delay, settings: Settings { cable_delay_ns: 1_000_000 } })
   studio.set_cable_delay(0, 1_000_000)
@@ -64,7 +66,7 @@ test "setting the delay that it has changes nothing, through lost pulses and a c
   seed: u16,
 ) {
   var studio = generators(seed)
-  _ = studio.add_camera(setup)
+  _ = studio.add_camera(with_backup)
   var twin = copy studio
   spells: List<(Noise, Int, BackupState)> = [
     (clean(), 60, :measuring),
@@ -136,7 +138,7 @@ test "a live camera glides through the biggest change, and isn't safe until it's
   seen = readings(edit studio, 105s)
   expect seen.all(reading => is_in_step(reading) or reading.status == :locking)
   expect seen.all(reading => (reading.trim + 40_000).abs() <= 10_200)
-  expect next(edit studio, 50).all(reading => is_undisturbed(reading) and is_on_the_beat(reading))
+  expect next(edit studio, 50).all(reading => is_undisturbed(reading) and is_within_40_ns(reading))
 }
 
 fn has_offset(reading: Reading, offset_ns: Int) -> Bool {
@@ -147,7 +149,7 @@ test "a backup stays ready or in use through a nudge, and its offset allows for 
   seed: u16,
 ) {
   (main, state) = each((clean(), BackupState.ready), (dead(), BackupState.in_use))
-  var studio = settled(seed, 550, has_backup: true)
+  var studio = locked_on_cable(seed, 550, has_backup: true)
   studio.noise = main
   expect next(edit studio, 10).all(reading => has_offset(reading, 999_900))
   before = studio.backup_offset_ns(0) else panic("it isn't ready")
@@ -161,14 +163,14 @@ test "a backup stays ready or in use through a nudge, and its offset allows for 
       and reading.backup == state
       and has_offset(reading, 1_000_000)
   )
-  expect seen[59..].all(is_on_the_beat)
+  expect seen[59..].all(is_within_40_ns)
 }
 
 test "a backup is kept through the biggest change, and then stands in on the new timing" (
   seed: u16,
 ) {
   (main, state) = each((clean(), BackupState.ready), (dead(), BackupState.in_use))
-  var studio = settled(seed, 1_000_000, has_backup: true)
+  var studio = locked_on_cable(seed, 1_000_000, has_backup: true)
   studio.noise = main
   _ = next(edit studio, 10)
   studio.set_cable_delay(0, 1_000_000)
@@ -182,7 +184,7 @@ test "a backup is kept through the biggest change, and then stands in on the new
 
 test "a change doesn't hold up a backup that's being measured" {
   var studio = generators(0)
-  _ = studio.add_camera(setup)
+  _ = studio.add_camera(with_backup)
   studio.run(2s)
   var twin = copy studio
   studio.set_cable_delay(0, 550)
@@ -193,7 +195,7 @@ test "a change doesn't hold up a backup that's being measured" {
 
 test "an offset that a change takes past half a frame is reported from the other side" {
   var studio = generators(0, 19_900_000)
-  _ = studio.add_camera(setup)
+  _ = studio.add_camera(with_backup)
   studio.run(6s)
   studio.set_cable_delay(0, 500_450)
   expect next(edit studio, 50)
@@ -220,19 +222,10 @@ test "a nudge is unseen at the ends of the settings' ranges" {
   expect readings(edit studio, 1s).all(seen => seen.error_ns.abs() <= max(jitter_ns, 2))
 }
 
-// One camera with one input, which has run for 200 frames with its delay rightly set to 450 ns.
-fn running(format: Format, seed: Int, jitter_ns: Size) -> Studio {
-  var studio = Studio.new(format, seed)
-  studio.noise = Noise { jitter_ns }
-  studio.run(7ms)
-  _ = studio.add_camera(CameraSetup { ..setup, format, has_backup: false })
-  studio.run(frames(format, 200))
-  studio
-}
-
 test "a warming camera isn't safe while it's out by its new delay, at once or in a later frame" {
   (seed, ppb_a_second, delay_ns) = each((9859, 500, 200), (11_179, 250, 100))
-  var studio = running(:fps_25, seed, 100)
+  var studio = switched_on(:fps_25, seed, Noise { jitter_ns: 100 })
+  studio.run(frames(:fps_25, 200))
   before = drifting(edit studio, :fps_25, ppb_a_second, 0, 150)[149]
   studio.set_cable_delay(0, delay_ns)
   at_once = Reading { ..before, status: studio.status(0) }
@@ -247,7 +240,8 @@ test "a camera with a steady crystal keeps its lock through a nudge, even with t
   seed: u16,
 ) {
   format = each(Format.fps_23_98, :fps_25, :fps_60)
-  var studio = running(format, seed, each(20, 100))
+  var studio = switched_on(format, seed, Noise { jitter_ns: each(20, 100) })
+  studio.run(frames(format, 200))
   studio.set_cable_delay(0, each(350, 550))
   expect studio.status(0) == :locked
   expect readings(edit studio, frames(format, 60)).all(is_undisturbed)
@@ -255,7 +249,7 @@ test "a camera with a steady crystal keeps its lock through a nudge, even with t
 
 test "a live camera in the wrong format goes on saying so through a change of delay" {
   var studio = generators(0)
-  _ = studio.add_camera(CameraSetup { ..setup, has_backup: false })
+  _ = studio.add_camera(one_input)
   studio.run(8s)
   studio.cut_to(0)
   studio.switch_reference(:fps_30, after: 0s)
@@ -268,7 +262,7 @@ test "a live camera in the wrong format goes on saying so through a change of de
 
 test "a camera that's out of range goes on saying so through a change of delay" {
   var studio = generators(0)
-  _ = studio.add_camera(CameraSetup { ..setup, crystal_ppb: 150_000, has_backup: false })
+  _ = studio.add_camera(CameraSetup { ..one_input, crystal_ppb: 150_000 })
   studio.run(2s)
   expect studio.status(0) == :out_of_range
   studio.set_cable_delay(0, 5450)
@@ -278,7 +272,7 @@ test "a camera that's out of range goes on saying so through a change of delay" 
 
 test "a change that ends a lock on the backup leaves the camera locking, since it has a reference" {
   var studio = generators(0)
-  _ = studio.add_camera(setup)
+  _ = studio.add_camera(with_backup)
   studio.run(8s)
   studio.noise.lost_percent = 100
   studio.run(2s)
