@@ -1,7 +1,9 @@
-// What the tests that close the loop have in common.
+// What the tests in this folder have in common. They close the loop, and judge the driver by the
+// simulator's true time. The simulator panics if a camera's lines or format change on air, so every
+// test checks that too.
 
 import genlock { CableDelay, Format, Settings }
-import ../simulator { CameraSetup, Noise, Reading, Studio }
+import ../simulator { CameraSetup, CrystalError, Noise, Reading, Studio }
 
 pub fn readings(edit studio: Studio, duration: Duration) -> List<Reading> {
   var all = List<Reading>()
@@ -31,6 +33,15 @@ pub fn first_lock(seen: [Reading]) -> Int {
   seen.find_where(reading => reading.status.is_safe) else panic("it never locked")
 }
 
+// Checks that the first safe reading ends a run of frames that truly were within tolerance, and
+// that the camera stays locked. Returns how many frames came before it.
+pub fn frames_to_lock(seen: [Reading]) -> Int {
+  first = first_lock(seen)
+  expect seen[first - 5..first].all(reading => reading.error_ns.abs() <= 500)
+  expect seen[first..].all(is_in_step)
+  first
+}
+
 pub fn clean() -> Noise { Noise { jitter_ns: 20 } }
 
 pub fn dead() -> Noise { Noise { lost_percent: 100 } }
@@ -57,6 +68,32 @@ pub fn switched_on(
   studio.run(phase)
   _ = studio.add_camera(setup else CameraSetup { ..one_input, format })
   studio
+}
+
+// One camera that has been on for 3 s, with 50 ns of jitter and a crystal that's 37 ppm fast.
+pub fn locked_in(format: Format) -> Studio {
+  setup = CameraSetup { crystal_ppb: 37_000 }
+  var studio = switched_on(format, 0, Noise { jitter_ns: 50 }, setup, phase: 0s)
+  studio.run(3s)
+  expect studio.status(0) == :locked
+  studio
+}
+
+// A camera is switched on this far into the reference's frame, and its driver is called 1 ms late.
+pub fn called_late(
+  format: Format,
+  phase_us: Int,
+  crystal_ppb: CrystalError,
+  noise: Noise,
+  seed: Int,
+) -> Studio {
+  setup = CameraSetup { crystal_ppb, format, latency: 1ms }
+  switched_on(format, seed, noise, setup, 1us * phase_us)
+}
+
+// Runs until the camera has just found its format.
+pub fn find_format(edit studio: Studio) {
+  while studio.status(0) != :locking { studio.run(1ms) }
 }
 
 // Any way for a camera to be switched on.
