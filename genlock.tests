@@ -35,13 +35,18 @@ fn Bench.call(edit self) -> Status {
   with Camera = edit @camera { @driver.on_frame() }
 }
 
-// Runs frames that each have pulses this long after their start, and returns the last status. The
-// trim is put back first, since it has no effect on these timestamps.
+// Ends a frame that had pulses this long after its start. The trim is put back, since it has no
+// effect on these timestamps.
+fn ScriptedCamera.pass_frame(edit self, main: [u64], backup: [u64]) {
+  for pulse in main { @pulses.push_back(@start +% pulse) }
+  for pulse in backup { @backup_pulses.push_back(@start +% pulse) }
+  (@start, @trim, @extra_lines) = (@start +% frame_ns, 0, 0)
+}
+
+// Runs frames that each have these pulses, and returns the last status.
 fn Bench.run(edit self, frames: Int, pulses: [u64]) -> Status {
   for _ in 0..frames {
-    for pulse in pulses { @camera.pulses.push_back(@camera.start +% pulse) }
-    @camera.start = @camera.start +% frame_ns
-    (@camera.trim, @camera.extra_lines) = (0, 0)
+    @camera.pass_frame(pulses, [])
     _ = @call()
   }
 
@@ -356,10 +361,7 @@ fn Bench.call_with_backup(edit self) -> Status {
 // The same as `run`, for a camera with two inputs. Returns the backup's state too.
 fn Bench.run_both(edit self, frames: Int, main: [u64], backup: [u64]) -> (Status, BackupState) {
   for _ in 0..frames {
-    for pulse in main { @camera.pulses.push_back(@camera.start +% pulse) }
-    for pulse in backup { @camera.backup_pulses.push_back(@camera.start +% pulse) }
-    @camera.start = @camera.start +% frame_ns
-    (@camera.trim, @camera.extra_lines) = (0, 0)
+    @camera.pass_frame(main, backup)
     _ = @call_with_backup()
   }
 
