@@ -34,7 +34,7 @@ These are for one input. The next section says what a backup changes.
 - A stray within about 15 us of one of the four pulses that give the format may be taken for it. The lock may then come and go, and take up to 32 frames to settle, or a few more with jitter.
 - A change to exactly half the rate takes 16 of its gaps, the last three in a row, since lost pulses look the same. A pulse on one of the other beats, or a second with no such gap, starts the count again. Until then the camera may be safe at its old rate.
 - At 25, 29.97 or 30, a pulse of the main's counts as halfway between two beats if it's within the tolerance plus 2 us of that. Its 16 frames run even if the camera was safe as it came. A change of format ends them, and so does a move of a safe camera's reference, so a move of half a frame is followed as soon as any other.
-- A reference that's more than 400 ppm from its format, by the camera's untrimmed clock, isn't recognized. Each gap has to be that close, so jitter slows recognition near that limit.
+- A reference that's more than 400 ppm from its format, by the camera's untrimmed clock, isn't recognized as that format, and from 600 ppm it can pass for its neighbor. Each gap has to be that close, so jitter slows recognition near that limit.
 - A camera is only safe while its measured frames show that it's within tolerance, even if their jitter was a fifth of the tolerance and each call came 1 ms late. So near the edge it's `locking`, just after lock it may coast for only a few frames, and it never coasts more than 98.
 - If its pulses have been over a twentieth of the tolerance from where they were expected, on average, it also needs room for a frame of the fastest drift that README.md allows. By default that's 25 ns at 23.98, and 7 ns at 60.
 - A camera coasts for less long if its pulses have been far from where they were expected. That's about 4 frames if the format is 24 and its crystal warms by 0.5 ppm a second, and about 22 if the jitter is a fifth of the tolerance.

@@ -218,4 +218,11 @@ A safe camera can still be out of tolerance in these cases (see NOTES.md):
 
 A camera can also be safe at half the studio's rate, though its frames begin on the beat. That takes a cable that loses every other pulse from when that format is found until the lock, or for 16 frames in a row, and it lasts until four pulses come in a row. Of 20,000 cameras that were switched on at 50, 59.94 or 60, it happened to at most 1 with 40% of the pulses lost, and 3 with 60%.
 
+There are five more limits:
+- A big change of delay on air can cost the backup its `ready` state, for 166 frames in one case. That has only been seen with a tolerance of 50 ns or less and calls that are 1 ms late.
+- A crystal at the edge of the trim's range locks late, and may lose the lock. At 99.9 ppm with 100 ns of jitter, lock took up to 34 frames, and up to 10% of cameras lost it within 20 s. At 99.5 ppm none did.
+- A clock that's 650 ppm off can take 29.97 for 30, and lock to it if `max_trim_ppb` is 500,000.
+- From 50 to 25 on a lossy cable, a camera can stay safe at 50 for over 1000 frames.
+- A cut that's a few frames early can cost most of a minute. Cut to 6 frames after power on, a camera wasn't safe for 44 s.
+
 Nothing about the simulator is proved. bench/main.stet runs eight cameras through a noisy day in about 14 seconds on a busy machine, which is 340 ns a frame with the simulator's own work.
