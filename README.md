@@ -1,18 +1,18 @@
 # genlock
-A video timing driver that pulls a camera into step with the studio's reference, so that every camera's frames begin together. It recognizes the reference's format, allows for cable delay, and says when the camera is safe to cut to. It uses only integers, and its state has a fixed size.
+When a studio cuts between cameras, their frames have to begin together. So the studio sends every camera a *reference*, which is one pulse for each frame. This package is the driver that pulls a camera into step with those pulses, and tells you when the camera is safe to cut to.
 
-- **Off air,** it sets the format and adds or drops blank lines to get within a line. Then a digital phase-locked loop trims the clock. With the defaults and a clean cable, that takes at most 12 frames after the fourth pulse.
-- **On air,** it only trims the clock, and gently.
-- **When pulses are lost,** it coasts at the rate that it has learned, and stays safe only while it can't yet have drifted out of tolerance.
-- **At 25, 29.97 or 30,** a pulse that's halfway between two beats may be a sign of twice that rate, with pulses lost. So it keeps a camera from becoming safe for 16 frames. It doesn't end a lock.
-- **On a cable that rings,** it keeps time by the real pulse, the first, and works as on a clean cable. Each pulse may have up to three echoes, from 100 ns to 20 us after it. Later echoes aren't supported.
-- **With a backup reference** on a second input, it measures the backup's offset, and keeps to the main's beat by it whenever the main's pulses are missing.
-- **While it runs,** its cable delay can be changed, to trim the camera's timing without starting over.
+It recognizes 23.98, 24, 25, 29.97, 30, 50, 59.94 and 60 frames a second, and allows for the cable's delay. Off air, it sets the camera's format and adds or drops blank lines. With the defaults and a clean cable the camera locks within 12 frames of the fourth pulse. On air, it only makes gentle changes to the *trim*, which speeds the camera's clock up or slows it down. It uses only integers, and its state has a fixed size.
 
-The formats are 23.98, 24, 25, 29.97, 30, 50, 59.94 and 60, with one pulse for each frame.
+## Words that this page uses
+- **The beat** is the steady series of moments at which the reference's pulses are due.
+- **The loop** is the driver's digital phase-locked loop. It learns the beat and its rate from the pulses, and so can predict the beat when some are lost.
+- **Jitter** is the small random error in a pulse's timestamp.
+- **A stray** is a pulse that the reference never sent, such as noise on the cable.
+- **An echo** is a copy that closely follows a real pulse, on a cable that rings. The driver keeps time by the first of them.
+- A frame is **in step** if it begins within the *tolerance* of the reference's frame, by the cable delay that's set.
 
 ## Try it
-Add the package with `stet add PATH_TO_THIS_FOLDER studio/genlock`. It comes with a simulated studio:
+Add the package with `stet add PATH_TO_THIS_FOLDER studio/genlock`. It comes with a simulated studio, so you can lock a camera without any hardware:
 
 ```stet
 import studio/genlock { Settings }
@@ -30,11 +30,9 @@ fn main() {
 }
 ```
 
-To make the cables ring, set `studio.noise.echoes_ns = [300, 600, 900]`.
+simulator.stet shows how to add jitter, lost pulses, strays, echoes and a backup. For a longer story with three cameras, run `stet run demo/main.stet`.
 
-demo/main.stet is a longer story, with three cameras, a dropout, a jump and a changeover to a backup. Build it with `stet build demo/main.stet -o tmp/demo`, and run tmp/demo.
-
-## Drive your own camera
+## Lock your own camera
 Provide the `Camera` port, which genlock.stet describes, and keep one `Driver` for each camera.
 
 ```stet
@@ -62,33 +60,32 @@ fn main() {
 }
 ```
 
-| Call | When |
-|-|-|
-| `on_frame()` | As each frame begins, within about 1 ms. It returns the status, which stands until the next call. |
-| `on_frame_with_backup()` | In place of that, if the camera has a second input. |
-| `go_on_air()` | Before the switcher cuts to the camera. It cancels any step that's under way. |
-| `go_off_air()` | After the switcher has cut away. |
-| `set_cable_delay(ns)` | Between any two other calls, to trim the timing. |
+Call `on_frame()` within 1 ms of the start of each frame. Call `go_on_air()` before the switcher cuts to the camera, and `go_off_air()` after it has cut away. Make one driver's calls one at a time.
 
-Make one driver's calls one at a time. `status.is_safe` is true for `locked` and `coasting`, and false for `locking`, `no_reference`, `wrong_format` and `out_of_range`.
+`on_frame()` returns the status. Only cut to a camera while `status.is_safe` is true.
+
+| Status | Safe | Meaning |
+|-|-|-|
+| `locked` | yes | The camera is in step, and its last frame had a pulse that showed it. |
+| `coasting` | yes | Pulses are being lost, but the camera can't yet have drifted out of step. |
+| `locking` | no | There's a beat to follow, and the camera hasn't yet shown that it's in step. |
+| `no_reference` | no | No beat has been found, or three beats in a row had no pulse within tolerance. |
+| `wrong_format` | no | The camera is on air in another format than the reference's, and keeps it until it's off air. |
+| `out_of_range` | no | The camera's crystal is further off than the trim can make up for. |
 
 | Setting | Default | Meaning |
 |-|-|-|
 | `cable_delay_ns` | 0 | The reference cable's delay, about 5 ns a meter, up to 1 ms |
-| `tolerance_ns` | 500 | How close a frame has to be, up to 10 us. Keep it at five times the jitter or more. A coarse timestamp's step counts as jitter. Jitter of over 2 us can make one format pass for its neighbor, such as 60 for 59.94. |
-| `lock_frames` | 5 | The run of frames within tolerance that lock takes |
+| `tolerance_ns` | 500 | How close a frame has to be, up to 10 us |
+| `lock_frames` | 5 | How many frames in a row have to be in step before the camera is locked |
 | `coast_frames` | 25 | The most lost pulses in a row that a camera stays safe through |
-| `on_air_step_ppb` | 1000 | The most that the trim changes in a frame on air. Keep it at the jitter in ns or more. |
+| `on_air_step_ppb` | 1000 | The most that the trim changes in a frame on air |
 | `on_air_pull_ppb` | 10,000 | How far from the reference's rate a live or safe camera aims, so 100 us takes 10 s |
 | `limits` | 1125 lines, +1125 or -40 in a frame, 100 ppm of trim | What the hardware can do |
 | `backup_cable_delay_ns` | 0 | The delay of the cable to the second input, up to 1 ms |
 
-## Trim a camera's timing
-`driver.set_cable_delay(ns)` changes the main cable's delay on a running driver, and `driver.settings` shows it at once. Raising it by 100 ns makes frames begin 100 ns earlier. The driver keeps the format, the clock's rate and its backup, whose reported offset rises by as much at once.
-
-A settled camera with a steady crystal stays `locked` through a nudge of a fifth of the tolerance, and takes about 30 frames to move. One that's warming or cooling is already some way out, and may lose its lock to a nudge. "In step" always means by the delay that's set. So a change that may put the frame in progress out of tolerance ends the lock at once, and the camera then steps to the new timing off air, or glides to it on air.
-
-In the simulator, `studio.set_cable_delay` tells one camera's driver, and leaves its real cable as it is:
+## Change a camera's timing
+You can call `driver.set_cable_delay(ns)` between any two other calls. Raising the delay by 100 ns makes frames begin 100 ns earlier, and the driver keeps its format, its rate and its backup. A settled camera with a steady crystal stays locked through a nudge of a fifth of the tolerance, and takes about 30 frames to move. A change that may put the present frame out of step ends the lock at once.
 
 ```stet
 import studio/genlock { Settings }
@@ -105,12 +102,27 @@ fn main() {
 }
 ```
 
-`studio.settings(camera)` and `studio.backup_offset_ns(camera)` read the driver between frames.
-
 ## Connect a backup
-The backup generator has to run at the main's rate, and may have any fixed offset from it. Provide the `BackupInput` port as well as `Camera`, with timestamps from the same clock. Set its cable's delay, and call `on_frame_with_backup`. To the example above, add a field `backup_pulses: Deque<u64> = Deque()`, import `BackupInput`, and write:
+A camera with a second input can take a backup reference, which has to run at the main's rate but may have any fixed offset from it. The driver measures that offset. Whenever the main's pulses are missing, the backup then keeps the camera on the main's beat, which is called a *changeover*. Provide the `BackupInput` port too, with timestamps from the same clock, and call `on_frame_with_backup()` in place of `on_frame()`.
 
 ```stet
+import studio/genlock { BackupInput, Camera, Driver, Format, Frame, Settings, Trim }
+
+type Registers {
+  frame: Frame,
+  pulses: Deque<u64> = Deque(),
+  backup_pulses: Deque<u64> = Deque(),
+  extra_lines: Int = 0,
+}
+
+Registers is Camera {
+  fn frame(self) -> Frame { @frame }
+  fn next_pulse(edit self) -> u64? { @pulses.pop_front() }
+  fn set_trim(edit self, trim: Trim) { @frame.trim = trim }
+  fn set_format(edit self, format: Format) { @frame.format = format }
+  fn set_extra_lines(edit self, lines: Int) { @extra_lines = lines }
+}
+
 Registers is BackupInput {
   fn next_backup_pulse(edit self) -> u64? { @backup_pulses.pop_front() }
 }
@@ -136,93 +148,66 @@ fn main() {
 | `measuring` | Pulses are arriving, but it isn't ready. |
 | `ready` | 100 frames, each with both pulses and the camera locked, have shown a steady offset. It covers any pulse that the main loses. |
 | `mismatched` | It's in another format, or is drifting. |
-| `in_use` | It's standing in, and the main has missed three pulses in a row. That lasts until the main gives four in a row. |
+| `in_use` | It's standing in, since the main has missed three pulses in a row. That lasts until the main gives four in a row. |
 
-Once it's ready, `backup_offset_ns()` says how late the backup generator is against the main, allowing for both cables. It's within half a frame either way.
+Once it's ready, `backup_offset_ns()` says how late the backup generator is, allowing for both cables.
 
-A changeover is unseen even while the crystal warms or cools steadily at the fastest rate that's tested, 0.5 ppm a second by default, if the jitter is at most a tenth of the tolerance. With more jitter at that drift, a camera at 25 or slower may lose its lock now and then while the backup stands in, though it's never safe while it's out. With the defaults, none of 4000 did so in 300 frames with 75 ns of jitter. With 100 ns, 72% did at 23.98, 33% at 25, and none at 29.97 or faster.
+## Limits that a studio has to know
+**What the driver needs**
+- Jitter has to be at most a fifth of the tolerance, and a coarse timestamp's step counts as jitter. With over 2 us, one format can pass for its neighbor, such as 60 for 59.94. Keep `on_air_step_ppb` at the jitter in ns or more.
+- A crystal may warm or cool steadily by as many ppb a second as the tolerance has nanoseconds, which is 0.5 ppm a second by default. This page calls that the fastest drift.
+- A pulse may have up to three echoes, from 100 ns to 20 us after it. A later echo counts as a stray in every frame, so the camera can't find a format or follow a change.
+- The camera's clock has to be within 400 ppm of the reference. One that's 650 ppm off can take 29.97 for 30, and lock to it if the trim reaches that far.
+- The status only changes in a call, so it goes stale if the calls stop.
 
-A camera at the very edge of its tolerance, as in its first frames back in lock, may be unsafe for some frames at a changeover, though the backup reads `ready`. The backup needs a tenth of the tolerance more room than the main does.
+**When a safe camera can be out of step**
+- One of those needs isn't met, or a stray lands within tolerance in place of a lost pulse.
+- The crystal's drift changes during an outage, or just before one.
+- The reference has jumped. That lasts four frames on a clean cable, and up to `coast_frames` on one that's losing pulses.
+- The format has changed. A camera whose frames still meet pulses stays safe in the old one until four clean pulses come in a row, or longer if the rate has halved. With 60% of pulses lost, that has lasted 112 frames from 25 to 30, and over 1000 from 50 to 25. With a stray in every frame it doesn't end.
+- The cable loses every other pulse for so long that the camera locks at half the studio's rate, until four come in a row. Of 20,000 cameras at 50 or faster, that happened to at most 1 with 40% of pulses lost, and 3 with 60%.
+- The backup moves or drifts while it stands in, or just before. The driver takes that for the studio moving, and follows it.
+- The main moves while it's losing pulses, and a ready backup keeps the camera on the old beat until the main gives four in a row. That has taken up to 64 frames with 30% lost, and 713 with 60%. With a stray in every frame, or if the main then dies, it doesn't end.
 
-In the simulator, give a camera `has_backup: true`, and call `studio.start_backup(format, offset_ns, fast_ppb)`. `studio.noise` spoils the main's cables, `studio.backup_noise` the backup's, and `studio.set_noise(camera, input, noise)` one cable. To stop an input, set `lost_percent` to 100. A reading has `backup` and `backup_offset_ns`, and its `error_ns` is always against the main's beat.
+**When a changeover can be seen**
+- A camera at the very edge of its tolerance, as in its first frames back in lock, may be unsafe for some frames at a changeover, though the backup reads `ready`. The backup needs a tenth of the tolerance more room than the main does.
+- At the fastest drift, with jitter of over a tenth of the tolerance, a camera at 25 or slower may lose its lock now and then on the backup. With the defaults and 100 ns of jitter, 72% did so within 300 frames at 23.98, and 33% at 25. With 75 ns none did.
+- At a tolerance near 10 us, a sudden reversal of the fastest drift can rarely cost the lock on the backup. An `on_air_step_ppb` of 2000 leaves room.
+- A big change of delay on air can cost the backup its `ready` state, for 166 frames in one case. That has only been seen with a tolerance of 50 ns or less and calls that are 1 ms late.
+
+**When a lock is slow, or is lost**
+- A cut that's a few frames early can cost most of a minute, since a live camera can only be corrected gently. One that was cut to 6 frames after power on wasn't safe for 44 s.
+- A crystal at the edge of the trim's range locks late, and may lose the lock. At 99.9 ppm with 100 ns of jitter, lock took up to 34 frames, and up to 10% of cameras lost it within 20 s. At 99.5 ppm none did.
+- A camera that's warming or cooling is already some way out, and may lose its lock to a nudge of the delay. At the fastest drift with the most jitter, the lock can come and go even on a clean cable.
+
+NOTES.md has the finer rules.
 
 ## What's proved
-All of this holds with one input or two. A "pulse" is the main's, except in a frame that the backup times, which is under its own heading.
+The compiler proves these for any timestamps, with one input or two.
 
-**The picture**
-- While the driver has been told that its camera is on air, it never adds or drops a line or sets the format, and going on air cancels a step. Nor does it do those in a frame that it calls safe.
-- On air, the trim changes at most once in a frame, by at most `on_air_step_ppb`. The driver never sets it further than `on_air_pull_ppb` from the rate that the loop has learned, if the trim can reach that rate, except to ease it back a step. That the loop learns the reference's true rate is only tested.
-- In each frame that `on_frame` calls an off-air camera safe, it's left ready for the cut: within `on_air_pull_ppb` of that rate, and pulled slowly enough to ease off about where the loop puts the reference. That it then stays in step is only tested.
-- It never asks for more lines than the limits allow, or for more trim, unless it's easing back from a trim that was already beyond them.
+**The driver never crashes or hangs,** as long as the camera's own operations don't.
 
-**Echoes**
-- A pulse that's within 20.02 us of the one before it, plus two fifths of the tolerance for jitter, is taken for an echo, even if another call read that one. So is one in the first 1.02 ms of a frame whose call found a backlog of echoes (see NOTES.md), and nothing else is. No echo measures a frame or counts toward a format, and "pulse" below leaves them out. That the loop then follows the real pulse is only tested.
+**A live picture is never disturbed.** While the driver has been told that its camera is on air, or calls it safe, it never adds or drops a line or sets the format. On air, the trim takes at most one step of `on_air_step_ppb` in a frame. It stays within `on_air_pull_ppb` of the loop's rate or eases back toward that, if the trim can reach that rate. The driver never asks for more than the hardware's limits, except to ease back a trim that was already beyond them.
 
-**Lock**
-- A camera only becomes safe when `lock_frames` frames in a row have each had a pulse within four fifths of the tolerance of one cable delay after its start, which leaves the last fifth for jitter. That goes for every return to lock too. That the run starts again from nothing when a lock ends is only tested.
-- It stays safe for at most `coast_frames` after the last good frame, counting those that the driver wasn't called for. But the status only changes in a call, so it goes stale if the calls stop.
-- A frame whose nearest pulse is further out than that, up to the tolerance plus 2 us, ends the lock. It's never taken for a lost pulse, unless an echo was nearer, as when a stray comes just before the real pulse. Which of those frames count as lost is only tested. A pulse further out still counts as a stray. A frame isn't measured if the driver wasn't called for it, or if a flood of pulses kept its own from being read.
-- A camera is only safe while a check of its measured frames, which runs on every call, vouches for the present one. The check is given the frames and pulses that the camera reported, with a margin for a call that's 1 ms late.
-- A frame that the check vouches for really is within tolerance, however pulses were lost and the delay was changed, provided that both clocks keep their rates, the jitter is at most a fifth of the tolerance, and each frame's length was measured to within that margin. That the driver's measurements are that good is only tested. The proof doesn't cover a crystal that's warming or cooling.
+**A lock has to be earned.** A camera only becomes safe after `lock_frames` frames in a row have each had a pulse within four fifths of the tolerance. No echo counts as that pulse. It then stays safe through at most `coast_frames` frames without one.
 
-**Formats**
-- A safe camera is in the format that the driver reports, and no other format is ever set. If the last four pulses were in one format, a safe camera is in that one, or at twice its rate, since that looks like lost pulses.
-- The reported format only changes when four pulses in a row, as read from the camera, were each a frame of the new one apart, to within 400 ppm. So if the gaps are one format's frames, or no format's, a lone stray can't make the driver report or set any other. Four clean pulses identify a format, unless it's half the rate of the present one. That halving the rate takes 16 gaps, and happens even on a bad cable, is only tested.
-- At any tolerance that's accepted, with jitter of up to a fifth of it and a clock that's up to 400 ppm off, neither that jitter nor a lone stray makes the driver report or set another format. That's proved where no pulse is lost, unless the stray takes its place.
-- Each format's period is its exact ratio, with no rounding, and no gap fits two formats.
+**A safe frame is checked on every call,** against the frames that were measured before it. A frame that passes really is in step, however pulses were lost and the delay was changed. That proof assumes that both clocks keep their rates, that the jitter is within its limit, and that each frame's length was measured as closely as the check allows for.
 
-**The backup**
-- It only times a frame if it was ready before that call and still is. It's never ready while its detected format differs from the main's. A camera with one input never has a frame timed by a backup.
-- It never times a frame while the main is clean, which here means that the main's last four pulses were a frame apart, the next isn't overdue, and the last was within two thirds of the tolerance of where the loop expected it. In a frame that it doesn't time, it leaves the main's loop and measurement untouched. That the camera then does exactly what a twin with one input does is only tested.
-- A frame that it times only counts toward a lock, or keeps the camera `locked`, if the backup's pulse, less the offset, was within seven tenths of the tolerance. One that's measured further out ends the lock, as on the main. A frame only gets such a pulse from a call that read one on that input which wasn't an echo. That the right pulse is moved by the right amount, and that the offset is within the tenth that's left for it, are only tested.
-- It never sets the format, since the rules on formats only count the main's pulses.
-- It takes 100 frames that the camera began safe to make it ready. If its offset drifts by twice the tolerance in 100 frames or fewer, with jitter of up to a fifth of the tolerance on each input, the measurement never becomes ready. That the measurement is given each frame's true pair of pulses is only tested.
-- The offset that's reported is within half a frame.
+**A lone stray never makes the driver take a wrong format,** and nor does jitter within its limit, if the clock is within 400 ppm and no other pulse is lost. The format only changes after four pulses in a row in the new one, and a safe camera is in the format that's reported. Each format's rate is its exact ratio, and no gap between pulses fits two formats.
 
-**A change of delay**
-- It sets that one setting, never touches the camera, and leaves the format, the main's loop and the backup's state and measurement as they were. That's proved of the call itself. That the camera then moves to the new timing, and keeps its backup as it does, is only tested.
-- The backup's reported offset is the measured one, allowing for the delay that's set now, to the nanosecond, less whole frames.
-- Setting the delay that the driver already has changes nothing. A new driver whose delay is changed is identical to one that was started with that delay.
-- It never makes a camera safe. One stays safe only if the check under "Lock" vouches for the present frame by the new delay. That a nudge does leave it locked is only tested, and only with a steady crystal.
-- The frame in progress keeps the pulse that it had, and is judged by the new delay. So under "Lock", each frame's delay is the one that was set as it ended. For a frame that the backup times, that's only tested. So is the rule that a run toward lock only survives a change if it was on time by the new delay too.
+**A backup only times a frame when it's ready,** and never while the main's pulses are coming steadily and where the loop expects them. Its pulse only counts if it's within seven tenths of the tolerance, and it never sets the format. It takes 100 safe frames to become ready, and is never ready in another format. With jitter within its limit, the measurement never accepts an offset that drifts by twice the tolerance in 100 frames.
 
-The driver never panics and always returns, whatever timestamps it's given on either input, as long as the camera's own operations do.
+**A change of delay never makes a camera safe,** and only leaves it safe if the frame passes the check by the new delay. The call doesn't touch the camera, and keeps the format, the loop and the backup's measurement. Setting the same delay changes nothing, and changing a new driver's delay is the same as starting with it.
 
 ## What's only tested
-The tests run the driver against the simulator, which knows the true time, and stops if a live camera is disturbed. They cover:
-- that it locks at all, and how soon, with crystals up to 80 ppm off and 50 ns of jitter, and that it coasts through 25 lost pulses once it has settled
-- that a safe camera truly is within tolerance, and that the run before its lock truly was, from timestamps to picture. test/in_step.stet puts 40,000 cameras through repeated outages, lost pulses, cuts, missed calls and calls up to 1 ms late, with jitter up to a fifth of the tolerance and cables up to 200 km. It does so again with echoes that come and go.
-- the same through stray pulses, including a lone one that poses as a frame's own pulse while the camera is locking, and that one just before a real pulse doesn't cost a settled camera its lock
-- that on a cable that rings it locks as soon, coasts, and follows moves and changes of format, mostly by comparing it with a twin on a clean cable
-- the same through an outage while the crystal warms or cools steadily, by as many ppb a second as the tolerance has nanoseconds, which is 0.5 ppm a second by default. That rests on an estimate, and test/drift_outage.stet tries it on 10,000 cameras.
-- the same at that drift on a cable that's losing pulses. test/drift_lost_pulses.stet tries 30,000 cameras at 25 or slower with 40% lost and the most jitter, and twice as many with other settings and losses.
-- that an echo isn't believed when missed calls have left the queue too full for its pulse
-- that a backup becomes ready, at the right offset, and is measured afresh or called mismatched when it should be
-- that a backup that reads `ready` can stand in after any change of format, or a move of either generator
-- that a changeover is unseen, that a safe camera is in step while both inputs lose pulses and stop, and that a camera with a clean main does just what its twin with one input does. test/two_inputs.stet tries each of those, and a drifting crystal, on 6000 cameras with any offset, cables and format.
-- that a changeover is unseen at the fastest drift too, with jitter of a tenth of the tolerance. test/drift_delay_and_changeover.stet tries that on 2000 cameras with any offset and format, and on more at 25 or slower.
-- that a nudge of the delay is unseen with a steady crystal, that a backup stays ready or in use through the frames after a change of any size, and that the camera ends up where a twin that was started with that delay is. test/two_inputs.stet puts its cameras through changes at any moment, and checks that a safe one is in step by the new delay.
-- that a safe camera is in step by a new delay while its crystal warms or cools, at up to that drift. test/drift_delay_and_changeover.stet aims changes just beyond the tolerance, at any moment of a drift.
-- that a halfway pulse holds up a lock for 16 frames. test/half_rate.stet counts the cameras that lost pulses still make safe at half the studio's rate.
-- that fractional rates don't drift
-- jumps of the reference, changes of format and a counter that wraps
+The tests run the driver against the simulator, which knows the true time. Nothing about the simulator is proved. Only the tests show that:
+- a camera locks at all, how soon, and that it coasts through 25 lost pulses once it has settled
+- the loop learns the true beat, follows jumps and changes of format, and keeps to the real pulse on a cable that rings
+- the driver's measurements are as good as the proof assumes, so that a safe camera truly is in step, and stays so when it's cut to
+- a safe camera is in step while its crystal warms or cools, which rests on an estimate
+- a lock that has ended takes a whole new run, and lost pulses seldom make a camera safe at half the rate
+- the backup's offset is measured from the right pulses and is right, and a changeover is unseen
+- a camera with a clean main does just what it would with one input
+- a nudge of the delay is unseen, and a camera ends up where one that started with that delay would.
 
-A safe camera can still be out of tolerance in these cases (see NOTES.md):
-- The jitter is over a fifth of the tolerance, or a stray lands within tolerance in place of a lost pulse.
-- The crystal drifts faster than was tested, or its drift changes during an outage or just before one.
-- The reference has jumped. That lasts four frames on a clean cable, and up to `coast_frames` on one that's losing pulses.
-- The format has changed. A camera whose frames still meet pulses stays safe in the old format until four clean pulses come in a row. From 25 to 30 with 60% of pulses lost, that has lasted 112 frames, and with a stray in every frame it doesn't end.
-- The cable has echoes more than 20 us after their pulse. Those count as a stray in every frame, so the camera can't find a format or follow a change.
-- The backup moves or drifts while it stands in, or just before. The driver can't tell that from a studio that moved, and follows it.
-- The main has moved while it's losing pulses, and a ready backup keeps the camera locked to the old beat. That lasts until the main gives four pulses in a row, and `coast_frames` doesn't limit it. With 30% of its pulses lost, that took 10 frames on average, and at most 64 in 2000 tries. With 60% it took 64, and at most 713. With a stray in every frame, or if the main then dies, it doesn't end.
-
-A camera can also be safe at half the studio's rate, though its frames begin on the beat. That takes a cable that loses every other pulse from when that format is found until the lock, or for 16 frames in a row, and it lasts until four pulses come in a row. Of 20,000 cameras that were switched on at 50, 59.94 or 60, it happened to at most 1 with 40% of the pulses lost, and 3 with 60%.
-
-There are five more limits:
-- A big change of delay on air can cost the backup its `ready` state, for 166 frames in one case. That has only been seen with a tolerance of 50 ns or less and calls that are 1 ms late.
-- A crystal at the edge of the trim's range locks late, and may lose the lock. At 99.9 ppm with 100 ns of jitter, lock took up to 34 frames, and up to 10% of cameras lost it within 20 s. At 99.5 ppm none did.
-- A clock that's 650 ppm off can take 29.97 for 30, and lock to it if `max_trim_ppb` is 500,000.
-- From 50 to 25 on a lossy cable, a camera can stay safe at 50 for over 1000 frames.
-- A cut that's a few frames early can cost most of a minute. Cut to 6 frames after power on, a camera wasn't safe for 44 s.
-
-Nothing about the simulator is proved. bench/main.stet runs eight cameras through a noisy day in about 14 seconds on a busy machine, which is 340 ns a frame with the simulator's own work.
+The tests in tests/ are grouped by rule, and the scripts in test/ put tens of thousands of cameras through random trouble. `stet test --scripts` runs them all. bench/main.stet runs eight cameras through a noisy day, at about 340 ns a frame on a busy machine, including the simulator's own work.
