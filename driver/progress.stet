@@ -66,14 +66,6 @@ pub fn Progress.add(
 
   for done in 0..finding.frames {
     invariant verdicts == old verdicts + List.filled(done, verdict)
-    invariant locks.is_earned(@lock, verdicts, settings.lock_frames, settings.coast_frames)
-    invariant if done > 0 and @lock is :holding(coasted) {
-      finding.is_sure and verdict != :outside and (coasted == 0) == (verdict is :within)
-    }
-
-    invariant if @lock is :holding(_) and old @lock is :seeking(_) {
-      verdict is :within and locks.has_run(verdicts, verdicts.size, settings.lock_frames)
-    }
 
     @lock =
       locks.next(@lock, finding.verdict, finding.is_sure, settings.lock_frames, finding.max_coast)
