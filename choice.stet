@@ -87,6 +87,7 @@ fn Driver.may_overrule(self, main_ns: PulseNs?, backup_ns: PulseNs?) -> Bool {
 
 // Whether a frame's pulse would keep the camera locked, or else count toward its lock.
 fn Driver.is_good(self, ended: Ended, beat: Tracker?, frame: Frame) -> Bool {
+  if ended.check.pulse_ns(@settings.tolerance_ns) is none { return false }
   tracker = beat else return false
   position = steering.position(tracker, @settings.cable_delay_ns)
   if frame.format != tracker.format or not is_close(position, @settings) { return false }

@@ -6,7 +6,6 @@
 // The offset that's kept is from the main's pulse as it reaches the camera, so it doesn't depend on
 // what the main cable's delay is said to be. That's added when it's reported.
 
-import hint
 import ./echoes { EchoFilter }
 import ./format as formats { Format, ticks_per_ns }
 import ./meter { Meter, Offset }
@@ -134,9 +133,6 @@ pub fn Backup.read_pulses(edit self, passage: Passage) -> Sighting? {
   claim if @latest is some(seen) {
     (old self).has_heard(seen.check, none, old @waiting, passage.to)
   }
-
-  // If this is inlined, the whole Backup is copied in and out in every frame.
-  hint.no_inline()
 
   var previous = @latest.take()
   if previous?.check.start != passage.from { previous = none }
